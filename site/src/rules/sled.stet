@@ -1,0 +1,23 @@
+// A sled of mail, which is packed in one town and stays packed until it reaches another.
+
+pub type CabinId = Int
+pub type TeamId = Int
+
+pub const most_bags = 6
+pub type Bags = Int where 0 <= it <= most_bags
+
+// `at` is the cabin where it stands, or the last one that it left. `brought_by` is the team that
+// pulled it there. `ticks_hauled` is how much of its journey it has spent behind dogs.
+pub data Sled {
+  id: Int,
+  from: CabinId,
+  to: CabinId,
+  bags: Bags,
+  at: CabinId,
+  posted_at: Int = 0,
+  brought_by: TeamId? = none,
+  ticks_hauled: Int = 0,
+}
+
+// A team that's running light has no sled, and so no bags.
+pub fn bags_on(load: Sled?) -> Bags { load?.bags else 0 }

@@ -1,0 +1,191 @@
+// A dog team, and the round that it makes: out along one trail, a breather at the far end, back
+// along the same trail, and a long sleep at home. Other modules can only change a Team through
+// these methods, so its rules hold whatever the dispatcher asks for.
+//
+// Time is counted in ticks, and so is strength: a tick of running uses up one.
+import ./sled { Bags, CabinId, Sled, TeamId, bags_on }
+
+pub const longest_leg = 70
+
+// The rest that a team takes at the far end of a leg, and the least that it takes at home.
+pub const breather = 200
+
+pub type Dogs = Int where 4 <= it <= 8
+pub type Miles = Int where 1 <= it <= longest_leg
+
+// A trail as it's seen from a team's home.
+pub data Leg { trail: Int, far_end: CabinId, miles: Miles }
+
+pub type Duty = home | outbound(Leg) | away(Leg) | homebound(Leg)
+
+// `idle_for` counts the ticks since its rest ended.
+pub type Team {
+  pub readonly id: TeamId,
+  pub readonly home: CabinId,
+  pub readonly dogs: Dogs,
+  pub readonly strength: Size,
+  pub readonly duty: Duty = :home,
+  pub readonly load: Sled? = none,
+  pub readonly run_left: Size = 0,
+  pub readonly rest_left: Size = 0,
+  pub readonly idle_for: Int = 0,
+}
+  // No team is on the trail with some of its rest still to take.
+  claim if @is_running() { @rest_left == 0 and @run_left > 0 }
+  claim if not @is_running() { @run_left == 0 and @load is none }
+  // Wherever it is, it has the strength to finish its leg and then get home.
+  claim @strength >= @run_left + @light_run_home()
+  // A rest at home is long enough to bring back all of its strength.
+  claim @strength <= full_strength(@dogs)
+  claim if @duty is :home { @strength + 2 * @rest_left >= full_strength(@dogs) }
+
+pub fn full_strength(dogs: Dogs) -> Size { 900 + 150 * dogs }
+
+// How long a trail takes. The more bags there are to each dog, the slower it goes.
+pub fn run_ticks(miles: Miles, dogs: Dogs, bags: Bags) -> Size {
+  claim result >= light_ticks(miles)
+
+  light_ticks(miles) + 8 * miles * bags / dogs
+}
+
+pub fn light_ticks(miles: Miles) -> Size { 12 * miles }
+
+// Whether a fresh team of this size could pull the bags that far, and still get back.
+pub fn is_within_reach(miles: Miles, dogs: Dogs, bags: Bags) -> Bool {
+  run_ticks(miles, dogs, bags) + light_ticks(miles) <= full_strength(dogs)
+}
+
+pub fn Team.new(id: TeamId, home: CabinId, dogs: Dogs) -> Team {
+  Team { id, home, dogs, strength: full_strength(dogs) }
+}
+
+// ## Questions
+
+pub fn Team.is_running(self) -> Bool { @duty is :outbound(_) | :homebound(_) }
+
+pub fn Team.is_ready(self) -> Bool { not @is_running() and @rest_left == 0 }
+
+pub fn Team.bags(self) -> Bags { bags_on(@load) }
+
+pub fn Team.leg(self) -> Leg? {
+  match @duty {
+    :home => none
+    :outbound(leg) | :away(leg) | :homebound(leg) => leg
+  }
+}
+
+// The cabin where it is, or that it's running toward.
+pub fn Team.cabin(self) -> CabinId {
+  match @duty {
+    :home | :homebound(_) => @home
+    :outbound(leg) | :away(leg) => leg.far_end
+  }
+}
+
+// The run that it will still have to make once it has reached the far end.
+fn Team.light_run_home(self) -> Size {
+  match @duty {
+    :outbound(leg) | :away(leg) => light_ticks(leg.miles)
+    :home | :homebound(_) => 0
+  }
+}
+
+// A sled changes teams at every cabin, so the team that brought it can't take it on.
+fn Team.may_hitch(self, load: Sled?) -> Bool {
+  sled = load else return true
+  sled.at == @cabin() and sled.brought_by != @id
+}
+
+pub fn Team.can_set_out(self, leg: Leg, load: Sled?) -> Bool {
+  @is_ready() and @may_hitch(load) and match @duty {
+    :home => is_within_reach(leg.miles, @dogs, bags_on(load))
+    :away(came_by) => leg == came_by and run_ticks(leg.miles, @dogs, bags_on(load)) <= @strength
+    :outbound(_) | :homebound(_) => false
+  }
+}
+
+// ## Changes
+
+// Starts a run, either out from home or back along the leg that it came by. Returns false if it
+// can't.
+pub fn Team.set_out(edit self, leg: Leg, load: Sled?) -> Bool {
+  claim result == (old self).can_set_out(leg, load)
+  claim if not result { identical(self, old self) }
+  claim @is_same_team(old self)
+  claim if result { @is_running() and @load == load and @leg() == leg }
+  claim if result { @run_left == run_ticks(leg.miles, @dogs, bags_on(load)) }
+
+  // It has finished its rest, and is strong enough. From home, it's as strong as it can be.
+  claim if result { old @rest_left == 0 and old @strength >= @run_left }
+  claim if result and old @duty is :home { old @strength == full_strength(@dogs) }
+
+  // A team that's away goes nowhere but home, and no sled has the same team for two legs running.
+  claim if result and old @duty is not :home {
+    old @duty == :away(leg) and @duty == :homebound(leg)
+  }
+
+  claim if result and load is some(sled) {
+    sled.at == (old self).cabin() and sled.brought_by != @id
+  }
+
+  if not @can_set_out(leg, load) { return false }
+  @duty = if @duty is :home { :outbound(leg) } else { :homebound(leg) }
+  @run_left = run_ticks(leg.miles, @dogs, bags_on(load))
+  (@load, @idle_for) = (load, 0)
+  true
+}
+
+// Lets one tick pass. If that ends a run, it returns the sled that has come in.
+pub fn Team.tick(edit self) -> Sled? {
+  claim @is_same_team(old self)
+  claim @bags() + bags_on(result) == (old self).bags()
+  claim if result is some(sled) { sled.at == @cabin() and sled.brought_by == @id }
+
+  // A rest can't be cut short, and every run ends in one.
+  claim if not (old self).is_running() {
+    @duty == old @duty and @rest_left == max(old @rest_left - 1, 0)
+  }
+
+  claim if (old self).is_running() and not @is_running() { @rest_left >= breather }
+
+  // Each tick of running is paid for.
+  claim if (old self).is_running() {
+    @strength == old @strength - 1 and @run_left == old @run_left - 1
+  }
+
+  if not @is_running() {
+    @rest()
+    return none
+  }
+
+  @strength -= 1
+  @run_left -= 1
+  if edit @load is some(sled) { sled.ticks_hauled += 1 }
+  if @run_left > 0 { return none }
+
+  if @duty is :outbound(leg) {
+    (@duty, @rest_left) = (:away(leg), breather)
+  } else {
+    (@duty, @rest_left) = (:home, max(breather, (full_strength(@dogs) - @strength + 1) / 2))
+  }
+
+  sled = try @load.take()
+  Sled { ..sled, at: @cabin(), brought_by: @id }
+}
+
+// Dogs recover twice as fast in their own straw.
+fn Team.rest(edit self) {
+  proved require not @is_running()
+
+  if @rest_left == 0 {
+    @idle_for += 1
+    return
+  }
+
+  @rest_left -= 1
+  @strength = min(@strength + (if @duty is :home { 2 } else { 1 }), full_strength(@dogs))
+}
+
+pub spec fn Team.is_same_team(self, before: Team) -> Bool {
+  @id == before.id and @home == before.home and @dogs == before.dogs
+}
