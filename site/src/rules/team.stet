@@ -10,6 +10,9 @@ pub const longest_leg = 70
 // The rest that a team takes at the far end of a leg, and the least that it takes at home.
 pub const breather = 200
 
+// How long two teams stand still while they exchange sleds.
+pub const swap_ticks = 80
+
 pub type Dogs = Int where 4 <= it <= 8
 pub type Miles = Int where 1 <= it <= longest_leg
 
@@ -18,7 +21,8 @@ pub data Leg { trail: Int, far_end: CabinId, miles: Miles }
 
 pub type Duty = home | outbound(Leg) | away(Leg) | homebound(Leg)
 
-// `idle_for` counts the ticks since its rest ended.
+// `halt_left` is how much longer a swap will hold it up, and `idle_for` counts the ticks since its
+// rest ended.
 pub type Team {
   pub readonly id: TeamId,
   pub readonly home: CabinId,
@@ -27,12 +31,14 @@ pub type Team {
   pub readonly duty: Duty = :home,
   pub readonly load: Sled? = none,
   pub readonly run_left: Size = 0,
+  pub readonly halt_left: Size = 0,
   pub readonly rest_left: Size = 0,
   pub readonly idle_for: Int = 0,
 }
   // No team is on the trail with some of its rest still to take.
   claim if @is_running() { @rest_left == 0 and @run_left > 0 }
   claim if not @is_running() { @run_left == 0 and @load is none }
+  claim @halt_left == 0 or @duty is :homebound(_)
   // Wherever it is, it has the strength to finish its leg and then get home.
   claim @strength >= @run_left + @light_run_home()
   // A rest at home is long enough to bring back all of its strength.
@@ -90,6 +96,19 @@ fn Team.light_run_home(self) -> Size {
   }
 }
 
+// The fewest ticks in which it could be home without a swap. A team that's heading out would have
+// to finish its leg, take its breather, and come straight back with nothing to slow it.
+pub fn Team.soonest_home(self) -> Int {
+  claim (result == 0) == (@duty is :home)
+
+  match @duty {
+    :home => 0
+    :outbound(leg) => @run_left + breather + light_ticks(leg.miles)
+    :away(leg) => @rest_left + light_ticks(leg.miles)
+    :homebound(_) => @halt_left + @run_left
+  }
+}
+
 // A sled changes teams at every cabin, so the team that brought it can't take it on.
 fn Team.may_hitch(self, load: Sled?) -> Bool {
   sled = load else return true
@@ -128,6 +147,9 @@ pub fn Team.set_out(edit self, leg: Leg, load: Sled?) -> Bool {
     sled.at == (old self).cabin() and sled.brought_by != @id
   }
 
+  // Setting out is never a quicker way home than `soonest_home` allowed for.
+  claim @soonest_home() >= (old self).soonest_home()
+
   if not @can_set_out(leg, load) { return false }
   @duty = if @duty is :home { :outbound(leg) } else { :homebound(leg) }
   @run_left = run_ticks(leg.miles, @dogs, bags_on(load))
@@ -149,8 +171,20 @@ pub fn Team.tick(edit self) -> Sled? {
   claim if (old self).is_running() and not @is_running() { @rest_left >= breather }
 
   // Each tick of running is paid for.
-  claim if (old self).is_running() {
+  claim if (old self).is_running() and old @halt_left == 0 {
     @strength == old @strength - 1 and @run_left == old @run_left - 1
+  }
+
+  // No team gets home before `soonest_home` said, and one that's on its way is never later.
+  spec expected = (old self).soonest_home() - 1
+  claim @soonest_home() >= expected
+  claim if old @duty is :homebound(_) {
+    @soonest_home() == expected and @duty is :homebound(_) | :home
+  }
+
+  if @halt_left > 0 {
+    @halt_left -= 1
+    return none
   }
 
   if not @is_running() {
@@ -184,6 +218,76 @@ fn Team.rest(edit self) {
 
   @rest_left -= 1
   @strength = min(@strength + (if @duty is :home { 2 } else { 1 }), full_strength(@dogs))
+}
+
+// ## Swaps
+
+// How long its whole leg takes with the load that it has.
+pub fn Team.whole_run(self, leg: Leg) -> Size { run_ticks(leg.miles, @dogs, @bags()) }
+
+// Whether two teams are heading for each other's homes, and drew level during the last tick.
+pub fn have_just_met(a: Team, b: Team) -> Bool {
+  :outbound(a_leg) = a.duty else return false
+  :outbound(b_leg) = b.duty else return false
+  if a_leg.trail != b_leg.trail or a_leg.far_end != b.home or b_leg.far_end != a.home {
+    return false
+  }
+
+  // Each has the fraction run_left / whole_run still to go, and they meet when those add up to one.
+  (a_whole, b_whole) = (a.whole_run(a_leg), b.whole_run(b_leg))
+  overlap = a_whole * b_whole - a.run_left * b_whole - b.run_left * a_whole
+  0 <= overlap < a_whole + b_whole
+}
+
+// How long it would take to go back the way it has come, with this many bags.
+fn Team.run_back(self, leg: Leg, bags: Bags) -> Int {
+  whole = @whole_run(leg)
+  max(((whole - @run_left) * run_ticks(leg.miles, @dogs, bags)).ceil_div(whole), 1)
+}
+
+fn Team.gains_by_turning_back(self, bags: Bags) -> Bool {
+  :outbound(leg) = @duty else return false
+  run = @run_back(leg, bags)
+  run <= @strength and swap_ticks + run < @soonest_home()
+}
+
+pub fn is_worth_swapping(a: Team, b: Team) -> Bool {
+  have_just_met(a, b) and a.gains_by_turning_back(b.bags()) and b.gains_by_turning_back(a.bags())
+}
+
+// Two teams that meet exchange sleds and both turn for home, so each sled carries on the way that
+// it was going. Returns false if they wouldn't both gain by it.
+pub fn swap_sleds(edit a: Team, edit b: Team) -> Bool {
+  claim result == is_worth_swapping(old a, old b)
+  claim if not result { identical(a, old a) and identical(b, old b) }
+  claim a.is_same_team(old a) and b.is_same_team(old b)
+  claim a.strength == old a.strength and b.strength == old b.strength
+  claim if result { a.load == old b.load and b.load == old a.load }
+
+  // Each sled is still bound for the same cabin.
+  claim if result {
+    a.cabin() == (old b).cabin() and b.cabin() == (old a).cabin()
+  }
+
+  // Both are on their way home, and will be there sooner than they could have been otherwise.
+  claim if result { a.duty is :homebound(_) and b.duty is :homebound(_) }
+  claim if result {
+    a.soonest_home() < (old a).soonest_home() and b.soonest_home() < (old b).soonest_home()
+  }
+
+  if not is_worth_swapping(a, b) { return false }
+  (a_load, b_load) = (a.load, b.load)
+  a.turn_back(b_load)
+  b.turn_back(a_load)
+  true
+}
+
+fn Team.turn_back(edit self, load: Sled?) {
+  proved require @gains_by_turning_back(bags_on(load))
+
+  :outbound(leg) = @duty else return
+  @run_left = @run_back(leg, bags_on(load))
+  (@duty, @load, @halt_left) = (:homebound(leg), load, swap_ticks)
 }
 
 pub spec fn Team.is_same_team(self, before: Team) -> Bool {

@@ -62,3 +62,76 @@ test "a team can't take on a sled that it brought, or one that's somewhere else"
   expect not team.set_out(leg, Sled { ..mail, at: 20 })
   expect team.set_out(leg, Sled { ..mail, brought_by: 8 })
 }
+
+// ## Swaps
+
+// Two teams leave the ends of a trail, the second after a delay, and run until they meet.
+fn meeting(miles: Miles, dogs: (Dogs, Dogs), bags: (Bags, Bags), delay: Int) -> (Team, Team)? {
+  var a = Team(1, 10, dogs.0), b = Team(2, 20, dogs.1)
+  if not a.set_out(Leg { ..leg, miles }, Sled { ..mail, bags: bags.0 }) { return none }
+  pass(edit a, delay)
+  back = Leg { ..leg, miles, far_end: 10 }
+  if not b.set_out(back, Sled { ..mail, id: 2, at: 20, bags: bags.1 }) { return none }
+  while a.is_running() {
+    if have_just_met(a, b) { return (a, b) }
+    pass(edit a, 1)
+    pass(edit b, 1)
+  }
+
+  none
+}
+
+// Counts the ticks until a team is home, if it's sent back light at the first chance.
+fn ticks_until_home(take team: Team) -> Int {
+  var ticks = 0
+  while team.leg() is some(way) {
+    _ = team.set_out(way, none)
+    pass(edit team, 1)
+    ticks += 1
+  }
+
+  ticks
+}
+
+test "teams that meet halfway swap sleds, and each retraces its own half" {
+  var (a, b) = meeting(30, (6, 6), (3, 3), 0) else panic("they never met")
+  expect a.run_left == 240 and ticks_until_home(a) == 240 + 200 + 360
+  expect swap_sleds(edit a, edit b)
+  expect a.load?.id == 2 and b.load?.id == 1
+  expect ticks_until_home(a) == 80 + 240 and ticks_until_home(b) == 80 + 240
+}
+
+test "a team that's nearly there isn't turned back with a slow load" {
+  var (a, b) = meeting(40, (4, 8), (1, 6), 540) else panic("they never met")
+  expect not swap_sleds(edit a, edit b)
+}
+
+test "a team isn't turned back with a load that it hasn't the strength for" {
+  var (a, b) = meeting(41, (4, 4), (6, 6), 200) else panic("they never met")
+  expect swap_sleds(edit a, edit b)
+
+  var (tired, fresh) = meeting(41, (4, 4), (6, 6), 560) else panic("they never met")
+  expect swap_ticks + tired.run_back(Leg { ..leg, miles: 41 }, 6) < tired.soonest_home()
+  expect not swap_sleds(edit tired, edit fresh)
+}
+
+test "teams on different trails don't meet" {
+  var a = Team(1, 10, 6), b = Team(2, 20, 6)
+  expect a.set_out(leg, none) and b.set_out(Leg { ..leg, trail: 2, far_end: 10 }, none)
+  pass(edit a, 180)
+  pass(edit b, 180)
+  expect not have_just_met(a, b)
+}
+
+test "timed tick by tick, a swap gets both teams home sooner" (
+  miles: Miles,
+  dogs: (Dogs, Dogs),
+  bags: (Bags, Bags),
+  delay: u8,
+) {
+  var (a, b) = meeting(miles, dogs, bags, delay) else return
+  (a_without, b_without) = (ticks_until_home(a), ticks_until_home(b))
+  if swap_sleds(edit a, edit b) {
+    expect ticks_until_home(a) < a_without and ticks_until_home(b) < b_without
+  }
+}
