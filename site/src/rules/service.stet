@@ -1,0 +1,143 @@
+// The whole service's dogs and mail. Other modules can only change a Service through these methods,
+// so its books balance whatever the player and the dispatcher do.
+import ./sled { Bags, CabinId, Sled }
+import ./team { Dogs, Leg, Team }
+
+pub const first_dogs = 120
+pub const most_dogs = 480
+pub const bags_per_new_dog = 2
+
+// `posted` and `delivered` count bags. `waiting` has the sleds that stand at cabins.
+pub type Service {
+  pub readonly now: Int = 0,
+  pub readonly teams: List<Team> = [],
+  pub readonly spare_dogs: Size = first_dogs,
+  pub readonly waiting: List<Sled> = [],
+  pub readonly posted: Int = 0,
+  pub readonly delivered: Size = 0,
+  pub readonly swaps: Int = 0,
+  next_id: Int = 0,
+}
+  // Every dog is in a team or is spare.
+  claim @spare_dogs + @teams.sum(team => team.dogs) == dogs_owned(@delivered)
+  // Every bag that was posted is at a cabin, is on the trail, or has been delivered.
+  claim @posted == @waiting.sum(sled => sled.bags) + @teams.sum(team => team.bags()) + @delivered
+
+pub fn Service.new() -> Service { Service {} }
+
+// Postage pays for more dogs.
+pub fn dogs_owned(delivered: Size) -> Int {
+  min(first_dogs + delivered / bags_per_new_dog, most_dogs)
+}
+
+pub fn Service.dogs_in_teams(self) -> Int { @teams.sum(team => team.dogs) }
+
+pub fn Service.bags_waiting(self) -> Int { @waiting.sum(sled => sled.bags) }
+
+pub fn Service.bags_on_trail(self) -> Int { @teams.sum(team => team.bags()) }
+
+// ## Dogs
+
+// Makes a team of spare dogs. Returns false if there aren't enough.
+pub fn Service.form_team(edit self, home: CabinId, dogs: Dogs) -> Bool {
+  claim result == (old @spare_dogs >= dogs)
+  claim if result { @teams == old @teams + [Team(old @next_id, home, dogs)] }
+  claim if not result { identical(self, old self) }
+
+  if @spare_dogs < dogs { return false }
+  @spare_dogs -= dogs
+  @teams.push(Team(@next_id, home, dogs))
+  @next_id += 1
+  true
+}
+
+// A team can only be broken up once it's home and rested, so forming it again is no way to skip a
+// rest.
+pub fn Service.disband(edit self, index: Size) -> Bool {
+  require index < @teams.size
+  spec leaving = (old @teams)[index]
+  claim result == (leaving.duty is :home and leaving.rest_left == 0)
+  claim if result {
+    @spare_dogs == old @spare_dogs + leaving.dogs
+  } else {
+    identical(self, old self)
+  }
+
+  if @teams[index].duty is not :home or not @teams[index].is_ready() { return false }
+  @spare_dogs += @teams.remove(index).dogs
+  true
+}
+
+// ## Mail
+
+pub fn Service.post(edit self, from: CabinId, to: CabinId, bags: Bags) {
+  claim @posted == old @posted + bags and @delivered == old @delivered
+
+  @waiting.push(Sled { id: @next_id, from, to, bags, at: from, posted_at: @now })
+  @posted += bags
+  @next_id += 1
+}
+
+// Unloads the sleds that have reached the town they were packed for, and returns them.
+pub fn Service.deliver(edit self) -> List<Sled> {
+  claim result == (old @waiting).filter(sled => sled.at == sled.to)
+  claim @waiting == (old @waiting).filter(sled => sled.at != sled.to)
+  claim @delivered == old @delivered + result.sum(sled => sled.bags)
+
+  var arrived = List<Sled>(), staying = List<Sled>(), delivered = @delivered
+  for sled in @waiting {
+    if sled.at == sled.to {
+      arrived.push(sled)
+      delivered += sled.bags
+    } else {
+      staying.push(sled)
+    }
+  }
+
+  @spare_dogs += dogs_owned(delivered) - dogs_owned(@delivered)
+  (@waiting, @delivered) = (staying, delivered)
+  arrived
+}
+
+// ## Running
+
+// Sends a team off with one of the waiting sleds. Returns false if it can't go.
+pub fn Service.send(edit self, index: Size, leg: Leg, sled_index: Size) -> Bool {
+  require index < @teams.size and sled_index < @waiting.size
+  claim result == (old @teams)[index].can_set_out(leg, (old @waiting)[sled_index])
+  claim @posted == old @posted and @delivered == old @delivered
+
+  if not @teams[index].set_out(leg, @waiting[sled_index]) { return false }
+  _ = @waiting.remove(sled_index)
+  true
+}
+
+pub fn Service.send_light(edit self, index: Size, leg: Leg) -> Bool {
+  require index < @teams.size
+  claim result == (old @teams)[index].can_set_out(leg, none)
+  claim @posted == old @posted and @delivered == old @delivered
+
+  @teams[index].set_out(leg, none)
+}
+
+pub fn Service.swap_sleds(edit self, first: Size, second: Size) -> Bool {
+  require first < second < @teams.size
+  claim result == team.is_worth_swapping((old @teams)[first], (old @teams)[second])
+  claim @posted == old @posted and @delivered == old @delivered
+
+  var a = @teams[first], b = @teams[second]
+  if not team.swap_sleds(edit a, edit b) { return false }
+  @teams[first] = a
+  @teams[second] = b
+  @swaps += 1
+  true
+}
+
+pub fn Service.tick(edit self) {
+  claim @posted == old @posted and @delivered == old @delivered
+
+  @now += 1
+  for index in 0..@teams.size {
+    if @teams[index].tick() is some(sled) { @waiting.push(sled) }
+  }
+}
