@@ -1,0 +1,133 @@
+// The cabins and the trails between them.
+import shading { Vec2 }
+import ../rules/sled { CabinId }
+import ../rules/team { Leg, Miles }
+import ./path { Path }
+import ./terrain
+
+pub const cabin_spacing: F32 = 17
+
+pub type TrailId = Int
+
+// A cabin or a trail that `is_closing` takes no new traffic, and goes once it's clear.
+pub data Cabin { at: Vec2, name: Text, is_closing: Bool = false }
+
+pub data Trail { from: CabinId, to: CabinId, path: Path, miles: Miles, is_closing: Bool = false }
+
+pub type Refusal = off_the_map | on_ice | too_close | too_long | already_joined
+
+// `revision` goes up at every change, for those who keep something that's worked out from the map.
+pub type Network {
+  pub readonly cabins: Map<CabinId, Cabin> = Map(),
+  pub readonly trails: Map<TrailId, Trail> = Map(),
+  pub readonly revision: Int = 0,
+  next_id: Int = 0,
+}
+
+pub fn Network.new() -> Network { Network {} }
+
+pub table Refusal.reason(self) -> Str {
+  :off_the_map    => "That's too near the edge of the map"
+  :on_ice         => "A cabin can't stand on ice"
+  :too_close      => "That's too near another cabin"
+  :too_long       => "No team could run so far"
+  :already_joined => "A trail already joins these two"
+}
+
+// ## Questions
+
+pub fn Trail.touches(self, cabin: CabinId) -> Bool { @from == cabin or @to == cabin }
+
+pub fn Trail.other_end(self, cabin: CabinId) -> CabinId {
+  if @from == cabin { @to } else { @from }
+}
+
+pub fn Network.cabin(self, id: CabinId) -> read Cabin {
+  @cabins.get(id) else panic("there's no cabin {id}")
+}
+
+pub fn Network.trail(self, id: TrailId) -> read Trail {
+  @trails.get(id) else panic("there's no trail {id}")
+}
+
+// A trail as it's seen by a team that lives at one end of it.
+pub fn Network.leg(self, id: TrailId, home: CabinId) -> Leg {
+  Leg { trail: id, far_end: @trail(id).other_end(home), miles: @trail(id).miles }
+}
+
+pub fn Network.cabin_near(self, at: Vec2, within: F32) -> CabinId? {
+  id = try @cabins.keys().min_by(id => (@cabin(id).at - at).length())
+  if (@cabin(id).at - at).length() < within { id } else { none }
+}
+
+pub fn Network.trail_near(self, at: Vec2, within: F32) -> TrailId? {
+  id = try @trails.keys().min_by(id => @trail(id).path.distance_to(at))
+  if @trail(id).path.distance_to(at) < within { id } else { none }
+}
+
+pub fn Network.are_joined(self, a: CabinId, b: CabinId) -> Bool {
+  @trails.any((_, trail) => not trail.is_closing and trail.touches(a) and trail.other_end(a) == b)
+}
+
+// Why a cabin can't be built here, if it can't.
+pub fn Network.objection_to_cabin(self, at: Vec2) -> Refusal? {
+  if not terrain.is_inside(at) { return :off_the_map }
+  if terrain.shore_distance(at) < 1.5 { return :on_ice }
+  if @cabin_near(at, cabin_spacing) is not none { return :too_close }
+  none
+}
+
+// ## Changes
+
+fn Network.new_id(edit self) -> Int {
+  @revision += 1
+  @next_id += 1
+  @next_id - 1
+}
+
+pub fn Network.add_cabin(edit self, at: Vec2, name: Str) -> CabinId {
+  if @objection_to_cabin(at) is some(refusal) { fail refusal }
+  id = @new_id()
+  @cabins[id] = Cabin { at, name }
+  id
+}
+
+// The line that a trail would follow from one place to another by way of these points.
+pub fn path_between(start: Vec2, via: [Vec2], end: Vec2) -> Path {
+  var line: List<Vec2> = [start]
+  line.extend(via)
+  line.push(end)
+  Path.through(line)
+}
+
+pub fn Network.add_trail(edit self, from: CabinId, via: [Vec2], to: CabinId) -> TrailId {
+  if from == to { fail Refusal.too_close }
+  if @are_joined(from, to) { fail Refusal.already_joined }
+  path = path_between(@cabin(from).at, via, @cabin(to).at)
+  miles = Miles.of(path.miles()) else fail Refusal.too_long
+  id = @new_id()
+  @trails[id] = Trail { from, to, path, miles }
+  id
+}
+
+pub fn Network.set_cabin_closing(edit self, id: CabinId, is_closing: Bool) {
+  if edit @cabins.get(id) is some(cabin) { cabin.is_closing = is_closing }
+  @revision += 1
+}
+
+pub fn Network.close_trail(edit self, id: TrailId) {
+  if edit @trails.get(id) is some(trail) { trail.is_closing = true }
+  @revision += 1
+}
+
+pub fn Network.remove_trail(edit self, id: TrailId) {
+  @trails.retain((other, _) => other != id)
+  @revision += 1
+}
+
+// Its trails go with it.
+pub fn Network.remove_cabin(edit self, id: CabinId) {
+  @trails.retain((_, trail) => not trail.touches(id))
+  @cabins.retain((other, _) => other != id)
+  @revision += 1
+}

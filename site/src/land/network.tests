@@ -1,0 +1,35 @@
+import shading { vec2 }
+
+test "a cabin needs dry land and room" {
+  var network = Network()
+  first = network.add_cabin(vec2(100, 40), "First")
+  expect network.add_cabin(vec2(152, 58), "Lake") fails Refusal.on_ice
+  expect network.add_cabin(vec2(110, 40), "Near") fails Refusal.too_close
+  expect network.add_cabin(vec2(100, -10), "Sky") fails Refusal.off_the_map
+  expect network.cabins.keys() == [first]
+  expect network.cabin_near(vec2(103, 40), 4) == first
+    and network.cabin_near(vec2(105, 40), 4) is none
+}
+
+test "two cabins have at most one open trail, and it's within a team's reach" {
+  var network = Network()
+  (west, east) = (network.add_cabin(vec2(70, 45), "West"), network.add_cabin(vec2(100, 45), "East"))
+  expect network.add_trail(west, [vec2(85, 100)], east) fails Refusal.too_long
+  expect network.add_trail(west, [vec2(85, 50)], west) fails Refusal.too_close
+
+  trail = network.add_trail(west, [], east)
+  expect network.leg(trail, east).far_end == west and network.leg(trail, west).far_end == east
+  expect network.add_trail(east, [], west) fails Refusal.already_joined
+
+  network.close_trail(trail)
+  expect network.add_trail(east, [], west) succeeds
+}
+
+test "a cabin's trails go with it" {
+  var network = Network()
+  (west, east) = (network.add_cabin(vec2(70, 45), "West"), network.add_cabin(vec2(100, 45), "East"))
+  trail = network.add_trail(west, [], east)
+  expect network.trail_near(vec2(85, 46), 2) == trail
+  network.remove_cabin(east)
+  expect network.trails.is_empty() and network.cabins.keys() == [west]
+}
