@@ -1,0 +1,105 @@
+// The dispatcher decides who pulls what. It only proposes: the service refuses anything that would
+// break a rule, so a mistake here can slow the mail but can't harm a dog or lose a bag.
+import ../land/network { Network, TrailId }
+import ../rules/service { Service }
+import ../rules/sled { Sled, TeamId }
+import ../rules/team { Leg, Team, is_within_reach }
+import ./routes { Routes }
+
+// How many ticks a rested team waits away from home, in hope of a load or in sight of one.
+const short_wait = 90
+const long_wait = 600
+
+// Returns the pairs of teams that have swapped. Teams are level for just one tick, so this has to
+// be called after each.
+pub fn arrange_swaps(edit service: Service) -> List<(TeamId, TeamId)> {
+  var swapped = List<(TeamId, TeamId)>()
+  for first in 0..service.teams.size {
+    if service.teams[first].duty is not :outbound(_) { continue }
+    for second in first + 1..service.teams.size {
+      // Two teams that are running light are each on their way to fetch something.
+      if service.teams[first].load is none and service.teams[second].load is none { continue }
+      if service.swap_sleds(first, second) {
+        swapped.push((service.teams[first].id, service.teams[second].id))
+      }
+    }
+  }
+
+  swapped
+}
+
+pub fn send_teams(edit service: Service, network: Network, routes: Routes) {
+  // Sleds leave a cabin in the order that they came. One that leaves is taken off the list.
+  var sled_index: Size = 0
+  while sled_index < service.waiting.size {
+    if not send_sled(edit service, sled_index, network, routes) { sled_index += 1 }
+  }
+
+  for index in 0..service.teams.size {
+    :away(leg) = service.teams[index].duty else continue
+    if not should_wait(service.teams[index], leg, service, routes) {
+      _ = service.send_light(index, leg)
+    }
+  }
+}
+
+// A visitor that's going that way anyway comes first, and then the team that has been idle longest.
+fn send_sled(edit service: Service, sled_index: Size, network: Network, routes: Routes) -> Bool {
+  sled = service.waiting[sled_index]
+  trail = routes.trail_for(sled) else return false
+  able = positions(service.teams, team => {
+    team.cabin() == sled.at and team.can_set_out(network.leg(trail, team.home), sled)
+  })
+
+  best = able.max_by(k => (service.teams[k].home != sled.at, service.teams[k].idle_for))
+  if best is some(index) {
+    return service.send(index, network.leg(trail, service.teams[index].home), sled_index)
+  }
+
+  fetch(edit service, sled, trail, network)
+  false
+}
+
+// If no team that lives where a sled stands could ever take it, one comes from the next cabin.
+fn fetch(edit service: Service, sled: Sled, trail: TrailId, network: Network) {
+  next_cabin = network.trail(trail).other_end(sled.at)
+  leg = network.leg(trail, next_cabin)
+  if service.teams.any(team => team.home == sled.at and could_pull(team, sled, leg)) { return }
+  if service.teams.any(team => team.cabin() == sled.at and team.leg() == leg) { return }
+
+  index = service.teams.find_where(team => {
+    team.home == next_cabin
+      and team.duty is :home
+      and team.is_ready()
+      and could_pull(team, sled, leg)
+  }) else return
+
+  _ = service.send_light(index, leg)
+}
+
+fn could_pull(team: Team, sled: Sled, leg: Leg) -> Bool {
+  sled.brought_by != team.id and is_within_reach(leg.miles, team.dogs, sled.bags)
+}
+
+// A team away from home waits for a return load, unless there's work for it at home.
+fn should_wait(team: Team, leg: Leg, service: Service, routes: Routes) -> Bool {
+  if service.waiting.any(sled => sled.at == team.home and routes.trail_for(sled) is not none) {
+    return false
+  }
+
+  is_load_coming = service.teams.any(other => {
+    sled = other.load else return false
+    other.cabin() == leg.far_end and routes.next_trail(leg.far_end, sled.to) == leg.trail
+  })
+
+  team.idle_for < (if is_load_coming { long_wait } else { short_wait })
+}
+
+fn positions(teams: [Team], is_wanted: fn(Team) -> Bool) -> List<Size> {
+  var found = List<Size>()
+  for index, team in teams {
+    if is_wanted(team) { found.push(index) }
+  }
+
+  found
+}
