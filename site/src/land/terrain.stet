@@ -65,6 +65,6 @@ pub fn forest(at: Vec2) -> F32 {
 
 // How many miles of open snow one mile here is worth.
 pub fn going(at: Vec2) -> F32 {
-  on_land = 1 + forest(at) * 0.4 + upland(at) * 1.4
+  on_land = 1 + forest(at) * 0.25 + upland(at) * 1.4
   mix(0.7, on_land, smoothstep(-0.5, 0.5, shore_distance(at)))
 }
