@@ -1,0 +1,45 @@
+// These tests open the page on a GPU that's drawn in software, and look at its picture.
+import shading { Vec2, vec2 }
+import test_tabs { BrowserTab, TestColor, css, open_blank_tab, open_tab, wait }
+
+with test_tabs
+
+const width = 960
+const height = 600
+
+// Drawing is slow, so it's off except while a test looks.
+fn open_valley() -> BrowserTab {
+  tab = open_blank_tab()
+  tab.add_gpu()
+  tab.resize(width, height)
+  tab.visit("/")
+  wait(40ms)
+  tab.set_gpu_drawing(false)
+  tab
+}
+
+// The first view is 150 miles high, and its top left corner is 40 miles above the map's.
+fn pixel_of(at: Vec2) -> (F64, F64) { (F64(at.x) * 4, F64(at.y + 40) * 4) }
+
+fn color_of(tab: BrowserTab, at: Vec2) -> TestColor {
+  (x, y) = pixel_of(at)
+  tab.color_at(css("canvas"), x, y)
+}
+
+test "the first screen has an afterglow, blue snow and darker ice" {
+  set_time_limit(120s)
+  tab = open_valley()
+  (afterglow, zenith) = (color_of(tab, vec2(47, -12.5)), color_of(tab, vec2(200, -38)))
+  expect afterglow.r > 220 and afterglow.r > afterglow.b
+  expect zenith.b > zenith.r + 40 and zenith.r < 80
+
+  (snow, ice) = (color_of(tab, vec2(160, 22)), color_of(tab, vec2(146, 63)))
+  expect snow.b > snow.r + 30 and snow.r > 90
+  expect ice.r < snow.r - 25 and ice.b > ice.r + 40
+}
+
+test "without a GPU, the page says what it needs" {
+  tab = open_tab("/")
+  wait(100ms)
+  expect tab.is_visible("This page needs WebGPU.")
+}

@@ -1,0 +1,38 @@
+// The light. The sun never rises and never quite sets: it sinks behind the mountains in the
+// northwest, and then creeps back.
+import math { tau }
+import shading { Rgb, Vec2, cos, exp, rgb, smoothstep, vec2 }
+
+const cycle_seconds: F32 = 320
+
+// Where the shadow of something a mile high would end.
+pub const shadow_fall = vec2(1.5, 0.85)
+
+pub const lamp_color = rgb(1, 0.52, 0.16)
+
+// `glow` is 1.0 when the sun is nearest, and 0.0 in the deepest blue. `pixel` is the width of one
+// of the picture's pixels, in miles.
+pub data Dusk { time: F32, glow: F32, aurora: F32, skylight: Rgb, sunlight: Rgb, pixel: F32 }
+
+pub fn Dusk.new(time: F32, pixel: F32) -> Dusk {
+  glow = 0.5 + 0.5 * cos(time / cycle_seconds * tau + 0.7)
+  Dusk {
+    time,
+    glow,
+    aurora: smoothstep(0.7, 0.15, glow),
+    skylight: rgb(0.05, 0.105, 0.3).mix(rgb(0.115, 0.215, 0.54), glow),
+    sunlight: rgb(0.035, 0.1, 0.11).mix(rgb(0.46, 0.22, 0.14), smoothstep(0.15, 1, glow)),
+    pixel,
+  }
+}
+
+// The light on a surface that gets this share of the afterglow.
+pub fn Dusk.light(self, exposure: F32) -> Rgb { @skylight + @sunlight * exposure }
+
+// How much of a pixel a shape covers, given the distance to its outline, which is negative inside.
+pub fn Dusk.cover(self, distance: F32) -> F32 { smoothstep(@pixel * 0.7, @pixel * -0.7, distance) }
+
+// The cold haze that gathers at the foot of the mountains.
+pub fn Dusk.through_haze(self, color: Rgb, at: Vec2) -> Rgb {
+  color.mix(@light(0.25), exp(-max(at.y, 0) / 11) * 0.5)
+}

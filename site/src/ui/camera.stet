@@ -1,0 +1,61 @@
+// The part of the valley that the window shows.
+import shading { Camera2d, Vec2, vec2 }
+import extra/gestures { Motion, Placement }
+import ../land/terrain
+import ../scene/sky
+
+const most_pixels_to_a_mile = 34.0
+
+// `width` and `height` are the window's, in CSS pixels.
+pub type Camera { pub readonly width: F64, pub readonly height: F64, place: Placement }
+
+// It opens on the first three towns, with the sky above them.
+pub fn Camera.new(width: F64, height: F64) -> Camera {
+  scale = height / 150
+  left = min(112 - width / scale / 2, 62)
+  var camera = Camera { width, height, place: Placement { x: -left * scale, y: 40 * scale, scale } }
+  camera.keep_in_bounds()
+  camera
+}
+
+pub fn Camera.resize(edit self, width: F64, height: F64) {
+  (@width, @height) = (width, height)
+  @keep_in_bounds()
+}
+
+pub fn Camera.follow(edit self, motion: Motion) {
+  @place.follow(
+    motion,
+    min_scale: @least_scale(),
+    max_scale: max(most_pixels_to_a_mile, @least_scale()),
+  )
+  @keep_in_bounds()
+}
+
+// At this scale, the valley and its sky just cover the window.
+fn Camera.least_scale(self) -> F64 {
+  max(@width / F64(terrain.size.x), @height / F64(terrain.size.y + sky.height))
+}
+
+fn Camera.keep_in_bounds(edit self) {
+  scale = max(@place.scale, @least_scale())
+  @place = Placement {
+    x: min(max(@place.x, @width - F64(terrain.size.x) * scale), 0),
+    y: min(max(@place.y, @height - F64(terrain.size.y) * scale), F64(sky.height) * scale),
+    scale,
+  }
+}
+
+pub fn Camera.place_under(self, x: F64, y: F64) -> Vec2 {
+  (east, south) = @place.point_under(x, y)
+  vec2(F32(east), F32(south))
+}
+
+pub fn Camera.pixel_of(self, at: Vec2) -> (F64, F64) {
+  (@place.x + F64(at.x) * @place.scale, @place.y + F64(at.y) * @place.scale)
+}
+
+pub fn Camera.shown(self) -> Camera2d {
+  top_left = @place_under(0, 0)
+  Camera2d { top_left, size: @place_under(@width, @height) - top_left }
+}
