@@ -4,7 +4,9 @@ import gpu
 import graphics
 import extra/gestures
 import ./scene/painter { Painter }
+import ./scene/scenery { Scenery }
 import ./ui/camera { Camera }
+import ./world { World }
 
 var screen: HTMLCanvasElement? = none
 var has_gpu: Bool? = none
@@ -27,13 +29,16 @@ task find_gpu {
 task play {
   run while @has_gpu == true and @screen is some(canvas)
 
-  var painter = Painter()
+  var painter = Painter(), scenery = Scenery()
+  world = World(1)
   @lens = Camera(max(F64(canvas.client_width), 1), max(F64(canvas.client_height), 1))
   loop {
     now = await Window.next_frame()
     graphics.resize_to_display(canvas)
     @lens.resize(max(F64(canvas.client_width), 1), max(F64(canvas.client_height), 1))
-    painter.draw(canvas, @lens.shown(), F32(now / 1000))
+    scenery.follow(world, 0)
+    painter.follow(world.network)
+    painter.draw(canvas, scenery.stage(world), @lens.shown(), F32(now / 1000))
   }
 }
 

@@ -38,6 +38,36 @@ test "the first screen has an afterglow, blue snow and darker ice" {
   expect ice.r < snow.r - 25 and ice.b > ice.r + 40
 }
 
+// How many of the pixels in a square around a place pass a test.
+fn count_near(tab: BrowserTab, at: Vec2, radius: Int, is_wanted: fn(TestColor) -> Bool) -> Int {
+  var count = 0
+  for dx in -radius..=radius {
+    for dy in -radius..=radius {
+      if is_wanted(color_of(tab, at + vec2(F32(dx), F32(dy)) * 0.5)) { count += 1 }
+    }
+  }
+
+  count
+}
+
+fn is_dark(color: TestColor) -> Bool { color.r < 75 and color.g < 85 and color.b < 110 }
+
+fn is_lamplit(color: TestColor) -> Bool { color.r > 220 and color.g > 170 and color.b < 160 }
+
+test "there are woods, lit cabins, and a dark town that has no mail yet" {
+  set_time_limit(120s)
+  tab = open_valley()
+  expect count_near(tab, vec2(60, 104), 4, is_dark) > 15
+  expect count_near(tab, vec2(160, 22), 4, is_dark) == 0
+
+  // These are windows of Halfway House, and of the post office in Kettle Creek.
+  expect count_near(tab, vec2(70.8, 50.2), 1, is_lamplit) > 0
+  expect count_near(tab, vec2(205, 42), 2, is_lamplit) == 0
+
+  pennant = color_of(tab, vec2(33.2, 34.8))
+  expect pennant.r > 180 and pennant.g < 110
+}
+
 test "without a GPU, the page says what it needs" {
   tab = open_tab("/")
   wait(100ms)

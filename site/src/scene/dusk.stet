@@ -1,7 +1,7 @@
 // The light. The sun never rises and never quite sets: it sinks behind the mountains in the
 // northwest, and then creeps back.
 import math { tau }
-import shading { Rgb, Vec2, cos, exp, rgb, smoothstep, vec2 }
+import shading { Rgb, Rgba, Vec2, cos, exp, rgb, smoothstep, vec2, white }
 
 const cycle_seconds: F32 = 320
 
@@ -28,6 +28,11 @@ pub fn Dusk.new(time: F32, pixel: F32) -> Dusk {
 
 // The light on a surface that gets this share of the afterglow.
 pub fn Dusk.light(self, exposure: F32) -> Rgb { @skylight + @sunlight * exposure }
+
+// What to multiply the snow by, for a shadow whose depth is from 0.0 to 1.0.
+pub fn Dusk.shadow(self, depth: F32) -> Rgba {
+  white.mix(rgb(0.5, 0.66, 0.84), depth * (0.45 + @glow * 0.4)).opaque()
+}
 
 // How much of a pixel a shape covers, given the distance to its outline, which is negative inside.
 pub fn Dusk.cover(self, distance: F32) -> F32 { smoothstep(@pixel * 0.7, @pixel * -0.7, distance) }

@@ -1,20 +1,108 @@
 // Draws a frame, from the ground up.
 import browser
-import graphics { Frame, Texture }
-import shading { Camera2d, black }
+import gpu { Buffer }
+import graphics { Fragment, Frame, RenderPass, Texture }
+import shading { Camera2d, Rgb, black, transparent }
+import ../land/network { Network }
 import ./dusk { Dusk }
+import ./figure { Figure }
 import ./ground
+import ./lamps { Lamp }
+import ./stage { Stage }
+import ./trees { Tree }
 
-// All that's kept on the GPU. If the browser takes that away, a new Painter is made.
-pub type Painter { chart: Texture }
+// All that's kept on the GPU. If the browser takes that away, a new Painter is made. `revision` is
+// that of the network for which the trees were felled.
+pub type Painter { chart: Texture, wild_trees: List<Tree>, trees: Buffer<Tree>, revision: Int = -1 }
 
-pub fn Painter.new() -> Painter { Painter { chart: ground.draw_chart() } }
+pub fn Painter.new() -> Painter {
+  wild_trees = trees.wild()
+  Painter { chart: ground.draw_chart(), trees: Buffer.of(wild_trees), wild_trees }
+}
 
-pub fn Painter.draw(edit self, canvas: HTMLCanvasElement, view: Camera2d, time: F32) {
-  frame = Frame(canvas)
-  dusk = Dusk(time, view.size.y / F32(frame.height))
+pub fn Painter.follow(edit self, network: Network) {
+  if @revision == network.revision { return }
+  @revision = network.revision
+  @trees = Buffer.of(trees.left_standing(@wild_trees, network))
+}
+
+// What lights one frame: the sky, and a picture of the lamplight that falls on the ground.
+data Lighting { dusk: Dusk, view: Camera2d, pools: Texture }
+
+fn Lighting.lamplight(self, pixel: Fragment) -> Rgb {
+  @pools.sample((pixel.position_2d() - @view.top_left) / @view.size).rgb()
+}
+
+pub fn Painter.draw(self, canvas: HTMLCanvasElement, stage: Stage, view: Camera2d, time: F32) {
+  var frame = Frame(canvas)
+  (lamps, figures) = (Buffer.of(stage.lamps), Buffer.of(stage.figures))
+  pools = frame.render_to_texture(
+    frame.width / 4 + 1,
+    frame.height / 4 + 1,
+    transparent,
+    (edit pass) => {
+      pass.camera = view
+      pass.draw_quads(
+        lamps,
+        :screen,
+        lamp => lamp.pool_quad(),
+        (pixel, lamp) => lamp.light_at(pixel.uv),
+      )
+    },
+  )
+
+  lighting = Lighting { dusk: Dusk(time, view.size.y / F32(frame.height)), view, pools }
   frame.render_to_screen(black, (edit pass) => {
     pass.camera = view
-    pass.fill(pixel => ground.color_at(pixel.position_2d(), @chart, black, dusk))
+    @draw_ground(edit pass, lighting)
+    @draw_shadows(edit pass, figures, lighting.dusk)
+    @draw_standing(edit pass, figures, lighting)
+    draw_air(edit pass, lamps)
   })
+}
+
+fn Painter.draw_ground(self, edit pass: RenderPass, lighting: Lighting) {
+  pass.fill(
+    pixel => ground.color_at(pixel.position_2d(), @chart, lighting.lamplight(pixel), lighting.dusk)
+  )
+}
+
+fn Painter.draw_shadows(self, edit pass: RenderPass, figures: Buffer<Figure>, dusk: Dusk) {
+  pass.draw_quads(
+    @trees,
+    :multiply,
+    tree => tree.shadow_quad(),
+    (pixel, _) => dusk.shadow(trees.shadow_at(pixel.uv) * 0.6),
+  )
+  pass.draw_quads(
+    figures,
+    :multiply,
+    item => item.shadow_quad(),
+    (pixel, _) => dusk.shadow(figure.shadow_at(pixel.uv)),
+  )
+}
+
+// The trees can all go first, since any that would stand in front of a figure has been felled.
+fn Painter.draw_standing(self, edit pass: RenderPass, figures: Buffer<Figure>, lighting: Lighting) {
+  pass.draw_quads(
+    @trees,
+    :alpha,
+    tree => tree.quad(),
+    (pixel, tree) => tree.color_at(pixel.position_2d(), lighting.lamplight(pixel), lighting.dusk),
+  )
+  pass.draw_quads(
+    figures,
+    :premultiplied,
+    item => item.quad(),
+    (pixel, item) => item.color_at(pixel.position_2d(), lighting.lamplight(pixel), lighting.dusk),
+  )
+}
+
+fn draw_air(edit pass: RenderPass, lamps: Buffer<Lamp>) {
+  pass.draw_quads(
+    lamps,
+    :screen,
+    lamp => lamp.halo_quad(),
+    (pixel, lamp) => lamp.light_at(pixel.uv),
+  )
 }

@@ -1,0 +1,64 @@
+// All that's on the snow at one moment, as lists that are ready for the GPU.
+import shading { random, rgb, srgb, vec2 }
+import ../land/towns { Town }
+import ../rules/sled { CabinId }
+import ../world { World }
+import ./buildings
+import ./dusk { lamp_color }
+import ./figure { Figure }
+import ./lamps { Lamp }
+import ./lots { Lots }
+
+const log_brown = rgb(0.36, 0.17, 0.08)
+const house_paints = [rgb(0.42, 0.08, 0.05), log_brown, rgb(0.1, 0.2, 0.22), rgb(0.5, 0.33, 0.1)]
+
+// A town puts up another house whenever it has had this many bags.
+const bags_to_a_house = 25
+const first_houses = 4
+
+pub data Stage { figures: List<Figure> = [], lamps: List<Lamp> = [] }
+
+pub fn Stage.add_buildings(edit self, world: World, all_lots: Map<CabinId, Lots>) {
+  for id, cabin in world.network.cabins {
+    at = cabin.at + lots.building_offset
+    if towns.town_at(id) is some(town) {
+      level: F32 = if world.is_served(town) { 1 } else { 0.25 }
+      @add_building(Figure { kind: :post_office, at, color: srgb(town.hex), size: 1.12, level })
+      if all_lots.get(id) is some(room) { @add_houses(town, room, world) }
+    } else {
+      level: F32 = if world.teams_at(id) > 0 and not cabin.is_closing { 1 } else { 0 }
+      @add_building(Figure { kind: :cabin, at, color: log_brown, size: 0.95, level })
+    }
+  }
+}
+
+// The houses stay dark until the mail comes.
+fn Stage.add_houses(edit self, town: Town, room: Lots, world: World) {
+  count = min(first_houses + world.received[town.cabin()] / bags_to_a_house, room.houses.size)
+  level: F32 = if world.is_served(town) { 1 } else { 0 }
+  for k, at in room.houses[..count] {
+    color = house_paints[(k + town.cabin()) % house_paints.size]
+    @add_building(Figure { kind: :house, at, color, size: 0.56 + random(k) * 0.14, level })
+  }
+}
+
+fn Stage.add_building(edit self, building: Figure) {
+  @figures.push(building)
+  color = lamp_color * building.level
+  @lamps.push(Lamp {
+    at: building.at + vec2(0, 2) * building.size,
+    height: 3.5 * building.size,
+    reach: 10 * building.size,
+    color: color * 0.75,
+  })
+
+  if building.kind != :house {
+    post = buildings.lantern * building.size
+    @lamps.push(Lamp {
+      at: building.at + vec2(post.x, 0),
+      height: -post.y,
+      reach: 11,
+      color: color * 0.7,
+    })
+  }
+}
