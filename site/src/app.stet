@@ -4,12 +4,12 @@ import gpu
 import graphics
 import extra/gestures
 import ./scene/painter { Painter }
-import ./scene/scenery { Scenery }
 import ./ui/camera { Camera }
-import ./world { World }
+import ./valley { Valley }
 
 var screen: HTMLCanvasElement? = none
 var has_gpu: Bool? = none
+var valley = Valley(1)
 var lens = Camera(1200, 750)
 var pointers = gestures.Pointers()
 
@@ -29,16 +29,18 @@ task find_gpu {
 task play {
   run while @has_gpu == true and @screen is some(canvas)
 
-  var painter = Painter(), scenery = Scenery()
-  world = World(1)
+  var painter = Painter(), last_frame = await Window.next_frame()
   @lens = Camera(max(F64(canvas.client_width), 1), max(F64(canvas.client_height), 1))
   loop {
     now = await Window.next_frame()
     graphics.resize_to_display(canvas)
     @lens.resize(max(F64(canvas.client_width), 1), max(F64(canvas.client_height), 1))
-    scenery.follow(world, 0)
-    painter.follow(world.network)
-    painter.draw(canvas, scenery.stage(world), @lens.shown(), F32(now / 1000))
+
+    // A hidden tab gets no frames, so the gap is limited.
+    @valley.advance(min(now - last_frame, 250) / 1000)
+    last_frame = now
+    painter.follow(@valley.world.network)
+    painter.draw(canvas, @valley.stage(), @lens.shown(), F32(@valley.scenery.time))
   }
 }
 

@@ -1,6 +1,8 @@
 // These tests open the page on a GPU that's drawn in software, and look at its picture.
 import shading { Vec2, vec2 }
 import test_tabs { BrowserTab, TestColor, css, open_blank_tab, open_tab, wait }
+import ./land/towns { Town }
+import ./world { World }
 
 with test_tabs
 
@@ -66,6 +68,39 @@ test "there are woods, lit cabins, and a dark town that has no mail yet" {
 
   pennant = color_of(tab, vec2(33.2, 34.8))
   expect pennant.r > 180 and pennant.g < 110
+}
+
+fn is_colored(color: TestColor, town: Town) -> Bool {
+  match town {
+    :ansel => color.r > 170 and color.g < 110 and color.b < 100
+    :ravensby => color.r > 190 and color.g > 150 and color.b < 90
+    else => color.r < 110 and color.g > 150 and color.g > color.b
+  }
+}
+
+// The page's world is the same as this one, so this says where to look.
+fn opening_world() -> World { Valley(1).world }
+
+test "each team that's well out on a trail is seen there, with its dogs ahead of its mail" {
+  set_time_limit(120s)
+  (tab, world) = (open_valley(), opening_world())
+  var seen = 0
+  for team in world.service.teams {
+    (some(leg), some(sled)) = (team.leg(), team.load) else continue
+    done = 1 - F32(team.run_left) / F32(team.whole_run(leg))
+    if done < 0.25 or done > 0.75 or team.halt_left > 0 { continue }
+
+    trail = world.network.trail(leg.trail)
+    way: F32 = if trail.to == team.cabin() { 1 } else { -1 }
+    middle = trail.path.distance_after(if way > 0 { done } else { 1 - done })
+    (front, back) = (trail.path.point_at(middle + way * 3), trail.path.point_at(middle - way * 4))
+    town = Town.all[sled.to]
+    expect count_near(tab, back - vec2(0, 1.5), 6, color => is_colored(color, town)) > 0
+    expect count_near(tab, front, 4, color => color.b < 110) > 3
+    seen += 1
+  }
+
+  expect seen >= 2
 }
 
 test "without a GPU, the page says what it needs" {

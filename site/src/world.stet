@@ -145,7 +145,7 @@ pub fn World.tick(edit self) -> List<Event> {
 fn World.post_mail(edit self) {
   for town in Town.all {
     eagerness = min(F64(@received[town.cabin()]) / 300, 1)
-    if not @rng.chance(0.075 + eagerness * 0.04) { continue }
+    if not @rng.chance(0.1 + eagerness * 0.02) { continue }
     (from, addressee) = (town.cabin(), @rng.choice(@correspondents(town)) else continue)
     if @sleds_between(from, addressee.cabin()) < most_sleds_between_towns {
       bags = Bags.of(@rng.between(1, most_bags)) else panic("that's within the range")

@@ -21,7 +21,7 @@ pub fn Brush.oval(self, center: Vec2, radii: Vec2) -> F32 {
 
 pub fn Brush.box(self, center: Vec2, half_size: Vec2) -> F32 {
   beyond = (@at - center).abs() - half_size
-  max(beyond.x, beyond.y)
+  beyond.max(Vec2.zero()).length() + min(max(beyond.x, beyond.y), 0)
 }
 
 // A line with round ends, whose radius changes evenly along it.

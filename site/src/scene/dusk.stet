@@ -15,13 +15,13 @@ pub const lamp_color = rgb(1, 0.52, 0.16)
 pub data Dusk { time: F32, glow: F32, aurora: F32, skylight: Rgb, sunlight: Rgb, pixel: F32 }
 
 pub fn Dusk.new(time: F32, pixel: F32) -> Dusk {
-  glow = 0.5 + 0.5 * cos(time / cycle_seconds * tau + 0.7)
+  glow = 0.5 + 0.5 * cos(time / cycle_seconds * tau - 0.65)
   Dusk {
     time,
     glow,
     aurora: smoothstep(0.7, 0.15, glow),
-    skylight: rgb(0.05, 0.105, 0.3).mix(rgb(0.115, 0.215, 0.54), glow),
-    sunlight: rgb(0.035, 0.1, 0.11).mix(rgb(0.46, 0.22, 0.14), smoothstep(0.15, 1, glow)),
+    skylight: rgb(0.06, 0.125, 0.34).mix(rgb(0.115, 0.215, 0.54), glow),
+    sunlight: rgb(0.07, 0.18, 0.17).mix(rgb(0.46, 0.22, 0.14), smoothstep(0.15, 1, glow)),
     pixel,
   }
 }

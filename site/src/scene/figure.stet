@@ -3,6 +3,8 @@
 import shading { Quad, Rgb, Rgba, Vec2, smoothstep, vec2, white }
 import ./brush { Brush }
 import ./buildings
+import ./dogs
+import ./sleds
 import ./dusk { Dusk, shadow_fall }
 
 // `reach` is how far it extends to either side of its foot. Both are in miles, at a size of 1.0.
@@ -10,10 +12,29 @@ pub table Kind | reach: F32 | height: F32 {
   cabin        | 4.6        | 7.2
   post_office  | 5.4        | 11
   house        | 4.6        | 7.2
+  running_dog  | 1.6        | 2.5
+  sitting_dog  | 1.1        | 2.2
+  curled_dog   | 1.1        | 1.4
+  sled         | 2.5        | 4.3
+  musher       | 1.1        | 3.2
 }
 
-// `level` is how brightly a building's windows are lit, from 0.0 to 1.0.
-pub data Figure { kind: Kind, at: Vec2, color: Rgb = white, size: F32 = 1, level: F32 = 0 }
+// `level` is how brightly a building's windows are lit, how fast a creature is going, or how many
+// bags a sled has. `phase` is how far a creature is through its stride, its wag or its breath.
+pub data Figure {
+  kind: Kind,
+  at: Vec2,
+  heading: Vec2 = vec2(1, 0),
+  color: Rgb = white,
+  size: F32 = 1,
+  level: F32 = 0,
+  phase: F32 = 0,
+}
+
+// Where a point of its body is seen. The ground is foreshortened, and height goes up the picture.
+pub fn Figure.point(self, ahead: F32, up: F32, right: F32 = 0) -> Vec2 {
+  (@heading * ahead + @heading.perpendicular() * right) * vec2(1, 0.72) - vec2(0, up)
+}
 
 pub fn Figure.quad(self) -> Quad {
   (reach, height) = (@kind.reach * @size, @kind.height * @size)
@@ -35,6 +56,11 @@ pub fn Figure.color_at(self, at: Vec2, lamplight: Rgb, dusk: Dusk) -> Rgba {
   match @kind {
     :cabin | :house => buildings.paint_cabin(edit brush, self)
     :post_office => buildings.paint_post_office(edit brush, self, dusk.time)
+    :running_dog => dogs.paint_running(edit brush, self)
+    :sitting_dog => dogs.paint_sitting(edit brush, self)
+    :curled_dog => dogs.paint_curled(edit brush, self)
+    :sled => sleds.paint_sled(edit brush, self)
+    :musher => sleds.paint_musher(edit brush, self)
   }
 
   brush.color

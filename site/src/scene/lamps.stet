@@ -7,7 +7,10 @@ pub data Lamp { at: Vec2, height: F32, reach: F32, color: Rgb = lamp_color }
 
 pub fn Lamp.pool_quad(self) -> Quad { Quad.rectangle(@at, vec2(2, 1.45) * @reach, 0) }
 
-pub fn Lamp.halo_quad(self) -> Quad { Quad.square(@at - vec2(0, @height), @reach * 0.22) }
+// Light that's only thrown along the ground has no halo.
+pub fn Lamp.halo_quad(self) -> Quad {
+  Quad.square(@at - vec2(0, @height), min(@height, @reach * 0.25))
+}
 
 pub fn Lamp.light_at(self, uv: Vec2) -> Rgba {
   distance = (uv * 2 - 1).length()

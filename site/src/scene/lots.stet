@@ -25,6 +25,7 @@ pub fn around(id: CabinId, network: Network) -> Lots {
     taken.extend([yard + vec2(F32(x), -3.5), yard + vec2(F32(x), -6.5)])
   }
 
+  taken.push(yard + vec2(0, -11))
   beds = choose_beds(yard, edit taken)
   Lots {
     beds,
@@ -40,7 +41,7 @@ fn choose_beds(yard: Vec2, edit taken: List<Vec2>) -> List<Vec2> {
 
   var beds = List<Vec2>()
   for _ in 0..most_teams_at_a_cabin {
-    bed = places.min_by(at => max(4.8 - room_at(at, taken), 0) * 6 + (at - yard).length())
+    bed = places.min_by(at => max(5.3 - room_at(at, taken), 0) * 6 + (at - yard).length())
       else panic("there are places")
     beds.push(bed)
     taken.push(bed)

@@ -55,6 +55,7 @@ pub fn Painter.draw(self, canvas: HTMLCanvasElement, stage: Stage, view: Camera2
   frame.render_to_screen(black, (edit pass) => {
     pass.camera = view
     @draw_ground(edit pass, lighting)
+    draw_markings(edit pass, stage, lighting.dusk)
     @draw_shadows(edit pass, figures, lighting.dusk)
     @draw_standing(edit pass, figures, lighting)
     draw_air(edit pass, lamps)
@@ -64,6 +65,21 @@ pub fn Painter.draw(self, canvas: HTMLCanvasElement, stage: Stage, view: Camera2
 fn Painter.draw_ground(self, edit pass: RenderPass, lighting: Lighting) {
   pass.fill(
     pixel => ground.color_at(pixel.position_2d(), @chart, lighting.lamplight(pixel), lighting.dusk)
+  )
+}
+
+fn draw_markings(edit pass: RenderPass, stage: Stage, dusk: Dusk) {
+  pass.draw_quads(
+    Buffer.of(stage.rings),
+    :alpha,
+    ring => ring.quad(),
+    (pixel, ring) => ring.color_at(pixel.position_2d(), dusk),
+  )
+  pass.draw_quads(
+    Buffer.of(stage.strokes),
+    :alpha,
+    stroke => stroke.quad(dusk),
+    (pixel, stroke) => stroke.color_at(pixel.uv, dusk),
   )
 }
 

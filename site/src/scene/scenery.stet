@@ -3,12 +3,15 @@ import ../rules/sled { CabinId }
 import ../world { World }
 import ./lots { Lots }
 import ./stage { Stage }
+import ./staging_teams
+import ./troupe { Troupe }
 
 // `time` is in seconds. `revision` is that of the network for which the lots were chosen.
 pub type Scenery {
   pub readonly time: F64 = 0,
   all_lots: Map<CabinId, Lots> = Map(),
   revision: Int = -1,
+  pub readonly troupe: Troupe = Troupe(),
 }
 
 pub fn Scenery.new() -> Scenery { Scenery {} }
@@ -20,11 +23,27 @@ pub fn Scenery.follow(edit self, world: World, seconds: F32) {
     @revision = world.network.revision
     @all_lots = Map.of(world.network.cabins.keys(), id => (id, lots.around(id, world.network)))
   }
+
+  @troupe.follow(world, @all_lots, seconds)
 }
 
 pub fn Scenery.stage(self, world: World) -> Stage {
   var stage = Stage {}
   stage.add_buildings(world, @all_lots)
+  @add_teams(edit stage, world)
   stage.figures.sort_by(figure => figure.at.y)
   stage
+}
+
+fn Scenery.add_teams(self, edit stage: Stage, world: World) {
+  for index, team in world.service.teams {
+    staging_teams.add_bed(edit stage, team, troupe.bed_of(index, world, @all_lots))
+    if @troupe.crews.get(team.id) is some(crew) {
+      staging_teams.add_team(edit stage, team, crew, F32(@time))
+    }
+  }
+
+  for sled in world.service.waiting + world.service.teams.filter_map(team => team.load) {
+    if @troupe.sleds.get(sled.id) is some(actor) { staging_teams.add_sled(edit stage, sled, actor) }
+  }
 }

@@ -8,6 +8,7 @@ import ./dusk { lamp_color }
 import ./figure { Figure }
 import ./lamps { Lamp }
 import ./lots { Lots }
+import ./markings { Ring, Stroke }
 
 const log_brown = rgb(0.36, 0.17, 0.08)
 const house_paints = [rgb(0.42, 0.08, 0.05), log_brown, rgb(0.1, 0.2, 0.22), rgb(0.5, 0.33, 0.1)]
@@ -16,7 +17,12 @@ const house_paints = [rgb(0.42, 0.08, 0.05), log_brown, rgb(0.1, 0.2, 0.22), rgb
 const bags_to_a_house = 25
 const first_houses = 4
 
-pub data Stage { figures: List<Figure> = [], lamps: List<Lamp> = [] }
+pub data Stage {
+  figures: List<Figure> = [],
+  lamps: List<Lamp> = [],
+  strokes: List<Stroke> = [],
+  rings: List<Ring> = [],
+}
 
 pub fn Stage.add_buildings(edit self, world: World, all_lots: Map<CabinId, Lots>) {
   for id, cabin in world.network.cabins {
@@ -47,7 +53,7 @@ fn Stage.add_building(edit self, building: Figure) {
   color = lamp_color * building.level
   @lamps.push(Lamp {
     at: building.at + vec2(0, 2) * building.size,
-    height: 3.5 * building.size,
+    height: 0,
     reach: 10 * building.size,
     color: color * 0.75,
   })

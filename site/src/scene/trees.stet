@@ -35,7 +35,7 @@ pub fn left_standing(trees: [Tree], network: Network) -> List<Tree> {
   }
 
   for id, cabin in network.cabins {
-    clear_around(edit cleared, cabin.at, if towns.town_at(id) is none { 11 } else { 17 })
+    clear_around(edit cleared, cabin.at, if towns.town_at(id) is none { 14 } else { 18 })
   }
 
   trees.filter(tree => {

@@ -1,0 +1,30 @@
+// The world together with its scenery, moving in real time.
+import ./scene/scenery { Scenery }
+import ./scene/stage { Stage }
+import ./world { World, ticks_per_second }
+
+// The service has been running for this long when the page opens, so there's something to see.
+const head_start_seconds = 75
+
+// `unspent` is the part of a tick that has passed but hasn't been run.
+pub type Valley { pub world: World, pub readonly scenery: Scenery, unspent: F64 = 0.5 }
+
+pub fn Valley.new(seed: Int) -> Valley {
+  var valley = Valley { world: World(seed), scenery: Scenery() }
+  valley.advance(head_start_seconds)
+  valley
+}
+
+// The scenery catches up every few ticks, so that it moves smoothly however long the step is.
+pub fn Valley.advance(edit self, seconds: F64) {
+  @unspent += seconds * ticks_per_second
+  loop {
+    ticks = @unspent.to_int_clamped(0, 6)
+    @unspent -= F64(ticks)
+    for _ in 0..ticks { _ = @world.tick() }
+    @scenery.follow(@world, F32(ticks) / ticks_per_second)
+    if @unspent < 1 { return }
+  }
+}
+
+pub fn Valley.stage(self) -> Stage { @scenery.stage(@world) }
