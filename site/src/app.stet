@@ -39,7 +39,8 @@ task play {
     // A hidden tab gets no frames, so the gap is limited.
     @valley.advance(min(now - last_frame, 250) / 1000)
     last_frame = now
-    painter.follow(@valley.world.network)
+    fresh_tracks = @valley.scenery.take_fresh_tracks()
+    painter.follow(@valley.world.network, fresh_tracks)
     painter.draw(canvas, @valley.stage(), @lens.shown(), F32(@valley.scenery.time))
   }
 }

@@ -1,36 +1,22 @@
 // These tests open the page on a GPU that's drawn in software, and look at its picture.
 import shading { Vec2, vec2 }
-import test_tabs { BrowserTab, TestColor, css, open_blank_tab, open_tab, wait }
+import test_tabs { BrowserTab, open_tab, wait }
 import ./land/towns { Town }
-import ./world { World }
+import ./looking { color_of, count_near, is_colored, is_dark, is_lamplit, open_valley }
 
 with test_tabs
 
-const width = 960
-const height = 600
-
-// Drawing is slow, so it's off except while a test looks.
-fn open_valley() -> BrowserTab {
-  tab = open_blank_tab()
-  tab.add_gpu()
-  tab.resize(width, height)
-  tab.visit("/")
-  wait(40ms)
-  tab.set_gpu_drawing(false)
-  tab
-}
-
-// The first view is 150 miles high, and its top left corner is 40 miles above the map's.
-fn pixel_of(at: Vec2) -> (F64, F64) { (F64(at.x) * 4, F64(at.y + 40) * 4) }
-
-fn color_of(tab: BrowserTab, at: Vec2) -> TestColor {
-  (x, y) = pixel_of(at)
-  tab.color_at(css("canvas"), x, y)
-}
-
-test "the first screen has an afterglow, blue snow and darker ice" {
-  set_time_limit(120s)
+// Opening the page is slow, so one visit serves for all of these.
+test "the first screen shows the land, the settlements, the teams and their tracks" {
+  set_time_limit(180s)
   tab = open_valley()
+  expect_afterglow_snow_and_ice(tab)
+  expect_woods_and_buildings(tab)
+  expect_dogs_ahead_of_their_mail(tab)
+  expect_tracks(tab)
+}
+
+fn expect_afterglow_snow_and_ice(tab: BrowserTab) {
   (afterglow, zenith) = (color_of(tab, vec2(47, -12.5)), color_of(tab, vec2(200, -38)))
   expect afterglow.r > 220 and afterglow.r > afterglow.b
   expect zenith.b > zenith.r + 40 and zenith.r < 80
@@ -40,25 +26,7 @@ test "the first screen has an afterglow, blue snow and darker ice" {
   expect ice.r < snow.r - 25 and ice.b > ice.r + 40
 }
 
-// How many of the pixels in a square around a place pass a test.
-fn count_near(tab: BrowserTab, at: Vec2, radius: Int, is_wanted: fn(TestColor) -> Bool) -> Int {
-  var count = 0
-  for dx in -radius..=radius {
-    for dy in -radius..=radius {
-      if is_wanted(color_of(tab, at + vec2(F32(dx), F32(dy)) * 0.5)) { count += 1 }
-    }
-  }
-
-  count
-}
-
-fn is_dark(color: TestColor) -> Bool { color.r < 75 and color.g < 85 and color.b < 110 }
-
-fn is_lamplit(color: TestColor) -> Bool { color.r > 220 and color.g > 170 and color.b < 160 }
-
-test "there are woods, lit cabins, and a dark town that has no mail yet" {
-  set_time_limit(120s)
-  tab = open_valley()
+fn expect_woods_and_buildings(tab: BrowserTab) {
   expect count_near(tab, vec2(60, 104), 4, is_dark) > 15
   expect count_near(tab, vec2(160, 22), 4, is_dark) == 0
 
@@ -70,20 +38,9 @@ test "there are woods, lit cabins, and a dark town that has no mail yet" {
   expect pennant.r > 180 and pennant.g < 110
 }
 
-fn is_colored(color: TestColor, town: Town) -> Bool {
-  match town {
-    :ansel => color.r > 170 and color.g < 110 and color.b < 100
-    :ravensby => color.r > 190 and color.g > 150 and color.b < 90
-    else => color.r < 110 and color.g > 150 and color.g > color.b
-  }
-}
-
-// The page's world is the same as this one, so this says where to look.
-fn opening_world() -> World { Valley(1).world }
-
-test "each team that's well out on a trail is seen there, with its dogs ahead of its mail" {
-  set_time_limit(120s)
-  (tab, world) = (open_valley(), opening_world())
+// The page opens on the same world as this, which says where to look.
+fn expect_dogs_ahead_of_their_mail(tab: BrowserTab) {
+  world = Valley(1).world
   var seen = 0
   for team in world.service.teams {
     (some(leg), some(sled)) = (team.leg(), team.load) else continue
@@ -101,6 +58,17 @@ test "each team that's well out on a trail is seen there, with its dogs ahead of
   }
 
   expect seen >= 2
+}
+
+// How sharply the color zigzags, down a line that crosses a place.
+fn roughness(tab: BrowserTab, at: Vec2) -> Int {
+  reds = List.filled_by(25, k => Int(color_of(tab, at + vec2(0, F32(k - 12) / 4)).r))
+  List.filled_by(23, k => (reds[k] - 2 * reds[k + 1] + reds[k + 2]).abs()).sum()
+}
+
+fn expect_tracks(tab: BrowserTab) {
+  // The wind has rippled the open snow a little too.
+  expect roughness(tab, vec2(99, 91.5)) > 3 * roughness(tab, vec2(160, 22))
 }
 
 test "without a GPU, the page says what it needs" {

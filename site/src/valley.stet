@@ -7,7 +7,7 @@ import ./world { World, ticks_per_second }
 const head_start_seconds = 75
 
 // `unspent` is the part of a tick that has passed but hasn't been run.
-pub type Valley { pub world: World, pub readonly scenery: Scenery, unspent: F64 = 0.5 }
+pub type Valley { pub world: World, pub scenery: Scenery, unspent: F64 = 0.5 }
 
 pub fn Valley.new(seed: Int) -> Valley {
   var valley = Valley { world: World(seed), scenery: Scenery() }

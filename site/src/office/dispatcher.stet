@@ -2,13 +2,16 @@
 // break a rule, so a mistake here can slow the mail but can't harm a dog or lose a bag.
 import ../land/network { Network, TrailId }
 import ../rules/service { Service }
-import ../rules/sled { Sled, TeamId }
+import ../rules/sled { CabinId, Sled, TeamId }
 import ../rules/team { Leg, Team, is_within_reach }
 import ./routes { Routes }
 
 // How many ticks a rested team waits away from home, in hope of a load or in sight of one.
 const short_wait = 90
 const long_wait = 600
+
+// Teams leave a cabin in single file, at least this many ticks apart on any one trail.
+const headway = 130
 
 // Returns the pairs of teams that have swapped. Teams are level for just one tick, so this has to
 // be called after each.
@@ -37,9 +40,8 @@ pub fn send_teams(edit service: Service, network: Network, routes: Routes) {
 
   for index in 0..service.teams.size {
     :away(leg) = service.teams[index].duty else continue
-    if not should_wait(service.teams[index], leg, service, routes) {
-      _ = service.send_light(index, leg)
-    }
+    if should_wait(service.teams[index], leg, service, routes) { continue }
+    if is_clear(leg.trail, leg.far_end, service) { _ = service.send_light(index, leg) }
   }
 }
 
@@ -47,6 +49,7 @@ pub fn send_teams(edit service: Service, network: Network, routes: Routes) {
 fn send_sled(edit service: Service, sled_index: Size, network: Network, routes: Routes) -> Bool {
   sled = service.waiting[sled_index]
   trail = routes.trail_for(sled) else return false
+  if not is_clear(trail, sled.at, service) { return false }
   able = positions(service.teams, team => {
     team.cabin() == sled.at and team.can_set_out(network.leg(trail, team.home), sled)
   })
@@ -75,6 +78,16 @@ fn fetch(edit service: Service, sled: Sled, trail: TrailId, network: Network) {
   }) else return
 
   _ = service.send_light(index, leg)
+}
+
+fn is_clear(trail: TrailId, from: CabinId, service: Service) -> Bool {
+  not service.teams.any(team => {
+    leg = team.leg() else return false
+    leg.trail == trail
+      and team.is_running()
+      and team.cabin() != from
+      and team.whole_run(leg) - team.run_left < headway
+  })
 }
 
 fn could_pull(team: Team, sled: Sled, leg: Leg) -> Bool {

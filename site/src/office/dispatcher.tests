@@ -1,5 +1,4 @@
 import shading { vec2 }
-import ../rules/sled { CabinId }
 
 const west = 0
 const middle = 1
@@ -91,4 +90,14 @@ test "two teams that go to fetch each other's sleds don't turn each other back" 
   expect line.service.send_light(0, leg) and line.service.send_light(1, line.network.leg(3, middle))
   for _ in 0..team.light_ticks(leg.miles) { _ = line.tick() }
   expect line.service.teams.all(team => team.duty is :away(_))
+}
+
+test "two sleds for the same trail leave one behind the other, in the order that they came" {
+  var line = Line([west, west])
+  line.service.post(west, middle, 1)
+  line.service.post(west, middle, 2)
+  for _ in 0..headway { _ = line.tick() }
+  expect line.service.waiting.map(sled => sled.bags) == [2]
+  _ = line.tick()
+  expect line.service.waiting.is_empty()
 }

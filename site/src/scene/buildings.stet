@@ -1,4 +1,4 @@
-// Log cabins, houses and post offices.
+// Log cabins, houses, post offices, and the stakes that mark a trail.
 import shading { Vec2, fract, noise, rgb, sin, smoothstep, vec2, white }
 import ./brush { Brush }
 import ./figure { Figure }
@@ -43,6 +43,11 @@ fn paint_roof(edit brush: Brush, seed: Vec2) {
   brush.paint(quilt, white * (0.82 + smoothstep(-3, -5.8, brush.at.y) * 0.3 - brush.at.x * 0.025))
   brush.paint(brush.box(chimney_top + vec2(0, 1), vec2(0.42, 0.9)), rgb(0.2, 0.17, 0.17))
   brush.paint(brush.oval(chimney_top + vec2(0, 0.1), vec2(0.55, 0.2)), white)
+}
+
+pub fn paint_stake(edit brush: Brush) {
+  brush.paint(brush.line(vec2(0, 0), vec2(0.05, -1.5), 0.07), timber)
+  brush.paint(brush.line(vec2(0.04, -1.2), vec2(0.05, -1.6), 0.13), rgb(1, 0.16, 0.06))
 }
 
 // A post office is a cabin with a gable, and flies its town's color.

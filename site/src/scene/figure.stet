@@ -12,6 +12,7 @@ pub table Kind | reach: F32 | height: F32 {
   cabin        | 4.6        | 7.2
   post_office  | 5.4        | 11
   house        | 4.6        | 7.2
+  stake        | 0.5        | 2
   running_dog  | 1.6        | 2.5
   sitting_dog  | 1.1        | 2.2
   curled_dog   | 1.1        | 1.4
@@ -56,6 +57,7 @@ pub fn Figure.color_at(self, at: Vec2, lamplight: Rgb, dusk: Dusk) -> Rgba {
   match @kind {
     :cabin | :house => buildings.paint_cabin(edit brush, self)
     :post_office => buildings.paint_post_office(edit brush, self, dusk.time)
+    :stake => buildings.paint_stake(edit brush)
     :running_dog => dogs.paint_running(edit brush, self)
     :sitting_dog => dogs.paint_sitting(edit brush, self)
     :curled_dog => dogs.paint_curled(edit brush, self)

@@ -71,10 +71,13 @@ pub fn color_at(at: Vec2, chart: Texture, lamplight: Rgb, dusk: Dusk) -> Rgb {
 
 // The wind sweeps the ice bare in streaks, and there it mirrors the sky.
 fn ice(at: Vec2, shore: F32, snow: Rgb, dusk: Dusk) -> Rgb {
-  mirrored = sky.aurora(vec2(at.x * 1.5, -24 - (noise(at * 0.05) - 0.5) * 22), dusk)
+  mirrored = sky.aurora(
+    vec2(at.x * 0.7 + noise(at * vec2(0.08, 0.9)) * 3, -24 - (noise(at * 0.05) - 0.5) * 22),
+    dusk,
+  )
   clear = dusk.skylight * rgb(0.16, 0.56, 0.6) * (1 + max(shore, -12) * 0.025)
     + dusk.sunlight * (noise(at * vec2(0.04, 0.12)).powi(2) * 0.14)
-    + mirrored * 0.3
+    + mirrored * 0.22
   seam = noise(at * vec2(0.11, 0.17) + noise(at * 0.8) * 0.16) - 0.5
   cracks = smoothstep(0.006 + dusk.pixel * 0.05, 0, seam.abs()) * smoothstep(-2, -5, shore)
   streaks =

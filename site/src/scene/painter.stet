@@ -9,18 +9,26 @@ import ./figure { Figure }
 import ./ground
 import ./lamps { Lamp }
 import ./stage { Stage }
+import ./tracks { Laid, Track }
 import ./trees { Tree }
 
 // All that's kept on the GPU. If the browser takes that away, a new Painter is made. `revision` is
 // that of the network for which the trees were felled.
-pub type Painter { chart: Texture, wild_trees: List<Tree>, trees: Buffer<Tree>, revision: Int = -1 }
+pub type Painter {
+  chart: Texture,
+  wild_trees: List<Tree>,
+  trees: Buffer<Tree>,
+  tracks: Laid,
+  revision: Int = -1,
+}
 
 pub fn Painter.new() -> Painter {
   wild_trees = trees.wild()
-  Painter { chart: ground.draw_chart(), trees: Buffer.of(wild_trees), wild_trees }
+  Painter { chart: ground.draw_chart(), trees: Buffer.of(wild_trees), wild_trees, tracks: Laid() }
 }
 
-pub fn Painter.follow(edit self, network: Network) {
+pub fn Painter.follow(edit self, network: Network, fresh_tracks: [Track]) {
+  @tracks.add(fresh_tracks)
   if @revision == network.revision { return }
   @revision = network.revision
   @trees = Buffer.of(trees.left_standing(@wild_trees, network))
@@ -65,6 +73,17 @@ pub fn Painter.draw(self, canvas: HTMLCanvasElement, stage: Stage, view: Camera2
 fn Painter.draw_ground(self, edit pass: RenderPass, lighting: Lighting) {
   pass.fill(
     pixel => ground.color_at(pixel.position_2d(), @chart, lighting.lamplight(pixel), lighting.dusk)
+  )
+  pass.draw_quads(
+    @tracks.pieces,
+    :premultiplied,
+    track => track.quad(lighting.dusk),
+    (pixel, track) => track.color_at(
+      pixel.uv,
+      pixel.position_2d(),
+      lighting.lamplight(pixel),
+      lighting.dusk,
+    ),
   )
 }
 

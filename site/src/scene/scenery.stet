@@ -4,14 +4,18 @@ import ../world { World }
 import ./lots { Lots }
 import ./stage { Stage }
 import ./staging_teams
+import ./tracks { Track, Tracker }
 import ./troupe { Troupe }
 
-// `time` is in seconds. `revision` is that of the network for which the lots were chosen.
+// `time` is in seconds. `revision` is that of the network for which the lots were chosen
+// and the trails were staked out.
 pub type Scenery {
   pub readonly time: F64 = 0,
   all_lots: Map<CabinId, Lots> = Map(),
   revision: Int = -1,
   pub readonly troupe: Troupe = Troupe(),
+  tracker: Tracker = Tracker(),
+  trails: Stage = Stage {},
 }
 
 pub fn Scenery.new() -> Scenery { Scenery {} }
@@ -22,13 +26,17 @@ pub fn Scenery.follow(edit self, world: World, seconds: F32) {
   if @revision != world.network.revision {
     @revision = world.network.revision
     @all_lots = Map.of(world.network.cabins.keys(), id => (id, lots.around(id, world.network)))
+    @trails = Stage.of_trails(world.network)
   }
 
   @troupe.follow(world, @all_lots, seconds)
+  @tracker.follow(world, @troupe, F32(@time))
 }
 
+pub fn Scenery.take_fresh_tracks(edit self) -> List<Track> { @tracker.take_fresh() }
+
 pub fn Scenery.stage(self, world: World) -> Stage {
-  var stage = Stage {}
+  var stage = copy @trails
   stage.add_buildings(world, @all_lots)
   @add_teams(edit stage, world)
   stage.figures.sort_by(figure => figure.at.y)

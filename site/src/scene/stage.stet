@@ -1,5 +1,6 @@
 // All that's on the snow at one moment, as lists that are ready for the GPU.
-import shading { random, rgb, srgb, vec2 }
+import shading { random, rgb, rgba, srgb, vec2 }
+import ../land/network { Network }
 import ../land/towns { Town }
 import ../rules/sled { CabinId }
 import ../world { World }
@@ -10,6 +11,7 @@ import ./lamps { Lamp }
 import ./lots { Lots }
 import ./markings { Ring, Stroke }
 
+const packed_snow = rgba(0.03, 0.07, 0.3, 0.3)
 const log_brown = rgb(0.36, 0.17, 0.08)
 const house_paints = [rgb(0.42, 0.08, 0.05), log_brown, rgb(0.1, 0.2, 0.22), rgb(0.5, 0.33, 0.1)]
 
@@ -22,6 +24,25 @@ pub data Stage {
   lamps: List<Lamp> = [],
   strokes: List<Stroke> = [],
   rings: List<Ring> = [],
+}
+
+// A trail is a band of packed snow with stakes along it. They're pulled up when it's closed.
+pub fn Stage.of_trails(network: Network) -> Stage {
+  var stage = Stage {}
+  for _, trail in network.trails {
+    path = trail.path
+    stage.strokes.append(markings.strokes_along(path.points, 2.3, packed_snow, softness: 1.2))
+    if trail.is_closing { continue }
+    for k in 6..path.points.size - 5 by 3 {
+      side = (path.points[k + 1] - path.points[k]).normalize_or_zero().perpendicular()
+      stage.figures.push(Figure {
+        kind: :stake,
+        at: path.points[k] + side * (if k % 2 == 0 { 2.8 } else { -2.8 }),
+      })
+    }
+  }
+
+  stage
 }
 
 pub fn Stage.add_buildings(edit self, world: World, all_lots: Map<CabinId, Lots>) {
