@@ -1,17 +1,18 @@
-// The page. It finds a GPU, and draws the valley on each frame.
+// The page. It finds a GPU, and then moves the valley on and draws it on each frame.
 import browser
 import gpu
 import graphics
 import extra/gestures
+import widgets/toasts
 import ./scene/painter { Painter }
-import ./ui/camera { Camera }
-import ./valley { Valley }
+import ./ui/labels { Labels }
+import ./ui/session
+
+// A hidden tab gets no frames, so the gap between two is limited.
+const longest_frame_ms = 250
 
 var screen: HTMLCanvasElement? = none
 var has_gpu: Bool? = none
-var valley = Valley(1)
-var lens = Camera(1200, 750)
-var pointers = gestures.Pointers()
 
 // A browser may take its GPU away, as after a long sleep, and then have none for a while.
 task find_gpu {
@@ -30,33 +31,31 @@ task play {
   run while @has_gpu == true and @screen is some(canvas)
 
   var painter = Painter(), last_frame = await Window.next_frame()
-  @lens = Camera(max(F64(canvas.client_width), 1), max(F64(canvas.client_height), 1))
   loop {
     now = await Window.next_frame()
     graphics.resize_to_display(canvas)
-    @lens.resize(max(F64(canvas.client_width), 1), max(F64(canvas.client_height), 1))
-
-    // A hidden tab gets no frames, so the gap is limited.
-    @valley.advance(min(now - last_frame, 250) / 1000)
+    session.fit(max(F64(canvas.client_width), 1), max(F64(canvas.client_height), 1))
+    fresh_tracks = session.advance(min(now - last_frame, longest_frame_ms) / 1000)
     last_frame = now
-    fresh_tracks = @valley.scenery.take_fresh_tracks()
-    painter.follow(@valley.world.network, fresh_tracks)
-    painter.draw(canvas, @valley.stage(), @lens.shown(), F32(@valley.scenery.time))
+    painter.follow(session.valley.world.network, fresh_tracks)
+    painter.draw(canvas, session.stage(), session.lens.shown(), F32(session.valley.scenery.time))
   }
 }
 
 view Page() {
-  <main>
+  <main class="dark">
     <canvas
       role="img"
-      aria-label="A snowy valley at dusk"
+      aria-label="A snowy valley at dusk, where dog teams relay sleds of mail from cabin to cabin"
       on.mount={@screen = element}
-      on.pointerdown={@pointers.press(event)}
-      on.pointermove={if @pointers.move(event) is some(motion) { @lens.follow(motion) }}
-      on.pointerup={@pointers.lift(event)}
-      on.pointercancel={@pointers.cancel(event)}
-      on.wheel.prevent={@lens.follow(gestures.wheel(event, always_zooms: true))}
+      on.pointerdown={session.press(event)}
+      on.pointermove={session.move(event)}
+      on.pointerup={session.lift(event)}
+      on.pointercancel={session.cancel(event)}
+      on.wheel.prevent={session.look(gestures.wheel(event, always_zooms: true))}
     ></canvas>
-    if @has_gpu == false { <p>"This page needs WebGPU."</p> }
+    if @has_gpu == true { <Labels/> }
+    if @has_gpu == false { <p class="panel apology">"This page needs WebGPU."</p> }
+    <toasts.ToastList/>
   </main>
 }

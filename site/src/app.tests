@@ -1,8 +1,11 @@
 // These tests open the page on a GPU that's drawn in software, and look at its picture.
 import shading { Vec2, vec2 }
-import test_tabs { BrowserTab, open_tab, wait }
+import test_tabs { BrowserTab, css, open_tab, wait }
 import ./land/towns { Town }
-import ./looking { color_of, count_near, is_colored, is_dark, is_lamplit, open_valley }
+import ./looking {
+  color_of, count_near, is_colored, is_dark, is_lamplit, open_valley, drag, point_at, redraw,
+}
+import ./valley
 
 with test_tabs
 
@@ -40,7 +43,7 @@ fn expect_woods_and_buildings(tab: BrowserTab) {
 
 // The page opens on the same world as this, which says where to look.
 fn expect_dogs_ahead_of_their_mail(tab: BrowserTab) {
-  world = Valley(1).world
+  world = valley.Valley(1).world
   var seen = 0
   for team in world.service.teams {
     (some(leg), some(sled)) = (team.leg(), team.load) else continue
@@ -69,6 +72,35 @@ fn roughness(tab: BrowserTab, at: Vec2) -> Int {
 fn expect_tracks(tab: BrowserTab) {
   // The wind has rippled the open snow a little too.
   expect roughness(tab, vec2(99, 91.5)) > 3 * roughness(tab, vec2(160, 22))
+}
+
+test "two drags take a trail to Kettle Creek by way of a new cabin, and its windows light up" {
+  set_time_limit(180s)
+  tab = open_valley()
+  expect tab.texts(css(".label", showing: "Kettle Creek")) == ["no mail yet Kettle Creek"]
+
+  point_at(tab, Town.ravensby.at)
+  tab.pointer_down()
+  point_at(tab, vec2(200, 20))
+  expect tab.texts(css(".caption")) == ["No team could run so far without a relay cabin"]
+  tab.pointer_up()
+  expect tab.is_visible("No team could run so far without a relay cabin.")
+
+  point_at(tab, Town.ravensby.at)
+  tab.pointer_down()
+  point_at(tab, vec2(166, 20))
+  redraw(tab)
+  expect tab.texts(css(".caption")) == ["42 miles, for teams of 6 or more"]
+  expect count_near(tab, vec2(150, 20), 2, color => color.r > 230 and color.g > 200) > 0
+  tab.pointer_up()
+
+  drag(tab, [vec2(166, 20), vec2(185, 34), Town.kettle_creek.at])
+  redraw(tab)
+  expect tab.texts(css(".label", showing: "Otter Slide")) == ["no dogs Otter Slide"]
+  expect tab.texts(css(".label", showing: "Kettle Creek")) == ["no dogs Kettle Creek"]
+  expect count_near(tab, vec2(205, 42), 2, is_lamplit) > 0
+  expect count_near(tab, vec2(166, 16.5), 2, is_dark) > 5
+  expect color_of(tab, vec2(150, 20)).r < color_of(tab, vec2(150, 24)).r - 10
 }
 
 test "without a GPU, the page says what it needs" {

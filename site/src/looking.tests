@@ -20,6 +20,25 @@ pub fn open_valley() -> BrowserTab {
 // The first view is 150 miles high, and its top left corner is 40 miles above the map's.
 pub fn pixel_of(at: Vec2) -> (F64, F64) { (F64(at.x) * 4, F64(at.y + 40) * 4) }
 
+pub fn point_at(tab: BrowserTab, at: Vec2) {
+  (x, y) = pixel_of(at)
+  tab.point_at(css("canvas"), x, y)
+}
+
+pub fn drag(tab: BrowserTab, line: [Vec2]) {
+  point_at(tab, line[0])
+  tab.pointer_down()
+  for at in line[1..] { point_at(tab, at) }
+  tab.pointer_up()
+}
+
+// Brings the picture up to date.
+pub fn redraw(tab: BrowserTab) {
+  tab.set_gpu_drawing(true)
+  wait(40ms)
+  tab.set_gpu_drawing(false)
+}
+
 pub fn color_of(tab: BrowserTab, at: Vec2) -> TestColor {
   (x, y) = pixel_of(at)
   tab.color_at(css("canvas"), x, y)

@@ -1,11 +1,12 @@
 // The cabins and the trails between them.
 import shading { Vec2 }
 import ../rules/sled { CabinId }
-import ../rules/team { Leg, Miles }
+import ../rules/team { Leg, Miles, longest_leg }
 import ./path { Path }
 import ./terrain
 
 pub const cabin_spacing: F32 = 17
+pub const yard_radius: F32 = 4
 
 pub type TrailId = Int
 
@@ -14,7 +15,7 @@ pub data Cabin { at: Vec2, name: Text, is_closing: Bool = false }
 
 pub data Trail { from: CabinId, to: CabinId, path: Path, miles: Miles, is_closing: Bool = false }
 
-pub type Refusal = off_the_map | on_ice | too_close | too_long | already_joined
+pub type Refusal = off_the_map | on_ice | too_close | too_long | already_joined | passes_a_cabin
 
 // `revision` goes up at every change, for those who keep something that's worked out from the map.
 pub type Network {
@@ -30,8 +31,9 @@ pub table Refusal.reason(self) -> Str {
   :off_the_map    => "That's too near the edge of the map"
   :on_ice         => "A cabin can't stand on ice"
   :too_close      => "That's too near another cabin"
-  :too_long       => "No team could run so far"
+  :too_long       => "No team could run so far without a relay cabin"
   :already_joined => "A trail already joins these two"
+  :passes_a_cabin => "A trail has to stop at any cabin that it comes to"
 }
 
 // ## Questions
@@ -77,6 +79,16 @@ pub fn Network.objection_to_cabin(self, at: Vec2) -> Refusal? {
   none
 }
 
+// Why a trail can't follow this path, if it can't. It may end where there's no cabin yet.
+pub fn Network.objection_to_trail(self, from: CabinId, path: Path, to: CabinId?) -> Refusal? {
+  if to == from { return :too_close }
+  if to is some(end) and @are_joined(from, end) { return :already_joined }
+  if path.miles() > longest_leg { return :too_long }
+  is_in_the_way =
+    @cabins.any((id, cabin) => id != from and id != to and path.distance_to(cabin.at) < yard_radius)
+  if is_in_the_way { :passes_a_cabin } else { none }
+}
+
 // ## Changes
 
 fn Network.new_id(edit self) -> Int {
@@ -92,19 +104,10 @@ pub fn Network.add_cabin(edit self, at: Vec2, name: Str) -> CabinId {
   id
 }
 
-// The line that a trail would follow from one place to another by way of these points.
-pub fn path_between(start: Vec2, via: [Vec2], end: Vec2) -> Path {
-  var line: List<Vec2> = [start]
-  line.extend(via)
-  line.push(end)
-  Path.through(line)
-}
-
 pub fn Network.add_trail(edit self, from: CabinId, via: [Vec2], to: CabinId) -> TrailId {
-  if from == to { fail Refusal.too_close }
-  if @are_joined(from, to) { fail Refusal.already_joined }
-  path = path_between(@cabin(from).at, via, @cabin(to).at)
-  miles = Miles.of(path.miles()) else fail Refusal.too_long
+  path = Path.between(@cabin(from).at, via, @cabin(to).at)
+  if @objection_to_trail(from, path, to) is some(refusal) { fail refusal }
+  miles = Miles.of(path.miles()) else panic("a longer trail is refused")
   id = @new_id()
   @trails[id] = Trail { from, to, path, miles }
   id

@@ -30,6 +30,13 @@ pub fn Path.through(line: [Vec2]) -> Path {
   Path { points, length: length_of(points), efforts }
 }
 
+pub fn Path.between(start: Vec2, via: [Vec2], end: Vec2) -> Path {
+  var line: List<Vec2> = [start]
+  line.extend(via)
+  line.push(end)
+  Path.through(line)
+}
+
 fn length_of(line: [Vec2]) -> F32 {
   var length: F32 = 0
   for k in 1..line.size { length += (line[k] - line[k - 1]).length() }

@@ -3,7 +3,7 @@
 // these methods, so its rules hold whatever the dispatcher asks for.
 //
 // Time is counted in ticks, and so is strength: a tick of running uses up one.
-import ./sled { Bags, CabinId, Sled, TeamId, bags_on }
+import ./sled { Bags, CabinId, Sled, TeamId, bags_on, most_bags }
 
 pub const longest_leg = 70
 
@@ -59,6 +59,16 @@ pub fn light_ticks(miles: Miles) -> Size { 12 * miles }
 // Whether a fresh team of this size could pull the bags that far, and still get back.
 pub fn is_within_reach(miles: Miles, dogs: Dogs, bags: Bags) -> Bool {
   run_ticks(miles, dogs, bags) + light_ticks(miles) <= full_strength(dogs)
+}
+
+pub const team_sizes: [Dogs; _] = [4, 6, 8]
+
+// The smallest team that can take a full sled along a trail. The largest can take one along any.
+pub fn dogs_needed(miles: Miles) -> Dogs {
+  claim is_within_reach(miles, result, most_bags)
+
+  if is_within_reach(miles, 4, most_bags) { return 4 }
+  if is_within_reach(miles, 6, most_bags) { 6 } else { 8 }
 }
 
 pub fn Team.new(id: TeamId, home: CabinId, dogs: Dogs) -> Team {

@@ -1,0 +1,76 @@
+// The page's state, and all that the player can do to it.
+import extra/gestures { Motion }
+import widgets/toasts
+import ../scene/stage { Stage }
+import ../scene/tracks { Track }
+import ../valley { Valley }
+import ./camera { Camera }
+import ./sketch { Sketch }
+
+pub var valley = Valley(1)
+pub var lens = Camera(1200, 750)
+pub var drawing: Sketch? = none
+
+var pointers = gestures.Pointers()
+var has_been_fitted = false
+
+pub live plan = @drawing.map(line => line.plan(@valley.world.network))
+
+// ## Frames
+
+pub fn fit(width: F64, height: F64) {
+  if not @has_been_fitted {
+    (@lens, @has_been_fitted) = (Camera(width, height), true)
+  } else if (width, height) != (@lens.width, @lens.height) {
+    @lens.resize(width, height)
+  }
+}
+
+// Returns the tracks that have been laid since the last call.
+pub fn advance(seconds: F64) -> List<Track> {
+  @valley.advance(seconds)
+  @valley.scenery.take_fresh_tracks()
+}
+
+pub fn stage() -> Stage {
+  var shown = @valley.stage()
+  if @plan is some(plan) { plan.show(edit shown) }
+  shown
+}
+
+// ## The pointer
+
+// A drag that starts on a cabin draws a trail, and any other moves the map.
+pub fn press(event: PointerEvent) {
+  @pointers.press(event)
+  @drawing = none
+  at = @lens.place_under(event.x, event.y)
+  cabin = sketch.cabin_under(at, @valley.world.network) else return
+  if @pointers.count() == 1 and event.button == 0 { @drawing = Sketch(cabin, at) }
+}
+
+pub fn move(event: PointerEvent) {
+  motion = @pointers.move(event) else return
+  if edit @drawing is some(line) {
+    line.extend(@lens.place_under(event.x, event.y))
+  } else {
+    look(motion)
+  }
+}
+
+pub fn lift(event: PointerEvent) {
+  is_tap = @pointers.lift(event)
+  line = @drawing.take() else return
+  if is_tap { return }
+  _ = line.build(edit @valley.world) catch refusal {
+    toasts.show("{refusal.reason()}.", kind: :warning)
+    return
+  }
+}
+
+pub fn cancel(event: PointerEvent) {
+  @pointers.cancel(event)
+  @drawing = none
+}
+
+pub fn look(motion: Motion) { @lens.follow(motion) }
