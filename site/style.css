@@ -6,14 +6,27 @@
   --radius: 10px;
   --font-size: 14px;
   --font-heading: "Iowan Old Style", "Palatino Linotype", Palatino, Georgia, serif;
-  --night: rgb(11 19 48 / 0.84);
+  --night: rgb(11 19 48 / 0.93);
   --snow: #eef2ff;
   --frost: #aebbe6;
   --lamp: #ffcf7d;
 }
 
 html, body { height: 100%; overflow: hidden; background: #16245a; }
-main { color: var(--snow); user-select: none; }
+
+main {
+  --background: #0b1330;
+  --card: #1a2650;
+  --popover: #111b40;
+  --muted: #1a2650;
+  --secondary: #22305f;
+  --accent: #2b3b72;
+  --border: #33447e;
+  --input: #33447e;
+  color: var(--snow);
+  user-select: none;
+}
+
 canvas { position: fixed; inset: 0; width: 100%; height: 100%; touch-action: none; cursor: grab; }
 
 .panel {
@@ -31,13 +44,86 @@ canvas { position: fixed; inset: 0; width: 100%; height: 100%; touch-action: non
 
 /* Words on the map */
 
-.labels { position: fixed; inset: 0; overflow: hidden; pointer-events: none; }
+.labels { position: fixed; inset: 0; overflow: clip; pointer-events: none; }
 
 .label, .caption { position: absolute; translate: -50% -100%; white-space: nowrap; }
 .label { display: grid; justify-items: center; gap: 2px; font: italic 13px/1.2 var(--font-heading); }
-.label span { text-shadow: 0 1px 2px #0b1330, 0 0 6px #0b1330; }
-.label.town span { padding: 2px 9px; border-radius: 1em; background: var(--night); font: 600 14px/1.3 var(--font-heading); }
+.label button { pointer-events: auto; font: inherit; text-shadow: 0 1px 2px #0b1330, 0 0 6px #0b1330; }
+.label.town button { padding: 2px 9px; border-radius: 1em; background: var(--night); font: 600 14px/1.3 var(--font-heading); }
 .label small { padding: 1px 7px; border-radius: 1em; background: var(--lamp); color: #2b1a05; font: 600 11px/1.4 var(--font-sans); }
 
 .caption { margin: 0; padding: 3px 10px; border-radius: 1em; background: var(--night); color: var(--lamp); }
 .caption.refused { color: #ffa79c; }
+
+/* The title */
+
+.masthead { position: fixed; top: 0.9rem; left: 1.3rem; right: 1.3rem; pointer-events: none; text-shadow: 0 1px 8px #0b1330; }
+.masthead h1 { margin: 0; font: 500 clamp(1.25rem, 2.2vw, 1.9rem)/1.2 var(--font-heading); }
+.masthead p { margin: 0.2rem 0 0; color: var(--lamp); }
+
+/* The ledger */
+
+.ledger {
+  bottom: 0.7rem;
+  left: 50%;
+  translate: -50%;
+  width: min(100% - 1.4rem, 76rem);
+  display: flex;
+  align-items: center;
+  gap: 0.5rem 1.5rem;
+  padding-block: 0.55rem;
+  color: var(--frost);
+  font-size: 12px;
+  font-variant-numeric: tabular-nums;
+  white-space: nowrap;
+}
+
+.ledger p, .ledger ul { margin: 0; padding: 0; }
+.ledger b { color: var(--snow); font-size: 15px; font-weight: 600; }
+.figure b { display: block; font-size: 18px; }
+.controls { display: flex; gap: 0.4rem; align-items: center; }
+
+.balance { flex: 1 1 0; display: grid; gap: 2px; }
+.balance ul { display: flex; gap: 0.8em; list-style: none; }
+.balance li::before { content: "● "; color: var(--share); }
+.bar { display: flex; height: 5px; overflow: hidden; border-radius: 3px; }
+.bar i { background: var(--share); transition: flex-grow 0.4s; }
+.balance :nth-child(1) { --share: #7fe6c3; }
+.balance :nth-child(2) { --share: #ffb45e; }
+.balance :nth-child(3) { --share: #7f95dd; }
+
+/* The inspector */
+
+.inspector { top: 0.8rem; right: 0.8rem; width: 19.5rem; max-height: calc(100dvh - 10rem); overflow-y: auto; font-size: 13px; }
+.inspector header { display: flex; justify-content: space-between; align-items: center; }
+.inspector h2 { margin: 0; font: 500 1.25rem/1.2 var(--font-heading); }
+.inspector p { margin: 0.4rem 0; color: var(--frost); }
+.choices { display: flex; gap: 0.4rem; margin-top: 0.5rem; }
+.choices button { flex: 1; padding-inline: 0.3rem; font-size: 13px; }
+
+.teams { margin: 0; padding: 0; list-style: none; }
+.teams li { display: grid; grid-template-columns: 1fr 6rem auto; align-items: center; column-gap: 0.5rem; padding: 0.25rem 0; border-top: 1px solid var(--border); }
+.teams meter { width: 100%; }
+.teams button { grid-row: span 2; }
+.teams small { grid-column: span 2; color: var(--frost); font-size: 12px; }
+.teams .leaving b { text-decoration: line-through; }
+
+/* Other controls, and small windows */
+
+.zoom { position: fixed; right: 0.3rem; bottom: 5.4rem; }
+.help { max-width: 36rem; white-space: normal; font-size: 14px; }
+.help p { margin-block: 0.8em; }
+
+@media (max-width: 1000px) {
+  .ledger { flex-wrap: wrap; justify-content: space-between; column-gap: 0.8rem; }
+  .balance { flex-basis: 45%; }
+  .zoom { bottom: 9rem; }
+}
+
+@media (max-width: 620px) {
+  .balance { flex-basis: 100%; grid-template-columns: auto 1fr; align-items: baseline; }
+  .balance ul { justify-content: end; font-size: 11px; }
+  .balance .bar, .zoom { display: none; }
+  .figure b { font-size: 15px; }
+  .inspector { inset: auto 0.7rem 0.7rem; z-index: 1; width: auto; max-height: 45dvh; background: var(--background); }
+}

@@ -3,10 +3,16 @@ import browser
 import gpu
 import graphics
 import extra/gestures
+import extra/zoomable/buttons
 import widgets/toasts
+import widgets/tooltips
 import ./scene/painter { Painter }
 import ./ui/labels { Labels }
 import ./ui/session
+import ./ui/reports
+import ./ui/inspector { Inspector }
+import ./ui/controls { Controls }
+import ./ui/ledger { Ledger }
 
 // A hidden tab gets no frames, so the gap between two is limited.
 const longest_frame_ms = 250
@@ -43,7 +49,7 @@ task play {
 }
 
 view Page() {
-  <main class="dark">
+  <main class="dark" on.keydown={controls.press_key(event)}>
     <canvas
       role="img"
       aria-label="A snowy valley at dusk, where dog teams relay sleds of mail from cabin to cabin"
@@ -54,8 +60,25 @@ view Page() {
       on.pointercancel={session.cancel(event)}
       on.wheel.prevent={session.look(gestures.wheel(event, always_zooms: true))}
     ></canvas>
-    if @has_gpu == true { <Labels/> }
+    if @has_gpu == true { <Overlay/> }
     if @has_gpu == false { <p class="panel apology">"This page needs WebGPU."</p> }
     <toasts.ToastList/>
+    <tooltips.Tooltips/>
   </main>
+}
+
+view Overlay() {
+  <Labels/>
+  <header class="masthead">
+    <h1>"Fresh Dogs at Every Cabin"</h1><p>{reports.advice(session.valley.world)}</p>
+  </header>
+  <Inspector/>
+  <div class="zoom">
+    <buttons.Buttons
+      can_zoom_in={session.lens.can_zoom_in()}
+      can_zoom_out={session.lens.can_zoom_out()}
+      on.zoom={session.zoom(value)}
+    />
+  </div>
+  <footer class="panel ledger"><Ledger/><Controls/></footer>
 }

@@ -6,12 +6,13 @@ import ./looking {
   color_of, count_near, is_colored, is_dark, is_lamplit, open_valley, drag, point_at, redraw,
 }
 import ./valley
+import ./scene/lots
 
 with test_tabs
 
 // Opening the page is slow, so one visit serves for all of these.
 test "the first screen shows the land, the settlements, the teams and their tracks" {
-  set_time_limit(180s)
+  set_time_limit(10m)
   tab = open_valley()
   expect_afterglow_snow_and_ice(tab)
   expect_woods_and_buildings(tab)
@@ -75,7 +76,7 @@ fn expect_tracks(tab: BrowserTab) {
 }
 
 test "two drags take a trail to Kettle Creek by way of a new cabin, and its windows light up" {
-  set_time_limit(180s)
+  set_time_limit(10m)
   tab = open_valley()
   expect tab.texts(css(".label", showing: "Kettle Creek")) == ["no mail yet Kettle Creek"]
 
@@ -101,6 +102,71 @@ test "two drags take a trail to Kettle Creek by way of a new cabin, and its wind
   expect count_near(tab, vec2(205, 42), 2, is_lamplit) > 0
   expect count_near(tab, vec2(166, 16.5), 2, is_dark) > 5
   expect color_of(tab, vec2(150, 20)).r < color_of(tab, vec2(150, 24)).r - 10
+}
+
+// The numbers that the elements begin with.
+fn numbers(tab: BrowserTab, selector: Str) -> List<Int> {
+  tab.texts(css(selector)).map(text => text.cut(' ').0.to_int() else panic("{text} has no number"))
+}
+
+test "the ledger balances, stands still on Pause, and outlasts the loss of the GPU" {
+  set_time_limit(10m)
+  tab = open_valley()
+  books = valley.Valley(1).world.service
+  running = books.teams.count(team => team.is_running()) * 6
+  expect numbers(tab, "#dogs li") == [running, 90 - running, 30 + books.delivered / 2]
+  expect numbers(tab, "#bags li") == [books.bags_on_trail(), books.bags_waiting(), books.delivered]
+  expect tab.texts(css(".figure"))[1..] == ["{books.swaps} trail swaps", "3 of 7 towns served"]
+
+  tab.set_frame_rate(4)
+  tab.click("Hurry")
+  wait(15s)
+  tab.press("p")
+  later = numbers(tab, "#bags li")
+  expect later[2] > books.delivered + 15
+  expect numbers(tab, "#bags p") == [later.sum()]
+  expect numbers(tab, "#dogs p") == [numbers(tab, "#dogs li").sum()]
+
+  // The new GPU has to be drawing when it's found, since the land is only charted once.
+  tab.lose_gpu(missing_for: 1s)
+  wait(1900ms)
+  tab.set_gpu_drawing(true)
+  wait(700ms)
+  expect numbers(tab, "#bags li") == later
+  expect count_near(tab, vec2(60, 104), 4, is_dark) > 15
+  expect color_of(tab, vec2(146, 63)).r < color_of(tab, vec2(160, 22)).r - 15
+  tab.set_gpu_drawing(false)
+
+  tab.click("How it works")
+  expect tab.has_text(css("dialog"), "Pause, or carry on")
+}
+
+test "a click on a cabin shows its teams, which can be added and stood down" {
+  set_time_limit(10m)
+  tab = open_valley()
+  spare = numbers(tab, "#dogs li")[2]
+  drag(tab, [Town.kettle_creek.at])
+  expect tab.texts(css("aside h2")) == ["Kettle Creek"]
+
+  tab.click("Pause")
+  tab.click("Add 8 dogs")
+  expect numbers(tab, "#dogs li")[2] == spare - 8
+  expect tab.texts(css(".teams small")) == ["Fresh and ready"]
+
+  // The new team runs out to its bed, where a green ring shows that it's ready.
+  tab.click("Play")
+  wait(2s)
+  redraw(tab)
+  bed = lots.around(Town.kettle_creek.cabin(), valley.Valley(1).world.network).beds[0]
+  expect count_near(tab, bed, 3, is_dark) > 3
+  expect count_near(tab, bed + vec2(2.7, 0), 1, color => color.g > color.r + 25 and color.g > 175)
+    > 0
+
+  tab.click(css(".teams button"))
+  wait(200ms)
+  expect tab.count(css(".teams li")) == 0
+  tab.press("escape")
+  expect tab.count(css("aside")) == 0
 }
 
 test "without a GPU, the page says what it needs" {

@@ -35,7 +35,7 @@ pub fn drag(tab: BrowserTab, line: [Vec2]) {
 // Brings the picture up to date.
 pub fn redraw(tab: BrowserTab) {
   tab.set_gpu_drawing(true)
-  wait(40ms)
+  wait(20ms)
   tab.set_gpu_drawing(false)
 }
 

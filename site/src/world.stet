@@ -21,13 +21,15 @@ const ticks_between_dispatches = 4
 pub type Event = swapped(TeamId, TeamId) | delivered(Sled)
 
 // `received` has the bags that have reached each town. `share_moving` is how much of the mail has
-// lately been on the trail, and not waiting for dogs.
+// lately been on the trail, and not waiting for dogs. `leaving` has the teams that are to stand
+// down.
 pub type World {
   pub readonly network: Network,
   pub readonly service: Service,
   pub readonly routes: Routes,
   pub readonly received: List<Int>,
   pub readonly share_moving: F32 = 1,
+  leaving: Set<TeamId> = Set(),
   cabins_built: Int = 0,
   rng: random.Rng,
 }
@@ -85,6 +87,21 @@ pub fn World.teams_at(self, home: CabinId) -> Int {
   @service.teams.count(team => team.home == home)
 }
 
+pub fn World.sleds_at(self, cabin: CabinId) -> Int {
+  @service.waiting.count(sled => sled.at == cabin)
+}
+
+pub fn World.is_leaving(self, id: TeamId) -> Bool { @leaving.has(id) }
+
+// Whether one of a cabin's trails is too long for every team at either end.
+pub fn World.has_unworked_trail(self, cabin: CabinId) -> Bool {
+  @network.trails.any(
+    (_, trail) => trail.touches(cabin)
+      and not trail.is_closing
+      and not routes.is_worked(trail, @service.teams)
+  )
+}
+
 // Whether mail can get from this town to any other.
 pub fn World.is_served(self, town: Town) -> Bool { not @correspondents(town).is_empty() }
 
@@ -117,6 +134,21 @@ pub fn World.form_team(edit self, home: CabinId, dogs: Dogs) -> Bool {
   true
 }
 
+// A team that's leaving finishes its round and its rest, and then its dogs become spare.
+pub fn World.set_leaving(edit self, id: TeamId, is_leaving: Bool) {
+  if is_leaving { @leaving.add(id) } else { _ = @leaving.swap_remove(id) }
+}
+
+fn World.stand_teams_down(edit self) {
+  for index in reverse 0..@service.teams.size {
+    id = @service.teams[index].id
+    if @leaving.has(id) and @service.disband(index) {
+      _ = @leaving.swap_remove(id)
+      @replan()
+    }
+  }
+}
+
 fn World.replan(edit self) {
   @routes = Routes(@network, @service.teams, Town.all.map(town => town.cabin()))
 }
@@ -134,6 +166,7 @@ pub fn World.tick(edit self) -> List<Event> {
 
   if @service.now % ticks_per_second == 0 { @post_mail() }
   if @service.now % ticks_between_dispatches == 0 {
+    @stand_teams_down()
     dispatcher.send_teams(edit @service, @network, @routes)
   }
 

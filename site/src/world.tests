@@ -25,3 +25,15 @@ test "a cabin has room for six teams" {
   for _ in 0..6 { expect world.form_team(Town.ansel.cabin(), 4) }
   expect not world.form_team(Town.ansel.cabin(), 4)
 }
+
+test "a team that's told to stand down finishes its round first" {
+  var world = World(1)
+  while not world.service.teams[0].is_running() { _ = world.tick() }
+  id = world.service.teams[0].id
+  world.set_leaving(id, true)
+  run(edit world, 2)
+  expect world.service.teams[0].id == id
+
+  run(edit world, 60)
+  expect world.service.teams.all(team => team.id != id) and world.service.dogs_in_teams() == 84
+}

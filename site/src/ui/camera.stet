@@ -32,6 +32,10 @@ pub fn Camera.follow(edit self, motion: Motion) {
   @keep_in_bounds()
 }
 
+pub fn Camera.can_zoom_in(self) -> Bool { @place.scale < most_pixels_to_a_mile }
+
+pub fn Camera.can_zoom_out(self) -> Bool { @place.scale > @least_scale() }
+
 // At this scale, the valley and its sky just cover the window.
 fn Camera.least_scale(self) -> F64 {
   max(@width / F64(terrain.size.x), @height / F64(terrain.size.y + sky.height))

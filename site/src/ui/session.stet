@@ -1,14 +1,26 @@
 // The page's state, and all that the player can do to it.
 import extra/gestures { Motion }
 import widgets/toasts
+import ../land/network { Refusal }
 import ../scene/stage { Stage }
 import ../scene/tracks { Track }
 import ../valley { Valley }
 import ./camera { Camera }
+import ./selection { Selection }
+import ../rules/sled { CabinId, TeamId }
+import ../rules/team { Dogs }
 import ./sketch { Sketch }
+
+pub table Pace | label: Str | rate: F64 {
+  paused       | "Pause"    | 0
+  steady       | "Play"     | 1
+  fast         | "Hurry"    | 4
+}
 
 pub var valley = Valley(1)
 pub var lens = Camera(1200, 750)
+pub var pace = Pace.steady
+pub var selected: Selection? = none
 pub var drawing: Sketch? = none
 
 var pointers = gestures.Pointers()
@@ -26,17 +38,28 @@ pub fn fit(width: F64, height: F64) {
   }
 }
 
+pub fn set_pace(chosen: Pace) { @pace = chosen }
+
 // Returns the tracks that have been laid since the last call.
 pub fn advance(seconds: F64) -> List<Track> {
-  @valley.advance(seconds)
+  @valley.advance(seconds * @pace.rate)
   @valley.scenery.take_fresh_tracks()
 }
 
 pub fn stage() -> Stage {
   var shown = @valley.stage()
+  if @selected is some(chosen) { chosen.show(@valley, edit shown) }
   if @plan is some(plan) { plan.show(edit shown) }
   shown
 }
+
+// ## Orders
+
+pub fn select(chosen: Selection?) { @selected = chosen }
+
+pub fn form_team(home: CabinId, dogs: Dogs) { _ = @valley.world.form_team(home, dogs) }
+
+pub fn set_leaving(team: TeamId, is_leaving: Bool) { @valley.world.set_leaving(team, is_leaving) }
 
 // ## The pointer
 
@@ -60,13 +83,15 @@ pub fn move(event: PointerEvent) {
 
 pub fn lift(event: PointerEvent) {
   is_tap = @pointers.lift(event)
-  line = @drawing.take() else return
-  if is_tap { return }
-  _ = line.build(edit @valley.world) catch refusal {
-    toasts.show("{refusal.reason()}.", kind: :warning)
-    return
+  finished = @drawing.take()
+  if is_tap {
+    select(selection.under(@lens.place_under(event.x, event.y), @valley))
+  } else if finished is some(line) {
+    select(:cabin(line.build(edit @valley.world))) catch refusal { explain(refusal) }
   }
 }
+
+fn explain(refusal: Refusal) { toasts.show("{refusal.reason()}.", kind: :warning) }
 
 pub fn cancel(event: PointerEvent) {
   @pointers.cancel(event)
@@ -74,3 +99,7 @@ pub fn cancel(event: PointerEvent) {
 }
 
 pub fn look(motion: Motion) { @lens.follow(motion) }
+
+pub fn zoom(scale: F64) {
+  look(Motion { x: @lens.width / 2, y: @lens.height / 2, scale })
+}

@@ -1,0 +1,87 @@
+// The card that describes what's selected, and has the buttons that change it.
+import icons { Icon }
+import ../rules/sled { CabinId, TeamId }
+import ../rules/team { full_strength, team_sizes }
+import ../world { World, most_teams_at_a_cabin }
+import ./reports
+import ./session
+
+pub view Inspector() {
+  match session.selected {
+    some(:cabin(id)) => <CabinCard id={id}/>
+    none => {}
+  }
+}
+
+view Card(title: Str, children: view()) {
+  <aside class="panel inspector" aria-label={title}>
+    <header>
+      <h2>{title}</h2>
+      <button
+        class="ghost icon small"
+        aria-label="Put the card away"
+        on.click={session.select(none)}
+      >
+        <Icon name={icons.x}/>
+      </button>
+    </header>
+    children()
+  </aside>
+}
+
+data TeamRow { key id: TeamId, name: Text, status: Text, percent_strength: Int, is_leaving: Bool }
+
+fn team_rows(home: CabinId, world: World) -> List<TeamRow> {
+  world.service.teams.filter(team => team.home == home).map(team => TeamRow {
+    id: team.id,
+    name: reports.team_name(team),
+    status: reports.team_status(team, world),
+    percent_strength: team.strength * 100 / full_strength(team.dogs),
+    is_leaving: world.is_leaving(team.id),
+  })
+}
+
+view CabinCard(id: CabinId) {
+  live rows = team_rows(id, session.valley.world)
+  live sleds = session.valley.world.sleds_at(id)
+  live spare = session.valley.world.service.spare_dogs
+
+  <Card title={session.valley.world.network.cabin(id).name}>
+    <p>
+      "{@sleds.with_noun("sled", "sleds")} waiting, and {@rows.size} of {most_teams_at_a_cabin} beds taken"
+    </p>
+    <ul class="teams">
+      for row in @rows { <TeamItem row={row}/> }
+    </ul>
+    <p>
+      "Add a team from the {@spare.with_noun("spare dog", "spare dogs")}. Larger teams pull faster and farther."
+    </p>
+    <div class="choices">
+      for dogs in team_sizes {
+        <button
+          disabled={not session.valley.world.can_form_team(id, dogs)}
+          on.click={session.form_team(id, dogs)}
+        >
+          "Add {dogs} dogs"
+        </button>
+      }
+    </div>
+  </Card>
+}
+
+view TeamItem(row: TeamRow) {
+  <li class.leaving={row.is_leaving}>
+    <b>{row.name}</b>
+    <meter aria-label="Strength" min="0" max="100" value="{row.percent_strength}"></meter>
+    <button
+      class="ghost icon small"
+      aria-label="Stand down {row.name}"
+      aria-pressed={row.is_leaving}
+      data-tip="Stand down once it's home and rested"
+      on.click={session.set_leaving(row.id, not row.is_leaving)}
+    >
+      <Icon name={icons.minus}/>
+    </button>
+    <small>{row.status}</small>
+  </li>
+}

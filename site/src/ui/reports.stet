@@ -1,0 +1,60 @@
+// The sentences that say what's going on.
+import ../land/towns { Town }
+import ../rules/sled { CabinId }
+import ../rules/team { Team }
+import ../world { World, ticks_per_second }
+
+// This many sleds at one cabin are a queue.
+const queue_size = 3
+
+const lead_dogs: [Str; _] = [
+  "Togo", "Nanook", "Sable", "Kobuk", "Juno", "Flint", "Willow", "Blackie", "Sitka", "Pepper",
+  "Aspen", "Bruno", "Misty", "Yukon", "Scout", "Freya", "Ranger", "Tundra", "Smoky", "Dot", "Koda",
+  "Birch", "Echo",
+]
+
+pub fn team_name(team: Team) -> Text {
+  "{lead_dogs[team.id.floor_mod(lead_dogs.size)]}'s {team.dogs}"
+}
+
+pub fn team_status(team: Team, world: World) -> Text {
+  place = world.network.cabin(team.cabin()).name
+  load = if team.load is none { "light" } else { "with {team.bags().with_noun("bag", "bags")}" }
+  rest = "{team.rest_left.ceil_div(ticks_per_second)} s to go"
+  match team.duty {
+    :home if team.is_ready() => "Fresh and ready"
+    :home => "Asleep, {rest}"
+    :outbound(_) => "To {place} {load}"
+    :away(_) if team.is_ready() => "Waiting for a load at {place}"
+    :away(_) => "Resting at {place}, {rest}"
+    :homebound(_) if team.halt_left > 0 => "Swapping sleds on the trail"
+    :homebound(_) => "Coming home {load}"
+  }
+}
+
+// A few words for a cabin's label, if it needs attention.
+pub fn trouble_at(id: CabinId, world: World) -> Text? {
+  if towns.town_at(id) is some(town) and not world.is_served(town) { return "no mail yet" }
+  if world.teams_at(id) == 0 { return "no dogs" }
+  if world.has_unworked_trail(id) { return "needs a larger team" }
+  waiting = world.sleds_at(id)
+  if waiting >= queue_size { "{waiting} sleds waiting" } else { none }
+}
+
+// The most useful thing for the player to do next.
+pub fn advice(world: World) -> Text {
+  for id, cabin in world.network.cabins {
+    if towns.town_at(id) is some(town) and not world.is_served(town) { continue }
+    if world.teams_at(id) == 0 { return "Click {cabin.name} and give it some teams." }
+  }
+
+  busiest = world.network.cabins.keys().max_by(id => world.sleds_at(id))
+    else panic("towns are never removed")
+  if world.sleds_at(busiest) > queue_size {
+    return "Mail is waiting at {world.network.cabin(busiest).name}. Click it and add a team."
+  }
+
+  town = Town.all.first_where(town => not world.is_served(town))
+    else return "Every town has its mail. Keep it moving."
+  "Drag from a cabin to draw a trail toward {town.title}."
+}
