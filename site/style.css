@@ -46,12 +46,13 @@ canvas { position: fixed; inset: 0; width: 100%; height: 100%; touch-action: non
 
 .labels { position: fixed; inset: 0; overflow: clip; pointer-events: none; }
 
-.label, .caption { position: absolute; translate: -50% -100%; white-space: nowrap; }
+.label, .caption, .signal { position: absolute; translate: -50% -100%; white-space: nowrap; }
 .label { display: grid; justify-items: center; gap: 2px; font: italic 13px/1.2 var(--font-heading); }
 .label button { pointer-events: auto; font: inherit; text-shadow: 0 1px 2px #0b1330, 0 0 6px #0b1330; }
 .label.town button { padding: 2px 9px; border-radius: 1em; background: var(--night); font: 600 14px/1.3 var(--font-heading); }
 .label small { padding: 1px 7px; border-radius: 1em; background: var(--lamp); color: #2b1a05; font: 600 11px/1.4 var(--font-sans); }
 
+.signal { margin: 0; font-size: 13px; font-weight: 700; text-shadow: 0 1px 2px #0b1330, 0 0 5px #0b1330; }
 .caption { margin: 0; padding: 3px 10px; border-radius: 1em; background: var(--night); color: var(--lamp); }
 .caption.refused { color: #ffa79c; }
 
@@ -70,7 +71,7 @@ canvas { position: fixed; inset: 0; width: 100%; height: 100%; touch-action: non
   width: min(100% - 1.4rem, 76rem);
   display: flex;
   align-items: center;
-  gap: 0.5rem 1.5rem;
+  gap: 0.5rem clamp(0.7rem, 5vw - 2.3rem, 1.8rem);
   padding-block: 0.55rem;
   color: var(--frost);
   font-size: 12px;
@@ -114,7 +115,7 @@ canvas { position: fixed; inset: 0; width: 100%; height: 100%; touch-action: non
 .help { max-width: 36rem; white-space: normal; font-size: 14px; }
 .help p { margin-block: 0.8em; }
 
-@media (max-width: 1000px) {
+@media (max-width: 940px) {
   .ledger { flex-wrap: wrap; justify-content: space-between; column-gap: 0.8rem; }
   .balance { flex-basis: 45%; }
   .zoom { bottom: 9rem; }

@@ -1,6 +1,6 @@
 // These tests open the page on a GPU that's drawn in software, and look at its picture.
 import shading { Vec2, vec2 }
-import test_tabs { BrowserTab, css, open_tab, wait }
+import test_tabs { BrowserTab, becomes_true, css, open_tab, wait }
 import ./land/towns { Town }
 import ./looking {
   color_of, count_near, is_colored, is_dark, is_lamplit, open_valley, drag, point_at, redraw,
@@ -18,6 +18,7 @@ test "the first screen shows the land, the settlements, the teams and their trac
   expect_woods_and_buildings(tab)
   expect_dogs_ahead_of_their_mail(tab)
   expect_tracks(tab)
+  expect_smoke(tab)
 }
 
 fn expect_afterglow_snow_and_ice(tab: BrowserTab) {
@@ -73,6 +74,32 @@ fn roughness(tab: BrowserTab, at: Vec2) -> Int {
 fn expect_tracks(tab: BrowserTab) {
   // The wind has rippled the open snow a little too.
   expect roughness(tab, vec2(99, 91.5)) > 3 * roughness(tab, vec2(160, 22))
+}
+
+// Smoke from Moose Lick's chimney shows pale against the river.
+fn expect_smoke(tab: BrowserTab) {
+  palest = List.filled_by(6, k => color_of(tab, vec2(83.6 + F32(k) * 0.25, 75.5)).r).max() else 0
+  expect palest > color_of(tab, vec2(80.5, 75.5)).r + 20
+}
+
+test "a swap is named and ringed where it happens, while snow falls on the lake" {
+  set_time_limit(10m)
+  tab = open_valley()
+  tab.set_frame_rate(4)
+  wait(50s)
+  swap_words = css(".signal", text: "swap")
+  expect becomes_true(60s, () => tab.count(swap_words) == 0)
+  expect becomes_true(60s, () => tab.count(swap_words) == 1)
+  tab.click("Pause")
+  tab.set_frame_rate(60)
+  wait(300ms)
+  redraw(tab)
+
+  // The words start three miles above the middle of the ring.
+  box = tab.bounding_box(swap_words)
+  middle = vec2(F32(box.x + box.width / 2) / 4, F32(box.y + box.height) / 4 - 40 + 3.3)
+  expect count_near(tab, middle, 10, color => color.g > 215 and color.b > 230) > 5
+  expect count_near(tab, vec2(152, 58), 16, color => color.r > 120) > 0
 }
 
 test "two drags take a trail to Kettle Creek by way of a new cabin, and its windows light up" {
@@ -167,6 +194,22 @@ test "a click on a cabin shows its teams, which can be added and stood down" {
   expect tab.count(css(".teams li")) == 0
   tab.press("escape")
   expect tab.count(css("aside")) == 0
+}
+
+test "a trail can be divided by a cabin, and the cabin can be closed again" {
+  set_time_limit(10m)
+  tab = open_valley()
+  tab.set_frame_rate(4)
+  drag(tab, [vec2(51, 56)])
+  expect tab.texts(css("aside h2")) == ["Port Ansel to Halfway House"]
+  expect tab.has_text(css("aside"), "39 miles, for teams of 4 or more")
+
+  tab.click("Build a cabin here")
+  expect tab.texts(css("aside h2")) == ["Otter Slide"]
+  tab.click("Close this cabin")
+  expect tab.texts(css(".label", showing: "Otter Slide")) == ["closing Otter Slide"]
+  wait(3s)
+  expect tab.count(css(".label", showing: "Otter Slide")) == 0 and tab.count(css("aside")) == 0
 }
 
 test "without a GPU, the page says what it needs" {

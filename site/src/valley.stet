@@ -1,7 +1,7 @@
 // The world together with its scenery, moving in real time.
 import ./scene/scenery { Scenery }
 import ./scene/stage { Stage }
-import ./world { World, ticks_per_second }
+import ./world { Event, World, ticks_per_second }
 
 // The service has been running for this long when the page opens, so there's something to see.
 const head_start_seconds = 75
@@ -21,8 +21,9 @@ pub fn Valley.advance(edit self, seconds: F64) {
   loop {
     ticks = @unspent.to_int_clamped(0, 6)
     @unspent -= F64(ticks)
-    for _ in 0..ticks { _ = @world.tick() }
-    @scenery.follow(@world, F32(ticks) / ticks_per_second)
+    var events = List<Event>()
+    for _ in 0..ticks { events.append(@world.tick()) }
+    @scenery.follow(@world, events, F32(ticks) / ticks_per_second)
     if @unspent < 1 { return }
   }
 }

@@ -1,8 +1,9 @@
 // The valley and its mail service, a tick at a time. Nothing here draws.
 import random
 import shading { Vec2, mix, vec2 }
-import ./land/network { Network }
+import ./land/network { Network, TrailId }
 import ./land/towns { Town }
+import ./office/clearance
 import ./office/dispatcher
 import ./office/routes { Routes }
 import ./rules/service { Service }
@@ -114,11 +115,24 @@ fn World.correspondents(self, town: Town) -> List<Town> {
 pub fn World.build_cabin(edit self, at: Vec2) -> CabinId {
   id = @network.add_cabin(at, towns.cabin_name(@cabins_built))
   @cabins_built += 1
+  @replan()
   id
 }
 
 pub fn World.build_trail(edit self, from: CabinId, via: [Vec2], to: CabinId) {
   _ = @network.add_trail(from, via, to)
+  @replan()
+}
+
+pub fn World.close_trail(edit self, id: TrailId) {
+  @network.close_trail(id)
+  @replan()
+}
+
+// A town's post office can't be closed.
+pub fn World.set_cabin_closing(edit self, id: CabinId, is_closing: Bool) {
+  if towns.town_at(id) is not none { return }
+  @network.set_cabin_closing(id, is_closing)
   @replan()
 }
 
@@ -141,8 +155,9 @@ pub fn World.set_leaving(edit self, id: TeamId, is_leaving: Bool) {
 
 fn World.stand_teams_down(edit self) {
   for index in reverse 0..@service.teams.size {
-    id = @service.teams[index].id
-    if @leaving.has(id) and @service.disband(index) {
+    (id, home) = (@service.teams[index].id, @service.teams[index].home)
+    is_out_of_work = @network.cabin(home).is_closing and clearance.is_clear_of_mail(home, @service)
+    if (@leaving.has(id) or is_out_of_work) and @service.disband(index) {
       _ = @leaving.swap_remove(id)
       @replan()
     }
@@ -164,7 +179,11 @@ pub fn World.tick(edit self) -> List<Event> {
     events.push(:delivered(sled))
   }
 
-  if @service.now % ticks_per_second == 0 { @post_mail() }
+  if @service.now % ticks_per_second == 0 {
+    @post_mail()
+    @sweep()
+  }
+
   if @service.now % ticks_between_dispatches == 0 {
     @stand_teams_down()
     dispatcher.send_teams(edit @service, @network, @routes)
@@ -172,6 +191,12 @@ pub fn World.tick(edit self) -> List<Event> {
 
   @measure()
   events
+}
+
+fn World.sweep(edit self) {
+  before = @network.revision
+  clearance.sweep(edit @network, @service)
+  if @network.revision != before { @replan() }
 }
 
 // This is called once a second. A town that gets more letters writes more.

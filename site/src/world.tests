@@ -37,3 +37,74 @@ test "a team that's told to stand down finishes its round first" {
   run(edit world, 60)
   expect world.service.teams.all(team => team.id != id) and world.service.dogs_in_teams() == 84
 }
+
+const halfway_house = 7
+
+test "a busy cabin that's closed sends its mail on, stands its teams down, and then goes" {
+  var world = World(1)
+  run(edit world, 75)
+  expect world.sleds_at(halfway_house) > 0
+  world.set_cabin_closing(halfway_house, true)
+  run(edit world, 180)
+  expect not world.network.cabins.has(halfway_house) and world.service.dogs_in_teams() == 72
+  expect not world.is_served(:ansel)
+}
+
+// ## A careless player
+
+type Order =
+  | wait(u8)
+  | build_cabin(u8, u8)
+  | build_on_trail(u8)
+  | build_trail(u8, u8)
+  | close_trail(u8)
+  | set_closing(u8, Bool)
+  | form_team(u8, Dogs)
+  | stand_down(u8)
+
+fn pick(ids: [Int], number: u8) -> Int? { ids.get(Int(number) % max(ids.size, 1)) }
+
+fn obey(edit world: World, order: Order) {
+  (cabins, trails) = (world.network.cabins.keys(), world.network.trails.keys())
+  match order {
+    :wait(_) => {}
+    :build_cabin(x, y) => _ = world.build_cabin(vec2(F32(x), F32(y)))
+    :build_on_trail(k) => {
+      path = copy world.network.trail(pick(trails, k) else return).path
+      _ = world.build_cabin(path.point_at(path.length / 2))
+    }
+    :build_trail(a, b) =>
+      world.build_trail(pick(cabins, a) else return, [], pick(cabins, b) else return)
+    :close_trail(k) => world.close_trail(pick(trails, k) else return)
+    :set_closing(k, is_closing) => world.set_cabin_closing(pick(cabins, k) else return, is_closing)
+    :form_team(k, dogs) => _ = world.form_team(pick(cabins, k) else return, dogs)
+    :stand_down(k) =>
+      world.set_leaving(pick(world.service.teams.map(team => team.id), k) else return, true)
+  }
+}
+
+fn expect_all_on_the_map(world: World) {
+  for sled in world.service.waiting { expect world.network.cabins.has(sled.at) }
+  for team in world.service.teams {
+    expect world.network.cabins.has(team.home)
+    if team.leg() is some(leg) {
+      expect world.network.trail(leg.trail).touches(team.home)
+      expect leg == world.network.leg(leg.trail, team.home)
+    }
+  }
+}
+
+test "whatever the player does, every team is on a trail from its own home, and no sled is left off the map" (
+  orders: List<Order>,
+) {
+  var world = World(1)
+  run(edit world, 30)
+  for order in orders {
+    // A refusal changes nothing, and is tested elsewhere.
+    obey(edit world, order) catch _ { continue }
+    for _ in 0..(if order is :wait(seconds) { seconds % 30 } else { 2 }) {
+      run(edit world, 1)
+      expect_all_on_the_map(world)
+    }
+  }
+}

@@ -97,11 +97,36 @@ fn Network.new_id(edit self) -> Int {
   @next_id - 1
 }
 
+// A cabin that's built on a trail divides it in two.
 pub fn Network.add_cabin(edit self, at: Vec2, name: Str) -> CabinId {
   if @objection_to_cabin(at) is some(refusal) { fail refusal }
   id = @new_id()
   @cabins[id] = Cabin { at, name }
+  for trail in @trails.keys() {
+    if not @trail(trail).is_closing and @trail(trail).path.distance_to(at) < yard_radius {
+      // If either half is refused, the old trail just stays open.
+      @splice(id, trail) catch _ { continue }
+    }
+  }
+
   id
+}
+
+// Replaces a trail with two that meet at a cabin.
+fn Network.splice(edit self, cabin: CabinId, id: TrailId) {
+  (whole, at) = (copy @trail(id), @cabin(cabin).at)
+  (points, middle) = (whole.path.points, whole.path.nearest(at))
+  _ = @add_trail(
+    whole.from,
+    points[..middle].filter(point => (point - at).length() > yard_radius),
+    cabin,
+  )
+  _ = @add_trail(
+    cabin,
+    points[middle..].filter(point => (point - at).length() > yard_radius),
+    whole.to,
+  )
+  @close_trail(id)
 }
 
 pub fn Network.add_trail(edit self, from: CabinId, via: [Vec2], to: CabinId) -> TrailId {

@@ -4,6 +4,7 @@ import gpu { Buffer }
 import graphics { Fragment, Frame, RenderPass, Texture }
 import shading { Camera2d, Rgb, black, transparent }
 import ../land/network { Network }
+import ./air { Plume }
 import ./dusk { Dusk }
 import ./figure { Figure }
 import ./ground
@@ -19,12 +20,19 @@ pub type Painter {
   wild_trees: List<Tree>,
   trees: Buffer<Tree>,
   tracks: Laid,
+  flakes: Buffer<u32>,
   revision: Int = -1,
 }
 
 pub fn Painter.new() -> Painter {
   wild_trees = trees.wild()
-  Painter { chart: ground.draw_chart(), trees: Buffer.of(wild_trees), wild_trees, tracks: Laid() }
+  Painter {
+    chart: ground.draw_chart(),
+    trees: Buffer.of(wild_trees),
+    wild_trees,
+    tracks: Laid(),
+    flakes: Buffer.filled_by(air.flake_count, k => u32.wrap(k)),
+  }
 }
 
 pub fn Painter.follow(edit self, network: Network, fresh_tracks: [Track]) {
@@ -66,7 +74,7 @@ pub fn Painter.draw(self, canvas: HTMLCanvasElement, stage: Stage, view: Camera2
     draw_markings(edit pass, stage, lighting.dusk)
     @draw_shadows(edit pass, figures, lighting.dusk)
     @draw_standing(edit pass, figures, lighting)
-    draw_air(edit pass, lamps)
+    @draw_air(edit pass, lamps, Buffer.of(stage.plumes), lighting)
   })
 }
 
@@ -133,7 +141,26 @@ fn Painter.draw_standing(self, edit pass: RenderPass, figures: Buffer<Figure>, l
   )
 }
 
-fn draw_air(edit pass: RenderPass, lamps: Buffer<Lamp>) {
+fn Painter.draw_air(
+  self,
+  edit pass: RenderPass,
+  lamps: Buffer<Lamp>,
+  plumes: Buffer<Plume>,
+  lighting: Lighting,
+) {
+  (dusk, view) = (lighting.dusk, lighting.view)
+  pass.draw_quads(
+    plumes,
+    :alpha,
+    plume => plume.quad(),
+    (pixel, plume) => plume.color_at(pixel.position_2d(), dusk),
+  )
+  pass.draw_quads(
+    @flakes,
+    :alpha,
+    number => air.flake_quad(number, view, dusk.time),
+    (pixel, _) => air.flake_color(pixel.uv, lighting.lamplight(pixel), dusk),
+  )
   pass.draw_quads(
     lamps,
     :screen,

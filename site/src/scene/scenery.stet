@@ -1,7 +1,8 @@
 // What the viewer sees of the world, beyond what its rules know. It's all kept on the CPU.
 import ../rules/sled { CabinId }
-import ../world { World }
+import ../world { Event, World }
 import ./lots { Lots }
+import ./signals { Signal }
 import ./stage { Stage }
 import ./staging_teams
 import ./tracks { Track, Tracker }
@@ -14,14 +15,16 @@ pub type Scenery {
   all_lots: Map<CabinId, Lots> = Map(),
   revision: Int = -1,
   pub readonly troupe: Troupe = Troupe(),
+  pub readonly signals: List<Signal> = [],
+  signals_made: Int = 0,
   tracker: Tracker = Tracker(),
   trails: Stage = Stage {},
 }
 
 pub fn Scenery.new() -> Scenery { Scenery {} }
 
-// Catches up with a world that has moved on by this many seconds.
-pub fn Scenery.follow(edit self, world: World, seconds: F32) {
+// Catches up with a world that has moved on by this many seconds, in which these events happened.
+pub fn Scenery.follow(edit self, world: World, events: [Event], seconds: F32) {
   @time += seconds
   if @revision != world.network.revision {
     @revision = world.network.revision
@@ -31,6 +34,16 @@ pub fn Scenery.follow(edit self, world: World, seconds: F32) {
 
   @troupe.follow(world, @all_lots, seconds)
   @tracker.follow(world, @troupe, F32(@time))
+  @follow_events(events, seconds)
+}
+
+fn Scenery.follow_events(edit self, events: [Event], seconds: F32) {
+  for edit signal in @signals { signal.age += seconds }
+  @signals.retain(signal => signal.age < signals.lifetime_seconds)
+  for event in events {
+    @signals.push(Signal.of(@signals_made, event, @troupe) else continue)
+    @signals_made += 1
+  }
 }
 
 pub fn Scenery.take_fresh_tracks(edit self) -> List<Track> { @tracker.take_fresh() }
@@ -39,6 +52,7 @@ pub fn Scenery.stage(self, world: World) -> Stage {
   var stage = copy @trails
   stage.add_buildings(world, @all_lots)
   @add_teams(edit stage, world)
+  for signal in @signals { signal.show(edit stage) }
   stage.figures.sort_by(figure => figure.at.y)
   stage
 }

@@ -4,6 +4,7 @@ import ../land/network { Network }
 import ../land/towns { Town }
 import ../rules/sled { CabinId }
 import ../world { World }
+import ./air { Plume }
 import ./buildings
 import ./dusk { lamp_color }
 import ./figure { Figure }
@@ -24,6 +25,7 @@ pub data Stage {
   lamps: List<Lamp> = [],
   strokes: List<Stroke> = [],
   rings: List<Ring> = [],
+  plumes: List<Plume> = [],
 }
 
 // A trail is a band of packed snow with stakes along it. They're pulled up when it's closed.
@@ -71,6 +73,13 @@ fn Stage.add_houses(edit self, town: Town, room: Lots, world: World) {
 
 fn Stage.add_building(edit self, building: Figure) {
   @figures.push(building)
+  if building.level == 1 {
+    @plumes.push(Plume {
+      at: building.at + buildings.chimney_top * building.size,
+      size: building.size,
+    })
+  }
+
   color = lamp_color * building.level
   @lamps.push(Lamp {
     at: building.at + vec2(0, 2) * building.size,

@@ -1,5 +1,8 @@
 // The card that describes what's selected, and has the buttons that change it.
 import icons { Icon }
+import shading { Vec2 }
+import ../land/network { TrailId }
+import ../land/towns
 import ../rules/sled { CabinId, TeamId }
 import ../rules/team { full_strength, team_sizes }
 import ../world { World, most_teams_at_a_cabin }
@@ -9,6 +12,7 @@ import ./session
 pub view Inspector() {
   match session.selected {
     some(:cabin(id)) => <CabinCard id={id}/>
+    some(:trail(id, at)) => <TrailCard id={id} at={at}/>
     none => {}
   }
 }
@@ -44,6 +48,7 @@ fn team_rows(home: CabinId, world: World) -> List<TeamRow> {
 view CabinCard(id: CabinId) {
   live rows = team_rows(id, session.valley.world)
   live sleds = session.valley.world.sleds_at(id)
+  live is_closing = session.valley.world.network.cabin(id).is_closing
   live spare = session.valley.world.service.spare_dogs
 
   <Card title={session.valley.world.network.cabin(id).name}>
@@ -66,6 +71,30 @@ view CabinCard(id: CabinId) {
         </button>
       }
     </div>
+    if towns.town_at(id) is none {
+      <div class="choices">
+        <button class="ghost" on.click={session.set_cabin_closing(id, not @is_closing)}>
+          if @is_closing { "Keep this cabin open" } else { "Close this cabin" }
+        </button>
+      </div>
+    }
+  </Card>
+}
+
+view TrailCard(id: TrailId, at: Vec2) {
+  network = session.valley.world.network
+  trail = network.trail(id)
+
+  <Card title="{network.cabin(trail.from).name} to {network.cabin(trail.to).name}">
+    <p>{reports.trail_summary(trail.miles)}</p>
+    if trail.is_closing {
+      <p>"It's closed, and will go once the last team is home."</p>
+    } else {
+      <div class="choices">
+        <button on.click={session.build_cabin(at)}>"Build a cabin here"</button>
+        <button class="ghost" on.click={session.close_trail(id)}>"Close this trail"</button>
+      </div>
+    }
   </Card>
 }
 

@@ -33,6 +33,18 @@ pub view Labels() {
         </button>
       </div>
     }
+    for signal in session.valley.scenery.signals {
+      (x, y) = session.lens.pixel_of(signal.at - vec2(0, 3 + signal.progress() * 4))
+      <p
+        class="signal"
+        aria-hidden="true"
+        style.left="{x}px"
+        style.top="{y}px"
+        style.opacity="{min(3 - signal.progress() * 3, 1)}"
+      >
+        {signal.words}
+      </p>
+    }
     if session.plan is some(plan) and plan.path.length > 8 {
       (x, y) = session.lens.pixel_of(plan.path.point_at(plan.path.length) - vec2(0, 11))
       <p

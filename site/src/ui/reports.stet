@@ -1,7 +1,7 @@
 // The sentences that say what's going on.
 import ../land/towns { Town }
 import ../rules/sled { CabinId }
-import ../rules/team { Team }
+import ../rules/team { Miles, Team, dogs_needed }
 import ../world { World, ticks_per_second }
 
 // This many sleds at one cabin are a queue.
@@ -14,7 +14,7 @@ const lead_dogs: [Str; _] = [
 ]
 
 pub fn team_name(team: Team) -> Text {
-  "{lead_dogs[team.id.floor_mod(lead_dogs.size)]}'s {team.dogs}"
+  "{lead_dogs[team.id.floor_mod(lead_dogs.size)]}'s team of {team.dogs}"
 }
 
 pub fn team_status(team: Team, world: World) -> Text {
@@ -32,8 +32,17 @@ pub fn team_status(team: Team, world: World) -> Text {
   }
 }
 
+pub fn trail_summary(miles: Miles) -> Text {
+  "{miles} miles, for teams of {dogs_needed(miles)} or more"
+}
+
 // A few words for a cabin's label, if it needs attention.
 pub fn trouble_at(id: CabinId, world: World) -> Text? {
+  if world.service.waiting.any(sled => sled.at == id and world.routes.trail_for(sled) is none) {
+    return "mail stranded"
+  }
+
+  if world.network.cabin(id).is_closing { return "closing" }
   if towns.town_at(id) is some(town) and not world.is_served(town) { return "no mail yet" }
   if world.teams_at(id) == 0 { return "no dogs" }
   if world.has_unworked_trail(id) { return "needs a larger team" }
@@ -45,6 +54,7 @@ pub fn trouble_at(id: CabinId, world: World) -> Text? {
 pub fn advice(world: World) -> Text {
   for id, cabin in world.network.cabins {
     if towns.town_at(id) is some(town) and not world.is_served(town) { continue }
+    if cabin.is_closing { continue }
     if world.teams_at(id) == 0 { return "Click {cabin.name} and give it some teams." }
   }
 

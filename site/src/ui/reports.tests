@@ -32,7 +32,7 @@ test "a team's status follows it round its leg" {
     statuses.push(team_status(team, world))
   }
 
-  expect team_name(team) == "Togo's 6"
+  expect team_name(team) == "Togo's team of 6"
   expect statuses == [
     "Fresh and ready",
     "To Halfway House with 1 bag",

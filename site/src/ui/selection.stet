@@ -1,5 +1,7 @@
 // What the player has picked out, and how it's marked on the map.
 import shading { Vec2, rgba }
+import ../land/network { Trail, TrailId }
+import ../world { World }
 import ../rules/sled { CabinId }
 import ../scene/markings { Ring }
 import ../scene/stage { Stage }
@@ -8,16 +10,35 @@ import ./sketch
 
 const highlight = rgba(1, 0.85, 0.45, 0.9)
 
-pub type Selection = cabin(CabinId)
+pub type Selection = cabin(CabinId) | trail(TrailId, at: Vec2)
 
 pub fn under(pointer: Vec2, valley: Valley) -> Selection? {
-  :cabin(try sketch.cabin_under(pointer, valley.world.network))
+  network = valley.world.network
+  if sketch.cabin_under(pointer, network) is some(id) { return :cabin(id) }
+  id = try network.trail_near(pointer, 4)
+  path = network.trail(id).path
+  :trail(id, at: path.points[path.nearest(pointer)])
+}
+
+pub fn Selection.still_exists(self, world: World) -> Bool {
+  match self {
+    :cabin(id) => world.network.cabins.has(id)
+    :trail(id, _) => world.network.trails.has(id)
+  }
 }
 
 pub fn Selection.show(self, valley: Valley, edit stage: Stage) {
   match self {
     :cabin(id) => show_reach(id, valley, edit stage)
+    :trail(id, at) => {
+      light_up(valley.world.network.trail(id), edit stage)
+      stage.rings.push(Ring { at, radius: 3, width: 0.35, color: highlight })
+    }
   }
+}
+
+fn light_up(trail: Trail, edit stage: Stage) {
+  stage.strokes.append(markings.strokes_along(trail.path.points, 0.25, highlight))
 }
 
 // Lights up the trails that a cabin's teams can work, and rings those of its teams that are out.
@@ -25,16 +46,7 @@ fn show_reach(id: CabinId, valley: Valley, edit stage: Stage) {
   network = valley.world.network
   stage.rings.push(Ring { at: network.cabin(id).at, radius: 5.5, width: 0.35, color: highlight })
   for _, trail in network.trails {
-    if trail.touches(id) {
-      stage.strokes.append(
-        markings.strokes_along(
-          trail.path.points,
-          2.6,
-          highlight.rgb().with_alpha(0.16),
-          softness: 1,
-        )
-      )
-    }
+    if trail.touches(id) { light_up(trail, edit stage) }
   }
 
   for team in valley.world.service.teams {

@@ -1,7 +1,8 @@
 // The page's state, and all that the player can do to it.
+import shading { Vec2 }
 import extra/gestures { Motion }
 import widgets/toasts
-import ../land/network { Refusal }
+import ../land/network { Refusal, TrailId }
 import ../scene/stage { Stage }
 import ../scene/tracks { Track }
 import ../valley { Valley }
@@ -43,6 +44,8 @@ pub fn set_pace(chosen: Pace) { @pace = chosen }
 // Returns the tracks that have been laid since the last call.
 pub fn advance(seconds: F64) -> List<Track> {
   @valley.advance(seconds * @pace.rate)
+  if @selected?.still_exists(@valley.world) == false { @selected = none }
+  if @drawing is some(line) and not @valley.world.network.cabins.has(line.from) { @drawing = none }
   @valley.scenery.take_fresh_tracks()
 }
 
@@ -60,6 +63,16 @@ pub fn select(chosen: Selection?) { @selected = chosen }
 pub fn form_team(home: CabinId, dogs: Dogs) { _ = @valley.world.form_team(home, dogs) }
 
 pub fn set_leaving(team: TeamId, is_leaving: Bool) { @valley.world.set_leaving(team, is_leaving) }
+
+pub fn build_cabin(at: Vec2) {
+  select(:cabin(@valley.world.build_cabin(at))) catch refusal { explain(refusal) }
+}
+
+pub fn close_trail(id: TrailId) { @valley.world.close_trail(id) }
+
+pub fn set_cabin_closing(id: CabinId, is_closing: Bool) {
+  @valley.world.set_cabin_closing(id, is_closing)
+}
 
 // ## The pointer
 

@@ -10,13 +10,14 @@ import ../scene/lots
 import ../scene/markings { Ring }
 import ../scene/stage { Stage }
 import ../world { World }
+import ./reports
 
 // A pointer this near to a cabin is on it.
 const cabin_grip: F32 = 7.5
 
 const point_spacing: F32 = 2.5
 
-pub type Sketch { from: CabinId, points: List<Vec2> = [], pub readonly tip: Vec2 }
+pub type Sketch { pub readonly from: CabinId, points: List<Vec2> = [], pub readonly tip: Vec2 }
 
 // What letting go would build. With no `end`, that includes a cabin at the tip.
 pub data Plan { via: List<Vec2>, path: Path, end: CabinId?, objection: Refusal? }
@@ -59,14 +60,15 @@ pub fn Sketch.build(self, edit world: World) -> CabinId {
   plan = @plan(world.network)
   if plan.objection is some(refusal) { fail refusal }
   end = plan.end else world.build_cabin(@tip)
-  world.build_trail(@from, plan.via, end)
+
+  // A new cabin on one of this cabin's own trails has been joined to it already.
+  if not world.network.are_joined(@from, end) { world.build_trail(@from, plan.via, end) }
   end
 }
 
 pub fn Plan.caption(self) -> Text {
   if @objection is some(refusal) { return refusal.reason() }
-  miles = Miles.of(@path.miles()) else panic("a longer trail is refused")
-  "{miles} miles, for teams of {team.dogs_needed(miles)} or more"
+  reports.trail_summary(Miles.of(@path.miles()) else panic("a longer trail is refused"))
 }
 
 pub fn Plan.show(self, edit stage: Stage) {

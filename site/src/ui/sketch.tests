@@ -39,3 +39,9 @@ test "the caption says how large a team the trail needs" {
   expect drawn(:ravensby, [vec2(186, 20)]).plan(network).caption()
     == "62 miles, for teams of 8 or more"
 }
+
+test "letting go on a cabin's own trail divides that trail" {
+  var world = World(1)
+  relay = drawn(:tamarack, [vec2(100, 92)]).build(edit world)
+  expect world.network.trails.count((_, trail) => trail.touches(relay)) == 2
+}
