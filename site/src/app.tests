@@ -200,9 +200,9 @@ test "a trail can be divided by a cabin, and the cabin can be closed again" {
   set_time_limit(10m)
   tab = open_valley()
   tab.set_frame_rate(4)
-  drag(tab, [vec2(51, 56)])
-  expect tab.texts(css("aside h2")) == ["Port Ansel to Halfway House"]
-  expect tab.has_text(css("aside"), "39 miles, for teams of 4 or more")
+  drag(tab, [vec2(86.5, 50)])
+  expect tab.texts(css("aside h2")) == ["Halfway House to Birch Point"]
+  expect tab.has_text(css("aside"), "46 miles, for teams of 6 or more")
 
   tab.click("Build a cabin here")
   expect tab.texts(css("aside h2")) == ["Otter Slide"]
@@ -210,6 +210,22 @@ test "a trail can be divided by a cabin, and the cabin can be closed again" {
   expect tab.texts(css(".label", showing: "Otter Slide")) == ["closing Otter Slide"]
   wait(3s)
   expect tab.count(css(".label", showing: "Otter Slide")) == 0 and tab.count(css("aside")) == 0
+}
+
+test "a sled that's clicked is followed until it's delivered" {
+  set_time_limit(10m)
+  (tab, opening) = (open_valley(), valley.Valley(1))
+  tab.set_frame_rate(4)
+  sled = opening.world.service.teams[0].load else panic("that team starts out loaded")
+  drag(tab, [opening.scenery.troupe.sleds.get(sled.id)?.at else panic("it's on stage")])
+  expect tab.texts(css("aside h2")) == ["3 bags for Port Ansel"]
+  expect tab.has_text(css("aside"), "Togo's team of 6 is taking it to Port Ansel.")
+
+  town = css(".label", showing: "Ravensby")
+  before = tab.bounding_box(town)
+  expect becomes_true(2m, () => tab.count(css("aside")) == 0)
+  expect tab.has_text(css(".toast"), "Delivered. It was posted in Tamarack")
+  expect tab.bounding_box(town).y < before.y - 30
 }
 
 test "without a GPU, the page says what it needs" {

@@ -15,8 +15,10 @@ pub fn Valley.new(seed: Int) -> Valley {
   valley
 }
 
-// The scenery catches up every few ticks, so that it moves smoothly however long the step is.
-pub fn Valley.advance(edit self, seconds: F64) {
+// Returns what happened. The scenery catches up every few ticks, so that it moves smoothly however
+// long the step is.
+pub fn Valley.advance(edit self, seconds: F64) -> ignorable List<Event> {
+  var all_events = List<Event>()
   @unspent += seconds * ticks_per_second
   loop {
     ticks = @unspent.to_int_clamped(0, 6)
@@ -24,7 +26,8 @@ pub fn Valley.advance(edit self, seconds: F64) {
     var events = List<Event>()
     for _ in 0..ticks { events.append(@world.tick()) }
     @scenery.follow(@world, events, F32(ticks) / ticks_per_second)
-    if @unspent < 1 { return }
+    all_events.append(events)
+    if @unspent < 1 { return all_events }
   }
 }
 

@@ -213,8 +213,7 @@ fn World.post_mail(edit self) {
 }
 
 fn World.sleds_between(self, from: CabinId, to: CabinId) -> Int {
-  @service.waiting.count(sled => sled.from == from and sled.to == to)
-    + @service.teams.count(team => team.load is some(sled) and sled.from == from and sled.to == to)
+  @service.sleds().count(sled => sled.from == from and sled.to == to)
 }
 
 fn World.measure(edit self) {

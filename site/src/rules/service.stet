@@ -36,6 +36,11 @@ pub fn Service.bags_waiting(self) -> Int { @waiting.sum(sled => sled.bags) }
 
 pub fn Service.bags_on_trail(self) -> Int { @teams.sum(team => team.bags()) }
 
+// Every sled that hasn't been delivered.
+pub fn Service.sleds(self) -> List<Sled> { @waiting + @teams.filter_map(team => team.load) }
+
+pub fn Service.sled(self, id: Int) -> Sled? { @sleds().first_where(sled => sled.id == id) }
+
 // ## Dogs
 
 // Makes a team of spare dogs. Returns false if there aren't enough.

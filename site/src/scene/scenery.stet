@@ -65,7 +65,7 @@ fn Scenery.add_teams(self, edit stage: Stage, world: World) {
     }
   }
 
-  for sled in world.service.waiting + world.service.teams.filter_map(team => team.load) {
+  for sled in world.service.sleds() {
     if @troupe.sleds.get(sled.id) is some(actor) { staging_teams.add_sled(edit stage, sled, actor) }
   }
 }

@@ -32,6 +32,12 @@ pub fn Camera.follow(edit self, motion: Motion) {
   @keep_in_bounds()
 }
 
+// Closes this share of the gap between a place and the middle of the window.
+pub fn Camera.drift_toward(edit self, at: Vec2, share: F64) {
+  (x, y) = @pixel_of(at)
+  @follow(Motion { x, y, dx: (@width / 2 - x) * share, dy: (@height / 2 - y) * share })
+}
+
 pub fn Camera.can_zoom_in(self) -> Bool { @place.scale < most_pixels_to_a_mile }
 
 pub fn Camera.can_zoom_out(self) -> Bool { @place.scale > @least_scale() }

@@ -13,6 +13,7 @@ pub view Inspector() {
   match session.selected {
     some(:cabin(id)) => <CabinCard id={id}/>
     some(:trail(id, at)) => <TrailCard id={id} at={at}/>
+    some(:sled(id)) => <SledCard id={id}/>
     none => {}
   }
 }
@@ -78,6 +79,16 @@ view CabinCard(id: CabinId) {
         </button>
       </div>
     }
+  </Card>
+}
+
+view SledCard(id: Int) {
+  world = session.valley.world
+  sled = world.service.sled(id) else return
+
+  <Card title={reports.sled_title(sled, world)}>
+    <p>{reports.sled_status(sled, world)}</p>
+    <p>{reports.journey(sled, world)}</p>
   </Card>
 }
 

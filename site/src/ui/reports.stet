@@ -1,6 +1,6 @@
 // The sentences that say what's going on.
 import ../land/towns { Town }
-import ../rules/sled { CabinId }
+import ../rules/sled { CabinId, Sled }
 import ../rules/team { Miles, Team, dogs_needed }
 import ../world { World, ticks_per_second }
 
@@ -30,6 +30,22 @@ pub fn team_status(team: Team, world: World) -> Text {
     :homebound(_) if team.halt_left > 0 => "Swapping sleds on the trail"
     :homebound(_) => "Coming home {load}"
   }
+}
+
+pub fn sled_title(sled: Sled, world: World) -> Text {
+  "{sled.bags.with_noun("bag", "bags")} for {world.network.cabin(sled.to).name}"
+}
+
+pub fn sled_status(sled: Sled, world: World) -> Text {
+  team = world.service.teams.first_where(team => team.load?.id == sled.id)
+    else return "It's waiting for fresh dogs at {world.network.cabin(sled.at).name}."
+  "{team_name(team)} is taking it to {world.network.cabin(team.cabin()).name}."
+}
+
+pub fn journey(sled: Sled, world: World) -> Text {
+  (seconds, hauled) =
+    ((world.service.now - sled.posted_at) / ticks_per_second, sled.ticks_hauled / ticks_per_second)
+  "It was posted in {world.network.cabin(sled.from).name} {seconds} s ago, and has been moving for {hauled} s."
 }
 
 pub fn trail_summary(miles: Miles) -> Text {

@@ -5,25 +5,39 @@ import ../world { World }
 import ../rules/sled { CabinId }
 import ../scene/markings { Ring }
 import ../scene/stage { Stage }
+import ../scene/troupe { Actor }
 import ../valley { Valley }
 import ./sketch
 
 const highlight = rgba(1, 0.85, 0.45, 0.9)
 
-pub type Selection = cabin(CabinId) | trail(TrailId, at: Vec2)
+pub type Selection = cabin(CabinId) | trail(TrailId, at: Vec2) | sled(Int)
 
 pub fn under(pointer: Vec2, valley: Valley) -> Selection? {
   network = valley.world.network
   if sketch.cabin_under(pointer, network) is some(id) { return :cabin(id) }
+  if sled_under(pointer, valley) is some(id) { return :sled(id) }
   id = try network.trail_near(pointer, 4)
   path = network.trail(id).path
   :trail(id, at: path.points[path.nearest(pointer)])
+}
+
+fn sled_under(pointer: Vec2, valley: Valley) -> Int? {
+  misses = valley.scenery.troupe.sleds.map((id, sled) => (miss_by(pointer, sled), id))
+  (miss, id) = try misses.min_by(((distance, _)) => distance)
+  if miss < 4.5 { id } else { none }
+}
+
+// A sled is small and quick, so a click on its dogs will do, unless they're passing another sled.
+fn miss_by(pointer: Vec2, sled: Actor) -> F32 {
+  min((sled.at - pointer).length(), (sled.at + sled.heading * 5 - pointer).length() + 1.5)
 }
 
 pub fn Selection.still_exists(self, world: World) -> Bool {
   match self {
     :cabin(id) => world.network.cabins.has(id)
     :trail(id, _) => world.network.trails.has(id)
+    :sled(id) => world.service.sled(id) is not none
   }
 }
 
@@ -33,6 +47,9 @@ pub fn Selection.show(self, valley: Valley, edit stage: Stage) {
     :trail(id, at) => {
       light_up(valley.world.network.trail(id), edit stage)
       stage.rings.push(Ring { at, radius: 3, width: 0.35, color: highlight })
+    }
+    :sled(id) => if valley.scenery.troupe.sleds.get(id) is some(sled) {
+      stage.rings.push(Ring { at: sled.at, radius: 3, width: 0.3, color: highlight })
     }
   }
 }

@@ -6,6 +6,8 @@ import ../land/network { Refusal, TrailId }
 import ../scene/stage { Stage }
 import ../scene/tracks { Track }
 import ../valley { Valley }
+import ../world { Event }
+import ./reports
 import ./camera { Camera }
 import ./selection { Selection }
 import ../rules/sled { CabinId, TeamId }
@@ -43,10 +45,23 @@ pub fn set_pace(chosen: Pace) { @pace = chosen }
 
 // Returns the tracks that have been laid since the last call.
 pub fn advance(seconds: F64) -> List<Track> {
-  @valley.advance(seconds * @pace.rate)
+  events = @valley.advance(seconds * @pace.rate)
+  if @selected is some(:sled(id)) { follow_sled(id, events, seconds) }
   if @selected?.still_exists(@valley.world) == false { @selected = none }
   if @drawing is some(line) and not @valley.world.network.cabins.has(line.from) { @drawing = none }
   @valley.scenery.take_fresh_tracks()
+}
+
+fn follow_sled(id: Int, events: [Event], seconds: F64) {
+  if @valley.scenery.troupe.sleds.get(id) is some(sled) and @pointers.count() == 0 {
+    @lens.drift_toward(sled.at, 1 - (seconds * -2).exp())
+  }
+
+  for event in events {
+    if event is :delivered(sled) and sled.id == id {
+      toasts.show("Delivered. {reports.journey(sled, @valley.world)}", kind: :success)
+    }
+  }
 }
 
 pub fn stage() -> Stage {
@@ -90,6 +105,7 @@ pub fn move(event: PointerEvent) {
   if edit @drawing is some(line) {
     line.extend(@lens.place_under(event.x, event.y))
   } else {
+    if @selected is some(:sled(_)) and motion.pointer_count == 1 { @selected = none }
     look(motion)
   }
 }
