@@ -27,7 +27,7 @@ main {
   user-select: none;
 }
 
-canvas { position: fixed; inset: 0; width: 100%; height: 100%; touch-action: none; cursor: grab; }
+canvas { position: fixed; inset: 0; width: 100%; height: 100%; touch-action: none; cursor: grab; outline: none; }
 
 .panel {
   position: fixed;
@@ -61,6 +61,8 @@ canvas { position: fixed; inset: 0; width: 100%; height: 100%; touch-action: non
 .masthead { position: fixed; top: 0.9rem; left: 1.3rem; right: 1.3rem; pointer-events: none; text-shadow: 0 1px 8px #0b1330; }
 .masthead h1 { margin: 0; font: 500 clamp(1.25rem, 2.2vw, 1.9rem)/1.2 var(--font-heading); }
 .masthead p { margin: 0.2rem 0 0; color: var(--lamp); }
+
+.masthead label { display: inline-flex; align-items: center; gap: 0.5rem; margin-top: 0.4rem; font-size: 13px; font-weight: 400; pointer-events: auto; }
 
 /* The ledger */
 

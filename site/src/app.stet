@@ -53,6 +53,13 @@ view Page() {
     <canvas
       role="img"
       aria-label="A snowy valley at dusk, where dog teams relay sleds of mail from cabin to cabin"
+      tabindex="0"
+      autofocus
+      on.keydown={
+        if gestures.key(event, session.lens.width, session.lens.height) is some(motion) {
+          session.look(motion)
+        }
+      }
       on.mount={@screen = element}
       on.pointerdown={session.press(event)}
       on.pointermove={session.move(event)}
@@ -70,7 +77,17 @@ view Page() {
 view Overlay() {
   <Labels/>
   <header class="masthead">
-    <h1>"Fresh Dogs at Every Cabin"</h1><p>{reports.advice(session.valley.world)}</p>
+    <h1>"Fresh Dogs at Every Cabin"</h1>
+    if not session.valley.has_postmaster { <p>{reports.advice(session.valley.world)}</p> }
+    <label>
+      <input
+        type="checkbox"
+        role="switch"
+        checked={session.valley.has_postmaster}
+        on.change={session.hire_postmaster(checked)}
+      />
+      "Let the postmaster run things"
+    </label>
   </header>
   <Inspector/>
   <div class="zoom">

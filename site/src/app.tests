@@ -228,6 +228,21 @@ test "a sled that's clicked is followed until it's delivered" {
   expect tab.bounding_box(town).y < before.y - 30
 }
 
+test "the postmaster reaches a fourth town when she's asked to, and the keys move the map" {
+  set_time_limit(10m)
+  tab = open_valley()
+  tab.set_frame_rate(4)
+  town = css(".label", showing: "Ravensby")
+  before = tab.bounding_box(town).x
+  tab.press("right")
+  expect (tab.bounding_box(town).x - before).is_near(-96, 1)
+
+  expect tab.is_visible("Drag from a cabin to draw a trail toward Kettle Creek.")
+  tab.click("Let the postmaster run things")
+  wait(20s)
+  expect tab.texts(css(".figure"))[2] == "4 of 7 towns served"
+}
+
 test "without a GPU, the page says what it needs" {
   tab = open_tab("/")
   wait(100ms)

@@ -1,4 +1,5 @@
 // The world together with its scenery, moving in real time.
+import ./office/postmaster
 import ./scene/scenery { Scenery }
 import ./scene/stage { Stage }
 import ./world { Event, World, ticks_per_second }
@@ -7,7 +8,12 @@ import ./world { Event, World, ticks_per_second }
 const head_start_seconds = 75
 
 // `unspent` is the part of a tick that has passed but hasn't been run.
-pub type Valley { pub world: World, pub scenery: Scenery, unspent: F64 = 0.5 }
+pub type Valley {
+  pub world: World,
+  pub scenery: Scenery,
+  pub has_postmaster: Bool = false,
+  unspent: F64 = 0.5,
+}
 
 pub fn Valley.new(seed: Int) -> Valley {
   var valley = Valley { world: World(seed), scenery: Scenery() }
@@ -24,7 +30,13 @@ pub fn Valley.advance(edit self, seconds: F64) -> ignorable List<Event> {
     ticks = @unspent.to_int_clamped(0, 6)
     @unspent -= F64(ticks)
     var events = List<Event>()
-    for _ in 0..ticks { events.append(@world.tick()) }
+    for _ in 0..ticks {
+      events.append(@world.tick())
+      if @has_postmaster and @world.service.now % postmaster.ticks_between_orders == 0 {
+        postmaster.give_order(edit @world)
+      }
+    }
+
     @scenery.follow(@world, events, F32(ticks) / ticks_per_second)
     all_events.append(events)
     if @unspent < 1 { return all_events }

@@ -136,10 +136,12 @@ pub fn World.set_cabin_closing(edit self, id: CabinId, is_closing: Bool) {
   @replan()
 }
 
+pub fn World.has_free_bed(self, cabin: CabinId) -> Bool {
+  @teams_at(cabin) < most_teams_at_a_cabin and not @network.cabin(cabin).is_closing
+}
+
 pub fn World.can_form_team(self, home: CabinId, dogs: Dogs) -> Bool {
-  @service.spare_dogs >= dogs
-    and @teams_at(home) < most_teams_at_a_cabin
-    and not @network.cabin(home).is_closing
+  @service.spare_dogs >= dogs and @has_free_bed(home)
 }
 
 pub fn World.form_team(edit self, home: CabinId, dogs: Dogs) -> Bool {
@@ -199,12 +201,13 @@ fn World.sweep(edit self) {
   if @network.revision != before { @replan() }
 }
 
-// This is called once a second. A town that gets more letters writes more.
+// This is called once a second. Each town writes a little less often as more are served, or the
+// longer journeys would swamp the trails.
 fn World.post_mail(edit self) {
   for town in Town.all {
-    eagerness = min(F64(@received[town.cabin()]) / 300, 1)
-    if not @rng.chance(0.1 + eagerness * 0.02) { continue }
-    (from, addressee) = (town.cabin(), @rng.choice(@correspondents(town)) else continue)
+    correspondents = @correspondents(town)
+    if not @rng.chance(0.1 - F64(max(correspondents.size - 2, 0)) * 0.003) { continue }
+    (from, addressee) = (town.cabin(), @rng.choice(correspondents) else continue)
     if @sleds_between(from, addressee.cabin()) < most_sleds_between_towns {
       bags = Bags.of(@rng.between(1, most_bags)) else panic("that's within the range")
       @service.post(from, addressee.cabin(), bags)

@@ -3,7 +3,7 @@
 import ../land/network { Network, TrailId }
 import ../rules/service { Service }
 import ../rules/sled { CabinId, Sled, TeamId }
-import ../rules/team { Leg, Team, is_within_reach }
+import ../rules/team { Leg, Team, have_just_met, is_within_reach }
 import ./routes { Routes }
 
 // How many ticks a rested team waits away from home, in hope of a load or in sight of one.
@@ -20,6 +20,8 @@ pub fn arrange_swaps(edit service: Service) -> List<(TeamId, TeamId)> {
   for first in 0..service.teams.size {
     if service.teams[first].duty is not :outbound(_) { continue }
     for second in first + 1..service.teams.size {
+      if not have_just_met(service.teams[first], service.teams[second]) { continue }
+
       // Two teams that are running light are each on their way to fetch something.
       if service.teams[first].load is none and service.teams[second].load is none { continue }
       if service.swap_sleds(first, second) {

@@ -60,7 +60,10 @@ pub fn color_at(at: Vec2, chart: Texture, lamplight: Rgb, dusk: Dusk) -> Rgb {
   light = dusk.light(max(sun + ripples * 0.13, 0) * (1 - forest * 0.5))
     * (1 + min(sun, 0) * 0.55 + ripples * 0.05 - forest * 0.14)
   bare = smoothstep(0.62, 0.72, rock * 0.55 + noise(at * vec2(0.9, 1.5)) * 0.35)
-  var color = (light + lamplight * (1 + ripples * 0.25)) * (1 - bare * 0.62)
+
+  // The eye loses the blue wherever a lamp is bright, which keeps its pool amber and not pink.
+  lit = light * (1 - lamplight.r * 0.7) + lamplight * (1.15 + ripples * 0.3)
+  var color = lit * (1 - bare * 0.62)
   if shore < 0.5 {
     color = color.mix(ice(at, shore, color, dusk), smoothstep(0.3, -0.3, shore))
   }

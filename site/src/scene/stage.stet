@@ -17,7 +17,7 @@ const log_brown = rgb(0.36, 0.17, 0.08)
 const house_paints = [rgb(0.42, 0.08, 0.05), log_brown, rgb(0.1, 0.2, 0.22), rgb(0.5, 0.33, 0.1)]
 
 // A town puts up another house whenever it has had this many bags.
-const bags_to_a_house = 25
+const bags_to_a_house = 30
 const first_houses = 4
 
 pub data Stage {

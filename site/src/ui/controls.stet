@@ -1,6 +1,5 @@
 // The buttons and keys that set the pace and open the help.
 import icons { Icon }
-import extra/gestures
 import widgets/dialog
 import widgets/shortcuts { Command }
 import ./session { Pace }
@@ -18,15 +17,12 @@ var listener = shortcuts.Listener()
 var shows_help = false
 
 pub fn press_key(event: KeyEvent) {
-  if @listener.press(event, commands) is some(order) {
-    match order {
-      :pause => toggle_pace(:paused)
-      :faster => toggle_pace(:fast)
-      :put_away => session.select(none)
-      :help => @shows_help = true
-    }
-  } else if gestures.key(event, session.lens.width, session.lens.height) is some(motion) {
-    session.look(motion)
+  order = @listener.press(event, commands) else return
+  match order {
+    :pause => toggle_pace(:paused)
+    :faster => toggle_pace(:fast)
+    :put_away => session.select(none)
+    :help => @shows_help = true
   }
 }
 

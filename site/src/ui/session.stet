@@ -83,6 +83,8 @@ pub fn build_cabin(at: Vec2) {
   select(:cabin(@valley.world.build_cabin(at))) catch refusal { explain(refusal) }
 }
 
+pub fn hire_postmaster(is_hired: Bool) { @valley.has_postmaster = is_hired }
+
 pub fn close_trail(id: TrailId) { @valley.world.close_trail(id) }
 
 pub fn set_cabin_closing(id: CabinId, is_closing: Bool) {

@@ -1,0 +1,139 @@
+// A postmaster who plays the game for someone who would rather watch. She uses just the orders that
+// the player has.
+import shading { Vec2, direction }
+import ../land/network { Network }
+import ../land/path { Path }
+import ../land/towns { Town }
+import ../rules/sled { CabinId, TeamId }
+import ../rules/team { Dogs, dogs_needed }
+import ../world { World, ticks_per_second }
+
+pub const ticks_between_orders = 150
+
+// She likes trails that six dogs can work, and keeps enough dogs in hand to open the next one.
+const longest_trail = 54
+const dogs_to_extend = 18
+const fewest_teams = 2
+const longest_idle = 20 * ticks_per_second
+
+pub fn give_order(edit world: World) {
+  if world.service.spare_dogs < dogs_to_extend and surplus_team(world) is some(id) {
+    world.set_leaving(id, true)
+  }
+
+  gaps = find_gaps(world)
+
+  // While there are trails still to build, she puts up with longer queues.
+  if short_of_dogs(world, longest_queue: if gaps.is_empty() { 1 } else { 3 }) is some(cabin) {
+    _ = world.form_team(cabin, team_size_for(cabin, world.network))
+  } else if world.service.spare_dogs >= dogs_to_extend {
+    for gap in gaps[..min(gaps.size, 3)] {
+      if narrow(gap, edit world) catch _ { panic("the survey found no objection") } { return }
+    }
+  }
+}
+
+// A team that has had nothing to do for a while, at a cabin that can spare it.
+fn surplus_team(world: World) -> TeamId? {
+  world.service.teams.first_where(team => {
+    team.duty is :home and team.idle_for > longest_idle and world.teams_at(team.home) > fewest_teams
+  })?.id
+}
+
+// The cabin that most needs another team, if any does.
+fn short_of_dogs(world: World, longest_queue: Int = 0) -> CabinId? {
+  open =
+    world.network.cabins.keys().filter(id => is_connected(id, world) and world.has_free_bed(id))
+  if open.first_where(id => world.teams_at(id) < fewest_teams) is some(id) { return id }
+  open.filter(id => world.sleds_at(id) > longest_queue).max_by(id => world.sleds_at(id))
+}
+
+fn team_size_for(cabin: CabinId, network: Network) -> Dogs {
+  needs = network.trails.values()
+    .filter(trail => trail.touches(cabin))
+    .map(trail => dogs_needed(trail.miles))
+  max(needs.max() else 6, 6)
+}
+
+fn is_connected(cabin: CabinId, world: World) -> Bool {
+  hub = Town.tamarack.cabin()
+  not world.network.cabin(cabin).is_closing
+    and (cabin == hub or world.routes.next_trail(cabin, hub) is not none)
+}
+
+// A town that can't be reached from a cabin, or only by a long way round.
+data Gap { from: CabinId, town: Town, is_reachable: Bool, width: F32 }
+
+// Towns that are cut off come first, and then the narrowest gaps.
+fn find_gaps(world: World) -> List<Gap> {
+  var gaps = List<Gap>()
+  for from, cabin in world.network.cabins {
+    if not is_connected(from, world) { continue }
+    for town in Town.all {
+      (width, by_trail) = ((cabin.at - town.at).length(), miles_by_trail(from, town, world))
+      if by_trail is some(miles) and F32(miles) < width * 1.7 + 15 { continue }
+      gaps.push(Gap { from, town, is_reachable: by_trail is not none, width })
+    }
+  }
+
+  gaps.sorted_by(gap => (gap.is_reachable, gap.width))
+}
+
+fn miles_by_trail(from: CabinId, town: Town, world: World) -> Int? {
+  var at = from, miles = 0
+  while at != town.cabin() {
+    trail = world.network.trail(try world.routes.next_trail(at, town.cabin()))
+    (at, miles) = (trail.other_end(at), miles + trail.miles)
+  }
+
+  miles
+}
+
+// Builds one more leg toward the town. Returns false if there's no way to.
+fn narrow(gap: Gap, edit world: World) -> Bool {
+  if survey(gap.from, gap.town.at, gap.town.cabin(), world.network) is some(leg) {
+    world.build_trail(gap.from, leg.via, gap.town.cabin())
+    return true
+  }
+
+  leg = choose_relay(gap.from, gap.town.at, world.network) else return false
+  relay = world.build_cabin(leg.end)
+  world.build_trail(gap.from, leg.via, relay)
+  true
+}
+
+data Survey { via: List<Vec2>, end: Vec2, miles: Int }
+
+// Tries sites in a fan toward the goal, and picks the one that leaves the shortest journey.
+fn choose_relay(from: CabinId, goal: Vec2, network: Network) -> Survey? {
+  start = network.cabin(from).at
+  gap = goal - start
+  stride = gap / (gap.length() / 42).ceil().clamp(2, 99)
+  sites = List.filled_by(
+    18,
+    k => start + stride.rotate(direction(F32(k % 9 - 4) * 0.2)) * (1 - F32(k / 9) * 0.25),
+  )
+  sites
+    .filter(site => network.objection_to_cabin(site) is none)
+    .filter_map(site => survey(from, site, none, network))
+    .min_by(leg => leg.miles + Path.between(leg.end, [], goal).miles() * 11 / 10)
+}
+
+// Tries some gentle curves from a cabin to a place, and picks the easiest that's allowed.
+fn survey(from: CabinId, end: Vec2, to: CabinId?, network: Network) -> Survey? {
+  start = network.cabin(from).at
+  sideways = (end - start).perpendicular() * 0.11
+  var found = List<Survey>()
+  for (first, second) in [(1, 1), (-1, -1), (1, -1), (-1, 1), (2, 2), (-2, -2)] {
+    via: List<Vec2> = [
+      start.mix(end, 0.3) + sideways * F32(first),
+      start.mix(end, 0.7) + sideways * F32(second),
+    ]
+    path = Path.between(start, via, end)
+    if path.miles() <= longest_trail and network.objection_to_trail(from, path, to) is none {
+      found.push(Survey { via, end, miles: path.miles() })
+    }
+  }
+
+  found.min_by(leg => leg.miles)
+}
