@@ -30,6 +30,7 @@ main {
 canvas { position: fixed; inset: 0; width: 100%; height: 100%; touch-action: none; cursor: grab; outline: none; }
 
 .panel {
+  contain: layout paint;
   position: fixed;
   padding: 0.8rem 1rem;
   border: 1px solid rgb(174 187 230 / 0.18);
@@ -46,7 +47,7 @@ canvas { position: fixed; inset: 0; width: 100%; height: 100%; touch-action: non
 
 .labels { position: fixed; inset: 0; overflow: clip; pointer-events: none; }
 
-.label, .caption, .signal { position: absolute; translate: -50% -100%; white-space: nowrap; }
+.label, .caption, .signal { position: absolute; top: 0; left: 0; translate: -50% -100%; white-space: nowrap; will-change: transform, opacity; }
 .label { display: grid; justify-items: center; gap: 2px; font: italic 13px/1.2 var(--font-heading); }
 .label button { pointer-events: auto; font: inherit; text-shadow: 0 1px 2px #0b1330, 0 0 6px #0b1330; }
 .label.town button { padding: 2px 9px; border-radius: 1em; background: var(--night); font: 600 14px/1.3 var(--font-heading); }
@@ -90,7 +91,7 @@ canvas { position: fixed; inset: 0; width: 100%; height: 100%; touch-action: non
 .balance ul { display: flex; gap: 0.8em; list-style: none; }
 .balance li::before { content: "● "; color: var(--share); }
 .bar { display: flex; height: 5px; overflow: hidden; border-radius: 3px; }
-.bar i { background: var(--share); transition: flex-grow 0.4s; }
+.bar i { background: var(--share); }
 .balance :nth-child(1) { --share: #7fe6c3; }
 .balance :nth-child(2) { --share: #ffb45e; }
 .balance :nth-child(3) { --share: #7f95dd; }

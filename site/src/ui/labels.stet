@@ -22,7 +22,11 @@ pub view Labels() {
   <div class="labels">
     for label in @labels {
       (x, y) = session.lens.pixel_of(label.at)
-      <div class="label" class.town={label.town is not none} style.left="{x}px" style.top="{y}px">
+      <div
+        class="label"
+        class.town={label.town is not none}
+        style.transform="translate({x}px, {y}px)"
+      >
         if label.trouble is some(trouble) { <small>{trouble}</small> }
         <button
           class="plain"
@@ -38,8 +42,7 @@ pub view Labels() {
       <p
         class="signal"
         aria-hidden="true"
-        style.left="{x}px"
-        style.top="{y}px"
+        style.transform="translate({x}px, {y}px)"
         style.opacity="{min(3 - signal.progress() * 3, 1)}"
       >
         {signal.words}
@@ -50,8 +53,7 @@ pub view Labels() {
       <p
         class="caption"
         class.refused={plan.objection is not none}
-        style.left="{x}px"
-        style.top="{y}px"
+        style.transform="translate({x}px, {y}px)"
       >
         {plan.caption()}
       </p>
