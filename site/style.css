@@ -116,7 +116,8 @@ canvas { position: fixed; inset: 0; width: 100%; height: 100%; touch-action: non
 
 .zoom { position: fixed; right: 0.3rem; bottom: 5.4rem; }
 .help { max-width: 36rem; white-space: normal; font-size: 14px; }
-.help p { margin-block: 0.8em; }
+.help p { margin-block: 0.8em; color: var(--snow); }
+.help b { font-size: inherit; color: var(--lamp); }
 
 @media (max-width: 940px) {
   .ledger { flex-wrap: wrap; justify-content: space-between; column-gap: 0.8rem; }
@@ -127,7 +128,9 @@ canvas { position: fixed; inset: 0; width: 100%; height: 100%; touch-action: non
 @media (max-width: 620px) {
   .balance { flex-basis: 100%; grid-template-columns: auto 1fr; align-items: baseline; }
   .balance ul { justify-content: end; font-size: 11px; }
-  .balance .bar, .zoom { display: none; }
+  .balance .bar, .zoom, .swaps { display: none; }
   .figure b { font-size: 15px; }
+  .controls { gap: 0; }
+  .ledger { gap: 0.3rem; padding-inline: 0.6rem; font-size: 11px; }
   .inspector { inset: auto 0.7rem 0.7rem; z-index: 1; width: auto; max-height: 45dvh; background: var(--background); }
 }

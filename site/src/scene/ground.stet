@@ -14,7 +14,7 @@ pub fn draw_chart() -> Texture {
     transparent,
     (edit pass) => pass.fill_with_alpha(:replace, pixel => {
       at = pixel.uv * terrain.size
-      rock = smoothstep(0.35, 0.8, terrain.upland(at)) * ridges(at).powi(3)
+      rock = smoothstep(0.2, 0.65, terrain.upland(at)) * ridges(at).powi(4)
       rgba(exposure(at), terrain.shore_distance(at), terrain.forest(at), rock)
     }),
     sampler: Sampler { repeats: false, mipmaps: false },
@@ -58,12 +58,13 @@ pub fn color_at(at: Vec2, chart: Texture, lamplight: Rgb, dusk: Dusk) -> Rgb {
   // The wind carves the snow into ripples. A slope that's turned well away loses some sky too.
   ripples = noise(vec2(at.x * 0.45 + at.y * 0.2, at.y * 1.9 + noise(at * 0.3) * 3)) - 0.5
   light = dusk.light(max(sun + ripples * 0.13, 0) * (1 - forest * 0.5))
-    * (1 + min(sun, 0) * 0.55 + ripples * 0.05 - forest * 0.14)
-  bare = smoothstep(0.62, 0.72, rock * 0.55 + noise(at * vec2(0.9, 1.5)) * 0.35)
+    * (rgb(0.85, 0.62, 0.32) * min(sun, 0) + (1 + ripples * 0.05 - forest * 0.14))
+  bare =
+    smoothstep(0.64, 0.7, rock * 0.5 + noise(at.rotate(vec2(0.9, 0.4)) * vec2(0.8, 1.7)) * 0.36)
 
   // The eye loses the blue wherever a lamp is bright, which keeps its pool amber and not pink.
   lit = light * (1 - lamplight.r * 0.7) + lamplight * (1.15 + ripples * 0.3)
-  var color = lit * (1 - bare * 0.62)
+  var color = lit.mix(lit * rgb(0.25, 0.3, 0.4), bare)
   if shore < 0.5 {
     color = color.mix(ice(at, shore, color, dusk), smoothstep(0.3, -0.3, shore))
   }

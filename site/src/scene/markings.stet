@@ -3,6 +3,8 @@ import math { tau }
 import shading { Quad, Rgba, Vec2, fract, smoothstep, step, vec2 }
 import ./dusk { Dusk }
 
+pub data Markings { strokes: List<Stroke> = [], rings: List<Ring> = [] }
+
 // A stroke has square ends, so that those along a path meet without overlapping. Its edges fade
 // over `softness`.
 pub data Stroke { from: Vec2, to: Vec2, radius: F32, color: Rgba, softness: F32 = 0 }

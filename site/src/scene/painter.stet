@@ -9,6 +9,7 @@ import ./dusk { Dusk }
 import ./figure { Figure }
 import ./ground
 import ./lamps { Lamp }
+import ./markings { Markings }
 import ./stage { Stage }
 import ./tracks { Laid, Track }
 import ./trees { Tree }
@@ -71,10 +72,11 @@ pub fn Painter.draw(self, canvas: HTMLCanvasElement, stage: Stage, view: Camera2
   frame.render_to_screen(black, (edit pass) => {
     pass.camera = view
     @draw_ground(edit pass, lighting)
-    draw_markings(edit pass, stage, lighting.dusk)
+    draw_markings(edit pass, stage.on_snow, lighting.dusk)
     @draw_shadows(edit pass, figures, lighting.dusk)
     @draw_standing(edit pass, figures, lighting)
     @draw_air(edit pass, lamps, Buffer.of(stage.plumes), lighting)
+    draw_markings(edit pass, stage.on_top, lighting.dusk)
   })
 }
 
@@ -95,15 +97,15 @@ fn Painter.draw_ground(self, edit pass: RenderPass, lighting: Lighting) {
   )
 }
 
-fn draw_markings(edit pass: RenderPass, stage: Stage, dusk: Dusk) {
+fn draw_markings(edit pass: RenderPass, markings: Markings, dusk: Dusk) {
   pass.draw_quads(
-    Buffer.of(stage.rings),
+    Buffer.of(markings.rings),
     :alpha,
     ring => ring.quad(),
     (pixel, ring) => ring.color_at(pixel.position_2d(), dusk),
   )
   pass.draw_quads(
-    Buffer.of(stage.strokes),
+    Buffer.of(markings.strokes),
     :alpha,
     stroke => stroke.quad(dusk),
     (pixel, stroke) => stroke.color_at(pixel.uv, dusk),

@@ -38,6 +38,12 @@ pub fn Signal.progress(self) -> F32 { min(@age / lifetime_seconds, 1) }
 pub fn Signal.show(self, edit stage: Stage) {
   fading = 1 - @progress()
   radius = 3 + (1 - fading * fading) * 7
-  stage.rings.push(Ring { at: @at, radius, width: 0.45 * fading, color: @color.with_alpha(fading) })
+  stage.on_snow.rings.push(Ring {
+    at: @at,
+    radius,
+    width: 0.45 * fading,
+    color: @color.with_alpha(fading),
+  })
+
   stage.lamps.push(Lamp { at: @at, height: 0, reach: 13, color: @color * (fading * fading * 0.7) })
 }

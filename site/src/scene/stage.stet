@@ -10,9 +10,10 @@ import ./dusk { lamp_color }
 import ./figure { Figure }
 import ./lamps { Lamp }
 import ./lots { Lots }
-import ./markings { Ring, Stroke }
+import ./markings { Markings, Stroke }
 
-const packed_snow = rgba(0.03, 0.07, 0.3, 0.3)
+const packed_snow = rgba(0.03, 0.07, 0.3, 0.36)
+const footprint = rgba(0.02, 0.05, 0.22, 0.55)
 const log_brown = rgb(0.36, 0.17, 0.08)
 const house_paints = [rgb(0.42, 0.08, 0.05), log_brown, rgb(0.1, 0.2, 0.22), rgb(0.5, 0.33, 0.1)]
 
@@ -20,27 +21,37 @@ const house_paints = [rgb(0.42, 0.08, 0.05), log_brown, rgb(0.1, 0.2, 0.22), rgb
 const bags_to_a_house = 30
 const first_houses = 4
 
+// The markings `on_top` are the player's, and nothing hides them.
 pub data Stage {
   figures: List<Figure> = [],
   lamps: List<Lamp> = [],
-  strokes: List<Stroke> = [],
-  rings: List<Ring> = [],
+  on_snow: Markings = Markings {},
+  on_top: Markings = Markings {},
   plumes: List<Plume> = [],
 }
 
-// A trail is a band of packed snow with stakes along it. They're pulled up when it's closed.
+// A trail is a band of packed snow, with the snowshoe prints of whoever broke it. Its stakes are
+// pulled up when it's closed.
 pub fn Stage.of_trails(network: Network) -> Stage {
   var stage = Stage {}
   for _, trail in network.trails {
-    path = trail.path
-    stage.strokes.append(markings.strokes_along(path.points, 2.3, packed_snow, softness: 1.2))
-    if trail.is_closing { continue }
-    for k in 6..path.points.size - 5 by 3 {
-      side = (path.points[k + 1] - path.points[k]).normalize_or_zero().perpendicular()
-      stage.figures.push(Figure {
-        kind: :stake,
-        at: path.points[k] + side * (if k % 2 == 0 { 2.8 } else { -2.8 }),
+    points = trail.path.points
+    stage.on_snow.strokes.append(markings.strokes_along(points, 2.3, packed_snow, softness: 1.2))
+    for k in 1..points.size {
+      step = points[k] - points[k - 1]
+      side = step.normalize_or_zero().perpendicular() * (if k % 2 == 0 { 1 } else { -1 })
+      heel = points[k - 1] + side * 0.3
+      stage.on_snow.strokes.push(Stroke {
+        from: heel,
+        to: heel + step * 0.5,
+        radius: 0.26,
+        color: footprint,
+        softness: 0.2,
       })
+
+      if k % 3 == 0 and 5 < k < points.size - 5 and not trail.is_closing {
+        stage.figures.push(Figure { kind: :stake, at: points[k] + side * 2.8 })
+      }
     }
   }
 

@@ -92,7 +92,7 @@ fn add_gangline(edit stage: Stage, crew: Crew) {
 
     // Dogs that are still running to their places haven't been hitched.
     if (next - knot).length() > 4 { return }
-    stage.strokes.push(Stroke { from: knot, to: next, radius: 0.05, color: rope })
+    stage.on_snow.strokes.push(Stroke { from: knot, to: next, radius: 0.05, color: rope })
     knot = next
   }
 }
@@ -102,7 +102,7 @@ pub fn add_bed(edit stage: Stage, team: Team, at: Vec2) {
   for k in 0..14 {
     middle = at + direction(F32(k) * 2.4) * vec2(1, 0.72) * (F32(k) / 14).sqrt() * 1.8
     half = direction(random(team.id + k) * 2 - 1) * 0.75
-    stage.strokes.push(Stroke {
+    stage.on_snow.strokes.push(Stroke {
       from: middle - half,
       to: middle + half,
       radius: 0.3,
@@ -113,7 +113,7 @@ pub fn add_bed(edit stage: Stage, team: Team, at: Vec2) {
 
   if team.duty is not :home { return }
   share = F32(team.strength) / F32(full_strength(team.dogs))
-  stage.rings.push(Ring {
+  stage.on_snow.rings.push(Ring {
     at,
     radius: 2.7,
     share,

@@ -33,7 +33,7 @@ pub view Ledger() {
   <Balance id="dogs" title="dogs" total={@dogs} shares={dog_shares(session.valley.world)}/>
   <Balance id="bags" title="mailbags" total={@bags} shares={bag_shares(session.valley.world)}/>
   <p class="figure"><b>"{@percent_moving}%"</b>" of mail moving"</p>
-  <p class="figure"><b>"{@swaps}"</b>" trail swaps"</p>
+  <p class="figure swaps"><b>"{@swaps}"</b>" trail swaps"</p>
   <p class="figure"><b>"{@served} of {Town.all.size}"</b>" towns served"</p>
 }
 

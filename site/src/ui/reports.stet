@@ -54,10 +54,7 @@ pub fn trail_summary(miles: Miles) -> Text {
 
 // A few words for a cabin's label, if it needs attention.
 pub fn trouble_at(id: CabinId, world: World) -> Text? {
-  if world.service.waiting.any(sled => sled.at == id and world.routes.trail_for(sled) is none) {
-    return "mail stranded"
-  }
-
+  if is_stranded_at(id, world) { return "mail stranded" }
   if world.network.cabin(id).is_closing { return "closing" }
   if towns.town_at(id) is some(town) and not world.is_served(town) { return "no mail yet" }
   if world.teams_at(id) == 0 { return "no dogs" }
@@ -76,11 +73,27 @@ pub fn advice(world: World) -> Text {
 
   busiest = world.network.cabins.keys().max_by(id => world.sleds_at(id))
     else panic("towns are never removed")
-  if world.sleds_at(busiest) > queue_size {
-    return "Mail is waiting at {world.network.cabin(busiest).name}. Click it and add a team."
-  }
+  if world.sleds_at(busiest) > queue_size { return advice_on_queue(busiest, world) }
 
   town = Town.all.first_where(town => not world.is_served(town))
     else return "Every town has its mail. Keep it moving."
   "Drag from a cabin to draw a trail toward {town.title}."
+}
+
+fn advice_on_queue(id: CabinId, world: World) -> Text {
+  remedy = if is_stranded_at(id, world) {
+    "It has no way to its town, so draw it a trail."
+  } else if not world.has_free_bed(id) {
+    "Its beds are full, so draw a way round it."
+  } else if not world.can_form_team(id, 4) {
+    "Stand down an idle team elsewhere to free some dogs."
+  } else {
+    "Click it and add a team."
+  }
+
+  "Mail is waiting at {world.network.cabin(id).name}. {remedy}"
+}
+
+fn is_stranded_at(id: CabinId, world: World) -> Bool {
+  world.service.waiting.any(sled => sled.at == id and world.routes.trail_for(sled) is none)
 }

@@ -19,6 +19,27 @@ test "the advice leads the player from a trail to a cabin's teams" {
   expect world.form_team(relay, 8) and trouble_at(relay, world) is none
 }
 
+test "the advice on a queue is something that the player can do" {
+  var world = World(1)
+  birch_point = 8
+  pass(edit world, 4500)
+  expect advice_on_queue(birch_point, world)
+    == "Mail is waiting at Birch Point. Click it and add a team."
+
+  for home in [0, 1, 2] {
+    while world.form_team(home, 4) {}
+  }
+
+  expect advice_on_queue(birch_point, world).ends_with("to free some dogs.")
+  expect advice_on_queue(0, world).ends_with("draw a way round it.")
+
+  for id in world.network.trails.keys() { world.close_trail(id) }
+  pass(edit world, 1200)
+  stranded = world.service.waiting[0].at
+  expect advice_on_queue(stranded, world).ends_with("draw it a trail.")
+  expect trouble_at(stranded, world) == "mail stranded"
+}
+
 test "a team's status follows it round its leg" {
   world = World(1)
   leg = world.network.leg(world.routes.next_trail(0, 1) else panic("they're joined"), 0)

@@ -46,22 +46,28 @@ pub fn Selection.show(self, valley: Valley, edit stage: Stage) {
     :cabin(id) => show_reach(id, valley, edit stage)
     :trail(id, at) => {
       light_up(valley.world.network.trail(id), edit stage)
-      stage.rings.push(Ring { at, radius: 3, width: 0.35, color: highlight })
+      stage.on_snow.rings.push(Ring { at, radius: 3, width: 0.35, color: highlight })
     }
     :sled(id) => if valley.scenery.troupe.sleds.get(id) is some(sled) {
-      stage.rings.push(Ring { at: sled.at, radius: 3, width: 0.3, color: highlight })
+      stage.on_snow.rings.push(Ring { at: sled.at, radius: 3, width: 0.3, color: highlight })
     }
   }
 }
 
 fn light_up(trail: Trail, edit stage: Stage) {
-  stage.strokes.append(markings.strokes_along(trail.path.points, 0.25, highlight))
+  stage.on_snow.strokes.append(markings.strokes_along(trail.path.points, 0.25, highlight))
 }
 
 // Lights up the trails that a cabin's teams can work, and rings those of its teams that are out.
 fn show_reach(id: CabinId, valley: Valley, edit stage: Stage) {
   network = valley.world.network
-  stage.rings.push(Ring { at: network.cabin(id).at, radius: 5.5, width: 0.35, color: highlight })
+  stage.on_snow.rings.push(Ring {
+    at: network.cabin(id).at,
+    radius: 5.5,
+    width: 0.35,
+    color: highlight,
+  })
+
   for _, trail in network.trails {
     if trail.touches(id) { light_up(trail, edit stage) }
   }
@@ -69,7 +75,7 @@ fn show_reach(id: CabinId, valley: Valley, edit stage: Stage) {
   for team in valley.world.service.teams {
     crew = valley.scenery.troupe.crews.get(team.id) else continue
     if team.home == id and team.duty is not :home {
-      stage.rings.push(Ring { at: crew.musher.at, radius: 2, color: highlight })
+      stage.on_snow.rings.push(Ring { at: crew.musher.at, radius: 2, color: highlight })
     }
   }
 }

@@ -74,11 +74,11 @@ pub fn Plan.caption(self) -> Text {
 pub fn Plan.show(self, edit stage: Stage) {
   color = if @objection is none { rgba(1, 0.85, 0.45, 0.95) } else { rgba(1, 0.12, 0.1, 0.9) }
   for k, dash in markings.strokes_along(@path.points, 0.4, color) {
-    if k % 3 != 2 { stage.strokes.push(dash) }
+    if k % 3 != 2 { stage.on_top.strokes.push(dash) }
   }
 
   tip = @path.point_at(@path.length)
-  stage.rings.push(Ring { at: tip, radius: 5, color, width: 0.4 })
+  stage.on_top.rings.push(Ring { at: tip, radius: 5, color, width: 0.4 })
   if @end is none and @objection is none {
     stage.figures.push(Figure {
       kind: :cabin,
