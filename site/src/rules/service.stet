@@ -138,11 +138,20 @@ pub fn Service.swap_sleds(edit self, first: Size, second: Size) -> Bool {
   true
 }
 
+// Each team lives through exactly one tick, so no rest is hurried and no team is held up.
 pub fn Service.tick(edit self) {
   claim @posted == old @posted and @delivered == old @delivered
+  claim @teams.size == old @teams.size
+  claim every k in 0..@teams.size { is_one_tick_on(@teams[k], (old @teams)[k]) }
 
   @now += 1
   for index in 0..@teams.size {
     if @teams[index].tick() is some(sled) { @waiting.push(sled) }
   }
+}
+
+spec fn is_one_tick_on(team: Team, before: Team) -> Bool {
+  team.is_same_team(before)
+    and (before.is_running() or team.rest_left == max(before.rest_left - 1, 0))
+    and (before.duty is not :homebound(_) or team.soonest_home() == before.soonest_home() - 1)
 }

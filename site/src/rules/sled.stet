@@ -21,3 +21,7 @@ pub data Sled {
 
 // A team that's running light has no sled, and so no bags.
 pub fn bags_on(load: Sled?) -> Bags { load?.bags else 0 }
+
+pub spec fn is_same_mail(load: Sled?, other: Sled?) -> Bool {
+  load?.id == other?.id and load?.to == other?.to and load?.bags == other?.bags
+}

@@ -3,7 +3,7 @@
 // these methods, so its rules hold whatever the dispatcher asks for.
 //
 // Time is counted in ticks, and so is strength: a tick of running uses up one.
-import ./sled { Bags, CabinId, Sled, TeamId, bags_on, most_bags }
+import ./sled { Bags, CabinId, Sled, TeamId, bags_on, is_same_mail, most_bags }
 
 pub const longest_leg = 70
 
@@ -172,6 +172,9 @@ pub fn Team.tick(edit self) -> Sled? {
   claim @is_same_team(old self)
   claim @bags() + bags_on(result) == (old self).bags()
   claim if result is some(sled) { sled.at == @cabin() and sled.brought_by == @id }
+
+  // It keeps the same sled, with the same address, until the run ends.
+  claim is_same_mail(if @is_running() { @load } else { result }, old @load)
 
   // A rest can't be cut short, and every run ends in one.
   claim if not (old self).is_running() {
