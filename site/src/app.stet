@@ -7,12 +7,12 @@ import extra/zoomable/buttons
 import widgets/toasts
 import widgets/tooltips
 import ./scene/painter { Painter }
-import ./ui/labels { Labels }
-import ./ui/session
-import ./ui/reports
-import ./ui/inspector { Inspector }
 import ./ui/controls { Controls }
+import ./ui/inspector { Inspector }
+import ./ui/labels { Labels }
 import ./ui/ledger { Ledger }
+import ./ui/reports
+import ./ui/session
 
 // A hidden tab gets no frames, so the gap between two is limited.
 const longest_frame_ms = 250

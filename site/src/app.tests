@@ -1,5 +1,5 @@
 // These tests open the page on a GPU that's drawn in software, and look at its picture.
-import shading { Vec2, vec2 }
+import shading { Vec2, direction, vec2 }
 import test_tabs { BrowserTab, becomes_true, css, open_tab, wait }
 import ./land/towns { Town }
 import ./looking {
@@ -19,6 +19,7 @@ test "the first screen shows the land, the settlements, the teams and their trac
   expect_dogs_ahead_of_their_mail(tab)
   expect_tracks(tab)
   expect_smoke(tab)
+  expect_life_in_the_yards(tab)
 }
 
 fn expect_afterglow_snow_and_ice(tab: BrowserTab) {
@@ -82,7 +83,25 @@ fn expect_smoke(tab: BrowserTab) {
   expect palest > color_of(tab, vec2(80.5, 75.5)).r + 20
 }
 
-test "a swap is named and ringed where it happens, while snow falls on the lake" {
+fn expect_life_in_the_yards(tab: BrowserTab) {
+  // Ravensby's lantern warms the snow, and two sleds are waiting in its yard.
+  lit_snow = color_of(tab, vec2(121, 18.5))
+  expect lit_snow.r > lit_snow.b
+  expect count_near(tab, vec2(126, 19.5), 2, color => is_colored(color, :ansel)) > 0
+  expect count_near(tab, vec2(129.5, 19), 3, color => is_colored(color, :tamarack)) > 0
+
+  // A team is asleep at Birch Point, inside an amber ring.
+  beds = lots.around(8, valley.Valley(1).world.network).beds
+  bed = beds.min_by(at => (at - vec2(98, 56)).length()) else panic("there are six")
+  expect count_near(tab, bed, 3, is_dark) > 2
+  ring = List.filled_by(24, k => color_of(tab, bed + direction(F32(k) * 0.26) * vec2(2.7, 1.94)))
+  expect ring.count(color => color.r > color.b + 20) > 4
+
+  // Port Ansel has houses beside its post office.
+  expect count_near(tab, vec2(22, 47), 3, is_lamplit) > 0
+}
+
+test "a swap is named and ringed where it happens, while snow falls and the aurora comes out" {
   set_time_limit(10m)
   tab = open_valley()
   tab.set_frame_rate(4)
@@ -100,6 +119,8 @@ test "a swap is named and ringed where it happens, while snow falls on the lake"
   middle = vec2(F32(box.x + box.width / 2) / 4, F32(box.y + box.height) / 4 - 40 + 3.3)
   expect count_near(tab, middle, 10, color => color.g > 215 and color.b > 230) > 5
   expect count_near(tab, vec2(152, 58), 16, color => color.r > 120) > 0
+  sky = List.filled_by(60, k => color_of(tab, vec2(F32(k % 12) * 20 + 5, F32(k / 12) * -3 - 22)))
+  expect sky.count(color => color.g > color.r + 50) > 3
 }
 
 test "two drags take a trail to Kettle Creek by way of a new cabin, and its windows light up" {

@@ -4,8 +4,8 @@ import shading { Quad, Rgb, Rgba, Vec2, smoothstep, vec2, white }
 import ./brush { Brush }
 import ./buildings
 import ./dogs
-import ./sleds
 import ./dusk { Dusk, shadow_fall }
+import ./sleds
 
 // `reach` is how far it extends to either side of its foot. Both are in miles, at a size of 1.0.
 pub table Kind | reach: F32 | height: F32 {

@@ -116,6 +116,7 @@ pub fn add_bed(edit stage: Stage, team: Team, at: Vec2) {
   stage.on_snow.rings.push(Ring {
     at,
     radius: 2.7,
+    width: 0.32,
     share,
     color: if team.is_ready() { ready_color } else { resting_color },
   })

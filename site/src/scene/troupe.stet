@@ -2,10 +2,10 @@
 // given a place to be and runs to it. That's all it takes to show harnessing, swaps and bedtime.
 import math { tau }
 import shading { Vec2, direction, exp, noise, random, vec2 }
+import ../land/path { Path }
 import ../rules/sled { CabinId, TeamId }
 import ../rules/team { Leg, Team }
 import ../world { World }
-import ../land/path { Path }
 import ./lots { Lots }
 
 const top_speed: F32 = 13

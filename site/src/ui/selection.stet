@@ -1,12 +1,12 @@
 // What the player has picked out, and how it's marked on the map.
 import shading { Vec2, rgba }
 import ../land/network { Trail, TrailId }
-import ../world { World }
 import ../rules/sled { CabinId }
 import ../scene/markings { Ring }
 import ../scene/stage { Stage }
 import ../scene/troupe { Actor }
 import ../valley { Valley }
+import ../world { World }
 import ./sketch
 
 const highlight = rgba(1, 0.85, 0.45, 0.9)

@@ -3,15 +3,15 @@ import shading { Vec2 }
 import extra/gestures { Motion }
 import widgets/toasts
 import ../land/network { Refusal, TrailId }
+import ../rules/sled { CabinId, TeamId }
+import ../rules/team { Dogs }
 import ../scene/stage { Stage }
 import ../scene/tracks { Track }
 import ../valley { Valley }
 import ../world { Event }
-import ./reports
 import ./camera { Camera }
+import ./reports
 import ./selection { Selection }
-import ../rules/sled { CabinId, TeamId }
-import ../rules/team { Dogs }
 import ./sketch { Sketch }
 
 pub table Pace | label: Str | rate: F64 {
