@@ -36,6 +36,9 @@ fn expect_woods_and_buildings(tab: BrowserTab) {
   expect count_near(tab, vec2(60, 104), 4, is_dark) > 15
   expect count_near(tab, vec2(160, 22), 4, is_dark) == 0
 
+  // The trail from Moose Lick to Tamarack has been cut through thick woods.
+  for x in [92, 95, 98, 101] { expect count_near(tab, vec2(F32(x), 91), 2, is_dark) == 0 }
+
   // These are windows of Halfway House, and of the post office in Kettle Creek.
   expect count_near(tab, vec2(70.8, 50.2), 1, is_lamplit) > 0
   expect count_near(tab, vec2(205, 42), 2, is_lamplit) == 0
@@ -96,6 +99,10 @@ fn expect_life_in_the_yards(tab: BrowserTab) {
   expect count_near(tab, bed, 3, is_dark) > 2
   ring = List.filled_by(24, k => color_of(tab, bed + direction(F32(k) * 0.26) * vec2(2.7, 1.94)))
   expect ring.count(color => color.r > color.b + 20) > 4
+
+  // This musher is on the way home to Port Ansel.
+  crew = valley.Valley(1).scenery.troupe.crews.get(0) else panic("that's the first team")
+  expect count_near(tab, crew.musher.at - vec2(0, 1.7), 1, color => color.b < 130) > 2
 
   // Port Ansel has houses beside its post office.
   expect count_near(tab, vec2(22, 47), 3, is_lamplit) > 0

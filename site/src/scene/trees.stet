@@ -38,10 +38,12 @@ pub fn left_standing(trees: [Tree], network: Network) -> List<Tree> {
     clear_around(edit cleared, cabin.at, if towns.town_at(id) is none { 14 } else { 18 })
   }
 
-  trees.filter(tree => {
-    crown = tree.at - vec2(0, tree.height * 0.6)
-    not cleared.has(square_of(tree.at)) and not cleared.has(square_of(crown))
-  })
+  // A tree is in the way if its foot, its middle or its tip is seen over cleared ground.
+  trees.filter(
+    tree => not [0, 1, 2].any(
+      k => cleared.has(square_of(tree.at - vec2(0, tree.height * F32(k) / 2)))
+    )
+  )
 }
 
 fn square_of(at: Vec2) -> (Int, Int) {
