@@ -29,6 +29,8 @@ pub fn Troupe.new() -> Troupe { Troupe {} }
 // A place to be, and the way to face on getting there.
 data Post { at: Vec2, heading: Vec2 }
 
+data Formation { musher: Post, sled: Post, dogs: List<Post> }
+
 fn Actor.run_to(edit self, post: Post, seconds: F32) {
   if seconds <= 0 { return }
   gap = post.at - @at
@@ -44,49 +46,30 @@ fn Actor.run_to(edit self, post: Post, seconds: F32) {
 }
 
 pub fn Troupe.follow(edit self, world: World, all_lots: Map<CabinId, Lots>, seconds: F32) {
-  var sleds = Map<Int, Actor>()
+  var sleds = @parked_sleds(world, seconds)
   for index, team in world.service.teams {
-    (musher_post, dog_posts) = if team.leg() is some(leg) {
-      line = harness_line(index, leg, world)
-      if team.load is some(sled) {
-        sleds[sled.id] = @moved_sled(sled.id, line.post(0, 0), seconds)
-      }
-
-      (line.post(-1.9, 0), List.filled_by(team.dogs, k => line.dog_post(k)))
+    if not @crews.has(team.id) { @crews[team.id] = crew_at_door(team, world) }
+    formation = if team.leg() is some(leg) {
+      harness_line(index, leg, world).formation(team)
     } else {
-      bed = bed_of(index, world, all_lots)
-      (
-        Post { at: bed, heading: vec2(0, 1) },
-        List.filled_by(team.dogs, k => place_in_bed(bed, k, team)),
-      )
+      bedtime(team, bed_of(index, world, all_lots))
     }
 
-    // A new team comes out of its cabin's door.
-    door = Actor { at: world.network.cabin(team.home).at + lots.building_offset }
-    if not @crews.has(team.id) {
-      @crews[team.id] = Crew {
-        musher: door,
-        dogs: List.filled_by(team.dogs, k => Actor { ..door, stride: F32(k * 2) }),
-      }
+    if edit @crews.get(team.id) is some(crew) { crew.run_to(formation, seconds) }
+    if team.load is some(sled) {
+      sleds[sled.id] = @moved_sled(sled.id, formation.sled, seconds)
     }
-
-    if edit @crews.get(team.id) is some(crew) {
-      crew.musher.run_to(musher_post, seconds)
-      for k, post in dog_posts { crew.dogs[k].run_to(post, seconds) }
-    }
-  }
-
-  var parked = Map<CabinId, Int>()
-  for sled in world.service.waiting {
-    post = parking_place(world.network.cabin(sled.at).at, parked.get(sled.at) else 0)
-    sleds[sled.id] = @moved_sled(sled.id, post, seconds)
-    parked.get_or_insert(sled.at, 0) += 1
   }
 
   @sleds = sleds
   if @crews.size > world.service.teams.size {
     @crews.retain((id, _) => world.service.teams.any(team => team.id == id))
   }
+}
+
+fn Crew.run_to(edit self, formation: Formation, seconds: F32) {
+  @musher.run_to(formation.musher, seconds)
+  for k, post in formation.dogs { @dogs[k].run_to(post, seconds) }
 }
 
 fn Troupe.moved_sled(self, id: Int, post: Post, seconds: F32) -> Actor {
@@ -97,6 +80,12 @@ fn Troupe.moved_sled(self, id: Int, post: Post, seconds: F32) -> Actor {
 
 // ## At a cabin
 
+// A new team comes out of its cabin's door.
+fn crew_at_door(team: Team, world: World) -> Crew {
+  door = Actor { at: world.network.cabin(team.home).at + lots.building_offset }
+  Crew { musher: door, dogs: List.filled_by(team.dogs, k => Actor { ..door, stride: F32(k * 2) }) }
+}
+
 // The teams that live at a cabin take its beds in order.
 pub fn bed_of(index: Size, world: World, all_lots: Map<CabinId, Lots>) -> Vec2 {
   home = world.service.teams[index].home
@@ -104,9 +93,29 @@ pub fn bed_of(index: Size, world: World, all_lots: Map<CabinId, Lots>) -> Vec2 {
   room.beds[world.service.teams[..index].count(team => team.home == home)]
 }
 
+fn bedtime(team: Team, bed: Vec2) -> Formation {
+  middle = Post { at: bed, heading: vec2(0, 1) }
+  Formation {
+    musher: middle,
+    sled: middle,
+    dogs: List.filled_by(team.dogs, k => place_in_bed(bed, k, team)),
+  }
+}
+
 fn place_in_bed(bed: Vec2, k: Int, team: Team) -> Post {
   outward = direction(F32(k) / F32(team.dogs) * tau + random(team.id))
   Post { at: bed + outward * vec2(1.75, 1.3), heading: vec2(if outward.x < 0 { -1 } else { 1 }, 0) }
+}
+
+fn Troupe.parked_sleds(self, world: World, seconds: F32) -> Map<Int, Actor> {
+  var sleds = Map<Int, Actor>(), parked = Map<CabinId, Int>()
+  for sled in world.service.waiting {
+    post = parking_place(world.network.cabin(sled.at).at, parked.get(sled.at) else 0)
+    sleds[sled.id] = @moved_sled(sled.id, post, seconds)
+    parked.get_or_insert(sled.at, 0) += 1
+  }
+
+  sleds
 }
 
 // Sleds that are waiting for dogs stand in rows, so a queue is easy to see.
@@ -157,4 +166,12 @@ fn HarnessLine.post(self, ahead: F32, right: F32) -> Post {
 
 fn HarnessLine.dog_post(self, k: Int) -> Post {
   @post(3.4 + F32(k / 2) * row_spacing + F32(k % 2) * 0.3, F32(k % 2) * 1.2 - 0.6)
+}
+
+fn HarnessLine.formation(self, team: Team) -> Formation {
+  Formation {
+    musher: @post(-1.9, 0),
+    sled: @post(0, 0),
+    dogs: List.filled_by(team.dogs, k => @dog_post(k)),
+  }
 }
