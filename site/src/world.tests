@@ -1,3 +1,5 @@
+import ./office/postmaster
+
 fn run(edit world: World, seconds: Int) {
   for _ in 0..seconds * ticks_per_second { _ = world.tick() }
 }
@@ -61,6 +63,7 @@ type Order =
   | set_closing(u8, Bool)
   | form_team(u8, Dogs)
   | stand_down(u8)
+  | ask_postmaster
 
 fn pick(ids: [Int], number: u8) -> Int? { ids.get(Int(number) % max(ids.size, 1)) }
 
@@ -68,6 +71,7 @@ fn obey(edit world: World, order: Order) {
   (cabins, trails) = (world.network.cabins.keys(), world.network.trails.keys())
   match order {
     :wait(_) => {}
+    :ask_postmaster => postmaster.give_order(edit world)
     :build_cabin(x, y) => _ = world.build_cabin(vec2(F32(x), F32(y)))
     :build_on_trail(k) => {
       path = copy world.network.trail(pick(trails, k) else return).path
@@ -94,9 +98,7 @@ fn expect_all_on_the_map(world: World) {
   }
 }
 
-test "whatever the player does, every team is on a trail from its own home, and no sled is left off the map" (
-  orders: List<Order>,
-) {
+fn play_carelessly(orders: [Order]) {
   var world = World(1)
   run(edit world, 30)
   for order in orders {
@@ -107,4 +109,31 @@ test "whatever the player does, every team is on a trail from its own home, and 
       expect_all_on_the_map(world)
     }
   }
+}
+
+test "whatever the player does, every team is on a trail from its own home, and no sled is left off the map" (
+  orders: List<Order>,
+) {
+  play_carelessly(orders)
+}
+
+test "the postmaster doesn't trip over a trail that lies where she wants a cabin" {
+  (idle, ask) = (Order.wait(2), Order.ask_postmaster)
+  play_carelessly([
+    idle,
+    idle,
+    idle,
+    :build_on_trail(26),
+    ask,
+    ask,
+    ask,
+    ask,
+    :close_trail(0),
+    ask,
+    idle,
+    idle,
+    :set_closing(30, true),
+    ask,
+    ask,
+  ])
 }

@@ -55,48 +55,53 @@ fn team_size_for(cabin: CabinId, network: Network) -> Dogs {
   max(needs.max() else 6, 6)
 }
 
+// The network is whatever can send mail to Tamarack.
 fn is_connected(cabin: CabinId, world: World) -> Bool {
-  hub = Town.tamarack.cabin()
-  not world.network.cabin(cabin).is_closing
-    and (cabin == hub or world.routes.next_trail(cabin, hub) is not none)
+  miles_by_trail(cabin, Town.tamarack.cabin(), world) is not none
 }
 
-// A town that can't be reached from a cabin, or only by a long way round.
-data Gap { from: CabinId, town: Town, is_reachable: Bool, width: F32 }
+// A goal that can't be reached from a cabin, or only by a long way round.
+data Gap { from: CabinId, goal: CabinId, is_reachable: Bool, width: F32 }
 
-// Towns that are cut off come first, and then the narrowest gaps.
+// The goals are the towns, and any cabin that has been cut off with mail in its yard. Those that
+// are cut off come first, and then the narrowest gaps.
 fn find_gaps(world: World) -> List<Gap> {
+  goals = world.network.cabins.keys().filter(
+    id => towns.town_at(id) is not none or (world.sleds_at(id) > 0 and not is_connected(id, world))
+  )
   var gaps = List<Gap>()
   for from, cabin in world.network.cabins {
-    if not is_connected(from, world) { continue }
-    for town in Town.all {
-      (width, by_trail) = ((cabin.at - town.at).length(), miles_by_trail(from, town, world))
+    if cabin.is_closing or not is_connected(from, world) { continue }
+    for goal in goals {
+      width = (cabin.at - world.network.cabin(goal).at).length()
+      by_trail = miles_by_trail(from, goal, world)
       if by_trail is some(miles) and F32(miles) < width * 1.7 + 15 { continue }
-      gaps.push(Gap { from, town, is_reachable: by_trail is not none, width })
+      gaps.push(Gap { from, goal, is_reachable: by_trail is not none, width })
     }
   }
 
   gaps.sorted_by(gap => (gap.is_reachable, gap.width))
 }
 
-fn miles_by_trail(from: CabinId, town: Town, world: World) -> Int? {
+fn miles_by_trail(from: CabinId, town: CabinId, world: World) -> Int? {
   var at = from, miles = 0
-  while at != town.cabin() {
-    trail = world.network.trail(try world.routes.next_trail(at, town.cabin()))
+  while at != town {
+    trail = world.network.trail(try world.routes.next_trail(at, town))
     (at, miles) = (trail.other_end(at), miles + trail.miles)
   }
 
   miles
 }
 
-// Builds one more leg toward the town. Returns false if there's no way to.
+// Builds one more leg toward the goal. Returns false if there's no way to.
 fn narrow(gap: Gap, edit world: World) -> Bool {
-  if survey(gap.from, gap.town.at, gap.town.cabin(), world.network) is some(leg) {
-    world.build_trail(gap.from, leg.via, gap.town.cabin())
+  end = world.network.cabin(gap.goal).at
+  if survey(gap.from, end, gap.goal, world.network) is some(leg) {
+    world.build_trail(gap.from, leg.via, gap.goal)
     return true
   }
 
-  leg = choose_relay(gap.from, gap.town.at, world.network) else return false
+  leg = choose_relay(gap.from, end, world.network) else return false
   relay = world.build_cabin(leg.end)
   world.build_trail(gap.from, leg.via, relay)
   true
@@ -104,7 +109,8 @@ fn narrow(gap: Gap, edit world: World) -> Bool {
 
 data Survey { via: List<Vec2>, end: Vec2, miles: Int }
 
-// Tries sites in a fan toward the goal, and picks the one that leaves the shortest journey.
+// Tries sites in a fan toward the goal, and picks the one that leaves the shortest journey. It
+// keeps off other trails, since a cabin there would divide one and spoil the survey.
 fn choose_relay(from: CabinId, goal: Vec2, network: Network) -> Survey? {
   start = network.cabin(from).at
   gap = goal - start
@@ -114,7 +120,9 @@ fn choose_relay(from: CabinId, goal: Vec2, network: Network) -> Survey? {
     k => start + stride.rotate(direction(F32(k % 9 - 4) * 0.2)) * (1 - F32(k / 9) * 0.25),
   )
   sites
-    .filter(site => network.objection_to_cabin(site) is none)
+    .filter(
+      site => network.objection_to_cabin(site) is none and network.trail_near(site, 10) is none
+    )
     .filter_map(site => survey(from, site, none, network))
     .min_by(leg => leg.miles + Path.between(leg.end, [], goal).miles() * 11 / 10)
 }
