@@ -21,7 +21,7 @@ A reload starts again, since nothing is saved.
 Teams and mail are kept in whole numbers in site/src/rules, and no other code can change them except through its methods. The dispatcher, the postmaster and the player can only ask. These are **proved**, whatever they ask for:
 
 - **No team sets out before its rest is complete.** Every run to a cabin ends in a rest, which counts down one tick at a time. A team leaves home only at full strength, and can't be stood down until it's home and rested.
-- **No team sets out on a leg that it hasn't the strength to finish.** Each tick of running uses strength, and a team always has enough left to finish its leg and get home, even after a swap. A ready team is sent exactly when these rules allow it, so they aren't kept by refusing everything.
+- **No team sets out on a leg that it hasn't the strength to finish.** Each tick of running uses strength, and a team always has enough left to finish its leg and get home, even after a swap. A rested team that's strong enough is never refused a sled that it may take, so these rules aren't kept by keeping everyone at home.
 - **A trail swap never delays either team's return.** After one, each gets home strictly sooner than it could have by carrying on, even with the shortest rest and no load back. Both sleds keep going the same way.
 - **The dogs balance.** Those in teams and those that are spare add up to the first 120 and those that the postage has bought.
 - **The mailbags balance.** Those waiting, on the trail and delivered add up to those posted, and a sled is only delivered at the town that it's addressed to.
@@ -30,7 +30,7 @@ Teams and mail are kept in whole numbers in site/src/rules, and no other code ca
 These are **only tested:**
 
 - That the leg a team is given is a real trail from its home, with that trail's length, and that no cabin or trail is removed from under a team or a sled. Generated sequences of careless orders check both.
-- That a swap happens just where the two teams draw level, and that the dispatcher asks for it.
+- That a swap is made when it would help, and just where the two teams draw level.
 - That mail finds a route and arrives, and when a team waits for a load, runs light or goes to fetch a sled. Mail can wait for ever if it has no trail or no dogs, and a cabin's label says so.
 - What's shown. site/src/app.tests opens the page on a software GPU, and looks in the picture for the sky, snow, ice, woods, buildings, lamplight, smoke, dogs, mushers, sleds, tracks, signals and snowfall. It also works the controls, and reads the ledger, the cards and the labels. The page hasn't been run on a real GPU.
 

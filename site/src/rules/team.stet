@@ -148,6 +148,17 @@ pub fn Team.set_out(edit self, leg: Leg, load: Sled?) -> Bool {
   claim if result { old @rest_left == 0 and old @strength >= @run_left }
   claim if result and old @duty is :home { old @strength == full_strength(@dogs) }
 
+  // A rested team that's strong enough is never refused a sled that it may take.
+  spec run = run_ticks(leg.miles, old @dogs, bags_on(load))
+  spec may_take = if load is some(sled) {
+    sled.at == (old self).cabin() and sled.brought_by != old @id
+  }
+
+  claim if old @rest_left == 0 and may_take {
+    (if old @duty is :home and old @strength >= run + light_ticks(leg.miles) { result })
+      and (if old @duty == :away(leg) and old @strength >= run { result })
+  }
+
   // A team that's away goes nowhere but home, and no sled has the same team for two legs running.
   claim if result and old @duty is not :home {
     old @duty == :away(leg) and @duty == :homebound(leg)

@@ -77,7 +77,8 @@ view Help(on.close) {
     <p>
       <b>"Click a cabin"</b>
       " to give it teams. An amber ring is a team asleep, and a green one is a team "
-      "that's ready. Every two bags that are delivered pay for another dog, up to 480. Click a trail to close it, or to build a cabin on it. Click a sled to follow it."
+      "that's ready. Every two bags that are delivered pay for another dog, up to 480. "
+      "Click a trail to close it, or to build a cabin on it. Click a sled to follow it."
     </p>
     <shortcuts.Sheet commands={commands}/>
     <footer><button class="primary" on.click={on.close()}>"Back to the trail"</button></footer>
