@@ -103,6 +103,12 @@ pub fn World.has_unworked_trail(self, cabin: CabinId) -> Bool {
   )
 }
 
+// The trail that a waiting sled has to take next, if no team can take it along there.
+pub fn World.trail_lacking_team(self, sled: Sled) -> TrailId? {
+  trail = try @routes.trail_for(sled)
+  if dispatcher.has_team_for(sled, trail, @network, @service) { none } else { trail }
+}
+
 // Whether mail can get from this town to any other.
 pub fn World.is_served(self, town: Town) -> Bool { not @correspondents(town).is_empty() }
 

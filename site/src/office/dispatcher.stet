@@ -82,6 +82,14 @@ fn fetch(edit service: Service, sled: Sled, trail: TrailId, network: Network) {
   _ = service.send_light(index, leg)
 }
 
+// Whether a team that lives at either end of a trail could take the sled along it, once rested. If
+// none could, waiting won't help.
+pub fn has_team_for(sled: Sled, trail: TrailId, network: Network, service: Service) -> Bool {
+  service.teams.any(team => {
+    network.trail(trail).touches(team.home) and could_pull(team, sled, network.leg(trail, team.home))
+  })
+}
+
 fn is_clear(trail: TrailId, from: CabinId, service: Service) -> Bool {
   not service.teams.any(team => {
     leg = team.leg() else return false

@@ -1,4 +1,5 @@
 // The sentences that say what's going on.
+import ../land/network { Trail }
 import ../land/towns { Town }
 import ../rules/sled { CabinId, Sled }
 import ../rules/team { Miles, Team, dogs_needed }
@@ -38,8 +39,19 @@ pub fn sled_title(sled: Sled, world: World) -> Text {
 
 pub fn sled_status(sled: Sled, world: World) -> Text {
   team = world.service.teams.first_where(team => team.load?.id == sled.id)
-    else return "It's waiting for fresh dogs at {world.network.cabin(sled.at).name}."
+    else return waiting_status(sled, world)
   "{team_name(team)} is taking it to {world.network.cabin(team.cabin()).name}."
+}
+
+fn waiting_status(sled: Sled, world: World) -> Text {
+  place = world.network.cabin(sled.at).name
+  if world.routes.trail_for(sled) is none {
+    "It's stranded at {place}, with no way to its town."
+  } else if world.trail_lacking_team(sled) is not none {
+    "It's stuck at {place}, where no team can take it on."
+  } else {
+    "It's waiting for fresh dogs at {place}."
+  }
 }
 
 pub fn journey(sled: Sled, world: World) -> Text {
@@ -55,6 +67,10 @@ pub fn trail_summary(miles: Miles) -> Text {
 // A few words for a cabin's label, if it needs attention.
 pub fn trouble_at(id: CabinId, world: World) -> Text? {
   if is_stranded_at(id, world) { return "mail stranded" }
+  if stuck_trail_at(id, world) is some(trail) {
+    return "mail stuck: needs a new team of {dogs_needed(trail.miles)}"
+  }
+
   if world.network.cabin(id).is_closing { return "closing" }
   if towns.town_at(id) is some(town) and not world.is_served(town) { return "no mail yet" }
   if world.teams_at(id) == 0 { return "no dogs" }
@@ -71,6 +87,13 @@ pub fn advice(world: World) -> Text {
     if world.teams_at(id) == 0 { return "Click {cabin.name} and give it some teams." }
   }
 
+  // One sled that will never move matters more than a queue that will.
+  for id, _ in world.network.cabins {
+    if is_stranded_at(id, world) or stuck_trail_at(id, world) is not none {
+      return advice_on_queue(id, world)
+    }
+  }
+
   busiest = world.network.cabins.keys().max_by(id => world.sleds_at(id))
     else panic("towns are never removed")
   if world.sleds_at(busiest) > queue_size { return advice_on_queue(busiest, world) }
@@ -83,6 +106,9 @@ pub fn advice(world: World) -> Text {
 fn advice_on_queue(id: CabinId, world: World) -> Text {
   remedy = if is_stranded_at(id, world) {
     "It has no way to its town, so draw it a trail."
+  } else if stuck_trail_at(id, world) is some(trail) {
+    next_cabin = world.network.cabin(trail.other_end(id)).name
+    "It needs a new team of {dogs_needed(trail.miles)} or more, there or at {next_cabin}."
   } else if not world.has_free_bed(id) {
     "Its beds are full, so draw a way round it."
   } else if not world.can_form_team(id, 4) {
@@ -96,4 +122,15 @@ fn advice_on_queue(id: CabinId, world: World) -> Text {
 
 fn is_stranded_at(id: CabinId, world: World) -> Bool {
   world.service.waiting.any(sled => sled.at == id and world.routes.trail_for(sled) is none)
+}
+
+// A trail along which some mail at this cabin has to go, and no team can take it.
+fn stuck_trail_at(id: CabinId, world: World) -> read Trail? {
+  for sled in world.service.waiting {
+    if sled.at == id and world.trail_lacking_team(sled) is some(trail) {
+      return world.network.trail(trail)
+    }
+  }
+
+  none
 }

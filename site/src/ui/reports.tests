@@ -38,6 +38,7 @@ test "the advice on a queue is something that the player can do" {
   stranded = world.service.waiting[0].at
   expect advice_on_queue(stranded, world).ends_with("draw it a trail.")
   expect trouble_at(stranded, world) == "mail stranded"
+  expect sled_status(world.service.waiting[0], world).ends_with(", with no way to its town.")
 }
 
 test "a team's status follows it round its leg" {
@@ -63,4 +64,39 @@ test "a team's status follows it round its leg" {
     "Asleep, 7 s to go",
     "Fresh and ready",
   ]
+}
+
+// ## Mail that can't move
+
+// The trail to Port Ansel is too long for four dogs with more than two bags, and the relay's own
+// team can't take on a sled that it has brought in.
+test "mail that only the team which brought it could pull is called stuck, until a team is added" {
+  var world = World.empty(1)
+  relay = world.build_cabin(vec2(80, 44))
+  world.build_trail(Town.ansel.cabin(), [], relay)
+  world.build_trail(relay, [], Town.ravensby.cabin())
+  expect world.form_team(relay, 8)
+  expect world.form_team(Town.ansel.cabin(), 4) and world.form_team(Town.ravensby.cabin(), 4)
+
+  pass(edit world, 180 * ticks_per_second)
+  sled =
+    copy (world.service.waiting.first_where(sled => sled.at == relay) else panic("one is there"))
+  expect sled_title(sled, world) == "4 bags for Port Ansel"
+  expect trouble_at(relay, world) == "mail stuck: needs a new team of 6"
+  expect sled_status(sled, world) == "It's stuck at Halfway House, where no team can take it on."
+  expect advice(world)
+    == "Mail is waiting at Halfway House. It needs a new team of 6 or more, there or at Port Ansel."
+
+  // It doesn't turn into an ordinary queue, and isn't hidden when the cabin is closed.
+  pass(edit world, 600 * ticks_per_second)
+  expect world.service.sled(sled.id) == sled and world.sleds_at(relay) >= queue_size
+  expect trouble_at(relay, world) == "mail stuck: needs a new team of 6"
+  world.set_cabin_closing(relay, true)
+  expect trouble_at(relay, world) == "mail stuck: needs a new team of 6"
+  world.set_cabin_closing(relay, false)
+
+  expect world.form_team(each(relay, Town.ansel.cabin()), 6)
+  expect sled_status(sled, world) == "It's waiting for fresh dogs at Halfway House."
+  pass(edit world, 120 * ticks_per_second)
+  expect world.service.sled(sled.id) is none
 }
