@@ -86,7 +86,8 @@ fn fetch(edit service: Service, sled: Sled, trail: TrailId, network: Network) {
 // none could, waiting won't help.
 pub fn has_team_for(sled: Sled, trail: TrailId, network: Network, service: Service) -> Bool {
   service.teams.any(team => {
-    network.trail(trail).touches(team.home) and could_pull(team, sled, network.leg(trail, team.home))
+    network.trail(trail).touches(team.home)
+      and could_pull(team, sled, network.leg(trail, team.home))
   })
 }
 

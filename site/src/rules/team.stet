@@ -39,6 +39,11 @@ pub type Team {
   claim if @is_running() { @rest_left == 0 and @run_left > 0 }
   claim if not @is_running() { @run_left == 0 and @load is none }
   claim @halt_left == 0 or @duty is :homebound(_)
+  // It's somewhere on its trail, and on the way out it has paid for just the ground behind it.
+  claim if @leg() is some(leg) { @run_left <= @whole_run(leg) }
+  claim if @duty is :outbound(leg) {
+    full_strength(@dogs) - @strength == @whole_run(leg) - @run_left
+  }
   // Wherever it is, it has the strength to finish its leg and then get home.
   claim @strength >= @run_left + @light_run_home()
   // A rest at home is long enough to bring back all of its strength.
@@ -265,6 +270,10 @@ pub fn have_just_met(a: Team, b: Team) -> Bool {
 
 // How long it would take to go back the way it has come, with this many bags.
 fn Team.run_back(self, leg: Leg, bags: Bags) -> Int {
+  claim every run: Size {
+    if @duty == :outbound(leg) and run > 0 { @is_retraced_in(run, bags) == (run >= result) }
+  }
+
   whole = @whole_run(leg)
   max(((whole - @run_left) * run_ticks(leg.miles, @dogs, bags)).ceil_div(whole), 1)
 }
@@ -293,6 +302,17 @@ pub fn swap_sleds(edit a: Team, edit b: Team) -> Bool {
     a.cabin() == (old b).cabin() and b.cabin() == (old a).cabin()
   }
 
+  // Each goes back along its own leg, over all the ground that it has covered. So the two runs
+  // take in the whole trail between them, and neither sled skips any of it.
+  claim if result { a.has_turned_back(old a) and b.has_turned_back(old b) }
+  claim if result { cover_the_trail(a, b) }
+
+  // It's made only where they draw level, and always if both have the strength and would gain.
+  claim if result { are_level(old a, old b) }
+  spec a_would_gain = any run: Size { (old a).would_gain((old b).bags(), run) }
+  spec b_would_gain = any run: Size { (old b).would_gain((old a).bags(), run) }
+  claim if are_level(old a, old b) and a_would_gain and b_would_gain { result }
+
   // Both are on their way home, and will be there sooner than they could have been otherwise.
   claim if result { a.duty is :homebound(_) and b.duty is :homebound(_) }
   claim if result {
@@ -303,17 +323,93 @@ pub fn swap_sleds(edit a: Team, edit b: Team) -> Bool {
   (a_load, b_load) = (a.load, b.load)
   a.turn_back(b_load)
   b.turn_back(a_load)
+  proof runs_back_cover_the_trail(old a, old b, a, b)
   true
 }
 
 fn Team.turn_back(edit self, load: Sled?) {
   proved require @gains_by_turning_back(bags_on(load))
+  claim @has_turned_back(old self)
 
   :outbound(leg) = @duty else return
   @run_left = @run_back(leg, bags_on(load))
   (@duty, @load, @halt_left) = (:homebound(leg), load, swap_ticks)
 }
 
+// ## What the claims say
+
+// How long its leg takes from end to end with these bags, or 0 if it's at home.
+spec fn Team.leg_ticks(self, bags: Bags) -> Int {
+  leg = @leg() else return 0
+  run_ticks(leg.miles, @dogs, bags)
+}
+
+// Whether a run of this many ticks, with these bags, takes an outbound team back over all the
+// ground that it has covered. Each is a share of the whole leg, and the two are cross-multiplied.
+spec fn Team.is_retraced_in(self, run: Int, bags: Bags) -> Bool {
+  way_out = @leg_ticks(@bags())
+  run * way_out >= (way_out - @run_left) * @leg_ticks(bags)
+}
+
+// It has stopped for a swap, and its run home is the shortest that retraces its run out.
+pub spec fn Team.has_turned_back(self, before: Team) -> Bool {
+  :outbound(leg) = before.duty else return false
+  @duty == :homebound(leg)
+    and @halt_left == swap_ticks
+    and before.is_retraced_in(@run_left, @bags())
+    and (@run_left == 1 or not before.is_retraced_in(@run_left - 1, @bags()))
+}
+
+spec fn Team.would_gain(self, bags: Bags, run: Size) -> Bool {
+  @is_retraced_in(run, bags) and 0 < run <= @strength and swap_ticks + run < @soonest_home()
+}
+
+// They're heading for each other's homes on one trail. The shares of it that they have left to run
+// come to no more than the whole, and a tick ago they came to more.
+pub spec fn are_level(a: Team, b: Team) -> Bool {
+  (a_whole, b_whole) = (a.leg_ticks(a.bags()), b.leg_ticks(b.bags()))
+  a.duty is :outbound(_)
+    and b.duty is :outbound(_)
+    and a.leg()?.trail == b.leg()?.trail
+    and a.cabin() == b.home
+    and b.cabin() == a.home
+    and a.run_left * b_whole + b.run_left * a_whole <= a_whole * b_whole
+    and (a.run_left + 1) * b_whole + (b.run_left + 1) * a_whole > a_whole * b_whole
+}
+
+// The shares of their trail that they have left to run come to the whole of it, or more.
+pub spec fn cover_the_trail(a: Team, b: Team) -> Bool {
+  (a_whole, b_whole) = (a.leg_ticks(a.bags()), b.leg_ticks(b.bags()))
+  a.run_left * b_whole + b.run_left * a_whole >= a_whole * b_whole
+}
+
 pub spec fn Team.is_same_team(self, before: Team) -> Bool {
   @id == before.id and @home == before.home and @dogs == before.dogs
+}
+
+proof fn runs_back_cover_the_trail(old_a: Team, old_b: Team, a: Team, b: Team) {
+  require are_level(old_a, old_b) and a.has_turned_back(old_a) and b.has_turned_back(old_b)
+  require a.is_same_team(old_a) and b.is_same_team(old_b)
+  claim cover_the_trail(a, b)
+
+  (a_out, b_out) = (old_a.leg_ticks(old_a.bags()), old_b.leg_ticks(old_b.bags()))
+  larger_shares(
+    (a_out - old_a.run_left, a_out),
+    (b_out - old_b.run_left, b_out),
+    (a.run_left, a.leg_ticks(a.bags())),
+    (b.run_left, b.leg_ticks(b.bags())),
+  )
+}
+
+// Each pair is a fraction. If p + q >= 1, r >= p and s >= q, then r + s >= 1.
+proof fn larger_shares(p: (Int, Int), q: (Int, Int), r: (Int, Int), s: (Int, Int)) {
+  require p.1 > 0 and q.1 > 0 and r.1 > 0 and s.1 > 0
+  require p.0 * q.1 + q.0 * p.1 >= p.1 * q.1
+  require r.0 * p.1 >= p.0 * r.1 and s.0 * q.1 >= q.0 * s.1
+  claim r.0 * s.1 + s.0 * r.1 >= r.1 * s.1
+
+  prove (r.0 * p.1) * (q.1 * s.1) >= (p.0 * r.1) * (q.1 * s.1)
+  prove (s.0 * q.1) * (p.1 * r.1) >= (q.0 * s.1) * (p.1 * r.1)
+  prove (p.0 * q.1 + q.0 * p.1) * (r.1 * s.1) >= (p.1 * q.1) * (r.1 * s.1)
+  prove (r.0 * s.1 + s.0 * r.1) * (p.1 * q.1) >= (r.1 * s.1) * (p.1 * q.1)
 }

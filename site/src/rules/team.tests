@@ -135,3 +135,13 @@ test "timed tick by tick, a swap gets both teams home sooner" (
     expect ticks_until_home(a) < a_without and ticks_until_home(b) < b_without
   }
 }
+
+test "teams that meet off center each retrace their own share, at the pace of the other's load" {
+  // The first has run 360 of its 480 ticks, and the second 150 of its 600.
+  var (a, b) = meeting(30, (4, 6), (2, 6), 210) else panic("they never met")
+  expect (a.run_left, b.run_left) == (120, 450)
+  expect swap_sleds(edit a, edit b)
+
+  // With the sleds changed over, the whole trail would take them 720 ticks and 440.
+  expect ticks_until_home(a) == 80 + 720 * 3 / 4 and ticks_until_home(b) == 80 + 440 / 4
+}
