@@ -142,16 +142,14 @@ pub fn Service.swap_sleds(edit self, first: Size, second: Size) -> Bool {
 pub fn Service.tick(edit self) {
   claim @posted == old @posted and @delivered == old @delivered
   claim @teams.size == old @teams.size
-  claim every k in 0..@teams.size { is_one_tick_on(@teams[k], (old @teams)[k]) }
+  claim every k in 0..@teams.size { @teams[k].is_one_tick_on((old @teams)[k]) }
+  claim @now == old @now + 1
+
+  // The sleds in the yards stay there, and those that come in stand behind them.
+  claim @waiting == old @waiting + (old @teams).filter_map(team => team.sled_coming_in())
 
   @now += 1
   for index in 0..@teams.size {
     if @teams[index].tick() is some(sled) { @waiting.push(sled) }
   }
-}
-
-spec fn is_one_tick_on(team: Team, before: Team) -> Bool {
-  team.is_same_team(before)
-    and (before.is_running() or team.rest_left == max(before.rest_left - 1, 0))
-    and (before.duty is not :homebound(_) or team.soonest_home() == before.soonest_home() - 1)
 }

@@ -22,6 +22,8 @@ pub data Sled {
 // A team that's running light has no sled, and so no bags.
 pub fn bags_on(load: Sled?) -> Bags { load?.bags else 0 }
 
+// Whether they're the same sled, packed and addressed in the same way, wherever each has got to.
 pub spec fn is_same_mail(load: Sled?, other: Sled?) -> Bool {
-  load?.id == other?.id and load?.to == other?.to and load?.bags == other?.bags
+  (load?.id, load?.bags, load?.posted_at) == (other?.id, other?.bags, other?.posted_at)
+    and (load?.from, load?.to) == (other?.from, other?.to)
 }

@@ -185,6 +185,8 @@ pub fn Team.set_out(edit self, leg: Leg, load: Sled?) -> Bool {
 
 // Lets one tick pass. If that ends a run, it returns the sled that has come in.
 pub fn Team.tick(edit self) -> Sled? {
+  claim @is_one_tick_on(old self)
+  claim result == (old self).sled_coming_in()
   claim @is_same_team(old self)
   claim @bags() + bags_on(result) == (old self).bags()
   claim if result is some(sled) { sled.at == @cabin() and sled.brought_by == @id }
@@ -337,6 +339,47 @@ fn Team.turn_back(edit self, load: Sled?) {
 }
 
 // ## What the claims say
+
+// All that a tick does to a team. It stands for a swap, or it rests, or it runs.
+pub spec fn Team.is_one_tick_on(self, before: Team) -> Bool {
+  @is_same_team(before)
+    and if before.halt_left > 0 {
+      self == Team { ..before, halt_left: before.halt_left - 1 }
+    } else if before.is_running() {
+      @has_run_a_tick(before)
+    } else {
+      @has_rested_a_tick(before)
+    }
+}
+
+// The sled that it will leave at a cabin on the next tick, if its run ends then.
+pub spec fn Team.sled_coming_in(self) -> Sled? {
+  if @halt_left > 0 or @run_left != 1 { return none }
+  sled = try @load
+  ticks_hauled = min(sled.ticks_hauled + 1, Int.max_value())
+  Sled { ..sled, at: @cabin(), brought_by: @id, ticks_hauled }
+}
+
+// It's one tick farther on and one weaker. If that ends the run, its rest begins.
+spec fn Team.has_run_a_tick(self, before: Team) -> Bool {
+  (@run_left, @strength) == (before.run_left - 1, before.strength - 1)
+    and @halt_left == 0
+    and if @run_left > 0 {
+      @duty == before.duty and is_same_mail(@load, before.load)
+    } else if before.duty is :outbound(leg) {
+      @duty == :away(leg) and @rest_left == breather
+    } else {
+      @duty is :home and @rest_left == max(breather, (full_strength(@dogs) - @strength).ceil_div(2))
+    }
+}
+
+// It stays where it is, and gains strength only while it has some rest left to take.
+spec fn Team.has_rested_a_tick(self, before: Team) -> Bool {
+  gain = if before.rest_left == 0 { 0 } else if before.duty is :home { 2 } else { 1 }
+  @duty == before.duty
+    and @rest_left == max(before.rest_left - 1, 0)
+    and @strength == min(before.strength + gain, full_strength(@dogs))
+}
 
 // How long its leg takes from end to end with these bags, or 0 if it's at home.
 spec fn Team.leg_ticks(self, bags: Bags) -> Int {
