@@ -48,6 +48,7 @@ pub fn Service.form_team(edit self, home: CabinId, dogs: Dogs) -> Bool {
   claim result == (old @spare_dogs >= dogs)
   claim if result { @teams == old @teams + [Team(old @next_id, home, dogs)] }
   claim if not result { identical(self, old self) }
+  claim @waiting == old @waiting
 
   if @spare_dogs < dogs { return false }
   @spare_dogs -= dogs
@@ -68,6 +69,9 @@ pub fn Service.disband(edit self, index: Size) -> Bool {
     identical(self, old self)
   }
 
+  claim if result { @teams == (old @teams)[..index] + (old @teams)[index + 1..] }
+  claim @waiting == old @waiting
+
   if @teams[index].duty is not :home or not @teams[index].is_ready() { return false }
   @spare_dogs += @teams.remove(index).dogs
   true
@@ -77,6 +81,11 @@ pub fn Service.disband(edit self, index: Size) -> Bool {
 
 pub fn Service.post(edit self, from: CabinId, to: CabinId, bags: Bags) {
   claim @posted == old @posted + bags and @delivered == old @delivered
+  claim @teams == old @teams
+
+  // It stands where it was posted, with the address that it was given.
+  spec packed = Sled { id: old @next_id, from, to, bags, at: from, posted_at: old @now }
+  claim @waiting == old @waiting + [packed]
 
   @waiting.push(Sled { id: @next_id, from, to, bags, at: from, posted_at: @now })
   @posted += bags
@@ -88,6 +97,7 @@ pub fn Service.deliver(edit self) -> List<Sled> {
   claim result == (old @waiting).filter(sled => sled.at == sled.to)
   claim @waiting == (old @waiting).filter(sled => sled.at != sled.to)
   claim @delivered == old @delivered + result.sum(sled => sled.bags)
+  claim @teams == old @teams and @posted == old @posted
 
   var arrived = List<Sled>(), staying = List<Sled>(), delivered = @delivered
   for sled in @waiting {
@@ -111,6 +121,11 @@ pub fn Service.send(edit self, index: Size, leg: Leg, sled_index: Size) -> Bool 
   require index < @teams.size and sled_index < @waiting.size
   claim result == (old @teams)[index].can_set_out(leg, (old @waiting)[sled_index])
   claim @posted == old @posted and @delivered == old @delivered
+  claim if not result { identical(self, old self) }
+  claim if result { @has_sent(old self, index, leg, (old @waiting)[sled_index]) }
+  claim if result {
+    @waiting == (old @waiting)[..sled_index] + (old @waiting)[sled_index + 1..]
+  }
 
   if not @teams[index].set_out(leg, @waiting[sled_index]) { return false }
   _ = @waiting.remove(sled_index)
@@ -121,6 +136,8 @@ pub fn Service.send_light(edit self, index: Size, leg: Leg) -> Bool {
   require index < @teams.size
   claim result == (old @teams)[index].can_set_out(leg, none)
   claim @posted == old @posted and @delivered == old @delivered
+  claim if result { @has_sent(old self, index, leg, none) } else { identical(self, old self) }
+  claim @waiting == old @waiting
 
   @teams[index].set_out(leg, none)
 }
@@ -129,6 +146,13 @@ pub fn Service.swap_sleds(edit self, first: Size, second: Size) -> Bool {
   require first < second < @teams.size
   claim result == team.is_worth_swapping((old @teams)[first], (old @teams)[second])
   claim @posted == old @posted and @delivered == old @delivered
+  claim if not result { identical(self, old self) }
+  claim if result {
+    team.have_swapped(@teams[first], @teams[second], (old @teams)[first], (old @teams)[second])
+  }
+
+  claim @waiting == old @waiting and @teams.size == old @teams.size
+  claim every k in 0..@teams.size { k == first or k == second or @teams[k] == (old @teams)[k] }
 
   var a = @teams[first], b = @teams[second]
   if not team.swap_sleds(edit a, edit b) { return false }
@@ -152,4 +176,16 @@ pub fn Service.tick(edit self) {
   for index in 0..@teams.size {
     if @teams[index].tick() is some(sled) { @waiting.push(sled) }
   }
+}
+
+// ## What the claims say
+
+// That one team has set out along that leg with that load, and no other has changed.
+spec fn Service.has_sent(self, before: Service, index: Size, leg: Leg, load: Sled?) -> Bool {
+  @teams.size == before.teams.size
+    and index < @teams.size
+    and @teams[index].has_set_out(before.teams[index])
+    and @teams[index].leg() == leg
+    and @teams[index].load == load
+    and every k in 0..@teams.size { k == index or @teams[k] == before.teams[k] }
 }

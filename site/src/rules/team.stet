@@ -148,6 +148,7 @@ pub fn Team.set_out(edit self, leg: Leg, load: Sled?) -> Bool {
   claim @is_same_team(old self)
   claim if result { @is_running() and @load == load and @leg() == leg }
   claim if result { @run_left == run_ticks(leg.miles, @dogs, bags_on(load)) }
+  claim if result { @has_set_out(old self) }
 
   // It has finished its rest, and is strong enough. From home, it's as strong as it can be.
   claim if result { old @rest_left == 0 and old @strength >= @run_left }
@@ -340,6 +341,19 @@ fn Team.turn_back(edit self, load: Sled?) {
 
 // ## What the claims say
 
+// It had finished its rest, and now has the whole of a run ahead of it: either out from home at
+// full strength, or back by the leg that it came on.
+pub spec fn Team.has_set_out(self, before: Team) -> Bool {
+  @is_same_team(before)
+    and (before.rest_left, @halt_left, @strength) == (0, 0, before.strength)
+    and @run_left == @leg_ticks(@bags())
+    and match before.duty {
+      :home => @duty is :outbound(_) and @strength == full_strength(@dogs)
+      :away(leg) => @duty == :homebound(leg)
+      :outbound(_) | :homebound(_) => false
+    }
+}
+
 // All that a tick does to a team. It stands for a swap, or it rests, or it runs.
 pub spec fn Team.is_one_tick_on(self, before: Team) -> Bool {
   @is_same_team(before)
@@ -392,6 +406,24 @@ spec fn Team.leg_ticks(self, bags: Bags) -> Int {
 spec fn Team.is_retraced_in(self, run: Int, bags: Bags) -> Bool {
   way_out = @leg_ticks(@bags())
   run * way_out >= (way_out - @run_left) * @leg_ticks(bags)
+}
+
+// They met, and each now has the other's sled, bound for the same cabin as before.
+pub spec fn have_swapped(a: Team, b: Team, old_a: Team, old_b: Team) -> Bool {
+  are_level(old_a, old_b)
+    and a.has_swapped(old_a)
+    and b.has_swapped(old_b)
+    and (a.load, a.cabin()) == (old_b.load, old_b.cabin())
+    and (b.load, b.cabin()) == (old_a.load, old_a.cabin())
+    and cover_the_trail(a, b)
+}
+
+// Its part in a swap has cost it no strength yet, and will get it home sooner.
+pub spec fn Team.has_swapped(self, before: Team) -> Bool {
+  @is_same_team(before)
+    and @has_turned_back(before)
+    and @strength == before.strength
+    and @soonest_home() < before.soonest_home()
 }
 
 // It has stopped for a swap, and its run home is the shortest that retraces its run out.
