@@ -1,6 +1,6 @@
 // The whole service's dogs and mail. Other modules can only change a Service through these methods,
 // so its books balance whatever the player and the dispatcher do.
-import ./sled { Bags, CabinId, Sled }
+import ./sled { Bags, CabinId, Sled, is_same_mail }
 import ./team { Dogs, Leg, Team }
 
 pub const first_dogs = 120
@@ -22,6 +22,27 @@ pub type Service {
   claim @spare_dogs + @teams.sum(team => team.dogs) == dogs_owned(@delivered)
   // Every bag that was posted is at a cabin, is on the trail, or has been delivered.
   claim @posted == @waiting.sum(sled => sled.bags) + @teams.sum(team => team.bags()) + @delivered
+  // No two teams have the same id, and no sled is in two places.
+  claim every team in @teams { team.id < @next_id }
+  claim every later in 0..@teams.size {
+    every earlier in 0..later { @teams[earlier].id < @teams[later].id }
+  }
+
+  claim every id: Int {
+    @sleds_numbered(id) <= (if id < @next_id { 1 } else { 0 })
+  }
+
+  // These hold of any method, even one that's added later. Only a tick moves the clock, and no team
+  // is replaced, moved or refreshed out of turn.
+  claim every method except [tick] { @now == old @now }
+  claim every method except [tick, form_team, disband] { @keeps_teams_of(old self) }
+
+  // Between being posted and delivered, no sled is lost, copied, repacked or readdressed.
+  claim every method except [post, deliver] {
+    @posted == old @posted
+      and @delivered == old @delivered
+      and every mail: Sled { @copies_of(mail) == (old self).copies_of(mail) }
+  }
 
 pub fn Service.new() -> Service { Service {} }
 
@@ -30,11 +51,19 @@ pub fn dogs_owned(delivered: Size) -> Int {
   min(first_dogs + delivered / bags_per_new_dog, most_dogs)
 }
 
-pub fn Service.dogs_in_teams(self) -> Int { @teams.sum(team => team.dogs) }
+pub fn Service.dogs_in_teams(self) -> Int {
+  claim result + @spare_dogs == dogs_owned(@delivered)
+
+  @teams.sum(team => team.dogs)
+}
 
 pub fn Service.bags_waiting(self) -> Int { @waiting.sum(sled => sled.bags) }
 
-pub fn Service.bags_on_trail(self) -> Int { @teams.sum(team => team.bags()) }
+pub fn Service.bags_on_trail(self) -> Int {
+  claim result + @bags_waiting() + @delivered == @posted
+
+  @teams.sum(team => team.bags())
+}
 
 // Every sled that hasn't been delivered.
 pub fn Service.sleds(self) -> List<Sled> { @waiting + @teams.filter_map(team => team.load) }
@@ -188,4 +217,22 @@ spec fn Service.has_sent(self, before: Service, index: Size, leg: Leg, load: Sle
     and @teams[index].leg() == leg
     and @teams[index].load == load
     and every k in 0..@teams.size { k == index or @teams[k] == before.teams[k] }
+}
+
+// Each team is as it was, or has set out after its rest, or has swapped to get home sooner.
+spec fn Service.keeps_teams_of(self, before: Service) -> Bool {
+  @teams.size == before.teams.size and every k in 0..@teams.size {
+    @teams[k] == before.teams[k]
+      or @teams[k].has_set_out(before.teams[k])
+      or @teams[k].has_swapped(before.teams[k])
+  }
+}
+
+spec fn Service.copies_of(self, mail: Sled) -> Int {
+  @waiting.count(sled => is_same_mail(sled, mail))
+    + @teams.count(team => is_same_mail(team.load, mail))
+}
+
+spec fn Service.sleds_numbered(self, id: Int) -> Int {
+  @waiting.count(sled => sled.id == id) + @teams.count(team => team.load?.id == id)
 }

@@ -77,6 +77,9 @@ pub fn dogs_needed(miles: Miles) -> Dogs {
 }
 
 pub fn Team.new(id: TeamId, home: CabinId, dogs: Dogs) -> Team {
+  claim (result.id, result.home, result.dogs) == (id, home, dogs)
+  claim result.duty is :home and result.rest_left == 0 and result.load is none
+
   Team { id, home, dogs, strength: full_strength(dogs) }
 }
 
