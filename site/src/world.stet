@@ -34,6 +34,9 @@ pub type World {
   cabins_built: Int = 0,
   rng: random.Rng,
 }
+  // A team's strength is judged against a real trail, and that trail stays until the team is home.
+  claim @network.carries(@service.teams)
+  claim @routes.fit(@network)
 
 // The towns, with no trails and no teams.
 pub fn World.empty(seed: Int) -> World {

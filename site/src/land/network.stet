@@ -1,7 +1,7 @@
 // The cabins and the trails between them.
 import shading { Vec2 }
 import ../rules/sled { CabinId }
-import ../rules/team { Leg, Miles, longest_leg }
+import ../rules/team { Leg, Miles, Team, longest_leg }
 import ./path { Path }
 import ./terrain
 
@@ -24,6 +24,16 @@ pub type Network {
   pub readonly revision: Int = 0,
   next_id: Int = 0,
 }
+  claim every id, _ in @trails { id < @next_id }
+  // A trail keeps its ends and its length until it's removed.
+  claim every method except [remove_trail, remove_cabin] { @has_trails_of(old self) }
+  claim every method {
+    every id: TrailId {
+      every cabin: CabinId {
+        if (old self).has_had_trail(id, cabin) { @has_had_trail(id, cabin) }
+      }
+    }
+  }
 
 pub fn Network.new() -> Network { Network {} }
 
@@ -158,4 +168,33 @@ pub fn Network.remove_cabin(edit self, id: CabinId) {
   @trails.retain((_, trail) => not trail.touches(id))
   @cabins.retain((other, _) => other != id)
   @revision += 1
+}
+
+// ## What the claims say
+
+// Every team that's out is on one of these trails, which leads from its home to the cabin that it
+// takes for the far end, and is as long as it takes it to be.
+pub spec fn Network.carries(self, teams: [Team]) -> Bool {
+  every team in teams {
+    if team.leg() is some(leg) { @has_leg(leg, team.home) }
+  }
+}
+
+pub spec fn Network.has_leg(self, leg: Leg, home: CabinId) -> Bool {
+  trail = @trails.get(leg.trail) else return false
+  trail.miles == leg.miles
+    and ((trail.from, trail.to) == (home, leg.far_end)
+      or (trail.to, trail.from) == (home, leg.far_end))
+}
+
+pub spec fn Network.has_trails_of(self, before: Network) -> Bool {
+  every id, was in before.trails {
+    @trails.get(id) is some(trail)
+      and (trail.from, trail.to, trail.miles) == (was.from, was.to, was.miles)
+  }
+}
+
+// The id has been used, so no new trail can take it, and any trail that has it touches the cabin.
+pub spec fn Network.has_had_trail(self, id: TrailId, cabin: CabinId) -> Bool {
+  id < @next_id and if @trails.get(id) is some(trail) { trail.touches(cabin) }
 }

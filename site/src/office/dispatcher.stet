@@ -16,6 +16,8 @@ const headway = 130
 // Returns the pairs of teams that have swapped. Teams are level for just one tick, so this has to
 // be called after each.
 pub fn arrange_swaps(edit service: Service) -> List<(TeamId, TeamId)> {
+  claim service.keeps_legs_of(old service)
+
   var swapped = List<(TeamId, TeamId)>()
   for first in 0..service.teams.size {
     if service.teams[first].duty is not :outbound(_) { continue }
@@ -34,6 +36,9 @@ pub fn arrange_swaps(edit service: Service) -> List<(TeamId, TeamId)> {
 }
 
 pub fn send_teams(edit service: Service, network: Network, routes: Routes) {
+  proved require network.carries(service.teams) and routes.fit(network)
+  claim network.carries(service.teams)
+
   // Sleds leave a cabin in the order that they came. One that leaves is taken off the list.
   var sled_index: Size = 0
   while sled_index < service.waiting.size {
@@ -49,6 +54,9 @@ pub fn send_teams(edit service: Service, network: Network, routes: Routes) {
 
 // A visitor that's going that way anyway comes first, and then the team that has been idle longest.
 fn send_sled(edit service: Service, sled_index: Size, network: Network, routes: Routes) -> Bool {
+  proved require network.carries(service.teams) and routes.fit(network)
+  claim network.carries(service.teams)
+
   sled = service.waiting[sled_index]
   trail = routes.trail_for(sled) else return false
   if not is_clear(trail, sled.at, service) { return false }
@@ -67,6 +75,9 @@ fn send_sled(edit service: Service, sled_index: Size, network: Network, routes: 
 
 // If no team that lives where a sled stands could ever take it, one comes from the next cabin.
 fn fetch(edit service: Service, sled: Sled, trail: TrailId, network: Network) {
+  proved require network.carries(service.teams)
+  claim network.carries(service.teams)
+
   next_cabin = network.trail(trail).other_end(sled.at)
   leg = network.leg(trail, next_cabin)
   if service.teams.any(team => team.home == sled.at and could_pull(team, sled, leg)) { return }

@@ -10,6 +10,8 @@ const cost_of_having_no_team = 1000
 pub type Routes { next_trails: Map<(CabinId, CabinId), TrailId> = Map() }
 
 pub fn Routes.new(network: Network, teams: [Team], towns: [CabinId]) -> Routes {
+  claim result.fit(network)
+
   var routes = Routes {}, costs = Map<TrailId, Int>()
   for id, trail in network.trails {
     if trail.is_closing { continue }
@@ -28,6 +30,9 @@ pub fn is_worked(trail: Trail, teams: [Team]) -> Bool {
 
 // Spreads outward from the town, and looks again at any cabin for which it finds a cheaper way.
 fn Routes.add_ways_to(edit self, town: CabinId, network: Network, costs: Map<TrailId, Int>) {
+  proved require @fit(network)
+  claim @fit(network)
+
   var cheapest = Map<CabinId, Int>(), pending = Deque<(CabinId, Int)>()
   cheapest[town] = 0
   pending.push_back((town, 0))
@@ -50,3 +55,8 @@ pub fn Routes.next_trail(self, from: CabinId, town: CabinId) -> TrailId? {
 }
 
 pub fn Routes.trail_for(self, sled: Sled) -> TrailId? { @next_trail(sled.at, sled.to) }
+
+// Each way on from a cabin is by a trail that touches it. That stays true of a trail that has gone.
+pub spec fn Routes.fit(self, network: Network) -> Bool {
+  every journey, trail in @next_trails { network.has_had_trail(trail, journey.0) }
+}

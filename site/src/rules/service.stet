@@ -236,3 +236,10 @@ spec fn Service.copies_of(self, mail: Sled) -> Int {
 spec fn Service.sleds_numbered(self, id: Int) -> Int {
   @waiting.count(sled => sled.id == id) + @teams.count(team => team.load?.id == id)
 }
+
+// Every team has the home and the leg that it had.
+pub spec fn Service.keeps_legs_of(self, before: Service) -> Bool {
+  @teams.size == before.teams.size and every k in 0..@teams.size {
+    (@teams[k].home, @teams[k].leg()) == (before.teams[k].home, before.teams[k].leg())
+  }
+}
