@@ -37,12 +37,18 @@ pub type World {
   // A team's strength is judged against a real trail, and that trail stays until the team is home.
   claim @network.carries(@service.teams)
   claim @routes.fit(@network)
+  // No cabin goes from under a team or a sled, and no town's goes at all.
+  claim @network.houses(@service)
+  claim every town: Town { @network.is_open(town.cabin()) }
 
 // The towns, with no trails and no teams.
 pub fn World.empty(seed: Int) -> World {
   var network = Network()
-  for town in Town.all {
-    _ = network.add_cabin(town.at, town.title) catch _ { panic("{town.title} is badly placed") }
+  for built, town in Town.all {
+    invariant every earlier in 0..built { network.is_open(earlier) }
+
+    id = network.add_cabin(town.at, town.title) catch _ { panic("{town.title} is badly placed") }
+    if id != town.cabin() { panic("the towns' cabins are the first, and in order") }
   }
 
   World {

@@ -1,5 +1,6 @@
 // The cabins and the trails between them.
 import shading { Vec2 }
+import ../rules/service { Service }
 import ../rules/sled { CabinId }
 import ../rules/team { Leg, Miles, Team, longest_leg }
 import ./path { Path }
@@ -24,7 +25,13 @@ pub type Network {
   pub readonly revision: Int = 0,
   next_id: Int = 0,
 }
-  claim every id, _ in @trails { id < @next_id }
+  claim every id, _ in @cabins { id < @next_id }
+  claim every id, trail in @trails {
+    id < @next_id and @cabins.has(trail.from) and @cabins.has(trail.to)
+  }
+  claim every method except [remove_cabin, set_cabin_closing] {
+    every id, cabin in old @cabins { @cabins.get(id)?.is_closing == cabin.is_closing }
+  }
   // A trail keeps its ends and its length until it's removed.
   claim every method except [remove_trail, remove_cabin] { @has_trails_of(old self) }
   claim every method {
@@ -109,6 +116,8 @@ fn Network.new_id(edit self) -> Int {
 
 // A cabin that's built on a trail divides it in two.
 pub fn Network.add_cabin(edit self, at: Vec2, name: Str) -> CabinId {
+  claim if succeeds { @is_open(result) }
+
   if @objection_to_cabin(at) is some(refusal) { fail refusal }
   id = @new_id()
   @cabins[id] = Cabin { at, name }
@@ -197,4 +206,14 @@ pub spec fn Network.has_trails_of(self, before: Network) -> Bool {
 // The id has been used, so no new trail can take it, and any trail that has it touches the cabin.
 pub spec fn Network.has_had_trail(self, id: TrailId, cabin: CabinId) -> Bool {
   id < @next_id and if @trails.get(id) is some(trail) { trail.touches(cabin) }
+}
+
+pub spec fn Network.is_open(self, cabin: CabinId) -> Bool {
+  @cabins.get(cabin)?.is_closing == false
+}
+
+// Every team's home and every waiting sled's cabin is on the map.
+pub spec fn Network.houses(self, service: Service) -> Bool {
+  (every team in service.teams { @cabins.has(team.home) })
+    and every sled in service.waiting { @cabins.has(sled.at) }
 }

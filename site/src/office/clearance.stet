@@ -11,8 +11,11 @@ pub fn is_clear_of_mail(cabin: CabinId, service: Service) -> Bool {
 
 // Removes whatever is closing and is now clear.
 pub fn sweep(edit network: Network, service: Service) {
-  proved require network.carries(service.teams)
-  claim network.carries(service.teams)
+  proved require network.carries(service.teams) and network.houses(service)
+  claim network.carries(service.teams) and network.houses(service)
+  claim every id: CabinId {
+    if (old network).is_open(id) { network.is_open(id) }
+  }
 
   for id in network.trails.keys() {
     if network.trail(id).is_closing and is_trail_clear(id, service) { network.remove_trail(id) }

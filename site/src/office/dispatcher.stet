@@ -16,7 +16,7 @@ const headway = 130
 // Returns the pairs of teams that have swapped. Teams are level for just one tick, so this has to
 // be called after each.
 pub fn arrange_swaps(edit service: Service) -> List<(TeamId, TeamId)> {
-  claim service.keeps_legs_of(old service)
+  claim service.keeps_legs_of(old service) and service.waiting == old service.waiting
 
   var swapped = List<(TeamId, TeamId)>()
   for first in 0..service.teams.size {
@@ -36,8 +36,8 @@ pub fn arrange_swaps(edit service: Service) -> List<(TeamId, TeamId)> {
 }
 
 pub fn send_teams(edit service: Service, network: Network, routes: Routes) {
-  proved require network.carries(service.teams) and routes.fit(network)
-  claim network.carries(service.teams)
+  proved require network.carries(service.teams) and network.houses(service) and routes.fit(network)
+  claim network.carries(service.teams) and network.houses(service)
 
   // Sleds leave a cabin in the order that they came. One that leaves is taken off the list.
   var sled_index: Size = 0
@@ -54,8 +54,8 @@ pub fn send_teams(edit service: Service, network: Network, routes: Routes) {
 
 // A visitor that's going that way anyway comes first, and then the team that has been idle longest.
 fn send_sled(edit service: Service, sled_index: Size, network: Network, routes: Routes) -> Bool {
-  proved require network.carries(service.teams) and routes.fit(network)
-  claim network.carries(service.teams)
+  proved require network.carries(service.teams) and network.houses(service) and routes.fit(network)
+  claim network.carries(service.teams) and network.houses(service)
 
   sled = service.waiting[sled_index]
   trail = routes.trail_for(sled) else return false
@@ -75,8 +75,8 @@ fn send_sled(edit service: Service, sled_index: Size, network: Network, routes: 
 
 // If no team that lives where a sled stands could ever take it, one comes from the next cabin.
 fn fetch(edit service: Service, sled: Sled, trail: TrailId, network: Network) {
-  proved require network.carries(service.teams)
-  claim network.carries(service.teams)
+  proved require network.carries(service.teams) and network.houses(service)
+  claim network.carries(service.teams) and network.houses(service)
 
   next_cabin = network.trail(trail).other_end(sled.at)
   leg = network.leg(trail, next_cabin)
