@@ -37,6 +37,9 @@ pub type World {
   // A team's strength is judged against a real trail, and that trail stays until the team is home.
   claim @network.carries(@service.teams)
   claim @routes.fit(@network)
+  // Nothing that the player, the postmaster or the dispatcher does can cut a rest short.
+  claim every method { @service.keeps_rests_of(old @service) }
+  claim every method except [tick] { @service.now == old @service.now }
   // No cabin goes from under a team or a sled, and no town's goes at all.
   claim @network.houses(@service)
   claim every town: Town { @network.is_open(town.cabin()) }
@@ -188,6 +191,8 @@ fn World.replan(edit self) {
 // ## Time
 
 pub fn World.tick(edit self) -> List<Event> {
+  claim @service.now == old @service.now + 1
+
   var events = List<Event>()
   @service.tick()
   for (a, b) in dispatcher.arrange_swaps(edit @service) { events.push(:swapped(a, b)) }

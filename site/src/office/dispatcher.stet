@@ -17,6 +17,7 @@ const headway = 130
 // be called after each.
 pub fn arrange_swaps(edit service: Service) -> List<(TeamId, TeamId)> {
   claim service.keeps_legs_of(old service) and service.waiting == old service.waiting
+  claim service.now == old service.now and service.keeps_rests_of(old service)
 
   var swapped = List<(TeamId, TeamId)>()
   for first in 0..service.teams.size {
@@ -38,6 +39,7 @@ pub fn arrange_swaps(edit service: Service) -> List<(TeamId, TeamId)> {
 pub fn send_teams(edit service: Service, network: Network, routes: Routes) {
   proved require network.carries(service.teams) and network.houses(service) and routes.fit(network)
   claim network.carries(service.teams) and network.houses(service)
+  claim service.now == old service.now and service.keeps_rests_of(old service)
 
   // Sleds leave a cabin in the order that they came. One that leaves is taken off the list.
   var sled_index: Size = 0
@@ -56,6 +58,7 @@ pub fn send_teams(edit service: Service, network: Network, routes: Routes) {
 fn send_sled(edit service: Service, sled_index: Size, network: Network, routes: Routes) -> Bool {
   proved require network.carries(service.teams) and network.houses(service) and routes.fit(network)
   claim network.carries(service.teams) and network.houses(service)
+  claim service.now == old service.now and service.keeps_rests_of(old service)
 
   sled = service.waiting[sled_index]
   trail = routes.trail_for(sled) else return false
@@ -77,6 +80,7 @@ fn send_sled(edit service: Service, sled_index: Size, network: Network, routes: 
 fn fetch(edit service: Service, sled: Sled, trail: TrailId, network: Network) {
   proved require network.carries(service.teams) and network.houses(service)
   claim network.carries(service.teams) and network.houses(service)
+  claim service.now == old service.now and service.keeps_rests_of(old service)
 
   next_cabin = network.trail(trail).other_end(sled.at)
   leg = network.leg(trail, next_cabin)

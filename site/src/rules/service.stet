@@ -36,6 +36,7 @@ pub type Service {
   // is replaced, moved or refreshed out of turn.
   claim every method except [tick] { @now == old @now }
   claim every method except [tick, form_team, disband] { @keeps_teams_of(old self) }
+  claim every method { @keeps_rests_of(old self) }
 
   // Between being posted and delivered, no sled is lost, copied, repacked or readdressed.
   claim every method except [post, deliver] {
@@ -241,5 +242,15 @@ spec fn Service.sleds_numbered(self, id: Int) -> Int {
 pub spec fn Service.keeps_legs_of(self, before: Service) -> Bool {
   @teams.size == before.teams.size and every k in 0..@teams.size {
     (@teams[k].home, @teams[k].leg()) == (before.teams[k].home, before.teams[k].leg())
+  }
+}
+
+// Every team that had more rest to take than the time that has passed is still taking it.
+pub spec fn Service.keeps_rests_of(self, before: Service) -> Bool {
+  passed = @now - before.now
+  passed >= 0 and every was in before.teams {
+    was.rest_left <= passed or any team in @teams {
+      team.is_same_team(was) and team.duty == was.duty and team.rest_left == was.rest_left - passed
+    }
   }
 }
