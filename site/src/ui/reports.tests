@@ -1,4 +1,5 @@
 import shading { vec2 }
+import ../rules/team { Dogs }
 
 fn pass(edit world: World, ticks: Int) {
   for _ in 0..ticks { _ = world.tick() }
@@ -99,4 +100,64 @@ test "mail that only the team which brought it could pull is called stuck, until
   expect sled_status(sled, world) == "It's waiting for fresh dogs at Halfway House."
   pass(edit world, 120 * ticks_per_second)
   expect world.service.sled(sled.id) is none
+}
+
+type Place = ansel | ravensby | tamarack | relay
+type Kennels = List<(Place, Dogs)> where it.size <= 8
+type Upset = nothing | close_a_trail | close_the_relay | stand_a_team_down
+
+// Three towns round one relay, by trails of 53, 61 and 64 miles, which tax the smaller teams.
+fn star(seed: Int, kennels: Kennels, upset: Upset) -> World {
+  var world = World.empty(seed)
+  relay = world.build_cabin(vec2(80, 44))
+  for town in Town.all[..3] { world.build_trail(town.cabin(), [], relay) }
+  for (place, dogs) in kennels {
+    _ = world.form_team(if place is :relay { relay } else { Int(place) }, dogs)
+  }
+
+  pass(edit world, 150 * ticks_per_second)
+  match upset {
+    :nothing => {}
+    :close_a_trail => world.close_trail(world.network.trails.keys()[0])
+    :close_the_relay => world.set_cabin_closing(relay, true)
+    :stand_a_team_down => if world.service.teams.first() is some(team) {
+      world.set_leaving(team.id, true)
+    }
+  }
+
+  // That's long enough for a team to finish its round and stand down.
+  pass(edit world, 90 * ticks_per_second)
+  world
+}
+
+fn is_warned_of(sled: Sled, world: World) -> Bool {
+  label = trouble_at(sled.at, world) else return false
+  (label == "mail stranded" or label.starts_with("mail stuck"))
+    and not sled_status(sled, world).starts_with("It's waiting")
+}
+
+test "every sled that isn't warned of moves on, however the teams are placed" (
+  seed: u8,
+  kennels: Kennels,
+  upset: Upset,
+) {
+  set_time_limit(5m)
+  var world = star(seed, kennels, upset)
+  var unwarned = world.service.waiting.filter(sled => not is_warned_of(sled, world))
+  deadline = world.service.now + 30 * 60 * ticks_per_second
+  while not unwarned.is_empty() and world.service.now < deadline {
+    pass(edit world, ticks_per_second)
+    unwarned.retain(sled => world.service.waiting.has(sled))
+  }
+
+  expect unwarned.is_empty()
+}
+
+test "no mail is called stuck where there's a large enough team at each end of every trail" {
+  var world = star(1, [(:ansel, 6), (:ravensby, 8), (:tamarack, 8), (:relay, 8)], :nothing)
+  expect world.service.waiting.size > 3
+  for _ in 0..300 {
+    pass(edit world, ticks_per_second)
+    expect not world.service.waiting.any(sled => is_warned_of(sled, world))
+  }
 }
