@@ -98,22 +98,82 @@ fn expect_all_on_the_map(world: World) {
   }
 }
 
+// Lets one tick pass, and checks what the office does in it against the map.
+fn tick_watchfully(edit world: World) {
+  (before, received) = (copy world.service, copy world.received)
+  events = world.tick()
+  expect_no_swap_missed(world.service)
+  expect_new_mail_is_deliverable(world, before)
+  expect_loads_follow_their_routes(world, before)
+  for town in Town.all {
+    bags = events.sum(event => match event {
+      :delivered(sled) if sled.at == town.cabin() => Int(sled.bags)
+      else => 0
+    })
+
+    expect world.received[town.cabin()] == received[town.cabin()] + bags
+  }
+
+  expect events.count(event => event is :swapped(_, _)) == world.service.swaps - before.swaps
+  expect world.service.waiting.all(sled => sled.at != sled.to)
+}
+
+// Teams are level for just one tick, so a pair that's still worth swapping has missed its chance.
+fn expect_no_swap_missed(service: Service) {
+  for a in service.teams.filter(team => team.load is not none) {
+    expect not service.teams.any(b => team.is_worth_swapping(a, b))
+  }
+}
+
+fn expect_new_mail_is_deliverable(world: World, before: Service) {
+  fresh = world.service.sleds().filter(sled => sled.posted_at == world.service.now)
+  expect fresh.sum(sled => sled.bags) == world.service.posted - before.posted
+  for sled in fresh {
+    expect towns.town_at(sled.from) is not none and towns.town_at(sled.to) is not none
+    expect sled.bags > 0 and sled.at == sled.from and world.routes.trail_for(sled) is not none
+  }
+}
+
+// A sled sets off only along its route, and never onto a trail or into a cabin that's closing.
+fn expect_loads_follow_their_routes(world: World, before: Service) {
+  for team in world.service.teams {
+    (some(leg), some(sled)) = (team.leg(), team.load) else continue
+    if before.teams.any(was => was.load?.id == sled.id and was.load?.at == sled.at) { continue }
+    expect world.routes.trail_for(sled) == leg.trail
+    expect not world.network.trail(leg.trail).is_closing
+    expect not world.network.cabin(team.cabin()).is_closing
+  }
+}
+
+// The routes are kept from one tick to the next, so they could fall behind the map or the teams.
+fn expect_fresh_routes(world: World) {
+  expect world.routes
+    == Routes(world.network, world.service.teams, Town.all.map(town => town.cabin()))
+}
+
 fn play_carelessly(orders: [Order]) {
   var world = World(1)
   run(edit world, 30)
   for order in orders {
-    // A refusal changes nothing, and is tested elsewhere.
-    obey(edit world, order) catch _ { continue }
+    before = copy world
+    obey(edit world, order) catch _ {
+      expect world.network == before.network and world.service == before.service
+      continue
+    }
+
+    expect_fresh_routes(world)
     for _ in 0..(if order is :wait(seconds) { seconds % 30 } else { 2 }) {
-      run(edit world, 1)
+      for _ in 0..ticks_per_second { tick_watchfully(edit world) }
       expect_all_on_the_map(world)
+      expect_fresh_routes(world)
     }
   }
 }
 
-test "whatever the player does, every team is on a trail from its own home, and no sled is left off the map" (
+test "whatever the player does, teams and sleds stay on the map, and the office does its work" (
   orders: List<Order>,
 ) {
+  set_time_limit(5m)
   play_carelessly(orders)
 }
 
@@ -135,5 +195,11 @@ test "the postmaster doesn't trip over a trail that lies where she wants a cabin
     :set_closing(30, true),
     ask,
     ask,
+  ])
+}
+
+test "the office does its work while the busiest trail and then a cabin are closed" {
+  play_carelessly([
+    :wait(29), :wait(29), :close_trail(1), :wait(29), :set_closing(9, true), :wait(29), :wait(29),
   ])
 }
