@@ -40,6 +40,17 @@ test "a team that's told to stand down finishes its round first" {
   expect world.service.teams.all(team => team.id != id) and world.service.dogs_in_teams() == 84
 }
 
+test "a team that's told to stand down stays, if the player thinks again in time" {
+  var world = World(1)
+  while not world.service.teams[0].is_running() { _ = world.tick() }
+  id = world.service.teams[0].id
+  world.set_leaving(id, true)
+  run(edit world, 2)
+  world.set_leaving(id, false)
+  run(edit world, 60)
+  expect world.service.teams[0].id == id
+}
+
 const halfway_house = 7
 
 test "a busy cabin that's closed sends its mail on, stands its teams down, and then goes" {
@@ -47,7 +58,11 @@ test "a busy cabin that's closed sends its mail on, stands its teams down, and t
   run(edit world, 75)
   expect world.sleds_at(halfway_house) > 0
   world.set_cabin_closing(halfway_house, true)
-  run(edit world, 180)
+  for _ in 0..180 * ticks_per_second {
+    if world.sleds_at(halfway_house) > 0 { expect world.teams_at(halfway_house) == 3 }
+    _ = world.tick()
+  }
+
   expect not world.network.cabins.has(halfway_house) and world.service.dogs_in_teams() == 72
   expect not world.is_served(:ansel)
 }

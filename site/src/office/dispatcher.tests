@@ -62,6 +62,32 @@ test "a team waits for a load that's coming, and takes it ahead of the cabin's o
   expect line.service.teams[1].idle_for == line.service.now
 }
 
+// The first team has taken a sled to the middle cabin, and has just finished its breather there.
+fn rested_visitor(homes: [CabinId]) -> Line {
+  var line = Line(homes)
+  line.service.post(west, middle, 4)
+  expect line.next_delivery() is not none
+  for _ in 0..team.breather { _ = line.tick() }
+  line
+}
+
+test "a team gives up on a load that's still on the trail after ten seconds" {
+  var line = rested_visitor([west, east])
+  for _ in 0..80 { _ = line.tick() }
+  line.service.post(east, west, 6)
+  for _ in 80..600 { _ = line.tick() }
+  expect line.service.teams[0].duty is :away(_)
+  _ = line.tick()
+  expect line.service.teams[0].duty is :homebound(_) and line.service.teams[1].load is not none
+}
+
+test "a team doesn't wait for a load when there's work for it at home" {
+  var line = rested_visitor([west])
+  line.service.post(west, middle, 4)
+  _ = line.tick()
+  expect line.service.teams[0].duty is :homebound(_)
+}
+
 test "sleds that cross are swapped, and both arrive" {
   var line = Line([west, middle])
   line.service.post(west, middle, 2)
