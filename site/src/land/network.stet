@@ -25,15 +25,18 @@ pub type Network {
   pub readonly revision: Int = 0,
   next_id: Int = 0,
 }
+  // No id is used twice, and every trail runs between cabins that are there.
   claim every id, _ in @cabins { id < @next_id }
   claim every id, trail in @trails {
     id < @next_id and @cabins.has(trail.from) and @cabins.has(trail.to)
   }
+  // Building and closing other things leaves a cabin open or closing, as it was.
   claim every method except [remove_cabin, set_cabin_closing] {
     every id, cabin in old @cabins { @cabins.get(id)?.is_closing == cabin.is_closing }
   }
   // A trail keeps its ends and its length until it's removed.
   claim every method except [remove_trail, remove_cabin] { @has_trails_of(old self) }
+  // So a route that was worked out before a change can't lead a sled astray after it.
   claim every method {
     every id: TrailId {
       every cabin: CabinId {

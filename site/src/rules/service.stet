@@ -130,7 +130,16 @@ pub fn Service.deliver(edit self) -> List<Sled> {
   claim @teams == old @teams and @posted == old @posted
 
   var arrived = List<Sled>(), staying = List<Sled>(), delivered = @delivered
-  for sled in @waiting {
+  for k, sled in @waiting {
+    // Each bag so far has been either unloaded or kept.
+    invariant delivered + staying.sum(kept => kept.bags)
+      == @delivered + @waiting[..k].sum(seen => seen.bags)
+
+    // No sled has been kept twice.
+    invariant every id: Int {
+      staying.count(kept => kept.id == id) <= @waiting[..k].count(seen => seen.id == id)
+    }
+
     if sled.at == sled.to {
       arrived.push(sled)
       delivered += sled.bags
