@@ -488,6 +488,4 @@ proof fn larger_shares(p: (Int, Int), q: (Int, Int), r: (Int, Int), s: (Int, Int
 
   prove (r.0 * p.1) * (q.1 * s.1) >= (p.0 * r.1) * (q.1 * s.1)
   prove (s.0 * q.1) * (p.1 * r.1) >= (q.0 * s.1) * (p.1 * r.1)
-  prove (p.0 * q.1 + q.0 * p.1) * (r.1 * s.1) >= (p.1 * q.1) * (r.1 * s.1)
-  prove (r.0 * s.1 + s.0 * r.1) * (p.1 * q.1) >= (r.1 * s.1) * (p.1 * q.1)
 }
