@@ -20,18 +20,27 @@ A reload starts again, since nothing is saved.
 
 Teams and mail are kept in whole numbers in site/src/rules, and no other code can change them except through its methods. The dispatcher, the postmaster and the player can only ask. These are **proved**, whatever they ask for:
 
-- **No team sets out before its rest is complete.** Every run to a cabin ends in a rest, which counts down one tick at a time. A team leaves home only at full strength, and can't be stood down until it's home and rested.
-- **No team sets out on a leg that it hasn't the strength to finish.** Each tick of running uses strength, and a team always has enough left to finish its leg and get home, even after a swap. A rested team that's strong enough is never refused a sled that it may take, so these rules aren't kept by keeping everyone at home.
-- **A trail swap never delays either team's return.** After one, each gets home strictly sooner than it could have by carrying on, even with the shortest rest and no load back. Both sleds keep going the same way.
-- **The dogs balance.** Those in teams and those that are spare add up to the first 120 and those that the postage has bought.
-- **The mailbags balance.** Those waiting, on the trail and delivered add up to those posted, and a sled is only delivered at the town that it's addressed to.
-- **A team that's away goes nowhere but home,** by the leg that it came on, and a team never takes on a sled that it has just brought in.
+- **No team sets out before its rest is complete.** Every run to a cabin ends in a rest, which counts down one tick at a time, and nothing that's done to the world shortens it. A team leaves home only at full strength, and can't be stood down until it's home and rested.
+- **No team sets out on a leg that it hasn't the strength to finish.** Each tick of running takes a team one tick farther and uses one of its strength, which only rest brings back. It always has enough left to finish its leg and get home, even after a swap. A rested team that's strong enough is never refused a sled that it may take, so these rules aren't kept by keeping everyone at home.
+- **A team's leg is a real trail from its home,** with that trail's length. No trail is removed from under a team, and no cabin from under a team or a sled.
+- **A trail swap never delays either team's return.** After one, each gets home strictly sooner than it could have by carrying on, even with the shortest rest and no load back. Each runs back over all the ground that it had covered, at the pace of its new load, rounded up to a tick. Both sleds keep going the same way. A swap is made only where two teams draw level, and isn't refused there if both have the strength and would gain.
+- **The dogs balance.** Those in teams and those that are spare add up to the first 120 and those that the postage has bought. An order changes only the teams that it names, and posting or delivering mail changes none.
+- **The mailbags balance,** in total and sled by sled. Those waiting, on the trail and delivered add up to those posted. A sled is in one place at a time, keeps the bags and the address that it was posted with, and is only delivered at that town. The one that leaves a yard is the one that its team then has.
+- **A team that's away goes nowhere but home,** by the leg that it came on, and at a cabin a team never takes on a sled that it has just brought in.
+
+The proofs stop at these places:
+
+- They say what happens when an order is given, and not that anyone gives it. So they don't say that mail ever moves.
+- They take the paces, the lengths of the rests, the price of a dog and a trail's measured miles as given. Tests check those against examples.
+- The rules about rests and the map are proved of the whole world. The others are proved of its `Service`, and wouldn't notice if world.stet put another in its place, which it never does.
+- They say nothing of a call that panics. That the towns' cabins are built first and in order is checked at run time, when a world is made.
 
 These are **only tested:**
 
-- That the leg a team is given is a real trail from its home, with that trail's length, and that no cabin or trail is removed from under a team or a sled. Generated sequences of careless orders check both.
-- That a swap is made when it would help, and just where the two teams draw level.
-- That mail finds a route and arrives, and when a team waits for a load, runs light or goes to fetch a sled. Mail can wait for ever if it has no trail or no dogs, and a cabin's label says so.
+- That the dispatcher asks for every swap that would help, unless both teams are running light, and sends each load along its route and into nothing that's closing. Generated sequences of careless orders check that on every tick.
+- That a route is the cheapest open way, which is compared with a search of every way, and that it's kept up to date.
+- When a team waits for a load, runs light, goes to fetch a sled or stands down, and what the towns post.
+- That mail arrives, or else a cabin's label says why not. It can wait for ever if it has no trail, which reads "mail stranded", or if no team at either end of its next trail can take it, which reads "mail stuck". A team can't if it's too small, or if it brought the sled in. With teams placed at random round one relay, every other sled moves on within half an hour.
 - What's shown. site/src/app.tests opens the page on a software GPU, and looks in the picture for the sky, snow, ice, woods, buildings, lamplight, smoke, dogs, mushers, sleds, tracks, signals and snowfall. It also works the controls, and reads the ledger, the cards and the labels. The page hasn't been run on a real GPU.
 
 ## Choices that the brief left open
@@ -39,12 +48,13 @@ These are **only tested:**
 - "Within reach of its own home" means one trail from it, of at most 70 miles' going.
 - A team leaves home only if it could also get back light, so none is ever stranded.
 - If no team at a cabin could take a sled on, one runs out light from the next cabin to fetch it.
+- Stuck mail isn't sent another way. It waits for a new team, unless a visitor happens to have the strength for it.
 - Something that's closed takes no new mail, and goes only once it's clear.
 - Tracks fade after six minutes, and don't change a trail's pace.
 
 ## The code
 
-It's all in site/src. Start with rules/team.stet, and then world.stet.
+It's all in site/src. Start with rules/team.stet, and then world.stet, which has the claims that tie the teams to the map.
 
 | | |
 |-|-|
