@@ -33,3 +33,24 @@ test "a cabin's trails go with it" {
   network.remove_cabin(east)
   expect network.trails.is_empty() and network.cabins.keys() == [west]
 }
+
+// The pairs of cabins that open trails join, each with the lower id first.
+fn joins(network: Network) -> List<(CabinId, CabinId)> {
+  network.trails.values()
+    .filter(trail => not trail.is_closing)
+    .map(trail => (min(trail.from, trail.to), max(trail.from, trail.to)))
+    .sorted()
+}
+
+test "a cabin that's built where two trails fork divides both, whichever way they were drawn" {
+  var network = Network()
+  [west, north, south] = [vec2(126, 20), vec2(176, 14), vec2(176, 32)].map(
+    at => network.add_cabin(at, "Cabin")
+  ) else panic("there are three")
+  _ = network.add_trail(west, [vec2(150, 20)], north)
+  (from, to) = each((west, south), (south, west))
+  _ = network.add_trail(from, [vec2(150, 21)], to)
+
+  fork = network.add_cabin(vec2(148, 20), "Fork")
+  expect joins(network) == [(west, fork), (north, fork), (south, fork)]
+}
