@@ -1,4 +1,4 @@
-import shading { vec2 }
+import shading { direction, vec2 }
 
 test "a cabin needs dry land and room" {
   var network = Network()
@@ -53,4 +53,65 @@ test "a cabin that's built where two trails fork divides both, whichever way the
 
   fork = network.add_cabin(vec2(148, 20), "Fork")
   expect joins(network) == [(west, fork), (north, fork), (south, fork)]
+}
+
+// ## A tangle of trails
+
+type Corner = Int where 0 <= it < 6
+type Bend = Int where -12 <= it <= 12
+type Tangle = List<(Corner, Corner, Bend, Bend)> where it.size <= 10
+type Sites = List<(Bend, Bend)> where 1 <= it.size <= 3
+
+const hub = vec2(80, 36)
+
+// Six cabins in a ring, whose trails all bend toward the middle, where they cross and run together.
+fn tangled(tangle: Tangle) -> Network {
+  var network = Network()
+  for k in 0..6 {
+    _ = network.add_cabin(hub + direction(F32(k) * 1.05) * 26, "Cabin")
+  }
+
+  for (from, to, x, y) in tangle {
+    _ = network.add_trail(from, [hub + vec2(F32(x), F32(y))], to) catch _ { continue }
+  }
+
+  network
+}
+
+test "a new cabin takes the place of each trail through its yard with a way through the cabin" (
+  tangle: Tangle,
+  sites: Sites,
+) {
+  var network = tangled(tangle)
+  for (x, y) in sites {
+    (before, at) = (copy network, hub + vec2(F32(x), F32(y)))
+    id = network.add_cabin(at, "New") catch _ {
+      expect network == before
+      continue
+    }
+
+    var wanted = Set<(CabinId, CabinId)>()
+    for _, trail in before.trails {
+      if trail.is_closing { continue }
+      if trail.path.distance_to(at) < yard_radius {
+        wanted.add((trail.from, id))
+        wanted.add((trail.to, id))
+      } else {
+        wanted.add((min(trail.from, trail.to), max(trail.from, trail.to)))
+      }
+    }
+
+    expect Set.of(joins(network)) == wanted and joins(network).size == wanted.size
+    expect_no_cabin_is_passed(network)
+  }
+}
+
+fn expect_no_cabin_is_passed(network: Network) {
+  for _, trail in network.trails {
+    for id, cabin in network.cabins {
+      expect trail.is_closing
+        or trail.touches(id)
+        or trail.path.distance_to(cabin.at) >= yard_radius
+    }
+  }
 }
