@@ -117,37 +117,36 @@ fn Network.new_id(edit self) -> Int {
   @next_id - 1
 }
 
-// A cabin that's built on a trail divides it in two.
+// A cabin divides every open trail that runs through its yard, and is refused if one can't be.
 pub fn Network.add_cabin(edit self, at: Vec2, name: Str) -> CabinId {
-  claim if succeeds { @is_open(result) }
+  claim if succeeds { @is_open(result) } else { identical(self, old self) }
 
   if @objection_to_cabin(at) is some(refusal) { fail refusal }
-  id = @new_id()
-  @cabins[id] = Cabin { at, name }
-  for trail in @trails.keys() {
-    if not @trail(trail).is_closing and @trail(trail).path.distance_to(at) < yard_radius {
-      // If either half is refused, the old trail just stays open.
-      @splice(id, trail) catch _ { continue }
+  var changed = copy self
+  id = changed.new_id()
+  changed.cabins[id] = Cabin { at, name }
+  for trail_id, trail in @trails {
+    if not trail.is_closing and trail.path.distance_to(at) < yard_radius {
+      changed.splice(id, trail_id)
     }
   }
 
+  self = changed
   id
 }
 
-// Replaces a trail with two that meet at a cabin.
+// Replaces a trail with two that meet at a cabin. Trails that fork there share one of them.
 fn Network.splice(edit self, cabin: CabinId, id: TrailId) {
   (whole, at) = (copy @trail(id), @cabin(cabin).at)
   (points, middle) = (whole.path.points, whole.path.nearest(at))
-  _ = @add_trail(
-    whole.from,
-    points[..middle].filter(point => (point - at).length() > yard_radius),
-    cabin,
-  )
-  _ = @add_trail(
-    cabin,
-    points[middle..].filter(point => (point - at).length() > yard_radius),
-    whole.to,
-  )
+  for (from, half, to) in [
+    (whole.from, points[..middle], cabin),
+    (cabin, points[middle..], whole.to),
+  ] {
+    if @are_joined(from, to) { continue }
+    _ = @add_trail(from, half.filter(point => (point - at).length() > yard_radius), to)
+  }
+
   @close_trail(id)
 }
 

@@ -55,6 +55,16 @@ test "a cabin that's built where two trails fork divides both, whichever way the
   expect joins(network) == [(west, fork), (north, fork), (south, fork)]
 }
 
+// Each half is smoothed again, which draws this one in from its bend.
+test "a cabin is refused if half of the trail that it divides would then run through another yard" {
+  var network = Network()
+  for x in [60, 78, 115] { _ = network.add_cabin(vec2(F32(x), 30), "Cabin") }
+  _ = network.add_trail(0, [vec2(78, 34.8), vec2(96, 30)], 2)
+  before = copy network
+  expect network.add_cabin(vec2(96, 30), "Relay") fails Refusal.passes_a_cabin
+  expect network == before
+}
+
 // ## A tangle of trails
 
 type Corner = Int where 0 <= it < 6
