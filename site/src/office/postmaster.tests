@@ -22,3 +22,38 @@ test "she joins the towns up again after the player has closed every trail" {
   expect Town.all.all(town => world.is_served(town)) and world.network.cabins.size < 30
   expect world.service.waiting.all(sled => world.routes.trail_for(sled) is not none)
 }
+
+// ## Putting things right
+
+// Leaves her to it until something is so, for at most forty minutes. Returns whether it came to be.
+fn manages_until(edit world: World, is_done: fn(World) -> Bool) -> Bool {
+  for _ in 0..40 {
+    if is_done(world) { return true }
+    manage(edit world, 1)
+  }
+
+  is_done(world)
+}
+
+fn expect_all_mail_arrives(edit world: World) {
+  sleds = world.service.sleds()
+  expect manages_until(edit world, now => sleds.all(sled => now.service.sled(sled.id) is none))
+}
+
+// The world that the page opens on, once she has run it for this many seconds.
+fn opening(seconds: Int) -> World {
+  var world = World(1)
+  for tick in 1..=(75 + seconds) * ticks_per_second {
+    _ = world.tick()
+    if tick > 75 * ticks_per_second and tick % ticks_between_orders == 0 { give_order(edit world) }
+  }
+
+  world
+}
+
+test "she mends the trails even if they're all closed when she has few dogs to spare" {
+  set_time_limit(5m)
+  var world = opening(20)
+  for id in world.network.trails.keys() { world.close_trail(id) }
+  expect_all_mail_arrives(edit world)
+}
