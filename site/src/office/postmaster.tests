@@ -57,3 +57,22 @@ test "she mends the trails even if they're all closed when she has few dogs to s
   for id in world.network.trails.keys() { world.close_trail(id) }
   expect_all_mail_arrives(edit world)
 }
+
+type Additions = List<(u8, Dogs)> where it.size <= 12
+type Reprieves = List<u8> where it.size <= 3
+
+test "however the player has spent the dogs and cut the trails, she gets all the mail through" (
+  seconds: u8,
+  additions: Additions,
+  reprieves: Reprieves,
+) {
+  set_time_limit(10m)
+  var world = opening(seconds)
+  (cabins, trails) = (world.network.cabins.keys(), world.network.trails.keys())
+  for (k, dogs) in additions { _ = world.form_team(cabins[Int(k) % cabins.size], dogs) }
+  for index, id in trails {
+    if not reprieves.any(k => Int(k) % trails.size == index) { world.close_trail(id) }
+  }
+
+  expect_all_mail_arrives(edit world)
+}
