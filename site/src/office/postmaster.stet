@@ -36,8 +36,14 @@ pub fn give_order(edit world: World) {
 // A team that has had nothing to do for a while, at a cabin that can spare it.
 fn surplus_team(world: World) -> TeamId? {
   world.service.teams.first_where(team => {
-    team.duty is :home and team.idle_for > longest_idle and world.teams_at(team.home) > fewest_teams
+    team.duty is :home and team.idle_for > longest_idle and can_spare_a_team(team.home, world)
   })?.id
+}
+
+// A cabin that's off the network needs no teams, unless it lies between two towns.
+fn can_spare_a_team(cabin: CabinId, world: World) -> Bool {
+  towns_in_reach = Town.all.count(town => miles_by_trail(cabin, town.cabin(), world) is not none)
+  world.teams_at(cabin) > fewest_teams or (towns_in_reach < 2 and not is_connected(cabin, world))
 }
 
 // The cabin that most needs another team, if any does.
@@ -45,7 +51,12 @@ fn short_of_dogs(world: World, longest_queue: Int = 0) -> CabinId? {
   open =
     world.network.cabins.keys().filter(id => is_connected(id, world) and world.has_free_bed(id))
   if open.first_where(id => world.teams_at(id) < fewest_teams) is some(id) { return id }
-  open.filter(id => world.sleds_at(id) > longest_queue).max_by(id => world.sleds_at(id))
+  open.filter(id => queue_at(id, world) > longest_queue).max_by(id => queue_at(id, world))
+}
+
+// Stranded mail is waiting for a trail, and not for dogs.
+fn queue_at(cabin: CabinId, world: World) -> Int {
+  world.service.waiting.count(sled => sled.at == cabin and world.routes.trail_for(sled) is not none)
 }
 
 fn team_size_for(cabin: CabinId, network: Network) -> Dogs {
