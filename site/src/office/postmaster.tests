@@ -1,3 +1,5 @@
+import ../land/network { TrailId }
+
 fn manage(edit world: World, minutes: Int) {
   for _ in 0..minutes * 3600 {
     _ = world.tick()
@@ -74,5 +76,31 @@ test "however the player has spent the dogs and cut the trails, she gets all the
     if not reprieves.any(k => Int(k) % trails.size == index) { world.close_trail(id) }
   }
 
+  expect_all_mail_arrives(edit world)
+}
+
+// The player changes the teams at both ends of a trail for as many teams of four as there's room
+// for.
+fn fill_with_small_teams(edit world: World, trail: TrailId) {
+  ends = [world.network.trail(trail).from, world.network.trail(trail).to]
+  for team in copy world.service.teams {
+    if ends.has(team.home) { world.set_leaving(team.id, true) }
+  }
+
+  while ends.any(end => world.teams_at(end) > 0) { _ = world.tick() }
+  for end in ends {
+    while world.form_team(end, 4) {}
+  }
+}
+
+test "she makes room for a larger team when the beds at both ends of a long trail are full" {
+  set_time_limit(5m)
+  var world = opening(1200)
+
+  // This is the only way to Wolverine and Last Chance.
+  trail = world.network.trails.keys()[11]
+  expect dogs_needed(world.network.trail(trail).miles) == 6
+  fill_with_small_teams(edit world, trail)
+  manage(edit world, 3)
   expect_all_mail_arrives(edit world)
 }
