@@ -1,4 +1,5 @@
 import ../land/network { TrailId }
+import ../rules/sled { Sled }
 
 fn manage(edit world: World, minutes: Int) {
   for _ in 0..minutes * 3600 {
@@ -103,4 +104,27 @@ test "she makes room for a larger team when the beds at both ends of a long trai
   fill_with_small_teams(edit world, trail)
   manage(edit world, 3)
   expect_all_mail_arrives(edit world)
+}
+
+type Minutes = Int where 0 <= it <= 20
+
+test "wherever the player leaves small teams, she lets no mail stay stuck for five minutes" (
+  minutes: Minutes,
+  k: u8,
+  closes_an_end: Bool,
+) {
+  set_time_limit(10m)
+  var world = opening(minutes * 60)
+  trail = world.network.trails.keys()[Int(k) % world.network.trails.size]
+  fill_with_small_teams(edit world, trail)
+  for _ in 0..120 * ticks_per_second { _ = world.tick() }
+  if closes_an_end { world.set_cabin_closing(world.network.trail(trail).to, true) }
+
+  stuck = stuck_mail(world)
+  manage(edit world, 5)
+  expect not stuck_mail(world).any(sled => stuck.has(sled))
+}
+
+fn stuck_mail(world: World) -> List<Sled> {
+  world.service.waiting.filter(sled => world.trail_lacking_team(sled) is not none)
 }
