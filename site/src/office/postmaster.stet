@@ -1,7 +1,7 @@
 // A postmaster who plays the game for someone who would rather watch. She uses just the orders that
 // the player has.
 import shading { Vec2, direction }
-import ../land/network { Network }
+import ../land/network { Network, TrailId }
 import ../land/path { Path }
 import ../land/towns { Town }
 import ../rules/sled { CabinId, TeamId }
@@ -21,6 +21,10 @@ pub fn give_order(edit world: World) {
     world.set_leaving(id, true)
   }
 
+  if world.service.waiting.filter_map(sled => world.trail_lacking_team(sled)).first() is some(id) {
+    if find_a_team_for(id, edit world) { return }
+  }
+
   gaps = find_gaps(world)
 
   // While there are trails still to build, she puts up with longer queues.
@@ -31,6 +35,20 @@ pub fn give_order(edit world: World) {
       if narrow(gap, edit world) catch _ { panic("the survey found no objection") } { return }
     }
   }
+}
+
+// Forms a team at either end of a trail where mail is stuck, and returns true. If there's no bed or
+// too few dogs, the smallest team there stands down to make way for it.
+fn find_a_team_for(id: TrailId, edit world: World) -> Bool {
+  trail = world.network.trail(id)
+  ends = [trail.from, trail.to].filter(end => not world.network.cabin(end).is_closing)
+  for end in ends {
+    if world.form_team(end, team_size_for(end, world.network)) { return true }
+  }
+
+  teams = world.service.teams.filter(team => ends.has(team.home))
+  if teams.min_by(team => team.dogs) is some(smallest) { world.set_leaving(smallest.id, true) }
+  false
 }
 
 // A team that has had nothing to do for a while, at a cabin that can spare it.
