@@ -1,3 +1,5 @@
+import random
+import shading { vec2 }
 import ../land/network { TrailId }
 import ../rules/sled { Sled }
 
@@ -127,4 +129,21 @@ test "wherever the player leaves small teams, she lets no mail stay stuck for fi
 
 fn stuck_mail(world: World) -> List<Sled> {
   world.service.waiting.filter(sled => world.trail_lacking_team(sled) is not none)
+}
+
+// The player has built cabins at these places where that's allowed, and has left them unjoined.
+fn expect_every_town_is_reached(sites: [Vec2]) {
+  var world = World(1)
+  for at in sites {
+    _ = world.build_cabin(at) catch _ { continue }
+  }
+
+  expect manages_until(edit world, now => Town.all.all(town => now.is_served(town)))
+}
+
+test "she reaches Wolverine when the player's own cabins leave no room for hers" {
+  set_time_limit(5m)
+  expect_every_town_is_reached([
+    vec2(249, 23), vec2(263, 7), vec2(235, 57), vec2(170, 34), vec2(264, 38),
+  ])
 }
