@@ -147,3 +147,12 @@ test "she reaches Wolverine when the player's own cabins leave no room for hers"
     vec2(249, 23), vec2(263, 7), vec2(235, 57), vec2(170, 34), vec2(264, 38),
   ])
 }
+
+type Clutter = Int where 0 <= it <= 80
+
+test "wherever the player has left cabins, she reaches every town" (seed: u16, count: Clutter) {
+  set_time_limit(10m)
+  var rng = random.new(seed), sites = List<Vec2>()
+  for _ in 0..count { sites.push(vec2(F32(rng.below(320)), F32(rng.below(150)))) }
+  expect_every_town_is_reached(sites)
+}
