@@ -130,9 +130,24 @@ fn narrow(gap: Gap, edit world: World) -> Bool {
     return true
   }
 
-  leg = choose_relay(gap.from, end, world.network) else return false
+  leg = choose_relay(gap.from, end, world.network) else return join_a_cabin(gap, edit world)
   relay = world.build_cabin(leg.end)
   world.build_trail(gap.from, leg.via, relay)
+  true
+}
+
+// Where there's no room for a relay, a cabin that's off the network and nearer the goal will do.
+fn join_a_cabin(gap: Gap, edit world: World) -> Bool {
+  goal = world.network.cabin(gap.goal).at
+  var legs = List<(CabinId, Survey)>()
+  for id, cabin in world.network.cabins {
+    if cabin.is_closing or is_connected(id, world) { continue }
+    if (cabin.at - goal).length() >= gap.width { continue }
+    legs.push((id, survey(gap.from, cabin.at, id, world.network) else continue))
+  }
+
+  (id, leg) = legs.min_by(((_, way)) => (way.end - goal).length()) else return false
+  world.build_trail(gap.from, leg.via, id)
   true
 }
 
