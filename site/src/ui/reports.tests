@@ -42,6 +42,17 @@ test "the advice on a queue is something that the player can do" {
   expect sled_status(world.service.waiting[0], world).ends_with(", with no way to its town.")
 }
 
+test "the advice doesn't ask for a team when there are no dogs to spare" {
+  var world = World(1)
+  for home in [0, 1, 2] {
+    while world.form_team(home, 4) {}
+  }
+
+  _ = world.build_cabin(vec2(160, 20))
+  expect advice(world)
+    == "Otter Slide has no teams. Stand down an idle team elsewhere to free some dogs."
+}
+
 test "a team's status follows it round its leg" {
   world = World(1)
   leg = world.network.leg(world.routes.next_trail(0, 1) else panic("they're joined"), 0)
@@ -94,6 +105,7 @@ test "mail that only the team which brought it could pull is called stuck, until
   expect trouble_at(relay, world) == "mail stuck: needs a new team of 6"
   world.set_cabin_closing(relay, true)
   expect trouble_at(relay, world) == "mail stuck: needs a new team of 6"
+  expect advice(world).ends_with("It needs a new team of 6 or more at Port Ansel.")
   world.set_cabin_closing(relay, false)
 
   expect world.form_team(each(relay, Town.ansel.cabin()), 6)
