@@ -119,7 +119,7 @@ type Kennels = List<(Place, Dogs)> where it.size <= 8
 type Upset = nothing | close_a_trail | close_the_relay | stand_a_team_down
 
 // Three towns round one relay, by trails of 53, 61 and 64 miles, which tax the smaller teams.
-fn star(seed: Int, kennels: Kennels, upset: Upset) -> World {
+fn star(seed: Int, kennels: [(Place, Dogs)], upset: Upset) -> World {
   var world = World.empty(seed)
   relay = world.build_cabin(vec2(80, 44))
   for town in Town.all[..3] { world.build_trail(town.cabin(), [], relay) }
@@ -172,4 +172,53 @@ test "no mail is called stuck where there's a large enough team at each end of e
     pass(edit world, ticks_per_second)
     expect not world.service.waiting.any(sled => is_warned_of(sled, world))
   }
+}
+
+// ## Advice that can be followed
+
+type Beds = Int where 0 <= it <= 6
+
+fn cabins_named(words: Str, world: World) -> List<CabinId> {
+  world.network.cabins.keys().filter(id => words.contains(world.network.cabin(id).name))
+}
+
+fn expect_advice_can_be_followed(world: World) {
+  words = advice(world)
+  (trouble, remedy) = words.cut_text(". ")
+  subjects = cabins_named(trouble, world)
+  if words.contains("give it some teams") or words.contains("add a team") {
+    expect subjects.all(id => world.can_form_team(id, 4))
+  }
+
+  if words.contains("beds are full") { expect subjects.all(id => world.teams_at(id) == 6) }
+  if words.contains("free some dogs") { expect world.service.spare_dogs < 8 }
+  if words.contains("free a bed") {
+    expect cabins_named(remedy else "", world).all(id => world.teams_at(id) == 6)
+  } else if words.cut_text("new team of ").1 is some(rest) {
+    dogs = Dogs.of(rest.first_bytes(1).to_int() else 0) else panic("{rest} has no team size")
+    homes = cabins_named(rest, world) + (if rest.contains("there") { subjects } else { [] })
+    expect homes.all(id => world.can_form_team(id, dogs))
+  }
+}
+
+test "the advice only asks for what the player can do, however the beds and the dogs are taken" (
+  seed: u8,
+  teams: [(Beds, Dogs); 4],
+  upset: Upset,
+  spends_the_rest: Bool,
+) {
+  var kennels = List<(Place, Dogs)>()
+  for place in Place.all {
+    (count, dogs) = teams[Int(place)]
+    kennels.grow_by(count, (place, dogs))
+  }
+
+  var world = star(seed, kennels, upset)
+  if spends_the_rest {
+    for town in Town.all[3..] {
+      while world.form_team(town.cabin(), 8) or world.form_team(town.cabin(), 4) {}
+    }
+  }
+
+  expect_advice_can_be_followed(world)
 }
