@@ -8,6 +8,8 @@ import ../world { World, ticks_per_second }
 // This many sleds at one cabin are a queue.
 const queue_size = 3
 
+const free_some_dogs = "Stand down an idle team elsewhere to free some dogs."
+
 const lead_dogs: [Str; _] = [
   "Togo", "Nanook", "Sable", "Kobuk", "Juno", "Flint", "Willow", "Blackie", "Sitka", "Pepper",
   "Aspen", "Bruno", "Misty", "Yukon", "Scout", "Freya", "Ranger", "Tundra", "Smoky", "Dot", "Koda",
@@ -83,8 +85,9 @@ pub fn trouble_at(id: CabinId, world: World) -> Text? {
 pub fn advice(world: World) -> Text {
   for id, cabin in world.network.cabins {
     if towns.town_at(id) is some(town) and not world.is_served(town) { continue }
-    if cabin.is_closing { continue }
-    if world.teams_at(id) == 0 { return "Click {cabin.name} and give it some teams." }
+    if cabin.is_closing or world.teams_at(id) > 0 { continue }
+    if not world.can_form_team(id, 4) { return "{cabin.name} has no teams. {free_some_dogs}" }
+    return "Click {cabin.name} and give it some teams."
   }
 
   // One sled that will never move matters more than a queue that will.
@@ -94,8 +97,9 @@ pub fn advice(world: World) -> Text {
     }
   }
 
-  busiest = world.network.cabins.keys().max_by(id => world.sleds_at(id))
-    else panic("towns are never removed")
+  // The queue at a cabin that's closing can only shrink.
+  open = world.network.cabins.keys().filter(id => not world.network.cabin(id).is_closing)
+  busiest = open.max_by(id => world.sleds_at(id)) else panic("towns are never closed")
   if world.sleds_at(busiest) > queue_size { return advice_on_queue(busiest, world) }
 
   town = Town.all.first_where(town => not world.is_served(town))
@@ -107,17 +111,29 @@ fn advice_on_queue(id: CabinId, world: World) -> Text {
   remedy = if is_stranded_at(id, world) {
     "It has no way to its town, so draw it a trail."
   } else if stuck_trail_at(id, world) is some(trail) {
-    next_cabin = world.network.cabin(trail.other_end(id)).name
-    "It needs a new team of {dogs_needed(trail.miles)} or more, there or at {next_cabin}."
+    remedy_for_stuck_mail(id, trail, world)
   } else if not world.has_free_bed(id) {
     "Its beds are full, so draw a way round it."
   } else if not world.can_form_team(id, 4) {
-    "Stand down an idle team elsewhere to free some dogs."
+    free_some_dogs
   } else {
     "Click it and add a team."
   }
 
   "Mail is waiting at {world.network.cabin(id).name}. {remedy}"
+}
+
+// Mail is never routed into a cabin that's closing, so the next one can always be given a team.
+fn remedy_for_stuck_mail(id: CabinId, trail: Trail, world: World) -> Text {
+  (next, dogs) = (trail.other_end(id), dogs_needed(trail.miles))
+  (need, name) = ("It needs a new team of {dogs} or more", world.network.cabin(next).name)
+  match (world.has_free_bed(id), world.has_free_bed(next)) {
+    (false, false) => "{need}. Stand down a team at {name} to free a bed."
+    _ if world.service.spare_dogs < dogs => "{need}. {free_some_dogs}"
+    (true, true) => "{need}, there or at {name}."
+    (true, false) => "{need} there."
+    (false, true) => "{need} at {name}."
+  }
 }
 
 fn is_stranded_at(id: CabinId, world: World) -> Bool {
