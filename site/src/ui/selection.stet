@@ -1,5 +1,5 @@
 // What the player has picked out, and how it's marked on the map.
-import shading { Vec2, rgba }
+import shading { Vec2, rgba, vec2 }
 import ../land/network { Trail, TrailId }
 import ../rules/sled { CabinId }
 import ../scene/markings { Ring }
@@ -13,19 +13,21 @@ const highlight = rgba(1, 0.85, 0.45, 0.9)
 
 pub type Selection = cabin(CabinId) | trail(TrailId, at: Vec2) | sled(Int)
 
+// In a cabin's yard, a click has to be right on a sled's bags to pick it, and not the cabin.
 pub fn under(pointer: Vec2, valley: Valley) -> Selection? {
   network = valley.world.network
+  if sled_under(pointer + vec2(0, 0.5), valley, 1.5) is some(id) { return :sled(id) }
   if sketch.cabin_under(pointer, network) is some(id) { return :cabin(id) }
-  if sled_under(pointer, valley) is some(id) { return :sled(id) }
+  if sled_under(pointer, valley, 4.5) is some(id) { return :sled(id) }
   id = try network.trail_near(pointer, 4)
   path = network.trail(id).path
   :trail(id, at: path.points[path.nearest(pointer)])
 }
 
-fn sled_under(pointer: Vec2, valley: Valley) -> Int? {
+fn sled_under(pointer: Vec2, valley: Valley, within: F32) -> Int? {
   misses = valley.scenery.troupe.sleds.map((id, sled) => (miss_by(pointer, sled), id))
   (miss, id) = try misses.min_by(((distance, _)) => distance)
-  if miss < 4.5 { id } else { none }
+  if miss < within { id } else { none }
 }
 
 // A sled is small and quick, so a click on its dogs will do, unless they're passing another sled.
