@@ -276,3 +276,48 @@ test "without a GPU, the page says what it needs" {
   wait(100ms)
   expect tab.is_visible("This page needs WebGPU.")
 }
+
+// ## With only a keyboard
+
+fn press_times(tab: BrowserTab, key: Str, times: Int) {
+  for _ in 0..times { tab.press(key) }
+}
+
+test "the keys alone can draw a trail to a new cabin, and on to a town" {
+  set_time_limit(10m)
+  tab = open_valley()
+  tab.set_frame_rate(4)
+  tab.press_in("Ravensby", "enter")
+  tab.press_in("Draw a trail with the keys", "enter")
+  press_times(tab, "right", 20)
+  expect tab.texts(css(".caption")) == ["42 miles, for teams of 6 or more"]
+  tab.press("enter")
+  expect tab.texts(css("aside h2")) == ["Otter Slide"] and tab.is_focused(css("aside"))
+
+  // A bend makes the way longer, and Escape gives it up.
+  tab.press_in("Draw a trail with the keys", "enter")
+  press_times(tab, "down", 13)
+  tab.press("space")
+  press_times(tab, "right", 18)
+  bent = numbers(tab, ".caption")[0]
+  tab.press("escape")
+  expect tab.count(css(".caption")) == 0 and tab.is_visible("3 of 7")
+
+  tab.press_in("Otter Slide", "enter")
+  tab.press_in("Draw a trail with the keys", "enter")
+  press_times(tab, "down", 13)
+  press_times(tab, "right", 18)
+  expect numbers(tab, ".caption")[0] < bent - 5
+  tab.press("enter")
+  expect tab.texts(css("aside h2")) == ["Kettle Creek"] and tab.is_visible("4 of 7")
+}
+
+test "tabbing to a cabin that's out of sight brings it into the window" {
+  set_time_limit(10m)
+  tab = open_valley()
+  tab.focus("Wolverine")
+  tab.press("tab")
+  expect tab.is_focused("Last Chance")
+  box = tab.bounding_box(css(".label", showing: "Last Chance"))
+  expect box.x + box.width < 960 and box.y + box.height < tab.bounding_box(css(".ledger")).y
+}
