@@ -7,6 +7,7 @@ import ./looking {
 }
 import ./valley
 import ./scene/lots
+import ./ui/reports
 
 with test_tabs
 
@@ -320,4 +321,28 @@ test "tabbing to a cabin that's out of sight brings it into the window" {
   expect tab.is_focused("Last Chance")
   box = tab.bounding_box(css(".label", showing: "Last Chance"))
   expect box.x + box.width < 960 and box.y + box.height < tab.bounding_box(css(".ledger")).y
+}
+
+test "the keys alone can open the card of every trail and every sled" {
+  set_time_limit(10m)
+  (tab, world) = (open_valley(), valley.Valley(1).world)
+  tab.press("p")
+  var titles = List<Text>()
+  for _, cabin in world.network.cabins {
+    tab.press_in(css(".label button", text: cabin.name), "enter")
+    for k in 1..=tab.count(css(".links li")) {
+      tab.press_in(css(".links li:nth-child({k}) button"), "enter")
+      titles.append(tab.texts(css("aside h2")))
+      tab.press_in(css(".label button", text: cabin.name), "enter")
+    }
+  }
+
+  // A trail can be reached from either end.
+  var wanted = world.service.sleds().map(sled => reports.sled_title(sled, world))
+  for _, trail in world.network.trails {
+    (from, to) = (world.network.cabin(trail.from), world.network.cabin(trail.to))
+    wanted.grow_by(2, "{from.name} to {to.name}")
+  }
+
+  expect titles.sorted() == wanted.sorted()
 }
