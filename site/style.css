@@ -112,6 +112,9 @@ canvas { position: fixed; inset: 0; width: 100%; height: 100%; touch-action: non
 .teams small { grid-column: span 2; color: var(--frost); font-size: 12px; }
 .teams .leaving b { text-decoration: line-through; }
 
+.links { display: flex; flex-wrap: wrap; gap: 0.1rem 0.9rem; margin: 0.5rem 0 0; padding: 0; list-style: none; }
+.links button { color: var(--frost); font-size: 12px; }
+
 /* Other controls, and small windows */
 
 .zoom { position: fixed; right: 0.3rem; bottom: 5.4rem; }

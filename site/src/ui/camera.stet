@@ -38,6 +38,14 @@ pub fn Camera.drift_toward(edit self, at: Vec2, share: F64) {
   @follow(Motion { x, y, dx: (@width / 2 - x) * share, dy: (@height / 2 - y) * share })
 }
 
+// Pans no farther than it must to bring a place near the middle, clear of the panels round the edge.
+pub fn Camera.bring_into_view(edit self, at: Vec2) {
+  (x, y) = @pixel_of(at)
+  dx = x.clamp(@width * 0.25, @width * 0.65) - x
+  dy = y.clamp(@height * 0.25, @height * 0.65) - y
+  @follow(Motion { x, y, dx, dy })
+}
+
 pub fn Camera.can_zoom_in(self) -> Bool { @place.scale < most_pixels_to_a_mile }
 
 pub fn Camera.can_zoom_out(self) -> Bool { @place.scale > @least_scale() }

@@ -7,6 +7,7 @@ import ../rules/sled { CabinId, TeamId }
 import ../rules/team { full_strength, team_sizes }
 import ../world { World, most_teams_at_a_cabin }
 import ./reports
+import ./selection { Selection }
 import ./session
 
 pub view Inspector() {
@@ -19,7 +20,7 @@ pub view Inspector() {
 }
 
 view Card(title: Str, children: view()) {
-  <aside class="panel inspector" aria-label={title}>
+  <aside id="card" tabindex="-1" class="panel inspector" aria-label={title}>
     <header>
       <h2>{title}</h2>
       <button
@@ -46,7 +47,31 @@ fn team_rows(home: CabinId, world: World) -> List<TeamRow> {
   })
 }
 
+data Link { key id: Text, words: Text, target: Selection }
+
+// A cabin's trails, and the sleds that are in its yard or behind its teams.
+fn links_from(cabin: CabinId, world: World) -> List<Link> {
+  var links = List<Link>()
+  for id, trail in world.network.trails {
+    if not trail.touches(cabin) { continue }
+    links.push(Link {
+      id: "trail {id}",
+      words: "Trail to {world.network.cabin(trail.other_end(cabin)).name}",
+      target: :trail(id, at: trail.path.point_at(trail.path.length / 2)),
+    })
+  }
+
+  sleds = world.service.waiting.filter(sled => sled.at == cabin)
+    + world.service.teams.filter(team => team.home == cabin).filter_map(team => team.load)
+  for sled in sleds {
+    links.push(Link { id: "sled {sled.id}", words: reports.sled_title(sled, world), target: :sled(sled.id) })
+  }
+
+  links
+}
+
 view CabinCard(id: CabinId) {
+  live links = links_from(id, session.valley.world)
   live rows = team_rows(id, session.valley.world)
   live sleds = session.valley.world.sleds_at(id)
   live is_closing = session.valley.world.network.cabin(id).is_closing
@@ -79,6 +104,11 @@ view CabinCard(id: CabinId) {
         </button>
       </div>
     }
+    <ul class="links">
+      for link in @links {
+        <li><button class="link" on.click={session.open_card(link.target)}>{link.words}</button></li>
+      }
+    </ul>
   </Card>
 }
 

@@ -31,7 +31,8 @@ pub view Labels() {
         <button
           class="plain"
           style.color={label.town?.css_color else "inherit"}
-          on.click={session.select(:cabin(label.cabin))}
+          on.click={session.open_card(:cabin(label.cabin))}
+          on.keyup={if event.key == "Tab" { session.bring_into_view(label.at) }}
         >
           {label.name}
         </button>

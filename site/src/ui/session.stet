@@ -75,6 +75,12 @@ pub fn stage() -> Stage {
 
 pub fn select(chosen: Selection?) { @selected = chosen }
 
+// Takes the focus to the card too, for someone who has chosen it by a button.
+pub fn open_card(chosen: Selection) {
+  select(chosen)
+  Window.focus("card")
+}
+
 pub fn form_team(home: CabinId, dogs: Dogs) { _ = @valley.world.form_team(home, dogs) }
 
 pub fn set_leaving(team: TeamId, is_leaving: Bool) { @valley.world.set_leaving(team, is_leaving) }
@@ -130,6 +136,8 @@ pub fn cancel(event: PointerEvent) {
 }
 
 pub fn look(motion: Motion) { @lens.follow(motion) }
+
+pub fn bring_into_view(at: Vec2) { @lens.bring_into_view(at) }
 
 pub fn zoom(scale: F64) {
   look(Motion { x: @lens.width / 2, y: @lens.height / 2, scale })
