@@ -51,15 +51,13 @@ task play {
 view Page() {
   <main class="dark" on.keydown={controls.press_key(event)}>
     <canvas
+      id="map"
       role="img"
       aria-label="A snowy valley at dusk, where dog teams relay sleds of mail from cabin to cabin"
       tabindex="0"
       autofocus
-      on.keydown={
-        if gestures.key(event, session.lens.width, session.lens.height) is some(motion) {
-          session.look(motion)
-        }
-      }
+      on.keydown={session.press_key(event)}
+      on.blur={session.stop_drawing()}
       on.mount={@screen = element}
       on.pointerdown={session.press(event)}
       on.pointermove={session.move(event)}
@@ -78,7 +76,13 @@ view Overlay() {
   <Labels/>
   <header class="masthead">
     <h1>"Fresh Dogs at Every Cabin"</h1>
-    if not session.valley.has_postmaster { <p>{reports.advice(session.valley.world)}</p> }
+    if session.is_drawing_by_keys {
+      <p>
+        "The arrows move the trail's end. Space makes a bend, Enter builds it, and Escape gives up."
+      </p>
+    } else if not session.valley.has_postmaster {
+      <p>{reports.advice(session.valley.world)}</p>
+    }
     <label>
       <input
         type="checkbox"

@@ -9,7 +9,7 @@ type Order = pause | faster | put_away | help
 const commands: List<Command<Order>> = [
   Command { id: :pause, label: "Pause, or carry on", keys: "p" },
   Command { id: :faster, label: "Hurry, or slow down", keys: "f" },
-  Command { id: :put_away, label: "Put the card away", keys: "escape" },
+  Command { id: :put_away, label: "Put the card away, or stop drawing", keys: "escape" },
   Command { id: :help, label: "How it works", keys: "?" },
 ]
 
@@ -21,7 +21,10 @@ pub fn press_key(event: KeyEvent) {
   match order {
     :pause => toggle_pace(:paused)
     :faster => toggle_pace(:fast)
-    :put_away => session.select(none)
+    :put_away => {
+      session.select(none)
+      session.stop_drawing()
+    }
     :help => @shows_help = true
   }
 }
@@ -79,6 +82,10 @@ view Help(on.close) {
       " to give it teams. An amber ring is a team asleep, and a green one is a team "
       "that's ready. Every two bags that are delivered pay for another dog, up to 480. "
       "Click a trail to close it, or to build a cabin on it. Click a sled to follow it."
+    </p>
+    <p>
+      <b>"With no pointer,"</b>
+      " Tab to a cabin's name and press Enter. Its card can start a trail, and lists its trails and sleds."
     </p>
     <shortcuts.Sheet commands={commands}/>
     <footer><button class="primary" on.click={on.close()}>"Back to the trail"</button></footer>

@@ -104,6 +104,9 @@ view CabinCard(id: CabinId) {
         </button>
       </div>
     }
+    <div class="choices">
+      <button class="ghost" on.click={session.draw_by_keys(id)}>"Draw a trail with the keys"</button>
+    </div>
     <ul class="links">
       for link in @links {
         <li><button class="link" on.click={session.open_card(link.target)}>{link.words}</button></li>

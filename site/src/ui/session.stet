@@ -1,5 +1,5 @@
 // The page's state, and all that the player can do to it.
-import shading { Vec2 }
+import shading { Vec2, vec2 }
 import extra/gestures { Motion }
 import widgets/toasts
 import ../land/network { Refusal, TrailId }
@@ -20,6 +20,8 @@ pub table Pace | label: Str | rate: F64 {
   fast         | "Hurry"    | 4
 }
 
+const miles_to_a_key_press: F32 = 2
+
 pub var valley = Valley(1)
 pub var lens = Camera(1200, 750)
 pub var pace = Pace.steady
@@ -30,6 +32,7 @@ var pointers = gestures.Pointers()
 var has_been_fitted = false
 
 pub live plan = @drawing.map(line => line.plan(@valley.world.network))
+pub live is_drawing_by_keys = @drawing is not none and @pointers.count() == 0
 
 // ## Frames
 
@@ -134,6 +137,61 @@ pub fn cancel(event: PointerEvent) {
   @pointers.cancel(event)
   @drawing = none
 }
+
+// ## The keys
+
+pub fn draw_by_keys(from: CabinId) {
+  at = @valley.world.network.cabin(from).at
+  (@drawing, @selected) = (Sketch(from, at), none)
+  bring_into_view(at)
+  Window.focus("map")
+}
+
+pub fn stop_drawing() { @drawing = none }
+
+// The keys draw a trail if one has been begun, and otherwise move the map.
+pub fn press_key(event: KeyEvent) {
+  if @is_drawing_by_keys and steer(event.key) {
+    event.prevent_default()
+  } else if gestures.key(event, @lens.width, @lens.height) is some(motion) {
+    look(motion)
+  }
+}
+
+table heading_for(key: Str) -> Vec2? {
+  "ArrowLeft"  => vec2(-1, 0)
+  "ArrowRight" => vec2(1, 0)
+  "ArrowUp"    => vec2(0, -1)
+  "ArrowDown"  => vec2(0, 1)
+  else         => none
+}
+
+// Returns false if the key does nothing to a trail. One that's refused stays, to be put right.
+fn steer(key: Str) -> Bool {
+  var line = copy (@drawing else return false)
+  if key == "Enter" {
+    end = line.build(edit @valley.world) catch refusal {
+      explain(refusal)
+      return true
+    }
+
+    stop_drawing()
+    open_card(:cabin(end))
+    return true
+  }
+
+  if key == " " {
+    line.extend(line.tip)
+  } else {
+    line.aim(line.tip + (heading_for(key) else return false) * miles_to_a_key_press)
+  }
+
+  bring_into_view(line.tip)
+  @drawing = line
+  true
+}
+
+// ## The camera
 
 pub fn look(motion: Motion) { @lens.follow(motion) }
 

@@ -29,9 +29,12 @@ pub fn cabin_under(pointer: Vec2, network: Network) -> CabinId? {
   network.cabin_near(pointer + vec2(0, 2.5), cabin_grip)
 }
 
+// Moves just the tip, so that the line runs straight to it from its last point.
+pub fn Sketch.aim(edit self, at: Vec2) { @tip = at.max(vec2(2, 2)).min(terrain.size - 2) }
+
 // Going back over the line rubs out all that came after.
 pub fn Sketch.extend(edit self, pointer: Vec2) {
-  @tip = pointer.max(vec2(2, 2)).min(terrain.size - 2)
+  @aim(pointer)
   if @points.find_where(point => (point - @tip).length() < point_spacing) is some(k) {
     @points.truncate(k + 1)
   } else {
