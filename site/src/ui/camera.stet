@@ -38,7 +38,8 @@ pub fn Camera.drift_toward(edit self, at: Vec2, share: F64) {
   @follow(Motion { x, y, dx: (@width / 2 - x) * share, dy: (@height / 2 - y) * share })
 }
 
-// Pans no farther than it must to bring a place near the middle, clear of the panels round the edge.
+// Pans no farther than it must to bring a place near the middle, clear of the panels round the
+// edge.
 pub fn Camera.bring_into_view(edit self, at: Vec2) {
   (x, y) = @pixel_of(at)
   dx = x.clamp(@width * 0.25, @width * 0.65) - x

@@ -64,7 +64,11 @@ fn links_from(cabin: CabinId, world: World) -> List<Link> {
   sleds = world.service.waiting.filter(sled => sled.at == cabin)
     + world.service.teams.filter(team => team.home == cabin).filter_map(team => team.load)
   for sled in sleds {
-    links.push(Link { id: "sled {sled.id}", words: reports.sled_title(sled, world), target: :sled(sled.id) })
+    links.push(Link {
+      id: "sled {sled.id}",
+      words: reports.sled_title(sled, world),
+      target: :sled(sled.id),
+    })
   }
 
   links
@@ -105,11 +109,15 @@ view CabinCard(id: CabinId) {
       </div>
     }
     <div class="choices">
-      <button class="ghost" on.click={session.draw_by_keys(id)}>"Draw a trail with the keys"</button>
+      <button class="ghost" on.click={session.draw_by_keys(id)}>
+        "Draw a trail with the keys"
+      </button>
     </div>
     <ul class="links">
       for link in @links {
-        <li><button class="link" on.click={session.open_card(link.target)}>{link.words}</button></li>
+        <li>
+          <button class="link" on.click={session.open_card(link.target)}>{link.words}</button>
+        </li>
       }
     </ul>
   </Card>
