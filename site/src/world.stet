@@ -40,6 +40,12 @@ pub type World {
   // Nothing that the player, the postmaster or the dispatcher does can cut a rest short.
   claim every method { @service.keeps_rests_of(old @service) }
   claim every method except [tick] { @service.now == old @service.now }
+  // The books can't be started again, and an order about the map touches no dog and no bag.
+  claim every method { @service.posted >= old @service.posted }
+  claim every method { @service.delivered >= old @service.delivered }
+  claim every method except [tick, post_mail, form_team, lay_first_trails, stand_teams_down] {
+    @service == old @service
+  }
   // No cabin goes from under a team or a sled, and no town's goes at all.
   claim @network.houses(@service)
   claim every town: Town { @network.is_open(town.cabin()) }

@@ -45,6 +45,12 @@ pub type Service {
       and every mail: Sled { @copies_of(mail) == (old self).copies_of(mail) }
   }
 
+  // A sled only gets to another cabin behind dogs, which took it from the yard where they stood.
+  claim every method except [tick, post] {
+    every sled in @waiting { (old @waiting).has(sled) }
+  }
+  claim every method except [tick, form_team, disband] { @hitches_fairly_since(old self) }
+
 pub fn Service.new() -> Service { Service {} }
 
 // Postage pays for more dogs.
@@ -235,6 +241,17 @@ spec fn Service.keeps_teams_of(self, before: Service) -> Bool {
     @teams[k] == before.teams[k]
       or @teams[k].has_set_out(before.teams[k])
       or @teams[k].has_swapped(before.teams[k])
+  }
+}
+
+// A team that has set out with a sled found it waiting at its cabin, and hadn't brought it in.
+spec fn Service.hitches_fairly_since(self, before: Service) -> Bool {
+  @teams.size == before.teams.size and every k in 0..@teams.size {
+    if not before.teams[k].is_running() and @teams[k].load is some(sled) {
+      before.waiting.has(sled)
+        and sled.at == before.teams[k].cabin()
+        and sled.brought_by != @teams[k].id
+    }
   }
 }
 
