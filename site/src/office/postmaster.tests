@@ -156,3 +156,18 @@ test "wherever the player has left cabins, she reaches every town" (seed: u16, c
   for _ in 0..count { sites.push(vec2(F32(rng.below(320)), F32(rng.below(150)))) }
   expect_every_town_is_reached(sites)
 }
+
+// A cabin that's closing stays on the map for as long as it has stranded mail, and is in her way.
+fn expect_recovery_from_closing_every_cabin(edit world: World) {
+  for id in world.network.cabins.keys() { world.set_cabin_closing(id, true) }
+  expect_all_mail_arrives(edit world)
+  expect manages_until(edit world, now => Town.all.all(town => now.is_served(town)))
+}
+
+test "she finds a way round cabins that can't close because their mail is stranded" {
+  set_time_limit(5m)
+  var world = opening(0)
+  world.set_cabin_closing(7, true)
+  manage(edit world, 2)
+  expect_recovery_from_closing_every_cabin(edit world)
+}
