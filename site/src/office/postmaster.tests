@@ -171,3 +171,17 @@ test "she finds a way round cabins that can't close because their mail is strand
   manage(edit world, 2)
   expect_recovery_from_closing_every_cabin(edit world)
 }
+
+type Delay = Int where 0 <= it <= 5
+
+test "whenever the player closes the cabins, she delivers their mail and reaches every town" (
+  seconds: u8,
+  first: u8,
+  minutes_later: Delay,
+) {
+  set_time_limit(10m)
+  var world = opening(seconds)
+  world.set_cabin_closing(world.network.cabins.keys()[Int(first) % world.network.cabins.size], true)
+  manage(edit world, minutes_later)
+  expect_recovery_from_closing_every_cabin(edit world)
+}
