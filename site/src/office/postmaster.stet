@@ -31,7 +31,9 @@ pub fn give_order(edit world: World) {
   if short_of_dogs(world, longest_queue: if gaps.is_empty() { 1 } else { 3 }) is some(cabin) {
     _ = world.form_team(cabin, team_size_for(cabin, world.network))
   } else if world.service.spare_dogs >= dogs_to_extend {
-    for gap in gaps[..min(gaps.size, 3)] {
+    // She tries every way to a place that's cut off, but only the first few shortcuts.
+    for rank, gap in gaps {
+      if gap.is_reachable and rank >= 3 { return }
       if narrow(gap, edit world) catch _ { panic("the survey found no objection") } { return }
     }
   }
