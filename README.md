@@ -8,6 +8,7 @@ Three of the seven towns have mail at the start. Reach the rest, and keep it all
 - **Click a cabin** to give it teams of 4, 6 or 8 dogs, to stand one down, or to close it. Larger teams pull faster and farther. Every two bags delivered pay for another dog, up to 480.
 - **Click a trail** to close it or build a cabin on it, and **click a sled** to follow it.
 - Drag elsewhere to look around, and scroll or pinch to zoom. P pauses, F hurries, and ? explains.
+- **With no pointer,** Tab to a cabin's name and press Enter. Its card lists its trails and sleds, and can start a trail: the arrows move the end, Space makes a bend, Enter builds it and Escape gives up.
 - To just watch, **let the postmaster run things.**
 
 A reload starts again, since nothing is saved.
@@ -16,6 +17,14 @@ A reload starts again, since nothing is saved.
     stet prove    # proves the claims
     stet test     # takes a few minutes, since the page's tests draw in software
 
+## Questions for the owner
+
+1. **What is "a swap never delays either team's return" measured against?** Here it's against finishing the leg with no swap. The dispatcher takes the first swap that helps, so a team can be given a heavy sled just before it would have met a light one, and gets home later than if it had let the first go by. The dispatcher could look ahead, but would then refuse some swaps that help both teams.
+2. **Should a reload keep the valley?** Every cabin and trail that the player has made is lost, with no warning. They could be saved in the browser, which would also need a way to start again.
+3. **Should stuck mail be sent another way?** It waits for a new team, even if a longer way has the dogs for it. Routes are by town, and would have to be by sled.
+4. **Should an idle team help out a busy neighbor?** A team goes to fetch a sled only if none of that cabin's own could ever take it. With few large teams a sled can wait over ten minutes, for some of that time with an idle team at the next cabin, and its label shows at most a queue. More fetching would mean more light running.
+5. **Should closing be undoable?** A closed trail can't be reopened. A cabin with no mail stands its rested teams down at once, and takes its trails with it within a second if no team is out.
+
 ## The rules that it keeps
 
 Teams and mail are kept in whole numbers in site/src/rules, and no other code can change them except through its methods. The dispatcher, the postmaster and the player can only ask. These are **proved**, whatever they ask for:
@@ -23,16 +32,16 @@ Teams and mail are kept in whole numbers in site/src/rules, and no other code ca
 - **No team sets out before its rest is complete.** Every run to a cabin ends in a rest, which counts down one tick at a time, and nothing that's done to the world shortens it. A team leaves home only at full strength, and can't be stood down until it's home and rested.
 - **No team sets out on a leg that it hasn't the strength to finish.** Each tick of running takes a team one tick farther and uses one of its strength, which only rest brings back. It always has enough left to finish its leg and get home, even after a swap. A rested team that's strong enough is never refused a sled that it may take, so these rules aren't kept by keeping everyone at home.
 - **A team's leg is a real trail from its home,** with that trail's length. No trail is removed from under a team, and no cabin from under a team or a sled.
-- **A trail swap never delays either team's return.** After one, each gets home strictly sooner than it could have by carrying on, even with the shortest rest and no load back. Each runs back over all the ground that it had covered, at the pace of its new load, rounded up to a tick. Both sleds keep going the same way. A swap is made only where two teams draw level, and isn't refused there if both have the strength and would gain.
+- **A trail swap never delays either team's return.** After one, each gets home strictly sooner than it could have by finishing its leg, even with the shortest rest and no load back. A different swap farther on might have been quicker still. Each runs back over all the ground that it had covered, at the pace of its new load, rounded up to a tick. Both sleds keep going the same way. A swap is made only where two teams draw level, and isn't refused there if both have the strength and would gain.
 - **The dogs balance.** Those in teams and those that are spare add up to the first 120 and those that the postage has bought. An order changes only the teams that it names, and posting or delivering mail changes none.
-- **The mailbags balance,** in total and sled by sled. Those waiting, on the trail and delivered add up to those posted. A sled is in one place at a time, keeps the bags and the address that it was posted with, and is only delivered at that town. The one that leaves a yard is the one that its team then has.
+- **The mailbags balance,** in total and sled by sled. Those waiting, on the trail and delivered add up to those posted. A sled is in one place at a time, keeps the bags and the address that it was posted with, and is only delivered at that town. It only gets to another cabin behind a team, and the one that leaves a yard is the one that its team then has.
 - **A team that's away goes nowhere but home,** by the leg that it came on, and at a cabin a team never takes on a sled that it has just brought in.
 
 The proofs stop at these places:
 
 - They say what happens when an order is given, and not that anyone gives it. So they don't say that mail ever moves.
 - They take the paces, the lengths of the rests, the price of a dog and a trail's measured miles as given. Tests check those against examples.
-- The rules about rests and the map are proved of the whole world. The others are proved of its `Service`, and wouldn't notice if world.stet put another in its place, which it never does.
+- The rules about rests and the map are proved of the whole world. So is that its counts of bags never go down, and that building or closing something changes no team and no sled until the next tick. The others are proved of its `Service`, and wouldn't notice if a tick or the forming of a team put another in its place with counts as high, or if the page began a new world. Neither happens.
 - They say nothing of a call that panics. That the towns' cabins are built first and in order is checked at run time, when a world is made.
 
 These are **only tested:**
@@ -41,14 +50,18 @@ These are **only tested:**
 - That a route is the cheapest open way, which is compared with a search of every way, and that it's kept up to date.
 - When a team waits for a load, runs light, goes to fetch a sled or stands down, and what the towns post.
 - That mail arrives, or else a cabin's label says why not. It can wait for ever if it has no trail, which reads "mail stranded", or if no team at either end of its next trail can take it, which reads "mail stuck". A team can't if it's too small, or if it brought the sled in. With teams placed at random round one relay, every other sled moves on within half an hour.
-- What's shown. site/src/app.tests opens the page on a software GPU, and looks in the picture for the sky, snow, ice, woods, buildings, lamplight, smoke, dogs, mushers, sleds, tracks, signals and snowfall. It also works the controls, and reads the ledger, the cards and the labels. The page hasn't been run on a real GPU.
+- That a new cabin divides every open trail through its yard, however they cross or fork. That a refused cabin leaves the map as it was is proved.
+- That the postmaster gets the mail through and reaches the towns after a player has cut trails, closed cabins, left others in her way or filled the beds with small teams. She can still be stopped by a town that's wholly walled in, or if every dog is in a team that she thinks she needs.
+- That the advice asks only for what the player can do.
+- What's shown. site/src/app.tests opens the page on a software GPU, and looks in the picture for the sky, snow, ice, woods, buildings, lamplight, smoke, dogs, mushers, sleds, tracks, signals and snowfall. It also works the controls, by pointer and by keys alone, and reads the ledger, the cards and the labels. The page hasn't been run on a real GPU.
 
 ## Choices that the brief left open
 
 - "Within reach of its own home" means one trail from it, of at most 70 miles' going.
 - A team leaves home only if it could also get back light, so none is ever stranded.
 - If no team at a cabin could take a sled on, one runs out light from the next cabin to fetch it.
-- Stuck mail isn't sent another way. It waits for a new team, unless a visitor happens to have the strength for it.
+- Stuck mail waits for a new team, unless a visitor happens to have the strength for it. The postmaster forms one, and stands a small team down if she needs its bed or its dogs.
+- A cabin is refused if half of a trail that it divides would then run through another cabin's yard.
 - Something that's closed takes no new mail, and goes only once it's clear.
 - Tracks fade after six minutes, and don't change a trail's pace.
 
