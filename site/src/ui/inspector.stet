@@ -108,12 +108,12 @@ view CabinCard(id: CabinId) {
         </button>
       </div>
     }
-    <div class="choices">
+    <div class="choices for-keys">
       <button class="ghost" on.click={session.draw_by_keys(id)}>
         "Draw a trail with the keys"
       </button>
     </div>
-    <ul class="links">
+    <ul class="links for-keys">
       for link in @links {
         <li>
           <button class="link" on.click={session.open_card(link.target)}>{link.words}</button>
