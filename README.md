@@ -17,14 +17,6 @@ A reload starts again, since nothing is saved.
     stet prove    # proves the claims
     stet test     # takes a few minutes, since the page's tests draw in software
 
-## Questions for the owner
-
-1. **What is "a swap never delays either team's return" measured against?** Here it's against finishing the leg with no swap. The dispatcher takes the first swap that helps, so a team can be given a heavy sled just before it would have met a light one, and gets home later than if it had let the first go by. The dispatcher could look ahead, but would then refuse some swaps that help both teams.
-2. **Should a reload keep the valley?** Every cabin and trail that the player has made is lost, with no warning. They could be saved in the browser, which would also need a way to start again.
-3. **Should stuck mail be sent another way?** It waits for a new team, even if a longer way has the dogs for it. Routes are by town, and would have to be by sled.
-4. **Should an idle team help out a busy neighbor?** A team goes to fetch a sled only if none of that cabin's own could ever take it. With few large teams a sled can wait over ten minutes, for some of that time with an idle team at the next cabin, and its label shows at most a queue. More fetching would mean more light running.
-5. **Should closing be undoable?** A closed trail can't be reopened. A cabin with no mail stands its rested teams down at once, and takes its trails with it within a second if no team is out.
-
 ## The rules that it keeps
 
 Teams and mail are kept in whole numbers in site/src/rules, and no other code can change them except through its methods. The dispatcher, the postmaster and the player can only ask. These are **proved**, whatever they ask for:
@@ -59,10 +51,11 @@ These are **only tested:**
 
 - "Within reach of its own home" means one trail from it, of at most 70 miles' going.
 - A team leaves home only if it could also get back light, so none is ever stranded.
-- If no team at a cabin could take a sled on, one runs out light from the next cabin to fetch it.
-- Stuck mail waits for a new team, unless a visitor happens to have the strength for it. The postmaster forms one, and stands a small team down if she needs its bed or its dogs.
+- A swap is measured against finishing the leg with no swap. The dispatcher takes the first that helps, and doesn't look ahead for a better one.
+- If no team at a cabin could take a sled on, one runs out light from the next cabin to fetch it. An idle team doesn't otherwise help a busy neighbor.
+- Stuck mail isn't sent another way. It waits for a new team, unless a visitor happens to have the strength for it. The postmaster forms one, and stands a small team down if she needs its bed or its dogs.
 - A cabin is refused if half of a trail that it divides would then run through another cabin's yard.
-- Something that's closed takes no new mail, and goes only once it's clear.
+- Something that's closed takes no new mail, and goes only once it's clear. A trail can't be reopened, and a cabin can be kept open only until it has gone.
 - Tracks fade after six minutes, and don't change a trail's pace.
 
 ## The code
