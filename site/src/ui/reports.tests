@@ -222,3 +222,16 @@ test "the advice only asks for what the player can do, however the beds and the 
 
   expect_advice_can_be_followed(world)
 }
+
+// ## Towns that have no mail
+
+test "a town that has had mail reads cut off when its only trail is closed" {
+  var world = World(1)
+  pass(edit world, 150 * ticks_per_second)
+  ansel = Town.ansel.cabin()
+  world.close_trail(world.routes.next_trail(ansel, 1) else panic("they're joined"))
+  pass(edit world, 60 * ticks_per_second)
+  expect world.sleds_at(ansel) == 0 and world.received[ansel] == 26
+  expect trouble_at(ansel, world) == "cut off"
+  expect trouble_at(Town.kettle_creek.cabin(), world) == "no mail yet"
+}
