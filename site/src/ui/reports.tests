@@ -235,3 +235,28 @@ test "a town that has had mail reads cut off when its only trail is closed" {
   expect trouble_at(ansel, world) == "cut off"
   expect trouble_at(Town.kettle_creek.cabin(), world) == "no mail yet"
 }
+
+test "whichever trails are closed and when, a town's label tells whether mail has ever come" (
+  seed: u8,
+  closings: [(u8, u8); 4],
+) {
+  var world = World(seed), has_had_mail = Set<CabinId>()
+  for (seconds, number) in closings {
+    for _ in 0..Int(seconds) * 20 {
+      for event in world.tick() {
+        if event is :delivered(sled) { has_had_mail.add(sled.at) }
+      }
+    }
+
+    trails = world.network.trails.keys()
+    world.close_trail(trails[Int(number) % trails.size])
+    for town in Town.all {
+      label = trouble_at(town.cabin(), world)
+      if world.is_served(town) {
+        expect label != "cut off" and label != "no mail yet"
+      } else if world.sleds_at(town.cabin()) == 0 {
+        expect label == (if has_had_mail.has(town.cabin()) { "cut off" } else { "no mail yet" })
+      }
+    }
+  }
+}
