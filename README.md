@@ -56,6 +56,7 @@ These are **only tested:**
 - Stuck mail isn't sent another way. It waits for a new team, unless a visitor happens to have the strength for it. The postmaster forms one, and stands a small team down if she needs its bed or its dogs.
 - A cabin is refused if half of a trail that it divides would then run through another cabin's yard.
 - Something that's closed takes no new mail, and goes only once it's clear. A trail can't be reopened, and a cabin can be kept open only until it has gone.
+- A town with no way to another reads "no mail yet" until a bag has reached it, and "cut off" after that.
 - Tracks fade after six minutes, and don't change a trail's pace.
 
 ## The code

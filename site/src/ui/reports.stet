@@ -74,7 +74,10 @@ pub fn trouble_at(id: CabinId, world: World) -> Text? {
   }
 
   if world.network.cabin(id).is_closing { return "closing" }
-  if towns.town_at(id) is some(town) and not world.is_served(town) { return "no mail yet" }
+  if towns.town_at(id) is some(town) and not world.is_served(town) {
+    return if world.received[id] > 0 { "cut off" } else { "no mail yet" }
+  }
+
   if world.teams_at(id) == 0 { return "no dogs" }
   if world.has_unworked_trail(id) { return "needs a larger team" }
   waiting = world.sleds_at(id)
