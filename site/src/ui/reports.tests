@@ -260,3 +260,17 @@ test "whichever trails are closed and when, a town's label tells whether mail ha
     }
   }
 }
+
+// ## Teams' names
+
+// Two teams don't have different names just because they're of different sizes.
+fn lead_dog_of(team: Team) -> Text { team_name(team).cut('\'').0 }
+
+test "the first team that's added at Moose Lick isn't named as one that's already there" {
+  var world = World(1)
+  moose_lick = 9
+  pass(edit world, 75 * ticks_per_second)
+  expect world.form_team(moose_lick, 8)
+  names = world.service.teams.filter(team => team.home == moose_lick).map(lead_dog_of)
+  expect names.size == 3 and Set.of(names).size == 3
+}
