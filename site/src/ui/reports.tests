@@ -274,3 +274,25 @@ test "the first team that's added at Moose Lick isn't named as one that's alread
   names = world.service.teams.filter(team => team.home == moose_lick).map(lead_dog_of)
   expect names.size == 3 and Set.of(names).size == 3
 }
+
+type Staffing = form(Place, Dogs) | stand_down(u8) | wait(u8)
+
+test "however teams come and go, those at one cabin have different names, and each keeps its own" (
+  changes: List<Staffing>,
+) {
+  var world = World(1), names = Map<Int, Text>()
+  for change in changes {
+    teams = copy world.service.teams
+    match change {
+      :form(place, dogs) => _ = world.form_team(if place is :relay { 9 } else { Int(place) }, dogs)
+      :stand_down(k) => if teams.get(k) is some(team) { world.set_leaving(team.id, true) }
+      :wait(tenths) => pass(edit world, Int(tenths) * 6)
+    }
+
+    for team in world.service.teams {
+      expect names.get_or_insert(team.id, team_name(team)) == team_name(team)
+      housemates = world.service.teams.filter(other => other.home == team.home)
+      expect housemates.map(lead_dog_of).count(name => name == lead_dog_of(team)) == 1
+    }
+  }
+}
