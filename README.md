@@ -27,6 +27,7 @@ Teams and mail are kept in whole numbers in site/src/rules, and no other code ca
 - **A trail swap never delays either team's return.** After one, each gets home strictly sooner than it could have by finishing its leg, even with the shortest rest and no load back. A different swap farther on might have been quicker still. Each runs back over all the ground that it had covered, at the pace of its new load, rounded up to a tick. Both sleds keep going the same way. A swap is made only where two teams draw level, and isn't refused there if both have the strength and would gain.
 - **The dogs balance.** Those in teams and those that are spare add up to the first 120 and those that the postage has bought. An order changes only the teams that it names, and posting or delivering mail changes none.
 - **The mailbags balance,** in total and sled by sled. Those waiting, on the trail and delivered add up to those posted. A sled is in one place at a time, keeps the bags and the address that it was posted with, and is only delivered at that town. It only gets to another cabin behind a team, and the one that leaves a yard is the one that its team then has.
+- **Teams that share a home have different names,** and a team keeps its name.
 - **A team that's away goes nowhere but home,** by the leg that it came on, and at a cabin a team never takes on a sled that it has just brought in.
 
 The proofs stop at these places:

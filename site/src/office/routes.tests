@@ -9,8 +9,9 @@ fn triangle() -> Network {
 }
 
 test "mail takes the shortest way that has dogs" {
-  expect Routes(triangle(), [Team(0, 0, 8), Team(1, 2, 8)], [1]).next_trail(0, 1) == 3
-  expect Routes(triangle(), [Team(1, 2, 8)], [1]).next_trail(0, 1) == 4
+  expect Routes(triangle(), [Team(0, 0, 8, "Togo"), Team(1, 2, 8, "Togo")], [1]).next_trail(0, 1)
+    == 3
+  expect Routes(triangle(), [Team(1, 2, 8, "Togo")], [1]).next_trail(0, 1) == 4
   expect Routes(triangle(), [], [1]).next_trail(1, 1) is none
 }
 
@@ -71,7 +72,7 @@ test "a route is the cheapest open way, and there's one wherever there's a way" 
 
   if closing is some(cabin) { network.set_cabin_closing(cabin, true) }
 
-  routes = Routes(network, homes.map(home => Team(0, home, 8)), [0])
+  routes = Routes(network, homes.map(home => Team(0, home, 8, "Togo")), [0])
   for from in 1..6 {
     var at = from, cost = 0
     while routes.next_trail(at, 0) is some(id) {

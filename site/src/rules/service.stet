@@ -7,6 +7,12 @@ pub const first_dogs = 120
 pub const most_dogs = 480
 pub const bags_per_new_dog = 2
 
+const lead_dogs: [Str; _] = [
+  "Togo", "Nanook", "Sable", "Kobuk", "Juno", "Flint", "Willow", "Blackie", "Sitka", "Pepper",
+  "Aspen", "Bruno", "Misty", "Yukon", "Scout", "Freya", "Ranger", "Tundra", "Smoky", "Dot", "Koda",
+  "Birch", "Echo",
+]
+
 // `posted` and `delivered` count bags. `waiting` has the sleds that stand at cabins.
 pub type Service {
   pub readonly now: Int = 0,
@@ -30,6 +36,14 @@ pub type Service {
 
   claim every id: Int {
     @sleds_numbered(id) <= (if id < @next_id { 1 } else { 0 })
+  }
+
+  // Teams that share a home have different names.
+  claim every later in 0..@teams.size {
+    every earlier in 0..later {
+      @teams[earlier].home != @teams[later].home
+        or @teams[earlier].lead_dog != @teams[later].lead_dog
+    }
   }
 
   // These hold of any method, even one that's added later. Only a tick moves the clock, and no team
@@ -82,15 +96,30 @@ pub fn Service.sled(self, id: Int) -> Sled? { @sleds().first_where(sled => sled.
 // Makes a team of spare dogs. Returns false if there aren't enough.
 pub fn Service.form_team(edit self, home: CabinId, dogs: Dogs) -> Bool {
   claim result == (old @spare_dogs >= dogs)
-  claim if result { @teams == old @teams + [Team(old @next_id, home, dogs)] }
+  claim if result {
+    @teams.last() is some(formed)
+      and @teams == old @teams + [Team(old @next_id, home, dogs, formed.lead_dog)]
+  }
+
   claim if not result { identical(self, old self) }
   claim @waiting == old @waiting
 
   if @spare_dogs < dogs { return false }
+  lead_dog = @free_name_at(home)
   @spare_dogs -= dogs
-  @teams.push(Team(@next_id, home, dogs))
+  @teams.push(Team(@next_id, home, dogs, lead_dog))
   @next_id += 1
   true
+}
+
+// Each new team starts looking at a different place in the list, so that all the names get used.
+fn Service.free_name_at(self, home: CabinId) -> Text {
+  for k in 0..lead_dogs.size {
+    name = lead_dogs[(@next_id + k).floor_mod(lead_dogs.size)]
+    if not @teams.any(team => team.home == home and team.lead_dog == name) { return name }
+  }
+
+  panic("there are more names than a cabin has beds")
 }
 
 // A team can only be broken up once it's home and rested, so forming it again is no way to skip a

@@ -21,12 +21,13 @@ pub data Leg { trail: Int, far_end: CabinId, miles: Miles }
 
 pub type Duty = home | outbound(Leg) | away(Leg) | homebound(Leg)
 
-// `halt_left` is how much longer a swap will hold it up, and `idle_for` counts the ticks since its
-// rest ended.
+// A team is named for its lead dog. `halt_left` is how much longer a swap will hold it up, and
+// `idle_for` counts the ticks since its rest ended.
 pub type Team {
   pub readonly id: TeamId,
   pub readonly home: CabinId,
   pub readonly dogs: Dogs,
+  pub readonly lead_dog: Text,
   pub readonly strength: Size,
   pub readonly duty: Duty = :home,
   pub readonly load: Sled? = none,
@@ -76,11 +77,11 @@ pub fn dogs_needed(miles: Miles) -> Dogs {
   if is_within_reach(miles, 6, most_bags) { 6 } else { 8 }
 }
 
-pub fn Team.new(id: TeamId, home: CabinId, dogs: Dogs) -> Team {
-  claim (result.id, result.home, result.dogs) == (id, home, dogs)
+pub fn Team.new(id: TeamId, home: CabinId, dogs: Dogs, lead_dog: Str) -> Team {
+  claim (result.id, result.home, result.dogs) == (id, home, dogs) and result.lead_dog == lead_dog
   claim result.duty is :home and result.rest_left == 0 and result.load is none
 
-  Team { id, home, dogs, strength: full_strength(dogs) }
+  Team { id, home, dogs, lead_dog, strength: full_strength(dogs) }
 }
 
 // ## Questions
@@ -462,7 +463,10 @@ pub spec fn cover_the_trail(a: Team, b: Team) -> Bool {
 }
 
 pub spec fn Team.is_same_team(self, before: Team) -> Bool {
-  @id == before.id and @home == before.home and @dogs == before.dogs
+  @id == before.id
+    and @home == before.home
+    and @dogs == before.dogs
+    and @lead_dog == before.lead_dog
 }
 
 proof fn runs_back_cover_the_trail(old_a: Team, old_b: Team, a: Team, b: Team) {

@@ -21,7 +21,7 @@ test is_within_reach {
 }
 
 test "a team takes a sled out, has a breather, runs back light and sleeps it off" {
-  var team = Team(7, 10, 6)
+  var team = Team(7, 10, 6, "Togo")
   expect team.set_out(leg, mail)
   pass(edit team, 479)
   expect team.tick() == Sled { ..mail, at: 20, brought_by: 7, ticks_hauled: 480 }
@@ -42,7 +42,7 @@ test "a team takes a sled out, has a breather, runs back light and sleeps it off
 
 test "a tired team is refused a heavy load home, but takes a small one" {
   long_leg = Leg { ..leg, miles: 50 }
-  var team = Team(7, 10, 4)
+  var team = Team(7, 10, 4, "Togo")
   expect team.set_out(long_leg, mail)
   pass(edit team, 900 + breather)
   expect not team.set_out(long_leg, Sled { ..mail, at: 20, bags: 3 })
@@ -50,14 +50,14 @@ test "a tired team is refused a heavy load home, but takes a small one" {
 }
 
 test "a team that's away can't go farther from home" {
-  var team = Team(7, 10, 6)
+  var team = Team(7, 10, 6, "Togo")
   expect team.set_out(leg, mail)
   pass(edit team, 480 + breather)
   expect not team.set_out(Leg { trail: 2, far_end: 30, miles: 10 }, none)
 }
 
 test "a team can't take on a sled that it brought, or one that's somewhere else" {
-  var team = Team(7, 10, 6)
+  var team = Team(7, 10, 6, "Togo")
   expect not team.set_out(leg, Sled { ..mail, brought_by: 7 })
   expect not team.set_out(leg, Sled { ..mail, at: 20 })
   expect team.set_out(leg, Sled { ..mail, brought_by: 8 })
@@ -67,7 +67,7 @@ test "a team can't take on a sled that it brought, or one that's somewhere else"
 
 // Two teams leave the ends of a trail, the second after a delay, and run until they meet.
 fn meeting(miles: Miles, dogs: (Dogs, Dogs), bags: (Bags, Bags), delay: Int) -> (Team, Team)? {
-  var a = Team(1, 10, dogs.0), b = Team(2, 20, dogs.1)
+  var a = Team(1, 10, dogs.0, "Togo"), b = Team(2, 20, dogs.1, "Togo")
   if not a.set_out(Leg { ..leg, miles }, Sled { ..mail, bags: bags.0 }) { return none }
   pass(edit a, delay)
   back = Leg { ..leg, miles, far_end: 10 }
@@ -116,7 +116,7 @@ test "a team isn't turned back with a load that it hasn't the strength for" {
 }
 
 test "teams on different trails don't meet" {
-  var a = Team(1, 10, 6), b = Team(2, 20, 6)
+  var a = Team(1, 10, 6, "Togo"), b = Team(2, 20, 6, "Togo")
   expect a.set_out(leg, none) and b.set_out(Leg { ..leg, trail: 2, far_end: 10 }, none)
   pass(edit a, 180)
   pass(edit b, 180)

@@ -10,15 +10,7 @@ const queue_size = 3
 
 const free_some_dogs = "Stand down an idle team elsewhere to free some dogs."
 
-const lead_dogs: [Str; _] = [
-  "Togo", "Nanook", "Sable", "Kobuk", "Juno", "Flint", "Willow", "Blackie", "Sitka", "Pepper",
-  "Aspen", "Bruno", "Misty", "Yukon", "Scout", "Freya", "Ranger", "Tundra", "Smoky", "Dot", "Koda",
-  "Birch", "Echo",
-]
-
-pub fn team_name(team: Team) -> Text {
-  "{lead_dogs[team.id.floor_mod(lead_dogs.size)]}'s team of {team.dogs}"
-}
+pub fn team_name(team: Team) -> Text { "{team.lead_dog}'s team of {team.dogs}" }
 
 pub fn team_status(team: Team, world: World) -> Text {
   place = world.network.cabin(team.cabin()).name

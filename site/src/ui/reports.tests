@@ -56,7 +56,7 @@ test "the advice doesn't ask for a team when there are no dogs to spare" {
 test "a team's status follows it round its leg" {
   world = World(1)
   leg = world.network.leg(world.routes.next_trail(0, 1) else panic("they're joined"), 0)
-  var team = Team(0, 0, 6), statuses: List<Text> = [team_status(team, world)]
+  var team = Team(0, 0, 6, "Togo"), statuses: List<Text> = [team_status(team, world)]
   for load in [some(sled.Sled { id: 0, from: 0, to: 1, bags: 1, at: 0 }), none] {
     expect team.set_out(leg, load)
     statuses.push(team_status(team, world))
