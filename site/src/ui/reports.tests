@@ -296,3 +296,27 @@ test "however teams come and go, those at one cabin have different names, and ea
     }
   }
 }
+
+// ## Long waits
+
+// As the page opens, all but the first team at each cabin are told to stand down.
+fn short_handed(seed: Int) -> World {
+  var world = World(seed), homes = Set<CabinId>()
+  pass(edit world, 75 * ticks_per_second)
+  for team in copy world.service.teams {
+    if homes.has(team.home) { world.set_leaving(team.id, true) }
+    homes.add(team.home)
+  }
+
+  world
+}
+
+test "a sled that has stood for nearly three minutes is on its cabin's label and in the advice" {
+  var world = short_handed(1)
+  moose_lick = 9
+  pass(edit world, 400 * ticks_per_second)
+  sleds = world.service.waiting.filter(sled => sled.at == moose_lick)
+  expect sleds.map(sled => sled_title(sled, world)) == ["5 bags for Port Ansel"]
+  expect trouble_at(moose_lick, world) == "1 sled waiting, 2 min"
+  expect advice(world) == "Mail is waiting at Moose Lick. Click it and add a team."
+}
