@@ -320,3 +320,58 @@ test "a sled that has stood for nearly three minutes is on its cabin's label and
   expect trouble_at(moose_lick, world) == "1 sled waiting, 2 min"
   expect advice(world) == "Mail is waiting at Moose Lick. Click it and add a team."
 }
+
+// Times each sled's stay in each yard by watching, and not by what the sled says of itself.
+data Stopwatch { ticks: Map<(Int, CabinId), Int> = Map() }
+
+fn Stopwatch.pass(edit self, edit world: World, ticks: Int) {
+  for _ in 0..ticks {
+    _ = world.tick()
+    @ticks = Map.of(world.service.waiting, sled => {
+      ((sled.id, sled.at), (@ticks.get((sled.id, sled.at)) else -1) + 1)
+    })
+  }
+}
+
+fn Stopwatch.ticks_at(self, cabin: CabinId) -> List<Int> {
+  @ticks.keys().filter(stay => stay.1 == cabin).filter_map(stay => @ticks.get(stay))
+}
+
+fn expect_waits_to_show(world: World, watch: Stopwatch) {
+  for id, _ in world.network.cabins {
+    (label, waits) = (trouble_at(id, world), watch.ticks_at(id))
+    if label is some(words) and not words.contains("waiting") { continue }
+    (sleds, minutes) = (waits.size.with_noun("sled", "sleds"), (waits.max() else 0) / 3600)
+    if minutes > 0 {
+      expect label == "{sleds} waiting, {minutes} min"
+    } else {
+      expect label == (if waits.size >= 3 { some("{sleds} waiting") } else { none })
+    }
+  }
+
+  longest = watch.ticks.values().max() else 0
+  if longest >= 3600 and not world.service.waiting.any(sled => is_warned_of(sled, world)) {
+    named = cabins_named(advice(world), world)
+    expect named.size == 1 and watch.ticks_at(named[0]).has(longest)
+    expect_advice_can_be_followed(world)
+  }
+}
+
+test "however few the teams, every wait of a minute shows, and the advice names the longest" (
+  seed: u8,
+  stays: [Bool; 15],
+  closes_a_relay: Bool,
+) {
+  set_time_limit(5m)
+  var world = World(seed), watch = Stopwatch {}
+  for k, team in copy world.service.teams {
+    is_first_at_home = k == 0 or world.service.teams[k - 1].home != team.home
+    world.set_leaving(team.id, not is_first_at_home and not stays[k])
+  }
+
+  for second in 0..300 {
+    if second == 200 { world.set_cabin_closing(7, closes_a_relay) }
+    watch.pass(edit world, ticks_per_second)
+    expect_waits_to_show(world, watch)
+  }
+}
