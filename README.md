@@ -43,6 +43,7 @@ These are **only tested:**
 - That a route is the cheapest open way, which is compared with a search of every way, and that it's kept up to date.
 - When a team waits for a load, runs light, goes to fetch a sled or stands down, and what the towns post.
 - That mail arrives, or else a cabin's label says why not. It can wait for ever if it has no trail, which reads "mail stranded", or if no team at either end of its next trail can take it, which reads "mail stuck". A team can't if it's too small, or if it brought the sled in. With teams placed at random round one relay, every other sled moves on within half an hour.
+- That a wait of a minute in one yard shows on the cabin's label, and that the advice names the longest. Both are compared with a stopwatch.
 - That a new cabin divides every open trail through its yard, however they cross or fork. That a refused cabin leaves the map as it was is proved.
 - That the postmaster gets the mail through and reaches the towns after a player has cut trails, closed cabins, left others in her way or filled the beds with small teams. She can still be stopped by a town that's wholly walled in, or if every dog is in a team that she thinks she needs.
 - That the advice asks only for what the player can do.
@@ -57,6 +58,8 @@ These are **only tested:**
 - Stuck mail isn't sent another way. It waits for a new team, unless a visitor happens to have the strength for it. The postmaster forms one, and stands a small team down if she needs its bed or its dogs.
 - A cabin is refused if half of a trail that it divides would then run through another cabin's yard.
 - Something that's closed takes no new mail, and goes only once it's clear. A trail can't be reopened, and a cabin can be kept open only until it has gone.
+- Once a sled has stood in one yard for 60 seconds, the label gives the count and the longest wait in whole minutes, unless it has another warning. The advice names the cabin with the longest, even one that's closing. Only a cabin with no teams and mail that's stuck or stranded come first.
+- A sled's card says when the only ready team there brought it in, unless the sled is stranded, when no team would help.
 - A town with no way to another reads "no mail yet" until a bag has reached it, and "cut off" after that.
 - Tracks fade after six minutes, and don't change a trail's pace.
 

@@ -110,6 +110,12 @@ pub fn World.sleds_at(self, cabin: CabinId) -> Int {
   @service.waiting.count(sled => sled.at == cabin)
 }
 
+// The most ticks for which any sled has been standing in a cabin's yard, or 0 if it's empty.
+pub fn World.longest_wait_at(self, cabin: CabinId) -> Int {
+  sleds = @service.waiting.filter(sled => sled.at == cabin)
+  sleds.map(sled => @service.now - sled.arrived_at).max() else 0
+}
+
 pub fn World.is_leaving(self, id: TeamId) -> Bool { @leaving.has(id) }
 
 // Whether one of a cabin's trails is too long for every team at either end.

@@ -149,10 +149,10 @@ pub fn Service.post(edit self, from: CabinId, to: CabinId, bags: Bags) {
   claim @teams == old @teams
 
   // It stands where it was posted, with the address that it was given.
-  spec packed = Sled { id: old @next_id, from, to, bags, at: from, posted_at: old @now }
+  spec packed = Sled { id: old @next_id, from, to, bags, at: from, posted_at: old @now, arrived_at: old @now }
   claim @waiting == old @waiting + [packed]
 
-  @waiting.push(Sled { id: @next_id, from, to, bags, at: from, posted_at: @now })
+  @waiting.push(Sled { id: @next_id, from, to, bags, at: from, posted_at: @now, arrived_at: @now })
   @posted += bags
   @next_id += 1
 }
@@ -243,12 +243,14 @@ pub fn Service.tick(edit self) {
   claim every k in 0..@teams.size { @teams[k].is_one_tick_on((old @teams)[k]) }
   claim @now == old @now + 1
 
-  // The sleds in the yards stay there, and those that come in stand behind them.
-  claim @waiting == old @waiting + (old @teams).filter_map(team => team.sled_coming_in())
+  // The sleds in the yards stay there, and those that come in stand behind them from now on.
+  claim @waiting == old @waiting + (old @teams).filter_map(team => {
+    team.sled_coming_in().map(sled => Sled { ..sled, arrived_at: @now })
+  })
 
   @now += 1
   for index in 0..@teams.size {
-    if @teams[index].tick() is some(sled) { @waiting.push(sled) }
+    if @teams[index].tick() is some(sled) { @waiting.push(Sled { ..sled, arrived_at: @now }) }
   }
 }
 

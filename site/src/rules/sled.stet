@@ -7,7 +7,8 @@ pub const most_bags = 6
 pub type Bags = Int where 0 <= it <= most_bags
 
 // `at` is the cabin where it stands, or the last one that it left. `brought_by` is the team that
-// pulled it there. `ticks_hauled` is how much of its journey it has spent behind dogs.
+// pulled it there, and `arrived_at` is when it came or was posted there. `ticks_hauled` is how much
+// of its journey it has spent behind dogs.
 pub data Sled {
   id: Int,
   from: CabinId,
@@ -15,6 +16,7 @@ pub data Sled {
   bags: Bags,
   at: CabinId,
   posted_at: Int = 0,
+  arrived_at: Int = 0,
   brought_by: TeamId? = none,
   ticks_hauled: Int = 0,
 }

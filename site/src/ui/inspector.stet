@@ -129,6 +129,7 @@ view SledCard(id: Int) {
 
   <Card title={reports.sled_title(sled, world)}>
     <p>{reports.sled_status(sled, world)}</p>
+    if reports.why_not_taken(sled, world) is some(reason) { <p>{reason}</p> }
     <p>{reports.journey(sled, world)}</p>
   </Card>
 }

@@ -8,6 +8,9 @@ import ../world { World, ticks_per_second }
 // This many sleds at one cabin are a queue.
 const queue_size = 3
 
+// A sled that has stood in one yard for a minute has had a long wait.
+const ticks_per_minute = 60 * ticks_per_second
+
 const free_some_dogs = "Stand down an idle team elsewhere to free some dogs."
 
 pub fn team_name(team: Team) -> Text { "{team.lead_dog}'s team of {team.dogs}" }
@@ -48,6 +51,15 @@ fn waiting_status(sled: Sled, world: World) -> Text {
   }
 }
 
+// Why a team that's standing ready beside a sled doesn't take it, if no other there is ready.
+pub fn why_not_taken(sled: Sled, world: World) -> Text? {
+  if not world.service.waiting.has(sled) or world.routes.trail_for(sled) is none { return none }
+  [team] =
+    world.service.teams.filter(it => it.is_ready() and it.cabin() == sled.at) else return none
+  if sled.brought_by != team.id { return none }
+  "The only ready team there, {team_name(team)}, brought it in, and so can't take it on."
+}
+
 pub fn journey(sled: Sled, world: World) -> Text {
   (seconds, hauled) =
     ((world.service.now - sled.posted_at) / ticks_per_second, sled.ticks_hauled / ticks_per_second)
@@ -72,7 +84,11 @@ pub fn trouble_at(id: CabinId, world: World) -> Text? {
 
   if world.teams_at(id) == 0 { return "no dogs" }
   if world.has_unworked_trail(id) { return "needs a larger team" }
-  waiting = world.sleds_at(id)
+  (waiting, minutes) = (world.sleds_at(id), world.longest_wait_at(id) / ticks_per_minute)
+  if minutes > 0 {
+    return "{waiting.with_noun("sled", "sleds")} waiting, {minutes} min"
+  }
+
   if waiting >= queue_size { "{waiting} sleds waiting" } else { none }
 }
 
@@ -92,6 +108,10 @@ pub fn advice(world: World) -> Text {
     }
   }
 
+  slowest = world.network.cabins.keys().max_by(id => world.longest_wait_at(id))
+    else panic("the towns are always there")
+  if world.longest_wait_at(slowest) >= ticks_per_minute { return advice_on_queue(slowest, world) }
+
   // The queue at a cabin that's closing can only shrink.
   open = world.network.cabins.keys().filter(id => not world.network.cabin(id).is_closing)
   busiest = open.max_by(id => world.sleds_at(id)) else panic("towns are never closed")
@@ -107,6 +127,8 @@ fn advice_on_queue(id: CabinId, world: World) -> Text {
     "It has no way to its town, so draw it a trail."
   } else if stuck_trail_at(id, world) is some(trail) {
     remedy_for_stuck_mail(id, trail, world)
+  } else if world.network.cabin(id).is_closing {
+    "It's closing, and takes no more teams unless you keep it open."
   } else if not world.has_free_bed(id) {
     "Its beds are full, so draw a way round it."
   } else if not world.can_form_team(id, 4) {

@@ -319,6 +319,58 @@ test "a sled that has stood for nearly three minutes is on its cabin's label and
   expect sleds.map(sled => sled_title(sled, world)) == ["5 bags for Port Ansel"]
   expect trouble_at(moose_lick, world) == "1 sled waiting, 2 min"
   expect advice(world) == "Mail is waiting at Moose Lick. Click it and add a team."
+  expect (F64(world.longest_wait_at(moose_lick)) / ticks_per_second).round() == 166
+  expect why_not_taken(sleds[0], world)
+    == "The only ready team there, Yukon's team of 6, brought it in, and so can't take it on."
+
+  // A second team is ready, and then has the sled.
+  expect world.form_team(moose_lick, 6) and why_not_taken(sleds[0], world) is none
+  pass(edit world, 3 * ticks_per_second)
+  moving = world.service.sled(sleds[0].id) else panic("it has far to go")
+  expect why_not_taken(moving, world) is none and trouble_at(moose_lick, world) is none
+}
+
+test "a long wait at a cabin that's closing is in the advice, though the label says closing" {
+  var world = short_handed(1)
+  moose_lick = 9
+  pass(edit world, 400 * ticks_per_second)
+  world.set_cabin_closing(moose_lick, true)
+  expect trouble_at(moose_lick, world) == "closing"
+  expect advice(world)
+    == "Mail is waiting at Moose Lick. It's closing, and takes no more teams unless you keep it open."
+}
+
+// Runs until some cabin is as wanted, and returns it.
+fn pass_until(edit world: World, is_wanted: fn(CabinId, World) -> Bool) -> CabinId {
+  for _ in 0..3600 * ticks_per_second {
+    if world.network.cabins.keys().first_where(id => is_wanted(id, world)) is some(id) { return id }
+    _ = world.tick()
+  }
+
+  panic("an hour has passed")
+}
+
+test "two sleds get a warning when the longer wait reaches 60 seconds" {
+  var world = short_handed(1)
+  cabin = pass_until(edit world, (id, now) => {
+    now.sleds_at(id) == 2 and now.longest_wait_at(id) == 60 * ticks_per_second - 1
+  })
+
+  expect trouble_at(cabin, world) is none
+  pass(edit world, 1)
+  expect trouble_at(cabin, world) == "2 sleds waiting, 1 min"
+}
+
+test "three sleds that have only just come are a plain queue, however long ago they were posted" {
+  var world = short_handed(1)
+  cabin = pass_until(edit world, (id, now) => {
+    ages = now.service.waiting
+      .filter(sled => sled.at == id)
+      .map(sled => now.service.now - sled.posted_at)
+    ages.size == 3 and ages.all(age => age > 3600) and now.longest_wait_at(id) < 3600
+  })
+
+  expect trouble_at(cabin, world) == "3 sleds waiting"
 }
 
 // Times each sled's stay in each yard by watching, and not by what the sled says of itself.
