@@ -50,3 +50,73 @@ test "a team that's added while paused is there after a reload, and no time has 
     and Set.of(names.map(name => Text(name.cut(' ').0))).size == 3
   expect tab.texts(css(".teams small")) == statuses
 }
+
+type Order =
+  | drag_a_trail
+  | draw_by_keys
+  | divide_a_trail
+  | close_a_trail
+  | close_a_cabin
+  | keep_it_open
+  | add_a_team
+  | stand_it_down
+  | hire_the_postmaster
+
+fn give(tab: BrowserTab, order: Order) {
+  match order {
+    :drag_a_trail => drag(tab, [vec2(126, 20), vec2(166, 20)])
+    :draw_by_keys => {
+      open_card(tab, "Ravensby")
+      tab.press_in("Draw a trail with the keys", "enter")
+      for _ in 0..15 { tab.press("left") }
+      tab.press("enter")
+    }
+    :divide_a_trail => {
+      drag(tab, [vec2(86.5, 50)])
+      tab.click("Build a cabin here")
+    }
+    :close_a_trail => {
+      open_card(tab, "Tamarack")
+      tab.press_in("Trail to Moose Lick", "enter")
+      tab.click("Close this trail")
+    }
+    :close_a_cabin => press_on_card(tab, "Close this cabin")
+    :keep_it_open => press_on_card(tab, "Keep this cabin open")
+    :add_a_team => press_on_card(tab, "Add 4 dogs")
+    :stand_it_down => press_on_card(tab, css(".teams li:last-child button"))
+    :hire_the_postmaster => tab.click("Let the postmaster run things")
+  }
+}
+
+fn press_on_card(tab: BrowserTab, button: Str) {
+  open_card(tab, "Birch Point")
+  tab.click(button)
+}
+
+// All that the page says of the valley: its labels, advice and ledger, and the cards of the cabins
+// and of one trail.
+fn all_that_shows(tab: BrowserTab) -> List<Text> {
+  var shown = tab.texts(css(".label, .masthead, .ledger"))
+  for cabin in tab.texts(css(".label button")) {
+    open_card(tab, cabin)
+    shown.append(tab.texts(css("aside, .leaving")))
+  }
+
+  open_card(tab, "Tamarack")
+  tab.press_in("Trail to Moose Lick", "enter")
+  shown + tab.texts(css("aside"))
+}
+
+test "every kind of order that's given while paused outlasts a reload" {
+  set_time_limit(10m)
+  tab = open_paused()
+  var before = all_that_shows(tab)
+  for order in Order.all {
+    give(tab, order)
+    after = all_that_shows(tab)
+    expect after != before
+    reload(tab)
+    expect all_that_shows(tab) == after
+    before = after
+  }
+}
