@@ -1,5 +1,6 @@
 // The whole service's dogs and mail. Other modules can only change a Service through these methods,
 // so its books balance whatever the player and the dispatcher do.
+import json { Json }
 import ./sled { Bags, CabinId, Sled, is_same_mail }
 import ./team { Dogs, Leg, Team }
 
@@ -30,15 +31,29 @@ pub type Service {
   claim @posted == @waiting.sum(sled => sled.bags) + @teams.sum(team => team.bags()) + @delivered
   // No two teams have the same id, and no sled is in two places.
   claim every team in @teams { team.id < @next_id }
+  // allow(slow-guard): the dogs make no more than 120 teams
   claim every later in 0..@teams.size {
     every earlier in 0..later { @teams[earlier].id < @teams[later].id }
   }
 
+  // allow(slow-guard): a browser keeps only a few megabytes
+  claim every sled in @waiting {
+    sled.id < @next_id and sleds_numbered(sled.id, @waiting, @teams) <= 1
+  }
+  // allow(slow-guard): the dogs make no more than 120 teams
+  claim every team in @teams {
+    if team.load is some(sled) {
+      sled.id < @next_id and sleds_numbered(sled.id, @waiting, @teams) <= 1
+    }
+  }
+
+  // This follows from the last two, which are the ones that a reader can test.
   claim every id: Int {
-    @sleds_numbered(id) <= (if id < @next_id { 1 } else { 0 })
+    sleds_numbered(id, @waiting, @teams) <= (if id < @next_id { 1 } else { 0 })
   }
 
   // Teams that share a home have different names.
+  // allow(slow-guard): the dogs make no more than 120 teams
   claim every later in 0..@teams.size {
     every earlier in 0..later {
       @teams[earlier].home != @teams[later].home
@@ -65,6 +80,9 @@ pub type Service {
   }
   claim every method except [tick, form_team, disband] { @hitches_fairly_since(old self) }
 
+// A Service that's read is tested against the claims on its state, and refused if it breaks one.
+pub Service is Json
+
 pub fn Service.new() -> Service { Service {} }
 
 // Postage pays for more dogs.
@@ -90,6 +108,22 @@ pub fn Service.bags_on_trail(self) -> Int {
 pub fn Service.sleds(self) -> List<Sled> { @waiting + @teams.filter_map(team => team.load) }
 
 pub fn Service.sled(self, id: Int) -> Sled? { @sleds().first_where(sled => sled.id == id) }
+
+// Whether play could have reached this count. It would take ages to pass it, or to overflow from
+// it.
+pub fn is_sound_count(count: Int) -> Bool { 0 <= count <= 1_000_000_000_000 }
+
+// What a Service that has been read needs besides its claims: no count is out of range, and nothing
+// is dated ahead of the clock.
+pub fn Service.has_sound_counts(self) -> Bool {
+  [@now, @posted, @swaps, @next_id].all(is_sound_count)
+    and @teams.all(team => team.id >= 0 and 0 <= team.idle_for <= @now)
+    and @sleds().all(sled => {
+      sled.id >= 0
+        and 0 <= sled.posted_at <= sled.arrived_at <= @now
+        and 0 <= sled.ticks_hauled <= @now - sled.posted_at
+    })
+}
 
 // ## Dogs
 
@@ -149,7 +183,16 @@ pub fn Service.post(edit self, from: CabinId, to: CabinId, bags: Bags) {
   claim @teams == old @teams
 
   // It stands where it was posted, with the address that it was given.
-  spec packed = Sled { id: old @next_id, from, to, bags, at: from, posted_at: old @now, arrived_at: old @now }
+  spec packed = Sled {
+    id: old @next_id,
+    from,
+    to,
+    bags,
+    at: from,
+    posted_at: old @now,
+    arrived_at: old @now,
+  }
+
   claim @waiting == old @waiting + [packed]
 
   @waiting.push(Sled { id: @next_id, from, to, bags, at: from, posted_at: @now, arrived_at: @now })
@@ -244,9 +287,10 @@ pub fn Service.tick(edit self) {
   claim @now == old @now + 1
 
   // The sleds in the yards stay there, and those that come in stand behind them from now on.
-  claim @waiting == old @waiting + (old @teams).filter_map(team => {
-    team.sled_coming_in().map(sled => Sled { ..sled, arrived_at: @now })
-  })
+  claim @waiting
+    == old @waiting + (old @teams).filter_map(team => {
+      team.sled_coming_in().map(sled => Sled { ..sled, arrived_at: @now })
+    })
 
   @now += 1
   for index in 0..@teams.size {
@@ -291,8 +335,8 @@ spec fn Service.copies_of(self, mail: Sled) -> Int {
     + @teams.count(team => is_same_mail(team.load, mail))
 }
 
-spec fn Service.sleds_numbered(self, id: Int) -> Int {
-  @waiting.count(sled => sled.id == id) + @teams.count(team => team.load?.id == id)
+spec fn sleds_numbered(id: Int, waiting: [Sled], teams: [Team]) -> Int {
+  waiting.count(sled => sled.id == id) + teams.count(team => team.load?.id == id)
 }
 
 // Every team has the home and the leg that it had.

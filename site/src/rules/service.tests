@@ -54,3 +54,56 @@ test "a team can't be broken up until it's home and rested" {
   pass(edit service, 260)
   expect service.disband(0) and service.spare_dogs == 120
 }
+
+// ## Reading a Service back
+
+// One team is on the trail, one is having its breather, and a sled stands at each end.
+fn busy_service() -> Service {
+  var service = Service()
+  expect service.form_team(10, 6) and service.form_team(10, 4)
+  for bags in [3, 1, 2] { service.post(10, 30, bags) }
+  expect service.send(0, leg, 0)
+  pass(edit service, 400)
+  expect service.send(1, leg, 0)
+  pass(edit service, 100)
+  service
+}
+
+fn edited(was: Str, becomes: Str) -> Service? {
+  text = json.encode(busy_service())
+  expect text.contains(was)
+  json.try_decode<Service>(text.replace(was, becomes))
+}
+
+test "a Service reads back as it was written" {
+  expect json.try_decode<Service>(json.encode(busy_service())) == busy_service()
+  expect busy_service().has_sound_counts()
+}
+
+test "a Service that breaks a claim can't be read" {
+  (was, becomes) = each(
+    (`"spare_dogs":110`, `"spare_dogs":111`),
+    (`"posted":6`, `"posted":7`),
+    (`"id":4,`, `"id":2,`),
+    (`"id":4,`, `"id":3,`),
+    (`"next_id":5`, `"next_id":4`),
+    (`"Nanook"`, `"Togo"`),
+    (`"strength":1400`, `"strength":300`),
+    (`"strength":1340`, `"strength":1800`),
+    (`"rest_left":180`, `"rest_left":201`),
+    (`"rest_left":0`, `"rest_left":1`),
+  )
+  expect edited(was, becomes) is none
+}
+
+test "a count that could overflow, or a date in the future, isn't sound" {
+  (was, becomes) = each(
+    (`"now":500`, `"now":9223372036854775807`),
+    (`"next_id":5`, `"next_id":9223372036854775807`),
+    (`"swaps":0`, `"swaps":-1`),
+    (`"arrived_at":480`, `"arrived_at":501`),
+    (`"posted_at":0`, `"posted_at":-9223372036854775808`),
+    (`"ticks_hauled":100`, `"ticks_hauled":501`),
+  )
+  expect edited(was, becomes)?.has_sound_counts() == false
+}

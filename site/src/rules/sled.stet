@@ -1,4 +1,5 @@
 // A sled of mail, which is packed in one town and stays packed until it reaches another.
+import json { Json }
 
 pub type CabinId = Int
 pub type TeamId = Int
@@ -20,6 +21,8 @@ pub data Sled {
   brought_by: TeamId? = none,
   ticks_hauled: Int = 0,
 }
+
+Sled is Json
 
 // A team that's running light has no sled, and so no bags.
 pub fn bags_on(load: Sled?) -> Bags { load?.bags else 0 }

@@ -3,6 +3,7 @@
 // these methods, so its rules hold whatever the dispatcher asks for.
 //
 // Time is counted in ticks, and so is strength: a tick of running uses up one.
+import json { Json }
 import ./sled { Bags, CabinId, Sled, TeamId, bags_on, is_same_mail, most_bags }
 
 pub const longest_leg = 70
@@ -21,6 +22,9 @@ pub data Leg { trail: Int, far_end: CabinId, miles: Miles }
 
 pub type Duty = home | outbound(Leg) | away(Leg) | homebound(Leg)
 
+Leg is Json
+Duty is Json
+
 // A team is named for its lead dog. `halt_left` is how much longer a swap will hold it up, and
 // `idle_for` counts the ticks since its rest ended.
 pub type Team {
@@ -37,19 +41,29 @@ pub type Team {
   pub readonly idle_for: Int = 0,
 }
   // No team is on the trail with some of its rest still to take.
-  claim if @is_running() { @rest_left == 0 and @run_left > 0 }
-  claim if not @is_running() { @run_left == 0 and @load is none }
+  claim if @duty.is_running() { @rest_left == 0 and @run_left > 0 }
+  claim if not @duty.is_running() { @run_left == 0 and @load is none }
   claim @halt_left == 0 or @duty is :homebound(_)
   // It's somewhere on its trail, and on the way out it has paid for just the ground behind it.
-  claim if @leg() is some(leg) { @run_left <= @whole_run(leg) }
+  claim if @duty.leg() is some(leg) { @run_left <= run_ticks(leg.miles, @dogs, bags_on(@load)) }
   claim if @duty is :outbound(leg) {
-    full_strength(@dogs) - @strength == @whole_run(leg) - @run_left
+    full_strength(@dogs) - @strength == run_ticks(leg.miles, @dogs, bags_on(@load)) - @run_left
   }
   // Wherever it is, it has the strength to finish its leg and then get home.
-  claim @strength >= @run_left + @light_run_home()
+  claim @strength >= @run_left + @duty.light_run_home()
   // A rest at home is long enough to bring back all of its strength.
   claim @strength <= full_strength(@dogs)
   claim if @duty is :home { @strength + 2 * @rest_left >= full_strength(@dogs) }
+  // No halt or rest is longer than it should be, and a breather doesn't undo more than it should.
+  claim @halt_left <= swap_ticks and 2 * @rest_left <= full_strength(@dogs)
+  claim if @duty is :away(leg) {
+    @rest_left <= breather
+      and @strength + light_ticks(leg.miles) + @rest_left <= full_strength(@dogs) + breather
+  }
+
+// A Team that's read is tested against those claims, and refused if it breaks one. That's why they
+// only speak of its fields, since a reader can't call a method of what it hasn't yet made.
+pub Team is Json
 
 pub fn full_strength(dogs: Dogs) -> Size { 900 + 150 * dogs }
 
@@ -86,14 +100,18 @@ pub fn Team.new(id: TeamId, home: CabinId, dogs: Dogs, lead_dog: Str) -> Team {
 
 // ## Questions
 
-pub fn Team.is_running(self) -> Bool { @duty is :outbound(_) | :homebound(_) }
+fn Duty.is_running(self) -> Bool { self is :outbound(_) | :homebound(_) }
+
+pub fn Team.is_running(self) -> Bool { @duty.is_running() }
 
 pub fn Team.is_ready(self) -> Bool { not @is_running() and @rest_left == 0 }
 
 pub fn Team.bags(self) -> Bags { bags_on(@load) }
 
-pub fn Team.leg(self) -> Leg? {
-  match @duty {
+pub fn Team.leg(self) -> Leg? { @duty.leg() }
+
+fn Duty.leg(self) -> Leg? {
+  match self {
     :home => none
     :outbound(leg) | :away(leg) | :homebound(leg) => leg
   }
@@ -107,9 +125,9 @@ pub fn Team.cabin(self) -> CabinId {
   }
 }
 
-// The run that it will still have to make once it has reached the far end.
-fn Team.light_run_home(self) -> Size {
-  match @duty {
+// The run that a team will still have to make once it has reached the far end.
+fn Duty.light_run_home(self) -> Size {
+  match self {
     :outbound(leg) | :away(leg) => light_ticks(leg.miles)
     :home | :homebound(_) => 0
   }
