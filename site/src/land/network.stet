@@ -1,6 +1,7 @@
 // The cabins and the trails between them.
+import json { Json }
 import shading { Vec2 }
-import ../rules/service { Service }
+import ../rules/service { Service, is_sound_count }
 import ../rules/sled { CabinId }
 import ../rules/team { Leg, Miles, Team, longest_leg }
 import ./path { Path }
@@ -14,7 +15,15 @@ pub type TrailId = Int
 // A cabin or a trail that `is_closing` takes no new traffic, and goes once it's clear.
 pub data Cabin { at: Vec2, name: Text, is_closing: Bool = false }
 
-pub data Trail { from: CabinId, to: CabinId, path: Path, miles: Miles, is_closing: Bool = false }
+// `via` is the line that was drawn, of which `path` is the smooth version.
+pub data Trail {
+  from: CabinId,
+  to: CabinId,
+  via: List<Vec2>,
+  path: Path,
+  miles: Miles,
+  is_closing: Bool = false,
+}
 
 pub type Refusal = off_the_map | on_ice | too_close | too_long | already_joined | passes_a_cabin
 
@@ -155,7 +164,7 @@ pub fn Network.add_trail(edit self, from: CabinId, via: [Vec2], to: CabinId) -> 
   if @objection_to_trail(from, path, to) is some(refusal) { fail refusal }
   miles = Miles.of(path.miles()) else panic("a longer trail is refused")
   id = @new_id()
-  @trails[id] = Trail { from, to, path, miles }
+  @trails[id] = Trail { from, to, via, path, miles }
   id
 }
 
@@ -179,6 +188,75 @@ pub fn Network.remove_cabin(edit self, id: CabinId) {
   @trails.retain((_, trail) => not trail.touches(id))
   @cabins.retain((other, _) => other != id)
   @revision += 1
+}
+
+// ## Saving
+
+// A trail is measured afresh when it's read, so a save can't make it shorter than it is.
+pub data SavedTrail { from: CabinId, to: CabinId, via: List<Vec2>, is_closing: Bool }
+
+pub data SavedNetwork {
+  cabins: Map<CabinId, Cabin>,
+  trails: Map<TrailId, SavedTrail>,
+  next_id: Int,
+}
+
+Cabin is Json
+SavedTrail is Json
+SavedNetwork is Json
+
+// The map has room for far fewer open trails, and far more would be too much for a GPU.
+const most_saved_trails = 10_000
+
+pub fn Network.saved(self) -> SavedNetwork {
+  var trails = Map<TrailId, SavedTrail>()
+  for id, trail in @trails {
+    trails[id] = SavedTrail {
+      from: trail.from,
+      to: trail.to,
+      via: trail.via,
+      is_closing: trail.is_closing,
+    }
+  }
+
+  SavedNetwork { cabins: @cabins, trails, next_id: @next_id }
+}
+
+// Builds it all again, and returns none if there's anything that the player couldn't have built.
+pub fn Network.restore(saved: SavedNetwork) -> Network? {
+  if not is_sound_count(saved.next_id) or saved.trails.size > most_saved_trails { return none }
+  var network = Network { next_id: saved.next_id }
+  for id, cabin in saved.cabins {
+    if not (0 <= id < network.next_id) or network.objection_to_cabin(cabin.at) is not none {
+      return none
+    }
+
+    network.cabins[id] = cabin
+  }
+
+  for id, trail in saved.trails {
+    if not (0 <= id < network.next_id) or network.cabins.has(id) { return none }
+    network.trails[id] = try network.retrace(trail)
+  }
+
+  network
+}
+
+fn Network.retrace(self, saved: SavedTrail) -> Trail? {
+  SavedTrail { from, to, via, is_closing } = saved
+  (start, end) = ((try @cabins.get(from)).at, (try @cabins.get(to)).at)
+
+  // Not even ice makes a trail reach this far, and a wild number would spoil the measuring.
+  if not via.all(point => (point - start).length() < 2 * longest_leg) { return none }
+  path = Path.between(start, via, end)
+  match @objection_to_trail(from, path, to) {
+    // Once a trail is closed, another can take its place, and a cabin can be built on it.
+    some(:already_joined | :passes_a_cabin) if is_closing => {}
+    some(_) => return none
+    none => {}
+  }
+
+  Trail { from, to, via, path, miles: try Miles.of(path.miles()), is_closing }
 }
 
 // ## What the claims say

@@ -125,3 +125,63 @@ fn expect_no_cabin_is_passed(network: Network) {
     }
   }
 }
+
+// ## Saving
+
+test "any map is restored with the same cabins and trails, in the same order" (
+  tangle: Tangle,
+  sites: Sites,
+) {
+  var network = tangled(tangle)
+  for (x, y) in sites {
+    _ = network.add_cabin(hub + vec2(F32(x), F32(y)), "New") catch _ { continue }
+  }
+
+  restored = Network.restore(network.saved()) else panic("it was refused")
+  expect restored.cabins.map((id, cabin) => (id, cabin))
+    == network.cabins.map((id, cabin) => (id, cabin))
+  expect restored.trails.map((id, trail) => (id, trail))
+    == network.trails.map((id, trail) => (id, trail))
+  expect restored.next_id == network.next_id
+}
+
+type Flaw =
+  | cabin_on_ice
+  | cabin_off_the_map
+  | cabins_too_close
+  | cabin_on_a_trail
+  | missing_end
+  | trail_to_itself
+  | trail_too_long
+  | wild_bend
+  | joined_twice
+  | id_used_twice
+  | id_still_to_come
+  | too_many_trails
+
+test "a saved map that couldn't have been built is refused" {
+  var network = Network()
+  (west, east) = (network.add_cabin(vec2(60, 45), "West"), network.add_cabin(vec2(100, 45), "East"))
+  id = network.add_trail(west, [], east)
+  var saved = SavedNetwork { ..network.saved(), next_id: 20_000 }
+  expect Network.restore(saved) is not none
+
+  trail = SavedTrail { from: west, to: east, via: [], is_closing: false }
+  closed = SavedTrail { ..trail, is_closing: true }
+  match Flaw.all[each(0..Flaw.all.size)] {
+    :cabin_on_ice => saved.cabins[9] = Cabin { at: vec2(152, 58), name: "Lake" }
+    :cabin_off_the_map => saved.cabins[9] = Cabin { at: vec2(F32.nan(), 20), name: "Nowhere" }
+    :cabins_too_close => saved.cabins[9] = Cabin { at: vec2(60, 35), name: "Near" }
+    :cabin_on_a_trail => saved.cabins[9] = Cabin { at: vec2(80, 45), name: "Between" }
+    :missing_end => _ = saved.cabins.swap_remove(east)
+    :trail_to_itself => saved.trails[id] = SavedTrail { ..closed, to: west }
+    :trail_too_long => saved.trails[9] = SavedTrail { ..closed, via: [vec2(85, 100)] }
+    :wild_bend => saved.trails[id] = SavedTrail { ..trail, via: [vec2(1e30, 45)] }
+    :joined_twice => saved.trails[9] = trail
+    :id_used_twice => saved.trails[east] = closed
+    :id_still_to_come => saved.next_id = id
+    :too_many_trails => for k in 0..most_saved_trails { saved.trails[9 + k] = closed }
+  }
+
+  expect Network.restore(saved) is none
+}
