@@ -1,12 +1,13 @@
 // The valley and its mail service, a tick at a time. Nothing here draws.
+import json { Json }
 import random
 import shading { Vec2, mix, vec2 }
-import ./land/network { Network, TrailId }
+import ./land/network { Cabin, Network, SavedNetwork, TrailId }
 import ./land/towns { Town }
 import ./office/clearance
 import ./office/dispatcher
 import ./office/routes { Routes }
-import ./rules/service { Service }
+import ./rules/service { Service, is_sound_count }
 import ./rules/sled { Bags, CabinId, Sled, TeamId, most_bags }
 import ./rules/team { Dogs }
 
@@ -256,4 +257,70 @@ fn World.measure(edit self) {
   if moving + waiting > 0 {
     @share_moving = mix(@share_moving, F32(moving) / F32(moving + waiting), 0.001)
   }
+}
+
+// ## Saving
+
+// All of a World but its routes, which follow from the rest.
+pub data SavedWorld {
+  network: SavedNetwork,
+  service: Service,
+  received: List<Int>,
+  share_moving: F32,
+  leaving: Set<TeamId>,
+  cabins_built: Int,
+  rng: random.Rng,
+}
+
+SavedWorld is Json
+
+pub fn World.saved(self) -> SavedWorld {
+  SavedWorld {
+    network: @network.saved(),
+    service: @service,
+    received: @received,
+    share_moving: @share_moving,
+    leaving: @leaving,
+    cabins_built: @cabins_built,
+    rng: @rng,
+  }
+}
+
+// Returns none if what was saved breaks a rule. Nothing is mended.
+pub fn World.restore(saved: SavedWorld) -> World? {
+  claim if result is some(world) { world.service == saved.service }
+
+  SavedWorld { service, received, share_moving, leaving, cabins_built, rng, .. } = saved
+  network = try Network.restore(saved.network)
+  if not network.has_place_for(service) or not has_every_town(network) { return none }
+
+  routes = Routes(network, service.teams, Town.all.map(town => town.cabin()))
+  world = World { network, service, routes, received, share_moving, leaving, cabins_built, rng }
+  if world.is_sound() { world } else { none }
+}
+
+fn has_every_town(network: Network) -> Bool {
+  Town.all.all(town => network.cabins.get(town.cabin()) == Cabin { at: town.at, name: town.title })
+}
+
+// The rules that play keeps to and the page relies on, beyond those that are claimed.
+fn World.is_sound(self) -> Bool {
+  @service.has_sound_counts()
+    and is_sound_count(@cabins_built)
+    and 0 <= @share_moving <= 1
+    and @received.size == Town.all.size
+    and @received.all(is_sound_count)
+    and @received.sum() == @service.delivered
+    and @service.teams.all(team => @teams_at(team.home) <= most_teams_at_a_cabin)
+    and @service.sleds().all(sled => @is_town_mail(sled))
+    and @service.teams.all(team => {
+      (some(leg), some(sled)) = (team.leg(), team.load) else return true
+      sled.at == @network.trail(leg.trail).other_end(team.cabin())
+    })
+}
+
+fn World.is_town_mail(self, sled: Sled) -> Bool {
+  [sled.from, sled.to].all(end => towns.town_at(end) is not none)
+    and sled.from != sled.to
+    and @sleds_between(sled.from, sled.to) <= most_sleds_between_towns
 }

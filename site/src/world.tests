@@ -166,6 +166,21 @@ fn expect_fresh_routes(world: World) {
     == Routes(world.network, world.service.teams, Town.all.map(town => town.cabin()))
 }
 
+// A world that's saved has to be accepted again, with nothing changed.
+fn reloaded(world: World) -> World {
+  back =
+    World.restore(json.decode<SavedWorld>(json.encode(world.saved()))) else panic("it was refused")
+  expect_alike(back, world)
+  back
+}
+
+fn expect_alike(a: World, b: World) {
+  expect (a.network.cabins, a.network.trails) == (b.network.cabins, b.network.trails)
+  expect (a.service, a.routes, a.leaving) == (b.service, b.routes, b.leaving)
+  expect (a.received, a.share_moving) == (b.received, b.share_moving)
+  expect (a.cabins_built, a.rng.stand_in()) == (b.cabins_built, b.rng.stand_in())
+}
+
 fn play_carelessly(orders: [Order]) {
   var world = World(1)
   run(edit world, 30)
@@ -217,4 +232,66 @@ test "the office does its work while the busiest trail and then a cabin are clos
   play_carelessly([
     :wait(29), :wait(29), :close_trail(1), :wait(29), :set_closing(9, true), :wait(29), :wait(29),
   ])
+}
+
+// ## Saving
+
+test "whatever the player does, a world that's reloaded at each step goes on as one that isn't" (
+  seed: u8,
+  orders: List<Order>,
+) {
+  set_time_limit(5m)
+  var steady = World(seed), reloading = World(seed)
+  for order in [Order.wait(29)] + orders {
+    obey(edit steady, order) catch _ {}
+    obey(edit reloading, order) catch _ {}
+    reloading = reloaded(reloading)
+    for _ in 0..(if order is :wait(seconds) { Int(seconds) * 7 } else { 50 }) {
+      expect reloading.tick() == steady.tick()
+    }
+
+    reloading = reloaded(reloading)
+    expect_alike(reloading, steady)
+  }
+}
+
+type Flaw =
+  | missing_trail
+  | longer_trail
+  | missing_cabin
+  | closed_town
+  | moved_town
+  | seventh_team
+  | mail_for_a_relay
+  | flood_of_mail
+  | bags_from_nowhere
+  | missing_town_count
+  | no_next_name
+  | no_share
+
+test "a saved world that breaks a rule is refused" {
+  var world = World(1)
+  run(edit world, 75)
+  var saved = world.saved()
+  expect World.restore(saved) is not none
+
+  leg = world.service.teams[0].leg() else panic("the first team is out")
+  match Flaw.all[each(0..Flaw.all.size)] {
+    :missing_trail => _ = saved.network.trails.swap_remove(leg.trail)
+    :longer_trail => if edit saved.network.trails.get(leg.trail) is some(trail) {
+      trail.via = [vec2(50, 35)]
+    }
+    :missing_cabin => expect saved.service.form_team(99, 4)
+    :closed_town => if edit saved.network.cabins.get(6) is some(town) { town.is_closing = true }
+    :moved_town => if edit saved.network.cabins.get(6) is some(town) { town.at.x += 1 }
+    :seventh_team => for _ in 0..7 { expect saved.service.form_team(6, 4) }
+    :mail_for_a_relay => saved.service.post(0, halfway_house, 1)
+    :flood_of_mail => for _ in 0..4 { saved.service.post(0, 6, 0) }
+    :bags_from_nowhere => saved.received[0] += 1
+    :missing_town_count => saved.received.truncate(6)
+    :no_next_name => saved.cabins_built = -1
+    :no_share => saved.share_moving = F32.nan()
+  }
+
+  expect World.restore(saved) is none
 }

@@ -259,6 +259,17 @@ fn Network.retrace(self, saved: SavedTrail) -> Trail? {
   Trail { from, to, via, path, miles: try Miles.of(path.miles()), is_closing }
 }
 
+// Whether the teams and the sleds of a service that has been read are all on this map.
+pub fn Network.has_place_for(self, service: Service) -> Bool {
+  claim result == (@carries(service.teams) and @houses(service))
+
+  service.waiting.all(sled => @cabins.has(sled.at)) and service.teams.all(team => {
+    leg = team.leg() else return @cabins.has(team.home)
+    trail = @trails.get(leg.trail) else return false
+    trail.touches(team.home) and leg == @leg(leg.trail, team.home)
+  })
+}
+
 // ## What the claims say
 
 // Every team that's out is on one of these trails, which leads from its home to the cabin that it
