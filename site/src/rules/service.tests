@@ -91,6 +91,7 @@ test "a Service that breaks a claim can't be read" {
     (`"strength":1400`, `"strength":300`),
     (`"strength":1340`, `"strength":1800`),
     (`"rest_left":180`, `"rest_left":201`),
+    (`"rest_left":180`, `"rest_left":0`),
     (`"rest_left":0`, `"rest_left":1`),
   )
   expect edited(was, becomes) is none

@@ -54,11 +54,16 @@ pub type Team {
   // A rest at home is long enough to bring back all of its strength.
   claim @strength <= full_strength(@dogs)
   claim if @duty is :home { @strength + 2 * @rest_left >= full_strength(@dogs) }
-  // No halt or rest is longer than it should be, and a breather doesn't undo more than it should.
+  // No halt or rest is longer than it should be.
   claim @halt_left <= swap_ticks and 2 * @rest_left <= full_strength(@dogs)
+  // A visitor has paid for its run out, and has had back just what its breather has given so far.
   claim if @duty is :away(leg) {
-    @rest_left <= breather
-      and @strength + light_ticks(leg.miles) + @rest_left <= full_strength(@dogs) + breather
+    @rest_left <= breather and any bags in 0..=most_bags {
+      @strength == min(
+        full_strength(@dogs) - run_ticks(leg.miles, @dogs, bags) + breather - @rest_left,
+        full_strength(@dogs),
+      )
+    }
   }
 
 // A Team that's read is tested against those claims, and refused if it breaks one. That's why they
