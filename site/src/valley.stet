@@ -1,17 +1,25 @@
 // The world together with its scenery, moving in real time.
+import json { Json }
 import ./office/postmaster
 import ./scene/scenery { Scenery }
 import ./scene/stage { Stage }
-import ./world { Event, World, ticks_per_second }
+import ./world { Event, SavedWorld, World, ticks_per_second }
 
 // The service has been running for this long when the page opens, so there's something to see.
 const head_start_seconds = 75
+
+pub table Pace | label: Str | rate: F64 {
+  paused       | "Pause"    | 0
+  steady       | "Play"     | 1
+  fast         | "Hurry"    | 4
+}
 
 // `unspent` is the part of a tick that has passed but hasn't been run.
 pub type Valley {
   pub world: World,
   pub scenery: Scenery,
   pub has_postmaster: Bool = false,
+  pub pace: Pace = :steady,
   unspent: F64 = 0.5,
 }
 
@@ -44,3 +52,33 @@ pub fn Valley.advance(edit self, seconds: F64) -> ignorable List<Event> {
 }
 
 pub fn Valley.stage(self) -> Stage { @scenery.stage(@world) }
+
+// ## Saving
+
+data SavedValley { world: SavedWorld, has_postmaster: Bool, pace: Pace }
+
+Pace is Json
+SavedValley is Json
+
+pub fn Valley.save(self) -> Text {
+  json.encode(SavedValley { world: @world.saved(), has_postmaster: @has_postmaster, pace: @pace })
+}
+
+// Returns none if the text can't be read, or breaks a rule.
+pub fn Valley.restore(text: Str) -> Valley? {
+  SavedValley { world: saved, has_postmaster, pace } = json.decode_saved<SavedValley>(
+    text
+  ) catch _ {
+    return none
+  }
+
+  world = try World.restore(saved)
+  Valley { scenery: Scenery.resume(world), world, has_postmaster, pace }
+}
+
+// A reload changes no team, no sled, no count in the books and not the clock.
+pub proof fn reloading_keeps_the_service(valley: Valley) {
+  claim if Valley.restore(valley.save()) is some(reloaded) {
+    reloaded.world.service == valley.world.service
+  }
+}

@@ -269,7 +269,7 @@ pub data SavedWorld {
   share_moving: F32,
   leaving: Set<TeamId>,
   cabins_built: Int,
-  rng: random.Rng,
+  rng_state: (u64, u64, u64, u64),
 }
 
 SavedWorld is Json
@@ -282,7 +282,7 @@ pub fn World.saved(self) -> SavedWorld {
     share_moving: @share_moving,
     leaving: @leaving,
     cabins_built: @cabins_built,
-    rng: @rng,
+    rng_state: @rng.stand_in(),
   }
 }
 
@@ -290,7 +290,8 @@ pub fn World.saved(self) -> SavedWorld {
 pub fn World.restore(saved: SavedWorld) -> World? {
   claim if result is some(world) { world.service == saved.service }
 
-  SavedWorld { service, received, share_moving, leaving, cabins_built, rng, .. } = saved
+  SavedWorld { service, received, share_moving, leaving, cabins_built, .. } = saved
+  rng = try random.Rng.from_stand_in(saved.rng_state)
   network = try Network.restore(saved.network)
   if not network.has_place_for(service) or not has_every_town(network) { return none }
 

@@ -3,7 +3,7 @@
 import math { tau }
 import shading { Rgb, Rgba, Vec2, cos, exp, rgb, smoothstep, vec2, white }
 
-const cycle_seconds: F32 = 320
+pub const cycle_seconds = 320
 
 // Where the shadow of something a mile high would end.
 pub const shadow_fall = vec2(1.5, 0.85)

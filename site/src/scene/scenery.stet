@@ -1,6 +1,7 @@
 // What the viewer sees of the world, beyond what its rules know. It's all kept on the CPU.
 import ../rules/sled { CabinId }
-import ../world { Event, World }
+import ../world { Event, World, ticks_per_second }
+import ./dusk
 import ./lots { Lots }
 import ./signals { Signal }
 import ./stage { Stage }
@@ -23,18 +24,31 @@ pub type Scenery {
 
 pub fn Scenery.new() -> Scenery { Scenery {} }
 
+// The scenery for a world that's under way, beneath the sky that it had. Whole dusks are left out
+// of the time, since the shaders can't count far.
+pub fn Scenery.resume(world: World) -> Scenery {
+  ticks = world.service.now % (dusk.cycle_seconds * ticks_per_second)
+  var scenery = Scenery { time: F64(ticks) / ticks_per_second }
+  scenery.follow_map(world)
+  scenery.troupe.take_places(world, scenery.all_lots)
+  scenery.follow(world, [], 0)
+  scenery
+}
+
 // Catches up with a world that has moved on by this many seconds, in which these events happened.
 pub fn Scenery.follow(edit self, world: World, events: [Event], seconds: F32) {
   @time += seconds
-  if @revision != world.network.revision {
-    @revision = world.network.revision
-    @all_lots = Map.of(world.network.cabins.keys(), id => (id, lots.around(id, world.network)))
-    @trails = Stage.of_trails(world.network)
-  }
-
+  @follow_map(world)
   @troupe.follow(world, @all_lots, seconds)
   @tracker.follow(world, @troupe, F32(@time))
   @follow_events(events, seconds)
+}
+
+fn Scenery.follow_map(edit self, world: World) {
+  if @revision == world.network.revision { return }
+  @revision = world.network.revision
+  @all_lots = Map.of(world.network.cabins.keys(), id => (id, lots.around(id, world.network)))
+  @trails = Stage.of_trails(world.network)
 }
 
 fn Scenery.follow_events(edit self, events: [Event], seconds: F32) {

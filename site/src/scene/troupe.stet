@@ -29,6 +29,8 @@ pub fn Troupe.new() -> Troupe { Troupe {} }
 // A place to be, and the way to face on getting there.
 data Post { at: Vec2, heading: Vec2 }
 
+fn Post.actor(self) -> Actor { Actor { at: @at, heading: @heading } }
+
 data Formation { musher: Post, sled: Post, dogs: List<Post> }
 
 fn Actor.run_to(edit self, post: Post, seconds: F32) {
@@ -45,16 +47,20 @@ fn Actor.run_to(edit self, post: Post, seconds: F32) {
   @heading = @heading.mix(push, 1 - exp(seconds * -10)).normalize() else wanted
 }
 
+// Puts every team straight in its place, for a world that's already under way.
+pub fn Troupe.take_places(edit self, world: World, all_lots: Map<CabinId, Lots>) {
+  for index, team in world.service.teams {
+    formation = formation_of(index, world, all_lots)
+    dogs = formation.dogs.map(post => post.actor())
+    @crews[team.id] = Crew { musher: formation.musher.actor(), dogs }
+  }
+}
+
 pub fn Troupe.follow(edit self, world: World, all_lots: Map<CabinId, Lots>, seconds: F32) {
   var sleds = @parked_sleds(world, seconds)
   for index, team in world.service.teams {
     if not @crews.has(team.id) { @crews[team.id] = crew_at_door(team, world) }
-    formation = if team.leg() is some(leg) {
-      harness_line(index, leg, world).formation(team)
-    } else {
-      bedtime(team, bed_of(index, world, all_lots))
-    }
-
+    formation = formation_of(index, world, all_lots)
     if edit @crews.get(team.id) is some(crew) { crew.run_to(formation, seconds) }
     if team.load is some(sled) {
       sleds[sled.id] = @moved_sled(sled.id, formation.sled, seconds)
@@ -67,13 +73,19 @@ pub fn Troupe.follow(edit self, world: World, all_lots: Map<CabinId, Lots>, seco
   }
 }
 
+fn formation_of(index: Size, world: World, all_lots: Map<CabinId, Lots>) -> Formation {
+  team = world.service.teams[index]
+  leg = team.leg() else return bedtime(team, bed_of(index, world, all_lots))
+  harness_line(index, leg, world).formation(team)
+}
+
 fn Crew.run_to(edit self, formation: Formation, seconds: F32) {
   @musher.run_to(formation.musher, seconds)
   for k, post in formation.dogs { @dogs[k].run_to(post, seconds) }
 }
 
 fn Troupe.moved_sled(self, id: Int, post: Post, seconds: F32) -> Actor {
-  var sled = @sleds.get(id) else Actor { at: post.at, heading: post.heading }
+  var sled = @sleds.get(id) else post.actor()
   sled.run_to(post, seconds)
   sled
 }

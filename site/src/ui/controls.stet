@@ -2,7 +2,8 @@
 import icons { Icon }
 import widgets/dialog
 import widgets/shortcuts { Command }
-import ./session { Pace }
+import ../valley { Pace }
+import ./session
 
 type Order = pause | faster | put_away | help
 
@@ -30,7 +31,7 @@ pub fn press_key(event: KeyEvent) {
 }
 
 fn toggle_pace(pace: Pace) {
-  session.set_pace(if session.pace == pace { :steady } else { pace })
+  session.set_pace(if session.valley.pace == pace { :steady } else { pace })
 }
 
 pub view Controls() {
@@ -56,7 +57,7 @@ view PaceButton(pace: Pace, children: view()) {
   <button
     aria-label={pace.label}
     data-tip={pace.label}
-    aria-pressed={session.pace == pace}
+    aria-pressed={session.valley.pace == pace}
     on.click={session.set_pace(pace)}
   >
     children()

@@ -7,24 +7,17 @@ import ../rules/sled { CabinId, TeamId }
 import ../rules/team { Dogs }
 import ../scene/stage { Stage }
 import ../scene/tracks { Track }
-import ../valley { Valley }
+import ../valley { Pace, Valley }
 import ../world { Event }
 import ./camera { Camera }
 import ./reports
 import ./selection { Selection }
 import ./sketch { Sketch }
 
-pub table Pace | label: Str | rate: F64 {
-  paused       | "Pause"    | 0
-  steady       | "Play"     | 1
-  fast         | "Hurry"    | 4
-}
-
 const miles_to_a_key_press: F32 = 2
 
 pub var valley = Valley(1)
 pub var lens = Camera(1200, 750)
-pub var pace = Pace.steady
 pub var selected: Selection? = none
 pub var drawing: Sketch? = none
 
@@ -44,11 +37,11 @@ pub fn fit(width: F64, height: F64) {
   }
 }
 
-pub fn set_pace(chosen: Pace) { @pace = chosen }
+pub fn set_pace(chosen: Pace) { @valley.pace = chosen }
 
 // Returns the tracks that have been laid since the last call.
 pub fn advance(seconds: F64) -> List<Track> {
-  events = @valley.advance(seconds * @pace.rate)
+  events = @valley.advance(seconds * @valley.pace.rate)
   if @selected is some(:sled(id)) { follow_sled(id, events, seconds) }
   if @selected?.still_exists(@valley.world) == false { @selected = none }
   if @drawing is some(line) and not @valley.world.network.cabins.has(line.from) { @drawing = none }

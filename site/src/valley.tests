@@ -1,0 +1,147 @@
+import shading { vec2 }
+import ./ui/reports
+
+fn reloaded(valley: Valley) -> Valley {
+  Valley.restore(valley.save()) else panic("a good save was refused")
+}
+
+fn halted_teams(valley: Valley) -> Int { valley.world.service.teams.count(it => it.halt_left > 0) }
+
+// The postmaster has been at work. Two teams are swapping, a trail with a team on it has just been
+// closed, and a running team is to stand down.
+fn busy_valley(seconds: F64) -> Valley {
+  var valley = Valley(1)
+  valley.has_postmaster = true
+  valley.advance(seconds)
+  while halted_teams(valley) < 2 { valley.advance(0.1) }
+  valley.pace = :paused
+
+  running = valley.world.service.teams.filter(team => team.is_running())
+  valley.world.close_trail(running[0].leg()?.trail else panic("it's on a trail"))
+  valley.world.set_leaving(running[1].id, true)
+  valley
+}
+
+test "a valley that's reloaded in the middle of a swap goes on tick for tick as it would have" {
+  set_time_limit(5m)
+  var steady = busy_valley(600)
+  var again = reloaded(steady)
+  expect again.has_postmaster and again.pace == :paused
+  for _ in 0..5 * 60 * ticks_per_second {
+    expect again.advance(1.0 / ticks_per_second) == steady.advance(1.0 / ticks_per_second)
+    expect again.world.service == steady.world.service
+  }
+
+  expect again.save() == steady.save() and again.world.network.trails == steady.world.network.trails
+}
+
+test "after a reload, everyone is already in place, under the same sky" {
+  var valley = Valley(1)
+  valley.advance(400)
+  var again = reloaded(valley)
+  expect (valley.scenery.time - again.scenery.time).is_near(320, 0.01)
+  expect again.scenery.troupe.sleds.size == valley.world.service.sleds().size
+
+  before = copy again.scenery.troupe.crews
+  again.advance(0.02)
+  for team in again.world.service.teams {
+    (some(was), some(crew)) = (before.get(team.id), again.scenery.troupe.crews.get(team.id))
+      else panic("every team is on stage")
+    expect crew.musher.speed < 10 and (crew.musher.at - was.musher.at).length() < 0.1
+  }
+
+  expect again.scenery.take_fresh_tracks().is_empty()
+}
+
+// ## Damaged saves
+
+pub type Damage = cut_off | extra_dog | sled_twice | weak_team | missing_trail | misspelled
+
+// Edits a save as a person would, as text.
+pub fn damaged(text: Str, damage: Damage) -> Text {
+  saved = json.try_decode<SavedValley>(text) else panic("it should start out good")
+  service = saved.world.service
+  team = service.teams.first_where(team => team.is_running()) else panic("a team is running")
+  trail = team.leg()?.trail else panic("it's on a trail")
+  sled = json.encode(service.waiting[0])
+  (was, becomes): (Text, Text) = match damage {
+    :cut_off => return text.first_bytes(text.size / 2)
+    :extra_dog => ("\"spare_dogs\":{service.spare_dogs}", "\"spare_dogs\":{service.spare_dogs + 1}")
+    :sled_twice => (sled, "{sled},{sled}")
+    :weak_team => {
+      written = json.encode(team)
+      (written, written.replace("\"strength\":{team.strength}", "\"strength\":{team.run_left - 1}"))
+    }
+    :missing_trail => ("[{trail},{json.encode(saved.world.network.trails.get(trail))}],", "")
+    :misspelled => ("is_closing", "is_closimg")
+  }
+
+  expect text.contains(was)
+  text.replace(was, becomes)
+}
+
+test "a damaged save is refused whole" {
+  damage = Damage.all[each(0..Damage.all.size)]
+  text = damaged(Valley(1).save(), damage)
+  expect (json.parse(text) succeeds) == (damage != :cut_off)
+  expect Valley.restore(text) is none
+}
+
+// Where each number in a text begins and ends.
+fn numbers_in(text: Str) -> List<(Size, Size)> {
+  var found = List<(Size, Size)>(), start: Size? = none
+  for at, byte in text.bytes {
+    if byte.is_digit() or byte is '.' | '-' {
+      if start is none { start = at }
+    } else if start.take() is some(first) {
+      found.push((first, at))
+    }
+  }
+
+  found
+}
+
+fn other_numbers(number: Str) -> List<Text> {
+  near = number.to_int() else 0
+  ["-1", "0", "1", "7", "{near -% 1}", "{near +% 1}", "1000000000000", "{Int.max_value()}", "1e30"]
+}
+
+// Does all that the page would do with a valley, for a while.
+fn expect_to_play(take valley: Valley, seconds: Int) {
+  var played = valley
+  for _ in 0..seconds {
+    _ = played.stage()
+    world = played.world
+    _ = reports.advice(world)
+    for id, _ in world.network.cabins { _ = reports.trouble_at(id, world) }
+    for team in world.service.teams { _ = reports.team_status(team, world) }
+    for sled in world.service.sleds() {
+      _ = (reports.sled_title(sled, world), reports.sled_status(sled, world))
+      _ = (reports.journey(sled, world), reports.why_not_taken(sled, world))
+    }
+
+    played.advance(1)
+  }
+
+  _ = played.world.build_cabin(vec2(170, 135)) catch _ { 0 }
+  _ = played.world.form_team(0, 4)
+  played.advance(0.1)
+}
+
+test "a save with any one number changed is refused, or can be played" {
+  set_time_limit(10m)
+  text = busy_valley(10).save()
+  var opened = 0, refused = 0
+  for (from, to) in numbers_in(text) {
+    for number in other_numbers(text[from..to]) {
+      if Valley.restore("{text[..from]}{number}{text[to..]}") is some(valley) {
+        expect_to_play(valley, 3)
+        opened += 1
+      } else {
+        refused += 1
+      }
+    }
+  }
+
+  expect opened > 100 and refused > 100
+}
