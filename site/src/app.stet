@@ -12,6 +12,7 @@ import ./ui/inspector { Inspector }
 import ./ui/labels { Labels }
 import ./ui/ledger { Ledger }
 import ./ui/reports
+import ./ui/saving
 import ./ui/session
 
 // A hidden tab gets no frames, so the gap between two is limited.
@@ -92,6 +93,11 @@ view Overlay() {
       />
       "Let the postmaster run things"
     </label>
+    <div role="status">
+      if saving.has_failed {
+        <p class="unsaved">"The valley isn't being saved, since this browser won't keep it."</p>
+      }
+    </div>
   </header>
   <Inspector/>
   <div class="zoom">

@@ -1,7 +1,9 @@
 // These tests leave the page and come back to it. Nothing is drawn, so they're quicker.
+import json
 import shading { vec2 }
 import test_tabs { BrowserTab, css, open_blank_tab, wait }
 import ./looking { drag }
+import ./valley { Damage, Valley }
 
 with test_tabs
 
@@ -119,4 +121,119 @@ test "every kind of order that's given while paused outlasts a reload" {
     expect all_that_shows(tab) == after
     before = after
   }
+}
+
+fn saved_text(tab: BrowserTab) -> Text {
+  tab.stored(:local, "valley") else panic("nothing is saved")
+}
+
+fn saved_valley(tab: BrowserTab) -> Valley {
+  Valley.restore(saved_text(tab)) else panic("the page's save was refused")
+}
+
+test "the pace and the postmaster are kept, and no time passes while the page is shut" {
+  set_time_limit(10m)
+  first = open_paused()
+  first.click("Let the postmaster run things")
+  first.click("Hurry")
+  left_at = saved_valley(first).world.service.now
+  first.close()
+  wait(1h)
+
+  tab = blank_tab()
+  tab.visit("/")
+  wait(40ms)
+  expect tab.attribute("Hurry", "aria-pressed") == "true"
+  expect tab.is_checked("Let the postmaster run things")
+  tab.click("Pause")
+  expect 0 <= saved_valley(tab).world.service.now - left_at < 30
+}
+
+test "a valley that's running is never more than five seconds ahead of its save" {
+  set_time_limit(10m)
+  tab = open_paused()
+  tab.set_frame_rate(4)
+  tab.click("Play")
+  start = saved_valley(tab).world.service.now
+  for second in 1..=12 {
+    wait(1s)
+    expect saved_valley(tab).world.service.now > start + (second - 5) * 60
+  }
+
+  // The page has played the same game as this, through a save that it read for itself.
+  reload(tab)
+  wait(10s)
+  tab.click("Pause")
+  var steady = Valley(1)
+  shown = saved_valley(tab).world
+  while steady.world.service.now < shown.service.now { _ = steady.world.tick() }
+  expect json.encode(shown.saved()) == json.encode(steady.world.saved())
+}
+
+test "a long wait reads the same after a reload" {
+  set_time_limit(10m)
+  tab = open_paused()
+  for cabin in tab.texts(css(".label button")) {
+    open_card(tab, cabin)
+    for k in 1..tab.count(css(".teams li")) {
+      tab.click(css(".teams li:nth-child({k + 1}) button"))
+    }
+  }
+
+  tab.set_frame_rate(4)
+  tab.click("Hurry")
+  wait(100s)
+  tab.click("Pause")
+  tab.set_frame_rate(60)
+  for _ in 0..2 {
+    expect tab.texts(css(".label", showing: "Moose Lick")) == ["1 sled waiting, 2 min Moose Lick"]
+    expect tab.is_visible("Mail is waiting at Moose Lick. Click it and add a team.")
+    open_card(tab, "Moose Lick")
+    tab.press_in("5 bags for Port Ansel", "enter")
+    expect tab.texts(css("aside p"))[..2] == [
+      "It's waiting for fresh dogs at Moose Lick.",
+      "The only ready team there, Yukon's team of 6, brought it in, and so can't take it on.",
+    ]
+    reload(tab)
+  }
+}
+
+test "the page refuses a damaged save, says so, and opens the first valley" {
+  set_time_limit(10m)
+  refusal = "The save couldn't be used, so this is the first valley."
+  tab = open_paused()
+  give(tab, :add_a_team)
+  good = saved_text(tab)
+  reload(tab)
+  expect tab.is_visible("37 spare") and not tab.is_visible(refusal)
+
+  for damage in Damage.all {
+    tab.store(:local, "valley", valley.damaged(good, damage))
+    reload(tab)
+    expect tab.is_visible(refusal) and tab.is_visible("131 dogs") and tab.is_visible("41 spare")
+  }
+}
+
+test "while the browser can't save, the game goes on and says so, and then it catches up" {
+  set_time_limit(10m)
+  warning = "The valley isn't being saved, since this browser won't keep it."
+  tab = open_paused()
+  expect not tab.is_visible(warning)
+  tab.set_storage_full(true)
+  give(tab, :add_a_team)
+  expect tab.is_visible(warning) and tab.is_visible("37 spare")
+
+  tab.set_frame_rate(4)
+  tab.click("Play")
+  wait(20s)
+  tab.click("Pause")
+  expect tab.is_visible(warning) and not tab.is_visible("57 mailbags")
+
+  tab.set_storage_full(false)
+  wait(5s)
+  expect not tab.is_visible(warning)
+  ledger = tab.texts(css(".ledger"))
+  tab.set_frame_rate(60)
+  reload(tab)
+  expect tab.texts(css(".ledger")) == ledger
 }

@@ -11,12 +11,13 @@ import ../valley { Pace, Valley }
 import ../world { Event }
 import ./camera { Camera }
 import ./reports
+import ./saving
 import ./selection { Selection }
 import ./sketch { Sketch }
 
 const miles_to_a_key_press: F32 = 2
 
-pub var valley = Valley(1)
+pub var valley = saving.found else Valley(1)
 pub var lens = Camera(1200, 750)
 pub var selected: Selection? = none
 pub var drawing: Sketch? = none
@@ -26,6 +27,23 @@ var has_been_fitted = false
 
 pub live plan = @drawing.map(line => line.plan(@valley.world.network))
 pub live is_drawing_by_keys = @drawing is not none and @pointers.count() == 0
+
+// ## Saving
+
+// At most five seconds of running may be lost, and a busy page's timer can be late.
+task keep_saving {
+  loop {
+    await sleep(2s)
+    saving.catch_up(@valley)
+  }
+}
+
+// Whatever the player does to the valley goes through here, so that it's saved at once.
+fn order<R: Owned, E>(give: fn(edit Valley) -> R fails E) -> R fails E {
+  outcome = give(edit @valley)
+  saving.save(@valley)
+  outcome
+}
 
 // ## Frames
 
@@ -37,7 +55,7 @@ pub fn fit(width: F64, height: F64) {
   }
 }
 
-pub fn set_pace(chosen: Pace) { @valley.pace = chosen }
+pub fn set_pace(chosen: Pace) { order(it => it.pace = chosen) }
 
 // Returns the tracks that have been laid since the last call.
 pub fn advance(seconds: F64) -> List<Track> {
@@ -77,20 +95,20 @@ pub fn open_card(chosen: Selection) {
   Window.focus("card")
 }
 
-pub fn form_team(home: CabinId, dogs: Dogs) { _ = @valley.world.form_team(home, dogs) }
+pub fn form_team(home: CabinId, dogs: Dogs) { _ = order(it => it.world.form_team(home, dogs)) }
 
-pub fn set_leaving(team: TeamId, is_leaving: Bool) { @valley.world.set_leaving(team, is_leaving) }
+pub fn set_leaving(team: TeamId, is_leaving: Bool) { order(it => it.world.set_leaving(team, is_leaving)) }
 
 pub fn build_cabin(at: Vec2) {
-  select(:cabin(@valley.world.build_cabin(at))) catch refusal { explain(refusal) }
+  select(:cabin(order(it => it.world.build_cabin(at)))) catch refusal { explain(refusal) }
 }
 
-pub fn hire_postmaster(is_hired: Bool) { @valley.has_postmaster = is_hired }
+pub fn hire_postmaster(is_hired: Bool) { order(it => it.has_postmaster = is_hired) }
 
-pub fn close_trail(id: TrailId) { @valley.world.close_trail(id) }
+pub fn close_trail(id: TrailId) { order(it => it.world.close_trail(id)) }
 
 pub fn set_cabin_closing(id: CabinId, is_closing: Bool) {
-  @valley.world.set_cabin_closing(id, is_closing)
+  order(it => it.world.set_cabin_closing(id, is_closing))
 }
 
 // ## The pointer
@@ -120,7 +138,7 @@ pub fn lift(event: PointerEvent) {
   if is_tap {
     select(selection.under(@lens.place_under(event.x, event.y), @valley))
   } else if finished is some(line) {
-    select(:cabin(line.build(edit @valley.world))) catch refusal { explain(refusal) }
+    select(:cabin(order(it => line.build(edit it.world)))) catch refusal { explain(refusal) }
   }
 }
 
@@ -163,7 +181,7 @@ table heading_for(key: Str) -> Vec2? {
 fn steer(key: Str) -> Bool {
   var line = copy (@drawing else return false)
   if key == "Enter" {
-    end = line.build(edit @valley.world) catch refusal {
+    end = order(it => line.build(edit it.world)) catch refusal {
       explain(refusal)
       return true
     }
