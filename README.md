@@ -11,7 +11,7 @@ Three of the seven towns have mail at the start. Reach the rest, and keep it all
 - **With no pointer,** Tab to a cabin's name and press Enter. Its card lists its trails and sleds, and can start a trail: the arrows move the end, Space makes a bend, Enter builds it and Escape gives up.
 - To just watch, **let the postmaster run things.**
 
-The valley is saved in the browser, so the page opens on it as it was left. No time passes while it's shut.
+The valley is saved in the browser, so the page opens on it as it was left. No time passes while it's shut. **Start again** goes back to the first valley.
 
     stet run      # serves it at http://127.0.0.1:8080, for a browser that has WebGPU
     stet prove    # proves the claims

@@ -64,6 +64,7 @@ canvas { position: fixed; inset: 0; width: 100%; height: 100%; touch-action: non
 .masthead p { margin: 0.2rem 0 0; color: var(--lamp); }
 
 .masthead label { display: inline-flex; align-items: center; gap: 0.5rem; margin-top: 0.4rem; font-size: 13px; font-weight: 400; pointer-events: auto; }
+.masthead button { margin-left: 1rem; background: var(--night); font-size: 13px; font-weight: 400; text-shadow: none; pointer-events: auto; }
 .masthead .unsaved { width: fit-content; margin-top: 0.5rem; padding: 3px 10px; border-radius: 1em; background: var(--night); color: #ffa79c; }
 
 /* The ledger */

@@ -4,6 +4,7 @@ import gpu
 import graphics
 import extra/gestures
 import extra/zoomable/buttons
+import widgets/dialog
 import widgets/toasts
 import widgets/tooltips
 import ./scene/painter { Painter }
@@ -37,13 +38,17 @@ task find_gpu {
 task play {
   run while @has_gpu == true and @screen is some(canvas)
 
-  var painter = Painter(), last_frame = await Window.next_frame()
+  var painter = Painter()
+  var starts_seen = session.fresh_starts
+  var last_frame = await Window.next_frame()
   loop {
     now = await Window.next_frame()
     graphics.resize_to_display(canvas)
     session.fit(max(F64(canvas.client_width), 1), max(F64(canvas.client_height), 1))
     fresh_tracks = session.advance(min(now - last_frame, longest_frame_ms) / 1000)
     last_frame = now
+    if starts_seen != session.fresh_starts { painter.start_again() }
+    starts_seen = session.fresh_starts
     painter.follow(session.valley.world.network, fresh_tracks)
     painter.draw(canvas, session.stage(), session.lens.shown(), F32(session.valley.scenery.time))
   }
@@ -68,6 +73,7 @@ view Page() {
     ></canvas>
     if @has_gpu == true { <Overlay/> }
     if @has_gpu == false { <p class="panel apology">"This page needs WebGPU."</p> }
+    <dialog.ConfirmDialog/>
     <toasts.ToastList/>
     <tooltips.Tooltips/>
   </main>
@@ -93,6 +99,7 @@ view Overlay() {
       />
       "Let the postmaster run things"
     </label>
+    <button class="small" on.click={session.start_again()}>"Start again"</button>
     <div role="status">
       if saving.has_failed {
         <p class="unsaved">"The valley isn't being saved, since this browser won't keep it."</p>

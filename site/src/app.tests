@@ -346,3 +346,29 @@ test "the keys alone can open the card of every trail and every sled" {
 
   expect titles.sorted() == wanted.sorted()
 }
+
+// ## Starting again
+
+test "starting again takes the old valley's tracks away, and puts its trees back" {
+  set_time_limit(10m)
+  tab = open_valley()
+  (woods, snow) = (vec2(60, 104), vec2(150, 20))
+  (trees, smooth) = (count_near(tab, woods, 4, is_dark), roughness(tab, snow))
+  drag(tab, [vec2(82, 86), woods])
+  drag(tab, [Town.ravensby.at, vec2(166, 20)])
+  drag(tab, [vec2(166, 20), vec2(185, 34), Town.kettle_creek.at])
+  drag(tab, [vec2(166, 20)])
+  for _ in 0..3 { tab.click("Add 8 dogs") }
+  tab.set_frame_rate(2)
+  tab.click("Hurry")
+  wait(25s)
+  tab.set_frame_rate(60)
+  wait(500ms)
+  redraw(tab)
+  expect roughness(tab, snow) > 3 * smooth and count_near(tab, woods, 4, is_dark) < trees / 2
+
+  tab.click("Start again")
+  tab.click("Yes, start again")
+  redraw(tab)
+  expect roughness(tab, snow) < 2 * smooth and count_near(tab, woods, 4, is_dark) > trees * 3 / 4
+}

@@ -237,3 +237,25 @@ test "while the browser can't save, the game goes on and says so, and then it ca
   reload(tab)
   expect tab.texts(css(".ledger")) == ledger
 }
+
+test "starting again asks first, and then replaces the save" {
+  set_time_limit(10m)
+  tab = open_paused()
+  open_card(tab, "Moose Lick")
+  tab.click("Add 8 dogs")
+  before = saved_text(tab)
+  tab.click("Start again")
+  tab.click("Keep this valley")
+  expect tab.has_text(css("aside"), "3 of 6 beds taken") and saved_text(tab) == before
+
+  // The card that's open is of a cabin that the first valley doesn't have.
+  give(tab, :drag_a_trail)
+  tab.click("Start again")
+  tab.click("Yes, start again")
+  expect saved_text(tab) == Valley(1).save() and tab.count(css("aside")) == 0
+  for _ in 0..2 {
+    open_card(tab, "Moose Lick")
+    expect tab.has_text(css("aside"), "2 of 6 beds taken") and not tab.is_visible("Otter Slide")
+    reload(tab)
+  }
+}

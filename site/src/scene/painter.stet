@@ -36,6 +36,9 @@ pub fn Painter.new() -> Painter {
   }
 }
 
+// Another valley has other trails, and none of this one's tracks.
+pub fn Painter.start_again(edit self) { (@tracks, @revision) = (Laid(), -1) }
+
 pub fn Painter.follow(edit self, network: Network, fresh_tracks: [Track]) {
   @tracks.add(fresh_tracks)
   if @revision == network.revision { return }

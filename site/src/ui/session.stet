@@ -1,6 +1,7 @@
 // The page's state, and all that the player can do to it.
 import shading { Vec2, vec2 }
 import extra/gestures { Motion }
+import widgets/dialog
 import widgets/toasts
 import ../land/network { Refusal, TrailId }
 import ../rules/sled { CabinId, TeamId }
@@ -15,9 +16,11 @@ import ./saving
 import ./selection { Selection }
 import ./sketch { Sketch }
 
+const first_seed = 1
 const miles_to_a_key_press: F32 = 2
 
-pub var valley = saving.found else Valley(1)
+pub var valley = saving.found else Valley(first_seed)
+pub var fresh_starts = 0
 pub var lens = Camera(1200, 750)
 pub var selected: Selection? = none
 pub var drawing: Sketch? = none
@@ -43,6 +46,23 @@ fn order<R: Owned, E>(give: fn(edit Valley) -> R fails E) -> R fails E {
   outcome = give(edit @valley)
   saving.save(@valley)
   outcome
+}
+
+pub action start_again() {
+  skip if running
+
+  is_agreed = await dialog.confirm(
+    "Start again?",
+    detail: "This valley will be replaced by the first one, and all that you've built will be lost.",
+    accept: "Yes, start again",
+    decline: "Keep this valley",
+    is_destructive: true,
+  )
+  if not is_agreed { return }
+
+  order(it => it = Valley(first_seed))
+  (@selected, @drawing, @lens) = (none, none, Camera(@lens.width, @lens.height))
+  @fresh_starts += 1
 }
 
 // ## Frames
