@@ -74,9 +74,18 @@ view Page() {
     if @has_gpu == true { <Overlay/> }
     if @has_gpu == false { <p class="panel apology">"This page needs WebGPU."</p> }
     <dialog.ConfirmDialog/>
+    if saving.is_open_elsewhere { <Stopped/> }
     <toasts.ToastList/>
     <tooltips.Tooltips/>
   </main>
+}
+
+// This can't be dismissed, since nothing that's done behind it would be kept.
+view Stopped() {
+  <dialog.AlertDialog aria-label="The valley is open elsewhere" on.close={}>
+    <h2>"The valley is open elsewhere"</h2>
+    <p>"It has been opened in another tab, so this one has stopped. Reload to carry on here."</p>
+  </dialog.AlertDialog>
 }
 
 view Overlay() {

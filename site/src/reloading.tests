@@ -15,10 +15,15 @@ fn blank_tab() -> BrowserTab {
   tab
 }
 
-fn open_paused() -> BrowserTab {
+fn open_page() -> BrowserTab {
   tab = blank_tab()
   tab.visit("/")
   wait(40ms)
+  tab
+}
+
+fn open_paused() -> BrowserTab {
+  tab = open_page()
   tab.click("Pause")
   tab
 }
@@ -140,9 +145,7 @@ test "the pace and the postmaster are kept, and no time passes while the page is
   first.close()
   wait(1h)
 
-  tab = blank_tab()
-  tab.visit("/")
-  wait(40ms)
+  tab = open_page()
   expect tab.attribute("Hurry", "aria-pressed") == "true"
   expect tab.is_checked("Let the postmaster run things")
   tab.click("Pause")
@@ -258,4 +261,69 @@ test "starting again asks first, and then replaces the save" {
     expect tab.has_text(css("aside"), "2 of 6 beds taken") and not tab.is_visible("Otter Slide")
     reload(tab)
   }
+}
+
+// ## Two tabs
+
+const stopped = "The valley is open elsewhere"
+
+test "a second tab stops the first, which never saves over it" {
+  set_time_limit(10m)
+  first = open_paused()
+  first.set_frame_rate(4)
+  first.click("Play")
+  wait(3s)
+  expect not first.is_visible(stopped)
+
+  second = open_page()
+  expect first.is_visible(stopped) and not second.is_visible(stopped)
+  ledger = first.texts(css(".ledger"))
+  give(second, :drag_a_trail)
+  left = saved_text(second)
+  second.close()
+
+  // Its dialog stays, and the keys that still reach the page change nothing.
+  for key in ["escape", "escape", "f"] { first.press(key) }
+  wait(10s)
+  expect first.is_visible(stopped) and first.texts(css(".ledger")) == ledger
+  expect saved_text(first) == left
+
+  first.set_frame_rate(60)
+  reload(first)
+  expect first.is_visible("Otter Slide") and not first.is_visible(stopped)
+}
+
+test "a tab that never heard of a later one still doesn't save over it" {
+  set_time_limit(10m)
+  tab = open_paused()
+  before = saved_text(tab)
+  tab.store(:local, "valley holder", "a later tab", is_heard: false)
+  if each(true, false) { tab.click("Hurry") } else { wait(3s) }
+  expect tab.is_visible(stopped) and saved_text(tab) == before
+}
+
+test "of three tabs that are opened at once, just the last goes on" {
+  set_time_limit(10m)
+  tabs = [blank_tab(), blank_tab(), blank_tab()]
+  for tab in tabs {
+    tab.set_frame_rate(4)
+    tab.visit("/")
+  }
+
+  wait(5s)
+  expect tabs.map(tab => tab.is_visible(stopped)) == [true, true, false]
+}
+
+test "a tab that's opened while the browser can't save takes over once it can" {
+  set_time_limit(10m)
+  first = open_paused()
+  first.set_storage_full(true)
+  second = open_page()
+  second.set_storage_full(true)
+  give(second, :add_a_team)
+  expect second.count(css(".unsaved")) == 1 and not second.is_visible(stopped)
+
+  for tab in [first, second] { tab.set_storage_full(false) }
+  wait(3s)
+  expect first.is_visible(stopped) and saved_valley(second).world.service.spare_dogs == 37
 }

@@ -79,6 +79,7 @@ pub fn set_pace(chosen: Pace) { order(it => it.pace = chosen) }
 
 // Returns the tracks that have been laid since the last call.
 pub fn advance(seconds: F64) -> List<Track> {
+  if saving.is_open_elsewhere { return [] }
   events = @valley.advance(seconds * @valley.pace.rate)
   if @selected is some(:sled(id)) { follow_sled(id, events, seconds) }
   if @selected?.still_exists(@valley.world) == false { @selected = none }
