@@ -17,6 +17,15 @@ pub fn open_valley() -> BrowserTab {
   tab
 }
 
+// A tab for a test that never looks at the picture.
+pub fn blank_tab() -> BrowserTab {
+  tab = open_blank_tab()
+  tab.add_gpu()
+  tab.resize(width, height)
+  tab.set_gpu_drawing(false)
+  tab
+}
+
 // The first view is 150 miles high, and its top left corner is 40 miles above the map's.
 pub fn pixel_of(at: Vec2) -> (F64, F64) { (F64(at.x) * 4, F64(at.y + 40) * 4) }
 

@@ -1,19 +1,11 @@
 // These tests leave the page and come back to it. Nothing is drawn, so they're quicker.
 import json
 import shading { vec2 }
-import test_tabs { BrowserTab, css, open_blank_tab, wait }
-import ./looking { drag }
+import test_tabs { BrowserTab, css, wait }
+import ./looking { blank_tab, drag }
 import ./valley { Damage, Valley }
 
 with test_tabs
-
-fn blank_tab() -> BrowserTab {
-  tab = open_blank_tab()
-  tab.add_gpu()
-  tab.resize(960, 600)
-  tab.set_gpu_drawing(false)
-  tab
-}
 
 fn open_page() -> BrowserTab {
   tab = blank_tab()
