@@ -23,3 +23,17 @@ test "no label peeks out below the ledger on the first screen" {
   set_time_limit(10m)
   expect_no_label_below_the_ledger(open_at(1280, 800), 800)
 }
+
+test "no label peeks out below the ledger, in any window and wherever the map is dragged" {
+  set_time_limit(10m)
+  (width, height) = each((1280, 800), (800, 600), (390, 800))
+  tab = open_at(width, height)
+  tab.press("p")
+  tab.press("+")
+  tab.point_at(css("canvas"), 5, 150)
+  tab.pointer_down()
+  for step in 0..25 {
+    tab.point_at(css("canvas"), 5, 150 + F64(step) * 13)
+    expect_no_label_below_the_ledger(tab, height)
+  }
+}
