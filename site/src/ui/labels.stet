@@ -6,6 +6,9 @@ import ../world { World }
 import ./reports
 import ./session
 
+// This many pixels take in the gap under the ledger, and its rounded corners.
+const ledger_gap = 24
+
 data Label { key cabin: CabinId, name: Text, town: Town?, at: Vec2, trouble: Text? }
 
 fn labels_of(world: World) -> List<Label> {
@@ -16,12 +19,18 @@ fn labels_of(world: World) -> List<Label> {
   })
 }
 
+// Words that would reach the gap go out of the window, where the Tab key can still find a name.
+fn foot_of_words_at(at: Vec2) -> (F64, F64) {
+  (x, y) = session.lens.pixel_of(at)
+  (x, if y > session.lens.height - ledger_gap { y + session.lens.height } else { y })
+}
+
 pub view Labels() {
   live labels = labels_of(session.valley.world)
 
   <div class="labels">
     for label in @labels {
-      (x, y) = session.lens.pixel_of(label.at)
+      (x, y) = foot_of_words_at(label.at)
       <div
         class="label"
         class.town={label.town is not none}
@@ -39,7 +48,7 @@ pub view Labels() {
       </div>
     }
     for signal in session.valley.scenery.signals {
-      (x, y) = session.lens.pixel_of(signal.at - vec2(0, 3 + signal.progress() * 4))
+      (x, y) = foot_of_words_at(signal.at - vec2(0, 3 + signal.progress() * 4))
       <p
         class="signal"
         aria-hidden="true"
@@ -50,7 +59,7 @@ pub view Labels() {
       </p>
     }
     if session.plan is some(plan) and plan.path.length > 8 {
-      (x, y) = session.lens.pixel_of(plan.path.point_at(plan.path.length) - vec2(0, 11))
+      (x, y) = foot_of_words_at(plan.path.point_at(plan.path.length) - vec2(0, 11))
       <p
         class="caption"
         class.refused={plan.objection is not none}
