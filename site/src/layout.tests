@@ -82,3 +82,15 @@ test "Show all shows every town clear of the ledger and the zoom buttons" {
   tab.click("Show all")
   expect_every_town_in_the_clear(tab, 1280)
 }
+
+test "Show all does so in the usual windows, from wherever the player was looking" {
+  set_time_limit(10m)
+  (width, height) = each((1280, 800), (1366, 768), (1920, 1080))
+  tab = open_at(width, height)
+  tab.press("p")
+  for keys in ["+ + up left", "+ + down down right right", "- - up"] {
+    for key in keys.words() { tab.press_in(css("canvas"), key) }
+    tab.click("Show all")
+    expect_every_town_in_the_clear(tab, width)
+  }
+}
