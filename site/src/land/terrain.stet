@@ -4,6 +4,11 @@ import shading { Vec2, exp, mix, noise, sin, smoothstep, vec2 }
 
 pub const size = vec2(320, 150)
 
+// The land is drawn this far past the southern edge, so that the map can be pulled clear of the
+// panels along the bottom of the window.
+pub const apron: F32 = 22
+pub const drawn_size = vec2(size.x, size.y + apron)
+
 data Oval { center: Vec2, radii: Vec2 }
 
 const lakes = [

@@ -10,10 +10,10 @@ import ./sky
 pub fn draw_chart() -> Texture {
   graphics.create_texture_by_drawing(
     1120,
-    525,
+    602,
     transparent,
     (edit pass) => pass.fill_with_alpha(:replace, pixel => {
-      at = pixel.uv * terrain.size
+      at = pixel.uv * terrain.drawn_size
       rock = smoothstep(0.2, 0.65, terrain.upland(at)) * ridges(at).powi(4)
       rgba(exposure(at), terrain.shore_distance(at), terrain.forest(at), rock)
     }),
@@ -52,7 +52,7 @@ fn exposure(at: Vec2) -> F32 {
 pub fn color_at(at: Vec2, chart: Texture, lamplight: Rgb, dusk: Dusk) -> Rgb {
   if at.y < -0.5 { return sky.color_at(at, dusk) }
 
-  land = chart.sample(at / terrain.size)
+  land = chart.sample(at / terrain.drawn_size)
   (sun, shore, forest, rock) = (land.r, land.g, land.b, land.a)
 
   // The wind carves the snow into ripples. A slope that's turned well away loses some sky too.

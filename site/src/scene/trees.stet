@@ -13,7 +13,7 @@ pub data Tree { at: Vec2, height: F32 }
 // Every tree that the land would have, from far to near. Distant ones are drawn smaller.
 pub fn wild() -> List<Tree> {
   var trees = List<Tree>()
-  for row in 0..(terrain.size.y / spacing).to_int_clamped(0, 999) + 3 {
+  for row in 0..(terrain.drawn_size.y / spacing).to_int_clamped(0, 999) + 3 {
     for column in 0..(terrain.size.x / spacing).to_int_clamped(0, 999) + 1 {
       seed = (row * 1000 + column) * 4
       at = (vec2(F32(column), F32(row)) + vec2(random(seed), random(seed + 1))) * spacing

@@ -49,18 +49,32 @@ pub fn Camera.bring_into_view(edit self, at: Vec2) {
 
 pub fn Camera.can_zoom_in(self) -> Bool { @place.scale < most_pixels_to_a_mile }
 
-pub fn Camera.can_zoom_out(self) -> Bool { @place.scale > @least_scale() }
+pub fn Camera.can_zoom_out(self) -> Bool { @place != @showing_all() }
+
+// Zooms about the middle of the window. All the way out, it shows every town that it can.
+pub fn Camera.zoom(edit self, scale: F64) {
+  @follow(Motion { x: @width / 2, y: @height / 2, scale })
+  if @place.scale <= @least_scale() { @place = @showing_all() }
+}
+
+// It gives up sky to put the apron behind the panels, but keeps the northern towns' names in sight.
+fn Camera.showing_all(self) -> Placement {
+  scale = @least_scale()
+  Placement { x: @place.x, y: max(@height - F64(terrain.drawn_size.y) * scale, 4 * scale), scale }
+}
 
 // At this scale, the valley and its sky just cover the window.
 fn Camera.least_scale(self) -> F64 {
-  max(@width / F64(terrain.size.x), @height / F64(terrain.size.y + sky.height))
+  max(@width / F64(terrain.size.x), @height / F64(terrain.drawn_size.y + sky.height))
 }
 
+// However far it's zoomed in, the apron fills no more of the window than it does when it's out.
 fn Camera.keep_in_bounds(edit self) {
   scale = max(@place.scale, @least_scale())
+  depth = F64(terrain.size.y) * scale + F64(terrain.apron) * @least_scale()
   @place = Placement {
     x: min(max(@place.x, @width - F64(terrain.size.x) * scale), 0),
-    y: min(max(@place.y, @height - F64(terrain.size.y) * scale), F64(sky.height) * scale),
+    y: min(max(@place.y, @height - depth), F64(sky.height) * scale),
     scale,
   }
 }

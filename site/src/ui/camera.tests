@@ -9,7 +9,7 @@ test "zooming keeps the same place under the pointer" {
   expect x.is_near(500, 0.1) and y.is_near(400, 0.1)
 }
 
-test "the window never shows anything beyond the valley and its sky" (
+test "the window never shows anything beyond the valley, its apron and its sky" (
   width: u16,
   height: u16,
   moves: List<(i16, i16, u8)>,
@@ -22,5 +22,5 @@ test "the window never shows anything beyond the valley and its sky" (
   (top_left, bottom_right) =
     (camera.place_under(0, 0), camera.place_under(camera.width, camera.height))
   expect top_left.x > -0.1 and top_left.y > -44.1
-  expect bottom_right.x < 320.1 and bottom_right.y < 150.1
+  expect bottom_right.x < 320.1 and bottom_right.y < 172.1
 }

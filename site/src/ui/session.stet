@@ -229,6 +229,4 @@ pub fn look(motion: Motion) { @lens.follow(motion) }
 
 pub fn bring_into_view(at: Vec2) { @lens.bring_into_view(at) }
 
-pub fn zoom(scale: F64) {
-  look(Motion { x: @lens.width / 2, y: @lens.height / 2, scale })
-}
+pub fn zoom(scale: F64) { @lens.zoom(scale) }
