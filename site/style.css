@@ -47,13 +47,13 @@ canvas { position: fixed; inset: 0; width: 100%; height: 100%; touch-action: non
 
 .labels { position: fixed; inset: 0; overflow: clip; pointer-events: none; }
 
-.label, .caption, .signal { position: absolute; top: 0; left: 0; translate: -50% -100%; white-space: nowrap; will-change: transform, opacity; }
+.label, .caption, .signal { position: absolute; top: 0; left: 0; translate: -50% -100%; white-space: nowrap; will-change: transform; }
 .label { display: grid; justify-items: center; gap: 2px; font: italic 13px/1.2 var(--font-heading); }
-.label button { pointer-events: auto; font: inherit; text-shadow: 0 1px 2px #0b1330, 0 0 6px #0b1330; }
-.label.town button { padding: 2px 9px; border-radius: 1em; background: var(--night); font: 600 14px/1.3 var(--font-heading); }
+.label button { padding: 1px 7px; border-radius: 1em; background: var(--night); pointer-events: auto; font: inherit; }
+.label.town button { padding: 2px 9px; font: 600 14px/1.3 var(--font-heading); }
 .label small { padding: 1px 7px; border-radius: 1em; background: var(--lamp); color: #2b1a05; font: 600 11px/1.4 var(--font-sans); }
 
-.signal { margin: 0; font-size: 13px; font-weight: 700; text-shadow: 0 1px 2px #0b1330, 0 0 5px #0b1330; }
+.signal { margin: 0; padding: 0 7px; border-radius: 1em; background: var(--night); font-size: 13px; font-weight: 700; }
 .caption { margin: 0; padding: 3px 10px; border-radius: 1em; background: var(--night); color: var(--lamp); }
 .caption.refused { color: #ffa79c; }
 
@@ -61,11 +61,13 @@ canvas { position: fixed; inset: 0; width: 100%; height: 100%; touch-action: non
 
 .masthead { position: fixed; top: 0.9rem; left: 1.3rem; right: 1.3rem; pointer-events: none; text-shadow: 0 1px 8px #0b1330; }
 .masthead h1 { margin: 0; font: 500 clamp(1.25rem, 2.2vw, 1.9rem)/1.2 var(--font-heading); }
-.masthead p { margin: 0.2rem 0 0; color: var(--lamp); }
 
-.masthead label { display: inline-flex; align-items: center; gap: 0.5rem; margin-top: 0.4rem; font-size: 13px; font-weight: 400; pointer-events: auto; }
-.masthead button { margin-left: 1rem; background: var(--night); font-size: 13px; font-weight: 400; text-shadow: none; pointer-events: auto; }
-.masthead .unsaved { width: fit-content; margin-top: 0.5rem; padding: 3px 10px; border-radius: 1em; background: var(--night); color: #ffa79c; }
+/* These may lie over the afterglow, the aurora or the snow, so each has its own patch of night. */
+.masthead :is(p, label, button) { width: fit-content; margin: 0.35rem 0.35rem 0 0; padding: 3px 10px; border-radius: 14px; background: var(--night); text-shadow: none; }
+.masthead p { color: var(--lamp); }
+.masthead .unsaved { color: #ffa79c; }
+.masthead :is(label, button) { display: inline-flex; align-items: center; gap: 0.5rem; height: 28px; min-height: 0; vertical-align: top; font-size: 13px; font-weight: 400; pointer-events: auto; }
+.masthead input:not(:checked) { background-color: #7283bd; }
 
 /* The ledger */
 

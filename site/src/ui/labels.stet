@@ -49,12 +49,7 @@ pub view Labels() {
     }
     for signal in session.valley.scenery.signals {
       (x, y) = foot_of_words_at(signal.at - vec2(0, 3 + signal.progress() * 4))
-      <p
-        class="signal"
-        aria-hidden="true"
-        style.transform="translate({x}px, {y}px)"
-        style.opacity="{min(3 - signal.progress() * 3, 1)}"
-      >
+      <p class="signal" aria-hidden="true" style.transform="translate({x}px, {y}px)">
         {signal.words}
       </p>
     }

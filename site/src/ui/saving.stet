@@ -29,7 +29,11 @@ live other_tabs = storage.watch(holder_key, on.outside_change: look_for_later_ta
 task open {
   @has_failed = not hold()
   if @found is none and Storage.get(:local, valley_key) is not none {
-    toasts.show("The save couldn't be used, so this is the first valley.", kind: :warning, duration: 0s)
+    toasts.show(
+      "The save couldn't be used, so this is the first valley.",
+      kind: :warning,
+      duration: 0s,
+    )
   }
 }
 

@@ -118,7 +118,9 @@ pub fn open_card(chosen: Selection) {
 
 pub fn form_team(home: CabinId, dogs: Dogs) { _ = order(it => it.world.form_team(home, dogs)) }
 
-pub fn set_leaving(team: TeamId, is_leaving: Bool) { order(it => it.world.set_leaving(team, is_leaving)) }
+pub fn set_leaving(team: TeamId, is_leaving: Bool) {
+  order(it => it.world.set_leaving(team, is_leaving))
+}
 
 pub fn build_cabin(at: Vec2) {
   select(:cabin(order(it => it.world.build_cabin(at)))) catch refusal { explain(refusal) }
