@@ -145,3 +145,43 @@ test "a save with any one number changed is refused, or can be played" {
 
   expect opened > 100 and refused > 100
 }
+
+// ## Large saves and old ones
+
+// Cabins stand wherever they fit, and every pair that can be joined is, by a line drawn by hand.
+fn crowded_valley() -> Valley {
+  var network = copy Valley(1).world.network
+  for k in 0..77 * 35 {
+    _ = network.add_cabin(vec2(F32(k % 77) * 4 + 6, F32(k / 77) * 4 + 6), "Cabin {k}") catch _ { 0 }
+  }
+
+  for from, start in copy network.cabins {
+    for to, end in copy network.cabins {
+      if from >= to or (start.at - end.at).length() > 100 { continue }
+      via = List.filled_by(20, k => start.at.mix(end.at, F32(k + 1) / 21))
+      _ = network.add_trail(from, via, to) catch _ { 0 }
+    }
+  }
+
+  first = Valley(1).world.saved()
+  world = SavedWorld { ..first, network: network.saved() }
+  Valley.restore(json.encode(SavedValley { world, has_postmaster: false, pace: :paused }))
+    else panic("it was all built by the rules")
+}
+
+test "a valley that's full of cabins and trails fits in a browser's storage" {
+  set_time_limit(5m)
+  valley = crowded_valley()
+  expect valley.world.network.cabins.size > 90 and valley.world.network.trails.size > 500
+  expect valley.save().size < 2_000_000 and reloaded(valley).save() == valley.save()
+}
+
+const first_version: [u8] = embed "golden/first_version.json"
+
+// Trails are measured again on each visit, so a change to the land could lose people their valleys.
+test "a save from the first version still opens, with trails of the same length" {
+  valley = Valley.restore(first_version.utf8_lossy()) else panic("it was refused")
+  expect valley.world.service.teams.size == 24
+  expect valley.world.network.trails.values().map(it => it.miles)
+    == [39, 46, 47, 54, 37, 44, 38, 34, 44]
+}
