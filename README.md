@@ -29,12 +29,14 @@ Teams and mail are kept in whole numbers in site/src/rules, and no other code ca
 - **The mailbags balance,** in total and sled by sled. Those waiting, on the trail and delivered add up to those posted. A sled is in one place at a time, keeps the bags and the address that it was posted with, and is only delivered at that town. It only gets to another cabin behind a team, and the one that leaves a yard is the one that its team then has.
 - **Teams that share a home have different names,** and a team keeps its name.
 - **A team that's away goes nowhere but home,** by the leg that it came on, and at a cabin a team never takes on a sled that it has just brought in.
+- **A reloaded valley keeps all of these rules,** however its save was edited. A save that isn't edited, if it opens, has the same teams, sleds, books and clock as when it was made.
 
 The proofs stop at these places:
 
 - They say what happens when an order is given, and not that anyone gives it. So they don't say that mail ever moves.
 - They take the paces, the lengths of the rests, the price of a dog and a trail's measured miles as given. Tests check those against examples.
-- The rules about rests and the map are proved of the whole world. So is that its counts of bags never go down, and that building or closing something changes no team and no sled until the next tick. The others are proved of its `Service`, and wouldn't notice if a tick or the forming of a team put another in its place with counts as high, or if the page began a new world. Neither happens.
+- The rules about rests and the map are proved of the whole world. So is that its counts of bags never go down, and that building or closing something changes no team and no sled until the next tick. The others are proved of its `Service`, and wouldn't notice if a tick or the forming of a team put another in its place with counts as high, or if the page began a new world. Only "Start again" and a refused save do that.
+- A save is judged by the state that it holds, and not by how it got there. So an edit that keeps every rule opens, such as one that gives a sleeping team all its strength and no rest to take.
 - They say nothing of a call that panics. That the towns' cabins are built first and in order is checked at run time, when a world is made.
 
 These are **only tested:**
@@ -44,10 +46,13 @@ These are **only tested:**
 - When a team waits for a load, runs light, goes to fetch a sled or stands down, and what the towns post.
 - That mail arrives, or else a cabin's label says why not. It can wait for ever if it has no trail, which reads "mail stranded", or if no team at either end of its next trail can take it, which reads "mail stuck". A team can't if it's too small, or if it brought the sled in. With teams placed at random round one relay, every other sled moves on within half an hour.
 - That a wait of a minute in one yard shows on the cabin's label, and that the advice names the longest. Both are compared with a stopwatch.
+- That a good save is never refused, and that its valley has the same map and goes on tick for tick as it would have. Generated games are reloaded after every order.
+- That a save is refused if the player couldn't have built its map, or if it has too many teams at a cabin, mail that no town posted or a count that's out of range. These are checked on every load. That nothing else in a save can crash the page is tested by changing each of its numbers in turn.
+- When the page saves, and what it does with a second tab or with storage that's full.
 - That a new cabin divides every open trail through its yard, however they cross or fork. That a refused cabin leaves the map as it was is proved.
 - That the postmaster gets the mail through and reaches the towns after a player has cut trails, closed cabins, left others in her way or filled the beds with small teams. She can still be stopped by a town that's wholly walled in, or if every dog is in a team that she thinks she needs.
 - That the advice asks only for what the player can do.
-- What's shown. site/src/app.tests opens the page on a software GPU, and looks in the picture for the sky, snow, ice, woods, buildings, lamplight, smoke, dogs, mushers, sleds, tracks, signals and snowfall. It also works the controls, by pointer and by keys alone, and reads the ledger, the cards and the labels. The page hasn't been run on a real GPU.
+- What's shown. site/src/app.tests opens the page on a software GPU, and looks in the picture for the sky, snow, ice, woods, buildings, lamplight, smoke, dogs, mushers, sleds, tracks, signals and snowfall. It also works the controls, by pointer and by keys alone, and reads the ledger, the cards and the labels. site/src/layout.tests checks that the panels hide no town after "Show all", and that no label shows below the ledger. The colors of the words and the switch have only been looked at. The page hasn't been run on a real GPU.
 
 ## Choices that the brief left open
 
@@ -61,6 +66,11 @@ These are **only tested:**
 - Once a sled has stood in one yard for 60 seconds, the label gives the count and the longest wait in whole minutes, unless it has another warning. The advice names the cabin with the longest, even one that's closing. Only a cabin with no teams and mail that's stuck or stranded come first.
 - A sled's card says when the only ready team there brought it in, unless the sled is stranded, when no team would help.
 - A town with no way to another reads "no mail yet" until a bag has reached it, and "cut off" after that.
+- An order is saved at once, and a running valley every two seconds. The save is in the browser's local storage, so a browser that's killed, and not just shut, may lose up to a minute of it.
+- A save that's refused is replaced by the next one. No count in a save may pass a million million, and it may have at most 10,000 trails, which play never nears.
+- The tab that was opened last has the valley. An earlier one stays stopped until it's reloaded, even once the later one is shut.
+- "Start again" gives just what a first visit does, so the valley is running and the postmaster is off.
+- The land is drawn 22 miles past the southern edge, to lie behind the ledger. Nothing can be built there. In a window that's much narrower or wider than 16 by 10, "Show all" can't fit every town.
 - Tracks fade after six minutes, and don't change a trail's pace.
 
 ## The code
@@ -73,7 +83,9 @@ It's all in site/src. Start with rules/team.stet, and then world.stet, which has
 | land/ | The terrain, the towns, and the network of cabins and trails |
 | office/ | Routes, the dispatcher and the postmaster |
 | scene/ | Animation and shaders. There are no images, since each shape is cut from a quad |
-| ui/ | The camera, the pointer, and the page's views |
+| ui/ | The camera, the pointer, the browser's storage, and the page's views |
 | world.stet, valley.stet, app.stet | The world by ticks, the same with its scenery in real time, and the page |
 
-The page uses Stet's look, icons, dialog, toasts, tooltips and shortcuts, extra/gestures, and extra/zoomable's buttons. It leaves out `Zoomable` itself, which scales markup, because the canvas has to be redrawn at each zoom and a drag from a cabin mustn't pan. It also leaves out extra/data_table, since a cabin's few teams are a list of two-line entries with no columns to head or sort.
+The types that are saved are recorded in saved/, so run `stet accept` after changing one.
+
+The page uses Stet's look, icons, dialog, toasts, tooltips and shortcuts, extra/gestures, and extra/zoomable's buttons. It leaves out `Zoomable` itself, which scales markup, because the canvas has to be redrawn at each zoom and a drag from a cabin mustn't pan. It also leaves out extra/data_table, since a cabin's few teams are a list of two-line entries with no columns to head or sort. The save is kept with `Storage` and not `storage.slot`, which would share it between tabs.
