@@ -13,6 +13,14 @@ Three of the seven towns have mail at the start. Reach the rest, and keep it all
 
 The valley is saved in the browser, so the page opens on it as it was left. No time passes while it's shut. **Start again** goes back to the first valley.
 
+## Serum runs
+
+**Serum runs** (or S) lists six towns to race serum to from Port Ansel, each with a time that's on time, one that's gold, and your best. Serum is a sled of 6 bags, and one can be out at a time. It counts as mail and follows the mail's routes, but it doesn't count toward the limit of three sleds between two towns. It goes first in every yard, needn't wait for a gap, and gets the largest ready team that may take it, or on a tie a held one. It's swapped only if that also gets it to the next cabin sooner. Its clock is the valley's, rounded up to whole seconds, and it's never cancelled.
+
+**Hold** a team on its cabin's card to keep it fresh. It finishes its round, and then leaves home only to take or fetch serum. The hold ends when it takes the serum, is released or is stood down, or when its cabin is closed. Holds change no route, so mail that only held teams could take reads "mail waiting: teams on hold". The postmaster sends no serum, and leaves held teams alone.
+
+## Running it
+
     stet run      # serves it at http://127.0.0.1:8080, for a browser that has WebGPU
     stet prove    # proves the claims
     stet test     # takes a few minutes, since the page's tests draw in software
@@ -71,6 +79,13 @@ These are **only tested:**
 - The tab that was opened last has the valley. An earlier one stays stopped until it's reloaded, even once the later one is shut.
 - "Start again" gives just what a first visit does, so the valley is running and the postmaster is off.
 - The land is drawn 22 miles past the southern edge, to lie behind the ledger. Nothing can be built there. In a window that's much narrower or wider than 16 by 10, "Show all" can't fit every town.
+- A team that takes the serum in a swap loses its hold too. One that's held while it has the serum stays held.
+- Serum is fetched as other mail is, but by the largest ready team, and no visitor that's too weak for it is waited for.
+- While serum stands in a yard, a team that's heading there along its next trail, and will have the strength for it, isn't swapped. Turning it back could delay the serum.
+- A held team that's away may still bring ordinary mail home, even one that went to fetch serum and found it gone.
+- The panel counts only a cabin's own held teams, at home and rested, and not a visitor.
+- If serum is out and there's also no route, Send gives the first reason.
+- The postmaster doesn't count held teams when she asks whether a cabin can spare one.
 - Tracks fade after six minutes, and don't change a trail's pace.
 
 ## The code
