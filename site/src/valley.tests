@@ -185,3 +185,31 @@ test "a save from the first version still opens, with trails of the same length"
   expect valley.world.network.trails.values().map(it => it.miles)
     == [39, 46, 47, 54, 37, 44, 38, 34, 44]
 }
+
+// ## A game with no serum and no holds
+
+// Folds in what every team is doing and where every sled stands, at each second of a game.
+fn fingerprint(seed: Int, has_postmaster: Bool) -> Int {
+  var valley = Valley(seed), sum = 0
+  valley.has_postmaster = has_postmaster
+  for _ in 0..15 * 60 {
+    valley.advance(1)
+    service = valley.world.service
+    var numbers: List<Int> = [service.posted, service.delivered, service.swaps, service.spare_dogs]
+    for team in service.teams {
+      numbers.extend([team.id, team.cabin(), team.strength, team.run_left, team.load?.id else -1])
+    }
+
+    for sled in service.waiting { numbers.extend([sled.id, sled.at, sled.to, sled.bags]) }
+    for number in numbers { sum = (sum * 31 + number).floor_mod(1_000_000_007) }
+  }
+
+  sum
+}
+
+// These numbers were recorded before there was any serum.
+test "a game with no serum and no holds goes as it always has" {
+  set_time_limit(5m)
+  expect [fingerprint(1, false), fingerprint(1, true), fingerprint(2, true)]
+    == [482258503, 364410772, 270987848]
+}
