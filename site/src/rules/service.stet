@@ -1,7 +1,7 @@
 // The whole service's dogs and mail. Other modules can only change a Service through these methods,
 // so its books balance whatever the player and the dispatcher do.
 import json { Json }
-import ./sled { Bags, CabinId, Sled, is_same_mail }
+import ./sled { Bags, CabinId, Sled, is_same_mail, most_bags }
 import ./team { Dogs, Leg, Team }
 
 pub const first_dogs = 120
@@ -52,6 +52,9 @@ pub type Service {
     sleds_numbered(id, @waiting, @teams) <= (if id < @next_id { 1 } else { 0 })
   }
 
+  // Only one sled of serum is out at a time.
+  claim sleds_of_serum(@waiting, @teams) <= 1
+
   // Teams that share a home have different names.
   // allow(slow-guard): the dogs make no more than 120 teams
   claim every later in 0..@teams.size {
@@ -68,14 +71,14 @@ pub type Service {
   claim every method { @keeps_rests_of(old self) }
 
   // Between being posted and delivered, no sled is lost, copied, repacked or readdressed.
-  claim every method except [post, deliver] {
+  claim every method except [post, post_serum, deliver] {
     @posted == old @posted
       and @delivered == old @delivered
       and every mail: Sled { @copies_of(mail) == (old self).copies_of(mail) }
   }
 
   // A sled only gets to another cabin behind dogs, which took it from the yard where they stood.
-  claim every method except [tick, post] {
+  claim every method except [tick, post, post_serum] {
     every sled in @waiting { (old @waiting).has(sled) }
   }
   claim every method except [tick, form_team, disband] { @hitches_fairly_since(old self) }
@@ -108,6 +111,13 @@ pub fn Service.bags_on_trail(self) -> Int {
 pub fn Service.sleds(self) -> List<Sled> { @waiting + @teams.filter_map(team => team.load) }
 
 pub fn Service.sled(self, id: Int) -> Sled? { @sleds().first_where(sled => sled.id == id) }
+
+pub fn Service.serum(self) -> Sled? {
+  claim (result is none) == (sleds_of_serum(@waiting, @teams) == 0)
+
+  @waiting.first_where(sled => sled.is_serum)
+    else @teams.first_where(team => team.has_serum())?.load
+}
 
 // Whether play could have reached this count. It would take ages to pass it, or to overflow from
 // it.
@@ -198,6 +208,34 @@ pub fn Service.post(edit self, from: CabinId, to: CabinId, bags: Bags) {
   @waiting.push(Sled { id: @next_id, from, to, bags, at: from, posted_at: @now, arrived_at: @now })
   @posted += bags
   @next_id += 1
+}
+
+// Returns false if there's serum out already.
+pub fn Service.post_serum(edit self, from: CabinId, to: CabinId) -> Bool {
+  claim result == (sleds_of_serum(old @waiting, old @teams) == 0)
+  claim if not result { identical(self, old self) }
+  claim @teams == old @teams and @delivered == old @delivered
+
+  // It's a full sled, and its clock starts now.
+  spec packed = Sled {
+    id: old @next_id,
+    from,
+    to,
+    bags: 6,
+    at: from,
+    posted_at: old @now,
+    arrived_at: old @now,
+    is_serum: true,
+  }
+
+  claim if result {
+    @waiting == old @waiting + [packed] and @posted == old @posted + 6
+  }
+
+  if @serum() is not none { return false }
+  @post(from, to, most_bags)
+  @waiting[@waiting.size - 1].is_serum = true
+  true
 }
 
 // Unloads the sleds that have reached the town they were packed for, and returns them.
@@ -337,6 +375,10 @@ spec fn Service.copies_of(self, mail: Sled) -> Int {
 
 spec fn sleds_numbered(id: Int, waiting: [Sled], teams: [Team]) -> Int {
   waiting.count(sled => sled.id == id) + teams.count(team => team.load?.id == id)
+}
+
+spec fn sleds_of_serum(waiting: [Sled], teams: [Team]) -> Int {
+  waiting.count(sled => sled.is_serum) + teams.count(team => team.has_serum())
 }
 
 // Every team has the home and the leg that it had.

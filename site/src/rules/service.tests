@@ -55,6 +55,18 @@ test "a team can't be broken up until it's home and rested" {
   expect service.disband(0) and service.spare_dogs == 120
 }
 
+test "serum is six bags in the books, and no more can be posted until it's delivered" {
+  var service = Service()
+  expect service.form_team(10, 6) and service.post_serum(10, 20)
+  expect service.bags_waiting() == 6 and not service.post_serum(10, 30)
+  expect service.send(0, leg, 0) and service.bags_on_trail() == 6
+  expect service.serum()?.to == 20 and not service.post_serum(10, 30)
+
+  pass(edit service, 600)
+  expect service.deliver().size == 1 and service.delivered == 6
+  expect service.serum() is none and service.post_serum(10, 30)
+}
+
 // ## Reading a Service back
 
 // One team is on the trail, one is having its breather, and a sled stands at each end.

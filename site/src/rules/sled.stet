@@ -20,6 +20,7 @@ pub data Sled {
   arrived_at: Int = 0,
   brought_by: TeamId? = none,
   ticks_hauled: Int = 0,
+  is_serum: Bool = false,
 }
 
 Sled is Json
@@ -30,5 +31,5 @@ pub fn bags_on(load: Sled?) -> Bags { load?.bags else 0 }
 // Whether they're the same sled, packed and addressed in the same way, wherever each has got to.
 pub spec fn is_same_mail(load: Sled?, other: Sled?) -> Bool {
   (load?.id, load?.bags, load?.posted_at) == (other?.id, other?.bags, other?.posted_at)
-    and (load?.from, load?.to) == (other?.from, other?.to)
+    and (load?.from, load?.to, load?.is_serum) == (other?.from, other?.to, other?.is_serum)
 }

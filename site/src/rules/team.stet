@@ -113,6 +113,8 @@ pub fn Team.is_ready(self) -> Bool { not @is_running() and @rest_left == 0 }
 
 pub fn Team.bags(self) -> Bags { bags_on(@load) }
 
+pub fn Team.has_serum(self) -> Bool { @load?.is_serum == true }
+
 pub fn Team.leg(self) -> Leg? { @duty.leg() }
 
 fn Duty.leg(self) -> Leg? {
@@ -308,18 +310,20 @@ fn Team.run_back(self, leg: Leg, bags: Bags) -> Int {
   max(((whole - @run_left) * run_ticks(leg.miles, @dogs, bags)).ceil_div(whole), 1)
 }
 
-fn Team.gains_by_turning_back(self, bags: Bags) -> Bool {
+// Whether it would be home sooner with the other team's load. Serum has to gain by it too.
+fn Team.gains_by_turning_back(self, other: Team) -> Bool {
   :outbound(leg) = @duty else return false
-  run = @run_back(leg, bags)
+  run = @run_back(leg, other.bags())
+  if other.has_serum() and swap_ticks + run >= other.run_left { return false }
   run <= @strength and swap_ticks + run < @soonest_home()
 }
 
 pub fn is_worth_swapping(a: Team, b: Team) -> Bool {
-  have_just_met(a, b) and a.gains_by_turning_back(b.bags()) and b.gains_by_turning_back(a.bags())
+  have_just_met(a, b) and a.gains_by_turning_back(b) and b.gains_by_turning_back(a)
 }
 
 // Two teams that meet exchange sleds and both turn for home, so each sled carries on the way that
-// it was going. Returns false if they wouldn't both gain by it.
+// it was going. Returns false if they wouldn't both gain by it, or if serum wouldn't.
 pub fn swap_sleds(edit a: Team, edit b: Team) -> Bool {
   claim result == is_worth_swapping(old a, old b)
   claim if not result { identical(a, old a) and identical(b, old b) }
@@ -339,8 +343,8 @@ pub fn swap_sleds(edit a: Team, edit b: Team) -> Bool {
 
   // It's made only where they draw level, and always if both have the strength and would gain.
   claim if result { are_level(old a, old b) }
-  spec a_would_gain = any run: Size { (old a).would_gain((old b).bags(), run) }
-  spec b_would_gain = any run: Size { (old b).would_gain((old a).bags(), run) }
+  spec a_would_gain = any run: Size { (old a).would_gain(old b, run) }
+  spec b_would_gain = any run: Size { (old b).would_gain(old a, run) }
   claim if are_level(old a, old b) and a_would_gain and b_would_gain { result }
 
   // Both are on their way home, and will be there sooner than they could have been otherwise.
@@ -349,21 +353,26 @@ pub fn swap_sleds(edit a: Team, edit b: Team) -> Bool {
     a.soonest_home() < (old a).soonest_home() and b.soonest_home() < (old b).soonest_home()
   }
 
+  // Serum gets to the next cabin sooner than it would have.
+  claim if result {
+    a.hastens_any_serum_of(old b) and b.hastens_any_serum_of(old a)
+  }
+
   if not is_worth_swapping(a, b) { return false }
-  (a_load, b_load) = (a.load, b.load)
-  a.turn_back(b_load)
-  b.turn_back(a_load)
+  (a_as_met, b_as_met) = (copy a, copy b)
+  a.turn_back(b_as_met)
+  b.turn_back(a_as_met)
   proof runs_back_cover_the_trail(old a, old b, a, b)
   true
 }
 
-fn Team.turn_back(edit self, load: Sled?) {
-  proved require @gains_by_turning_back(bags_on(load))
+fn Team.turn_back(edit self, other: Team) {
+  proved require @gains_by_turning_back(other)
   claim @has_turned_back(old self)
 
   :outbound(leg) = @duty else return
-  @run_left = @run_back(leg, bags_on(load))
-  (@duty, @load, @halt_left) = (:homebound(leg), load, swap_ticks)
+  @run_left = @run_back(leg, other.bags())
+  (@duty, @load, @halt_left) = (:homebound(leg), other.load, swap_ticks)
 }
 
 // ## What the claims say
@@ -443,6 +452,13 @@ pub spec fn have_swapped(a: Team, b: Team, old_a: Team, old_b: Team) -> Bool {
     and (a.load, a.cabin()) == (old_b.load, old_b.cabin())
     and (b.load, b.cabin()) == (old_a.load, old_a.cabin())
     and cover_the_trail(a, b)
+    and a.hastens_any_serum_of(old_b)
+    and b.hastens_any_serum_of(old_a)
+}
+
+// If the other team had serum, this one will have it in before that one would have.
+spec fn Team.hastens_any_serum_of(self, other: Team) -> Bool {
+  if other.has_serum() { @halt_left + @run_left < other.halt_left + other.run_left }
 }
 
 // Its part in a swap has cost it no strength yet, and will get it home sooner.
@@ -462,8 +478,11 @@ pub spec fn Team.has_turned_back(self, before: Team) -> Bool {
     and (@run_left == 1 or not before.is_retraced_in(@run_left - 1, @bags()))
 }
 
-spec fn Team.would_gain(self, bags: Bags, run: Size) -> Bool {
-  @is_retraced_in(run, bags) and 0 < run <= @strength and swap_ticks + run < @soonest_home()
+spec fn Team.would_gain(self, other: Team, run: Size) -> Bool {
+  @is_retraced_in(run, other.bags())
+    and 0 < run <= @strength
+    and swap_ticks + run < @soonest_home()
+    and if other.has_serum() { swap_ticks + run < other.run_left }
 }
 
 // They're heading for each other's homes on one trail. The shares of it that they have left to run

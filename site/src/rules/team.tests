@@ -145,3 +145,43 @@ test "teams that meet off center each retrace their own share, at the pace of th
   // With the sleds changed over, the whole trail would take them 720 ticks and 440.
   expect ticks_until_home(a) == 80 + 720 * 3 / 4 and ticks_until_home(b) == 80 + 440 / 4
 }
+
+// ## Serum
+
+const serum = Sled { ..mail, bags: 6, is_serum: true }
+
+// A team of 4 has a full sled on a trail of 40 miles, which takes it 960 ticks. It meets one that's
+// heading out with 2 bags, when it has this many miles left.
+fn serum_meeting(load: Sled, dogs: Dogs, miles_left: Int) -> (Team, Team) {
+  var a = Team(1, 10, 4, "Togo"), b = Team(2, 20, dogs, "Togo")
+  expect a.set_out(Leg { ..leg, miles: 40 }, load)
+  expect b.set_out(Leg { ..leg, miles: 40, far_end: 10 }, Sled { ..mail, id: 2, at: 20, bags: 2 })
+  pass(edit a, 960 - 24 * miles_left)
+  pass(edit b, (b.run_left * miles_left).ceil_div(40))
+  expect have_just_met(a, b)
+  (a, b)
+}
+
+test "serum is swapped halfway to a larger team, and gets in after 440 ticks and not 480" {
+  var (a, b) = serum_meeting(serum, 8, 20)
+  expect a.run_left == 480
+  expect if each(true, false) { swap_sleds(edit a, edit b) } else { swap_sleds(edit b, edit a) }
+  pass(edit b, 439)
+  expect b.tick()?.is_serum == true
+}
+
+test "serum isn't swapped if it would be later or no sooner, though other mail would be" {
+  (dogs, miles_left, without, with_a_swap): (Dogs, Int, Int, Int) =
+    each((8, 10, 240, 260), (6, 20, 480, 480))
+  var (a, b) = serum_meeting(serum, dogs, miles_left)
+  expect a.run_left == without
+  expect not swap_sleds(edit a, edit b) and not swap_sleds(edit b, edit a)
+
+  (a, b) = serum_meeting(Sled { ..serum, is_serum: false }, dogs, miles_left)
+  expect swap_sleds(edit a, edit b) and ticks_until_home(b) == with_a_swap
+}
+
+test "an ordinary full sled is swapped halfway to a larger team too" {
+  var (a, b) = serum_meeting(Sled { ..serum, is_serum: false }, 8, 20)
+  expect swap_sleds(edit a, edit b)
+}
