@@ -208,7 +208,7 @@ pub fn World.tick(edit self) -> List<Event> {
 
   var events = List<Event>()
   @service.tick()
-  for (a, b) in dispatcher.arrange_swaps(edit @service) { events.push(:swapped(a, b)) }
+  for (a, b) in dispatcher.arrange_swaps(edit @service, @routes) { events.push(:swapped(a, b)) }
   for sled in @service.deliver() {
     @received[sled.to] += sled.bags
     events.push(:delivered(sled))

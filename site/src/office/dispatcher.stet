@@ -15,7 +15,7 @@ const headway = 130
 
 // Returns the pairs of teams that have swapped. Teams are level for just one tick, so this has to
 // be called after each.
-pub fn arrange_swaps(edit service: Service) -> List<(TeamId, TeamId)> {
+pub fn arrange_swaps(edit service: Service, routes: Routes) -> List<(TeamId, TeamId)> {
   claim service.keeps_legs_of(old service) and service.waiting == old service.waiting
   claim service.now == old service.now and service.keeps_rests_of(old service)
 
@@ -27,6 +27,10 @@ pub fn arrange_swaps(edit service: Service) -> List<(TeamId, TeamId)> {
 
       // Two teams that are running light are each on their way to fetch something.
       if service.teams[first].load is none and service.teams[second].load is none { continue }
+      if [first, second].any(k => is_coming_for_serum(service.teams[k], service, routes)) {
+        continue
+      }
+
       if service.swap_sleds(first, second) {
         swapped.push((service.teams[first].id, service.teams[second].id))
       }
@@ -36,12 +40,22 @@ pub fn arrange_swaps(edit service: Service) -> List<(TeamId, TeamId)> {
   swapped
 }
 
+// Whether serum is standing where the team is heading or resting, and could go back behind it.
+pub fn is_coming_for_serum(team: Team, service: Service, routes: Routes) -> Bool {
+  serum = service.waiting.first_where(sled => sled.is_serum) else return false
+  team.could_take_home(serum) and team.leg()?.trail == routes.trail_for(serum)
+}
+
 pub fn send_teams(edit service: Service, network: Network, routes: Routes) {
   proved require network.carries(service.teams) and network.houses(service) and routes.fit(network)
   claim network.carries(service.teams) and network.houses(service)
   claim service.now == old service.now and service.keeps_rests_of(old service)
 
-  // Sleds leave a cabin in the order that they came. One that leaves is taken off the list.
+  if service.waiting.find_where(sled => sled.is_serum) is some(serum_index) {
+    _ = send_sled(edit service, serum_index, network, routes)
+  }
+
+  // Other sleds leave a cabin in the order that they came. One that leaves is taken off the list.
   var sled_index: Size = 0
   while sled_index < service.waiting.size {
     if not send_sled(edit service, sled_index, network, routes) { sled_index += 1 }
@@ -62,22 +76,31 @@ fn send_sled(edit service: Service, sled_index: Size, network: Network, routes: 
 
   sled = service.waiting[sled_index]
   trail = routes.trail_for(sled) else return false
-  if not is_clear(trail, sled.at, service) { return false }
+  if not sled.is_serum and not is_clear(trail, sled.at, service) { return false }
   able = positions(service.teams, team => {
     team.cabin() == sled.at and team.can_set_out(network.leg(trail, team.home), sled)
   })
 
-  best = able.max_by(k => (service.teams[k].home != sled.at, service.teams[k].idle_for))
+  best = able.max_by(k => {
+    team = service.teams[k]
+    (fitness(team, sled), team.home != sled.at, team.idle_for)
+  })
+
   if best is some(index) {
     return service.send(index, network.leg(trail, service.teams[index].home), sled_index)
   }
 
-  fetch(edit service, sled, trail, network)
+  fetch(edit service, sled, trail, network, routes)
   false
 }
 
+// Before any of that, serum gets the largest team. To other mail they're all alike.
+fn fitness(team: Team, sled: Sled) -> Int {
+  if sled.is_serum { team.dogs } else { 0 }
+}
+
 // If no team that lives where a sled stands could ever take it, one comes from the next cabin.
-fn fetch(edit service: Service, sled: Sled, trail: TrailId, network: Network) {
+fn fetch(edit service: Service, sled: Sled, trail: TrailId, network: Network, routes: Routes) {
   proved require network.carries(service.teams) and network.houses(service)
   claim network.carries(service.teams) and network.houses(service)
   claim service.now == old service.now and service.keeps_rests_of(old service)
@@ -85,15 +108,21 @@ fn fetch(edit service: Service, sled: Sled, trail: TrailId, network: Network) {
   next_cabin = network.trail(trail).other_end(sled.at)
   leg = network.leg(trail, next_cabin)
   if service.teams.any(team => team.home == sled.at and could_pull(team, sled, leg)) { return }
-  if service.teams.any(team => team.cabin() == sled.at and team.leg() == leg) { return }
+  is_one_coming = service.teams.any(team => {
+    if sled.is_serum { return is_coming_for_serum(team, service, routes) }
+    team.cabin() == sled.at and team.leg() == leg
+  })
 
-  index = service.teams.find_where(team => {
+  if is_one_coming { return }
+
+  able = positions(service.teams, team => {
     team.home == next_cabin
       and team.duty is :home
       and team.is_ready()
       and could_pull(team, sled, leg)
-  }) else return
+  })
 
+  index = able.max_by(k => fitness(service.teams[k], sled)) else return
   _ = service.send_light(index, leg)
 }
 

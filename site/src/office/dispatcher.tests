@@ -1,4 +1,5 @@
 import shading { vec2 }
+import ../rules/team { Dogs }
 
 const west = 0
 const middle = 1
@@ -20,7 +21,7 @@ fn Line.new(homes: [CabinId]) -> Line {
 fn Line.tick(edit self) -> List<Sled> {
   send_teams(edit @service, @network, @routes)
   @service.tick()
-  _ = arrange_swaps(edit @service)
+  _ = arrange_swaps(edit @service, @routes)
   @service.deliver()
 }
 
@@ -126,4 +127,115 @@ test "two sleds for the same trail leave one behind the other, in the order that
   expect line.service.waiting.map(sled => sled.bags) == [2]
   _ = line.tick()
   expect line.service.waiting.is_empty()
+}
+
+// ## Serum
+
+fn Line.pass(edit self, ticks: Int) {
+  for _ in 0..ticks { _ = @tick() }
+}
+
+fn Line.add_teams(edit self, home: CabinId, sizes: [Dogs]) {
+  for dogs in sizes { expect @service.form_team(home, dogs) }
+}
+
+// The position of the team that has the serum.
+fn Line.carrier(self) -> Size? { @service.teams.find_where(team => team.has_serum()) }
+
+test "serum goes ahead of a sled that has stood for 30 seconds, once the team has had its sleep" {
+  var line = Line([west, middle])
+  to_east = line.network.leg(4, middle)
+  light_run = team.light_ticks(to_east.miles)
+  serum_run = team.run_ticks(line.network.trail(3).miles, 6, 6)
+
+  // The middle cabin's team is sent on a round, and kept away so that it sleeps when it's wanted.
+  expect line.service.send_light(1, to_east)
+  line.service.post(middle, east, 2)
+  sleep = (2 * light_run - team.breather) / 2
+  end = 30 * 60
+  for now in 0..end {
+    if now == end + 300 - sleep - light_run { expect line.service.send_light(1, to_east) }
+    if now == end - serum_run {
+      expect line.service.post_serum(west, east)
+      expect line.service.send(0, line.network.leg(3, west), 1)
+    }
+
+    line.service.tick()
+  }
+
+  expect line.service.waiting.map(sled => (sled.at, line.service.now - sled.arrived_at))
+    == [(middle, 30 * 60), (middle, 0)]
+  expect line.service.teams[1].duty is :home and line.service.teams[1].rest_left == 5 * 60
+  line.pass(5 * 60)
+  expect line.carrier() is none
+  line.pass(1)
+  expect line.carrier() == 1 and line.service.waiting.map(sled => sled.bags) == [2]
+}
+
+test "serum leaves right behind another team, and other mail waits for a gap behind serum" {
+  var line = Line([west, west, west])
+  line.service.post(west, middle, 1)
+  line.service.post(west, middle, 2)
+  line.pass(10)
+  expect line.service.post_serum(west, east)
+  line.pass(1)
+  expect line.carrier() == 1
+  line.pass(headway - 1)
+  expect line.service.waiting.size == 1
+  line.pass(1)
+  expect line.service.waiting.is_empty()
+}
+
+test "serum gets the largest team, ahead of a visitor, and on a tie gets the visitor" {
+  (dogs, wanted): (Dogs, Size) = each((8, 2), (6, 0))
+  var line = rested_visitor([west, middle])
+  line.add_teams(middle, [dogs])
+  expect line.service.post_serum(middle, west)
+  line.pass(1)
+  expect line.carrier() == wanted
+}
+
+test "serum at a cabin with no dogs is fetched by the next one's largest team, and by no other" {
+  var line = Line([])
+  line.add_teams(middle, [6, 8, 4, 8])
+  expect line.service.post_serum(west, middle)
+  line.pass(team.light_ticks(line.network.trail(3).miles) + team.breather + 1)
+  expect line.service.teams.map(team => team.duty is :home) == [true, false, true, true]
+  expect line.carrier() == 1
+}
+
+test "serum doesn't wait for a visitor that will be too weak to take it" {
+  var line = Line([])
+  far = line.network.add_cabin(vec2(40, 98), "Far")
+  trail = line.network.add_trail(west, [], far)
+  line.add_teams(far, [4])
+  line.routes = Routes(line.network, line.service.teams, [west, far])
+  expect not is_within_reach(line.network.trail(trail).miles, 4, 6)
+  line.service.post(far, west, 1)
+  line.pass(10)
+  expect line.service.teams[0].load is not none
+
+  line.add_teams(far, [8])
+  expect line.service.post_serum(west, far)
+  line.pass(1)
+  expect line.service.teams[1].duty is :outbound(_)
+}
+
+test "a team that's fetching serum isn't turned back, as one that's fetching other mail is" {
+  is_serum = each(true, false)
+  var line = Line([west, middle])
+
+  // The west cabin's team is out with a sled, and the other is on its way there.
+  line.service.post(west, middle, 1)
+  expect line.service.send(0, line.network.leg(3, west), 0)
+  expect line.service.send_light(1, line.network.leg(3, middle))
+  if is_serum {
+    expect line.service.post_serum(west, east)
+  } else {
+    line.service.post(west, east, 6)
+  }
+
+  line.pass(team.light_ticks(line.network.trail(3).miles) + team.breather + 1)
+  expect line.service.swaps == (if is_serum { 0 } else { 1 })
+  expect line.service.teams[1].has_serum() == is_serum
 }

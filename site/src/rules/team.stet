@@ -167,6 +167,18 @@ pub fn Team.can_set_out(self, leg: Leg, load: Sled?) -> Bool {
   }
 }
 
+// Whether it's a visitor at the sled's cabin, or on its way to be one, and will be able to take the
+// sled home once it has had its breather.
+pub fn Team.could_take_home(self, sled: Sled) -> Bool {
+  (leg, rested) = match @duty {
+    :outbound(way) => (way, @strength - @run_left + breather)
+    :away(way) => (way, @strength + @rest_left)
+    :home | :homebound(_) => return false
+  }
+
+  @may_hitch(sled) and run_ticks(leg.miles, @dogs, sled.bags) <= rested
+}
+
 // ## Changes
 
 // Starts a run, either out from home or back along the leg that it came by. Returns false if it
