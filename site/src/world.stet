@@ -131,7 +131,8 @@ pub fn World.has_unworked_trail(self, cabin: CabinId) -> Bool {
 // The trail that a waiting sled has to take next, if no team can take it along there.
 pub fn World.trail_lacking_team(self, sled: Sled) -> TrailId? {
   trail = try @routes.trail_for(sled)
-  if dispatcher.has_team_for(sled, trail, @network, @service) { none } else { trail }
+  has_team = @service.teams.any(team => dispatcher.is_team_for(team, sled, trail, @network))
+  if has_team { none } else { trail }
 }
 
 // Whether mail can get from this town to any other.

@@ -94,12 +94,14 @@ fn send_sled(edit service: Service, sled_index: Size, network: Network, routes: 
   false
 }
 
-// Before any of that, serum gets the largest team. To other mail they're all alike.
-fn fitness(team: Team, sled: Sled) -> Int {
-  if sled.is_serum { team.dogs } else { 0 }
+// Before any of that, serum gets the largest team, and on a tie a held one. To other mail they're
+// all alike.
+fn fitness(team: Team, sled: Sled) -> (Int, Bool) {
+  if sled.is_serum { (team.dogs, team.is_held) } else { (0, false) }
 }
 
 // If no team that lives where a sled stands could ever take it, one comes from the next cabin.
+// Ordinary mail is fetched as if held teams weren't there.
 fn fetch(edit service: Service, sled: Sled, trail: TrailId, network: Network, routes: Routes) {
   proved require network.carries(service.teams) and network.houses(service)
   claim network.carries(service.teams) and network.houses(service)
@@ -107,10 +109,10 @@ fn fetch(edit service: Service, sled: Sled, trail: TrailId, network: Network, ro
 
   next_cabin = network.trail(trail).other_end(sled.at)
   leg = network.leg(trail, next_cabin)
-  if service.teams.any(team => team.home == sled.at and could_pull(team, sled, leg)) { return }
+  if service.teams.any(team => team.home == sled.at and would_pull(team, sled, leg)) { return }
   is_one_coming = service.teams.any(team => {
     if sled.is_serum { return is_coming_for_serum(team, service, routes) }
-    team.cabin() == sled.at and team.leg() == leg
+    team.cabin() == sled.at and team.leg() == leg and not team.is_held
   })
 
   if is_one_coming { return }
@@ -119,20 +121,17 @@ fn fetch(edit service: Service, sled: Sled, trail: TrailId, network: Network, ro
     team.home == next_cabin
       and team.duty is :home
       and team.is_ready()
-      and could_pull(team, sled, leg)
+      and would_pull(team, sled, leg)
   })
 
   index = able.max_by(k => fitness(service.teams[k], sled)) else return
   _ = service.send_light(index, leg)
 }
 
-// Whether a team that lives at either end of a trail could take the sled along it, once rested. If
-// none could, waiting won't help.
-pub fn has_team_for(sled: Sled, trail: TrailId, network: Network, service: Service) -> Bool {
-  service.teams.any(team => {
-    network.trail(trail).touches(team.home)
-      and could_pull(team, sled, network.leg(trail, team.home))
-  })
+// Whether a team lives at either end of a trail and could take the sled along it, once it's rested
+// and released. If none could, waiting won't help.
+pub fn is_team_for(team: Team, sled: Sled, trail: TrailId, network: Network) -> Bool {
+  network.trail(trail).touches(team.home) and could_pull(team, sled, network.leg(trail, team.home))
 }
 
 fn is_clear(trail: TrailId, from: CabinId, service: Service) -> Bool {
@@ -147,6 +146,10 @@ fn is_clear(trail: TrailId, from: CabinId, service: Service) -> Bool {
 
 fn could_pull(team: Team, sled: Sled, leg: Leg) -> Bool {
   sled.brought_by != team.id and is_within_reach(leg.miles, team.dogs, sled.bags)
+}
+
+fn would_pull(team: Team, sled: Sled, leg: Leg) -> Bool {
+  could_pull(team, sled, leg) and (sled.is_serum or not team.is_held)
 }
 
 // A team away from home waits for a return load, unless there's work for it at home.

@@ -239,3 +239,48 @@ test "a team that's fetching serum isn't turned back, as one that's fetching oth
   expect line.service.swaps == (if is_serum { 0 } else { 1 })
   expect line.service.teams[1].has_serum() == is_serum
 }
+
+// ## Holds
+
+fn Line.holds(self) -> List<Bool> { @service.teams.map(team => team.is_held) }
+
+test "a free team of 8 takes the serum ahead of a held team of 6, which stays held" {
+  var line = Line([west])
+  line.add_teams(west, [8])
+  line.service.set_held(0, true)
+  expect line.service.post_serum(west, east)
+  line.pass(1)
+  expect line.carrier() == 1 and line.holds() == [true, false]
+}
+
+test "of two teams of 6 the held one takes the serum, though the other has been idle longer" {
+  is_held = each(true, false)
+  var line = Line([west])
+  line.pass(100)
+  line.add_teams(west, [6])
+  line.service.set_held(1, is_held)
+  expect line.service.post_serum(west, east)
+  line.pass(1)
+  expect line.carrier() == (if is_held { 1 } else { 0 }) and line.holds() == [false, false]
+}
+
+test "a held team goes to fetch serum, and is held until it takes it" {
+  var line = Line([middle, middle])
+  line.service.set_held(1, true)
+  expect line.service.post_serum(west, east)
+  line.pass(team.light_ticks(line.network.trail(3).miles) + team.breather)
+  expect line.service.teams[1].duty is :away(_) and line.holds() == [false, true]
+  line.pass(1)
+  expect line.carrier() == 1 and line.holds() == [false, false]
+}
+
+test "other mail is fetched as if held teams weren't there, and waits if there are no others" {
+  var line = Line([west, middle, middle])
+  for k in 0..3 { line.service.set_held(k, true) }
+  line.service.post(west, middle, 4)
+  expect line.next_delivery() is none
+  expect line.service.teams.all(team => team.idle_for == line.service.now)
+
+  line.service.set_held(2, false)
+  expect line.next_delivery()?.brought_by == line.service.teams[2].id
+}

@@ -67,7 +67,7 @@ pub type Service {
   // These hold of any method, even one that's added later. Only a tick moves the clock, and no team
   // is replaced, moved or refreshed out of turn.
   claim every method except [tick] { @now == old @now }
-  claim every method except [tick, form_team, disband] { @keeps_teams_of(old self) }
+  claim every method except [tick, form_team, disband, set_held] { @keeps_teams_of(old self) }
   claim every method { @keeps_rests_of(old self) }
 
   // Between being posted and delivered, no sled is lost, copied, repacked or readdressed.
@@ -82,6 +82,9 @@ pub type Service {
     every sled in @waiting { (old @waiting).has(sled) }
   }
   claim every method except [tick, form_team, disband] { @hitches_fairly_since(old self) }
+
+  // A held team never leaves home for ordinary mail.
+  claim every method except [tick, form_team, disband] { @respects_holds_of(old self) }
 
 // A Service that's read is tested against the claims on its state, and refused if it breaks one.
 pub Service is Json
@@ -117,6 +120,10 @@ pub fn Service.serum(self) -> Sled? {
 
   @waiting.first_where(sled => sled.is_serum)
     else @teams.first_where(team => team.has_serum())?.load
+}
+
+fn Service.has_serum_at(self, cabin: CabinId) -> Bool {
+  @waiting.any(sled => sled.is_serum and sled.at == cabin)
 }
 
 // Whether play could have reached this count. It would take ages to pass it, or to overflow from
@@ -184,6 +191,16 @@ pub fn Service.disband(edit self, index: Size) -> Bool {
   if @teams[index].duty is not :home or not @teams[index].is_ready() { return false }
   @spare_dogs += @teams.remove(index).dogs
   true
+}
+
+pub fn Service.set_held(edit self, index: Size, is_held: Bool) {
+  require index < @teams.size
+  claim @differs_only_in_holds(old self)
+  claim every k in 0..@teams.size {
+    @teams[k].is_held == (if k == index { is_held } else { (old @teams)[k].is_held })
+  }
+
+  @teams[index].set_held(is_held)
 }
 
 // ## Mail
@@ -287,13 +304,19 @@ pub fn Service.send(edit self, index: Size, leg: Leg, sled_index: Size) -> Bool 
   true
 }
 
+// A held team only runs out light to where the serum is.
 pub fn Service.send_light(edit self, index: Size, leg: Leg) -> Bool {
   require index < @teams.size
-  claim result == (old @teams)[index].can_set_out(leg, none)
+  spec sent = (old @teams)[index]
+  spec is_kept_home =
+    sent.is_held and sent.duty is :home and not (old self).has_serum_at(leg.far_end)
+  claim result == (sent.can_set_out(leg, none) and not is_kept_home)
   claim @posted == old @posted and @delivered == old @delivered
   claim if result { @has_sent(old self, index, leg, none) } else { identical(self, old self) }
   claim @waiting == old @waiting
 
+  is_held_at_home = @teams[index].is_held and @teams[index].duty is :home
+  if is_held_at_home and not @has_serum_at(leg.far_end) { return false }
   @teams[index].set_out(leg, none)
 }
 
@@ -366,6 +389,26 @@ spec fn Service.hitches_fairly_since(self, before: Service) -> Bool {
         and sled.brought_by != @teams[k].id
     }
   }
+}
+
+// A held team that has left home either has the serum, or is running light to where it stood.
+spec fn Service.respects_holds_of(self, before: Service) -> Bool {
+  @teams.size == before.teams.size and every k in 0..@teams.size {
+    if before.teams[k].is_held and before.teams[k].duty is :home and @teams[k].duty is not :home {
+      @teams[k].has_serum()
+        or (@teams[k].load is none
+          and any sled in before.waiting { sled.is_serum and sled.at == @teams[k].cabin() })
+    }
+  }
+}
+
+pub spec fn Service.differs_only_in_holds(self, before: Service) -> Bool {
+  (@now, @spare_dogs, @posted, @delivered)
+      == (before.now, before.spare_dogs, before.posted, before.delivered)
+    and (@swaps, @next_id) == (before.swaps, before.next_id)
+    and @waiting == before.waiting
+    and @teams.size == before.teams.size
+    and every k in 0..@teams.size { @teams[k].is_alike_but_for_hold(before.teams[k]) }
 }
 
 spec fn Service.copies_of(self, mail: Sled) -> Int {

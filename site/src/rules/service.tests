@@ -67,6 +67,17 @@ test "serum is six bags in the books, and no more can be posted until it's deliv
   expect service.serum() is none and service.post_serum(10, 30)
 }
 
+test "a held team runs out light only to where the serum stands" {
+  var service = Service()
+  expect service.form_team(10, 6)
+  service.set_held(0, true)
+  service.post(20, 10, 3)
+  expect not service.send_light(0, leg)
+  expect service.post_serum(20, 10)
+  expect not service.send_light(0, Leg { ..leg, far_end: 30 })
+  expect service.send_light(0, leg) and service.teams[0].is_held
+}
+
 // ## Reading a Service back
 
 // One team is on the trail, one is having its breather, and a sled stands at each end.

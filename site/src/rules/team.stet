@@ -26,7 +26,7 @@ Leg is Json
 Duty is Json
 
 // A team is named for its lead dog. `halt_left` is how much longer a swap will hold it up, and
-// `idle_for` counts the ticks since its rest ended.
+// `idle_for` counts the ticks since its rest ended. A team that `is_held` is being kept for serum.
 pub type Team {
   pub readonly id: TeamId,
   pub readonly home: CabinId,
@@ -39,6 +39,7 @@ pub type Team {
   pub readonly halt_left: Size = 0,
   pub readonly rest_left: Size = 0,
   pub readonly idle_for: Int = 0,
+  pub readonly is_held: Bool = false,
 }
   // No team is on the trail with some of its rest still to take.
   claim if @duty.is_running() { @rest_left == 0 and @run_left > 0 }
@@ -99,6 +100,7 @@ pub fn dogs_needed(miles: Miles) -> Dogs {
 pub fn Team.new(id: TeamId, home: CabinId, dogs: Dogs, lead_dog: Str) -> Team {
   claim (result.id, result.home, result.dogs) == (id, home, dogs) and result.lead_dog == lead_dog
   claim result.duty is :home and result.rest_left == 0 and result.load is none
+  claim not result.is_held
 
   Team { id, home, dogs, lead_dog, strength: full_strength(dogs) }
 }
@@ -161,6 +163,7 @@ fn Team.may_hitch(self, load: Sled?) -> Bool {
 
 pub fn Team.can_set_out(self, leg: Leg, load: Sled?) -> Bool {
   @is_ready() and @may_hitch(load) and match @duty {
+    :home if @is_held and load?.is_serum == false => false
     :home => is_within_reach(leg.miles, @dogs, bags_on(load))
     :away(came_by) => leg == came_by and run_ticks(leg.miles, @dogs, bags_on(load)) <= @strength
     :outbound(_) | :homebound(_) => false
@@ -198,7 +201,9 @@ pub fn Team.set_out(edit self, leg: Leg, load: Sled?) -> Bool {
   // A rested team that's strong enough is never refused a sled that it may take.
   spec run = run_ticks(leg.miles, old @dogs, bags_on(load))
   spec may_take = if load is some(sled) {
-    sled.at == (old self).cabin() and sled.brought_by != old @id
+    sled.at == (old self).cabin()
+      and sled.brought_by != old @id
+      and (sled.is_serum or not old @is_held or old @duty is not :home)
   }
 
   claim if old @rest_left == 0 and may_take {
@@ -222,7 +227,14 @@ pub fn Team.set_out(edit self, leg: Leg, load: Sled?) -> Bool {
   @duty = if @duty is :home { :outbound(leg) } else { :homebound(leg) }
   @run_left = run_ticks(leg.miles, @dogs, bags_on(load))
   (@load, @idle_for) = (load, 0)
+  if @has_serum() { @is_held = false }
   true
+}
+
+pub fn Team.set_held(edit self, is_held: Bool) {
+  claim @is_held == is_held and @is_alike_but_for_hold(old self)
+
+  @is_held = is_held
 }
 
 // Lets one tick pass. If that ends a run, it returns the sled that has come in.
@@ -380,11 +392,12 @@ pub fn swap_sleds(edit a: Team, edit b: Team) -> Bool {
 
 fn Team.turn_back(edit self, other: Team) {
   proved require @gains_by_turning_back(other)
-  claim @has_turned_back(old self)
+  claim @has_turned_back(old self) and @keeps_hold_until_serum(old self)
 
   :outbound(leg) = @duty else return
   @run_left = @run_back(leg, other.bags())
   (@duty, @load, @halt_left) = (:homebound(leg), other.load, swap_ticks)
+  if @has_serum() { @is_held = false }
 }
 
 // ## What the claims say
@@ -395,6 +408,7 @@ pub spec fn Team.has_set_out(self, before: Team) -> Bool {
   @is_same_team(before)
     and (before.rest_left, @halt_left, @strength) == (0, 0, before.strength)
     and @run_left == @leg_ticks(@bags())
+    and @keeps_hold_until_serum(before)
     and match before.duty {
       :home => @duty is :outbound(_) and @strength == full_strength(@dogs)
       :away(leg) => @duty == :homebound(leg)
@@ -402,9 +416,19 @@ pub spec fn Team.has_set_out(self, before: Team) -> Bool {
     }
 }
 
+// It has just been given a load, which ends its hold if that's serum, and otherwise doesn't.
+spec fn Team.keeps_hold_until_serum(self, before: Team) -> Bool {
+  @is_held == (before.is_held and not @has_serum())
+}
+
+pub spec fn Team.is_alike_but_for_hold(self, before: Team) -> Bool {
+  self == Team { ..before, is_held: @is_held }
+}
+
 // All that a tick does to a team. It stands for a swap, or it rests, or it runs.
 pub spec fn Team.is_one_tick_on(self, before: Team) -> Bool {
   @is_same_team(before)
+    and @is_held == before.is_held
     and if before.halt_left > 0 {
       self == Team { ..before, halt_left: before.halt_left - 1 }
     } else if before.is_running() {
@@ -477,6 +501,7 @@ spec fn Team.hastens_any_serum_of(self, other: Team) -> Bool {
 pub spec fn Team.has_swapped(self, before: Team) -> Bool {
   @is_same_team(before)
     and @has_turned_back(before)
+    and @keeps_hold_until_serum(before)
     and @strength == before.strength
     and @soonest_home() < before.soonest_home()
 }

@@ -185,3 +185,30 @@ test "an ordinary full sled is swapped halfway to a larger team too" {
   var (a, b) = serum_meeting(Sled { ..serum, is_serum: false }, 8, 20)
   expect swap_sleds(edit a, edit b)
 }
+
+test "a held team takes only serum from home, and that ends its hold" {
+  var team = Team(7, 10, 6, "Togo")
+  team.set_held(true)
+  expect not team.set_out(leg, mail) and team.is_held
+  expect team.set_out(leg, serum) and not team.is_held
+
+  // It can be held for the next run before it has finished this one.
+  team.set_held(true)
+  pass(edit team, 600)
+  expect team.duty is :away(_) and team.is_held
+}
+
+test "a held team that's away brings other mail home, and stays held" {
+  var team = Team(7, 10, 6, "Togo")
+  expect team.set_out(leg, mail)
+  team.set_held(true)
+  pass(edit team, 480 + breather)
+  expect team.set_out(leg, Sled { ..mail, at: 20 }) and team.is_held
+}
+
+test "a hold ends for the team that takes the serum in a swap, and not for the other" {
+  var (a, b) = serum_meeting(serum, 8, 20)
+  a.set_held(true)
+  b.set_held(true)
+  expect swap_sleds(edit a, edit b) and a.is_held and not b.is_held
+}
