@@ -7,6 +7,7 @@ import ./land/towns { Town }
 import ./office/clearance
 import ./office/dispatcher
 import ./office/routes { Routes }
+import ./office/serum { Run, SendRefusal }
 import ./rules/service { Service, is_sound_count }
 import ./rules/sled { Bags, CabinId, Sled, TeamId, most_bags }
 import ./rules/team { Dogs }
@@ -24,13 +25,14 @@ pub type Event = swapped(TeamId, TeamId) | delivered(Sled)
 
 // `received` has the bags that have reached each town. `share_moving` is how much of the mail has
 // lately been on the trail, and not waiting for dogs. `leaving` has the teams that are to stand
-// down.
+// down. `best_times` are in seconds.
 pub type World {
   pub readonly network: Network,
   pub readonly service: Service,
   pub readonly routes: Routes,
   pub readonly received: List<Int>,
   pub readonly share_moving: F32 = 1,
+  pub readonly best_times: Map<Run, Int> = Map(),
   leaving: Set<TeamId> = Set(),
   cabins_built: Int = 0,
   rng: random.Rng,
@@ -44,9 +46,14 @@ pub type World {
   // The books can't be started again, and an order about the map touches no dog and no bag.
   claim every method { @service.posted >= old @service.posted }
   claim every method { @service.delivered >= old @service.delivered }
-  claim every method except [tick, post_mail, form_team, lay_first_trails, stand_teams_down] {
-    @service == old @service
-  }
+  claim every method except [
+    tick,
+    post_mail,
+    send_serum,
+    form_team,
+    lay_first_trails,
+    stand_teams_down,
+  ] { @service == old @service }
   // No cabin goes from under a team or a sled, and no town's goes at all.
   claim @network.houses(@service)
   claim every town: Town { @network.is_open(town.cabin()) }
@@ -198,6 +205,24 @@ fn World.stand_teams_down(edit self) {
   }
 }
 
+pub fn World.send_serum(edit self, run: Run) {
+  spec has_route = (old @routes).next_trail(Town.ansel.cabin(), run.town.cabin()) is not none
+  claim succeeds == (has_route and (old @service).serum() is none)
+  claim if fails { identical(self, old self) }
+  claim @service.teams == old @service.teams
+  claim if succeeds {
+    @service.waiting.last() is some(sent)
+      and @service.waiting == old @service.waiting + [sent]
+      and (sent.is_serum, sent.bags, sent.posted_at) == (true, 6, @service.now)
+      and (sent.at, sent.to) == (Town.ansel.cabin(), run.town.cabin())
+  }
+
+  (from, to) = (serum.depot.cabin(), run.town.cabin())
+  if @service.serum() is not none { fail SendRefusal.already_out }
+  if @routes.next_trail(from, to) is none { fail SendRefusal.no_route }
+  _ = @service.post_serum(from, to)
+}
+
 fn World.replan(edit self) {
   @routes = Routes(@network, @service.teams, Town.all.map(town => town.cabin()))
 }
@@ -212,6 +237,7 @@ pub fn World.tick(edit self) -> List<Event> {
   for (a, b) in dispatcher.arrange_swaps(edit @service, @routes) { events.push(:swapped(a, b)) }
   for sled in @service.deliver() {
     @received[sled.to] += sled.bags
+    if serum.run_of(sled) is some(run) { @record(run, serum.seconds_out(sled, @service.now)) }
     events.push(:delivered(sled))
   }
 
@@ -227,6 +253,10 @@ pub fn World.tick(edit self) -> List<Event> {
 
   @measure()
   events
+}
+
+fn World.record(edit self, run: Run, seconds: Int) {
+  @best_times[run] = min(@best_times.get(run) else seconds, seconds)
 }
 
 fn World.sweep(edit self) {
@@ -249,8 +279,9 @@ fn World.post_mail(edit self) {
   }
 }
 
+// Serum isn't counted.
 fn World.sleds_between(self, from: CabinId, to: CabinId) -> Int {
-  @service.sleds().count(sled => sled.from == from and sled.to == to)
+  @service.sleds().count(sled => sled.from == from and sled.to == to and not sled.is_serum)
 }
 
 fn World.measure(edit self) {
@@ -271,6 +302,7 @@ pub data SavedWorld {
   leaving: Set<TeamId>,
   cabins_built: Int,
   rng_state: (u64, u64, u64, u64),
+  best_times: Map<Run, Int> = Map(),
 }
 
 SavedWorld is Json
@@ -284,6 +316,7 @@ pub fn World.saved(self) -> SavedWorld {
     leaving: @leaving,
     cabins_built: @cabins_built,
     rng_state: @rng.stand_in(),
+    best_times: @best_times,
   }
 }
 
@@ -291,13 +324,24 @@ pub fn World.saved(self) -> SavedWorld {
 pub fn World.restore(saved: SavedWorld) -> World? {
   claim if result is some(world) { world.service == saved.service }
 
-  SavedWorld { service, received, share_moving, leaving, cabins_built, .. } = saved
+  SavedWorld { service, received, share_moving, best_times, leaving, cabins_built, .. } = saved
   rng = try random.Rng.from_stand_in(saved.rng_state)
   network = try Network.restore(saved.network)
   if not network.has_place_for(service) or not has_every_town(network) { return none }
 
   routes = Routes(network, service.teams, Town.all.map(town => town.cabin()))
-  world = World { network, service, routes, received, share_moving, leaving, cabins_built, rng }
+  world = World {
+    network,
+    service,
+    routes,
+    received,
+    share_moving,
+    best_times,
+    leaving,
+    cabins_built,
+    rng,
+  }
+
   if world.is_sound() { world } else { none }
 }
 
@@ -313,6 +357,7 @@ fn World.is_sound(self) -> Bool {
     and @received.size == Town.all.size
     and @received.all(is_sound_count)
     and @received.sum() == @service.delivered
+    and @best_times.values().all(is_sound_count)
     and @service.teams.all(team => @teams_at(team.home) <= most_teams_at_a_cabin)
     and @service.sleds().all(sled => @is_town_mail(sled))
     and @service.teams.all(team => {
@@ -325,4 +370,5 @@ fn World.is_town_mail(self, sled: Sled) -> Bool {
   [sled.from, sled.to].all(end => towns.town_at(end) is not none)
     and sled.from != sled.to
     and @sleds_between(sled.from, sled.to) <= most_sleds_between_towns
+    and (not sled.is_serum or (sled.from, sled.bags) == (serum.depot.cabin(), most_bags))
 }

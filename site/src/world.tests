@@ -1,4 +1,5 @@
 import ./office/postmaster
+import ./rules/team { Team }
 
 fn run(edit world: World, seconds: Int) {
   for _ in 0..seconds * ticks_per_second { _ = world.tick() }
@@ -79,6 +80,7 @@ type Order =
   | form_team(u8, Dogs)
   | stand_down(u8)
   | ask_postmaster
+  | send_serum(Run)
 
 fn pick(ids: [Int], number: u8) -> Int? { ids.get(Int(number) % max(ids.size, 1)) }
 
@@ -87,6 +89,7 @@ fn obey(edit world: World, order: Order) {
   match order {
     :wait(_) => {}
     :ask_postmaster => postmaster.give_order(edit world)
+    :send_serum(run) => world.send_serum(run)
     :build_cabin(x, y) => _ = world.build_cabin(vec2(F32(x), F32(y)))
     :build_on_trail(k) => {
       path = copy world.network.trail(pick(trails, k) else return).path
@@ -117,7 +120,7 @@ fn expect_all_on_the_map(world: World) {
 fn tick_watchfully(edit world: World) {
   (before, received) = (copy world.service, copy world.received)
   events = world.tick()
-  expect_no_swap_missed(world.service)
+  expect_no_swap_missed(world)
   expect_new_mail_is_deliverable(world, before)
   expect_loads_follow_their_routes(world, before)
   for town in Town.all {
@@ -134,10 +137,19 @@ fn tick_watchfully(edit world: World) {
 }
 
 // Teams are level for just one tick, so a pair that's still worth swapping has missed its chance.
-fn expect_no_swap_missed(service: Service) {
-  for a in service.teams.filter(team => team.load is not none) {
-    expect not service.teams.any(b => team.is_worth_swapping(a, b))
+// Only a team that serum is waiting for may pass one up.
+fn expect_no_swap_missed(world: World) {
+  for a in world.service.teams.filter(team => team.load is not none) {
+    for b in world.service.teams.filter(b => team.is_worth_swapping(a, b)) {
+      expect [a, b].any(team => is_bound_for_serum(team, world))
+    }
   }
+}
+
+// The serum may have left in this very tick, behind another team.
+fn is_bound_for_serum(team: Team, world: World) -> Bool {
+  sent = world.service.serum() else return false
+  sent.at == team.cabin() and world.routes.trail_for(sent) == team.leg()?.trail
 }
 
 fn expect_new_mail_is_deliverable(world: World, before: Service) {
@@ -177,7 +189,7 @@ fn reloaded(world: World) -> World {
 fn expect_alike(a: World, b: World) {
   expect (a.network.cabins, a.network.trails) == (b.network.cabins, b.network.trails)
   expect (a.service, a.routes, a.leaving) == (b.service, b.routes, b.leaving)
-  expect (a.received, a.share_moving) == (b.received, b.share_moving)
+  expect (a.received, a.share_moving, a.best_times) == (b.received, b.share_moving, b.best_times)
   expect (a.cabins_built, a.rng.stand_in()) == (b.cabins_built, b.rng.stand_in())
 }
 
