@@ -10,7 +10,7 @@ import ./office/routes { Routes }
 import ./office/serum { Run, SendRefusal }
 import ./rules/service { Service, is_sound_count }
 import ./rules/sled { Bags, CabinId, Sled, TeamId, most_bags }
-import ./rules/team { Dogs }
+import ./rules/team { Dogs, Team, is_within_reach }
 
 pub const ticks_per_second = 60
 pub const most_teams_at_a_cabin = 6
@@ -53,7 +53,11 @@ pub type World {
     form_team,
     lay_first_trails,
     stand_teams_down,
-  ] { @service == old @service }
+  ] { @service.differs_only_in_holds(old @service) }
+  // No team is held while it's to stand down, or while its cabin is closing.
+  claim every team in @service.teams {
+    if team.is_held { may_hold(team, @network, @leaving) }
+  }
   // No cabin goes from under a team or a sled, and no town's goes at all.
   claim @network.houses(@service)
   claim every town: Town { @network.is_open(town.cabin()) }
@@ -142,6 +146,47 @@ pub fn World.trail_lacking_team(self, sled: Sled) -> TrailId? {
   if has_team { none } else { trail }
 }
 
+// A held team that could take a waiting sled on, if no other could. One that lives there comes
+// first.
+pub fn World.team_to_release(self, sled: Sled) -> read Team? {
+  if sled.is_serum { return none }
+  trail = try @routes.trail_for(sled)
+  var found: read Team? = none
+  for team in @service.teams {
+    if not dispatcher.is_team_for(team, sled, trail, @network) { continue }
+    if not team.is_held { return none }
+    if found is none or team.home == sled.at { found = team }
+  }
+
+  found
+}
+
+pub fn World.can_hold(self, team: Team) -> Bool { may_hold(team, @network, @leaving) }
+
+fn may_hold(team: Team, network: Network, leaving: Set<TeamId>) -> Bool {
+  not leaving.has(team.id) and network.cabins.get(team.home)?.is_closing == false
+}
+
+// The cabins on a run's way that have no held team ready and able to take the serum onward, in
+// order. It's none if there's no way.
+pub fn World.cabins_unready_for(self, run: Run) -> List<CabinId>? {
+  var at = serum.depot.cabin(), unready = List<CabinId>()
+  while at != run.town.cabin() {
+    leg = @network.leg(try @routes.next_trail(at, run.town.cabin()), at)
+    is_ready = @service.teams.any(team => {
+      team.is_held
+        and team.home == at
+        and team.is_fresh()
+        and is_within_reach(leg.miles, team.dogs, most_bags)
+    })
+
+    if not is_ready { unready.push(at) }
+    at = leg.far_end
+  }
+
+  unready
+}
+
 // Whether mail can get from this town to any other.
 pub fn World.is_served(self, town: Town) -> Bool { not @correspondents(town).is_empty() }
 
@@ -171,6 +216,7 @@ pub fn World.close_trail(edit self, id: TrailId) {
 // A town's post office can't be closed.
 pub fn World.set_cabin_closing(edit self, id: CabinId, is_closing: Bool) {
   if towns.town_at(id) is not none { return }
+  if is_closing { @release(team => team.home == id) }
   @network.set_cabin_closing(id, is_closing)
   @replan()
 }
@@ -191,7 +237,26 @@ pub fn World.form_team(edit self, home: CabinId, dogs: Dogs) -> Bool {
 
 // A team that's leaving finishes its round and its rest, and then its dogs become spare.
 pub fn World.set_leaving(edit self, id: TeamId, is_leaving: Bool) {
-  if is_leaving { @leaving.add(id) } else { _ = @leaving.swap_remove(id) }
+  if is_leaving {
+    @release(team => team.id == id)
+    @leaving.add(id)
+  } else {
+    _ = @leaving.swap_remove(id)
+  }
+}
+
+// Does nothing to a team that can't be held.
+pub fn World.set_held(edit self, id: TeamId, is_held: Bool) {
+  index = @service.teams.find_where(team => team.id == id) else return
+  if @can_hold(@service.teams[index]) { @service.set_held(index, is_held) }
+}
+
+pub fn World.release_all(edit self) { @release(_ => true) }
+
+fn World.release(edit self, is_wanted: fn(Team) -> Bool) {
+  for index in 0..@service.teams.size {
+    if is_wanted(@service.teams[index]) { @service.set_held(index, false) }
+  }
 }
 
 fn World.stand_teams_down(edit self) {
@@ -328,6 +393,9 @@ pub fn World.restore(saved: SavedWorld) -> World? {
   rng = try random.Rng.from_stand_in(saved.rng_state)
   network = try Network.restore(saved.network)
   if not network.has_place_for(service) or not has_every_town(network) { return none }
+  if service.teams.any(team => team.is_held and not may_hold(team, network, leaving)) {
+    return none
+  }
 
   routes = Routes(network, service.teams, Town.all.map(town => town.cabin()))
   world = World {

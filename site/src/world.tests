@@ -81,6 +81,9 @@ type Order =
   | stand_down(u8)
   | ask_postmaster
   | send_serum(Run)
+  | hold(u8, Bool)
+  | hold_all_at(u8)
+  | release_all
 
 fn pick(ids: [Int], number: u8) -> Int? { ids.get(Int(number) % max(ids.size, 1)) }
 
@@ -90,6 +93,12 @@ fn obey(edit world: World, order: Order) {
     :wait(_) => {}
     :ask_postmaster => postmaster.give_order(edit world)
     :send_serum(run) => world.send_serum(run)
+    :hold(k, is_held) =>
+      world.set_held(pick(world.service.teams.map(team => team.id), k) else return, is_held)
+    :hold_all_at(k) => for team in copy world.service.teams {
+      if team.home == pick(cabins, k) { world.set_held(team.id, true) }
+    }
+    :release_all => world.release_all()
     :build_cabin(x, y) => _ = world.build_cabin(vec2(F32(x), F32(y)))
     :build_on_trail(k) => {
       path = copy world.network.trail(pick(trails, k) else return).path

@@ -1,5 +1,5 @@
 // A postmaster who plays the game for someone who would rather watch. She uses just the orders that
-// the player has.
+// the player has, and leaves serum and held teams to the player.
 import shading { Vec2, direction }
 import ../land/network { Network, TrailId }
 import ../land/path { Path }
@@ -48,7 +48,7 @@ fn find_a_team_for(id: TrailId, edit world: World) -> Bool {
     if world.form_team(end, team_size_for(end, world.network)) { return true }
   }
 
-  teams = world.service.teams.filter(team => ends.has(team.home))
+  teams = world.service.teams.filter(team => ends.has(team.home) and not team.is_held)
   if teams.min_by(team => team.dogs) is some(smallest) { world.set_leaving(smallest.id, true) }
   false
 }
@@ -56,14 +56,18 @@ fn find_a_team_for(id: TrailId, edit world: World) -> Bool {
 // A team that has had nothing to do for a while, at a cabin that can spare it.
 fn surplus_team(world: World) -> TeamId? {
   world.service.teams.first_where(team => {
-    team.duty is :home and team.idle_for > longest_idle and can_spare_a_team(team.home, world)
+    team.duty is :home
+      and not team.is_held
+      and team.idle_for > longest_idle
+      and can_spare_a_team(team.home, world)
   })?.id
 }
 
 // A cabin that's off the network needs no teams, unless it lies between two towns.
 fn can_spare_a_team(cabin: CabinId, world: World) -> Bool {
   towns_in_reach = Town.all.count(town => miles_by_trail(cabin, town.cabin(), world) is not none)
-  world.teams_at(cabin) > fewest_teams or (towns_in_reach < 2 and not is_connected(cabin, world))
+  working = world.service.teams.count(team => team.home == cabin and not team.is_held)
+  working > fewest_teams or (towns_in_reach < 2 and not is_connected(cabin, world))
 }
 
 // The cabin that most needs another team, if any does.

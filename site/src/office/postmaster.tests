@@ -185,3 +185,23 @@ test "whenever the player closes the cabins, she delivers their mail and reaches
   manage(edit world, minutes_later)
   expect_recovery_from_closing_every_cabin(edit world)
 }
+
+// ## Held teams
+
+test "she stands down no held team to make room, even where mail is stuck for want of a bed" {
+  set_time_limit(5m)
+  var world = opening(1200)
+  fill_with_small_teams(edit world, world.network.trails.keys()[11])
+  small = world.service.teams.filter(team => team.dogs == 4).map(team => team.id)
+  for id in small { world.set_held(id, true) }
+  manage(edit world, 5)
+  expect small.size == 12 and not stuck_mail(world).is_empty()
+  expect world.service.teams.filter(team => team.is_held).map(team => team.id) == small
+}
+
+test "she doesn't count held teams when she asks whether a cabin can spare one" {
+  var world = World(1)
+  expect world.form_team(0, 6) and can_spare_a_team(0, world)
+  world.set_held(world.service.teams[0].id, true)
+  expect not can_spare_a_team(0, world)
+}

@@ -113,6 +113,8 @@ pub fn Team.is_running(self) -> Bool { @duty.is_running() }
 
 pub fn Team.is_ready(self) -> Bool { not @is_running() and @rest_left == 0 }
 
+pub fn Team.is_fresh(self) -> Bool { @duty is :home and @is_ready() }
+
 pub fn Team.bags(self) -> Bags { bags_on(@load) }
 
 pub fn Team.has_serum(self) -> Bool { @load?.is_serum == true }
