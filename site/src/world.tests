@@ -132,6 +132,8 @@ fn tick_watchfully(edit world: World) {
   expect_no_swap_missed(world)
   expect_new_mail_is_deliverable(world, before)
   expect_loads_follow_their_routes(world, before)
+  expect_serum_to_go_first(world, before)
+  expect_holds_to_be_kept(world, before)
   for town in Town.all {
     bags = events.sum(event => match event {
       :delivered(sled) if sled.at == town.cabin() => Int(sled.bags)
@@ -178,6 +180,57 @@ fn expect_loads_follow_their_routes(world: World, before: Service) {
     expect world.routes.trail_for(sled) == leg.trail
     expect not world.network.trail(leg.trail).is_closing
     expect not world.network.cabin(team.cabin()).is_closing
+  }
+}
+
+// The teams that left a cabin in the last tick, each as it was before and as it is now.
+fn departures(world: World, before: Service) -> List<(Team, Team)> {
+  world.service.teams.filter(team => team.is_running()).filter_map(team => {
+    was = try before.teams.first_where(it => it.id == team.id and not it.is_running())
+    (was, team)
+  })
+}
+
+// Whether a team that has just left could have gone with the serum instead. Leaving costs nothing.
+fn could_have_taken(sent: Sled, was: Team, team: Team, world: World) -> Bool {
+  leg = world.network.leg(world.routes.trail_for(sent) else return false, team.home)
+  run = 12 * leg.miles + 48 * leg.miles / team.dogs
+  was.cabin() == sent.at and sent.brought_by != team.id and match was.duty {
+    :away(came_by) => came_by == leg and run <= team.strength
+    else => run + 12 * leg.miles <= team.strength
+  }
+}
+
+fn expect_serum_to_go_first(world: World, before: Service) {
+  sent = world.service.serum() else return
+  left = departures(world, before)
+  rivals = left.filter(((was, team)) => could_have_taken(sent, was, team, world))
+  if world.service.waiting.has(sent) { expect rivals.is_empty() }
+  if left.first_where(((_, team)) => team.has_serum()) is some((taker, _)) {
+    expect rivals.all(((was, _)) => (was.dogs, was.is_held) <= (taker.dogs, taker.is_held))
+  }
+
+  // However it changes teams on a trail, it's never due in later than it was.
+  (some(was), some(now)) = (
+    before.teams.first_where(team => team.has_serum()),
+    world.service.teams.first_where(
+      team => team.has_serum() and team.load?.at == before.serum()?.at
+    ),
+  ) else return
+  (due, was_due) = (now.halt_left + now.run_left, was.halt_left + was.run_left - 1)
+  expect if now.id == was.id { due == was_due } else { due < was_due }
+}
+
+fn expect_holds_to_be_kept(world: World, before: Service) {
+  for (was, team) in departures(world, before) {
+    if not was.is_held or was.duty is not :home or team.has_serum() { continue }
+    expect team.load is none and is_bound_for_serum(team, world)
+  }
+
+  for was in before.teams {
+    team = world.service.teams.first_where(team => team.id == was.id)
+    has_taken_serum = team?.has_serum() == true and not was.has_serum()
+    expect (team?.is_held == true) == (was.is_held and not has_taken_serum)
   }
 }
 
@@ -255,6 +308,31 @@ test "the office does its work while the busiest trail and then a cabin are clos
   ])
 }
 
+// Generated orders seldom have serum out among many holds, so these are mostly about the two.
+fn racing_orders(seed: Int) -> List<Order> {
+  var rng = random.new(seed), orders = List<Order>()
+  for _ in 0..25 {
+    (a, b) = (u8(rng.below(256)), u8(rng.below(256)))
+    orders.push(match rng.below(10) {
+      0 => :hold_all_at(a)
+      1 | 2 => :hold(a, b % 3 > 0)
+      3 | 4 | 5 => :stand_down(a)
+      6 | 7 => :form_team(a, team.team_sizes[b % 3])
+      8 => if b < 64 { :close_trail(a) } else { :build_trail(a, b) }
+      else => if b < 64 { :set_closing(a, true) } else { :release_all }
+    })
+
+    orders.extend([:send_serum(Run.all[a % 2]), :wait(b % 12)])
+  }
+
+  orders
+}
+
+test "with serum always out and teams on hold, it goes first and the holds are kept" (seed: u16) {
+  set_time_limit(5m)
+  play_carelessly(racing_orders(seed))
+}
+
 // ## Saving
 
 test "whatever the player does, a world that's reloaded at each step goes on as one that isn't" (
@@ -289,6 +367,10 @@ type Flaw =
   | missing_town_count
   | no_next_name
   | no_share
+  | serum_from_elsewhere
+  | negative_best_time
+  | held_team_leaving
+  | held_team_at_closing_cabin
 
 test "a saved world that breaks a rule is refused" {
   var world = World(1)
@@ -312,6 +394,16 @@ test "a saved world that breaks a rule is refused" {
     :missing_town_count => saved.received.truncate(6)
     :no_next_name => saved.cabins_built = -1
     :no_share => saved.share_moving = F32.nan()
+    :serum_from_elsewhere => expect saved.service.post_serum(1, 2)
+    :negative_best_time => saved.best_times[:ravensby] = -1
+    :held_team_leaving => {
+      saved.service.set_held(0, true)
+      saved.leaving.add(saved.service.teams[0].id)
+    }
+    :held_team_at_closing_cabin => {
+      saved.service.set_held(saved.service.teams.size - 1, true)
+      if edit saved.network.cabins.get(9) is some(moose_lick) { moose_lick.is_closing = true }
+    }
   }
 
   expect World.restore(saved) is none
