@@ -1,4 +1,5 @@
 import shading { vec2 }
+import ./rules/sled { Sled }
 import ./ui/reports
 
 fn reloaded(valley: Valley) -> Valley {
@@ -130,7 +131,7 @@ fn expect_to_play(take valley: Valley, seconds: Int) {
 
 test "a save with any one number changed is refused, or can be played" {
   set_time_limit(10m)
-  text = busy_valley(10).save()
+  text = (if each(true, false) { busy_valley(10) } else { racing_valley() }).save()
   var opened = 0, refused = 0
   for (from, to) in numbers_in(text) {
     for number in other_numbers(text[from..to]) {
@@ -144,6 +145,60 @@ test "a save with any one number changed is refused, or can be played" {
   }
 
   expect opened > 100 and refused > 100
+}
+
+// ## Serum and holds
+
+// Serum has once been to Tamarack. Now some is on its way to Ravensby with three other sleds from
+// Port Ansel, and a team is held.
+fn racing_valley() -> Valley {
+  var valley = Valley(1)
+  valley.world.send_serum(:tamarack)
+  while valley.world.service.serum() is not none { valley.advance(0.1) }
+  while valley.world.service.sleds().count(it => (it.from, it.to) == (0, 1)) < 3 {
+    valley.advance(0.1)
+  }
+
+  valley.world.send_serum(:ravensby)
+  valley.world.set_held(valley.world.service.teams[14].id, true)
+  valley
+}
+
+test "a run that's reloaded on the way, and its result, are tick for tick as with no reload" {
+  var steady = racing_valley()
+  steady.advance(each(0.0, 20.0))
+  var again = reloaded(steady)
+  expect again.world.service.serum() is not none and again.world.service.teams[14].is_held
+  for _ in 0..120 * ticks_per_second {
+    expect again.advance(1.0 / ticks_per_second) == steady.advance(1.0 / ticks_per_second)
+    expect again.world.service == steady.world.service
+  }
+
+  expect again.world.best_times.size == 2 and again.save() == steady.save()
+}
+
+test "a save with two sleds of serum, or a short one, or a best time below zero, is refused" {
+  valley = racing_valley()
+  text = valley.save()
+  sent = valley.world.service.serum() else panic("it has just been sent")
+  best = valley.world.best_times.get(:tamarack) else panic("it has been there")
+
+  // Only labels and addresses are changed, so the books still balance.
+  full = valley.world.service.sleds()
+      .first_where(it => (it.from, it.bags, it.is_serum) == (0, 6, false))
+    else panic("Port Ansel has posted a full sled")
+  short = valley.world.service.sleds().first_where(it => it.from == 0 and it.bags < 6)
+    else panic("Port Ansel has posted a smaller one")
+  unlabeled = text.replace(json.encode(sent), json.encode(Sled { ..sent, is_serum: false, to: 3 }))
+  expect Valley.restore(unlabeled) is not none
+  expect Valley.restore(labeled_as_serum(full, unlabeled)) is not none
+  expect Valley.restore(labeled_as_serum(full, text)) is none
+  expect Valley.restore(labeled_as_serum(short, unlabeled)) is none
+  expect Valley.restore(text.replace("[\"tamarack\",{best}]", "[\"tamarack\",-1]")) is none
+}
+
+fn labeled_as_serum(sled: Sled, text: Str) -> Text {
+  text.replace(json.encode(sled), json.encode(Sled { ..sled, is_serum: true }))
 }
 
 // ## Large saves and old ones
@@ -182,6 +237,8 @@ const first_version: [u8] = embed "golden/first_version.json"
 test "a save from the first version still opens, with trails of the same length" {
   valley = Valley.restore(first_version.utf8_lossy()) else panic("it was refused")
   expect valley.world.service.teams.size == 24
+  expect valley.world.service.serum() is none and valley.world.best_times.is_empty()
+  expect not valley.world.service.teams.any(team => team.is_held)
   expect valley.world.network.trails.values().map(it => it.miles)
     == [39, 46, 47, 54, 37, 44, 38, 34, 44]
 }
