@@ -1,6 +1,7 @@
 // The sentences that say what's going on.
 import ../land/network { Trail }
 import ../land/towns { Town }
+import ../office/serum { Run, SendRefusal }
 import ../rules/sled { CabinId, Sled }
 import ../rules/team { Miles, Team, dogs_needed }
 import ../world { World, ticks_per_second }
@@ -17,9 +18,11 @@ pub fn team_name(team: Team) -> Text { "{team.lead_dog}'s team of {team.dogs}" }
 
 pub fn team_status(team: Team, world: World) -> Text {
   place = world.network.cabin(team.cabin()).name
-  load = if team.load is none { "light" } else { "with {team.bags().with_noun("bag", "bags")}" }
+  cargo = if team.has_serum() { "the serum" } else { team.bags().with_noun("bag", "bags") }
+  load = if team.load is none { "light" } else { "with {cargo}" }
   rest = "{team.rest_left.ceil_div(ticks_per_second)} s to go"
   match team.duty {
+    :home if team.is_ready() and team.is_held => "Held for serum"
     :home if team.is_ready() => "Fresh and ready"
     :home => "Asleep, {rest}"
     :outbound(_) => "To {place} {load}"
@@ -31,7 +34,8 @@ pub fn team_status(team: Team, world: World) -> Text {
 }
 
 pub fn sled_title(sled: Sled, world: World) -> Text {
-  "{sled.bags.with_noun("bag", "bags")} for {world.network.cabin(sled.to).name}"
+  cargo = if sled.is_serum { "Serum" } else { sled.bags.with_noun("bag", "bags") }
+  "{cargo} for {world.network.cabin(sled.to).name}"
 }
 
 pub fn sled_status(sled: Sled, world: World) -> Text {
@@ -46,6 +50,8 @@ fn waiting_status(sled: Sled, world: World) -> Text {
     "It's stranded at {place}, with no way to its town."
   } else if world.trail_lacking_team(sled) is not none {
     "It's stuck at {place}, where no team can take it on."
+  } else if world.team_to_release(sled) is not none {
+    "It's at {place}, where only a held team could take it on."
   } else {
     "It's waiting for fresh dogs at {place}."
   }
@@ -70,6 +76,19 @@ pub fn trail_summary(miles: Miles) -> Text {
   "{miles} miles, for teams of {dogs_needed(miles)} or more"
 }
 
+// ## Serum
+
+pub table send_refusal(refusal: SendRefusal, run: Run) -> Text {
+  :already_out | _ => "Serum is already out, and no more can be sent until it's delivered."
+  :no_route    | _ => "There's no route from Port Ansel to {run.town.title}."
+}
+
+pub fn run_result(run: Run, seconds: Int) -> Text {
+  "The serum reached {run.town.title} in {seconds} s: {run.verdict(seconds).words}."
+}
+
+// ## Cabins
+
 // A few words for a cabin's label, if it needs attention.
 pub fn trouble_at(id: CabinId, world: World) -> Text? {
   if is_stranded_at(id, world) { return "mail stranded" }
@@ -77,6 +96,7 @@ pub fn trouble_at(id: CabinId, world: World) -> Text? {
     return "mail stuck: needs a new team of {dogs_needed(trail.miles)}"
   }
 
+  if held_team_wanted_at(id, world) is not none { return "mail waiting: teams on hold" }
   if world.network.cabin(id).is_closing { return "closing" }
   if towns.town_at(id) is some(town) and not world.is_served(town) {
     return if world.received[id] > 0 { "cut off" } else { "no mail yet" }
@@ -106,6 +126,12 @@ pub fn advice(world: World) -> Text {
     if is_stranded_at(id, world) or stuck_trail_at(id, world) is not none {
       return advice_on_queue(id, world)
     }
+  }
+
+  for id, cabin in world.network.cabins {
+    team = held_team_wanted_at(id, world) else continue
+    home = world.network.cabin(team.home).name
+    return "Mail is waiting at {cabin.name}. Release {team_name(team)}, which is held at {home}."
   }
 
   slowest = world.network.cabins.keys().max_by(id => world.longest_wait_at(id))
@@ -163,6 +189,15 @@ fn stuck_trail_at(id: CabinId, world: World) -> read Trail? {
     if sled.at == id and world.trail_lacking_team(sled) is some(trail) {
       return world.network.trail(trail)
     }
+  }
+
+  none
+}
+
+// A held team without which some mail at this cabin can't go on.
+fn held_team_wanted_at(id: CabinId, world: World) -> read Team? {
+  for sled in world.service.waiting {
+    if sled.at == id and world.team_to_release(sled) is some(team) { return team }
   }
 
   none

@@ -427,3 +427,122 @@ test "however few the teams, every wait of a minute shows, and the advice names 
     expect_waits_to_show(world, watch)
   }
 }
+
+// ## Serum and holds
+
+const on_hold = "mail waiting: teams on hold"
+
+fn hold_all_at(home: CabinId, edit world: World) {
+  for team in copy world.service.teams {
+    if team.home == home { world.set_held(team.id, true) }
+  }
+}
+
+test "mail that only held teams could take is warned of, until they're released" {
+  var world = World(1)
+  (ansel, halfway_house) = (0, 7)
+  pass(edit world, 75 * ticks_per_second)
+  hold_all_at(ansel, edit world)
+  var fetched = Set<Int>()
+  for _ in 0..120 * ticks_per_second {
+    _ = world.tick()
+    expect trouble_at(ansel, world) != on_hold
+    for team in world.service.teams {
+      if team.home == halfway_house and team.load is some(sled) and sled.at == ansel {
+        fetched.add(sled.id)
+      }
+    }
+  }
+
+  expect fetched.size > 3
+  expect world.service.teams[..2].map(team => team_status(team, world))
+    == ["Held for serum", "Held for serum"]
+
+  hold_all_at(halfway_house, edit world)
+  pass(edit world, 120 * ticks_per_second)
+  sled = copy (world.service.waiting.first_where(it => it.at == ansel) else panic("some is there"))
+  expect trouble_at(ansel, world) == on_hold
+  expect advice(world)
+    == "Mail is waiting at Port Ansel. Release Nanook's team of 6, which is held at Port Ansel."
+  expect sled_status(sled, world) == "It's at Port Ansel, where only a held team could take it on."
+
+  world.release_all()
+  expect world.network.cabins.keys().all(id => trouble_at(id, world) != on_hold)
+  expect not advice(world).contains("Release")
+  pass(edit world, 4)
+  expect not world.service.waiting.has(sled)
+}
+
+// The trail from the relay to Port Ansel is too long for four dogs with more than two bags.
+test "the advice names a held team that could take the mail, and stuck or stranded mail comes first" {
+  var world = star(1, [], :nothing)
+  (ansel, relay) = (0, 7)
+  expect world.form_team(ansel, 4) and world.form_team(relay, 8)
+  for home in [ansel, relay] { hold_all_at(home, edit world) }
+  expect trouble_at(ansel, world) == on_hold
+  expect advice(world) == "Click Ravensby and give it some teams."
+  expect world.form_team(1, 8) and world.form_team(2, 8)
+  wanted = team_name(world.service.teams[1])
+  expect advice(world)
+    == "Mail is waiting at Port Ansel. Release {wanted}, which is held at Halfway House."
+
+  world.close_trail(world.routes.next_trail(2, ansel) else panic("they're joined"))
+  expect trouble_at(ansel, world) == "mail stranded" and advice(world).ends_with("draw it a trail.")
+}
+
+test "serum that a held team can take is no cause for a warning, and is named as serum" {
+  var world = World(1)
+  for home in [0, 7] { hold_all_at(home, edit world) }
+  world.send_serum(:ravensby)
+  expect trouble_at(0, world) is none
+  expect sled_title(world.service.waiting[0], world) == "Serum for Ravensby"
+  pass(edit world, 4)
+  expect team_status(world.service.teams[0], world) == "To Halfway House with the serum"
+}
+
+test "whichever teams are held, every sled that isn't warned of moves on" (
+  seed: u8,
+  sizes: [Dogs; 8],
+  held: [Bool; 8],
+  upset: Upset,
+) {
+  set_time_limit(5m)
+  var world = star(seed, List.filled_by(8, k => (Place.all[k / 2], sizes[k])), upset)
+  for k, team in copy world.service.teams { world.set_held(team.id, held[k]) }
+  pass(edit world, 90 * ticks_per_second)
+
+  // Whichever team the advice names, releasing it lifts the warning from some sled.
+  if advice(world).contains("Release") {
+    var freed = copy world
+    for team in world.service.teams {
+      words = "{team_name(team)}, which is held at {world.network.cabin(team.home).name}."
+      if advice(world).ends_with(words) { freed.set_held(team.id, false) }
+    }
+
+    expect world.service.waiting.any(sled => {
+      sled_status(sled, world).contains("held")
+        and sled_status(sled, freed).starts_with("It's waiting")
+    })
+  }
+
+  var unwarned = world.service.waiting.filter(sled => {
+    trouble_at(sled.at, world)?.starts_with("mail ") != true
+      or sled_status(sled, world).starts_with("It's waiting")
+  })
+
+  deadline = world.service.now + 30 * 60 * ticks_per_second
+  while not unwarned.is_empty() and world.service.now < deadline {
+    pass(edit world, ticks_per_second)
+    unwarned.retain(sled => world.service.waiting.has(sled))
+  }
+
+  expect unwarned.is_empty()
+}
+
+test "a run's result gives its town, its time and its verdict" {
+  expect [46, 45, 35].map(seconds => run_result(:ravensby, seconds)) == [
+    "The serum reached Ravensby in 46 s: late.",
+    "The serum reached Ravensby in 45 s: on time.",
+    "The serum reached Ravensby in 35 s: gold.",
+  ]
+}
