@@ -10,6 +10,7 @@
   --snow: #eef2ff;
   --frost: #aebbe6;
   --lamp: #ffcf7d;
+  --held: #ff9df5;
 }
 
 html, body { height: 100%; overflow: hidden; background: #16245a; }
@@ -102,7 +103,7 @@ canvas { position: fixed; inset: 0; width: 100%; height: 100%; touch-action: non
 
 /* The inspector */
 
-.inspector { top: 0.8rem; right: 0.8rem; width: 19.5rem; max-height: calc(100dvh - 10rem); overflow-y: auto; font-size: 13px; }
+.inspector { top: 0.8rem; right: 0.8rem; width: 21rem; max-height: calc(100dvh - 10rem); overflow-y: auto; font-size: 13px; }
 .inspector header { display: flex; justify-content: space-between; align-items: center; }
 .inspector h2 { margin: 0; font: 500 1.25rem/1.2 var(--font-heading); }
 .inspector p { margin: 0.4rem 0; color: var(--frost); }
@@ -110,10 +111,12 @@ canvas { position: fixed; inset: 0; width: 100%; height: 100%; touch-action: non
 .choices button { flex: 1; padding-inline: 0.3rem; font-size: 13px; }
 
 .teams { margin: 0; padding: 0; list-style: none; }
-.teams li { display: grid; grid-template-columns: 1fr 6rem auto; align-items: center; column-gap: 0.5rem; padding: 0.25rem 0; border-top: 1px solid var(--border); }
+.teams li { display: grid; grid-template-columns: 1fr 3rem auto auto; align-items: center; column-gap: 0.35rem; padding: 0.25rem 0; border-top: 1px solid var(--border); }
 .teams meter { width: 100%; }
 .teams button { grid-row: span 2; }
 .teams small { grid-column: span 2; color: var(--frost); font-size: 12px; }
+.teams .hold { width: 3.6rem; padding-inline: 0; font-size: 12px; }
+.teams .held .hold { background: var(--held); color: #2a0a2c; }
 .teams .leaving b { text-decoration: line-through; }
 
 /* A card that's opened from the map stays small, so that it hides little of it. */

@@ -218,7 +218,7 @@ test "a click on a cabin shows its teams, which can be added and stood down" {
   expect count_near(tab, bed + vec2(2.7, 0), 1, color => color.g > color.r + 25 and color.g > 175)
     > 0
 
-  tab.click(css(".teams button"))
+  tab.click(css(".teams .stand-down"))
   wait(200ms)
   expect tab.count(css(".teams li")) == 0
   tab.press("escape")

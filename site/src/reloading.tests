@@ -82,7 +82,7 @@ fn give(tab: BrowserTab, order: Order) {
     :close_a_cabin => press_on_card(tab, "Close this cabin")
     :keep_it_open => press_on_card(tab, "Keep this cabin open")
     :add_a_team => press_on_card(tab, "Add 4 dogs")
-    :stand_it_down => press_on_card(tab, css(".teams li:last-child button"))
+    :stand_it_down => press_on_card(tab, css(".teams li:last-child .stand-down"))
     :hire_the_postmaster => tab.click("Let the postmaster run things")
   }
 }
@@ -171,7 +171,7 @@ test "a long wait reads the same after a reload" {
   for cabin in tab.texts(css(".label button")) {
     open_card(tab, cabin)
     for k in 1..tab.count(css(".teams li")) {
-      tab.click(css(".teams li:nth-child({k + 1}) button"))
+      tab.click(css(".teams li:nth-child({k + 1}) .stand-down"))
     }
   }
 

@@ -35,7 +35,7 @@ view Card(title: Str, children: view()) {
   </aside>
 }
 
-data TeamRow { key id: TeamId, name: Text, status: Text, percent_strength: Int, is_leaving: Bool }
+data TeamRow { key id: TeamId, name: Text, status: Text, percent_strength: Int, is_leaving: Bool, is_held: Bool, can_hold: Bool }
 
 fn team_rows(home: CabinId, world: World) -> List<TeamRow> {
   world.service.teams.filter(team => team.home == home).map(team => TeamRow {
@@ -44,6 +44,8 @@ fn team_rows(home: CabinId, world: World) -> List<TeamRow> {
     status: reports.team_status(team, world),
     percent_strength: team.strength * 100 / full_strength(team.dogs),
     is_leaving: world.is_leaving(team.id),
+    is_held: team.is_held,
+    can_hold: world.can_hold(team),
   })
 }
 
@@ -152,11 +154,22 @@ view TrailCard(id: TrailId, at: Vec2) {
 }
 
 view TeamItem(row: TeamRow) {
-  <li class.leaving={row.is_leaving}>
+  verb = if row.is_held { "Release" } else { "Hold" }
+
+  <li class.leaving={row.is_leaving} class.held={row.is_held}>
     <b>{row.name}</b>
     <meter aria-label="Strength" min="0" max="100" value="{row.percent_strength}"></meter>
     <button
-      class="ghost icon small"
+      class="small hold"
+      aria-label="{verb} {row.name}"
+      disabled={not row.can_hold}
+      data-tip="A held team is kept fresh for serum"
+      on.click={session.set_held(row.id, not row.is_held)}
+    >
+      {verb}
+    </button>
+    <button
+      class="ghost icon small stand-down"
       aria-label="Stand down {row.name}"
       aria-pressed={row.is_leaving}
       data-tip="Stand down once it's home and rested"

@@ -122,6 +122,8 @@ pub fn set_leaving(team: TeamId, is_leaving: Bool) {
   order(it => it.world.set_leaving(team, is_leaving))
 }
 
+pub fn set_held(team: TeamId, is_held: Bool) { order(it => it.world.set_held(team, is_held)) }
+
 pub fn build_cabin(at: Vec2) {
   select(:cabin(order(it => it.world.build_cabin(at)))) catch refusal { explain(refusal) }
 }
