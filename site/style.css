@@ -124,6 +124,18 @@ canvas { position: fixed; inset: 0; width: 100%; height: 100%; touch-action: non
 .links { display: flex; flex-wrap: wrap; gap: 0.1rem 0.9rem; margin: 0.5rem 0 0; padding: 0; list-style: none; }
 .links button { color: var(--frost); font-size: 12px; }
 
+/* Serum */
+
+.masthead .serum-clock { display: flex; align-items: center; gap: 0.6rem; padding-right: 3px; color: var(--snow); font-variant-numeric: tabular-nums; box-shadow: 0 0 0 1px #ff6a5e; }
+.masthead .serum-clock button { margin: 0; background: var(--accent); }
+.serum-clock b { display: inline-block; min-width: 2.4em; font-size: 16px; }
+
+.runs :is(th, td) { height: auto; padding: 0.25rem 0.2rem 0; border: 0; background: none; box-shadow: none; font-size: 13px; }
+.runs .way td { padding: 0 0.2rem 0.35rem; border-bottom: 1px solid var(--border); color: var(--frost); font-size: 12px; white-space: normal; }
+.runs .way button { color: var(--lamp); font-size: inherit; }
+.runs .ready { color: #7fe6c3; }
+.holds { display: flex; justify-content: space-between; align-items: center; }
+
 /* Other controls, and small windows */
 
 .zoom { position: fixed; right: 0.3rem; bottom: 5.4rem; }
@@ -135,6 +147,10 @@ canvas { position: fixed; inset: 0; width: 100%; height: 100%; touch-action: non
   .ledger { flex-wrap: wrap; justify-content: space-between; column-gap: 0.8rem; }
   .balance { flex-basis: 45%; }
   .zoom { bottom: 9rem; }
+}
+
+@media (min-width: 621px) {
+  main:has(.inspector) .masthead { right: 22.3rem; }
 }
 
 @media (max-width: 620px) {

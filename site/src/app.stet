@@ -14,6 +14,7 @@ import ./ui/labels { Labels }
 import ./ui/ledger { Ledger }
 import ./ui/reports
 import ./ui/saving
+import ./ui/serum_runs { SerumClock }
 import ./ui/session
 
 // A hidden tab gets no frames, so the gap between two is limited.
@@ -109,6 +110,15 @@ view Overlay() {
       "Let the postmaster run things"
     </label>
     <button class="small" on.click={session.start_again()}>"Start again"</button>
+    <button
+      id="serum-runs"
+      class="small"
+      aria-expanded={session.shows_runs}
+      on.click={session.toggle_runs()}
+    >
+      "Serum runs"
+    </button>
+    <SerumClock/>
     <div role="status">
       if saving.has_failed {
         <p class="unsaved">"The valley isn't being saved, since this browser won't keep it."</p>

@@ -1,6 +1,7 @@
 // These tests hold teams and race serum on the page.
+import shading { vec2 }
 import test_tabs { BrowserTab, css, wait }
-import ./looking { blank_tab }
+import ./looking { blank_tab, drag }
 
 with test_tabs
 
@@ -39,4 +40,209 @@ test "a team is held and released on its card, and can't be held while it's to g
   expect count_held(tab) == 0 and tab.count(css(".hold:disabled")) == 3
   tab.click("Keep this cabin open")
   expect count_held(tab) == 0 and tab.count(css(".hold:disabled")) == 0
+}
+
+// ## The panel
+
+fn open_runs(tab: BrowserTab) {
+  if not tab.is_visible(css(".runs")) { tab.click("Serum runs") }
+}
+
+fn ways(tab: BrowserTab) -> List<Text> {
+  open_runs(tab)
+  tab.texts(css(".way"))
+}
+
+fn best_times(tab: BrowserTab) -> List<Text> {
+  open_runs(tab)
+  tab.texts(css(".runs td:nth-child(4)"))
+}
+
+fn holds(tab: BrowserTab) -> Text {
+  open_runs(tab)
+  tab.texts(css(".holds p"))[0]
+}
+
+fn clock(tab: BrowserTab) -> List<Text> { tab.texts(css("[role=timer]")) }
+
+// Each cabin is opened from the panel, which comes back when its card is put away.
+fn hold_teams_for_ravensby(tab: BrowserTab) {
+  open_runs(tab)
+  for cabin in ["Port Ansel", "Halfway House", "Birch Point"] {
+    tab.click(css(".way:nth-child(2) button", text: cabin))
+    tab.click("Add 8 dogs")
+    tab.click(css(".teams li:last-child .hold"))
+    tab.click("Put the card away")
+  }
+}
+
+// Plays at four times the pace, and pauses again.
+fn hurry(tab: BrowserTab, seconds: Int) {
+  tab.set_frame_rate(4)
+  tab.press("f")
+  wait(250ms * seconds)
+  tab.press("p")
+  tab.set_frame_rate(60)
+}
+
+fn is_near_the_middle(tab: BrowserTab, cabin: Str) -> Bool {
+  box = tab.bounding_box(css(".label", showing: cabin))
+  (box.x + box.width / 2 - 480).abs() < 200
+}
+
+const no_route = "No route from Port Ansel."
+
+test "three held teams take serum to Ravensby on time, and the panel follows it all" {
+  set_time_limit(10m)
+  tab = open_paused()
+  expect ways(tab) == [
+    "No held team ready at Port Ansel, Halfway House and Birch Point.",
+    "No held team ready at Port Ansel, Halfway House and Moose Lick.",
+    no_route,
+    no_route,
+    no_route,
+    no_route,
+  ]
+  expect tab.texts(css(".runs tbody tr:not(.way)")) == [
+    "Ravensby 45 s 35 s none Send",
+    "Tamarack 42 s 30 s none Send",
+    "Coldfoot 30 s 26 s none Send",
+    "Kettle Creek 70 s 50 s none Send",
+    "Wolverine 110 s 90 s none Send",
+    "Last Chance 110 s 75 s none Send",
+  ]
+
+  hold_teams_for_ravensby(tab)
+  expect ways(tab)[..2]
+    == ["A held team is ready at every cabin.", "No held team ready at Moose Lick."]
+  expect holds(tab) == "3 teams on hold" and tab.is_visible("17 spare")
+  expect tab.is_visible("57 mailbags") and clock(tab).is_empty()
+  tab.click("Send to Ravensby")
+  expect tab.is_visible("63 mailbags") and clock(tab) == ["Serum for Ravensby: 0 s"]
+
+  tab.click("Follow the serum")
+  expect tab.texts(css("aside h2")) == ["Serum for Ravensby"]
+  for key in ["+", "+"] { tab.press_in(css("canvas"), key) }
+  wait(3s)
+  expect is_near_the_middle(tab, "Port Ansel") and not is_near_the_middle(tab, "Ravensby")
+  hurry(tab, 42)
+  expect is_near_the_middle(tab, "Ravensby")
+  expect tab.texts(css(".toast")) == ["The serum reached Ravensby in 40 s: on time. ×"]
+  expect best_times(tab)[..2] == ["40 s", "none"] and holds(tab) == "0 teams on hold"
+  expect clock(tab).is_empty()
+}
+
+test "Send says why it's refused, and stranded serum arrives late once it has a trail" {
+  set_time_limit(10m)
+  tab = open_paused()
+  open_runs(tab)
+  tab.click("Send to Kettle Creek")
+  expect tab.is_visible("There's no route from Port Ansel to Kettle Creek.")
+  expect tab.is_visible("57 mailbags")
+
+  hold_teams_for_ravensby(tab)
+  tab.click("Send to Ravensby")
+  hurry(tab, 5)
+  open_card(tab, "Birch Point")
+  tab.press_in("Trail to Ravensby", "enter")
+  tab.click("Close this trail")
+  hurry(tab, 55)
+  expect tab.texts(css(".label", showing: "Halfway House")) == ["mail stranded Halfway House"]
+  expect clock(tab) == ["Serum for Ravensby: 60 s"] and ways(tab)[0] == no_route
+  tab.click("Send to Tamarack")
+  expect tab.is_visible("Serum is already out, and no more can be sent until it's delivered.")
+
+  drag(tab, [vec2(104, 48), vec2(126, 20)])
+  hurry(tab, 30)
+  expect tab.is_visible("The serum reached Ravensby in 88 s: late.")
+    and best_times(tab)[0] == "88 s"
+}
+
+test "Release all lifts the warning on mail that only held teams could take" {
+  set_time_limit(10m)
+  tab = open_paused()
+  for cabin in ["Port Ansel", "Halfway House"] {
+    open_card(tab, cabin)
+    for k in 1..=tab.count(css(".teams li")) { tab.click(css(".teams li:nth-child({k}) .hold")) }
+    hurry(tab, 120)
+    expect tab.texts(css(".teams small")).all(status => status == "Held for serum")
+  }
+
+  label = css(".label", showing: "Port Ansel")
+  expect tab.texts(label) == ["mail waiting: teams on hold Port Ansel"]
+  expect tab.has_text(css(".masthead"), "which is held at Port Ansel.")
+  expect holds(tab) == "5 teams on hold"
+  tab.click("Release all")
+  expect not tab.has_text(label, "on hold") and holds(tab) == "0 teams on hold"
+}
+
+test "holds, a run and best times outlast a reload, and Start again clears them" {
+  set_time_limit(10m)
+  tab = open_paused()
+  hold_teams_for_ravensby(tab)
+  tab.click("Send to Ravensby")
+  hurry(tab, 20)
+  for seconds in [22, 0] {
+    shown = (clock(tab), ways(tab), holds(tab), best_times(tab))
+    expect shown.0.size == 1 and shown.2 == "1 team on hold"
+    tab.reload()
+    wait(40ms)
+    expect (clock(tab), ways(tab), holds(tab), best_times(tab)) == shown
+    if seconds == 0 { break }
+
+    hurry(tab, seconds)
+    expect best_times(tab)[0] == "40 s"
+    tab.click("Send to Tamarack")
+    open_card(tab, "Moose Lick")
+    tab.click(css(".teams li:last-child .hold"))
+  }
+
+  tab.click("Start again")
+  tab.click("Yes, start again")
+  expect clock(tab).is_empty() and holds(tab) == "0 teams on hold" and best_times(tab)[0] == "none"
+}
+
+// ## With only a keyboard, on a phone
+
+// Tabs on until a control has the focus, checks that it's in the window, and presses it.
+fn tab_to_and_press(tab: BrowserTab, label: Str) {
+  for _ in 0..60 {
+    if tab.count(css("button:focus")) == 1 and tab.is_focused(label) { break }
+    tab.press("tab")
+  }
+
+  box = tab.bounding_box(css("button:focus"))
+  expect tab.is_focused(label)
+  expect box.x >= 0 and box.x + box.width <= 390 and box.y >= 0 and box.y + box.height <= 780
+  tab.press("enter")
+}
+
+test "at 390 by 780, the keys alone can hold, release, send and follow, with the clock in sight" {
+  set_time_limit(10m)
+  tab = open_paused()
+  tab.resize(390, 780)
+  wait(40ms)
+  tab.press("s")
+  expect tab.is_focused(css("aside")) and not tab.overflows_horizontally(css(".runs"))
+  tab.press_in(css(".way:nth-child(2) button", text: "Port Ansel"), "enter")
+  tab_to_and_press(tab, "Hold Togo's team of 6")
+  expect count_held(tab) == 1 and not tab.overflows_horizontally(css("aside"))
+
+  tab.press("escape")
+  expect tab.is_focused(css("aside")) and holds(tab) == "1 team on hold"
+  tab_to_and_press(tab, "Release all")
+  expect holds(tab) == "0 teams on hold"
+  tab_to_and_press(tab, "Send to Tamarack")
+  tab_to_and_press(tab, "Send to Last Chance")
+  expect not tab.bounding_box(css(".serum-clock")).overlaps(tab.bounding_box(css("aside")))
+
+  tab.press("escape")
+  expect tab.count(css("aside")) == 0 and tab.is_focused("Serum runs")
+  tab_to_and_press(tab, "Follow the serum")
+  expect tab.texts(css("aside h2")) == ["Serum for Tamarack"]
+
+  tab.press("?")
+  expect tab.has_text(css("dialog"), "races serum from Port Ansel")
+  expect tab.has_text(css("dialog"), "Hold a team")
+    and not tab.overflows_horizontally(css("dialog"))
 }

@@ -5,11 +5,12 @@ import widgets/shortcuts { Command }
 import ../valley { Pace }
 import ./session
 
-type Order = pause | faster | put_away | help
+type Order = pause | faster | serum_runs | put_away | help
 
 const commands: List<Command<Order>> = [
   Command { id: :pause, label: "Pause, or carry on", keys: "p" },
   Command { id: :faster, label: "Hurry, or slow down", keys: "f" },
+  Command { id: :serum_runs, label: "Serum runs", keys: "s" },
   Command { id: :put_away, label: "Put the card away, or stop drawing", keys: "escape" },
   Command { id: :help, label: "How it works", keys: "?" },
 ]
@@ -22,8 +23,9 @@ pub fn press_key(event: KeyEvent) {
   match order {
     :pause => toggle_pace(:paused)
     :faster => toggle_pace(:fast)
+    :serum_runs => session.toggle_runs()
     :put_away => {
-      session.select(none)
+      session.put_away()
       session.stop_drawing()
     }
     :help => @shows_help = true
@@ -83,6 +85,18 @@ view Help(on.close) {
       " to give it teams. An amber ring is a team asleep, and a green one is a team "
       "that's ready. Every two bags that are delivered pay for another dog, up to 480. "
       "Click a trail to close it, or to build a cabin on it. Click a sled to follow it."
+    </p>
+    <p>
+      <b>"Serum runs"</b>
+      " races serum from Port Ansel to a town, against the clock. It goes first in every yard, behind "
+      "the largest team that's ready, and is swapped only if that's quicker. Look for its red cross, "
+      "or press Follow beside its clock."
+    </p>
+    <p>
+      <b>"Hold a team"</b>
+      " on its cabin's card to keep it fresh. It finishes its round, and then leaves home only for "
+      "serum, which ends the hold. A pink ring and flag mark it. Other mail may have to wait, so "
+      "release a team if a cabin says so."
     </p>
     <p>
       <b>"With no pointer,"</b>

@@ -8,6 +8,7 @@ import ../rules/team { full_strength, team_sizes }
 import ../world { World, most_teams_at_a_cabin }
 import ./reports
 import ./selection { Selection }
+import ./serum_runs { SerumRuns }
 import ./session
 
 pub view Inspector() {
@@ -15,19 +16,15 @@ pub view Inspector() {
     some(:cabin(id)) => <CabinCard id={id}/>
     some(:trail(id, at)) => <TrailCard id={id} at={at}/>
     some(:sled(id)) => <SledCard id={id}/>
-    none => {}
+    none => if session.wants_runs { <SerumRuns/> }
   }
 }
 
-view Card(title: Str, children: view()) {
+pub view Card(title: Str, children: view()) {
   <aside id="card" tabindex="-1" class="panel inspector" aria-label={title}>
     <header>
       <h2>{title}</h2>
-      <button
-        class="ghost icon small"
-        aria-label="Put the card away"
-        on.click={session.select(none)}
-      >
+      <button class="ghost icon small" aria-label="Put the card away" on.click={session.put_away()}>
         <Icon name={icons.x}/>
       </button>
     </header>
@@ -35,7 +32,15 @@ view Card(title: Str, children: view()) {
   </aside>
 }
 
-data TeamRow { key id: TeamId, name: Text, status: Text, percent_strength: Int, is_leaving: Bool, is_held: Bool, can_hold: Bool }
+data TeamRow {
+  key id: TeamId,
+  name: Text,
+  status: Text,
+  percent_strength: Int,
+  is_leaving: Bool,
+  is_held: Bool,
+  can_hold: Bool,
+}
 
 fn team_rows(home: CabinId, world: World) -> List<TeamRow> {
   world.service.teams.filter(team => team.home == home).map(team => TeamRow {

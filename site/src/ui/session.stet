@@ -4,6 +4,7 @@ import extra/gestures { Motion }
 import widgets/dialog
 import widgets/toasts
 import ../land/network { Refusal, TrailId }
+import ../office/serum { Run }
 import ../rules/sled { CabinId, TeamId }
 import ../rules/team { Dogs }
 import ../scene/stage { Stage }
@@ -24,6 +25,10 @@ pub var fresh_starts = 0
 pub var lens = Camera(1200, 750)
 pub var selected: Selection? = none
 pub var drawing: Sketch? = none
+
+// The list of serum runs gives way to the card of whatever is selected, and then comes back.
+pub var wants_runs = false
+pub live shows_runs = @wants_runs and @selected is none
 
 var pointers = gestures.Pointers()
 var has_been_fitted = false
@@ -81,10 +86,21 @@ pub fn set_pace(chosen: Pace) { order(it => it.pace = chosen) }
 pub fn advance(seconds: F64) -> List<Track> {
   if saving.is_open_elsewhere { return [] }
   events = @valley.advance(seconds * @valley.pace.rate)
+  announce_serum(events)
   if @selected is some(:sled(id)) { follow_sled(id, events, seconds) }
   if @selected?.still_exists(@valley.world) == false { @selected = none }
   if @drawing is some(line) and not @valley.world.network.cabins.has(line.from) { @drawing = none }
   @valley.scenery.take_fresh_tracks()
+}
+
+fn announce_serum(events: [Event]) {
+  for event in events {
+    :delivered(sled) = event else continue
+    run = serum.run_of(sled) else continue
+    seconds = serum.seconds_out(sled, sled.arrived_at)
+    kind: toasts.Kind = if run.verdict(seconds) == :late { :info } else { :success }
+    toasts.show(reports.run_result(run, seconds), kind: kind, duration: 15s)
+  }
 }
 
 fn follow_sled(id: Int, events: [Event], seconds: F64) {
@@ -93,7 +109,7 @@ fn follow_sled(id: Int, events: [Event], seconds: F64) {
   }
 
   for event in events {
-    if event is :delivered(sled) and sled.id == id {
+    if event is :delivered(sled) and sled.id == id and not sled.is_serum {
       toasts.show("Delivered. {reports.journey(sled, @valley.world)}", kind: :success)
     }
   }
@@ -116,6 +132,23 @@ pub fn open_card(chosen: Selection) {
   Window.focus("card")
 }
 
+pub fn toggle_runs() {
+  if @shows_runs { return put_away() }
+  (@wants_runs, @selected, @drawing) = (true, none, none)
+  Window.focus("card")
+}
+
+// Puts away whichever card is showing.
+pub fn put_away() {
+  if @shows_runs {
+    @wants_runs = false
+    Window.focus("serum-runs")
+  } else {
+    @selected = none
+    if @wants_runs { Window.focus("card") }
+  }
+}
+
 pub fn form_team(home: CabinId, dogs: Dogs) { _ = order(it => it.world.form_team(home, dogs)) }
 
 pub fn set_leaving(team: TeamId, is_leaving: Bool) {
@@ -123,6 +156,18 @@ pub fn set_leaving(team: TeamId, is_leaving: Bool) {
 }
 
 pub fn set_held(team: TeamId, is_held: Bool) { order(it => it.world.set_held(team, is_held)) }
+
+// The button that was pressed is then disabled, and can't keep the focus.
+pub fn release_all() {
+  order(it => it.world.release_all())
+  Window.focus("card")
+}
+
+pub fn send_serum(run: Run) {
+  order(it => it.world.send_serum(run)) catch refusal {
+    toasts.show(reports.send_refusal(refusal, run), kind: :warning)
+  }
+}
 
 pub fn build_cabin(at: Vec2) {
   select(:cabin(order(it => it.world.build_cabin(at)))) catch refusal { explain(refusal) }
@@ -178,7 +223,7 @@ pub fn cancel(event: PointerEvent) {
 
 pub fn draw_by_keys(from: CabinId) {
   at = @valley.world.network.cabin(from).at
-  (@drawing, @selected) = (Sketch(from, at), none)
+  (@drawing, @selected, @wants_runs) = (Sketch(from, at), none, false)
   bring_into_view(at)
   Window.focus("map")
 }

@@ -1,0 +1,107 @@
+// The panel that sends serum, and the clock of a run that's under way.
+import fields
+import extra/data_table
+import ../office/serum { Run }
+import ../world { World }
+import ./inspector { Card }
+import ./reports
+import ./session
+
+// The times are in words, since each has its unit.
+data RunRow { run: Run, town: Text, on_time: Text, gold: Text, best: Text }
+
+RunRow is fields.Fields
+
+fn run_rows(world: World) -> List<RunRow> {
+  Run.all.map(run => RunRow {
+    run,
+    town: run.town.title,
+    on_time: "{run.on_time} s",
+    gold: "{run.gold} s",
+    best: if world.best_times.get(run) is some(seconds) { "{seconds} s" } else { "none" },
+  })
+}
+
+pub view SerumRuns() {
+  live holds = session.valley.world.service.teams.count(team => team.is_held)
+  live rows = run_rows(session.valley.world)
+  live columns = [
+    data_table.column("town", "To", sortable: false),
+    data_table.column("on_time", "On time", sortable: false, numeric: true),
+    data_table.column("gold", "Gold", sortable: false, numeric: true),
+    data_table.column("best", "Best", sortable: false, numeric: true),
+    data_table.actions_column("Send", width: 64),
+  ]
+  live runs = data_table.table(@rows, row => row.run.name, @columns)
+
+  <Card title="Serum runs">
+    <p>"Serum sets out from Port Ansel. Hold a fresh team for it at each cabin on the way."</p>
+    <div class="holds">
+      <p>"{@holds.with_noun("team", "teams")} on hold"</p>
+      <button class="small" disabled={@holds == 0} on.click={session.release_all()}>
+        "Release all"
+      </button>
+    </div>
+    <data_table.Table table={@runs} label="Serum runs" cards={false} class="runs">
+      view body() {
+        for index, row in @runs.page key row.id {
+          <data_table.TableRow table={@runs} index={index} row={row} cell={RunCell}/>
+          <tr class="way"><td colspan="5"><Way run={row.record.run}/></td></tr>
+        }
+      }
+    </data_table.Table>
+  </Card>
+}
+
+view RunCell(row: RunRow, field: Text) {
+  match field {
+    "town" => <b style.color={row.run.town.css_color}>{row.town}</b>
+    "on_time" => "{row.on_time}"
+    "gold" => "{row.gold}"
+    "best" => "{row.best}"
+    else => <button
+      class="small"
+      aria-label="Send to {row.town}"
+      on.click={session.send_serum(row.run)}
+    >
+      "Send"
+    </button>
+  }
+}
+
+// Each cabin's name opens its card, where a team can be held.
+view Way(run: Run) {
+  live unready = session.valley.world.cabins_unready_for(run)
+
+  match @unready {
+    none => "No route from Port Ansel."
+    some([]) => <span class="ready">"A held team is ready at every cabin."</span>
+    some(cabins) => {
+      "No held team ready at "
+      for k, id in cabins key id {
+        if k > 0 {
+          if k < cabins.size - 1 { ", " } else { " and " }
+        }
+        <button class="link" on.click={session.open_card(:cabin(id))}>
+          {session.valley.world.network.cabin(id).name}
+        </button>
+      }
+      "."
+    }
+  }
+}
+
+pub view SerumClock() {
+  service = session.valley.world.service
+  sled = service.serum() else return
+
+  <p class="serum-clock">
+    <span role="timer">
+      "{reports.sled_title(sled, session.valley.world)}: "
+      <b>"{serum.seconds_out(sled, service.now)} s"</b>
+    </span>
+    <button aria-label="Follow the serum" on.click={session.open_card(:sled(sled.id))}>
+      "Follow"
+    </button>
+  </p>
+}
