@@ -1,7 +1,10 @@
 // These tests hold teams and race serum on the page.
 import shading { vec2 }
-import test_tabs { BrowserTab, css, wait }
-import ./looking { blank_tab, drag }
+import test_tabs { BrowserTab, TestColor, css, wait }
+import ./land/towns { Town }
+import ./looking { blank_tab, count_near, drag, open_valley, redraw }
+import ./scene/lots
+import ./valley { Valley }
 
 with test_tabs
 
@@ -200,6 +203,33 @@ test "holds, a run and best times outlast a reload, and Start again clears them"
   tab.click("Start again")
   tab.click("Yes, start again")
   expect clock(tab).is_empty() and holds(tab) == "0 teams on hold" and best_times(tab)[0] == "none"
+}
+
+// ## On the map
+
+fn is_cross_red(color: TestColor) -> Bool { color.r > 230 and color.g < 50 and color.b < 50 }
+
+fn is_held_pink(color: TestColor) -> Bool { color.r > 235 and color.g < 175 and color.b > 225 }
+
+test "serum flies a red cross over a crowded yard, and held teams are pink at home and away" {
+  set_time_limit(10m)
+  (tab, opening) = (open_valley(), Valley(1))
+  tab.click("Pause")
+  banner = Town.ansel.at - vec2(0, 5)
+  bed = lots.around(7, opening.world.network).beds[0]
+  musher = opening.scenery.troupe.crews.get(opening.world.service.teams[8].id)?.musher.at
+    else panic("that's Halfway House's second team")
+  expect count_near(tab, banner, 12, is_cross_red) == 0
+  expect [bed, musher].all(at => count_near(tab, at, 8, is_held_pink) == 0)
+
+  open_card(tab, "Halfway House")
+  for k in 1..=2 { tab.click(css(".teams li:nth-child({k}) .hold")) }
+  open_runs(tab)
+  tab.click("Send to Ravensby")
+  wait(40ms)
+  redraw(tab)
+  expect count_near(tab, banner, 12, is_cross_red) > 15
+  expect [bed, musher].all(at => count_near(tab, at, 8, is_held_pink) > 8)
 }
 
 // ## With only a keyboard, on a phone

@@ -21,7 +21,7 @@ const house_paints = [rgb(0.42, 0.08, 0.05), log_brown, rgb(0.1, 0.2, 0.22), rgb
 const bags_to_a_house = 30
 const first_houses = 4
 
-// The markings `on_top` are the player's, and nothing hides them.
+// Nothing hides the markings `on_top`.
 pub data Stage {
   figures: List<Figure> = [],
   lamps: List<Lamp> = [],

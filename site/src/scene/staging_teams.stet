@@ -1,5 +1,5 @@
 // Puts the teams and the sleds on the stage, wherever the troupe has got to.
-import shading { Vec2, direction, random, rgb, rgba, saturate, srgb, vec2 }
+import shading { Rgba, Vec2, direction, random, rgb, rgba, saturate, srgb, vec2, white }
 import ../land/towns
 import ../rules/sled { Sled }
 import ../rules/team { Team, full_strength }
@@ -19,6 +19,9 @@ const rope = rgba(0.03, 0.02, 0.03, 0.75)
 const straw = rgba(0.4, 0.27, 0.1, 0.6)
 const resting_color = rgba(1, 0.55, 0.15, 0.9)
 const ready_color = rgba(0.3, 1, 0.7, 0.6)
+const held_color = rgba(1, 0.3, 0.9, 1)
+const serum_red = rgba(0.9, 0.01, 0.01, 1)
+const outline = rgba(0.005, 0.01, 0.04, 1)
 
 fn figure_of(actor: Actor, kind: Kind) -> Figure {
   Figure {
@@ -34,9 +37,46 @@ pub fn add_sled(edit stage: Stage, sled: Sled, actor: Actor) {
   town = towns.town_at(sled.to) else panic("mail only goes to towns")
   stage.figures.push(Figure {
     ..figure_of(actor, :sled),
-    color: srgb(town.hex),
+    color: if sled.is_serum { white } else { srgb(town.hex) },
     level: F32(sled.bags),
   })
+
+  if sled.is_serum { mark_serum(edit stage, actor.at) }
+}
+
+// A ring and a banner with a red cross, which no sled, dog or roof can hide.
+fn mark_serum(edit stage: Stage, at: Vec2) {
+  stage.lamps.push(Lamp { at, height: 0, reach: 9, color: white * 0.4 })
+  stage.on_top.rings.extend([
+    Ring { at, radius: 3.2, width: 0.7, color: white.opaque() },
+    Ring { at, radius: 3.2, width: 0.35, color: serum_red },
+  ])
+
+  middle = at - vec2(0, 6.6)
+  add_banner(edit stage, at - vec2(0, 2.3), middle, vec2(2.2, 2.2), white.opaque())
+  stage.on_top.strokes.extend([
+    patch(middle, vec2(1.6, 0.55), serum_red),
+    patch(middle, vec2(0.55, 1.6), serum_red),
+  ])
+}
+
+// A ring and a flag, at the team's bed if it's home, and otherwise at its musher.
+fn mark_held(edit stage: Stage, at: Vec2) {
+  stage.on_snow.rings.push(Ring { at, radius: 3.4, width: 0.5, color: held_color })
+  add_banner(edit stage, at - vec2(0, 1), at + vec2(1.1, -4.2), vec2(1.1, 0.75), held_color)
+}
+
+fn add_banner(edit stage: Stage, foot: Vec2, middle: Vec2, half_size: Vec2, color: Rgba) {
+  stage.on_top.strokes.extend([
+    Stroke { from: foot, to: vec2(foot.x, middle.y), radius: 0.11, color: outline },
+    patch(middle, half_size + 0.15, outline),
+    patch(middle, half_size, color),
+  ])
+}
+
+fn patch(middle: Vec2, half_size: Vec2, color: Rgba) -> Stroke {
+  along = vec2(half_size.x, 0)
+  Stroke { from: middle - along, to: middle + along, radius: half_size.y, color }
 }
 
 pub fn add_team(edit stage: Stage, team: Team, crew: Crew, time: F32) {
@@ -53,6 +93,7 @@ pub fn add_team(edit stage: Stage, team: Team, crew: Crew, time: F32) {
   // At home, the musher goes indoors.
   if team.duty is not :home or crew.musher.speed > 0.5 { add_musher(edit stage, team, crew) }
   if team.is_running() { add_gangline(edit stage, crew) }
+  if team.is_held and team.duty is not :home { mark_held(edit stage, crew.musher.at) }
 }
 
 fn add_musher(edit stage: Stage, team: Team, crew: Crew) {
@@ -112,6 +153,7 @@ pub fn add_bed(edit stage: Stage, team: Team, at: Vec2) {
   }
 
   if team.duty is not :home { return }
+  if team.is_held { mark_held(edit stage, at) }
   share = F32(team.strength) / F32(full_strength(team.dogs))
   stage.on_snow.rings.push(Ring {
     at,

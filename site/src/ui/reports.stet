@@ -67,8 +67,13 @@ pub fn why_not_taken(sled: Sled, world: World) -> Text? {
 }
 
 pub fn journey(sled: Sled, world: World) -> Text {
-  (seconds, hauled) =
-    ((world.service.now - sled.posted_at) / ticks_per_second, sled.ticks_hauled / ticks_per_second)
+  (now, hauled) = (world.service.now, sled.ticks_hauled / ticks_per_second)
+  seconds = if sled.is_serum {
+    serum.seconds_out(sled, now)
+  } else {
+    (now - sled.posted_at) / ticks_per_second
+  }
+
   "It was posted in {world.network.cabin(sled.from).name} {seconds} s ago, and has been moving for {hauled} s."
 }
 
