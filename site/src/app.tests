@@ -1,6 +1,7 @@
 // These tests open the page on a GPU that's drawn in software, and look at its picture.
 import shading { Vec2, direction, vec2 }
 import test_tabs { BrowserTab, becomes_true, css, open_tab, wait }
+import ./land/terrain
 import ./land/towns { Town }
 import ./looking {
   color_of, count_near, is_colored, is_dark, is_lamplit, open_valley, drag, point_at, redraw,
@@ -70,10 +71,11 @@ fn expect_dogs_ahead_of_their_mail(tab: BrowserTab) {
   expect seen >= 2
 }
 
-// How sharply the color zigzags, down a line that crosses a place.
+// How sharply the color zigzags, down a line that crosses a place. It's short enough to fit between
+// a trail's banks.
 fn roughness(tab: BrowserTab, at: Vec2) -> Int {
-  reds = List.filled_by(25, k => Int(color_of(tab, at + vec2(0, F32(k - 12) / 4)).r))
-  List.filled_by(23, k => (reds[k] - 2 * reds[k + 1] + reds[k + 2]).abs()).sum()
+  reds = List.filled_by(11, k => Int(color_of(tab, at + vec2(0, F32(k - 5) / 4)).r))
+  List.filled_by(9, k => (reds[k] - 2 * reds[k + 1] + reds[k + 2]).abs()).sum()
 }
 
 fn expect_tracks(tab: BrowserTab) {
@@ -345,6 +347,48 @@ test "the keys alone can open the card of every trail and every sled" {
   }
 
   expect titles.sorted() == wanted.sorted()
+}
+
+// ## Trails
+
+// Under Show all, this window has 3 pixels to a mile. The labels say where the map begins.
+fn red_under_show_all(tab: BrowserTab, top: F64, at: Vec2) -> Int {
+  Int(tab.color_at(css("canvas"), F64(at.x) * 3, top + F64(at.y) * 3).r)
+}
+
+test "after a reload, an unused trail has a pale bank on each side, on ice and on snow" {
+  set_time_limit(10m)
+  tab = open_valley()
+  tab.click("Pause")
+  drag(tab, [Town.kettle_creek.at, vec2(180, 56), vec2(160, 56), vec2(146, 36)])
+  drag(tab, [Town.kettle_creek.at, vec2(203, 20)])
+  tab.set_gpu_drawing(true)
+  tab.reload()
+  wait(40ms)
+  tab.click("Show all")
+  redraw(tab)
+
+  label = tab.bounding_box(css(".label", showing: "Ravensby"))
+  top = label.y + label.height - F64(Town.ravensby.at.y - 14.6) * 3
+  saved = valley.Valley.restore(tab.stored(:local, "valley") else "") else panic("it's saved")
+  var on_ice = 0, on_snow = 0
+  for trail in saved.world.network.trails.values()[6..] {
+    for miles in 12..(trail.path.length - 12).to_int_clamped() by 2 {
+      (at, heading) = (trail.path.point_at(F32(miles)), trail.path.direction_at(F32(miles)))
+      for side in [heading.perpendicular(), -heading.perpendicular()] {
+        // It looks along two lines, since a stake may stand in the way of one.
+        across = List.filled_by(12, k => {
+          red_under_show_all(tab, top, at + heading * F32(k % 2) + side * (1.6 + F32(k / 2) * 0.25))
+        })
+
+        expect (across.max() else 0) > red_under_show_all(tab, top, at) + 40
+      }
+
+      if terrain.shore_distance(at) < 0 { on_ice += 1 } else { on_snow += 1 }
+    }
+  }
+
+  expect on_ice > 5 and on_snow > 5
 }
 
 // ## Starting again

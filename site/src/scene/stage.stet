@@ -1,6 +1,7 @@
 // All that's on the snow at one moment, as lists that are ready for the GPU.
 import shading { random, rgb, rgba, srgb, vec2 }
-import ../land/network { Network }
+import ../land/network { Network, yard_radius }
+import ../land/path { Path }
 import ../land/towns { Town }
 import ../rules/sled { CabinId }
 import ../world { World }
@@ -13,9 +14,12 @@ import ./lots { Lots }
 import ./markings { Markings, Stroke }
 
 const packed_snow = rgba(0.03, 0.07, 0.3, 0.36)
+const bank_snow = rgba(0.74, 0.8, 1, 0.9)
 const footprint = rgba(0.02, 0.05, 0.22, 0.55)
 const log_brown = rgb(0.36, 0.17, 0.08)
 const house_paints = [rgb(0.42, 0.08, 0.05), log_brown, rgb(0.1, 0.2, 0.22), rgb(0.5, 0.33, 0.1)]
+
+const bank_offset: F32 = 2.2
 
 // A town puts up another house whenever it has had this many bags.
 const bags_to_a_house = 30
@@ -30,13 +34,14 @@ pub data Stage {
   plumes: List<Plume> = [],
 }
 
-// A trail is a band of packed snow, with the snowshoe prints of whoever broke it. Its stakes are
-// pulled up when it's closed.
+// A trail is a band of packed snow, with the snowshoe prints of whoever broke it. While it's open,
+// it has stakes, and a bank on each side that's pale enough to show on ice.
 pub fn Stage.of_trails(network: Network) -> Stage {
   var stage = Stage {}
   for _, trail in network.trails {
     points = trail.path.points
     stage.on_snow.strokes.append(markings.strokes_along(points, 2.3, packed_snow, softness: 1.2))
+    if not trail.is_closing { stage.add_banks(trail.path) }
     for k in 1..points.size {
       step = points[k] - points[k - 1]
       side = step.normalize_or_zero().perpendicular() * (if k % 2 == 0 { 1 } else { -1 })
@@ -56,6 +61,20 @@ pub fn Stage.of_trails(network: Network) -> Stage {
   }
 
   stage
+}
+
+// They stop short of the yards, where trails meet.
+fn Stage.add_banks(edit self, path: Path) {
+  length = path.length - 2 * yard_radius
+  steps = (length / 2).to_int_clamped(1, 1000)
+  for aside in [-bank_offset, bank_offset] {
+    points = List.filled_by(steps + 1, k => {
+      distance = yard_radius + length * F32(k) / F32(steps)
+      path.point_at(distance) + path.direction_at(distance).perpendicular() * aside
+    })
+
+    @on_snow.strokes.append(markings.strokes_along(points, 0.42, bank_snow, softness: 0.4))
+  }
 }
 
 pub fn Stage.add_buildings(edit self, world: World, all_lots: Map<CabinId, Lots>) {
