@@ -126,9 +126,10 @@ canvas { position: fixed; inset: 0; width: 100%; height: 100%; touch-action: non
 
 /* Serum */
 
-.masthead .serum-clock { display: flex; align-items: center; gap: 0.6rem; padding-right: 3px; color: var(--snow); font-variant-numeric: tabular-nums; box-shadow: 0 0 0 1px #ff6a5e; }
+.serum { display: flex; flex-wrap: wrap; }
+.masthead .serum-clock { display: flex; align-items: center; gap: 0.4rem; padding: 0 0 0 10px; color: var(--snow); font-variant-numeric: tabular-nums; box-shadow: 0 0 0 1px #ff6a5e; }
 .masthead .serum-clock button { margin: 0; background: var(--accent); }
-.serum-clock b { display: inline-block; min-width: 2.4em; font-size: 16px; }
+.serum-clock b { display: inline-block; min-width: 2.2em; }
 
 .runs :is(th, td) { height: auto; padding: 0.25rem 0.2rem 0; border: 0; background: none; box-shadow: none; font-size: 13px; }
 .runs .way td { padding: 0 0.2rem 0.35rem; border-bottom: 1px solid var(--border); color: var(--frost); font-size: 12px; white-space: normal; }

@@ -110,15 +110,17 @@ view Overlay() {
       "Let the postmaster run things"
     </label>
     <button class="small" on.click={session.start_again()}>"Start again"</button>
-    <button
-      id="serum-runs"
-      class="small"
-      aria-expanded={session.shows_runs}
-      on.click={session.toggle_runs()}
-    >
-      "Serum runs"
-    </button>
-    <SerumClock/>
+    <div class="serum">
+      <button
+        id="serum-runs"
+        class="small"
+        aria-expanded={session.shows_runs}
+        on.click={session.toggle_runs()}
+      >
+        "Serum runs"
+      </button>
+      <SerumClock/>
+    </div>
     <div role="status">
       if saving.has_failed {
         <p class="unsaved">"The valley isn't being saved, since this browser won't keep it."</p>

@@ -94,3 +94,12 @@ test "Show all does so in the usual windows, from wherever the player was lookin
     expect_every_town_in_the_clear(tab, width)
   }
 }
+
+test "the Serum runs button hides no town's name after Show all, even in a small window" {
+  set_time_limit(10m)
+  (width, height) = each((960, 600), (1024, 768), (1280, 800))
+  tab = open_at(width, height)
+  tab.click("Show all")
+  button = tab.bounding_box("Serum runs")
+  expect not tab.bounding_boxes(css(".label.town")).any(label => label.overlaps(button))
+}
