@@ -53,7 +53,12 @@ pub type World {
     form_team,
     lay_first_trails,
     stand_teams_down,
-  ] { @service.differs_only_in_holds(old @service) }
+    set_cabin_closing,
+    set_leaving,
+    set_held,
+    release_all,
+    release,
+  ] { @service == old @service }
   // No team is held while it's to stand down, or while its cabin is closing.
   claim every team in @service.teams {
     if team.is_held { may_hold(team, @network, @leaving) }
@@ -215,6 +220,8 @@ pub fn World.close_trail(edit self, id: TrailId) {
 
 // A town's post office can't be closed.
 pub fn World.set_cabin_closing(edit self, id: CabinId, is_closing: Bool) {
+  claim @service.differs_only_in_holds(old @service)
+
   if towns.town_at(id) is not none { return }
   if is_closing { @release(team => team.home == id) }
   @network.set_cabin_closing(id, is_closing)
@@ -237,6 +244,11 @@ pub fn World.form_team(edit self, home: CabinId, dogs: Dogs) -> Bool {
 
 // A team that's leaving finishes its round and its rest, and then its dogs become spare.
 pub fn World.set_leaving(edit self, id: TeamId, is_leaving: Bool) {
+  claim @service.differs_only_in_holds(old @service)
+  claim if (old @service.teams).all(team => team.id != id or not team.is_held) {
+    @service.teams == old @service.teams
+  }
+
   if is_leaving {
     @release(team => team.id == id)
     @leaving.add(id)
@@ -247,13 +259,22 @@ pub fn World.set_leaving(edit self, id: TeamId, is_leaving: Bool) {
 
 // Does nothing to a team that can't be held.
 pub fn World.set_held(edit self, id: TeamId, is_held: Bool) {
+  claim @service.differs_only_in_holds(old @service)
+
   index = @service.teams.find_where(team => team.id == id) else return
   if @can_hold(@service.teams[index]) { @service.set_held(index, is_held) }
 }
 
-pub fn World.release_all(edit self) { @release(_ => true) }
+pub fn World.release_all(edit self) {
+  claim @service.differs_only_in_holds(old @service)
+  claim every team in @service.teams { not team.is_held }
+
+  @release(_ => true)
+}
 
 fn World.release(edit self, is_wanted: fn(Team) -> Bool) {
+  claim @service.differs_only_in_holds(old @service)
+
   for index in 0..@service.teams.size {
     if is_wanted(@service.teams[index]) { @service.set_held(index, false) }
   }

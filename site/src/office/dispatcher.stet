@@ -18,6 +18,7 @@ const headway = 130
 pub fn arrange_swaps(edit service: Service, routes: Routes) -> List<(TeamId, TeamId)> {
   claim service.keeps_legs_of(old service) and service.waiting == old service.waiting
   claim service.now == old service.now and service.keeps_rests_of(old service)
+  claim service.adds_no_hold_to(old service)
 
   var swapped = List<(TeamId, TeamId)>()
   for first in 0..service.teams.size {
@@ -50,14 +51,25 @@ pub fn send_teams(edit service: Service, network: Network, routes: Routes) {
   proved require network.carries(service.teams) and network.houses(service) and routes.fit(network)
   claim network.carries(service.teams) and network.houses(service)
   claim service.now == old service.now and service.keeps_rests_of(old service)
+  claim service.adds_no_hold_to(old service)
+
+  // Serum is never left standing beside a team that could have taken it.
+  claim every serum in service.waiting {
+    if serum.is_serum { not could_send(serum, old service.teams, network, routes) }
+  }
 
   if service.waiting.find_where(sled => sled.is_serum) is some(serum_index) {
+    prove every k in 0..service.waiting.size { k == serum_index or not service.waiting[k].is_serum }
     _ = send_sled(edit service, serum_index, network, routes)
   }
 
   // Other sleds leave a cabin in the order that they came. One that leaves is taken off the list.
   var sled_index: Size = 0
   while sled_index < service.waiting.size {
+    invariant every serum in service.waiting {
+      if serum.is_serum { not could_send(serum, old service.teams, network, routes) }
+    }
+
     if not send_sled(edit service, sled_index, network, routes) { sled_index += 1 }
   }
 
@@ -73,6 +85,21 @@ fn send_sled(edit service: Service, sled_index: Size, network: Network, routes: 
   proved require network.carries(service.teams) and network.houses(service) and routes.fit(network)
   claim network.carries(service.teams) and network.houses(service)
   claim service.now == old service.now and service.keeps_rests_of(old service)
+  claim service.adds_no_hold_to(old service)
+
+  claim every sled in service.waiting { (old service.waiting).has(sled) }
+  spec offered = (old service.waiting)[sled_index]
+  claim if offered.is_serum {
+    result == could_send(offered, old service.teams, network, routes)
+  }
+
+  claim if result and offered.is_serum {
+    has_gone_to_the_largest(offered, service.teams, old service.teams, network, routes)
+  }
+
+  claim if result {
+    service.waiting == (old service.waiting)[..sled_index] + (old service.waiting)[sled_index + 1..]
+  }
 
   sled = service.waiting[sled_index]
   trail = routes.trail_for(sled) else return false
@@ -106,6 +133,7 @@ fn fetch(edit service: Service, sled: Sled, trail: TrailId, network: Network, ro
   proved require network.carries(service.teams) and network.houses(service)
   claim network.carries(service.teams) and network.houses(service)
   claim service.now == old service.now and service.keeps_rests_of(old service)
+  claim service.adds_no_hold_to(old service) and service.waiting == old service.waiting
 
   next_cabin = network.trail(trail).other_end(sled.at)
   leg = network.leg(trail, next_cabin)
@@ -167,10 +195,42 @@ fn should_wait(team: Team, leg: Leg, service: Service, routes: Routes) -> Bool {
 }
 
 fn positions(teams: [Team], is_wanted: fn(Team) -> Bool) -> List<Size> {
+  claim every index in result { index < teams.size and is_wanted(teams[index]) }
+  claim every index in 0..teams.size {
+    if is_wanted(teams[index]) { result.has(index) }
+  }
+
   var found = List<Size>()
   for index, team in teams {
     if is_wanted(team) { found.push(index) }
   }
 
   found
+}
+
+// ## What the claims say
+
+spec fn could_send(sled: Sled, teams: [Team], network: Network, routes: Routes) -> Bool {
+  trail = routes.trail_for(sled) else return false
+  any team in teams { team.can_set_out(network.leg(trail, team.home), sled) }
+}
+
+// Of the teams that could have taken the serum, none is larger than the one that has it, or as
+// large and held while that one wasn't.
+spec fn has_gone_to_the_largest(
+  serum: Sled,
+  teams: [Team],
+  before: [Team],
+  network: Network,
+  routes: Routes,
+) -> Bool {
+  trail = routes.trail_for(serum) else return false
+  teams.size == before.size and any k in 0..teams.size {
+    teams[k].load == serum and every rival in before {
+      if rival.can_set_out(network.leg(trail, rival.home), serum) {
+        rival.dogs < before[k].dogs
+          or (rival.dogs == before[k].dogs and (before[k].is_held or not rival.is_held))
+      }
+    }
+  }
 }

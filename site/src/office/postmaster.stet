@@ -5,7 +5,7 @@ import ../land/network { Network, TrailId }
 import ../land/path { Path }
 import ../land/towns { Town }
 import ../rules/sled { CabinId, TeamId }
-import ../rules/team { Dogs, dogs_needed }
+import ../rules/team { Dogs, Team, dogs_needed }
 import ../world { World, ticks_per_second }
 
 pub const ticks_between_orders = 150
@@ -17,6 +17,11 @@ const fewest_teams = 2
 const longest_idle = 20 * ticks_per_second
 
 pub fn give_order(edit world: World) {
+  // She posts nothing and changes no hold. So she stands no held team down, which would end its
+  // hold.
+  claim world.service.waiting == old world.service.waiting
+  claim held_teams(world) == held_teams(old world)
+
   if world.service.spare_dogs < dogs_to_extend and surplus_team(world) is some(id) {
     world.set_leaving(id, true)
   }
@@ -42,6 +47,9 @@ pub fn give_order(edit world: World) {
 // Forms a team at either end of a trail where mail is stuck, and returns true. If there's no bed or
 // too few dogs, the smallest team there stands down to make way for it.
 fn find_a_team_for(id: TrailId, edit world: World) -> Bool {
+  claim world.service.waiting == old world.service.waiting
+  claim held_teams(world) == held_teams(old world)
+
   trail = world.network.trail(id)
   ends = [trail.from, trail.to].filter(end => not world.network.cabin(end).is_closing)
   for end in ends {
@@ -195,3 +203,7 @@ fn survey(from: CabinId, end: Vec2, to: CabinId?, network: Network) -> Survey? {
 
   found.min_by(leg => leg.miles)
 }
+
+// ## What the claims say
+
+spec fn held_teams(world: World) -> [Team] { world.service.teams.filter(team => team.is_held) }

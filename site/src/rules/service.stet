@@ -273,6 +273,8 @@ pub fn Service.deliver(edit self) -> List<Sled> {
       staying.count(kept => kept.id == id) <= @waiting[..k].count(seen => seen.id == id)
     }
 
+    invariant staying.count(kept => kept.is_serum) <= @waiting[..k].count(seen => seen.is_serum)
+
     if sled.at == sled.to {
       arrived.push(sled)
       delivered += sled.bags
@@ -422,6 +424,13 @@ spec fn sleds_numbered(id: Int, waiting: [Sled], teams: [Team]) -> Int {
 
 spec fn sleds_of_serum(waiting: [Sled], teams: [Team]) -> Int {
   waiting.count(sled => sled.is_serum) + teams.count(team => team.has_serum())
+}
+
+// The same teams are there, and any that's held was held before.
+pub spec fn Service.adds_no_hold_to(self, before: Service) -> Bool {
+  @teams.size == before.teams.size and every k in 0..@teams.size {
+    @teams[k].is_same_team(before.teams[k]) and (before.teams[k].is_held or not @teams[k].is_held)
+  }
 }
 
 // Every team has the home and the leg that it had.
