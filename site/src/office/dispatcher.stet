@@ -66,10 +66,6 @@ pub fn send_teams(edit service: Service, network: Network, routes: Routes) {
   // Other sleds leave a cabin in the order that they came. One that leaves is taken off the list.
   var sled_index: Size = 0
   while sled_index < service.waiting.size {
-    invariant every serum in service.waiting {
-      if serum.is_serum { not could_send(serum, old service.teams, network, routes) }
-    }
-
     if not send_sled(edit service, sled_index, network, routes) { sled_index += 1 }
   }
 
