@@ -141,6 +141,7 @@ canvas { position: fixed; inset: 0; width: 100%; height: 100%; touch-action: non
 
 .zoom { position: fixed; right: 0.3rem; bottom: 5.4rem; }
 .help { max-width: 36rem; white-space: normal; font-size: 14px; }
+.help h2 { outline: none; }
 .help p { margin-block: 0.8em; color: var(--snow); }
 .help b { font-size: inherit; color: var(--lamp); }
 

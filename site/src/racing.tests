@@ -272,6 +272,7 @@ test "at 390 by 780, the keys alone can hold, release, send and follow, with the
   expect tab.texts(css("aside h2")) == ["Serum for Tamarack"]
 
   tab.press("?")
+  expect tab.bounding_box(css("dialog h2")).y > 0
   expect tab.has_text(css("dialog"), "races serum from Port Ansel")
   expect tab.has_text(css("dialog"), "Hold a team")
     and not tab.overflows_horizontally(css("dialog"))

@@ -68,7 +68,8 @@ view PaceButton(pace: Pace, children: view()) {
 
 view Help(on.close) {
   <dialog.Dialog aria-label="How it works" class="help" on.close={on.close()}>
-    <h2>"How it works"</h2>
+    // The focus starts here, or a small window would open it scrolled down to its button.
+    <h2 tabindex="-1" autofocus>"How it works"</h2>
     <p>
       "Each sled flies the color of the town that it's bound for, and gets fresh dogs at every cabin. "
       "A team only ever runs one trail from its home. At the far end it has a breather, and then "
@@ -88,9 +89,9 @@ view Help(on.close) {
     </p>
     <p>
       <b>"Serum runs"</b>
-      " races serum from Port Ansel to a town, against the clock. It goes first in every yard, behind "
-      "the largest team that's ready, and is swapped only if that's quicker. Look for its red cross, "
-      "or press Follow beside its clock."
+      " races serum from Port Ansel to a town. Meet one limit to be on time, and the other for gold. "
+      "Serum goes first in every yard, behind the largest team that's ready, and is swapped only if "
+      "that's quicker. Look for its red cross, or press Follow beside its clock."
     </p>
     <p>
       <b>"Hold a team"</b>
