@@ -1,4 +1,5 @@
 import shading { vec2 }
+import ./office/serum { Run }
 import ./rules/sled { Sled }
 import ./ui/reports
 
@@ -114,6 +115,7 @@ fn expect_to_play(take valley: Valley, seconds: Int) {
     _ = played.stage()
     world = played.world
     _ = reports.advice(world)
+    for run in Run.all { _ = world.cabins_unready_for(run) }
     for id, _ in world.network.cabins { _ = reports.trouble_at(id, world) }
     for team in world.service.teams { _ = reports.team_status(team, world) }
     for sled in world.service.sleds() {
@@ -229,6 +231,21 @@ test "a valley that's full of cabins and trails fits in a browser's storage" {
   valley = crowded_valley()
   expect valley.world.network.cabins.size > 90 and valley.world.network.trails.size > 500
   expect valley.save().size < 2_000_000 and reloaded(valley).save() == valley.save()
+}
+
+test "serum crosses a valley that's full of cabins and trails, by held teams, in gold time" {
+  set_time_limit(5m)
+  var valley = crowded_valley()
+  for _ in 0..10 {
+    unready = valley.world.cabins_unready_for(:coldfoot) else panic("every town is joined")
+    expect valley.world.form_team(unready.first() else break, 8)
+    teams = valley.world.service.teams
+    valley.world.set_held(teams[teams.size - 1].id, true)
+  }
+
+  valley.world.send_serum(:coldfoot)
+  valley.advance(40)
+  expect valley.world.best_times.get(:coldfoot) == 25
 }
 
 const first_version: [u8] = embed "golden/first_version.json"

@@ -323,7 +323,7 @@ pub fn World.tick(edit self) -> List<Event> {
   for (a, b) in dispatcher.arrange_swaps(edit @service, @routes) { events.push(:swapped(a, b)) }
   for sled in @service.deliver() {
     @received[sled.to] += sled.bags
-    if serum.run_of(sled) is some(run) { @record(run, serum.seconds_out(sled, @service.now)) }
+    if serum.run_of(sled) is some(run) { @record(run, serum.seconds_out(sled, sled.arrived_at)) }
     events.push(:delivered(sled))
   }
 
