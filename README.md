@@ -5,9 +5,9 @@ A winter mail service in a snowy valley, drawn in the browser by WebGPU. Sleds o
 Three of the seven towns have mail at the start. Reach the rest, and keep it all moving.
 
 - **Drag from a cabin** to draw a trail. Let go on another to join them, or in the snow to build a relay. Ice is quick, woods are slower and hills are hard.
-- **Click a cabin** to give it teams of 4, 6 or 8 dogs, to stand one down, or to close it. Larger teams pull faster and farther. Every two bags delivered pay for another dog, up to 480.
+- **Click a cabin** to give it teams of 4, 6 or 8 dogs, to hold one or stand it down, or to close it. Larger teams pull faster and farther. Every two bags delivered pay for another dog, up to 480.
 - **Click a trail** to close it or build a cabin on it, and **click a sled** to follow it.
-- Drag elsewhere to look around, and scroll or pinch to zoom. P pauses, F hurries, and ? explains.
+- Drag elsewhere to look around, and scroll or pinch to zoom. P pauses, F hurries, S opens the serum runs, and ? explains.
 - **With no pointer,** Tab to a cabin's name and press Enter. Its card lists its trails and sleds, and can start a trail: the arrows move the end, Space makes a bend, Enter builds it and Escape gives up.
 - To just watch, **let the postmaster run things.**
 
@@ -18,6 +18,8 @@ The valley is saved in the browser, so the page opens on it as it was left. No t
 **Serum runs** (or S) lists six towns to race serum to from Port Ansel, each with a time that's on time, one that's gold, and your best. Serum is a sled of 6 bags, and one can be out at a time. It counts as mail and follows the mail's routes, but it doesn't count toward the limit of three sleds between two towns. It goes first in every yard, needn't wait for a gap, and gets the largest ready team that may take it, or on a tie a held one. It's swapped only if that also gets it to the next cabin sooner. Its clock is the valley's, rounded up to whole seconds, and it's never cancelled.
 
 **Hold** a team on its cabin's card to keep it fresh. It finishes its round, and then leaves home only to take or fetch serum. The hold ends when it takes the serum, is released or is stood down, or when its cabin is closed. Holds change no route, so mail that only held teams could take reads "mail waiting: teams on hold". The postmaster sends no serum, and leaves held teams alone.
+
+On the map, serum flies a red cross, and a held team has a pink ring and flag. The panel names the cabins on each way that have no held team ready, and each name opens that cabin's card. Holds, a run and best times are saved with the valley.
 
 ## Running it
 
@@ -30,11 +32,15 @@ The valley is saved in the browser, so the page opens on it as it was left. No t
 Teams and mail are kept in whole numbers in site/src/rules, and no other code can change them except through its methods. The dispatcher, the postmaster and the player can only ask. These are **proved**, whatever they ask for:
 
 - **No team sets out before its rest is complete.** Every run to a cabin ends in a rest, which counts down one tick at a time, and nothing that's done to the world shortens it. A team leaves home only at full strength, and can't be stood down until it's home and rested.
-- **No team sets out on a leg that it hasn't the strength to finish.** Each tick of running takes a team one tick farther and uses one of its strength, which only rest brings back. It always has enough left to finish its leg and get home, even after a swap. A rested team that's strong enough is never refused a sled that it may take, so these rules aren't kept by keeping everyone at home.
+- **No team sets out on a leg that it hasn't the strength to finish.** Each tick of running takes a team one tick farther and uses one of its strength, which only rest brings back. It always has enough left to finish its leg and get home, even after a swap. A rested team that's strong enough is never refused a sled that it may take, unless it's held at home and the sled isn't serum, so these rules aren't kept by keeping everyone at home.
 - **A team's leg is a real trail from its home,** with that trail's length. No trail is removed from under a team, and no cabin from under a team or a sled.
-- **A trail swap never delays either team's return.** After one, each gets home strictly sooner than it could have by finishing its leg, even with the shortest rest and no load back. A different swap farther on might have been quicker still. Each runs back over all the ground that it had covered, at the pace of its new load, rounded up to a tick. Both sleds keep going the same way. A swap is made only where two teams draw level, and isn't refused there if both have the strength and would gain.
+- **A trail swap never delays either team's return.** After one, each gets home strictly sooner than it could have by finishing its leg, even with the shortest rest and no load back. A different swap farther on might have been quicker still. Each runs back over all the ground that it had covered, at the pace of its new load, rounded up to a tick. Both sleds keep going the same way. A swap is made only where two teams draw level, and isn't refused there if both have the strength and would gain, unless one has serum that wouldn't.
 - **The dogs balance.** Those in teams and those that are spare add up to the first 120 and those that the postage has bought. An order changes only the teams that it names, and posting or delivering mail changes none.
 - **The mailbags balance,** in total and sled by sled. Those waiting, on the trail and delivered add up to those posted. A sled is in one place at a time, keeps the bags and the address that it was posted with, and is only delivered at that town. It only gets to another cabin behind a team, and the one that leaves a yard is the one that its team then has.
+- **A swap of the serum gets it to the next cabin strictly sooner.** Serum is a sled like any other to the rules above. One is out at a time, and it stays serum until it's delivered. Send posts 6 bags at Port Ansel at once, and is refused just when serum is out or the routes have no way, which changes nothing.
+- **The dispatcher never leaves serum standing while a team could take it,** so it sends no such team off with other mail while the serum waits. The serum goes to the largest of the teams that could take it when it's offered, and on a tie to a held one.
+- **A held team never leaves home for ordinary mail.** It leaves only with the serum, or light for the cabin where the serum stands. Setting out or swapping ends a hold just when the team gets the serum. No team is held while it's to stand down or its cabin is closing.
+- **The postmaster posts nothing and changes no hold,** and so stands no held team down.
 - **Teams that share a home have different names,** and a team keeps its name.
 - **A team that's away goes nowhere but home,** by the leg that it came on, and at a cabin a team never takes on a sled that it has just brought in.
 - **A reloaded valley keeps all of these rules,** however its save was edited. A save that isn't edited, if it opens, has the same teams, sleds, books and clock as when it was made.
@@ -43,24 +49,26 @@ The proofs stop at these places:
 
 - They say what happens when an order is given, and not that anyone gives it. So they don't say that mail ever moves.
 - They take the paces, the lengths of the rests, the price of a dog and a trail's measured miles as given. Tests check those against examples.
-- The rules about rests and the map are proved of the whole world. So is that its counts of bags never go down, and that building or closing something changes no team and no sled until the next tick. The others are proved of its `Service`, and wouldn't notice if a tick or the forming of a team put another in its place with counts as high, or if the page began a new world. Only "Start again" and a refused save do that.
+- The rules about rests and the map are proved of the whole world. So is that its counts of bags never go down, and that building or closing something changes no team and no sled until the next tick, except that closing a cabin may end holds. The others are proved of its `Service`, and wouldn't notice if a tick or the forming of a team put another in its place with counts as high, or if the page began a new world. Only "Start again" and a refused save do that.
 - A save is judged by the state that it holds, and not by how it got there. So an edit that keeps every rule opens, such as one that gives a sleeping team all its strength and no rest to take.
 - They say nothing of a call that panics. That the towns' cabins are built first and in order is checked at run time, when a world is made.
 
 These are **only tested:**
 
-- That the dispatcher asks for every swap that would help, unless both teams are running light, and sends each load along its route and into nothing that's closing. Generated sequences of careless orders check that on every tick.
+- That the dispatcher asks for every swap that would help, unless both teams are running light or serum is waiting for one, and sends each load along its route and into nothing that's closing. Generated sequences of careless orders check that on every tick.
+- That serum is offered before other mail and without a gap, that a team comes to fetch it and isn't turned back, and that other mail is fetched as if held teams weren't there. The generated orders send serum and hold teams too. Which holds an order ends, the limits, the best times and the cabins that the panel names are checked by examples. Only the rounding of the clock and the comparison with a limit are proved.
+- That a game with no serum and no holds goes as it did before them. Three games of 15 minutes are compared with a record made then.
 - That a route is the cheapest open way, which is compared with a search of every way, and that it's kept up to date.
 - When a team waits for a load, runs light, goes to fetch a sled or stands down, and what the towns post.
-- That mail arrives, or else a cabin's label says why not. It can wait for ever if it has no trail, which reads "mail stranded", or if no team at either end of its next trail can take it, which reads "mail stuck". A team can't if it's too small, or if it brought the sled in. With teams placed at random round one relay, every other sled moves on within half an hour.
+- That mail arrives, or else a cabin's label says why not. It can wait for ever if it has no trail, which reads "mail stranded", or if no team at either end of its next trail can take it, which reads "mail stuck". A team can't if it's too small, or if it brought the sled in. It also waits if all that can are held, which reads "mail waiting: teams on hold". With teams placed at random round one relay, every other sled moves on within half an hour.
 - That a wait of a minute in one yard shows on the cabin's label, and that the advice names the longest. Both are compared with a stopwatch.
 - That a good save is never refused, and that its valley has the same map and goes on tick for tick as it would have. Generated games are reloaded after every order.
-- That a save is refused if the player couldn't have built its map, or if it has too many teams at a cabin, mail that no town posted or a count that's out of range. These are checked on every load. That nothing else in a save can crash the page is tested by changing each of its numbers in turn.
+- That a save is refused if the player couldn't have built its map, or if it has too many teams at a cabin, mail that no town posted, serum that Send couldn't have packed, or a count or a best time that's out of range. These are checked on every load. That nothing else in a save can crash the page is tested by changing each of its numbers in turn.
 - When the page saves, and what it does with a second tab or with storage that's full.
 - That a new cabin divides every open trail through its yard, however they cross or fork. That a refused cabin leaves the map as it was is proved.
 - That the postmaster gets the mail through and reaches the towns after a player has cut trails, closed cabins, left others in her way or filled the beds with small teams. She can still be stopped by a town that's wholly walled in, or if every dog is in a team that she thinks she needs.
 - That the advice asks only for what the player can do.
-- What's shown. site/src/app.tests opens the page on a software GPU, and looks in the picture for the sky, snow, ice, woods, buildings, lamplight, smoke, dogs, mushers, sleds, tracks, signals and snowfall. It also works the controls, by pointer and by keys alone, and reads the ledger, the cards and the labels. site/src/layout.tests checks that the panels hide no town after "Show all", and that no label shows below the ledger. The colors of the words and the switch have only been looked at. The page hasn't been run on a real GPU.
+- What's shown. site/src/app.tests opens the page on a software GPU, and looks in the picture for the sky, snow, ice, woods, buildings, lamplight, smoke, dogs, mushers, sleds, tracks, signals and snowfall. It also works the controls, by pointer and by keys alone, and reads the ledger, the cards and the labels. site/src/layout.tests checks that the panels hide no town after "Show all", and that no label shows below the ledger. site/src/racing.tests works the holds and the serum runs, by keys alone at 390 by 780 too, and looks for their marks on the map. The colors of the words and the switch have only been looked at. The page hasn't been run on a real GPU.
 
 ## Choices that the brief left open
 
@@ -71,7 +79,7 @@ These are **only tested:**
 - Stuck mail isn't sent another way. It waits for a new team, unless a visitor happens to have the strength for it. The postmaster forms one, and stands a small team down if she needs its bed or its dogs.
 - A cabin is refused if half of a trail that it divides would then run through another cabin's yard.
 - Something that's closed takes no new mail, and goes only once it's clear. A trail can't be reopened, and a cabin can be kept open only until it has gone.
-- Once a sled has stood in one yard for 60 seconds, the label gives the count and the longest wait in whole minutes, unless it has another warning. The advice names the cabin with the longest, even one that's closing. Only a cabin with no teams and mail that's stuck or stranded come first.
+- Once a sled has stood in one yard for 60 seconds, the label gives the count and the longest wait in whole minutes, unless it has another warning. The advice names the cabin with the longest, even one that's closing. Only a cabin with no teams, and mail that's stuck, stranded or waiting on held teams, come first.
 - A sled's card says when the only ready team there brought it in, unless the sled is stranded, when no team would help.
 - A town with no way to another reads "no mail yet" until a bag has reached it, and "cut off" after that.
 - An order is saved at once, and a running valley every two seconds. The save is in the browser's local storage, so a browser that's killed, and not just shut, may lose up to a minute of it.
@@ -82,10 +90,14 @@ These are **only tested:**
 - A team that takes the serum in a swap loses its hold too. One that's held while it has the serum stays held.
 - Serum is fetched as other mail is, but by the largest ready team, and no visitor that's too weak for it is waited for.
 - While serum stands in a yard, a team that's heading there along its next trail, and will have the strength for it, isn't swapped. Turning it back could delay the serum.
+- A swap of the serum is judged at the next cabin alone, though the team that brings it in can't take it on from there. A swap between other teams may still change which is ready for it first.
 - A held team that's away may still bring ordinary mail home, even one that went to fetch serum and found it gone.
 - The panel counts only a cabin's own held teams, at home and rested, and not a visitor.
+- The panel and the cards share one place. The panel gives way to a card, and comes back when that's put away.
+- The advice on mail that waits on holds names one team that could take it, at its own cabin if there's one.
 - If serum is out and there's also no route, Send gives the first reason.
 - The postmaster doesn't count held teams when she asks whether a cabin can spare one.
+- An open trail has a pale bank on each side, which it loses when it's closed.
 - Tracks fade after six minutes, and don't change a trail's pace.
 
 ## The code
@@ -96,11 +108,11 @@ It's all in site/src. Start with rules/team.stet, and then world.stet, which has
 |-|-|
 | rules/ | Teams, sleds and the books, with their claims |
 | land/ | The terrain, the towns, and the network of cabins and trails |
-| office/ | Routes, the dispatcher and the postmaster |
+| office/ | Routes, the dispatcher, the postmaster, and the serum runs with their limits |
 | scene/ | Animation and shaders. There are no images, since each shape is cut from a quad |
 | ui/ | The camera, the pointer, the browser's storage, and the page's views |
 | world.stet, valley.stet, app.stet | The world by ticks, the same with its scenery in real time, and the page |
 
 The types that are saved are recorded in saved/, so run `stet accept` after changing one.
 
-The page uses Stet's look, icons, dialog, toasts, tooltips and shortcuts, extra/gestures, and extra/zoomable's buttons. It leaves out `Zoomable` itself, which scales markup, because the canvas has to be redrawn at each zoom and a drag from a cabin mustn't pan. It also leaves out extra/data_table, since a cabin's few teams are a list of two-line entries with no columns to head or sort. The save is kept with `Storage` and not `storage.slot`, which would share it between tabs.
+The page uses Stet's look, icons, dialog, toasts, tooltips and shortcuts, extra/gestures, extra/data_table for the serum runs, and extra/zoomable's buttons. It leaves out `Zoomable` itself, which scales markup, because the canvas has to be redrawn at each zoom and a drag from a cabin mustn't pan. A cabin's few teams aren't in a data table, since they're a list of two-line entries with no columns to head or sort. The save is kept with `Storage` and not `storage.slot`, which would share it between tabs.
