@@ -5,7 +5,7 @@ A winter mail service in a snowy valley, drawn in the browser by WebGPU. Sleds o
 Three of the seven towns have mail at the start. Reach the rest, and keep it all moving.
 
 - **Drag from a cabin** to draw a trail. Let go on another to join them, or in the snow to build a relay. Ice is quick, woods are slower and hills are hard.
-- **Click a cabin** to give it teams of 4, 6 or 8 dogs, to hold one or stand it down, or to close it. Larger teams pull faster and farther. Every two bags delivered pay for another dog, up to 480.
+- **Click a cabin** to give it teams of 4, 6 or 8 dogs, to change a team's size, to hold one or stand it down, or to close it. Larger teams pull faster and farther. Every two bags delivered pay for another dog, up to 480.
 - **Click a trail** to close it or build a cabin on it, and **click a sled** to follow it.
 - Drag elsewhere to look around, and scroll or pinch to zoom. P pauses, F hurries, S opens the serum runs, and ? explains.
 - **With no pointer,** Tab to a cabin's name and press Enter. Its card lists its trails and sleds, and can start a trail: the arrows move the end, Space makes a bend, Enter builds it and Escape gives up.
@@ -13,9 +13,18 @@ Three of the seven towns have mail at the start. Reach the rest, and keep it all
 
 The valley is saved in the browser, so the page opens on it as it was left. No time passes while it's shut. **Start again** goes back to the first valley.
 
+## Changing a team's size
+
+**2 more dogs** and **2 fewer dogs** step a team through 4, 6 and 8, at once, wherever it is. The dogs come from the spare ones or go back to them, and no bed is needed. The team keeps its name, its place on the card, its hold, its sled and any rest that it has left, and has the pace and reach of its new size. "More" is disabled at 8 or with under 2 spare dogs, "fewer" at 4, and both if the team is to stand down or its cabin is closing. The postmaster changes no team's size.
+
+The ticket would let any team lose two dogs, but two of the brief's rules come first. So **"fewer" is also disabled** for a team that's out, and its card says why, just when:
+
+- the smaller team wouldn't have the strength to finish its leg and get home, or
+- it's coming home from a swap, and the slower pace would use up all that the swap gained for it, or for the serum.
+
 ## Serum runs
 
-**Serum runs** (or S) lists six towns to race serum to from Port Ansel, each with a time that's on time, one that's gold, and your best. Serum is a sled of 6 bags, and one can be out at a time. It counts as mail and follows the mail's routes, but it doesn't count toward the limit of three sleds between two towns. It goes first in every yard, needn't wait for a gap, and gets the largest ready team that may take it, or on a tie a held one. It's swapped only if that also gets it to the next cabin sooner. Its clock is the valley's, rounded up to whole seconds, and it's never cancelled.
+**Serum runs** (or S) lists six towns to race serum to from Port Ansel, each with a time that's on time, one that's gold, and your best, which is marked gold, on time or late. Serum is a sled of 6 bags, and one can be out at a time. It counts as mail and follows the mail's routes, but it doesn't count toward the limit of three sleds between two towns. It goes first in every yard, needn't wait for a gap, and gets the largest ready team that may take it, or on a tie a held one. It's swapped only if that also gets it to the next cabin sooner. Its clock is the valley's, rounded up to whole seconds, and it's never cancelled.
 
 **Hold** a team on its cabin's card to keep it fresh. It finishes its round, and then leaves home only to take or fetch serum. The hold ends when it takes the serum, is released or is stood down, or when its cabin is closed. Holds change no route, so mail that only held teams could take reads "mail waiting: teams on hold". The postmaster sends no serum, and leaves held teams alone.
 
@@ -97,6 +106,10 @@ These are **only tested:**
 - The advice on mail that waits on holds names one team that could take it, at its own cabin if there's one.
 - If serum is out and there's also no route, Send gives the first reason.
 - The postmaster doesn't count held teams when she asks whether a cabin can spare one.
+- A change of size is no rest. A team that's out gains or loses 150 strength with each dog, so it's as tired as it was, and it runs the rest of its leg at its new pace, rounded up to a tick. One that's asleep wakes when it would have, at full strength.
+- Dogs join or leave a team that's out without having to travel.
+- A save from before sizes could change doesn't say which teams are coming home from a swap, so on that one run only their strength limits "fewer".
+- On a phone, a card or the panel sits above the ledger, so the pace buttons stay in reach.
 - An open trail has a pale bank on each side, which it loses when it's closed.
 - Tracks fade after six minutes, and don't change a trail's pace.
 
