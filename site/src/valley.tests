@@ -260,13 +260,29 @@ test "a save from the first version still opens, with trails of the same length"
     == [39, 46, 47, 54, 37, 44, 38, 34, 44]
 }
 
-// ## A game with no serum and no holds
+const before_resizing: [u8] = embed "golden/before_resizing.json"
 
-// Folds in what every team is doing and where every sled stands, at each second of a game.
-fn fingerprint(seed: Int, has_postmaster: Bool) -> Int {
+test "a save from before sizes could change opens with its swap, its hold and its serum" {
+  var valley = Valley.restore(before_resizing.utf8_lossy()) else panic("it was refused")
+  expect halted_teams(valley) == 2 and valley.world.service.teams[14].is_held
+  expect valley.world.best_times.get(:tamarack) == 55
+  valley.advance(120)
+  expect valley.world.best_times.get(:ravensby) == 71
+}
+
+// ## Games that go as they did
+
+// Folds in what every team is doing and where every sled stands, at each second of a game. A player
+// who races holds a team and sends serum twice a minute.
+fn fingerprint(seed: Int, has_postmaster: Bool, races: Bool = false) -> Int {
   var valley = Valley(seed), sum = 0
   valley.has_postmaster = has_postmaster
-  for _ in 0..15 * 60 {
+  for second in 0..15 * 60 {
+    if races and second % 30 == 0 {
+      valley.world.set_held(valley.world.service.teams[second / 30 % 15].id, true)
+      if valley.world.service.serum() is none { valley.world.send_serum(Run.all[second / 30 % 2]) }
+    }
+
     valley.advance(1)
     service = valley.world.service
     var numbers: List<Int> = [service.posted, service.delivered, service.swaps, service.spare_dogs]
@@ -286,4 +302,11 @@ test "a game with no serum and no holds goes as it always has" {
   set_time_limit(5m)
   expect [fingerprint(1, false), fingerprint(1, true), fingerprint(2, true)]
     == [482258503, 364410772, 270987848]
+}
+
+// These were recorded before a team's size could be changed.
+test "a game with serum and holds, in which no size is changed, goes as it always has" {
+  set_time_limit(5m)
+  expect [fingerprint(1, false, races: true), fingerprint(2, true, races: true)]
+    == [331337874, 115951305]
 }
