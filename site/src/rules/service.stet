@@ -135,6 +135,7 @@ pub fn is_sound_count(count: Int) -> Bool { 0 <= count <= 1_000_000_000_000 }
 pub fn Service.has_sound_counts(self) -> Bool {
   [@now, @posted, @swaps, @next_id].all(is_sound_count)
     and @teams.all(team => team.id >= 0 and 0 <= team.idle_for <= @now)
+    and @teams.filter_map(team => team.swap_gain).all(is_sound_count)
     and @sleds().all(sled => {
       sled.id >= 0
         and 0 <= sled.posted_at <= sled.arrived_at <= @now

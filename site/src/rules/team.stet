@@ -27,6 +27,8 @@ Duty is Json
 
 // A team is named for its lead dog. `halt_left` is how much longer a swap will hold it up, and
 // `idle_for` counts the ticks since its rest ended. A team that `is_held` is being kept for serum.
+// One that `is_resized` has changed its size since it last left home. On the way home from a swap,
+// `swap_gain` is how many ticks it stands to gain by that, or the serum does if that's less.
 pub type Team {
   pub readonly id: TeamId,
   pub readonly home: CabinId,
@@ -40,14 +42,19 @@ pub type Team {
   pub readonly rest_left: Size = 0,
   pub readonly idle_for: Int = 0,
   pub readonly is_held: Bool = false,
+  pub readonly is_resized: Bool = false,
+  pub readonly swap_gain: Int? = none,
 }
   // No team is on the trail with some of its rest still to take.
   claim if @duty.is_running() { @rest_left == 0 and @run_left > 0 }
   claim if not @duty.is_running() { @run_left == 0 and @load is none }
   claim @halt_left == 0 or @duty is :homebound(_)
-  // It's somewhere on its trail, and on the way out it has paid for just the ground behind it.
+  // A swap stays a gain all the way home.
+  claim if @swap_gain is some(gain) { gain > 0 and @duty is :homebound(_) }
+  // It's somewhere on its trail, and on the way out it has paid for just the ground behind it. What
+  // a resized team has paid can't be told from its size.
   claim if @duty.leg() is some(leg) { @run_left <= run_ticks(leg.miles, @dogs, bags_on(@load)) }
-  claim if @duty is :outbound(leg) {
+  claim if @duty is :outbound(leg) and not @is_resized {
     full_strength(@dogs) - @strength == run_ticks(leg.miles, @dogs, bags_on(@load)) - @run_left
   }
   // Wherever it is, it has the strength to finish its leg and then get home.
@@ -56,10 +63,12 @@ pub type Team {
   claim @strength <= full_strength(@dogs)
   claim if @duty is :home { @strength + 2 * @rest_left >= full_strength(@dogs) }
   // No halt or rest is longer than it should be.
-  claim @halt_left <= swap_ticks and 2 * @rest_left <= full_strength(@dogs)
+  claim @halt_left <= swap_ticks
+  claim 2 * @rest_left <= full_strength(if @is_resized { 8 } else { @dogs })
+  claim if @duty is :away(_) { @rest_left <= breather }
   // A visitor has paid for its run out, and has had back just what its breather has given so far.
-  claim if @duty is :away(leg) {
-    @rest_left <= breather and any bags in 0..=most_bags {
+  claim if @duty is :away(leg) and not @is_resized {
+    any bags in 0..=most_bags {
       @strength == min(
         full_strength(@dogs) - run_ticks(leg.miles, @dogs, bags) + breather - @rest_left,
         full_strength(@dogs),
@@ -226,6 +235,7 @@ pub fn Team.set_out(edit self, leg: Leg, load: Sled?) -> Bool {
   claim @soonest_home() >= (old self).soonest_home()
 
   if not @can_set_out(leg, load) { return false }
+  if @duty is :home { @is_resized = false }
   @duty = if @duty is :home { :outbound(leg) } else { :homebound(leg) }
   @run_left = run_ticks(leg.miles, @dogs, bags_on(load))
   (@load, @idle_for) = (load, 0)
@@ -288,6 +298,7 @@ pub fn Team.tick(edit self) -> Sled? {
     (@duty, @rest_left) = (:away(leg), breather)
   } else {
     (@duty, @rest_left) = (:home, max(breather, (full_strength(@dogs) - @strength + 1) / 2))
+    @swap_gain = none
   }
 
   sled = try @load.take()
@@ -384,6 +395,11 @@ pub fn swap_sleds(edit a: Team, edit b: Team) -> Bool {
     a.hastens_any_serum_of(old b) and b.hastens_any_serum_of(old a)
   }
 
+  // Each keeps note of what it has to beat, so that no change of size can undo that.
+  claim if result {
+    a.knows_the_time_to_beat(old a, old b) and b.knows_the_time_to_beat(old b, old a)
+  }
+
   if not is_worth_swapping(a, b) { return false }
   (a_as_met, b_as_met) = (copy a, copy b)
   a.turn_back(b_as_met)
@@ -397,12 +413,93 @@ fn Team.turn_back(edit self, other: Team) {
   claim @has_turned_back(old self) and @keeps_hold_until_serum(old self)
 
   :outbound(leg) = @duty else return
+  due = if other.has_serum() { min(@soonest_home(), other.run_left) } else { @soonest_home() }
   @run_left = @run_back(leg, other.bags())
+  @swap_gain = due - swap_ticks - @run_left
   (@duty, @load, @halt_left) = (:homebound(leg), other.load, swap_ticks)
   if @has_serum() { @is_held = false }
 }
 
+// ## Changing size
+
+// Why a team that's out can't do with fewer dogs.
+pub type Objection = too_weak | undoes_swap
+
+// How long the rest of its run would take with this many dogs. It's 0 if it isn't running.
+fn Team.run_left_with(self, dogs: Dogs) -> Int {
+  leg = @leg() else return 0
+  (@run_left * run_ticks(leg.miles, dogs, @bags())).ceil_div(@whole_run(leg))
+}
+
+// A change of size is no rest. A team that's out is as tired as it was, and one at home lacks what
+// the rest of its sleep will give it.
+fn Team.strength_with(self, dogs: Dogs) -> Int {
+  if @duty is :home { return max(full_strength(dogs) - 2 * @rest_left, 0) }
+  @strength + full_strength(dogs) - full_strength(@dogs)
+}
+
+pub fn Team.objection_to_size(self, dogs: Dogs) -> Objection? {
+  run = @run_left_with(dogs)
+  if @strength_with(dogs) < run + @duty.light_run_home() { return :too_weak }
+  if @swap_gain is some(gain) and run - @run_left >= gain { :undoes_swap } else { none }
+}
+
+// Gives it this many dogs, wherever it is. Returns false if it then couldn't get home, or if a swap
+// would then have been no gain.
+pub fn Team.resize(edit self, dogs: Dogs) -> Bool {
+  claim result == ((old self).objection_to_size(dogs) is none)
+  claim if result {
+    @dogs == dogs and @is_resized_from(old self)
+  } else {
+    identical(self, old self)
+  }
+
+  // Only a team that's out is ever refused, only fewer dogs, and only for one of those two reasons.
+  claim if old @duty is :home or dogs >= old @dogs { result }
+  claim every run: Size {
+    if (old self).would_finish_in(run, dogs)
+        and old @strength + 150 * (dogs - old @dogs) >= run + (old @duty).light_run_home()
+        and (if old @swap_gain is some(gain) { run < old @run_left + gain }) {
+      result
+    }
+  }
+
+  if @objection_to_size(dogs) is not none { return false }
+  (run, strength) = (@run_left_with(dogs), @strength_with(dogs))
+  if edit @swap_gain is some(gain) { gain += @run_left - run }
+  (@dogs, @run_left, @strength, @is_resized) = (dogs, run, strength, true)
+  true
+}
+
 // ## What the claims say
+
+// It's the same team in the same place, with the same load, hold and rest, and the pace of its
+// size.
+pub spec fn Team.is_resized_from(self, before: Team) -> Bool {
+  (@id, @home, @duty, @load) == (before.id, before.home, before.duty, before.load)
+    and (@halt_left, @rest_left, @idle_for) == (before.halt_left, before.rest_left, before.idle_for)
+    and @lead_dog == before.lead_dog
+    and @is_held == before.is_held
+    and before.would_finish_in(@run_left, @dogs)
+    and @due_without_swap() == before.due_without_swap()
+    and if @duty is :home {
+      @strength == 0 or @tiredness() >= before.tiredness()
+    } else {
+      @tiredness() == before.tiredness()
+    }
+}
+
+spec fn Team.tiredness(self) -> Int { full_strength(@dogs) - @strength }
+
+// Whether this is the shortest run in which that many dogs would cover the ground that it has left.
+spec fn Team.would_finish_in(self, run: Int, dogs: Dogs) -> Bool {
+  leg = @leg() else return run == 0
+  (was, becomes) = (@leg_ticks(@bags()), run_ticks(leg.miles, dogs, @bags()))
+  (run - 1) * was < @run_left * becomes <= run * was
+}
+
+// The time that a team which has swapped has to beat, in ticks from now.
+spec fn Team.due_without_swap(self) -> Int? { @halt_left + @run_left + try @swap_gain }
 
 // It had finished its rest, and now has the whole of a run ahead of it: either out from home at
 // full strength, or back by the leg that it came on.
@@ -453,7 +550,7 @@ spec fn Team.has_run_a_tick(self, before: Team) -> Bool {
   (@run_left, @strength) == (before.run_left - 1, before.strength - 1)
     and @halt_left == 0
     and if @run_left > 0 {
-      @duty == before.duty and is_same_mail(@load, before.load)
+      @duty == before.duty and is_same_mail(@load, before.load) and @swap_gain == before.swap_gain
     } else if before.duty is :outbound(leg) {
       @duty == :away(leg) and @rest_left == breather
     } else {
@@ -492,6 +589,18 @@ pub spec fn have_swapped(a: Team, b: Team, old_a: Team, old_b: Team) -> Bool {
     and cover_the_trail(a, b)
     and a.hastens_any_serum_of(old_b)
     and b.hastens_any_serum_of(old_a)
+    and a.knows_the_time_to_beat(old_a, old_b)
+    and b.knows_the_time_to_beat(old_b, old_a)
+}
+
+// That's when it could have been home without the swap, or when any serum would have been in.
+spec fn Team.knows_the_time_to_beat(self, before: Team, other: Team) -> Bool {
+  @due_without_swap()
+    == if other.has_serum() {
+      min(before.soonest_home(), other.halt_left + other.run_left)
+    } else {
+      before.soonest_home()
+    }
 }
 
 // If the other team had serum, this one will have it in before that one would have.

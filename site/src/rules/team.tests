@@ -212,3 +212,103 @@ test "a hold ends for the team that takes the serum in a swap, and not for the o
   b.set_held(true)
   expect swap_sleds(edit a, edit b) and a.is_held and not b.is_held
 }
+
+// ## Changing size
+
+test "a fresh team that's resized is fresh, and has the pace and reach of its new size" {
+  long_leg = Leg { ..leg, miles: 58 }
+  var team = Team(7, 10, 6, "Togo")
+  expect not team.set_out(long_leg, serum)
+  expect team.resize(8) and team.is_fresh() and team.strength == 2100
+  expect team.set_out(long_leg, serum) and team.run_left == 1044
+}
+
+test "a team that's resized in its sleep wakes when it would have, at full strength" {
+  // It has spent nearly all of its 2,100, so it has more sleep to take than a smaller team ever
+  // needs.
+  var team = Team(7, 10, 8, "Togo")
+  for load in [serum, Sled { ..mail, at: 20, bags: 3 }] {
+    while not team.set_out(Leg { ..leg, miles: 69 }, load) { pass(edit team, 1) }
+  }
+
+  while team.is_running() { pass(edit team, 1) }
+  expect (team.strength, team.rest_left) == (23, 1039)
+  for dogs in each<List<Dogs>>([6], [4], [4, 8]) { expect team.resize(dogs) }
+  expect team.strength <= 23
+  pass(edit team, 1038)
+  expect not team.is_ready()
+  pass(edit team, 1)
+  expect team.is_fresh() and team.strength == full_strength(team.dogs)
+}
+
+test "a team that's resized halfway runs the other half at its new pace, and is as tired as it was" {
+  (dogs, run_left, strength): (Dogs, Int, Int) = each((8, 270, 1800), (4, 360, 1200))
+  var team = Team(7, 10, 6, "Togo")
+  expect team.set_out(leg, serum)
+  pass(edit team, 300)
+  expect team.resize(dogs) and (team.run_left, team.strength) == (run_left, strength)
+  pass(edit team, run_left - 1)
+  expect team.tick()?.at == 20 and team.rest_left == breather
+}
+
+test "a team that's out keeps its dogs just when it couldn't get home without them" {
+  // Four dogs need all but 24 of their strength for 41 miles, and can't manage 42.
+  (miles, objection): (Miles, Objection?) = each((41, none), (42, :too_weak))
+  var team = Team(7, 10, 6, "Togo")
+  expect team.set_out(Leg { ..leg, miles }, serum)
+  expect team.objection_to_size(4) == objection and team.resize(4) == (objection is none)
+  expect team.resize(8)
+}
+
+test "a visitor can spare two dogs once its breather has given it enough to run home light" {
+  var team = Team(7, 10, 6, "Togo")
+  expect team.set_out(Leg { ..leg, miles: 50 }, serum)
+  pass(edit team, 1000 + 99)
+  expect team.objection_to_size(4) == :too_weak
+  pass(edit team, 1)
+  expect team.resize(4) and (team.strength, team.rest_left) == (600, 100)
+  expect ticks_until_home(team) == 100 + 600
+}
+
+test "a team keeps its dogs while losing them would make its swap a delay" {
+  // It has run 400 of its 480 ticks light, so it could be home in 760. With the sled it takes 680.
+  var (a, b) = meeting(40, (8, 8), (0, 6), 280) else panic("they never met")
+  expect ticks_until_home(a) == 760 and swap_sleds(edit a, edit b) and ticks_until_home(a) == 680
+  expect a.resize(6) and ticks_until_home(a) == 747
+  expect a.objection_to_size(4) == :undoes_swap and not a.resize(4)
+
+  // With 64 ticks to go, four dogs would take 77, which is a dead heat.
+  pass(edit a, 747 - 64)
+  expect not a.resize(4)
+  pass(edit a, 4)
+  expect a.resize(4) and ticks_until_home(a) == 72
+}
+
+test "a team that has taken serum in a swap keeps the dogs that make that quicker" {
+  var (a, b) = serum_meeting(serum, 8, 20)
+  expect swap_sleds(edit a, edit b) and b.objection_to_size(6) == :undoes_swap
+
+  (a, b) = serum_meeting(Sled { ..serum, is_serum: false }, 8, 20)
+  expect swap_sleds(edit a, edit b) and b.resize(6)
+}
+
+test "timed tick by tick, a swap is still a gain however a team is resized on its way home" (
+  miles: Miles,
+  dogs: (Dogs, Dogs),
+  bags: (Bags, Bags),
+  delay: u8,
+  changes: List<(u8, Dogs)>,
+) {
+  var (a, b) = meeting(miles, dogs, bags, Int(delay) * 3) else return
+  without = ticks_until_home(a)
+  if not swap_sleds(edit a, edit b) { return }
+  var passed = 0
+  for (ticks, size) in changes {
+    if ticks >= ticks_until_home(a) { break }
+    pass(edit a, ticks)
+    passed += ticks
+    _ = a.resize(size)
+  }
+
+  expect passed + ticks_until_home(a) < without
+}
