@@ -2,6 +2,7 @@ import shading { vec2 }
 import ./office/serum { Run }
 import ./rules/sled { Sled }
 import ./ui/reports
+import ./world { Resize }
 
 fn reloaded(valley: Valley) -> Valley {
   Valley.restore(valley.save()) else panic("a good save was refused")
@@ -128,6 +129,10 @@ fn expect_to_play(take valley: Valley, seconds: Int) {
 
   _ = played.world.build_cabin(vec2(170, 135)) catch _ { 0 }
   _ = played.world.form_team(0, 4)
+  for team in copy played.world.service.teams {
+    for step in Resize.all { _ = played.world.resize_team(team.id, step) }
+  }
+
   played.advance(0.1)
 }
 

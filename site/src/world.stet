@@ -23,6 +23,12 @@ const ticks_between_dispatches = 4
 // Something that's worth showing.
 pub type Event = swapped(TeamId, TeamId) | delivered(Sled)
 
+// A step from one size of team to the next.
+pub table Resize | dogs: Int {
+  more           | 2
+  fewer          | -2
+}
+
 // `received` has the bags that have reached each town. `share_moving` is how much of the mail has
 // lately been on the trail, and not waiting for dogs. `leaving` has the teams that are to stand
 // down. `best_times` are in seconds.
@@ -51,6 +57,7 @@ pub type World {
     post_mail,
     send_serum,
     form_team,
+    resize_team,
     lay_first_trails,
     stand_teams_down,
     set_cabin_closing,
@@ -61,7 +68,7 @@ pub type World {
   ] { @service == old @service }
   // No team is held while it's to stand down, or while its cabin is closing.
   claim every team in @service.teams {
-    if team.is_held { may_hold(team, @network, @leaving) }
+    if team.is_held { is_staying(team, @network, @leaving) }
   }
   // No cabin goes from under a team or a sled, and no town's goes at all.
   claim @network.houses(@service)
@@ -166,10 +173,19 @@ pub fn World.team_to_release(self, sled: Sled) -> read Team? {
   found
 }
 
-pub fn World.can_hold(self, team: Team) -> Bool { may_hold(team, @network, @leaving) }
+pub fn World.can_hold(self, team: Team) -> Bool { is_staying(team, @network, @leaving) }
 
-fn may_hold(team: Team, network: Network, leaving: Set<TeamId>) -> Bool {
+fn is_staying(team: Team, network: Network, leaving: Set<TeamId>) -> Bool {
   not leaving.has(team.id) and network.cabins.get(team.home)?.is_closing == false
+}
+
+// The size that a step would give a team, if it may take that step.
+pub fn World.size_after(self, team: Team, step: Resize) -> Dogs? {
+  dogs = try Dogs.of(team.dogs + step.dogs)
+  is_allowed = is_staying(team, @network, @leaving)
+    and step.dogs <= @service.spare_dogs
+    and team.objection_to_size(dogs) is none
+  if is_allowed { dogs } else { none }
 }
 
 // The cabins on a run's way that have no held team ready and able to take the serum onward, in
@@ -240,6 +256,36 @@ pub fn World.form_team(edit self, home: CabinId, dogs: Dogs) -> Bool {
   if not @can_form_team(home, dogs) or not @service.form_team(home, dogs) { return false }
   @replan()
   true
+}
+
+// Returns false if the team may not take that step.
+pub fn World.resize_team(edit self, id: TeamId, step: Resize) -> Bool {
+  claim if not result { identical(self, old self) }
+  claim identical(self, World { ..old self, service: @service, routes: @routes })
+  claim every k, was in old @service.teams {
+    if was.id == id {
+      result == (old self).allows(was, step)
+        and (if result {
+          @service.has_resized(old @service, k, @service.teams[k].dogs)
+        })
+        and (if result {
+          @service.teams[k].dogs == was.dogs + (if step is :more { 2 } else { -2 })
+        })
+    }
+  }
+
+  index = @service.teams.find_where(team => team.id == id) else return false
+  dogs = @size_after(@service.teams[index], step) else return false
+  if not @service.resize_team(index, dogs) { return false }
+  @replan()
+  true
+}
+
+spec fn World.allows(self, team: Team, step: Resize) -> Bool {
+  not @leaving.has(team.id) and @network.cabins.get(team.home)?.is_closing == false and match step {
+    :more => team.dogs <= 6 and @service.spare_dogs >= 2
+    :fewer => team.dogs >= 6 and team.objection_to_size(team.dogs - 2) is none
+  }
 }
 
 // A team that's leaving finishes its round and its rest, and then its dogs become spare.
@@ -414,7 +460,7 @@ pub fn World.restore(saved: SavedWorld) -> World? {
   rng = try random.Rng.from_stand_in(saved.rng_state)
   network = try Network.restore(saved.network)
   if not network.has_place_for(service) or not has_every_town(network) { return none }
-  if service.teams.any(team => team.is_held and not may_hold(team, network, leaving)) {
+  if service.teams.any(team => team.is_held and not is_staying(team, network, leaving)) {
     return none
   }
 

@@ -54,6 +54,37 @@ test "a team that's told to stand down stays, if the player thinks again in time
 
 const halfway_house = 7
 
+fn newest_team(world: World) -> Team { world.service.teams[world.service.teams.size - 1] }
+
+test "a team steps through 4, 6 and 8 with the spare dogs, and needs no free bed" {
+  var world = World.empty(1)
+  for _ in 0..6 { expect world.form_team(Town.ansel.cabin(), 4) }
+  (id, others) = (newest_team(world).id, copy world.service.teams[..5])
+  for (step, is_made, dogs, spare) in [
+    (Resize.fewer, false, 4, 96),
+    (Resize.more, true, 6, 94),
+    (Resize.more, true, 8, 92),
+    (Resize.more, false, 8, 92),
+    (Resize.fewer, true, 6, 94),
+  ] {
+    expect world.resize_team(id, step) == is_made
+    expect newest_team(world).dogs == dogs and world.service.spare_dogs == spare
+    expect world.service.teams[..5] == others
+  }
+}
+
+test "a team isn't resized while it's to stand down or its cabin is closing" {
+  var world = World(1)
+  (team, step) = (newest_team(world), each(Resize.more, :fewer))
+  world.set_leaving(team.id, true)
+  expect not world.resize_team(team.id, step)
+  world.set_leaving(team.id, false)
+  world.set_cabin_closing(team.home, true)
+  expect not world.resize_team(team.id, step)
+  world.set_cabin_closing(team.home, false)
+  expect world.resize_team(team.id, step) and not world.resize_team(999, step)
+}
+
 test "a busy cabin that's closed sends its mail on, stands its teams down, and then goes" {
   var world = World(1)
   run(edit world, 75)
@@ -84,6 +115,7 @@ type Order =
   | hold(u8, Bool)
   | hold_all_at(u8)
   | release_all
+  | resize(u8, Resize)
 
 fn pick(ids: [Int], number: u8) -> Int? { ids.get(Int(number) % max(ids.size, 1)) }
 
@@ -99,6 +131,8 @@ fn obey(edit world: World, order: Order) {
       if team.home == pick(cabins, k) { world.set_held(team.id, true) }
     }
     :release_all => world.release_all()
+    :resize(k, step) =>
+      _ = world.resize_team(pick(world.service.teams.map(team => team.id), k) else return, step)
     :build_cabin(x, y) => _ = world.build_cabin(vec2(F32(x), F32(y)))
     :build_on_trail(k) => {
       path = copy world.network.trail(pick(trails, k) else return).path
@@ -333,7 +367,36 @@ test "with serum always out and teams on hold, it goes first and the holds are k
   play_carelessly(racing_orders(seed))
 }
 
+// These catch teams of each size at every point of their rounds, with serum out.
+fn resizing_orders(seed: Int) -> List<Order> {
+  var rng = random.new(seed), orders = List<Order>()
+  for _ in 0..25 {
+    for _ in 0..3 {
+      orders.push(:resize(u8(rng.below(256)), Resize.all[rng.below(2)]))
+    }
+
+    orders.extend([:send_serum(Run.all[rng.below(2)]), :wait(u8(rng.below(8)))])
+  }
+
+  orders
+}
+
+test "with teams forever being resized, the office does its work" (seed: u16) {
+  set_time_limit(5m)
+  play_carelessly(resizing_orders(seed))
+}
+
 // ## Saving
+
+test "a world whose teams are resized wherever they are can always be reloaded" (seed: u16) {
+  set_time_limit(5m)
+  var world = World(1)
+  for order in resizing_orders(seed) {
+    obey(edit world, order) catch _ {}
+    world = reloaded(world)
+    run(edit world, 2)
+  }
+}
 
 test "whatever the player does, a world that's reloaded at each step goes on as one that isn't" (
   seed: u8,

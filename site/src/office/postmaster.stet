@@ -1,5 +1,5 @@
 // A postmaster who plays the game for someone who would rather watch. She uses just the orders that
-// the player has, and leaves serum and held teams to the player.
+// the player has, and leaves serum, held teams and changes of size to the player.
 import shading { Vec2, direction }
 import ../land/network { Network, TrailId }
 import ../land/path { Path }
@@ -21,6 +21,9 @@ pub fn give_order(edit world: World) {
   // hold.
   claim world.service.waiting == old world.service.waiting
   claim held_teams(world) == held_teams(old world)
+
+  // She may add teams, but changes none that's there, so each keeps its size.
+  claim has_the_teams_of(world, old world)
 
   if world.service.spare_dogs < dogs_to_extend and surplus_team(world) is some(id) {
     world.set_leaving(id, true)
@@ -49,6 +52,7 @@ pub fn give_order(edit world: World) {
 fn find_a_team_for(id: TrailId, edit world: World) -> Bool {
   claim world.service.waiting == old world.service.waiting
   claim held_teams(world) == held_teams(old world)
+  claim has_the_teams_of(world, old world)
 
   trail = world.network.trail(id)
   ends = [trail.from, trail.to].filter(end => not world.network.cabin(end).is_closing)
@@ -207,3 +211,8 @@ fn survey(from: CabinId, end: Vec2, to: CabinId?, network: Network) -> Survey? {
 // ## What the claims say
 
 spec fn held_teams(world: World) -> [Team] { world.service.teams.filter(team => team.is_held) }
+
+spec fn has_the_teams_of(world: World, before: World) -> Bool {
+  world.service.teams.size >= before.service.teams.size
+    and every k in 0..before.service.teams.size { world.service.teams[k] == before.service.teams[k] }
+}

@@ -1,7 +1,7 @@
 import shading { vec2 }
 import ../rules/sled { CabinId, TeamId }
 import ../rules/team { Dogs }
-import ../world { World }
+import ../world { Resize, World }
 import ./postmaster
 
 const ansel = 0
@@ -125,6 +125,18 @@ test "three held teams of 8 take serum to Ravensby in turn, in 40 seconds" {
   expect legs.map(leg => leg.0) == holds(world) and legs.map(leg => leg.1) == [39, 46, 47]
   expect finish(edit world).ticks_hauled == 2376
   expect world.best_times.get(:ravensby) == 40 and holds(world).is_empty()
+}
+
+test "held teams take serum to Ravensby at the pace of the size that they've been given" {
+  (formed, step, spare, seconds): (Dogs, Resize, Int, Int) =
+    each((6, :more, 17, 40), (8, :fewer, 23, 45))
+  var world = opening()
+  ids = [ansel, halfway_house, birch_point].map(home => add_held_team(edit world, home, formed))
+  for id in ids { expect world.resize_team(id, step) }
+  expect holds(world) == ids and world.service.spare_dogs == spare
+  world.send_serum(:ravensby)
+  _ = finish(edit world)
+  expect world.best_times.get(:ravensby) == seconds
 }
 
 test "stranded serum waits for a new trail, while its clock runs on" {

@@ -67,7 +67,9 @@ pub type Service {
   // These hold of any method, even one that's added later. Only a tick moves the clock, and no team
   // is replaced, moved or refreshed out of turn.
   claim every method except [tick] { @now == old @now }
-  claim every method except [tick, form_team, disband, set_held] { @keeps_teams_of(old self) }
+  claim every method except [tick, form_team, disband, resize_team, set_held] {
+    @keeps_teams_of(old self)
+  }
   claim every method { @keeps_rests_of(old self) }
 
   // Between being posted and delivered, no sled is lost, copied, repacked or readdressed.
@@ -191,6 +193,20 @@ pub fn Service.disband(edit self, index: Size) -> Bool {
 
   if @teams[index].duty is not :home or not @teams[index].is_ready() { return false }
   @spare_dogs += @teams.remove(index).dogs
+  true
+}
+
+// Takes the extra dogs from the spare ones, or gives some back. Returns false if there aren't
+// enough, or if the team can't do with so few.
+pub fn Service.resize_team(edit self, index: Size, dogs: Dogs) -> Bool {
+  require index < @teams.size
+  spec was = (old @teams)[index]
+  claim result == (dogs - was.dogs <= old @spare_dogs and was.objection_to_size(dogs) is none)
+  claim if result { @has_resized(old self, index, dogs) } else { identical(self, old self) }
+
+  extra = dogs - @teams[index].dogs
+  if extra > @spare_dogs or not @teams[index].resize(dogs) { return false }
+  @spare_dogs -= extra
   true
 }
 
@@ -374,6 +390,19 @@ spec fn Service.has_sent(self, before: Service, index: Size, leg: Leg, load: Sle
     and every k in 0..@teams.size { k == index or @teams[k] == before.teams[k] }
 }
 
+// That one team now has that many dogs, none has been made or lost, and nothing else has changed.
+pub spec fn Service.has_resized(self, before: Service, index: Size, dogs: Dogs) -> Bool {
+  (@now, @posted, @delivered) == (before.now, before.posted, before.delivered)
+    and (@swaps, @next_id) == (before.swaps, before.next_id)
+    and @waiting == before.waiting
+    and @teams.size == before.teams.size
+    and index < @teams.size
+    and @teams[index].dogs == dogs
+    and @teams[index].is_resized_from(before.teams[index])
+    and @spare_dogs + dogs == before.spare_dogs + before.teams[index].dogs
+    and every k in 0..@teams.size { k == index or @teams[k] == before.teams[k] }
+}
+
 // Each team is as it was, or has set out after its rest, or has swapped to get home sooner.
 spec fn Service.keeps_teams_of(self, before: Service) -> Bool {
   @teams.size == before.teams.size and every k in 0..@teams.size {
@@ -446,7 +475,9 @@ pub spec fn Service.keeps_rests_of(self, before: Service) -> Bool {
   passed = @now - before.now
   passed >= 0 and every was in before.teams {
     was.rest_left <= passed or any team in @teams {
-      team.is_same_team(was) and team.duty == was.duty and team.rest_left == was.rest_left - passed
+      (team.id, team.home, team.duty) == (was.id, was.home, was.duty)
+        and team.lead_dog == was.lead_dog
+        and team.rest_left == was.rest_left - passed
     }
   }
 }

@@ -49,11 +49,13 @@ fn Actor.run_to(edit self, post: Post, seconds: F32) {
 
 // Puts every team straight in its place, for a world that's already under way.
 pub fn Troupe.take_places(edit self, world: World, all_lots: Map<CabinId, Lots>) {
-  for index, team in world.service.teams {
-    formation = formation_of(index, world, all_lots)
-    dogs = formation.dogs.map(post => post.actor())
-    @crews[team.id] = Crew { musher: formation.musher.actor(), dogs }
-  }
+  for index, team in world.service.teams { @take_place(team, formation_of(index, world, all_lots)) }
+}
+
+fn Troupe.take_place(edit self, team: Team, formation: Formation) {
+  dogs = formation.dogs.map(post => post.actor())
+  @crews[team.id] = Crew { musher: formation.musher.actor(), dogs }
+  if team.load is some(sled) { @sleds[sled.id] = formation.sled.actor() }
 }
 
 pub fn Troupe.follow(edit self, world: World, all_lots: Map<CabinId, Lots>, seconds: F32) {
@@ -61,6 +63,9 @@ pub fn Troupe.follow(edit self, world: World, all_lots: Map<CabinId, Lots>, seco
   for index, team in world.service.teams {
     if not @crews.has(team.id) { @crews[team.id] = crew_at_door(team, world) }
     formation = formation_of(index, world, all_lots)
+
+    // A team that has changed size forms up at once, so that its dogs can be counted while paused.
+    if @crews.get(team.id)?.dogs.size != team.dogs { @take_place(team, formation) }
     if edit @crews.get(team.id) is some(crew) { crew.run_to(formation, seconds) }
     if team.load is some(sled) {
       sleds[sled.id] = @moved_sled(sled.id, formation.sled, seconds)

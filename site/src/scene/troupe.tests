@@ -1,4 +1,5 @@
 import ../valley { Valley }
+import ../world { Resize }
 
 test "every dog and every sled is on stage, and none of them ever jumps" {
   var valley = Valley(3)
@@ -28,5 +29,23 @@ test "dogs that have been home a while are in their own cabin's yard" {
     yard = valley.world.network.cabin(team.home).at
     expect valley.scenery.troupe.crews.get(team.id)?.dogs.all(dog => (dog.at - yard).length() < 15)
       == true
+  }
+}
+
+test "a team that's resized is drawn with that many dogs, each in its own place, even while paused" {
+  var valley = Valley(1)
+  expect valley.world.form_team(0, 6)
+  valley.advance(0)
+
+  // These are on the trail, asleep, and new.
+  id = valley.world.service.teams[each(0, 6, 15)].id
+  for (step, count) in [(Resize.fewer, 4), (:more, 6), (:more, 8), (:fewer, 6)] {
+    expect valley.world.resize_team(id, step)
+    valley.advance(0)
+    dogs = valley.scenery.troupe.crews.get(id)?.dogs else panic("it's on stage")
+    expect dogs.size == count
+    expect dogs.all(dog => dogs.count(other => (other.at - dog.at).length() < 0.8) == 1)
+    expect valley.stage().figures.count(it => it.kind is :running_dog | :sitting_dog | :curled_dog)
+      == 90 + count
   }
 }

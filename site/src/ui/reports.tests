@@ -114,6 +114,43 @@ test "mail that only the team which brought it could pull is called stuck, until
   expect world.service.sled(sled.id) is none
 }
 
+test "mail that's stuck goes on once the team of 4 at the far end has two more dogs" {
+  var world = World.empty(1)
+  relay = world.build_cabin(vec2(80, 44))
+  for town in Town.all[..2] { world.build_trail(town.cabin(), [], relay) }
+  expect world.form_team(relay, 8) and world.form_team(Town.ansel.cabin(), 4)
+
+  world = with_only_a_full_sled_at(relay, world)
+  (sled, small) = (copy world.service.waiting[0], copy world.service.teams[1])
+  expect world.network.trail(world.routes.trail_for(sled) else panic("they're joined")).miles == 53
+  expect team_status(small, world) == "Fresh and ready"
+  expect trouble_at(relay, world) == "mail stuck: needs a new team of 6"
+
+  expect world.resize_team(small.id, :more) and trouble_at(relay, world) is none
+  expect not advice(world).contains("new team")
+  var statuses = List<Text>()
+  while world.service.sled(sled.id) is not none {
+    pass(edit world, 1)
+    status = team_status(world.service.teams[1], world)
+    if world.service.teams[1].is_running() and statuses.last() != status { statuses.push(status) }
+  }
+
+  expect statuses == ["To Halfway House light", "Coming home with 6 bags"]
+}
+
+// The relay's team, which is the first, fetches 6 bags for Port Ansel from Ravensby. Only the
+// service is run, so the towns post nothing else.
+fn with_only_a_full_sled_at(relay: CabinId, world: World) -> World {
+  var saved = world.saved()
+  (from, to) = (Town.ravensby.cabin(), Town.ansel.cabin())
+  leg = world.network.leg(world.routes.next_trail(from, to) else panic("they're joined"), relay)
+  saved.service.post(from, to, 6)
+  expect saved.service.send_light(0, leg)
+  while not saved.service.send(0, leg, 0) { saved.service.tick() }
+  while saved.service.waiting.is_empty() { saved.service.tick() }
+  World.restore(saved) else panic("it was all done by the rules")
+}
+
 type Place = ansel | ravensby | tamarack | relay
 type Kennels = List<(Place, Dogs)> where it.size <= 8
 type Upset = nothing | close_a_trail | close_the_relay | stand_a_team_down
