@@ -111,12 +111,16 @@ canvas { position: fixed; inset: 0; width: 100%; height: 100%; touch-action: non
 .choices button { flex: 1; padding-inline: 0.3rem; font-size: 13px; }
 
 .teams { margin: 0; padding: 0; list-style: none; }
-.teams li { display: grid; grid-template-columns: 1fr 3rem auto auto; align-items: center; column-gap: 0.35rem; padding: 0.25rem 0; border-top: 1px solid var(--border); }
+.teams li { display: grid; grid-template-columns: 1fr 2.6rem auto auto; align-items: center; column-gap: 0.35rem; padding: 0.25rem 0; border-top: 1px solid var(--border); }
 .teams meter { width: 100%; }
-.teams button { grid-row: span 2; }
+.teams li > button { grid-row: span 2; }
 .teams small { grid-column: span 2; color: var(--frost); font-size: 12px; }
-.teams .hold { width: 3.6rem; padding-inline: 0; font-size: 12px; }
+.teams .hold { width: 3.3rem; padding-inline: 0; font-size: 12px; }
 .teams .held .hold { background: var(--held); color: #2a0a2c; }
+.teams .stand-down { width: 2.3rem; height: auto; padding: 0.2rem 0; font-size: 11px; line-height: 1.1; white-space: normal; }
+.teams .size { grid-column: 1 / -1; display: flex; align-items: center; gap: 0.35rem; margin-block: 0.2rem; border-radius: var(--radius); }
+.teams .size button { flex: none; padding-inline: 0.5rem; font-size: 12px; }
+.teams .size span { color: var(--lamp); font-size: 11px; line-height: 1.1; }
 .teams .leaving b { text-decoration: line-through; }
 
 /* A card that's opened from the map stays small, so that it hides little of it. */
@@ -149,6 +153,7 @@ canvas { position: fixed; inset: 0; width: 100%; height: 100%; touch-action: non
   .ledger { flex-wrap: wrap; justify-content: space-between; column-gap: 0.8rem; }
   .balance { flex-basis: 45%; }
   .zoom { bottom: 9rem; }
+  .inspector { max-height: calc(100dvh - 12.3rem); }
 }
 
 @media (min-width: 621px) {

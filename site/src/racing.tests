@@ -8,7 +8,7 @@ import ./valley { Valley }
 
 with test_tabs
 
-fn open_paused() -> BrowserTab {
+pub fn open_paused() -> BrowserTab {
   tab = blank_tab()
   tab.visit("/")
   wait(40ms)
@@ -16,7 +16,7 @@ fn open_paused() -> BrowserTab {
   tab
 }
 
-fn open_card(tab: BrowserTab, cabin: Str) {
+pub fn open_card(tab: BrowserTab, cabin: Str) {
   tab.press_in(css(".label button", text: cabin), "enter")
 }
 
@@ -51,7 +51,7 @@ fn open_runs(tab: BrowserTab) {
   if not tab.is_visible(css(".runs")) { tab.click("Serum runs") }
 }
 
-fn ways(tab: BrowserTab) -> List<Text> {
+pub fn ways(tab: BrowserTab) -> List<Text> {
   open_runs(tab)
   tab.texts(css(".way"))
 }
@@ -235,7 +235,7 @@ test "serum flies a red cross over a crowded yard, and held teams are pink at ho
 // ## With only a keyboard, on a phone
 
 // Tabs on until a control has the focus, checks that it's in the window, and presses it.
-fn tab_to_and_press(tab: BrowserTab, label: Str) {
+pub fn tab_to_and_press(tab: BrowserTab, label: Str) {
   for _ in 0..60 {
     if tab.count(css("button:focus")) == 1 and tab.is_focused(label) { break }
     tab.press("tab")

@@ -214,5 +214,7 @@ spec fn held_teams(world: World) -> [Team] { world.service.teams.filter(team => 
 
 spec fn has_the_teams_of(world: World, before: World) -> Bool {
   world.service.teams.size >= before.service.teams.size
-    and every k in 0..before.service.teams.size { world.service.teams[k] == before.service.teams[k] }
+    and every k in 0..before.service.teams.size {
+      world.service.teams[k] == before.service.teams[k]
+    }
 }

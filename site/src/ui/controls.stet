@@ -88,6 +88,12 @@ view Help(on.close) {
       "Click a trail to close it, or to build a cabin on it. Click a sled to follow it."
     </p>
     <p>
+      <b>"Change a team's size"</b>
+      " with 2 more dogs or 2 fewer dogs, on its cabin's card. That's done at once, with the spare "
+      "dogs, and needs no bed. A team that's out keeps any dogs that it needs to get home, or to "
+      "make its swap pay."
+    </p>
+    <p>
       <b>"Serum runs"</b>
       " races serum from Port Ansel to a town. Meet one limit to be on time, and the other for gold. "
       "Serum goes first in every yard, behind the largest team that's ready, and is swapped only if "

@@ -5,7 +5,7 @@ import ../land/network { TrailId }
 import ../land/towns
 import ../rules/sled { CabinId, TeamId }
 import ../rules/team { full_strength, team_sizes }
-import ../world { World, most_teams_at_a_cabin }
+import ../world { Resize, World, most_teams_at_a_cabin }
 import ./reports
 import ./selection { Selection }
 import ./serum_runs { SerumRuns }
@@ -40,6 +40,8 @@ data TeamRow {
   is_leaving: Bool,
   is_held: Bool,
   can_hold: Bool,
+  open_steps: List<Resize>,
+  why_not_fewer: Text?,
 }
 
 fn team_rows(home: CabinId, world: World) -> List<TeamRow> {
@@ -51,6 +53,8 @@ fn team_rows(home: CabinId, world: World) -> List<TeamRow> {
     is_leaving: world.is_leaving(team.id),
     is_held: team.is_held,
     can_hold: world.can_hold(team),
+    open_steps: Resize.all.filter(step => world.size_after(team, step) is not none),
+    why_not_fewer: reports.why_not_fewer(team),
   })
 }
 
@@ -174,14 +178,31 @@ view TeamItem(row: TeamRow) {
       {verb}
     </button>
     <button
-      class="ghost icon small stand-down"
+      class="ghost small stand-down"
       aria-label="Stand down {row.name}"
       aria-pressed={row.is_leaving}
       data-tip="Stand down once it's home and rested"
       on.click={session.set_leaving(row.id, not row.is_leaving)}
     >
-      <Icon name={icons.minus}/>
+      "Stand down"
     </button>
     <small>{row.status}</small>
+    <SizeButtons row={row}/>
   </li>
+}
+
+view SizeButtons(row: TeamRow) {
+  <div id="size-{row.id}" class="size" role="group" aria-label="Size of {row.name}" tabindex="-1">
+    for step in Resize.all {
+      <button
+        class="small {step.name}"
+        aria-label="2 {step.name} dogs for {row.name}"
+        disabled={not row.open_steps.has(step)}
+        on.click={session.resize_team(row.id, step)}
+      >
+        "2 {step.name} dogs"
+      </button>
+    }
+    if row.why_not_fewer is some(reason) { <span>{reason}</span> }
+  </div>
 }

@@ -3,8 +3,8 @@ import ../land/network { Trail }
 import ../land/towns { Town }
 import ../office/serum { Run, SendRefusal }
 import ../rules/sled { CabinId, Sled }
-import ../rules/team { Miles, Team, dogs_needed }
-import ../world { World, ticks_per_second }
+import ../rules/team { Dogs, Miles, Team, dogs_needed }
+import ../world { Resize, World, ticks_per_second }
 
 // This many sleds at one cabin are a queue.
 const queue_size = 3
@@ -30,6 +30,14 @@ pub fn team_status(team: Team, world: World) -> Text {
     :away(_) => "Resting at {place}, {rest}"
     :homebound(_) if team.halt_left > 0 => "Swapping sleds on the trail"
     :homebound(_) => "Coming home {load}"
+  }
+}
+
+// Why a team that's out has to keep its dogs for now, if it does.
+pub fn why_not_fewer(team: Team) -> Text? {
+  match try team.objection_to_size(try Dogs.of(team.dogs + Resize.fewer.dogs)) {
+    :too_weak => "Needs every dog to get home"
+    :undoes_swap => "Needs every dog after its swap"
   }
 }
 

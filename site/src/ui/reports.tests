@@ -78,6 +78,20 @@ test "a team's status follows it round its leg" {
   ]
 }
 
+test "a team that has to keep its dogs for the sake of a swap says so" {
+  var world = World(1), reasons = Set<Text>()
+  for _ in 0..300 * ticks_per_second {
+    _ = world.tick()
+    for team in world.service.teams {
+      reason = why_not_fewer(team)
+      expect (reason is none) == (world.size_after(team, :fewer) is not none)
+      reasons.add(reason else continue)
+    }
+  }
+
+  expect reasons.has("Needs every dog after its swap") and reasons.size == 2
+}
+
 // ## Mail that can't move
 
 // The trail to Port Ansel is too long for four dogs with more than two bags, and the relay's own

@@ -10,7 +10,7 @@ import ../rules/team { Dogs }
 import ../scene/stage { Stage }
 import ../scene/tracks { Track }
 import ../valley { Pace, Valley }
-import ../world { Event }
+import ../world { Event, Resize }
 import ./camera { Camera }
 import ./reports
 import ./saving
@@ -150,6 +150,13 @@ pub fn put_away() {
 }
 
 pub fn form_team(home: CabinId, dogs: Dogs) { _ = order(it => it.world.form_team(home, dogs)) }
+
+// If the button that was pressed is then disabled, the focus goes to the pair that it's one of.
+pub fn resize_team(id: TeamId, step: Resize) {
+  _ = order(it => it.world.resize_team(id, step))
+  team = @valley.world.service.teams.first_where(team => team.id == id) else return
+  if @valley.world.size_after(team, step) is none { Window.focus("size-{id}") }
+}
 
 pub fn set_leaving(team: TeamId, is_leaving: Bool) {
   order(it => it.world.set_leaving(team, is_leaving))
