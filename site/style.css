@@ -167,5 +167,9 @@ canvas { position: fixed; inset: 0; width: 100%; height: 100%; touch-action: non
   .figure b { font-size: 15px; }
   .controls { gap: 0; }
   .ledger { gap: 0.3rem; padding-inline: 0.6rem; font-size: 11px; }
-  .inspector { inset: auto 0.7rem 0.7rem; z-index: 1; width: auto; max-height: 45dvh; background: var(--background); }
+
+  /* A card stands on the ledger, however tall that is, so the pace buttons stay in reach. */
+  .dock { position: fixed; inset: auto 0.7rem 0.7rem; display: flex; flex-direction: column; gap: 0.3rem; }
+  .dock > .panel { position: static; translate: none; width: auto; }
+  .inspector { max-height: 45dvh; background: var(--background); }
 }

@@ -127,13 +127,15 @@ view Overlay() {
       }
     </div>
   </header>
-  <Inspector/>
-  <div class="zoom">
-    <buttons.Buttons
-      can_zoom_in={session.lens.can_zoom_in()}
-      can_zoom_out={session.lens.can_zoom_out()}
-      on.zoom={session.zoom(value)}
-    />
+  <div class="dock">
+    <Inspector/>
+    <div class="zoom">
+      <buttons.Buttons
+        can_zoom_in={session.lens.can_zoom_in()}
+        can_zoom_out={session.lens.can_zoom_out()}
+        on.zoom={session.zoom(value)}
+      />
+    </div>
+    <footer class="panel ledger"><Ledger/><Controls/></footer>
   </div>
-  <footer class="panel ledger"><Ledger/><Controls/></footer>
 }

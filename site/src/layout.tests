@@ -103,3 +103,58 @@ test "the Serum runs button hides no town's name after Show all, even in a small
   button = tab.bounding_box("Serum runs")
   expect not tab.bounding_boxes(css(".label.town")).any(label => label.overlaps(button))
 }
+
+// ## On a phone
+
+fn is_inside(box: BoundingBox, outer: BoundingBox) -> Bool {
+  box.x >= outer.x
+    and box.x + box.width <= outer.x + outer.width
+    and box.y >= outer.y
+    and box.y + box.height <= outer.y + outer.height
+}
+
+// Pointing at it fails if anything lies over it.
+fn expect_pace_in_reach(tab: BrowserTab, pace: Str) {
+  box = tab.bounding_box(pace)
+  expect is_inside(box, BoundingBox { x: 0, y: 0, width: 390, height: 780 })
+  expect not tab.bounding_boxes(css("aside, .toast")).any(other => other.overlaps(box))
+  expect tab.attribute(pace, "aria-pressed") == "false"
+  tab.point_at(pace, box.width / 2, box.height / 2)
+  tab.pointer_down()
+  tab.pointer_up()
+  expect tab.attribute(pace, "aria-pressed") == "true" and tab.count(css("aside")) == 1
+}
+
+test "at 390 by 780, the pace buttons are in reach beside the serum panel or a card of six teams" {
+  set_time_limit(10m)
+  tab = open_at(390, 780)
+  tab.click("Pause")
+  tab.click("Serum runs")
+  for town in ["Ravensby", "Tamarack"] { tab.click("Send to {town}") }
+  expect tab.count(css(".toast")) == 1
+  expect_pace_in_reach(tab, "Play")
+
+  tab.press_in(css(".label button", text: "Port Ansel"), "enter")
+  for _ in 0..4 { tab.press_in("Add 6 dogs", "enter") }
+  expect tab.count(css(".teams li")) == 6
+  expect_pace_in_reach(tab, "Pause")
+
+  card = tab.bounding_box(css("aside"))
+  expect not card.overlaps(tab.bounding_box(css(".serum-clock")))
+  tab.focus("Put the card away")
+  for _ in 0..tab.count(css(".teams button:enabled")) {
+    tab.press("tab")
+    expect is_inside(tab.bounding_box(css(".teams button:focus")), card)
+  }
+
+  expect tab.count(css(".teams li:last-child .fewer:focus")) == 1
+}
+
+test "the zoom buttons don't lie over a card that fills a small window" {
+  set_time_limit(10m)
+  tab = open_at(each(800, 960), 600)
+  tab.press_in(css(".label button", text: "Port Ansel"), "enter")
+  for _ in 0..4 { tab.press_in("Add 6 dogs", "enter") }
+  card = tab.bounding_box(css("aside"))
+  expect not tab.bounding_boxes(css(".zoom button")).any(button => button.overlaps(card))
+}
