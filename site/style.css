@@ -138,6 +138,11 @@ canvas { position: fixed; inset: 0; width: 100%; height: 100%; touch-action: non
 .runs :is(th, td) { height: auto; padding: 0.25rem 0.2rem 0; border: 0; background: none; box-shadow: none; font-size: 13px; }
 .runs .way td { padding: 0 0.2rem 0.35rem; border-bottom: 1px solid var(--border); color: var(--frost); font-size: 12px; white-space: normal; }
 .runs .way button { color: var(--lamp); font-size: inherit; }
+.verdict { display: flex; justify-content: end; align-items: center; gap: 2px; font-size: 11px; font-weight: 600; white-space: nowrap; }
+.verdict svg { width: 12px; height: 12px; }
+.verdict.gold { color: #ffd84d; }
+.verdict.on_time { color: #7fe6c3; }
+.verdict.late { color: #ffa79c; }
 .runs .ready { color: #7fe6c3; }
 .holds { display: flex; justify-content: space-between; align-items: center; }
 

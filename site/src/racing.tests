@@ -131,7 +131,7 @@ test "three held teams take serum to Ravensby on time, and the panel follows it 
   hurry(tab, 42)
   expect is_near_the_middle(tab, "Ravensby")
   expect tab.texts(css(".toast")) == ["The serum reached Ravensby in 40 s: on time. ×"]
-  expect best_times(tab)[..2] == ["40 s", "none"] and holds(tab) == "0 teams on hold"
+  expect best_times(tab)[..2] == ["40 s on time", "none"] and holds(tab) == "0 teams on hold"
   expect clock(tab).is_empty()
 }
 
@@ -158,7 +158,7 @@ test "Send says why it's refused, and stranded serum arrives late once it has a 
   drag(tab, [vec2(104, 48), vec2(126, 20)])
   hurry(tab, 30)
   expect tab.is_visible("The serum reached Ravensby in 88 s: late.")
-    and best_times(tab)[0] == "88 s"
+    and best_times(tab)[0] == "88 s late"
 }
 
 test "Release all lifts the warning on mail that only held teams could take" {
@@ -194,7 +194,7 @@ test "holds, a run and best times outlast a reload, and Start again clears them"
     if seconds == 0 { break }
 
     hurry(tab, seconds)
-    expect best_times(tab)[0] == "40 s"
+    expect best_times(tab)[0] == "40 s on time"
     tab.click("Send to Tamarack")
     open_card(tab, "Moose Lick")
     tab.click(css(".teams li:last-child .hold"))
@@ -203,6 +203,36 @@ test "holds, a run and best times outlast a reload, and Start again clears them"
   tab.click("Start again")
   tab.click("Yes, start again")
   expect clock(tab).is_empty() and holds(tab) == "0 teams on hold" and best_times(tab)[0] == "none"
+}
+
+test "teams of 6 that are held and given 2 more take serum to Ravensby on time" {
+  set_time_limit(10m)
+  tab = open_paused()
+  for cabin in ["Port Ansel", "Halfway House", "Birch Point"] {
+    open_card(tab, cabin)
+    tab.click("Add 6 dogs")
+    for button in ["hold", "more"] { tab.click(css(".teams li:last-child .{button}")) }
+    expect tab.texts(css(".teams li:last-child small")) == ["Held for serum"]
+  }
+
+  expect holds(tab) == "3 teams on hold" and tab.is_visible("17 spare")
+  tab.click("Send to Ravensby")
+  hurry(tab, 42)
+  expect tab.is_visible("The serum reached Ravensby in 40 s: on time.")
+  expect best_times(tab)[0] == "40 s on time"
+}
+
+test "each best time is marked gold, on time or late in words, by its own town's limits" {
+  set_time_limit(10m)
+  (ravensby, marked) = each((35, "35 s gold"), (46, "46 s late"))
+  times = "[\"ravensby\",{ravensby}],[\"tamarack\",35],[\"coldfoot\",35],[\"last_chance\",110]"
+  tab = blank_tab()
+  tab.store(:local, "valley", Valley(1).save().replace(`"best_times":[`, "\"best_times\":[{times}"))
+  tab.visit("/")
+  wait(40ms)
+  expect best_times(tab) == [marked, "35 s on time", "35 s late", "none", "none", "110 s on time"]
+  expect not tab.overflows_horizontally(css(".runs"))
+    and not tab.overflows_horizontally(css("aside"))
 }
 
 // ## On the map

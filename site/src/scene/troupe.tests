@@ -49,3 +49,19 @@ test "a team that's resized is drawn with that many dogs, each in its own place,
       == 90 + count
   }
 }
+
+test "a held team of 6 that's given 2 more is drawn with eight dogs in front of the serum" {
+  var valley = Valley(1)
+  expect valley.world.form_team(0, 6)
+  id = valley.world.service.teams[15].id
+  valley.world.set_held(id, true)
+  valley.advance(0)
+  expect valley.world.resize_team(id, :more)
+  valley.world.send_serum(:ravensby)
+  valley.advance(5)
+
+  troupe = valley.scenery.troupe
+  sled = troupe.sleds.get(valley.world.service.serum()?.id else -1) else panic("it's on stage")
+  dogs = troupe.crews.get(id)?.dogs else panic("it's on stage")
+  expect dogs.size == 8 and dogs.all(dog => 2 < (dog.at - sled.at).dot(sled.heading) < 12)
+}

@@ -1,14 +1,15 @@
 // The panel that sends serum, and the clock of a run that's under way.
 import fields
+import icons { Icon }
 import extra/data_table
-import ../office/serum { Run }
+import ../office/serum { Run, Verdict }
 import ../world { World }
 import ./inspector { Card }
 import ./reports
 import ./session
 
-// The times are in words, since each has its unit.
-data RunRow { run: Run, town: Text, on_time: Text, gold: Text, best: Text }
+// The limits are in words, since each has its unit.
+data RunRow { run: Run, town: Text, on_time: Text, gold: Text, best: Int? }
 
 RunRow is fields.Fields
 
@@ -18,7 +19,7 @@ fn run_rows(world: World) -> List<RunRow> {
     town: run.town.title,
     on_time: "{run.on_time} s",
     gold: "{run.gold} s",
-    best: if world.best_times.get(run) is some(seconds) { "{seconds} s" } else { "none" },
+    best: world.best_times.get(run),
   })
 }
 
@@ -58,7 +59,7 @@ view RunCell(row: RunRow, field: Text) {
     "town" => <b style.color={row.run.town.css_color}>{row.town}</b>
     "on_time" => "{row.on_time}"
     "gold" => "{row.gold}"
-    "best" => "{row.best}"
+    "best" => <BestTime run={row.run} best={row.best}/>
     else => <button
       class="small"
       aria-label="Send to {row.town}"
@@ -67,6 +68,23 @@ view RunCell(row: RunRow, field: Text) {
       "Send"
     </button>
   }
+}
+
+view BestTime(run: Run, best: Int?) {
+  match best {
+    none => "none"
+    some(seconds) => {
+      verdict = run.verdict(seconds)
+      "{seconds} s "
+      <span class="verdict {verdict.name}"><Icon name={icon_for(verdict)}/>{verdict.words}</span>
+    }
+  }
+}
+
+table icon_for(verdict: Verdict) -> icons.Drawing {
+  :gold => icons.medal
+  :on_time => icons.check
+  :late => icons.hourglass
 }
 
 // Each cabin's name opens its card, where a team can be held.
