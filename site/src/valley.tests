@@ -253,6 +253,20 @@ test "serum crosses a valley that's full of cabins and trails, by held teams, in
   expect valley.world.best_times.get(:coldfoot) == 25
 }
 
+test "every team in a valley that's full of cabins, trails and dogs can be resized and reloaded" {
+  set_time_limit(5m)
+  var valley = crowded_valley()
+  for id in valley.world.network.cabins.keys() { _ = valley.world.form_team(id, 4) }
+  valley.advance(20)
+  for step in [Resize.fewer, :more, :more] {
+    for team in copy valley.world.service.teams { _ = valley.world.resize_team(team.id, step) }
+    valley.advance(5)
+    expect reloaded(valley).save() == valley.save()
+  }
+
+  expect valley.world.service.teams.any(team => team.dogs == 8)
+}
+
 const first_version: [u8] = embed "golden/first_version.json"
 
 // Trails are measured again on each visit, so a change to the land could lose people their valleys.
@@ -273,6 +287,7 @@ test "a save from before sizes could change opens with its swap, its hold and it
   expect valley.world.best_times.get(:tamarack) == 55
   valley.advance(120)
   expect valley.world.best_times.get(:ravensby) == 71
+  expect valley.world.resize_team(valley.world.service.teams[14].id, :more)
 }
 
 // ## Games that go as they did

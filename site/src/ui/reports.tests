@@ -167,7 +167,7 @@ fn with_only_a_full_sled_at(relay: CabinId, world: World) -> World {
 
 type Place = ansel | ravensby | tamarack | relay
 type Kennels = List<(Place, Dogs)> where it.size <= 8
-type Upset = nothing | close_a_trail | close_the_relay | stand_a_team_down
+type Upset = nothing | close_a_trail | close_the_relay | stand_a_team_down | resize_the_teams
 
 // Three towns round one relay, by trails of 53, 61 and 64 miles, which tax the smaller teams.
 fn star(seed: Int, kennels: [(Place, Dogs)], upset: Upset) -> World {
@@ -185,6 +185,9 @@ fn star(seed: Int, kennels: [(Place, Dogs)], upset: Upset) -> World {
     :close_the_relay => world.set_cabin_closing(relay, true)
     :stand_a_team_down => if world.service.teams.first() is some(team) {
       world.set_leaving(team.id, true)
+    }
+    :resize_the_teams => for k, team in copy world.service.teams {
+      _ = world.resize_team(team.id, Resize.all[(seed + k) % 2])
     }
   }
 
