@@ -41,15 +41,16 @@ On the map, serum flies a red cross, and a held team has a pink ring and flag. T
 Teams and mail are kept in whole numbers in site/src/rules, and no other code can change them except through its methods. The dispatcher, the postmaster and the player can only ask. These are **proved**, whatever they ask for:
 
 - **No team sets out before its rest is complete.** Every run to a cabin ends in a rest, which counts down one tick at a time, and nothing that's done to the world shortens it. A team leaves home only at full strength, and can't be stood down until it's home and rested.
-- **No team sets out on a leg that it hasn't the strength to finish.** Each tick of running takes a team one tick farther and uses one of its strength, which only rest brings back. It always has enough left to finish its leg and get home, even after a swap. A rested team that's strong enough is never refused a sled that it may take, unless it's held at home and the sled isn't serum, so these rules aren't kept by keeping everyone at home.
+- **No team sets out on a leg that it hasn't the strength to finish.** Each tick of running takes a team one tick farther and uses one of its strength, which only rest brings back. It always has enough left to finish its leg and get home, even after a swap or a change of size. A rested team that's strong enough is never refused a sled that it may take, unless it's held at home and the sled isn't serum, so these rules aren't kept by keeping everyone at home.
 - **A team's leg is a real trail from its home,** with that trail's length. No trail is removed from under a team, and no cabin from under a team or a sled.
-- **A trail swap never delays either team's return.** After one, each gets home strictly sooner than it could have by finishing its leg, even with the shortest rest and no load back. A different swap farther on might have been quicker still. Each runs back over all the ground that it had covered, at the pace of its new load, rounded up to a tick. Both sleds keep going the same way. A swap is made only where two teams draw level, and isn't refused there if both have the strength and would gain, unless one has serum that wouldn't.
+- **A trail swap never delays either team's return.** After one, each gets home strictly sooner than it could have by finishing its leg, even with the shortest rest and no load back, and however its size is changed on the way. A different swap farther on might have been quicker still. Each runs back over all the ground that it had covered, at the pace of its new load, rounded up to a tick. Both sleds keep going the same way. A swap is made only where two teams draw level, and isn't refused there if both have the strength and would gain, unless one has serum that wouldn't.
 - **The dogs balance.** Those in teams and those that are spare add up to the first 120 and those that the postage has bought. An order changes only the teams that it names, and posting or delivering mail changes none.
+- **Changing a team's size makes no dog and loses none,** and changes no other team, no sled and no hold. The team gains or loses just two, and keeps its name, its place, its leg and its rest. It covers the ground that it has left at its new pace. If it's out it's exactly as tired as it was, and at home it's no less so, unless it has no strength left at all. A change is refused just in the cases that are listed above, and then changes nothing.
 - **The mailbags balance,** in total and sled by sled. Those waiting, on the trail and delivered add up to those posted. A sled is in one place at a time, keeps the bags and the address that it was posted with, and is only delivered at that town. It only gets to another cabin behind a team, and the one that leaves a yard is the one that its team then has.
-- **A swap of the serum gets it to the next cabin strictly sooner.** Serum is a sled like any other to the rules above. One is out at a time, and it stays serum until it's delivered. Send posts 6 bags at Port Ansel at once, and is refused just when serum is out or the routes have no way, which changes nothing.
+- **A swap of the serum gets it to the next cabin strictly sooner,** and no change of size undoes that. Serum is a sled like any other to the rules above. One is out at a time, and it stays serum until it's delivered. Send posts 6 bags at Port Ansel at once, and is refused just when serum is out or the routes have no way, which changes nothing.
 - **The dispatcher never leaves serum standing while a team could take it,** so it sends no such team off with other mail while the serum waits. The serum goes to the largest of the teams that could take it when it's offered, and on a tie to a held one.
 - **A held team never leaves home for ordinary mail.** It leaves only with the serum, or light for the cabin where the serum stands. Setting out or swapping ends a hold just when the team gets the serum. No team is held while it's to stand down or its cabin is closing.
-- **The postmaster posts nothing and changes no hold,** and so stands no held team down.
+- **The postmaster posts nothing, and changes no hold and no team's size,** and so stands no held team down.
 - **Teams that share a home have different names,** and a team keeps its name.
 - **A team that's away goes nowhere but home,** by the leg that it came on, and at a cabin a team never takes on a sled that it has just brought in.
 - **A reloaded valley keeps all of these rules,** however its save was edited. A save that isn't edited, if it opens, has the same teams, sleds, books and clock as when it was made.
@@ -58,15 +59,15 @@ The proofs stop at these places:
 
 - They say what happens when an order is given, and not that anyone gives it. So they don't say that mail ever moves.
 - They take the paces, the lengths of the rests, the price of a dog and a trail's measured miles as given. Tests check those against examples.
-- The rules about rests and the map are proved of the whole world. So is that its counts of bags never go down, and that building or closing something changes no team and no sled until the next tick, except that closing a cabin may end holds. The others are proved of its `Service`, and wouldn't notice if a tick or the forming of a team put another in its place with counts as high, or if the page began a new world. Only "Start again" and a refused save do that.
-- A save is judged by the state that it holds, and not by how it got there. So an edit that keeps every rule opens, such as one that gives a sleeping team all its strength and no rest to take.
+- The rules about rests and the map are proved of the whole world. So is what a change of size does, that its counts of bags never go down, and that building or closing something changes no team and no sled until the next tick, except that closing a cabin may end holds. The others are proved of its `Service`, and wouldn't notice if a tick or the forming of a team put another in its place with counts as high, or if the page began a new world. Only "Start again" and a refused save do that.
+- A save is judged by the state that it holds, and not by how it got there. So an edit that keeps every rule opens, such as one that gives a sleeping team all its strength and no rest to take. The strength of a team that has been resized since it left home isn't checked against the ground that it has covered.
 - They say nothing of a call that panics. That the towns' cabins are built first and in order is checked at run time, when a world is made.
 
 These are **only tested:**
 
 - That the dispatcher asks for every swap that would help, unless both teams are running light or serum is waiting for one, and sends each load along its route and into nothing that's closing. Generated sequences of careless orders check that on every tick.
-- That serum is offered before other mail and without a gap, that a team comes to fetch it and isn't turned back, and that other mail is fetched as if held teams weren't there. The generated orders send serum and hold teams too. Which holds an order ends, the limits, the best times and the cabins that the panel names are checked by examples. Only the rounding of the clock and the comparison with a limit are proved.
-- That a game with no serum and no holds goes as it did before them. Three games of 15 minutes are compared with a record made then.
+- That serum is offered before other mail and without a gap, that a team comes to fetch it and isn't turned back, and that other mail is fetched as if held teams weren't there. The generated orders send serum, hold teams and resize them too. Which holds an order ends, the limits, the best times and the cabins that the panel names are checked by examples. Only the rounding of the clock and the comparison with a limit are proved.
+- That a game with no serum and no holds goes as it did before them, and one in which no size is changed as it did before that. Five games of 15 minutes are compared with records made then, and two older saves are opened.
 - That a route is the cheapest open way, which is compared with a search of every way, and that it's kept up to date.
 - When a team waits for a load, runs light, goes to fetch a sled or stands down, and what the towns post.
 - That mail arrives, or else a cabin's label says why not. It can wait for ever if it has no trail, which reads "mail stranded", or if no team at either end of its next trail can take it, which reads "mail stuck". A team can't if it's too small, or if it brought the sled in. It also waits if all that can are held, which reads "mail waiting: teams on hold". With teams placed at random round one relay, every other sled moves on within half an hour.
@@ -77,7 +78,7 @@ These are **only tested:**
 - That a new cabin divides every open trail through its yard, however they cross or fork. That a refused cabin leaves the map as it was is proved.
 - That the postmaster gets the mail through and reaches the towns after a player has cut trails, closed cabins, left others in her way or filled the beds with small teams. She can still be stopped by a town that's wholly walled in, or if every dog is in a team that she thinks she needs.
 - That the advice asks only for what the player can do.
-- What's shown. site/src/app.tests opens the page on a software GPU, and looks in the picture for the sky, snow, ice, woods, buildings, lamplight, smoke, dogs, mushers, sleds, tracks, signals and snowfall. It also works the controls, by pointer and by keys alone, and reads the ledger, the cards and the labels. site/src/layout.tests checks that the panels hide no town after "Show all", and that no label shows below the ledger. site/src/racing.tests works the holds and the serum runs, by keys alone at 390 by 780 too, and looks for their marks on the map. The colors of the words and the switch have only been looked at. The page hasn't been run on a real GPU.
+- What's shown. site/src/app.tests opens the page on a software GPU, and looks in the picture for the sky, snow, ice, woods, buildings, lamplight, smoke, dogs, mushers, sleds, tracks, signals and snowfall. It also works the controls, by pointer and by keys alone, and reads the ledger, the cards and the labels. site/src/layout.tests checks that the panels hide no town after "Show all", and that no label shows below the ledger. site/src/racing.tests works the holds and the serum runs, by keys alone at 390 by 780 too, and looks for their marks on the map. site/src/resizing.tests works the buttons for size, and site/src/layout.tests presses the pace buttons beside a card on a phone. That a resized team has that many dogs is read from the stage, and not from the picture. The colors of the words and the switch have only been looked at. The page hasn't been run on a real GPU.
 
 ## Choices that the brief left open
 
@@ -107,7 +108,9 @@ These are **only tested:**
 - If serum is out and there's also no route, Send gives the first reason.
 - The postmaster doesn't count held teams when she asks whether a cabin can spare one.
 - A change of size is no rest. A team that's out gains or loses 150 strength with each dog, so it's as tired as it was, and it runs the rest of its leg at its new pace, rounded up to a tick. One that's asleep wakes when it would have, at full strength.
-- Dogs join or leave a team that's out without having to travel.
+- Dogs join or leave a team that's out without having to travel, and it forms up afresh at once, so that they can be counted while paused.
+- The button that stands a team down says so, since a minus sign would read as fewer dogs.
+- The advice on stuck mail still asks for a new team, though a larger one may do.
 - A save from before sizes could change doesn't say which teams are coming home from a swap, so on that one run only their strength limits "fewer".
 - On a phone, a card or the panel sits above the ledger, so the pace buttons stay in reach.
 - An open trail has a pale bank on each side, which it loses when it's closed.
