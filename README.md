@@ -40,27 +40,30 @@ On the map, serum flies a red cross, and a held team has a pink ring and flag. T
 
 Teams and mail are kept in whole numbers in site/src/rules, and no other code can change them except through its methods. The dispatcher, the postmaster and the player can only ask. These are **proved**, whatever they ask for:
 
-- **No team sets out before its rest is complete.** Every run to a cabin ends in a rest, which counts down one tick at a time, and nothing that's done to the world shortens it. A team leaves home only at full strength, and can't be stood down until it's home and rested.
-- **No team sets out on a leg that it hasn't the strength to finish.** Each tick of running takes a team one tick farther and uses one of its strength, which only rest brings back. It always has enough left to finish its leg and get home, even after a swap or a change of size. A rested team that's strong enough is never refused a sled that it may take, unless it's held at home and the sled isn't serum, so these rules aren't kept by keeping everyone at home.
+- **No team sets out before its rest is complete.** Every run to a cabin ends in a rest, and nothing shortens it. A team leaves home only at full strength, and isn't broken up until it's home and rested. This is about teams, and not each dog: spare dogs always count as fresh, even those just taken from a tired team.
+- **No team sets out on a leg that it hasn't the strength to finish.** Running uses up strength, and only rest or more dogs add to it. A team always has enough to finish its leg and get home, even after a swap or a change of size. Nor is a rested team that's strong enough ever refused a sled that it may take, unless it's held at home and the sled isn't serum.
 - **A team's leg is a real trail from its home,** with that trail's length. No trail is removed from under a team, and no cabin from under a team or a sled.
-- **A trail swap never delays either team's return.** After one, each gets home strictly sooner than it could have by finishing its leg, even with the shortest rest and no load back, and however its size is changed on the way. A different swap farther on might have been quicker still. Each runs back over all the ground that it had covered, at the pace of its new load, rounded up to a tick. Both sleds keep going the same way. A swap is made only where two teams draw level, and isn't refused there if both have the strength and would gain, unless one has serum that wouldn't.
-- **The dogs balance.** Those in teams and those that are spare add up to the first 120 and those that the postage has bought. An order changes only the teams that it names, and posting or delivering mail changes none.
-- **Changing a team's size makes no dog and loses none,** and changes no other team, no sled and no hold. The team gains or loses just two, and keeps its name, its place, its leg and its rest. It covers the ground that it has left at its new pace. If it's out it's exactly as tired as it was, and at home it's no less so, unless it has no strength left at all. A change is refused just in the cases that are listed above, and then changes nothing.
-- **The mailbags balance,** in total and sled by sled. Those waiting, on the trail and delivered add up to those posted. A sled is in one place at a time, keeps the bags and the address that it was posted with, and is only delivered at that town. It only gets to another cabin behind a team, and the one that leaves a yard is the one that its team then has.
-- **A swap of the serum gets it to the next cabin strictly sooner,** and no change of size undoes that. Serum is a sled like any other to the rules above. One is out at a time, and it stays serum until it's delivered. Send posts 6 bags at Port Ansel at once, and is refused just when serum is out or the routes have no way, which changes nothing.
-- **The dispatcher never leaves serum standing while a team could take it,** so it sends no such team off with other mail while the serum waits. The serum goes to the largest of the teams that could take it when it's offered, and on a tie to a held one.
-- **A held team never leaves home for ordinary mail.** It leaves only with the serum, or light for the cabin where the serum stands. Setting out or swapping ends a hold just when the team gets the serum. No team is held while it's to stand down or its cabin is closing.
-- **The postmaster posts nothing, and changes no hold and no team's size,** and so stands no held team down.
+- **A trail swap never delays either team's return.** Each gets home sooner than it could have by finishing its leg, even with the shortest rest and no load back, and no later change of size undoes that. A different swap farther on might have been quicker still.
+- **A swap skips no ground.** It's made only where two teams draw level. Each runs back the way it came, at the pace of its new load, and both sleds keep going the same way. It isn't refused if both teams have the strength and would gain, unless it wouldn't speed the serum that one of them has.
+- **The dogs balance.** Those in teams and those that are spare add up to the first 120 and those that the postage has bought. Posting or delivering mail changes no team.
+- **Changing a team's size makes no dog and loses none,** and changes no other team, no sled and no hold. The team gains or loses just two dogs. It keeps its name, its place, its leg and its rest, and runs on at its new pace. If it's out, it stays exactly as tired as it was. A change is refused just in the cases under "Changing a team's size", and then changes nothing.
+- **The mailbags balance,** in total and sled by sled. Those waiting, on the trail and delivered add up to those posted. A sled is in one place at a time, keeps its bags and its address, and is only delivered at that town. It only gets to another cabin behind a team.
+- **A swap of the serum gets it to the next cabin sooner,** and no change of size undoes that. The rules for other sleds hold of serum too. One is out at a time, and it stays serum until it's delivered. Send posts 6 bags at Port Ansel at once. It's refused just when serum is out or has no route, and then changes nothing.
+- **When the dispatcher sends teams out, it leaves no serum standing that a ready team there could take.** Of the teams that it's offered to, the largest gets it, and on a tie a held one. That it's offered before other mail is only tested.
+- **A held team never leaves home for ordinary mail.** It leaves only with the serum, or light for the cabin where the serum stands. Taking the serum ends its hold, and taking other mail doesn't. No team is held while it's to stand down or its cabin is closing. That a hold otherwise lasts until the player ends it is only tested.
+- **The postmaster posts nothing, changes no hold and no team's size,** and stands no held team down.
 - **Teams that share a home have different names,** and a team keeps its name.
-- **A team that's away goes nowhere but home,** by the leg that it came on, and at a cabin a team never takes on a sled that it has just brought in.
-- **A reloaded valley keeps all of these rules,** however its save was edited. A save that isn't edited, if it opens, has the same teams, sleds, books and clock as when it was made.
+- **A team that's away goes nowhere but home,** by the trail that it came on. No team takes on a sled that it has just brought in.
+- **A reloaded valley keeps these rules from then on,** even if its save was edited, with one exception for swaps that's given below. A save that isn't edited, if it opens, has the same teams, sleds, counts and clock as when it was made.
 
 The proofs stop at these places:
 
 - They say what happens when an order is given, and not that anyone gives it. So they don't say that mail ever moves.
-- They take the paces, the lengths of the rests, the price of a dog and a trail's measured miles as given. Tests check those against examples.
-- The rules about rests and the map are proved of the whole world. So is what a change of size does, that its counts of bags never go down, and that building or closing something changes no team and no sled until the next tick, except that closing a cabin may end holds. The others are proved of its `Service`, and wouldn't notice if a tick or the forming of a team put another in its place with counts as high, or if the page began a new world. Only "Start again" and a refused save do that.
-- A save is judged by the state that it holds, and not by how it got there. So an edit that keeps every rule opens, such as one that gives a sleeping team all its strength and no rest to take. The strength of a team that has been resized since it left home isn't checked against the ground that it has covered.
+- They don't cover the page, so they don't say that a click or a tap gives the order that was meant, and no other. That Add, Hold and Stand down act on just the cabin or team that was chosen is only tested too.
+- They take the paces, the strengths, the lengths of the rests, the price of a dog and a trail's measured miles as given. Tests check those against examples.
+- Most are about one `Service`, which holds all the teams and sleds, and wouldn't notice if the game replaced it with another. Only "Start again" and a refused save do that. The rules on rests, the map and changes of size are proved of the whole `World`. So is this: the counts of bags posted and delivered never go down, and an order to build or close something doesn't itself change a team or a sled, except that closing a cabin may end holds.
+- A save is judged by what it holds, and not by how it got there. So an edit that breaks no rule opens, such as one that wakes a sleeping team at full strength, or refreshes a team that was resized on the trail.
+- A save that's edited, or is from before sizes could change, may not say that a team is coming home from a swap. On that one run, "2 fewer dogs" can then undo the swap's gain, for the team or the serum.
 - They say nothing of a call that panics. That the towns' cabins are built first and in order is checked at run time, when a world is made.
 
 These are **only tested:**
@@ -78,7 +81,7 @@ These are **only tested:**
 - That a new cabin divides every open trail through its yard, however they cross or fork. That a refused cabin leaves the map as it was is proved.
 - That the postmaster gets the mail through and reaches the towns after a player has cut trails, closed cabins, left others in her way or filled the beds with small teams. She can still be stopped by a town that's wholly walled in, or if every dog is in a team that she thinks she needs.
 - That the advice asks only for what the player can do.
-- What's shown. site/src/app.tests opens the page on a software GPU, and looks in the picture for the sky, snow, ice, woods, buildings, lamplight, smoke, dogs, mushers, sleds, tracks, signals and snowfall. It also works the controls, by pointer and by keys alone, and reads the ledger, the cards and the labels. site/src/layout.tests checks that the panels hide no town after "Show all", and that no label shows below the ledger. site/src/racing.tests works the holds and the serum runs, by keys alone at 390 by 780 too, and looks for their marks on the map. site/src/resizing.tests works the buttons for size, and site/src/layout.tests presses the pace buttons beside a card on a phone. That a resized team has that many dogs is read from the stage, and not from the picture. The colors of the words and the switch have only been looked at. The page hasn't been run on a real GPU.
+- What's shown. site/src/app.tests opens the page on a software GPU, and looks in the picture for the sky, snow, ice, woods, buildings, lamplight, smoke, dogs, mushers, sleds, tracks, signals and snowfall. It also works the controls, by pointer and by keys alone, and reads the ledger, the cards and the labels. site/src/layout.tests checks that the panels hide no town after "Show all", and that no label shows below the ledger. site/src/racing.tests works the holds and the serum runs, by keys alone at 390 by 780 too, and looks for their marks on the map. site/src/resizing.tests works the buttons for size, and site/src/layout.tests presses the pace buttons beside a card on a phone. That a resized team has that many dogs is read from the stage, and not from the picture. The colors of the words and the switch have only been looked at. No test uses a touch screen, and the page hasn't been run on a real GPU.
 
 ## Choices that the brief left open
 
