@@ -39,3 +39,40 @@ After a drag from (40, 250) to (170, 250), one tap on Birch Point's yard at (350
 - **"2 fewer dogs" is refused in more cases than the ticket lists,** as README.md says, to keep the brief's rules. In ten minutes under the postmaster, that was 7% of the time for a team of 6.
 - **The advice can still ask for a team to be stood down where "2 more dogs" would do,** which is the chore that the ticket set out to end. With six teams of 4 at each end of a 58-mile trail and 48 dogs spare, it reads "It needs a new team of 8 or more. Stand down a team at Halfway House to free a bed." Enlarging one team cleared that.
 - **In a save from before sizes could change, "fewer" can turn a swap into a delay,** on that one run home. With `swap_gain` taken out of a save, a team that stood to gain 96 ticks was let lose 108.
+
+## 2027-01-09, at 36fbbdf
+
+A second review, which looked where the first didn't. One small bug, in the page. I found none in the rules, no panic and no lost save.
+
+**Tried,** in Chromium on the built site:
+
+- About 7,500 random clicks, drags and keys in three sizes of window, with 68 reloads and 22 fresh starts.
+- Nearly three hours of the valley's time under the postmaster. The save then matched that of the same game run by `stet eval`.
+- A late game with the serum panel open, in 25 windows from 320 by 568 to 1920 by 1080.
+- Pressing a button twice, a drag whose cabin goes or that ends over a card, and Escape on each dialog.
+
+And by `stet eval`:
+
+- 300 valleys that were given up to 260 careless orders, and then left alone for 40 minutes. Closed trails, emptied cabins and teams that were to stand down all went. In one, mail that had a team to take it stood for over 12 minutes, at cabins with a warning, and then moved on.
+- 150 more that were handed to the postmaster for 70 minutes. She reached every town in each.
+- 900 saves with parts dropped, doubled, shuffled or exchanged. 648 were refused, and the rest played for a minute and reloaded.
+
+No real phone or GPU was used, and drawing was off except for screenshots.
+
+### Bugs
+
+**1. Once a cabin divides a trail, about half the clicks on the two open halves say that the trail is closed, and offer no orders.**
+
+- Input: on a first visit at 1280 by 800, pause at once. Click (539, 704), on the trail from Moose Lick to Tamarack, and press "Build a cabin here", which builds Otter Slide. Then click (490, 700), between the banks of the open trail from Moose Lick to Otter Slide.
+- Right answer: the card of "Moose Lick to Otter Slide", with its two buttons, which a click at (490, 690) does give. README.md says "Click a trail to close it or build a cabin on it", and the map shows one trail there, with the banks of an open one.
+- Seen: "Moose Lick to Tamarack", 44 miles, "It's closed, and will go once the last team is home.", and no button for either order. So the player is told that the way they've just improved is about to go.
+
+On the six first trails, 41% to 55% of the places on the halves that pick a trail pick the old one. That lasts for as long as the game is paused, and then for 1 to 22 s of play. Nothing is lost.
+
+### For the owner to decide
+
+- **A second click on "Add 6 dogs" shrinks the team that the first one made.** From the start at 1280 by 800, open Moose Lick and click (1099, 306) twice, as two separate clicks. The new team's row puts "2 fewer dogs" under the pointer, so there's one new team of 4 and 37 dogs are spare, where two teams of 6 were meant. "Add 4 dogs" twice gives one team of 6. A double click forms just one team, of the right size.
+- **The arrows, + and − stop moving the map once a button has been pressed,** such as Pause, or a cabin's name and then Escape. They work only while the map has the focus, which it doesn't show. The help says just that they "do the same" as dragging and scrolling.
+- **A line that ends on one of its own cabin's trails is thrown away, though its caption promises it.** From the start at 1280 by 800, drag from Moose Lick at (437, 672) through (448, 747), (491, 779) and (539, 768) to (539, 704). The caption reads "54 miles, for teams of 6 or more". Letting go only divides the old trail, so the new cabin is 25 miles away, for teams of 4. A test asks for the dividing, but README.md doesn't mention it.
+- **A busy card's buttons move by themselves.** As the teams' statuses wrap and unwrap, the sixth Hold button on Port Ansel's card moved by 35 pixels, at 1280 by 800 in a late game.
+- **The smallest phones hide some buttons.** In a late game at 320 by 568, the serum panel's Send buttons are out of sight. At 568 by 320, the panel covers "Start again", the postmaster's switch and "Follow". No ticket asks for these sizes, and the other 23 were fine.
