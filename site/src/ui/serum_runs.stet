@@ -82,9 +82,9 @@ view BestTime(run: Run, best: Int?) {
 }
 
 table icon_for(verdict: Verdict) -> icons.Drawing {
-  :gold => icons.medal
+  :gold    => icons.medal
   :on_time => icons.check
-  :late => icons.hourglass
+  :late    => icons.hourglass
 }
 
 // Each cabin's name opens its card, where a team can be held.
