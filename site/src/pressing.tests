@@ -1,6 +1,7 @@
 // These tests press places in the window, and check that each press does just what it was aimed at.
-import test_tabs { BrowserTab, css, wait }
+import test_tabs { BoundingBox, BrowserTab, becomes_true, css, wait }
 import ./looking { blank_tab }
+import ./racing { open_card }
 
 with test_tabs
 
@@ -61,6 +62,9 @@ pub fn Player.drag(self, from: (F64, F64), to: (F64, F64)) {
 
 pub fn Player.card_title(self) -> Text? { @tab.texts(css("aside h2")).first() }
 
+// Every order is saved at once, so this changes with any that does something.
+pub fn Player.saved(self) -> Text { @tab.stored(:local, "valley") else panic("Pause saves it") }
+
 fn Player.choices(self) -> List<Text> { @tab.texts(css("aside .choices button")) }
 
 const trail_orders: List<Text> = ["Build a cabin here", "Close this trail"]
@@ -101,4 +105,117 @@ test "a tap on a cabin opens its card, and presses nothing on it" {
     player.press("Put the card away")
     expect player.card_title() is none
   }
+}
+
+// A browser gives a tap that just misses a name to the name, so those places are left out.
+fn places_on_the_map(tab: BrowserTab) -> List<(F64, F64)> {
+  others = tab.bounding_boxes(css(".label button, .masthead, .ledger"))
+  var places = List<(F64, F64)>()
+  for y in 300..650 by 35 {
+    for x in 15..390 by 40 {
+      finger = BoundingBox { x: F64(x - 12), y: F64(y - 12), width: 24, height: 24 }
+      if not others.any(box => box.overlaps(finger)) { places.push((F64(x), F64(y))) }
+    }
+  }
+
+  places
+}
+
+test "wherever a card may come, a tap on the map opens the one that a click does, and no more" {
+  set_time_limit(10m)
+  finger = first_visit(:phone)
+  (tab, before) = (finger.tab, finger.saved())
+  mouse = Player { tab, device: :narrow_window }
+  finger.drag((100, 250), (each(170.0, 300.0), 250))
+  var titles = Set<Text>()
+  for at in places_on_the_map(tab) {
+    mouse.press_at(at)
+    title = mouse.card_title()
+    tab.press("escape")
+    finger.press_at(at)
+    expect finger.saved() == before
+    expect finger.card_title() == title and tab.is_focused(css("canvas"))
+    tab.press("escape")
+    if title is some(name) { titles.add(name) }
+  }
+
+  expect titles.size >= 6
+}
+
+// ## When the page changes during a press
+
+test "a press gives no order if its card gives way to the serum panel before it's over" {
+  set_time_limit(10m)
+  player = first_visit(each(Device.phone, Device.desktop))
+  (tab, before) = (player.tab, player.saved())
+  player.press("Serum runs")
+  sends = tab.bounding_boxes(css(".runs td:last-child .small"))
+  for box in sends[..2] {
+    open_card(tab, "Halfway House")
+    player.put_down((box.x + box.width / 2, box.y + box.height / 2))
+    tab.press("escape")
+    player.lift()
+    expect player.card_title() == "Serum runs" and player.saved() == before
+  }
+}
+
+test "a press gives no order if its card gives way to another cabin's before it's over" {
+  set_time_limit(10m)
+  player = first_visit(each(Device.phone, Device.desktop))
+  (tab, before) = (player.tab, player.saved())
+  open_card(tab, "Kettle Creek")
+  player.put_down(player.middle_of("Add 6 dogs"))
+  open_card(tab, "Coldfoot")
+  player.lift()
+  expect player.card_title() == "Coldfoot" and player.saved() == before
+}
+
+// Two teams are formed at Kettle Creek, where there's no mail to take them away.
+test "a press on one team's button never goes to the team that takes its place" {
+  set_time_limit(10m)
+  player = first_visit(:desktop)
+  tab = player.tab
+  open_card(tab, "Kettle Creek")
+  for _ in 0..2 { tab.press_in("Add 6 dogs", "enter") }
+  staying = tab.texts(css(".teams li:last-child"))
+  tab.press_in(css(".teams li:first-child .stand-down"), "enter")
+
+  finger = Player { tab, device: :phone }
+  finger.put_down(player.middle_of(css(".teams li:first-child .hold")))
+  tab.press("p")
+  expect becomes_true(2s, () => tab.count(css(".teams li")) == 1)
+  finger.lift()
+  expect tab.texts(css(".teams li")) == staying
+}
+
+type Presser = finger | mouse | space_bar
+
+test "a press that begins on Release doesn't hold a team whose hold has ended meanwhile" {
+  set_time_limit(10m)
+  presser = each(Presser.finger, Presser.mouse, Presser.space_bar)
+  player = first_visit(if presser == :finger { :phone } else { :desktop })
+  (tab, hold) = (player.tab, css(".teams li:last-child .hold"))
+  open_card(tab, "Port Ansel")
+  tab.press_in("Add 8 dogs", "enter")
+  tab.press_in(hold, "enter")
+  tab.press("s")
+  tab.press_in("Send to Ravensby", "enter")
+  open_card(tab, "Port Ansel")
+  tab.press("p")
+  tab.focus(hold)
+  expect tab.texts(hold) == ["Release"]
+
+  if presser == :space_bar {
+    tab.key_down("space")
+  } else {
+    player.put_down(player.middle_of(hold))
+  }
+
+  expect becomes_true(2s, () => tab.texts(hold) == ["Hold"])
+  if presser == :space_bar { tab.key_up("space") } else { player.lift() }
+  expect tab.texts(hold) == ["Hold"]
+
+  // The next press is aimed at Hold.
+  if presser == :space_bar { tab.press("space") } else { player.press(hold) }
+  expect tab.texts(hold) == ["Release"]
 }
