@@ -12,6 +12,7 @@ import ./ui/controls { Controls }
 import ./ui/inspector { Inspector }
 import ./ui/labels { Labels }
 import ./ui/ledger { Ledger }
+import ./ui/presses
 import ./ui/reports
 import ./ui/saving
 import ./ui/serum_runs { SerumClock }
@@ -56,7 +57,7 @@ task play {
 }
 
 view Page() {
-  <main class="dark" on.keydown={controls.press_key(event)}>
+  <main class="dark" on.mount={presses.keep_to_their_aims()} on.keydown={controls.press_key(event)}>
     <canvas
       id="map"
       role="img"

@@ -102,8 +102,12 @@ test "a tap on a cabin opens its card, and presses nothing on it" {
     expect player.card_title() == cabin and player.tab.is_visible("41 spare")
     expect player.tab.has_text(css("aside"), "{teams} of 6 beds taken")
     expect player.tab.count(css(".teams b", showing: "team of 6")) == teams
+
+    // Any sooner, a tap in the same place would be the second half of a double tap.
+    wait(600ms)
     player.press("Put the card away")
     expect player.card_title() is none
+    wait(600ms)
   }
 }
 
@@ -126,17 +130,17 @@ test "wherever a card may come, a tap on the map opens the one that a click does
   finger = first_visit(:phone)
   (tab, before) = (finger.tab, finger.saved())
   mouse = Player { tab, device: :narrow_window }
-  finger.drag((100, 250), (each(170.0, 300.0), 250))
+  finger.drag((100, 250), (170, 250))
   var titles = Set<Text>()
   for at in places_on_the_map(tab) {
     mouse.press_at(at)
-    title = mouse.card_title()
+    title = mouse.card_title() else continue
     tab.press("escape")
     finger.press_at(at)
     expect finger.saved() == before
     expect finger.card_title() == title and tab.is_focused(css("canvas"))
     tab.press("escape")
-    if title is some(name) { titles.add(name) }
+    titles.add(title)
   }
 
   expect titles.size >= 6

@@ -11,10 +11,11 @@ import ./selection { Selection }
 import ./serum_runs { SerumRuns }
 import ./session
 
+// The keys give each cabin and trail its own buttons, so a press on one can't go to the next.
 pub view Inspector() {
   match session.selected {
-    some(:cabin(id)) => <CabinCard id={id}/>
-    some(:trail(id, at)) => <TrailCard id={id} at={at}/>
+    some(:cabin(id)) => <CabinCard key={id} id={id}/>
+    some(:trail(id, at)) => <TrailCard key={id} id={id} at={at}/>
     some(:sled(id)) => <SledCard id={id}/>
     none => if session.wants_runs { <SerumRuns/> }
   }

@@ -192,6 +192,8 @@ pub fn set_cabin_closing(id: CabinId, is_closing: Bool) {
 
 // A drag that starts on a cabin draws a trail, and any other moves the map.
 pub fn press(event: PointerEvent) {
+  // A finger doesn't take the focus by itself.
+  Window.focus("map")
   @pointers.press(event)
   @drawing = none
   at = @lens.place_under(event.x, event.y)
