@@ -2,6 +2,7 @@
 // comes.
 import test_tabs { css, wait }
 import ./pressing { Device, Player, first_visit }
+import ./racing { open_card }
 
 with test_tabs
 
@@ -25,4 +26,69 @@ test "the first press on a new cabin's card can put it away, by finger or mouse"
   expect player.card_title() == "Otter Slide"
   player.press("Put the card away")
   expect player.card_title() is none
+}
+
+type Opening =
+  | new_cabin
+  | cabin_on_the_map
+  | cabin_on_the_map_and_tab
+  | name
+  | name_by_keys
+  | name_by_keys_and_a_drag
+  | trail_by_keys
+  | cabin_built_on_a_trail
+  | serum_panel
+  | name_in_the_panel
+
+// A cabin stands just below its name.
+fn yard_of(player: Player, cabin: Str) -> (F64, F64) {
+  box = player.tab.bounding_box(css(".label button", text: cabin))
+  (box.x + box.width / 2, box.y + box.height + 35)
+}
+
+fn Opening.open(self, player: Player) {
+  (tab, yard) = (player.tab, yard_of(player, "Birch Point"))
+  match self {
+    :new_cabin => player.drag(yard, (yard.0 - 88, yard.1 - 105))
+    :cabin_on_the_map => player.press_at(yard)
+    :cabin_on_the_map_and_tab => {
+      player.press_at(yard)
+      tab.press_in("Serum runs", "tab")
+    }
+    :name => player.press(css(".label button", text: "Birch Point"))
+    :name_by_keys => open_card(tab, "Coldfoot")
+    :name_by_keys_and_a_drag => {
+      open_card(tab, "Coldfoot")
+      player.drag((20, 250), (50, 250))
+    }
+    :trail_by_keys => {
+      open_card(tab, "Moose Lick")
+      tab.press_in("Trail to Tamarack", "enter")
+    }
+    :cabin_built_on_a_trail => {
+      Opening.trail_by_keys.open(player)
+      player.press("Build a cabin here")
+    }
+    :serum_panel => player.press("Serum runs")
+    :name_in_the_panel => {
+      player.press("Serum runs")
+      player.press(css(".way:nth-child(2) button", text: "Port Ansel"))
+    }
+  }
+}
+
+test "however a card was opened, no button moves as a press begins, and the first press works" {
+  set_time_limit(10m)
+  player = first_visit(each(Device.phone, Device.narrow_window, Device.desktop))
+  (tab, buttons) = (player.tab, css("aside button"))
+  for opening in Opening.all {
+    opening.open(player)
+    wait(600ms)
+    (title, boxes) = (player.card_title(), tab.bounding_boxes(buttons))
+    player.put_down(player.middle_of("Put the card away"))
+    expect tab.bounding_boxes(buttons) == boxes
+    player.lift()
+    expect title is not none and player.card_title() != title
+    wait(600ms)
+  }
 }
