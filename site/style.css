@@ -123,8 +123,6 @@ canvas { position: fixed; inset: 0; width: 100%; height: 100%; touch-action: non
 .teams .size span { color: var(--lamp); font-size: 11px; line-height: 1.1; }
 .teams .leaving b { text-decoration: line-through; }
 
-/* A card that's opened from the map stays small, so that it hides little of it. */
-.inspector:not(:focus-within) .for-keys { display: none; }
 .links { display: flex; flex-wrap: wrap; gap: 0.1rem 0.9rem; margin: 0.5rem 0 0; padding: 0; list-style: none; }
 .links button { color: var(--frost); font-size: 12px; }
 

@@ -1,12 +1,22 @@
 // These tests check that a card's buttons are still there when the press that's aimed at them
 // comes.
-import test_tabs { css, wait }
+import test_tabs { BoundingBox, css, wait }
 import ./pressing { Device, Player, first_visit }
 import ./racing { open_card }
 
 with test_tabs
 
 fn build_otter_slide(player: Player) { player.drag((218, 450), (130, 330)) }
+
+// It compares their middles, since a button shrinks a little while it's pressed.
+fn expect_unmoved(boxes: [BoundingBox], before: [BoundingBox]) {
+  expect boxes.size == before.size
+  for k, box in boxes {
+    was = before[k]
+    expect (box.x + box.width / 2).is_near(was.x + was.width / 2, 0.5)
+    expect (box.y + box.height / 2).is_near(was.y + was.height / 2, 0.5)
+  }
+}
 
 // ## The first press
 
@@ -86,9 +96,24 @@ test "however a card was opened, no button moves as a press begins, and the firs
     wait(600ms)
     (title, boxes) = (player.card_title(), tab.bounding_boxes(buttons))
     player.put_down(player.middle_of("Put the card away"))
-    expect tab.bounding_boxes(buttons) == boxes
+    expect_unmoved(tab.bounding_boxes(buttons), boxes)
     player.lift()
     expect title is not none and player.card_title() != title
     wait(600ms)
   }
+}
+
+test "a card that's opened from the map stays small, until Tab can reach its trails and sleds" {
+  set_time_limit(10m)
+  player = first_visit(:desktop)
+  tab = player.tab
+  open_card(tab, "Ravensby")
+  Opening.cabin_on_the_map.open(player)
+  player.press("Add 4 dogs")
+  expect player.card_title() == "Birch Point" and tab.count(css(".links button")) == 0
+
+  tab.press_in("Close this cabin", "tab")
+  expect tab.is_focused("Draw a trail with the keys")
+  for key in ["tab", "enter"] { tab.press(key) }
+  expect player.card_title() == "Halfway House to Birch Point"
 }

@@ -120,18 +120,20 @@ view CabinCard(id: CabinId) {
         </button>
       </div>
     }
-    <div class="choices for-keys">
-      <button class="ghost" on.click={session.draw_by_keys(id)}>
-        "Draw a trail with the keys"
-      </button>
-    </div>
-    <ul class="links for-keys">
-      for link in @links {
-        <li>
-          <button class="link" on.click={session.open_card(link.target)}>{link.words}</button>
-        </li>
-      }
-    </ul>
+    if session.shows_buttons_for_keys {
+      <div class="choices">
+        <button class="ghost" on.click={session.draw_by_keys(id)}>
+          "Draw a trail with the keys"
+        </button>
+      </div>
+      <ul class="links">
+        for link in @links {
+          <li>
+            <button class="link" on.click={session.open_card(link.target)}>{link.words}</button>
+          </li>
+        }
+      </ul>
+    }
   </Card>
 }
 

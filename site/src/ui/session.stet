@@ -30,6 +30,10 @@ pub var drawing: Sketch? = none
 pub var wants_runs = false
 pub live shows_runs = @wants_runs and @selected is none
 
+// A card that's opened from the map stays small, so that it hides little of it, until Tab is pressed.
+// This doesn't follow the focus, or a press on a card would move the button that it was aimed at.
+pub var shows_buttons_for_keys = false
+
 var pointers = gestures.Pointers()
 var has_been_fitted = false
 
@@ -129,6 +133,7 @@ pub fn select(chosen: Selection?) { @selected = chosen }
 // Takes the focus to the card too, for someone who has chosen it by a button.
 pub fn open_card(chosen: Selection) {
   select(chosen)
+  @shows_buttons_for_keys = true
   Window.focus("card")
 }
 
@@ -195,7 +200,7 @@ pub fn press(event: PointerEvent) {
   // A finger doesn't take the focus by itself.
   Window.focus("map")
   @pointers.press(event)
-  @drawing = none
+  (@drawing, @shows_buttons_for_keys) = (none, false)
   at = @lens.place_under(event.x, event.y)
   cabin = sketch.cabin_under(at, @valley.world.network) else return
   if @pointers.count() == 1 and event.button == 0 { @drawing = Sketch(cabin, at) }
@@ -238,6 +243,8 @@ pub fn draw_by_keys(from: CabinId) {
 }
 
 pub fn stop_drawing() { @drawing = none }
+
+pub fn show_buttons_for_keys() { @shows_buttons_for_keys = true }
 
 // The keys draw a trail if one has been begun, and otherwise move the map.
 pub fn press_key(event: KeyEvent) {
