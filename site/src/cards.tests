@@ -117,3 +117,42 @@ test "a card that's opened from the map stays small, until Tab can reach its tra
   for key in ["tab", "enter"] { tab.press(key) }
   expect player.card_title() == "Halfway House to Birch Point"
 }
+
+// ## Filling a cabin
+
+fn sizes_of_teams(player: Player) -> List<Text> {
+  player.tab.texts(css(".teams b"))
+    .map(name => name.cut_last(' ').1 else panic("it ends in a size"))
+}
+
+test "presses in one place fill Moose Lick with teams of 6, and one more changes nothing" {
+  set_time_limit(10m)
+  player = first_visit(each(Device.desktop, Device.phone))
+  player.press_at(yard_of(player, "Moose Lick"))
+  wait(1s)
+  at = player.middle_of("Add 6 dogs")
+  for (teams, spare) in [(3, 35), (4, 29), (5, 23), (6, 17)] {
+    player.press_at(at)
+    wait(1s)
+    expect sizes_of_teams(player) == List.filled(teams, "6")
+      and player.tab.is_visible("{spare} spare")
+  }
+
+  full = player.saved()
+  player.press_at(at)
+  expect player.saved() == full and player.tab.has_text(css("aside"), "6 of 6 beds taken")
+}
+
+test "two presses on Add 4 dogs give two teams of 4" {
+  set_time_limit(10m)
+  player = first_visit(each(Device.desktop, Device.phone))
+  player.press_at(yard_of(player, "Moose Lick"))
+  wait(1s)
+  at = player.middle_of("Add 4 dogs")
+  for _ in 0..2 {
+    player.press_at(at)
+    wait(1s)
+  }
+
+  expect sizes_of_teams(player) == ["6", "6", "4", "4"] and player.tab.is_visible("33 spare")
+}
