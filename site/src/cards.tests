@@ -1,6 +1,7 @@
 // These tests check that a card's buttons are still there when the press that's aimed at them
 // comes.
 import test_tabs { BoundingBox, css, wait }
+import ./layout { is_inside }
 import ./pressing { Device, Player, first_visit }
 import ./racing { open_card }
 
@@ -155,4 +156,26 @@ test "two presses on Add 4 dogs give two teams of 4" {
   }
 
   expect sizes_of_teams(player) == ["6", "6", "4", "4"] and player.tab.is_visible("33 spare")
+}
+
+// The first two begin with no teams, and the second runs out of dogs before beds.
+test "the Add buttons stay put and in sight as any cabin is filled, with the valley running" {
+  set_time_limit(10m)
+  player = first_visit(each(Device.phone, Device.narrow_window, Device.desktop))
+  (opening, dogs, teams_formed) =
+    each((Opening.new_cabin, 4, 6), (Opening.name_by_keys, 8, 5), (Opening.name, 6, 3))
+  (tab, adds) = (player.tab, css("aside button", showing: "Add "))
+  opening.open(player)
+  tab.press("p")
+  wait(600ms)
+  (boxes, at) = (tab.bounding_boxes(adds), player.middle_of("Add {dogs} dogs"))
+  teams = sizes_of_teams(player)
+  for _ in 0..teams_formed {
+    player.press_at(at)
+    wait(600ms)
+    expect_unmoved(tab.bounding_boxes(adds), boxes)
+    expect boxes.all(box => is_inside(box, tab.bounding_box(css("aside"))))
+  }
+
+  expect sizes_of_teams(player) == teams + List.filled(teams_formed, "{dogs}")
 }

@@ -106,7 +106,7 @@ test "the Serum runs button hides no town's name after Show all, even in a small
 
 // ## On a phone
 
-fn is_inside(box: BoundingBox, outer: BoundingBox) -> Bool {
+pub fn is_inside(box: BoundingBox, outer: BoundingBox) -> Bool {
   box.x >= outer.x
     and box.x + box.width <= outer.x + outer.width
     and box.y >= outer.y
