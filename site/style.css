@@ -110,6 +110,10 @@ canvas { position: fixed; inset: 0; width: 100%; height: 100%; touch-action: non
 .choices { display: flex; gap: 0.4rem; margin-top: 0.5rem; }
 .choices button { flex: 1; padding-inline: 0.3rem; font-size: 13px; }
 
+/* The Add buttons come before the teams, and leave room for a scroll bar, so a new team can't move them. */
+.inspector:has(.add) { scrollbar-gutter: stable; scrollbar-width: thin; }
+.add { margin-bottom: 0.5rem; }
+
 .teams { margin: 0; padding: 0; list-style: none; }
 .teams li { display: grid; grid-template-columns: 1fr 2.6rem auto auto; align-items: center; column-gap: 0.35rem; padding: 0.25rem 0; border-top: 1px solid var(--border); }
 .teams meter { width: 100%; }
@@ -175,4 +179,9 @@ canvas { position: fixed; inset: 0; width: 100%; height: 100%; touch-action: non
   .dock { position: fixed; inset: auto 0.7rem 0.7rem; display: flex; flex-direction: column; gap: 0.3rem; }
   .dock > .panel { position: static; translate: none; width: auto; }
   .inspector { max-height: 45dvh; background: var(--background); }
+
+  /* Here a card grows upward, so the Add buttons keep to its foot, and the rest scrolls behind them. */
+  .inspector:has(.add) { display: flex; flex-direction: column; padding-bottom: 0; scroll-padding-bottom: 4.5rem; }
+  .inspector .spare { order: 1; margin-bottom: 0; }
+  .add { order: 1; position: sticky; bottom: 0; z-index: 1; margin: 0; padding-block: 0.5rem 0.8rem; background: var(--background); }
 }

@@ -144,7 +144,8 @@ test "at 390 by 780, the pace buttons are in reach beside the serum panel or a c
   tab.focus("Put the card away")
   for _ in 0..tab.count(css(".teams button:enabled")) {
     tab.press("tab")
-    expect is_inside(tab.bounding_box(css(".teams button:focus")), card)
+    button = tab.bounding_box(css(".teams button:focus"))
+    expect is_inside(button, card) and not button.overlaps(tab.bounding_box(css(".add")))
   }
 
   expect tab.count(css(".teams li:last-child .fewer:focus")) == 1

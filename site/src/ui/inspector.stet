@@ -97,13 +97,10 @@ view CabinCard(id: CabinId) {
     <p>
       "{@sleds.with_noun("sled", "sleds")} waiting, and {@rows.size} of {most_teams_at_a_cabin} beds taken"
     </p>
-    <ul class="teams">
-      for row in @rows { <TeamItem row={row}/> }
-    </ul>
-    <p>
+    <p class="spare">
       "Add a team from the {@spare.with_noun("spare dog", "spare dogs")}. Larger teams pull faster and farther."
     </p>
-    <div class="choices">
+    <div class="choices add">
       for dogs in team_sizes {
         <button
           disabled={not session.valley.world.can_form_team(id, dogs)}
@@ -113,6 +110,9 @@ view CabinCard(id: CabinId) {
         </button>
       }
     </div>
+    <ul class="teams">
+      for row in @rows { <TeamItem row={row}/> }
+    </ul>
     if towns.town_at(id) is none {
       <div class="choices">
         <button class="ghost" on.click={session.set_cabin_closing(id, not @is_closing)}>

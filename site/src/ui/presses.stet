@@ -49,6 +49,7 @@ fn drop_if_astray(click: MouseEvent) {
   } else {
     hit?.control == spaced?.control and hit != spaced
   }
+
   if is_astray {
     click.prevent_default()
     click.stop_immediate_propagation()

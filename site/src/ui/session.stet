@@ -30,8 +30,9 @@ pub var drawing: Sketch? = none
 pub var wants_runs = false
 pub live shows_runs = @wants_runs and @selected is none
 
-// A card that's opened from the map stays small, so that it hides little of it, until Tab is pressed.
-// This doesn't follow the focus, or a press on a card would move the button that it was aimed at.
+// A card that's opened from the map stays small, so that it hides little of it, until Tab is
+// pressed. This doesn't follow the focus, or a press on a card would move the button that it was
+// aimed at.
 pub var shows_buttons_for_keys = false
 
 var pointers = gestures.Pointers()
