@@ -111,6 +111,34 @@ test "a tap on a cabin opens its card, and presses nothing on it" {
   }
 }
 
+test "a click on either half of a divided trail opens that half, and not the closed whole" {
+  set_time_limit(10m)
+  player = first_visit(:desktop)
+  player.press_at((539, 704))
+  player.press("Build a cabin here")
+  for (x, title, miles) in [
+    (490.0, "Moose Lick to Otter Slide", 24),
+    (590.0, "Otter Slide to Tamarack", 19),
+  ] {
+    for y in [690.0, 700.0] {
+      player.press("Put the card away")
+      player.press_at((x, y))
+      expect player.card_title() == title and player.choices() == trail_orders
+      expect player.tab.has_text(css("aside"), "{miles} miles")
+    }
+  }
+}
+
+test "a click on a closed trail that has no open one near it opens its card" {
+  set_time_limit(10m)
+  player = first_visit(:desktop)
+  player.press_at((539, 704))
+  for button in ["Close this trail", "Put the card away"] { player.press(button) }
+  player.press_at((539, 704))
+  expect player.card_title() == "Moose Lick to Tamarack"
+  expect player.tab.is_visible("It's closed, and will go once the last team is home.")
+}
+
 // A browser gives a tap that just misses a name to the name, so those places are left out.
 fn places_on_the_map(tab: BrowserTab) -> List<(F64, F64)> {
   others = tab.bounding_boxes(css(".label button, .masthead, .ledger"))
