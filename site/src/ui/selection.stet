@@ -1,6 +1,6 @@
 // What the player has picked out, and how it's marked on the map.
 import shading { Vec2, rgba, vec2 }
-import ../land/network { Trail, TrailId }
+import ../land/network { Network, Trail, TrailId }
 import ../rules/sled { CabinId }
 import ../scene/markings { Ring }
 import ../scene/stage { Stage }
@@ -11,6 +11,9 @@ import ./sketch
 
 const highlight = rgba(1, 0.85, 0.45, 0.9)
 
+// A pointer this near to a trail is within reach of it.
+const trail_grip: F32 = 4
+
 pub type Selection = cabin(CabinId) | trail(TrailId, at: Vec2) | sled(Int)
 
 // In a cabin's yard, a click has to be right on a sled's bags to pick it, and not the cabin.
@@ -19,9 +22,23 @@ pub fn under(pointer: Vec2, valley: Valley) -> Selection? {
   if sled_under(pointer + vec2(0, 0.5), valley, 1.5) is some(id) { return :sled(id) }
   if sketch.cabin_under(pointer, network) is some(id) { return :cabin(id) }
   if sled_under(pointer, valley, 4.5) is some(id) { return :sled(id) }
-  id = try network.trail_near(pointer, 4)
+  id = try trail_under(pointer, network)
   path = network.trail(id).path
   :trail(id, at: path.points[path.nearest(pointer)])
+}
+
+fn trail_under(pointer: Vec2, network: Network) -> TrailId? {
+  // It picks a trail that's within reach, if there's any.
+  claim if result is some(id) { network.trail(id).path.distance_to(pointer) < trail_grip }
+
+  // No open trail that's within reach is passed over for a closed one.
+  claim every _, trail in network.trails {
+    if trail.path.distance_to(pointer) < trail_grip {
+      result is some(id) and (trail.is_closing or not network.trail(id).is_closing)
+    }
+  }
+
+  network.trail_near(pointer, trail_grip)
 }
 
 fn sled_under(pointer: Vec2, valley: Valley, within: F32) -> Int? {
