@@ -27,8 +27,8 @@ pub fn under(pointer: Vec2, valley: Valley) -> Selection? {
   :trail(id, at: path.points[path.nearest(pointer)])
 }
 
+// A trail that has been divided is closed, and lies under its two open halves until it goes.
 fn trail_under(pointer: Vec2, network: Network) -> TrailId? {
-  // It picks a trail that's within reach, if there's any.
   claim if result is some(id) { network.trail(id).path.distance_to(pointer) < trail_grip }
 
   // No open trail that's within reach is passed over for a closed one.
@@ -38,7 +38,11 @@ fn trail_under(pointer: Vec2, network: Network) -> TrailId? {
     }
   }
 
-  network.trail_near(pointer, trail_grip)
+  // These sort with the open ones first, and then by distance.
+  misses =
+    network.trails.map((id, trail) => (trail.is_closing, trail.path.distance_to(pointer), id))
+  (_, _, id) = try misses.filter(((_, miss, _)) => miss < trail_grip).min()
+  id
 }
 
 fn sled_under(pointer: Vec2, valley: Valley, within: F32) -> Int? {
