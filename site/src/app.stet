@@ -64,7 +64,6 @@ view Page() {
       aria-label="A snowy valley at dusk, where dog teams relay sleds of mail from cabin to cabin"
       tabindex="0"
       autofocus
-      on.keydown={session.press_key(event)}
       on.blur={session.stop_drawing()}
       on.mount={@screen = element}
       on.pointerdown={session.press(event)}

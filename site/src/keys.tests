@@ -76,12 +76,11 @@ test "the arrows move the map after a click anywhere but on a card, which keeps 
   player = first_visit(:desktop)
   tab = player.tab
   switch = "Let the postmaster run things"
-  for target in ["Zoom in", "Show all", switch, switch, css("#dogs"), "Pause"] {
+  for target in ["Zoom in", "Zoom out", switch, switch, css("#dogs"), "Pause"] {
     player.press(target)
     expect arrows_move_the_map(tab)
   }
 
-  tab.press("+")
   for (opener, inside) in [("Serum runs", css("aside h2")), ("Ravensby", "Add 4 dogs")] {
     for target in [opener, inside] {
       player.press(target)
@@ -95,6 +94,11 @@ test "the arrows move the map after a click anywhere but on a card, which keeps 
 
   open_card(tab, "Ravensby")
   player.press("Put the card away")
+  expect arrows_move_the_map(tab)
+
+  // This button is then disabled, and the arrows have no room until + has made some.
+  player.press("Show all")
+  tab.press("+")
   expect arrows_move_the_map(tab)
 }
 

@@ -19,8 +19,7 @@ var listener = shortcuts.Listener()
 var shows_help = false
 
 pub fn press_key(event: KeyEvent) {
-  if event.key == "Tab" { session.show_buttons_for_keys() }
-  order = @listener.press(event, commands) else return
+  order = @listener.press(event, commands) else return session.press_key(event)
   match order {
     :pause => toggle_pace(:paused)
     :faster => toggle_pace(:fast)

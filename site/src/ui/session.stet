@@ -1,4 +1,5 @@
 // The page's state, and all that the player can do to it.
+import page
 import shading { Vec2, vec2 }
 import extra/gestures { Motion }
 import widgets/dialog
@@ -245,13 +246,17 @@ pub fn draw_by_keys(from: CabinId) {
 
 pub fn stop_drawing() { @drawing = none }
 
-pub fn show_buttons_for_keys() { @shows_buttons_for_keys = true }
-
-// The keys draw a trail if one has been begun, and otherwise move the map.
+// The keys draw a trail if one has been begun, and otherwise move the map, wherever the focus is.
+// But a dialog or a card keeps them, to scroll by.
 pub fn press_key(event: KeyEvent) {
+  if event.key == "Tab" { @shows_buttons_for_keys = true }
+  is_the_browsers = event.ctrl or event.alt or event.meta
+  if is_the_browsers or page.exists("dialog[open], #card:focus-within") { return }
+
+  as_if_on_the_map = KeyEvent { ..event, target_is_self: true }
   if @is_drawing_by_keys and steer(event.key) {
     event.prevent_default()
-  } else if gestures.key(event, @lens.width, @lens.height) is some(motion) {
+  } else if gestures.key(as_if_on_the_map, @lens.width, @lens.height) is some(motion) {
     look(motion)
   }
 }
