@@ -111,6 +111,18 @@ test "a tap on a cabin opens its card, and presses nothing on it" {
   }
 }
 
+test "a tap or a click on the map gives up a trail that's being drawn by keys, and builds nothing" {
+  set_time_limit(10m)
+  player = first_visit(each(Device.phone, Device.desktop))
+  (tab, before) = (player.tab, player.saved())
+  open_card(tab, "Birch Point")
+  tab.press_in("Draw a trail with the keys", "enter")
+  for _ in 0..12 { tab.press("up") }
+  expect tab.has_text(css(".caption"), "miles, for teams")
+  player.press_at((130, 330))
+  expect tab.count(css(".caption")) == 0 and player.saved() == before
+}
+
 test "a click on either half of a divided trail opens that half, and not the closed whole" {
   set_time_limit(10m)
   player = first_visit(:desktop)

@@ -219,6 +219,9 @@ pub fn move(event: PointerEvent) {
 }
 
 pub fn lift(event: PointerEvent) {
+  // A tap or a click on the map gives no order.
+  claim before order(_) { gestures.Pointers.lift returned false }
+
   is_tap = @pointers.lift(event)
   finished = @drawing.take()
   if is_tap {
