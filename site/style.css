@@ -182,6 +182,6 @@ canvas { position: fixed; inset: 0; width: 100%; height: 100%; touch-action: non
 
   /* Here a card grows upward, so the Add buttons keep to its foot, and the rest scrolls behind them. */
   .inspector:has(.add) { display: flex; flex-direction: column; padding-bottom: 0; scroll-padding-bottom: 4.5rem; }
-  .inspector .spare { order: 1; margin-bottom: 0; }
-  .add { order: 1; position: sticky; bottom: 0; z-index: 1; margin: 0; padding-block: 0.5rem 0.8rem; background: var(--background); }
+  .spare { order: 1; }
+  .add { order: 1; position: sticky; bottom: 0; z-index: 1; margin: 0; padding-block: 0.5rem 0.8rem; border-top: 1px solid var(--border); background: var(--background); }
 }
