@@ -4,14 +4,24 @@ A winter mail service in a snowy valley, drawn in the browser by WebGPU. Sleds o
 
 Three of the seven towns have mail at the start. Reach the rest, and keep it all moving.
 
-- **Drag from a cabin** to draw a trail. Let go on another to join them, or in the snow to build a relay. Ice is quick, woods are slower and hills are hard.
+- **Drag from a cabin** to draw a trail. Let go on another to join them, or in the snow to build a relay. A line that ends on one of its own cabin's trails only divides that trail with the new relay, and isn't built itself. Ice is quick, woods are slower and hills are hard.
 - **Click a cabin** to give it teams of 4, 6 or 8 dogs, to change a team's size, to hold one or stand it down, or to close it. Larger teams pull faster and farther. Every two bags delivered pay for another dog, up to 480.
 - **Click a trail** to close it or build a cabin on it, and **click a sled** to follow it.
-- Drag elsewhere to look around, and scroll or pinch to zoom. P pauses, F hurries, S opens the serum runs, and ? explains.
+- Drag elsewhere to look around, and scroll or pinch to zoom. The arrows, + and − do the same. P pauses, F hurries, S opens the serum runs, and ? explains.
 - **With no pointer,** Tab to a cabin's name and press Enter. Its card lists its trails and sleds, and can start a trail: the arrows move the end, Space makes a bend, Enter builds it and Escape gives up.
 - To just watch, **let the postmaster run things.**
 
 The valley is saved in the browser, so the page opens on it as it was left. No time passes while it's shut. **Start again** goes back to the first valley.
+
+## What a press does
+
+- **A tap or a click on the map** opens the card of what's there, and never changes the valley, even if it's a double one. Of the trails within 4 miles, it picks the nearest that's open, or else the nearest that's closed. Cabins and sleds come before trails.
+- **A press gives one order at most,** which is that of the button that it began on. It gives none if that button has gone from under it by the time that it ends, or has turned into its opposite, as Release does into Hold.
+- **A card's buttons work at the first press,** however it was opened. A cabin's card that's opened from the map stays small, and gets its list of trails and sleds and "Draw a trail with the keys" when Tab is pressed.
+- **The three Add buttons stay put and in sight** as teams are formed. They're above the teams, or on a phone at the foot of the card, where the teams scroll behind them. A team's row may still grow when its status wraps.
+- **The arrows, + and − move the map wherever the focus is,** and 0 zooms all the way out. But an open dialog keeps them, and so does a card or the serum panel while it has the focus. The arrows steer a trail that's being drawn by keys. With Ctrl, Alt or Meta, they're all left to the browser.
+
+The page is made for windows of 390 by 780 and up.
 
 ## Changing a team's size
 
@@ -56,10 +66,15 @@ Teams and mail are kept in whole numbers in site/src/rules, and no other code ca
 - **A team that's away goes nowhere but home,** by the trail that it came on. No team takes on a sled that it has just brought in.
 - **A reloaded valley keeps these rules from then on,** even if its save was edited, with one exception for swaps that's given below. A save that isn't edited, if it opens, has the same teams, sleds, counts and clock as when it was made.
 
+Two things are **proved** of the page:
+
+- **A click or a tap never picks a closed trail while an open one is within reach.** If it picks no cabin or sled, it picks a trail just when one is within reach. That it's the nearest, and how the distance is measured, are only tested.
+- **Lifting a pointer from the map gives no order if it was a tap or a click.** That the browser's click for that tap presses no button is only tested.
+
 The proofs stop at these places:
 
 - They say what happens when an order is given, and not that anyone gives it. So they don't say that mail ever moves.
-- They don't cover the page, so they don't say that a click or a tap gives the order that was meant, and no other. That Add, Hold and Stand down act on just the cabin or team that was chosen is only tested too.
+- They don't cover the rest of the page, so they don't say that a press on a button gives the order that was meant, and no other. That Add, Hold and Stand down act on just the cabin or team that was chosen is only tested too.
 - They take the paces, the strengths, the lengths of the rests, the price of a dog and a trail's measured miles as given. Tests check those against examples.
 - Most are about one `Service`, which holds all the teams and sleds, and wouldn't notice if the game replaced it with another. Only "Start again" and a refused save do that. The rules on rests, the map and changes of size are proved of the whole `World`. So is this: the counts of bags posted and delivered never go down, and an order to build or close something doesn't itself change a team or a sled, except that closing a cabin may end holds.
 - A save is judged by what it holds, and not by how it got there. So an edit that breaks no rule opens, such as one that wakes a sleeping team at full strength, or refreshes a team that was resized on the trail.
@@ -81,7 +96,8 @@ These are **only tested:**
 - That a new cabin divides every open trail through its yard, however they cross or fork. That a refused cabin leaves the map as it was is proved.
 - That the postmaster gets the mail through and reaches the towns after a player has cut trails, closed cabins, left others in her way or filled the beds with small teams. She can still be stopped by a town that's wholly walled in, or if every dog is in a team that she thinks she needs.
 - That the advice asks only for what the player can do.
-- What's shown. site/src/app.tests opens the page on a software GPU, and looks in the picture for the sky, snow, ice, woods, buildings, lamplight, smoke, dogs, mushers, sleds, tracks, signals and snowfall. It also works the controls, by pointer and by keys alone, and reads the ledger, the cards and the labels. site/src/layout.tests checks that the panels hide no town after "Show all", and that no label shows below the ledger. site/src/racing.tests works the holds and the serum runs, by keys alone at 390 by 780 too, and looks for their marks on the map. site/src/resizing.tests works the buttons for size, and site/src/layout.tests presses the pace buttons beside a card on a phone. That a resized team has that many dogs is read from the stage, and not from the picture. The colors of the words and the switch have only been looked at. No test uses a touch screen, and the page hasn't been run on a real GPU.
+- The rest of "What a press does". site/src/pressing.tests taps all over the map, and changes the page in the middle of a press. site/src/cards.tests presses cards that were opened in ten ways, and fills cabins by pressing one place. site/src/keys.tests tries the arrows at every stop of the Tab key. A test's taps are too far apart to make a double tap, so that has only been tried by hand in Chromium.
+- What's shown. site/src/app.tests opens the page on a software GPU, and looks in the picture for the sky, snow, ice, woods, buildings, lamplight, smoke, dogs, mushers, sleds, tracks, signals and snowfall. It also works the controls, by pointer and by keys alone, and reads the ledger, the cards and the labels. site/src/layout.tests checks that the panels hide no town after "Show all", and that no label shows below the ledger. site/src/racing.tests works the holds and the serum runs, by keys alone at 390 by 780 too, and looks for their marks on the map. site/src/resizing.tests works the buttons for size, and site/src/layout.tests presses the pace buttons beside a card on a phone. That a resized team has that many dogs is read from the stage, and not from the picture. The colors of the words and the switch have only been looked at. The touch screen is Chromium's imitation, and the page hasn't been run on a real phone or GPU.
 
 ## Choices that the brief left open
 
