@@ -68,8 +68,8 @@ Teams and mail are kept in whole numbers in site/src/rules, and no other code ca
 
 Two things are **proved** of the page:
 
-- **A click or a tap never picks a closed trail while an open one is within reach.** If it picks no cabin or sled, it picks a trail just when one is within reach. That it's the nearest, and how the distance is measured, are only tested.
-- **Lifting a pointer from the map gives no order if it was a tap or a click.** That the browser's click for that tap presses no button is only tested.
+- **The search for the trail under a pointer never picks a closed one while an open one is within reach,** and it picks one just when any is within reach. That it's the nearest, how the distance is measured, and that a click opens that trail's card are only tested.
+- **Lifting a pointer from the map gives no order if extra/gestures takes it for a tap or a click.** That the rest of a tap changes nothing, and presses no button, is only tested.
 
 The proofs stop at these places:
 
