@@ -1,6 +1,7 @@
 // These tests open the page on a GPU that's drawn in software, and look at its picture.
 import shading { Vec2, direction, vec2 }
 import test_tabs { BrowserTab, becomes_true, css, open_tab, wait }
+import ./helpers/worlds { birch_point }
 import ./land/terrain
 import ./land/towns { Town }
 import ./looking {
@@ -97,7 +98,7 @@ fn expect_life_in_the_yards(tab: BrowserTab) {
   expect count_near(tab, vec2(129.5, 19), 3, color => is_colored(color, :tamarack)) > 0
 
   // A team is asleep at Birch Point, inside an amber ring.
-  beds = lots.around(8, valley.Valley(1).world.network).beds
+  beds = lots.around(birch_point, valley.Valley(1).world.network).beds
   bed = beds.min_by(at => (at - vec2(98, 56)).length()) else panic("there are six")
   expect count_near(tab, bed, 3, is_dark) > 2
   ring = List.filled_by(24, k => color_of(tab, bed + direction(F32(k) * 0.26) * vec2(2.7, 1.94)))

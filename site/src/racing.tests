@@ -1,6 +1,7 @@
 // These tests hold teams and race serum on the page.
 import shading { vec2 }
 import test_tabs { BrowserTab, TestColor, css, wait }
+import ./helpers/worlds { halfway_house }
 import ./land/towns { Town }
 import ./looking { blank_tab, count_near, drag, open_valley, redraw }
 import ./scene/lots
@@ -246,7 +247,7 @@ test "serum flies a red cross over a crowded yard, and held teams are pink at ho
   (tab, opening) = (open_valley(), Valley(1))
   tab.click("Pause")
   banner = Town.ansel.at - vec2(0, 5)
-  bed = lots.around(7, opening.world.network).beds[0]
+  bed = lots.around(halfway_house, opening.world.network).beds[0]
   musher = opening.scenery.troupe.crews.get(opening.world.service.teams[8].id)?.musher.at
     else panic("that's Halfway House's second team")
   expect count_near(tab, banner, 12, is_cross_red) == 0

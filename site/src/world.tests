@@ -1,13 +1,10 @@
+import ./helpers/worlds { halfway_house, moose_lick, opening, pass, round_a_relay }
 import ./office/postmaster
 import ./rules/team { Team }
 
-fn run(edit world: World, seconds: Int) {
-  for _ in 0..seconds * ticks_per_second { _ = world.tick() }
-}
-
 test "left alone, the first three towns exchange mail, and most of it keeps moving" (seed: u8) {
   var world = World(seed)
-  run(edit world, 240)
+  pass(edit world, seconds: 240)
   expect Town.all.filter(town => world.is_served(town)) == [Town.ansel, :ravensby, :tamarack]
   expect world.received.map(bags => bags > 0) == [true, true, true, false, false, false, false]
   expect world.received.sum() == world.service.delivered > 80
@@ -15,11 +12,8 @@ test "left alone, the first three towns exchange mail, and most of it keeps movi
 }
 
 test "with no dogs, the towns stop posting once three sleds are waiting each way" {
-  var world = World.empty(1)
-  middle = world.build_cabin(vec2(80, 44))
-  world.build_trail(Town.ansel.cabin(), [], middle)
-  world.build_trail(middle, [], Town.ravensby.cabin())
-  run(edit world, 200)
+  var world = round_a_relay([:ansel, :ravensby])
+  pass(edit world, seconds: 200)
   expect world.service.waiting.size == 6 and world.share_moving < 0.01
 }
 
@@ -34,10 +28,10 @@ test "a team that's told to stand down finishes its round first" {
   while not world.service.teams[0].is_running() { _ = world.tick() }
   id = world.service.teams[0].id
   world.set_leaving(id, true)
-  run(edit world, 2)
+  pass(edit world, seconds: 2)
   expect world.service.teams[0].id == id
 
-  run(edit world, 60)
+  pass(edit world, seconds: 60)
   expect world.service.teams.all(team => team.id != id) and world.service.dogs_in_teams() == 84
 }
 
@@ -46,13 +40,11 @@ test "a team that's told to stand down stays, if the player thinks again in time
   while not world.service.teams[0].is_running() { _ = world.tick() }
   id = world.service.teams[0].id
   world.set_leaving(id, true)
-  run(edit world, 2)
+  pass(edit world, seconds: 2)
   world.set_leaving(id, false)
-  run(edit world, 60)
+  pass(edit world, seconds: 60)
   expect world.service.teams[0].id == id
 }
-
-const halfway_house = 7
 
 fn newest_team(world: World) -> Team { world.service.teams[world.service.teams.size - 1] }
 
@@ -86,8 +78,7 @@ test "a team isn't resized while it's to stand down or its cabin is closing" {
 }
 
 test "a busy cabin that's closed sends its mail on, stands its teams down, and then goes" {
-  var world = World(1)
-  run(edit world, 75)
+  var world = opening()
   expect world.sleds_at(halfway_house) > 0
   world.set_cabin_closing(halfway_house, true)
   for _ in 0..180 * ticks_per_second {
@@ -291,7 +282,7 @@ fn expect_alike(a: World, b: World) {
 
 fn play_carelessly(orders: [Order]) {
   var world = World(1)
-  run(edit world, 30)
+  pass(edit world, seconds: 30)
   for order in orders {
     before = copy world
     obey(edit world, order) catch _ {
@@ -338,7 +329,13 @@ test "the postmaster doesn't trip over a trail that lies where she wants a cabin
 
 test "the office does its work while the busiest trail and then a cabin are closed" {
   play_carelessly([
-    :wait(29), :wait(29), :close_trail(1), :wait(29), :set_closing(9, true), :wait(29), :wait(29),
+    :wait(29),
+    :wait(29),
+    :close_trail(1),
+    :wait(29),
+    :set_closing(moose_lick, true),
+    :wait(29),
+    :wait(29),
   ])
 }
 
@@ -394,7 +391,7 @@ test "a world whose teams are resized wherever they are can always be reloaded" 
   for order in resizing_orders(seed) {
     obey(edit world, order) catch _ {}
     world = reloaded(world)
-    run(edit world, 2)
+    pass(edit world, seconds: 2)
   }
 }
 
@@ -436,8 +433,7 @@ type Flaw =
   | held_team_at_closing_cabin
 
 test "a saved world that breaks a rule is refused" {
-  var world = World(1)
-  run(edit world, 75)
+  world = opening()
   var saved = world.saved()
   expect World.restore(saved) is not none
 
@@ -465,7 +461,7 @@ test "a saved world that breaks a rule is refused" {
     }
     :held_team_at_closing_cabin => {
       saved.service.set_held(saved.service.teams.size - 1, true)
-      if edit saved.network.cabins.get(9) is some(moose_lick) { moose_lick.is_closing = true }
+      if edit saved.network.cabins.get(moose_lick) is some(cabin) { cabin.is_closing = true }
     }
   }
 

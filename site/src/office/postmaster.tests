@@ -1,10 +1,11 @@
 import random
 import shading { vec2 }
+import ../helpers/worlds { ansel, halfway_house, opening, pass }
 import ../land/network { TrailId }
 import ../rules/sled { Sled }
 
-fn manage(edit world: World, minutes: Int) {
-  for _ in 0..minutes * 3600 {
+fn manage(edit world: World, minutes: Int = 0, seconds: Int = 0) {
+  for _ in 0..(minutes * 60 + seconds) * ticks_per_second {
     _ = world.tick()
     if world.service.now % ticks_between_orders == 0 { give_order(edit world) }
   }
@@ -13,7 +14,7 @@ fn manage(edit world: World, minutes: Int) {
 test "in twenty minutes the postmaster reaches every town, and the mail keeps moving" {
   set_time_limit(5m)
   var world = World(1)
-  manage(edit world, 20)
+  manage(edit world, minutes: 20)
   expect world.received.all(bags => bags > 20)
   expect world.share_moving > 0.5
 }
@@ -21,9 +22,9 @@ test "in twenty minutes the postmaster reaches every town, and the mail keeps mo
 test "she joins the towns up again after the player has closed every trail" {
   set_time_limit(5m)
   var world = World(1)
-  manage(edit world, 3)
+  manage(edit world, minutes: 3)
   for id in world.network.trails.keys() { world.close_trail(id) }
-  manage(edit world, 25)
+  manage(edit world, minutes: 25)
   expect Town.all.all(town => world.is_served(town)) and world.network.cabins.size < 30
   expect world.service.waiting.all(sled => world.routes.trail_for(sled) is not none)
 }
@@ -34,7 +35,7 @@ test "she joins the towns up again after the player has closed every trail" {
 fn manages_until(edit world: World, is_done: fn(World) -> Bool) -> Bool {
   for _ in 0..40 {
     if is_done(world) { return true }
-    manage(edit world, 1)
+    manage(edit world, minutes: 1)
   }
 
   is_done(world)
@@ -46,19 +47,15 @@ fn expect_all_mail_arrives(edit world: World) {
 }
 
 // The world that the page opens on, once she has run it for this many seconds.
-fn opening(seconds: Int) -> World {
-  var world = World(1)
-  for tick in 1..=(75 + seconds) * ticks_per_second {
-    _ = world.tick()
-    if tick > 75 * ticks_per_second and tick % ticks_between_orders == 0 { give_order(edit world) }
-  }
-
+fn managed_for(seconds: Int) -> World {
+  var world = opening()
+  manage(edit world, seconds: seconds)
   world
 }
 
 test "she mends the trails even if they're all closed when she has few dogs to spare" {
   set_time_limit(5m)
-  var world = opening(20)
+  var world = managed_for(20)
   for id in world.network.trails.keys() { world.close_trail(id) }
   expect_all_mail_arrives(edit world)
 }
@@ -72,7 +69,7 @@ test "however the player has spent the dogs and cut the trails, she gets all the
   reprieves: Reprieves,
 ) {
   set_time_limit(10m)
-  var world = opening(seconds)
+  var world = managed_for(seconds)
   (cabins, trails) = (world.network.cabins.keys(), world.network.trails.keys())
   for (k, dogs) in additions { _ = world.form_team(cabins[Int(k) % cabins.size], dogs) }
   for index, id in trails {
@@ -98,13 +95,13 @@ fn fill_with_small_teams(edit world: World, trail: TrailId) {
 
 test "she makes room for a larger team when the beds at both ends of a long trail are full" {
   set_time_limit(5m)
-  var world = opening(1200)
+  var world = managed_for(1200)
 
   // This is the only way to Wolverine and Last Chance.
   trail = world.network.trails.keys()[11]
   expect dogs_needed(world.network.trail(trail).miles) == 6
   fill_with_small_teams(edit world, trail)
-  manage(edit world, 3)
+  manage(edit world, minutes: 3)
   expect_all_mail_arrives(edit world)
 }
 
@@ -116,14 +113,14 @@ test "wherever the player leaves small teams, she lets no mail stay stuck for fi
   closes_an_end: Bool,
 ) {
   set_time_limit(10m)
-  var world = opening(minutes * 60)
+  var world = managed_for(minutes * 60)
   trail = world.network.trails.keys()[Int(k) % world.network.trails.size]
   fill_with_small_teams(edit world, trail)
-  for _ in 0..120 * ticks_per_second { _ = world.tick() }
+  pass(edit world, seconds: 120)
   if closes_an_end { world.set_cabin_closing(world.network.trail(trail).to, true) }
 
   stuck = stuck_mail(world)
-  manage(edit world, 5)
+  manage(edit world, minutes: 5)
   expect not stuck_mail(world).any(sled => stuck.has(sled))
 }
 
@@ -166,9 +163,9 @@ fn expect_recovery_from_closing_every_cabin(edit world: World) {
 
 test "she finds a way round cabins that can't close because their mail is stranded" {
   set_time_limit(5m)
-  var world = opening(0)
-  world.set_cabin_closing(7, true)
-  manage(edit world, 2)
+  var world = opening()
+  world.set_cabin_closing(halfway_house, true)
+  manage(edit world, minutes: 2)
   expect_recovery_from_closing_every_cabin(edit world)
 }
 
@@ -180,9 +177,9 @@ test "whenever the player closes the cabins, she delivers their mail and reaches
   minutes_later: Delay,
 ) {
   set_time_limit(10m)
-  var world = opening(seconds)
+  var world = managed_for(seconds)
   world.set_cabin_closing(world.network.cabins.keys()[Int(first) % world.network.cabins.size], true)
-  manage(edit world, minutes_later)
+  manage(edit world, minutes: minutes_later)
   expect_recovery_from_closing_every_cabin(edit world)
 }
 
@@ -190,18 +187,18 @@ test "whenever the player closes the cabins, she delivers their mail and reaches
 
 test "she stands down no held team to make room, even where mail is stuck for want of a bed" {
   set_time_limit(5m)
-  var world = opening(1200)
+  var world = managed_for(1200)
   fill_with_small_teams(edit world, world.network.trails.keys()[11])
   small = world.service.teams.filter(team => team.dogs == 4).map(team => team.id)
   for id in small { world.set_held(id, true) }
-  manage(edit world, 5)
+  manage(edit world, minutes: 5)
   expect small.size == 12 and not stuck_mail(world).is_empty()
   expect world.service.teams.filter(team => team.is_held).map(team => team.id) == small
 }
 
 test "she doesn't count held teams when she asks whether a cabin can spare one" {
   var world = World(1)
-  expect world.form_team(0, 6) and can_spare_a_team(0, world)
+  expect world.form_team(ansel, 6) and can_spare_a_team(ansel, world)
   world.set_held(world.service.teams[0].id, true)
-  expect not can_spare_a_team(0, world)
+  expect not can_spare_a_team(ansel, world)
 }

@@ -1,25 +1,10 @@
-import shading { vec2 }
+import ../helpers/worlds {
+  ansel, birch_point, halfway_house, moose_lick, opening, pass, ravensby, relay, round_a_relay,
+}
 import ../rules/sled { CabinId, TeamId }
 import ../rules/team { Dogs }
 import ../world { Resize, World }
 import ./postmaster
-
-const ansel = 0
-const ravensby = 1
-const halfway_house = 7
-const birch_point = 8
-const moose_lick = 9
-
-fn pass(edit world: World, ticks: Int) {
-  for _ in 0..ticks { _ = world.tick() }
-}
-
-// The world that the page opens on.
-fn opening() -> World {
-  var world = World(1)
-  pass(edit world, 75 * ticks_per_second)
-  world
-}
 
 // Runs until the serum is delivered, and returns it.
 fn finish(edit world: World) -> Sled {
@@ -67,18 +52,10 @@ test "serum is delivered as mail is, and sets a best time for its own town" {
   world.send_serum(:ravensby)
 }
 
-// Port Ansel and Ravensby are joined through a relay, by trails of 53 and 61 miles, with no teams.
-fn bare_line() -> World {
-  var world = World.empty(1)
-  relay = world.build_cabin(vec2(80, 44))
-  for town in Town.all[..2] { world.build_trail(town.cabin(), [], relay) }
-  world
-}
-
 test "serum takes none of the three places between two towns, and doesn't need one" {
-  var world = bare_line()
+  var world = round_a_relay([:ansel, :ravensby])
   if each(true, false) { world.send_serum(:ravensby) }
-  pass(edit world, 200 * ticks_per_second)
+  pass(edit world, seconds: 200)
   if world.service.serum() is none { world.send_serum(:ravensby) }
   expect world.sleds_at(depot.cabin()) == 4
   expect World.restore(world.saved()) is not none
@@ -141,9 +118,9 @@ test "held teams take serum to Ravensby at the pace of the size that they've bee
 
 test "stranded serum waits for a new trail, while its clock runs on" {
   var world = send_to_ravensby_by_held_teams()
-  pass(edit world, 5 * ticks_per_second)
+  pass(edit world, seconds: 5)
   world.close_trail(world.routes.next_trail(birch_point, ravensby) else panic("they're joined"))
-  pass(edit world, 55 * ticks_per_second)
+  pass(edit world, seconds: 55)
   sled = world.service.serum() else panic("it's never cancelled")
   expect world.service.waiting.has(sled) and sled.at == halfway_house
   expect seconds_out(sled, world.service.now) == 60 and world.cabins_unready_for(:ravensby) is none
@@ -191,7 +168,7 @@ test "the postmaster leaves a held team alone, and its hold ends when the player
   world.set_held(id, true)
   expect holds(world).is_empty()
   working = world.service.dogs_in_teams()
-  pass(edit world, 4)
+  pass(edit world, ticks: 4)
   expect not teams_of(moose_lick, world).has(id) and world.service.dogs_in_teams() == working - 6
 }
 
@@ -222,8 +199,8 @@ fn run_to_ravensby_in(edit world: World, ticks: Int) -> Int {
   wait = ticks - 956 - 1098
   while (world.service.now + wait) % 4 != 0 { _ = world.tick() }
   world.send_serum(:ravensby)
-  pass(edit world, wait - 1)
-  ids = [ansel, halfway_house].map(home => add_held_team(edit world, home, 8))
+  pass(edit world, ticks: wait - 1)
+  ids = [ansel, relay].map(home => add_held_team(edit world, home, 8))
   sled = finish(edit world)
   expect world.service.now - sled.posted_at == ticks
 
@@ -233,7 +210,7 @@ fn run_to_ravensby_in(edit world: World, ticks: Int) -> Int {
 }
 
 test "a time is rounded up, a limit that's met exactly counts, and the best time only falls" {
-  var world = bare_line()
+  var world = round_a_relay([:ansel, :ravensby])
   for (ticks, seconds, verdict, best) in [
     (45 * 60 + 1, 46, Verdict.late, 46),
     (45 * 60, 45, :on_time, 45),

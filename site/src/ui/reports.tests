@@ -1,41 +1,39 @@
 import shading { vec2 }
-import ../rules/team { Dogs }
-
-fn pass(edit world: World, ticks: Int) {
-  for _ in 0..ticks { _ = world.tick() }
+import ../helpers/worlds {
+  ansel, birch_point, halfway_house, moose_lick, opening, pass, ravensby, relay, round_a_relay,
+  tamarack,
 }
+import ../rules/team { Dogs }
 
 test "the advice leads the player from a trail to a cabin's teams" {
   var world = World(1)
   expect advice(world) == "Drag from a cabin to draw a trail toward Kettle Creek."
 
-  relay = world.build_cabin(vec2(186, 20))
-  world.build_trail(Town.kettle_creek.cabin(), [], relay)
+  otter_slide = world.build_cabin(vec2(186, 20))
+  world.build_trail(Town.kettle_creek.cabin(), [], otter_slide)
   expect advice(world) == "Click Otter Slide and give it some teams."
-  expect trouble_at(relay, world) == "no dogs"
+  expect trouble_at(otter_slide, world) == "no dogs"
 
   // The trail from Ravensby is too long for six dogs with a full sled.
-  world.build_trail(Town.ravensby.cabin(), [], relay)
-  expect world.form_team(relay, 6) and trouble_at(relay, world) == "needs a larger team"
-  expect world.form_team(relay, 8) and trouble_at(relay, world) is none
+  world.build_trail(ravensby, [], otter_slide)
+  expect world.form_team(otter_slide, 6) and trouble_at(otter_slide, world) == "needs a larger team"
+  expect world.form_team(otter_slide, 8) and trouble_at(otter_slide, world) is none
 }
 
 test "the advice on a queue is something that the player can do" {
-  var world = World(1)
-  birch_point = 8
-  pass(edit world, 4500)
+  var world = opening()
   expect advice_on_queue(birch_point, world)
     == "Mail is waiting at Birch Point. Click it and add a team."
 
-  for home in [0, 1, 2] {
+  for home in [ansel, ravensby, tamarack] {
     while world.form_team(home, 4) {}
   }
 
   expect advice_on_queue(birch_point, world).ends_with("to free some dogs.")
-  expect advice_on_queue(0, world).ends_with("draw a way round it.")
+  expect advice_on_queue(ansel, world).ends_with("draw a way round it.")
 
   for id in world.network.trails.keys() { world.close_trail(id) }
-  pass(edit world, 1200)
+  pass(edit world, seconds: 20)
   stranded = world.service.waiting[0].at
   expect advice_on_queue(stranded, world).ends_with("draw it a trail.")
   expect trouble_at(stranded, world) == "mail stranded"
@@ -44,7 +42,7 @@ test "the advice on a queue is something that the player can do" {
 
 test "the advice doesn't ask for a team when there are no dogs to spare" {
   var world = World(1)
-  for home in [0, 1, 2] {
+  for home in [ansel, ravensby, tamarack] {
     while world.form_team(home, 4) {}
   }
 
@@ -97,14 +95,11 @@ test "a team that has to keep its dogs for the sake of a swap says so" {
 // The trail to Port Ansel is too long for four dogs with more than two bags, and the relay's own
 // team can't take on a sled that it has brought in.
 test "mail that only the team which brought it could pull is called stuck, until a team is added" {
-  var world = World.empty(1)
-  relay = world.build_cabin(vec2(80, 44))
-  world.build_trail(Town.ansel.cabin(), [], relay)
-  world.build_trail(relay, [], Town.ravensby.cabin())
+  var world = round_a_relay([:ansel, :ravensby])
   expect world.form_team(relay, 8)
-  expect world.form_team(Town.ansel.cabin(), 4) and world.form_team(Town.ravensby.cabin(), 4)
+  expect world.form_team(ansel, 4) and world.form_team(ravensby, 4)
 
-  pass(edit world, 180 * ticks_per_second)
+  pass(edit world, seconds: 180)
   sled =
     copy (world.service.waiting.first_where(sled => sled.at == relay) else panic("one is there"))
   expect sled_title(sled, world) == "4 bags for Port Ansel"
@@ -114,7 +109,7 @@ test "mail that only the team which brought it could pull is called stuck, until
     == "Mail is waiting at Halfway House. It needs a new team of 6 or more, there or at Port Ansel."
 
   // It doesn't turn into an ordinary queue, and isn't hidden when the cabin is closed.
-  pass(edit world, 600 * ticks_per_second)
+  pass(edit world, seconds: 600)
   expect world.service.sled(sled.id) == sled and world.sleds_at(relay) >= queue_size
   expect trouble_at(relay, world) == "mail stuck: needs a new team of 6"
   world.set_cabin_closing(relay, true)
@@ -122,19 +117,17 @@ test "mail that only the team which brought it could pull is called stuck, until
   expect advice(world).ends_with("It needs a new team of 6 or more at Port Ansel.")
   world.set_cabin_closing(relay, false)
 
-  expect world.form_team(each(relay, Town.ansel.cabin()), 6)
+  expect world.form_team(each(relay, ansel), 6)
   expect sled_status(sled, world) == "It's waiting for fresh dogs at Halfway House."
-  pass(edit world, 120 * ticks_per_second)
+  pass(edit world, seconds: 120)
   expect world.service.sled(sled.id) is none
 }
 
 test "mail that's stuck goes on once the team of 4 at the far end has two more dogs" {
-  var world = World.empty(1)
-  relay = world.build_cabin(vec2(80, 44))
-  for town in Town.all[..2] { world.build_trail(town.cabin(), [], relay) }
-  expect world.form_team(relay, 8) and world.form_team(Town.ansel.cabin(), 4)
+  var world = round_a_relay([:ansel, :ravensby])
+  expect world.form_team(relay, 8) and world.form_team(ansel, 4)
 
-  world = with_only_a_full_sled_at(relay, world)
+  world = with_only_a_full_sled_at_the_relay(world)
   (sled, small) = (copy world.service.waiting[0], copy world.service.teams[1])
   expect world.network.trail(world.routes.trail_for(sled) else panic("they're joined")).miles == 53
   expect team_status(small, world) == "Fresh and ready"
@@ -144,7 +137,7 @@ test "mail that's stuck goes on once the team of 4 at the far end has two more d
   expect not advice(world).contains("new team")
   var statuses = List<Text>()
   while world.service.sled(sled.id) is not none {
-    pass(edit world, 1)
+    pass(edit world, ticks: 1)
     status = team_status(world.service.teams[1], world)
     if world.service.teams[1].is_running() and statuses.last() != status { statuses.push(status) }
   }
@@ -154,9 +147,9 @@ test "mail that's stuck goes on once the team of 4 at the far end has two more d
 
 // The relay's team, which is the first, fetches 6 bags for Port Ansel from Ravensby. Only the
 // service is run, so the towns post nothing else.
-fn with_only_a_full_sled_at(relay: CabinId, world: World) -> World {
+fn with_only_a_full_sled_at_the_relay(world: World) -> World {
   var saved = world.saved()
-  (from, to) = (Town.ravensby.cabin(), Town.ansel.cabin())
+  (from, to) = (ravensby, ansel)
   leg = world.network.leg(world.routes.next_trail(from, to) else panic("they're joined"), relay)
   saved.service.post(from, to, 6)
   expect saved.service.send_light(0, leg)
@@ -169,16 +162,14 @@ type Place = ansel | ravensby | tamarack | relay
 type Kennels = List<(Place, Dogs)> where it.size <= 8
 type Upset = nothing | close_a_trail | close_the_relay | stand_a_team_down | resize_the_teams
 
-// Three towns round one relay, by trails of 53, 61 and 64 miles, which tax the smaller teams.
+// Three towns round one relay, which has run for a while with these teams and then been upset.
 fn star(seed: Int, kennels: [(Place, Dogs)], upset: Upset) -> World {
-  var world = World.empty(seed)
-  relay = world.build_cabin(vec2(80, 44))
-  for town in Town.all[..3] { world.build_trail(town.cabin(), [], relay) }
+  var world = round_a_relay([:ansel, :ravensby, :tamarack], seed: seed)
   for (place, dogs) in kennels {
     _ = world.form_team(if place is :relay { relay } else { Int(place) }, dogs)
   }
 
-  pass(edit world, 150 * ticks_per_second)
+  pass(edit world, seconds: 150)
   match upset {
     :nothing => {}
     :close_a_trail => world.close_trail(world.network.trails.keys()[0])
@@ -192,7 +183,7 @@ fn star(seed: Int, kennels: [(Place, Dogs)], upset: Upset) -> World {
   }
 
   // That's long enough for a team to finish its round and stand down.
-  pass(edit world, 90 * ticks_per_second)
+  pass(edit world, seconds: 90)
   world
 }
 
@@ -202,6 +193,18 @@ fn is_warned_of(sled: Sled, world: World) -> Bool {
     and not sled_status(sled, world).starts_with("It's waiting")
 }
 
+// Each of these sleds has to leave its yard within half an hour.
+fn expect_to_move_on(take sleds: List<Sled>, edit world: World) {
+  var standing = sleds
+  deadline = world.service.now + 30 * 60 * ticks_per_second
+  while not standing.is_empty() and world.service.now < deadline {
+    pass(edit world, seconds: 1)
+    standing.retain(sled => world.service.waiting.has(sled))
+  }
+
+  expect standing.is_empty()
+}
+
 test "every sled that isn't warned of moves on, however the teams are placed" (
   seed: u8,
   kennels: Kennels,
@@ -209,21 +212,15 @@ test "every sled that isn't warned of moves on, however the teams are placed" (
 ) {
   set_time_limit(5m)
   var world = star(seed, kennels, upset)
-  var unwarned = world.service.waiting.filter(sled => not is_warned_of(sled, world))
-  deadline = world.service.now + 30 * 60 * ticks_per_second
-  while not unwarned.is_empty() and world.service.now < deadline {
-    pass(edit world, ticks_per_second)
-    unwarned.retain(sled => world.service.waiting.has(sled))
-  }
-
-  expect unwarned.is_empty()
+  unwarned = world.service.waiting.filter(sled => not is_warned_of(sled, world))
+  expect_to_move_on(unwarned, edit world)
 }
 
 test "no mail is called stuck where there's a large enough team at each end of every trail" {
   var world = star(1, [(:ansel, 6), (:ravensby, 8), (:tamarack, 8), (:relay, 8)], :nothing)
   expect world.service.waiting.size > 3
   for _ in 0..300 {
-    pass(edit world, ticks_per_second)
+    pass(edit world, seconds: 1)
     expect not world.service.waiting.any(sled => is_warned_of(sled, world))
   }
 }
@@ -281,10 +278,9 @@ test "the advice only asks for what the player can do, however the beds and the 
 
 test "a town that has had mail reads cut off when its only trail is closed" {
   var world = World(1)
-  pass(edit world, 150 * ticks_per_second)
-  ansel = Town.ansel.cabin()
-  world.close_trail(world.routes.next_trail(ansel, 1) else panic("they're joined"))
-  pass(edit world, 60 * ticks_per_second)
+  pass(edit world, seconds: 150)
+  world.close_trail(world.routes.next_trail(ansel, ravensby) else panic("they're joined"))
+  pass(edit world, seconds: 60)
   expect world.sleds_at(ansel) == 0 and world.received[ansel] == 26
   expect trouble_at(ansel, world) == "cut off"
   expect trouble_at(Town.kettle_creek.cabin(), world) == "no mail yet"
@@ -321,9 +317,7 @@ test "whichever trails are closed and when, a town's label tells whether mail ha
 fn lead_dog_of(team: Team) -> Text { team_name(team).cut('\'').0 }
 
 test "the first team that's added at Moose Lick isn't named as one that's already there" {
-  var world = World(1)
-  moose_lick = 9
-  pass(edit world, 75 * ticks_per_second)
+  var world = opening()
   expect world.form_team(moose_lick, 8)
   names = world.service.teams.filter(team => team.home == moose_lick).map(lead_dog_of)
   expect names.size == 3 and Set.of(names).size == 3
@@ -338,9 +332,10 @@ test "however teams come and go, those at one cabin have different names, and ea
   for change in changes {
     teams = copy world.service.teams
     match change {
-      :form(place, dogs) => _ = world.form_team(if place is :relay { 9 } else { Int(place) }, dogs)
+      :form(place, dogs) =>
+        _ = world.form_team(if place is :relay { moose_lick } else { Int(place) }, dogs)
       :stand_down(k) => if teams.get(k) is some(team) { world.set_leaving(team.id, true) }
-      :wait(tenths) => pass(edit world, Int(tenths) * 6)
+      :wait(tenths) => pass(edit world, ticks: Int(tenths) * 6)
     }
 
     for team in world.service.teams {
@@ -355,8 +350,7 @@ test "however teams come and go, those at one cabin have different names, and ea
 
 // As the page opens, all but the first team at each cabin are told to stand down.
 fn short_handed(seed: Int) -> World {
-  var world = World(seed), homes = Set<CabinId>()
-  pass(edit world, 75 * ticks_per_second)
+  var world = opening(seed: seed), homes = Set<CabinId>()
   for team in copy world.service.teams {
     if homes.has(team.home) { world.set_leaving(team.id, true) }
     homes.add(team.home)
@@ -367,8 +361,7 @@ fn short_handed(seed: Int) -> World {
 
 test "a sled that has stood for nearly three minutes is on its cabin's label and in the advice" {
   var world = short_handed(1)
-  moose_lick = 9
-  pass(edit world, 400 * ticks_per_second)
+  pass(edit world, seconds: 400)
   sleds = world.service.waiting.filter(sled => sled.at == moose_lick)
   expect sleds.map(sled => sled_title(sled, world)) == ["5 bags for Port Ansel"]
   expect trouble_at(moose_lick, world) == "1 sled waiting, 2 min"
@@ -379,15 +372,14 @@ test "a sled that has stood for nearly three minutes is on its cabin's label and
 
   // A second team is ready, and then has the sled.
   expect world.form_team(moose_lick, 6) and why_not_taken(sleds[0], world) is none
-  pass(edit world, 3 * ticks_per_second)
+  pass(edit world, seconds: 3)
   moving = world.service.sled(sleds[0].id) else panic("it has far to go")
   expect why_not_taken(moving, world) is none and trouble_at(moose_lick, world) is none
 }
 
 test "a long wait at a cabin that's closing is in the advice, though the label says closing" {
   var world = short_handed(1)
-  moose_lick = 9
-  pass(edit world, 400 * ticks_per_second)
+  pass(edit world, seconds: 400)
   world.set_cabin_closing(moose_lick, true)
   expect trouble_at(moose_lick, world) == "closing"
   expect advice(world)
@@ -411,7 +403,7 @@ test "two sleds get a warning when the longer wait reaches 60 seconds" {
   })
 
   expect trouble_at(cabin, world) is none
-  pass(edit world, 1)
+  pass(edit world, ticks: 1)
   expect trouble_at(cabin, world) == "2 sleds waiting, 1 min"
 }
 
@@ -476,7 +468,7 @@ test "however few the teams, every wait of a minute shows, and the advice names 
   }
 
   for second in 0..300 {
-    if second == 200 { world.set_cabin_closing(7, closes_a_relay) }
+    if second == 200 { world.set_cabin_closing(halfway_house, closes_a_relay) }
     watch.pass(edit world, ticks_per_second)
     expect_waits_to_show(world, watch)
   }
@@ -493,9 +485,7 @@ fn hold_all_at(home: CabinId, edit world: World) {
 }
 
 test "mail that only held teams could take is warned of, until they're released" {
-  var world = World(1)
-  (ansel, halfway_house) = (0, 7)
-  pass(edit world, 75 * ticks_per_second)
+  var world = opening()
   hold_all_at(ansel, edit world)
   var fetched = Set<Int>()
   for _ in 0..120 * ticks_per_second {
@@ -513,7 +503,7 @@ test "mail that only held teams could take is warned of, until they're released"
     == ["Held for serum", "Held for serum"]
 
   hold_all_at(halfway_house, edit world)
-  pass(edit world, 120 * ticks_per_second)
+  pass(edit world, seconds: 120)
   sled = copy (world.service.waiting.first_where(it => it.at == ansel) else panic("some is there"))
   expect trouble_at(ansel, world) == on_hold
   expect advice(world)
@@ -523,34 +513,33 @@ test "mail that only held teams could take is warned of, until they're released"
   world.release_all()
   expect world.network.cabins.keys().all(id => trouble_at(id, world) != on_hold)
   expect not advice(world).contains("Release")
-  pass(edit world, 4)
+  pass(edit world, ticks: 4)
   expect not world.service.waiting.has(sled)
 }
 
 // The trail from the relay to Port Ansel is too long for four dogs with more than two bags.
 test "the advice names a held team that could take the mail, and stuck or stranded mail comes first" {
   var world = star(1, [], :nothing)
-  (ansel, relay) = (0, 7)
   expect world.form_team(ansel, 4) and world.form_team(relay, 8)
   for home in [ansel, relay] { hold_all_at(home, edit world) }
   expect trouble_at(ansel, world) == on_hold
   expect advice(world) == "Click Ravensby and give it some teams."
-  expect world.form_team(1, 8) and world.form_team(2, 8)
+  expect world.form_team(ravensby, 8) and world.form_team(tamarack, 8)
   wanted = team_name(world.service.teams[1])
   expect advice(world)
     == "Mail is waiting at Port Ansel. Release {wanted}, which is held at Halfway House."
 
-  world.close_trail(world.routes.next_trail(2, ansel) else panic("they're joined"))
+  world.close_trail(world.routes.next_trail(tamarack, ansel) else panic("they're joined"))
   expect trouble_at(ansel, world) == "mail stranded" and advice(world).ends_with("draw it a trail.")
 }
 
 test "serum that a held team can take is no cause for a warning, and is named as serum" {
   var world = World(1)
-  for home in [0, 7] { hold_all_at(home, edit world) }
+  for home in [ansel, halfway_house] { hold_all_at(home, edit world) }
   world.send_serum(:ravensby)
-  expect trouble_at(0, world) is none
+  expect trouble_at(ansel, world) is none
   expect sled_title(world.service.waiting[0], world) == "Serum for Ravensby"
-  pass(edit world, 4)
+  pass(edit world, ticks: 4)
   expect team_status(world.service.teams[0], world) == "To Halfway House with the serum"
 }
 
@@ -563,7 +552,7 @@ test "whichever teams are held, every sled that isn't warned of moves on" (
   set_time_limit(5m)
   var world = star(seed, List.filled_by(8, k => (Place.all[k / 2], sizes[k])), upset)
   for k, team in copy world.service.teams { world.set_held(team.id, held[k]) }
-  pass(edit world, 90 * ticks_per_second)
+  pass(edit world, seconds: 90)
 
   // Whichever team the advice names, releasing it lifts the warning from some sled.
   if advice(world).contains("Release") {
@@ -579,18 +568,12 @@ test "whichever teams are held, every sled that isn't warned of moves on" (
     })
   }
 
-  var unwarned = world.service.waiting.filter(sled => {
+  unwarned = world.service.waiting.filter(sled => {
     trouble_at(sled.at, world)?.starts_with("mail ") != true
       or sled_status(sled, world).starts_with("It's waiting")
   })
 
-  deadline = world.service.now + 30 * 60 * ticks_per_second
-  while not unwarned.is_empty() and world.service.now < deadline {
-    pass(edit world, ticks_per_second)
-    unwarned.retain(sled => world.service.waiting.has(sled))
-  }
-
-  expect unwarned.is_empty()
+  expect_to_move_on(unwarned, edit world)
 }
 
 test "a run's result gives its town, its time and its verdict" {
