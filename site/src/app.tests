@@ -1,12 +1,11 @@
 // These tests open the page on a GPU that's drawn in software, and look at its picture.
 import shading { Vec2, direction, vec2 }
 import test_tabs { BrowserTab, becomes_true, css, open_tab, wait }
+import ./helpers/pictures { color_of, count_near, is_colored, is_dark, is_lamplit, redraw }
+import ./helpers/tabs { drag, numbers, open_card, open_page, point_at, press_times, saved_valley }
 import ./helpers/worlds { birch_point }
 import ./land/terrain
 import ./land/towns { Town }
-import ./looking {
-  color_of, count_near, is_colored, is_dark, is_lamplit, open_valley, drag, point_at, redraw,
-}
 import ./valley
 import ./scene/lots
 import ./ui/reports
@@ -16,7 +15,7 @@ with test_tabs
 // Opening the page is slow, so one visit serves for all of these.
 test "the first screen shows the land, the settlements, the teams and their tracks" {
   set_time_limit(10m)
-  tab = open_valley()
+  tab = open_page(with_picture: true)
   expect_afterglow_snow_and_ice(tab)
   expect_woods_and_buildings(tab)
   expect_dogs_ahead_of_their_mail(tab)
@@ -114,7 +113,7 @@ fn expect_life_in_the_yards(tab: BrowserTab) {
 
 test "a swap is named and ringed where it happens, while snow falls and the aurora comes out" {
   set_time_limit(10m)
-  tab = open_valley()
+  tab = open_page(with_picture: true)
   tab.set_frame_rate(4)
   wait(50s)
   swap_words = css(".signal", text: "swap")
@@ -136,7 +135,7 @@ test "a swap is named and ringed where it happens, while snow falls and the auro
 
 test "two drags take a trail to Kettle Creek by way of a new cabin, and its windows light up" {
   set_time_limit(10m)
-  tab = open_valley()
+  tab = open_page(with_picture: true)
   expect tab.texts(css(".label", showing: "Kettle Creek")) == ["no mail yet Kettle Creek"]
 
   point_at(tab, Town.ravensby.at)
@@ -163,14 +162,9 @@ test "two drags take a trail to Kettle Creek by way of a new cabin, and its wind
   expect color_of(tab, vec2(150, 20)).r < color_of(tab, vec2(150, 24)).r - 10
 }
 
-// The numbers that the elements begin with.
-fn numbers(tab: BrowserTab, selector: Str) -> List<Int> {
-  tab.texts(css(selector)).map(text => text.cut(' ').0.to_int() else panic("{text} has no number"))
-}
-
 test "the ledger balances, stands still on Pause, and outlasts the loss of the GPU" {
   set_time_limit(10m)
-  tab = open_valley()
+  tab = open_page(with_picture: true)
   books = valley.Valley(1).world.service
   running = books.teams.count(team => team.is_running()) * 6
   expect numbers(tab, "#dogs li") == [running, 90 - running, 30 + books.delivered / 2]
@@ -202,7 +196,7 @@ test "the ledger balances, stands still on Pause, and outlasts the loss of the G
 
 test "a click on a cabin shows its teams, which can be added and stood down" {
   set_time_limit(10m)
-  tab = open_valley()
+  tab = open_page(with_picture: true)
   spare = numbers(tab, "#dogs li")[2]
   drag(tab, [Town.kettle_creek.at])
   expect tab.texts(css("aside h2")) == ["Kettle Creek"]
@@ -230,7 +224,7 @@ test "a click on a cabin shows its teams, which can be added and stood down" {
 
 test "a trail can be divided by a cabin, and the cabin can be closed again" {
   set_time_limit(10m)
-  tab = open_valley()
+  tab = open_page(with_picture: true)
   tab.set_frame_rate(4)
   drag(tab, [vec2(86.5, 50)])
   expect tab.texts(css("aside h2")) == ["Halfway House to Birch Point"]
@@ -246,7 +240,7 @@ test "a trail can be divided by a cabin, and the cabin can be closed again" {
 
 test "a sled that's clicked is followed until it's delivered" {
   set_time_limit(10m)
-  (tab, opening) = (open_valley(), valley.Valley(1))
+  (tab, opening) = (open_page(with_picture: true), valley.Valley(1))
   tab.set_frame_rate(4)
   sled = opening.world.service.teams[0].load else panic("that team starts out loaded")
   drag(tab, [opening.scenery.troupe.sleds.get(sled.id)?.at else panic("it's on stage")])
@@ -262,7 +256,7 @@ test "a sled that's clicked is followed until it's delivered" {
 
 test "the postmaster reaches a fourth town when she's asked to, and the keys move the map" {
   set_time_limit(10m)
-  tab = open_valley()
+  tab = open_page(with_picture: true)
   tab.set_frame_rate(4)
   town = css(".label", showing: "Ravensby")
   before = tab.bounding_box(town).x
@@ -283,13 +277,9 @@ test "without a GPU, the page says what it needs" {
 
 // ## With only a keyboard
 
-fn press_times(tab: BrowserTab, key: Str, times: Int) {
-  for _ in 0..times { tab.press(key) }
-}
-
 test "the keys alone can draw a trail to a new cabin, and on to a town" {
   set_time_limit(10m)
-  tab = open_valley()
+  tab = open_page(with_picture: true)
   tab.set_frame_rate(4)
   tab.press_in("Ravensby", "enter")
   tab.press_in("Draw a trail with the keys", "enter")
@@ -318,7 +308,7 @@ test "the keys alone can draw a trail to a new cabin, and on to a town" {
 
 test "tabbing to a cabin that's out of sight brings it into the window" {
   set_time_limit(10m)
-  tab = open_valley()
+  tab = open_page(with_picture: true)
   tab.focus("Wolverine")
   tab.press("tab")
   expect tab.is_focused("Last Chance")
@@ -328,15 +318,15 @@ test "tabbing to a cabin that's out of sight brings it into the window" {
 
 test "the keys alone can open the card of every trail and every sled" {
   set_time_limit(10m)
-  (tab, world) = (open_valley(), valley.Valley(1).world)
+  (tab, world) = (open_page(with_picture: true), valley.Valley(1).world)
   tab.press("p")
   var titles = List<Text>()
   for _, cabin in world.network.cabins {
-    tab.press_in(css(".label button", text: cabin.name), "enter")
+    open_card(tab, cabin.name)
     for k in 1..=tab.count(css(".links li")) {
       tab.press_in(css(".links li:nth-child({k}) button"), "enter")
       titles.append(tab.texts(css("aside h2")))
-      tab.press_in(css(".label button", text: cabin.name), "enter")
+      open_card(tab, cabin.name)
     }
   }
 
@@ -359,7 +349,7 @@ fn red_under_show_all(tab: BrowserTab, top: F64, at: Vec2) -> Int {
 
 test "after a reload, an unused trail has a pale bank on each side, on ice and on snow" {
   set_time_limit(10m)
-  tab = open_valley()
+  tab = open_page(with_picture: true)
   tab.click("Pause")
   drag(tab, [Town.kettle_creek.at, vec2(180, 56), vec2(160, 56), vec2(146, 36)])
   drag(tab, [Town.kettle_creek.at, vec2(203, 20)])
@@ -371,7 +361,7 @@ test "after a reload, an unused trail has a pale bank on each side, on ice and o
 
   label = tab.bounding_box(css(".label", showing: "Ravensby"))
   top = label.y + label.height - F64(Town.ravensby.at.y - 14.6) * 3
-  saved = valley.Valley.restore(tab.stored(:local, "valley") else "") else panic("it's saved")
+  saved = saved_valley(tab)
   var on_ice = 0, on_snow = 0
   for trail in saved.world.network.trails.values()[6..] {
     for miles in 12..(trail.path.length - 12).to_int_clamped() by 2 {
@@ -396,7 +386,7 @@ test "after a reload, an unused trail has a pale bank on each side, on ice and o
 
 test "starting again takes the old valley's tracks away, and puts its trees back" {
   set_time_limit(10m)
-  tab = open_valley()
+  tab = open_page(with_picture: true)
   (woods, snow) = (vec2(60, 104), vec2(150, 20))
   (trees, smooth) = (count_near(tab, woods, 4, is_dark), roughness(tab, snow))
   drag(tab, [vec2(82, 86), woods])

@@ -1,9 +1,9 @@
 // These tests check that a card's buttons are still there when the press that's aimed at them
 // comes.
 import test_tabs { BoundingBox, css, wait }
-import ./layout { is_inside }
-import ./pressing { Device, Player, first_visit }
-import ./racing { open_card }
+import ./helpers/tabs {
+  Player, card_title, desktop, is_inside, narrow_window, open_card, phone, saved_text,
+}
 
 with test_tabs
 
@@ -23,20 +23,20 @@ fn expect_unmoved(boxes: [BoundingBox], before: [BoundingBox]) {
 
 test "the first press on a new cabin's card forms a team, by finger or mouse" {
   set_time_limit(10m)
-  player = first_visit(each(Device.phone, Device.narrow_window))
+  player = Player(each(phone, narrow_window))
   build_otter_slide(player)
   player.press("Add 6 dogs")
-  expect player.card_title() == "Otter Slide" and player.tab.is_visible("35 spare")
+  expect card_title(player.tab) == "Otter Slide" and player.tab.is_visible("35 spare")
   expect player.tab.has_text(css("aside"), "1 of 6 beds taken")
 }
 
 test "the first press on a new cabin's card can put it away, by finger or mouse" {
   set_time_limit(10m)
-  player = first_visit(each(Device.phone, Device.narrow_window))
+  player = Player(each(phone, narrow_window))
   build_otter_slide(player)
-  expect player.card_title() == "Otter Slide"
+  expect card_title(player.tab) == "Otter Slide"
   player.press("Put the card away")
-  expect player.card_title() is none
+  expect card_title(player.tab) is none
 }
 
 type Opening =
@@ -90,33 +90,33 @@ fn Opening.open(self, player: Player) {
 
 test "however a card was opened, no button moves as a press begins, and the first press works" {
   set_time_limit(10m)
-  player = first_visit(each(Device.phone, Device.narrow_window, Device.desktop))
+  player = Player(each(phone, narrow_window, desktop))
   (tab, buttons) = (player.tab, css("aside button"))
   for opening in Opening.all {
     opening.open(player)
     wait(600ms)
-    (title, boxes) = (player.card_title(), tab.bounding_boxes(buttons))
+    (title, boxes) = (card_title(tab), tab.bounding_boxes(buttons))
     player.put_down(player.middle_of("Put the card away"))
     expect_unmoved(tab.bounding_boxes(buttons), boxes)
     player.lift()
-    expect title is not none and player.card_title() != title
+    expect title is not none and card_title(tab) != title
     wait(600ms)
   }
 }
 
 test "a card that's opened from the map stays small, until Tab can reach its trails and sleds" {
   set_time_limit(10m)
-  player = first_visit(:desktop)
+  player = Player(desktop)
   tab = player.tab
   open_card(tab, "Ravensby")
   Opening.cabin_on_the_map.open(player)
   player.press("Add 4 dogs")
-  expect player.card_title() == "Birch Point" and tab.count(css(".links button")) == 0
+  expect card_title(tab) == "Birch Point" and tab.count(css(".links button")) == 0
 
   tab.press_in("Close this cabin", "tab")
   expect tab.is_focused("Draw a trail with the keys")
   for key in ["tab", "enter"] { tab.press(key) }
-  expect player.card_title() == "Halfway House to Birch Point"
+  expect card_title(tab) == "Halfway House to Birch Point"
 }
 
 // ## Filling a cabin
@@ -128,7 +128,7 @@ fn sizes_of_teams(player: Player) -> List<Text> {
 
 test "presses in one place fill Moose Lick with teams of 6, and one more changes nothing" {
   set_time_limit(10m)
-  player = first_visit(each(Device.desktop, Device.phone))
+  player = Player(each(desktop, phone))
   player.press_at(yard_of(player, "Moose Lick"))
   wait(1s)
   at = player.middle_of("Add 6 dogs")
@@ -139,14 +139,14 @@ test "presses in one place fill Moose Lick with teams of 6, and one more changes
       and player.tab.is_visible("{spare} spare")
   }
 
-  full = player.saved()
+  full = saved_text(player.tab)
   player.press_at(at)
-  expect player.saved() == full and player.tab.has_text(css("aside"), "6 of 6 beds taken")
+  expect saved_text(player.tab) == full and player.tab.has_text(css("aside"), "6 of 6 beds taken")
 }
 
 test "two presses on Add 4 dogs give two teams of 4" {
   set_time_limit(10m)
-  player = first_visit(each(Device.desktop, Device.phone))
+  player = Player(each(desktop, phone))
   player.press_at(yard_of(player, "Moose Lick"))
   wait(1s)
   at = player.middle_of("Add 4 dogs")
@@ -161,7 +161,7 @@ test "two presses on Add 4 dogs give two teams of 4" {
 // The first two begin with no teams, and the second runs out of dogs before beds.
 test "the Add buttons stay put and in sight as any cabin is filled, with the valley running" {
   set_time_limit(10m)
-  player = first_visit(each(Device.phone, Device.narrow_window, Device.desktop))
+  player = Player(each(phone, narrow_window, desktop))
   (opening, dogs, teams_formed) =
     each((Opening.new_cabin, 4, 6), (Opening.name_by_keys, 8, 5), (Opening.name, 6, 3))
   (tab, adds) = (player.tab, css("aside button", showing: "Add "))

@@ -1,7 +1,6 @@
 // These tests check where the arrows, + and − move the map, and where they leave it alone.
 import test_tabs { BrowserTab, css, wait }
-import ./pressing { first_visit }
-import ./racing { open_card }
+import ./helpers/tabs { Player, desktop, open_card }
 
 with test_tabs
 
@@ -22,7 +21,7 @@ fn placings_after(tab: BrowserTab, keys: Str) -> List<List<F64>> {
 
 test "after a click on Pause, or a name and then Escape, the keys move the map as they do on it" {
   set_time_limit(10m)
-  player = first_visit(:desktop)
+  player = Player(desktop)
   (tab, start) = (player.tab, placing(player.tab))
   after_pause = placings_after(tab, "+ right -")
   expect after_pause[0] != start
@@ -53,7 +52,7 @@ fn leave_the_map_alone(tab: BrowserTab, keys: Str) -> Bool {
 
 test "at every stop of the Tab key, the arrows move the map unless it's in the card or the panel" {
   set_time_limit(10m)
-  player = first_visit(:desktop)
+  player = Player(desktop)
   tab = player.tab
   tab.press("s")
   tab.press_in("Send to Ravensby", "enter")
@@ -73,7 +72,7 @@ test "at every stop of the Tab key, the arrows move the map unless it's in the c
 
 test "the arrows move the map after a click anywhere but on a card, which keeps them" {
   set_time_limit(10m)
-  player = first_visit(:desktop)
+  player = Player(desktop)
   tab = player.tab
   switch = "Let the postmaster run things"
   for target in ["Zoom in", "Zoom out", switch, switch, css("#dogs"), "Pause"] {
@@ -104,7 +103,7 @@ test "the arrows move the map after a click anywhere but on a card, which keeps 
 
 test "an open dialog keeps the keys from the map, and so does a key of the browser's" {
   set_time_limit(10m)
-  player = first_visit(:desktop)
+  player = Player(desktop)
   tab = player.tab
   for opener in ["How it works", "Start again"] {
     player.press(opener)
@@ -118,7 +117,7 @@ test "an open dialog keeps the keys from the map, and so does a key of the brows
 
 test "while a trail is drawn by keys, the arrows steer it, unless they're the browser's" {
   set_time_limit(10m)
-  tab = first_visit(:desktop).tab
+  tab = Player(desktop).tab
   open_card(tab, "Birch Point")
   tab.press_in("Draw a trail with the keys", "enter")
   expect leave_the_map_alone(tab, "right ".repeat(10))

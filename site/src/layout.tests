@@ -1,19 +1,11 @@
 // These tests check that the panels and what's on the map keep out of each other's way.
-import test_tabs { BoundingBox, BrowserTab, css, wait }
+import test_tabs { BoundingBox, BrowserTab, css }
+import ./helpers/tabs { Device, desktop, is_inside, narrow_window, open_card, open_page }
 import ./land/towns { Town }
-import ./looking { blank_tab }
 import ./scene/lots
 import ./world { World }
 
 with test_tabs
-
-fn open_at(width: Int, height: Int) -> BrowserTab {
-  tab = blank_tab()
-  tab.resize(width, height)
-  tab.visit("/")
-  wait(40ms)
-  tab
-}
 
 fn expect_no_label_below_the_ledger(tab: BrowserTab, height: Int) {
   ledger = tab.bounding_box(css(".ledger"))
@@ -24,13 +16,13 @@ fn expect_no_label_below_the_ledger(tab: BrowserTab, height: Int) {
 
 test "no label peeks out below the ledger on the first screen" {
   set_time_limit(10m)
-  expect_no_label_below_the_ledger(open_at(1280, 800), 800)
+  expect_no_label_below_the_ledger(open_page(device: desktop), 800)
 }
 
 test "no label peeks out below the ledger, in any window and wherever the map is dragged" {
   set_time_limit(10m)
   (width, height) = each((1280, 800), (800, 600), (390, 800))
-  tab = open_at(width, height)
+  tab = open_page(device: Device { width, height })
   tab.press("p")
   tab.press("+")
   tab.point_at(css("canvas"), 5, 150)
@@ -78,7 +70,7 @@ fn expect_every_town_in_the_clear(tab: BrowserTab, width: Int) {
 
 test "Show all shows every town clear of the ledger and the zoom buttons" {
   set_time_limit(10m)
-  tab = open_at(1280, 800)
+  tab = open_page(device: desktop)
   tab.click("Show all")
   expect_every_town_in_the_clear(tab, 1280)
 }
@@ -86,7 +78,7 @@ test "Show all shows every town clear of the ledger and the zoom buttons" {
 test "Show all does so in the usual windows, from wherever the player was looking" {
   set_time_limit(10m)
   (width, height) = each((1280, 800), (1366, 768), (1920, 1080))
-  tab = open_at(width, height)
+  tab = open_page(device: Device { width, height })
   tab.press("p")
   for keys in ["+ + up left", "+ + down down right right", "- - up"] {
     for key in keys.words() { tab.press_in(css("canvas"), key) }
@@ -98,20 +90,13 @@ test "Show all does so in the usual windows, from wherever the player was lookin
 test "the Serum runs button hides no town's name after Show all, even in a small window" {
   set_time_limit(10m)
   (width, height) = each((960, 600), (1024, 768), (1280, 800))
-  tab = open_at(width, height)
+  tab = open_page(device: Device { width, height })
   tab.click("Show all")
   button = tab.bounding_box("Serum runs")
   expect not tab.bounding_boxes(css(".label.town")).any(label => label.overlaps(button))
 }
 
 // ## On a phone
-
-pub fn is_inside(box: BoundingBox, outer: BoundingBox) -> Bool {
-  box.x >= outer.x
-    and box.x + box.width <= outer.x + outer.width
-    and box.y >= outer.y
-    and box.y + box.height <= outer.y + outer.height
-}
 
 // Pointing at it fails if anything lies over it.
 fn expect_pace_in_reach(tab: BrowserTab, pace: Str) {
@@ -127,14 +112,14 @@ fn expect_pace_in_reach(tab: BrowserTab, pace: Str) {
 
 test "at 390 by 780, the pace buttons are in reach beside the serum panel or a card of six teams" {
   set_time_limit(10m)
-  tab = open_at(390, 780)
+  tab = open_page(device: narrow_window)
   tab.click("Pause")
   tab.click("Serum runs")
   for town in ["Ravensby", "Tamarack"] { tab.click("Send to {town}") }
   expect tab.count(css(".toast")) == 1
   expect_pace_in_reach(tab, "Play")
 
-  tab.press_in(css(".label button", text: "Port Ansel"), "enter")
+  open_card(tab, "Port Ansel")
   for _ in 0..4 { tab.press_in("Add 6 dogs", "enter") }
   expect tab.count(css(".teams li")) == 6
   expect_pace_in_reach(tab, "Pause")
@@ -153,8 +138,8 @@ test "at 390 by 780, the pace buttons are in reach beside the serum panel or a c
 
 test "the zoom buttons don't lie over a card that fills a small window" {
   set_time_limit(10m)
-  tab = open_at(each(800, 960), 600)
-  tab.press_in(css(".label button", text: "Port Ansel"), "enter")
+  tab = open_page(device: Device { width: each(800, 960), height: 600 })
+  open_card(tab, "Port Ansel")
   for _ in 0..4 { tab.press_in("Add 6 dogs", "enter") }
   card = tab.bounding_box(css("aside"))
   expect not tab.bounding_boxes(css(".zoom button")).any(button => button.overlaps(card))

@@ -1,71 +1,10 @@
 // These tests press places in the window, and check that each press does just what it was aimed at.
 import test_tabs { BoundingBox, BrowserTab, becomes_true, css, wait }
-import ./looking { blank_tab }
-import ./racing { open_card }
+import ./helpers/tabs { Player, card_title, desktop, narrow_window, open_card, phone, saved_text }
 
 with test_tabs
 
-pub table Device | width: Int | height: Int | is_touched: Bool {
-  phone          | 390        | 780         | true
-  narrow_window  | 390        | 780         | false
-  desktop        | 1280       | 800         | false
-}
-
-// A tab, and the finger or the mouse that works it.
-pub data Player { tab: BrowserTab, device: Device }
-
-// It's paused at once, so 41 dogs are spare.
-pub fn first_visit(device: Device) -> Player {
-  player = Player { tab: blank_tab(), device }
-  if device.is_touched { player.tab.add_touch_screen() }
-  player.tab.resize(device.width, device.height)
-  player.tab.visit("/")
-  wait(40ms)
-  player.tab.set_frame_rate(4)
-  player.press("Pause")
-  player
-}
-
-pub fn Player.put_down(self, at: (F64, F64)) {
-  if @device.is_touched { return @tab.finger_down(css("body"), at.0, at.1) }
-  @tab.point_at(css("body"), at.0, at.1)
-  @tab.pointer_down()
-}
-
-pub fn Player.lift(self) {
-  if @device.is_touched { @tab.finger_up() } else { @tab.pointer_up() }
-}
-
-pub fn Player.press_at(self, at: (F64, F64)) {
-  @put_down(at)
-  @lift()
-}
-
-pub fn Player.middle_of(self, target: Str) -> (F64, F64) {
-  box = @tab.bounding_box(target)
-  (box.x + box.width / 2, box.y + box.height / 2)
-}
-
-// It presses where the target is now, and doesn't follow it if it moves.
-pub fn Player.press(self, target: Str) { @press_at(@middle_of(target)) }
-
-pub fn Player.drag(self, from: (F64, F64), to: (F64, F64)) {
-  @put_down(from)
-  if @device.is_touched {
-    @tab.finger_move(css("body"), to.0, to.1)
-  } else {
-    @tab.point_at(css("body"), to.0, to.1)
-  }
-
-  @lift()
-}
-
-pub fn Player.card_title(self) -> Text? { @tab.texts(css("aside h2")).first() }
-
-// Every order is saved at once, so this changes with any that does something.
-pub fn Player.saved(self) -> Text { @tab.stored(:local, "valley") else panic("Pause saves it") }
-
-fn Player.choices(self) -> List<Text> { @tab.texts(css("aside .choices button")) }
+fn choices(tab: BrowserTab) -> List<Text> { tab.texts(css("aside .choices button")) }
 
 const trail_orders: List<Text> = ["Build a cabin here", "Close this trail"]
 
@@ -73,7 +12,7 @@ const trail_orders: List<Text> = ["Build a cabin here", "Close this trail"]
 
 test "a tap on a trail opens its card, and it takes another to close it" {
   set_time_limit(10m)
-  player = first_visit(:phone)
+  player = Player(phone)
   for is_reloaded in [false, true] {
     if is_reloaded {
       player.tab.reload()
@@ -82,8 +21,8 @@ test "a tap on a trail opens its card, and it takes another to close it" {
 
     player.drag((100, 250), (300, 250))
     player.press_at((255, 615))
-    expect player.card_title() == "Halfway House to Moose Lick"
-    expect player.tab.has_text(css("aside"), "37 miles") and player.choices() == trail_orders
+    expect card_title(player.tab) == "Halfway House to Moose Lick"
+    expect player.tab.has_text(css("aside"), "37 miles") and choices(player.tab) == trail_orders
   }
 
   player.press("Close this trail")
@@ -92,40 +31,40 @@ test "a tap on a trail opens its card, and it takes another to close it" {
 
 test "a tap on a cabin opens its card, and presses nothing on it" {
   set_time_limit(10m)
-  player = first_visit(:phone)
+  player = Player(phone)
   for (x, y, cabin, teams) in [
     (36.0, 440.0, "Halfway House", 3),
     (104.0, 632.0, "Moose Lick", 2),
     (340.0, 330.0, "Ravensby", 2),
   ] {
     player.press_at((x, y))
-    expect player.card_title() == cabin and player.tab.is_visible("41 spare")
+    expect card_title(player.tab) == cabin and player.tab.is_visible("41 spare")
     expect player.tab.has_text(css("aside"), "{teams} of 6 beds taken")
     expect player.tab.count(css(".teams b", showing: "team of 6")) == teams
 
     // Any sooner, a tap in the same place would be the second half of a double tap.
     wait(600ms)
     player.press("Put the card away")
-    expect player.card_title() is none
+    expect card_title(player.tab) is none
     wait(600ms)
   }
 }
 
 test "a tap or a click on the map gives up a trail that's being drawn by keys, and builds nothing" {
   set_time_limit(10m)
-  player = first_visit(each(Device.phone, Device.desktop))
-  (tab, before) = (player.tab, player.saved())
+  player = Player(each(phone, desktop))
+  (tab, before) = (player.tab, saved_text(player.tab))
   open_card(tab, "Birch Point")
   tab.press_in("Draw a trail with the keys", "enter")
   for _ in 0..12 { tab.press("up") }
   expect tab.has_text(css(".caption"), "miles, for teams")
   player.press_at((130, 330))
-  expect tab.count(css(".caption")) == 0 and player.saved() == before
+  expect tab.count(css(".caption")) == 0 and saved_text(tab) == before
 }
 
 test "a click on either half of a divided trail opens that half, and not the closed whole" {
   set_time_limit(10m)
-  player = first_visit(:desktop)
+  player = Player(desktop)
   player.press_at((539, 704))
   player.press("Build a cabin here")
   for (x, title, miles) in [
@@ -135,7 +74,7 @@ test "a click on either half of a divided trail opens that half, and not the clo
     for y in [690.0, 700.0] {
       player.press("Put the card away")
       player.press_at((x, y))
-      expect player.card_title() == title and player.choices() == trail_orders
+      expect card_title(player.tab) == title and choices(player.tab) == trail_orders
       expect player.tab.has_text(css("aside"), "{miles} miles")
     }
   }
@@ -143,11 +82,11 @@ test "a click on either half of a divided trail opens that half, and not the clo
 
 test "a click on a closed trail that has no open one near it opens its card" {
   set_time_limit(10m)
-  player = first_visit(:desktop)
+  player = Player(desktop)
   player.press_at((539, 704))
   for button in ["Close this trail", "Put the card away"] { player.press(button) }
   player.press_at((539, 704))
-  expect player.card_title() == "Moose Lick to Tamarack"
+  expect card_title(player.tab) == "Moose Lick to Tamarack"
   expect player.tab.is_visible("It's closed, and will go once the last team is home.")
 }
 
@@ -167,18 +106,18 @@ fn places_on_the_map(tab: BrowserTab) -> List<(F64, F64)> {
 
 test "wherever a card may come, a tap on the map opens the one that a click does, and no more" {
   set_time_limit(10m)
-  finger = first_visit(:phone)
-  (tab, before) = (finger.tab, finger.saved())
-  mouse = Player { tab, device: :narrow_window }
+  finger = Player(phone)
+  (tab, before) = (finger.tab, saved_text(finger.tab))
+  mouse = Player { tab, device: narrow_window }
   finger.drag((100, 250), (170, 250))
   var titles = Set<Text>()
   for at in places_on_the_map(tab) {
     mouse.press_at(at)
-    title = mouse.card_title() else continue
+    title = card_title(tab) else continue
     tab.press("escape")
     finger.press_at(at)
-    expect finger.saved() == before
-    expect finger.card_title() == title and tab.is_focused(css("canvas"))
+    expect saved_text(tab) == before
+    expect card_title(tab) == title and tab.is_focused(css("canvas"))
     tab.press("escape")
     titles.add(title)
   }
@@ -190,8 +129,8 @@ test "wherever a card may come, a tap on the map opens the one that a click does
 
 test "a press gives no order if its card gives way to the serum panel before it's over" {
   set_time_limit(10m)
-  player = first_visit(each(Device.phone, Device.desktop))
-  (tab, before) = (player.tab, player.saved())
+  player = Player(each(phone, desktop))
+  (tab, before) = (player.tab, saved_text(player.tab))
   player.press("Serum runs")
   sends = tab.bounding_boxes(css(".runs td:last-child .small"))
   for box in sends[..2] {
@@ -199,32 +138,32 @@ test "a press gives no order if its card gives way to the serum panel before it'
     player.put_down((box.x + box.width / 2, box.y + box.height / 2))
     tab.press("escape")
     player.lift()
-    expect player.card_title() == "Serum runs" and player.saved() == before
+    expect card_title(tab) == "Serum runs" and saved_text(tab) == before
   }
 }
 
 test "a press gives no order if its card gives way to another cabin's before it's over" {
   set_time_limit(10m)
-  player = first_visit(each(Device.phone, Device.desktop))
-  (tab, before) = (player.tab, player.saved())
+  player = Player(each(phone, desktop))
+  (tab, before) = (player.tab, saved_text(player.tab))
   open_card(tab, "Kettle Creek")
   player.put_down(player.middle_of("Add 6 dogs"))
   open_card(tab, "Coldfoot")
   player.lift()
-  expect player.card_title() == "Coldfoot" and player.saved() == before
+  expect card_title(tab) == "Coldfoot" and saved_text(tab) == before
 }
 
 // Two teams are formed at Kettle Creek, where there's no mail to take them away.
 test "a press on one team's button never goes to the team that takes its place" {
   set_time_limit(10m)
-  player = first_visit(:desktop)
+  player = Player(desktop)
   tab = player.tab
   open_card(tab, "Kettle Creek")
   for _ in 0..2 { tab.press_in("Add 6 dogs", "enter") }
   staying = tab.texts(css(".teams li:last-child"))
   tab.press_in(css(".teams li:first-child .stand-down"), "enter")
 
-  finger = Player { tab, device: :phone }
+  finger = Player { tab, device: phone }
   finger.put_down(player.middle_of(css(".teams li:first-child .hold")))
   tab.press("p")
   expect becomes_true(2s, () => tab.count(css(".teams li")) == 1)
@@ -237,7 +176,7 @@ type Presser = finger | mouse | space_bar
 test "a press that begins on Release doesn't hold a team whose hold has ended meanwhile" {
   set_time_limit(10m)
   presser = each(Presser.finger, Presser.mouse, Presser.space_bar)
-  player = first_visit(if presser == :finger { :phone } else { :desktop })
+  player = Player(if presser == :finger { phone } else { desktop })
   (tab, hold) = (player.tab, css(".teams li:last-child .hold"))
   open_card(tab, "Port Ansel")
   tab.press_in("Add 8 dogs", "enter")

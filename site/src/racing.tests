@@ -1,25 +1,17 @@
 // These tests hold teams and race serum on the page.
 import shading { vec2 }
 import test_tabs { BrowserTab, TestColor, css, wait }
+import ./helpers/pictures { count_near, redraw }
+import ./helpers/tabs {
+  blank_tab, drag, hurry, open_card, open_page, open_paused, open_runs, reload, tab_to_and_press,
+  ways,
+}
 import ./helpers/worlds { halfway_house }
 import ./land/towns { Town }
-import ./looking { blank_tab, count_near, drag, open_valley, redraw }
 import ./scene/lots
 import ./valley { Valley }
 
 with test_tabs
-
-pub fn open_paused() -> BrowserTab {
-  tab = blank_tab()
-  tab.visit("/")
-  wait(40ms)
-  tab.click("Pause")
-  tab
-}
-
-pub fn open_card(tab: BrowserTab, cabin: Str) {
-  tab.press_in(css(".label button", text: cabin), "enter")
-}
 
 fn count_held(tab: BrowserTab) -> Int { tab.count(css(".hold", text: "Release")) }
 
@@ -48,15 +40,6 @@ test "a team is held and released on its card, and can't be held while it's to g
 
 // ## The panel
 
-fn open_runs(tab: BrowserTab) {
-  if not tab.is_visible(css(".runs")) { tab.click("Serum runs") }
-}
-
-pub fn ways(tab: BrowserTab) -> List<Text> {
-  open_runs(tab)
-  tab.texts(css(".way"))
-}
-
 fn best_times(tab: BrowserTab) -> List<Text> {
   open_runs(tab)
   tab.texts(css(".runs td:nth-child(4)"))
@@ -78,15 +61,6 @@ fn hold_teams_for_ravensby(tab: BrowserTab) {
     tab.click(css(".teams li:last-child .hold"))
     tab.click("Put the card away")
   }
-}
-
-// Plays at four times the pace, and pauses again.
-fn hurry(tab: BrowserTab, seconds: Int) {
-  tab.set_frame_rate(4)
-  tab.press("f")
-  wait(250ms * seconds)
-  tab.press("p")
-  tab.set_frame_rate(60)
 }
 
 fn is_near_the_middle(tab: BrowserTab, cabin: Str) -> Bool {
@@ -189,8 +163,7 @@ test "holds, a run and best times outlast a reload, and Start again clears them"
   for seconds in [22, 0] {
     shown = (clock(tab), ways(tab), holds(tab), best_times(tab))
     expect shown.0.size == 1 and shown.2 == "1 team on hold"
-    tab.reload()
-    wait(40ms)
+    reload(tab)
     expect (clock(tab), ways(tab), holds(tab), best_times(tab)) == shown
     if seconds == 0 { break }
 
@@ -244,7 +217,7 @@ fn is_held_pink(color: TestColor) -> Bool { color.r > 235 and color.g < 175 and 
 
 test "serum flies a red cross over a crowded yard, and held teams are pink at home and away" {
   set_time_limit(10m)
-  (tab, opening) = (open_valley(), Valley(1))
+  (tab, opening) = (open_page(with_picture: true), Valley(1))
   tab.click("Pause")
   banner = Town.ansel.at - vec2(0, 5)
   bed = lots.around(halfway_house, opening.world.network).beds[0]
@@ -264,19 +237,6 @@ test "serum flies a red cross over a crowded yard, and held teams are pink at ho
 }
 
 // ## With only a keyboard, on a phone
-
-// Tabs on until a control has the focus, checks that it's in the window, and presses it.
-pub fn tab_to_and_press(tab: BrowserTab, label: Str) {
-  for _ in 0..60 {
-    if tab.count(css("button:focus")) == 1 and tab.is_focused(label) { break }
-    tab.press("tab")
-  }
-
-  box = tab.bounding_box(css("button:focus"))
-  expect tab.is_focused(label)
-  expect box.x >= 0 and box.x + box.width <= 390 and box.y >= 0 and box.y + box.height <= 780
-  tab.press("enter")
-}
 
 test "at 390 by 780, the keys alone can hold, release, send and follow, with the clock in sight" {
   set_time_limit(10m)

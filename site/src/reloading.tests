@@ -2,32 +2,12 @@
 import json
 import shading { vec2 }
 import test_tabs { BrowserTab, css, wait }
-import ./looking { blank_tab, drag }
+import ./helpers/tabs {
+  blank_tab, drag, open_card, open_page, open_paused, reload, saved_text, saved_valley,
+}
 import ./valley { Damage, Valley }
 
 with test_tabs
-
-fn open_page() -> BrowserTab {
-  tab = blank_tab()
-  tab.visit("/")
-  wait(40ms)
-  tab
-}
-
-fn open_paused() -> BrowserTab {
-  tab = open_page()
-  tab.click("Pause")
-  tab
-}
-
-fn reload(tab: BrowserTab) {
-  tab.reload()
-  wait(40ms)
-}
-
-fn open_card(tab: BrowserTab, cabin: Str) {
-  tab.press_in(css(".label button", text: cabin), "enter")
-}
 
 fn is_paused(tab: BrowserTab) -> Bool { tab.attribute("Pause", "aria-pressed") == "true" }
 
@@ -118,14 +98,6 @@ test "every kind of order that's given while paused outlasts a reload" {
     expect all_that_shows(tab) == after
     before = after
   }
-}
-
-fn saved_text(tab: BrowserTab) -> Text {
-  tab.stored(:local, "valley") else panic("nothing is saved")
-}
-
-fn saved_valley(tab: BrowserTab) -> Valley {
-  Valley.restore(saved_text(tab)) else panic("the page's save was refused")
 }
 
 test "the pace and the postmaster are kept, and no time passes while the page is shut" {

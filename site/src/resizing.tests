@@ -1,9 +1,8 @@
 // These tests change the sizes of teams on the page.
 import shading { vec2 }
 import test_tabs { BrowserTab, css, wait }
+import ./helpers/tabs { drag, open_card, open_paused, reload, tab_to_and_press, ways }
 import ./land/towns { Town }
-import ./looking { drag }
-import ./racing { open_card, open_paused, tab_to_and_press, ways }
 
 with test_tabs
 
@@ -38,8 +37,7 @@ test "a team steps through 4, 6 and 8 while paused, and is as it was left after 
 
   press(tab, 3, "fewer")
   left = tab.texts(css("aside li, .ledger"))
-  tab.reload()
-  wait(40ms)
+  reload(tab)
   open_card(tab, "Port Ansel")
   expect row(tab, 3) == ["Yukon's team of 6", "Fresh and ready", "2 more dogs", "2 fewer dogs"]
   expect has_spare(tab, 35) and tab.texts(css("aside li, .ledger")) == left

@@ -1,45 +1,9 @@
-// Helpers for the tests that open the page on a GPU that's drawn in software, and look at it.
+// How the page's tests look at its picture, which a GPU draws in software. Open the page in the
+// small window, `with_picture`.
 import shading { Vec2, vec2 }
-import test_tabs { BrowserTab, TestColor, css, open_blank_tab, wait }
-import ./land/towns { Town }
-
-const width = 960
-const height = 600
-
-// Drawing is slow, so it's off except while a test looks.
-pub fn open_valley() -> BrowserTab {
-  tab = open_blank_tab()
-  tab.add_gpu()
-  tab.resize(width, height)
-  tab.visit("/")
-  wait(40ms)
-  tab.set_gpu_drawing(false)
-  tab
-}
-
-// A tab for a test that never looks at the picture.
-pub fn blank_tab() -> BrowserTab {
-  tab = open_blank_tab()
-  tab.add_gpu()
-  tab.resize(width, height)
-  tab.set_gpu_drawing(false)
-  tab
-}
-
-// The first view is 150 miles high, and its top left corner is 40 miles above the map's.
-pub fn pixel_of(at: Vec2) -> (F64, F64) { (F64(at.x) * 4, F64(at.y + 40) * 4) }
-
-pub fn point_at(tab: BrowserTab, at: Vec2) {
-  (x, y) = pixel_of(at)
-  tab.point_at(css("canvas"), x, y)
-}
-
-pub fn drag(tab: BrowserTab, line: [Vec2]) {
-  point_at(tab, line[0])
-  tab.pointer_down()
-  for at in line[1..] { point_at(tab, at) }
-  tab.pointer_up()
-}
+import test_tabs { BrowserTab, TestColor, css, wait }
+import ../land/towns { Town }
+import ./tabs { pixel_of }
 
 // Brings the picture up to date.
 pub fn redraw(tab: BrowserTab) {
