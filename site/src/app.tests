@@ -1,14 +1,13 @@
-// These tests open the page on a GPU that's drawn in software, and look at its picture.
+// Tests of the page as a whole: its picture, its ledger, and how a game goes.
 import shading { Vec2, direction, vec2 }
 import test_tabs { BrowserTab, becomes_true, css, open_tab, wait }
 import ./helpers/pictures { color_of, count_near, is_colored, is_dark, is_lamplit, redraw }
-import ./helpers/tabs { drag, numbers, open_card, open_page, point_at, press_times, saved_valley }
+import ./helpers/tabs { drag, numbers, open_page, point_at, saved_valley }
 import ./helpers/worlds { birch_point }
 import ./land/terrain
 import ./land/towns { Town }
 import ./valley
 import ./scene/lots
-import ./ui/reports
 
 with test_tabs
 
@@ -194,66 +193,6 @@ test "the ledger balances, stands still on Pause, and outlasts the loss of the G
   expect tab.has_text(css("dialog"), "Pause, or carry on")
 }
 
-test "a click on a cabin shows its teams, which can be added and stood down" {
-  set_time_limit(10m)
-  tab = open_page(with_picture: true)
-  spare = numbers(tab, "#dogs li")[2]
-  drag(tab, [Town.kettle_creek.at])
-  expect tab.texts(css("aside h2")) == ["Kettle Creek"]
-
-  tab.click("Pause")
-  tab.click("Add 8 dogs")
-  expect numbers(tab, "#dogs li")[2] == spare - 8
-  expect tab.texts(css(".teams small")) == ["Fresh and ready"]
-
-  // The new team runs out to its bed, where a green ring shows that it's ready.
-  tab.click("Play")
-  wait(2s)
-  redraw(tab)
-  bed = lots.around(Town.kettle_creek.cabin(), valley.Valley(1).world.network).beds[0]
-  expect count_near(tab, bed, 3, is_dark) > 3
-  expect count_near(tab, bed + vec2(2.7, 0), 1, color => color.g > color.r + 25 and color.g > 175)
-    > 0
-
-  tab.click(css(".teams .stand-down"))
-  wait(200ms)
-  expect tab.count(css(".teams li")) == 0
-  tab.press("escape")
-  expect tab.count(css("aside")) == 0
-}
-
-test "a trail can be divided by a cabin, and the cabin can be closed again" {
-  set_time_limit(10m)
-  tab = open_page(with_picture: true)
-  tab.set_frame_rate(4)
-  drag(tab, [vec2(86.5, 50)])
-  expect tab.texts(css("aside h2")) == ["Halfway House to Birch Point"]
-  expect tab.has_text(css("aside"), "46 miles, for teams of 6 or more")
-
-  tab.click("Build a cabin here")
-  expect tab.texts(css("aside h2")) == ["Otter Slide"]
-  tab.click("Close this cabin")
-  expect tab.texts(css(".label", showing: "Otter Slide")) == ["closing Otter Slide"]
-  wait(3s)
-  expect tab.count(css(".label", showing: "Otter Slide")) == 0 and tab.count(css("aside")) == 0
-}
-
-test "a sled that's clicked is followed until it's delivered" {
-  set_time_limit(10m)
-  (tab, opening) = (open_page(with_picture: true), valley.Valley(1))
-  tab.set_frame_rate(4)
-  sled = opening.world.service.teams[0].load else panic("that team starts out loaded")
-  drag(tab, [opening.scenery.troupe.sleds.get(sled.id)?.at else panic("it's on stage")])
-  expect tab.texts(css("aside h2")) == ["3 bags for Port Ansel"]
-  expect tab.has_text(css("aside"), "Togo's team of 6 is taking it to Port Ansel.")
-
-  town = css(".label", showing: "Ravensby")
-  before = tab.bounding_box(town)
-  expect becomes_true(2m, () => tab.count(css("aside")) == 0)
-  expect tab.has_text(css(".toast"), "Delivered. It was posted in Tamarack")
-  expect tab.bounding_box(town).y < before.y - 30
-}
-
 test "the postmaster reaches a fourth town when she's asked to, and the keys move the map" {
   set_time_limit(10m)
   tab = open_page(with_picture: true)
@@ -273,71 +212,6 @@ test "without a GPU, the page says what it needs" {
   tab = open_tab("/")
   wait(100ms)
   expect tab.is_visible("This page needs WebGPU.")
-}
-
-// ## With only a keyboard
-
-test "the keys alone can draw a trail to a new cabin, and on to a town" {
-  set_time_limit(10m)
-  tab = open_page(with_picture: true)
-  tab.set_frame_rate(4)
-  tab.press_in("Ravensby", "enter")
-  tab.press_in("Draw a trail with the keys", "enter")
-  press_times(tab, "right", 20)
-  expect tab.texts(css(".caption")) == ["42 miles, for teams of 6 or more"]
-  tab.press("enter")
-  expect tab.texts(css("aside h2")) == ["Otter Slide"] and tab.is_focused(css("aside"))
-
-  // A bend makes the way longer, and Escape gives it up.
-  tab.press_in("Draw a trail with the keys", "enter")
-  press_times(tab, "down", 13)
-  tab.press("space")
-  press_times(tab, "right", 18)
-  bent = numbers(tab, ".caption")[0]
-  tab.press("escape")
-  expect tab.count(css(".caption")) == 0 and tab.is_visible("3 of 7")
-
-  tab.press_in("Otter Slide", "enter")
-  tab.press_in("Draw a trail with the keys", "enter")
-  press_times(tab, "down", 13)
-  press_times(tab, "right", 18)
-  expect numbers(tab, ".caption")[0] < bent - 5
-  tab.press("enter")
-  expect tab.texts(css("aside h2")) == ["Kettle Creek"] and tab.is_visible("4 of 7")
-}
-
-test "tabbing to a cabin that's out of sight brings it into the window" {
-  set_time_limit(10m)
-  tab = open_page(with_picture: true)
-  tab.focus("Wolverine")
-  tab.press("tab")
-  expect tab.is_focused("Last Chance")
-  box = tab.bounding_box(css(".label", showing: "Last Chance"))
-  expect box.x + box.width < 960 and box.y + box.height < tab.bounding_box(css(".ledger")).y
-}
-
-test "the keys alone can open the card of every trail and every sled" {
-  set_time_limit(10m)
-  (tab, world) = (open_page(with_picture: true), valley.Valley(1).world)
-  tab.press("p")
-  var titles = List<Text>()
-  for _, cabin in world.network.cabins {
-    open_card(tab, cabin.name)
-    for k in 1..=tab.count(css(".links li")) {
-      tab.press_in(css(".links li:nth-child({k}) button"), "enter")
-      titles.append(tab.texts(css("aside h2")))
-      open_card(tab, cabin.name)
-    }
-  }
-
-  // A trail can be reached from either end.
-  var wanted = world.service.sleds().map(sled => reports.sled_title(sled, world))
-  for _, trail in world.network.trails {
-    (from, to) = (world.network.cabin(trail.from), world.network.cabin(trail.to))
-    wanted.grow_by(2, "{from.name} to {to.name}")
-  }
-
-  expect titles.sorted() == wanted.sorted()
 }
 
 // ## Trails

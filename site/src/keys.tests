@@ -1,8 +1,10 @@
-// These tests check where the arrows, + and − move the map, and where they leave it alone.
+// Tests of the keys: where they move the map, where they leave it alone, and how they draw a trail.
 import test_tabs { BrowserTab, css, wait }
-import ./helpers/tabs { Player, desktop, open_card }
+import ./helpers/tabs { Player, desktop, numbers, open_card, open_page, press_times }
 
 with test_tabs
+
+// ## Moving the map
 
 // Where two names are across the window, which says how the map is placed and zoomed.
 fn placing(tab: BrowserTab) -> List<F64> {
@@ -113,6 +115,47 @@ test "an open dialog keeps the keys from the map, and so does a key of the brows
   }
 
   expect leave_the_map_alone(tab, "ctrl+= ctrl+- meta+left alt+right")
+}
+
+test "tabbing to a cabin that's out of sight brings it into the window" {
+  set_time_limit(10m)
+  tab = open_page(with_picture: true)
+  tab.focus("Wolverine")
+  tab.press("tab")
+  expect tab.is_focused("Last Chance")
+  box = tab.bounding_box(css(".label", showing: "Last Chance"))
+  expect box.x + box.width < 960 and box.y + box.height < tab.bounding_box(css(".ledger")).y
+}
+
+// ## Drawing a trail
+
+test "the keys alone can draw a trail to a new cabin, and on to a town" {
+  set_time_limit(10m)
+  tab = open_page(with_picture: true)
+  tab.set_frame_rate(4)
+  tab.press_in("Ravensby", "enter")
+  tab.press_in("Draw a trail with the keys", "enter")
+  press_times(tab, "right", 20)
+  expect tab.texts(css(".caption")) == ["42 miles, for teams of 6 or more"]
+  tab.press("enter")
+  expect tab.texts(css("aside h2")) == ["Otter Slide"] and tab.is_focused(css("aside"))
+
+  // A bend makes the way longer, and Escape gives it up.
+  tab.press_in("Draw a trail with the keys", "enter")
+  press_times(tab, "down", 13)
+  tab.press("space")
+  press_times(tab, "right", 18)
+  bent = numbers(tab, ".caption")[0]
+  tab.press("escape")
+  expect tab.count(css(".caption")) == 0 and tab.is_visible("3 of 7")
+
+  tab.press_in("Otter Slide", "enter")
+  tab.press_in("Draw a trail with the keys", "enter")
+  press_times(tab, "down", 13)
+  press_times(tab, "right", 18)
+  expect numbers(tab, ".caption")[0] < bent - 5
+  tab.press("enter")
+  expect tab.texts(css("aside h2")) == ["Kettle Creek"] and tab.is_visible("4 of 7")
 }
 
 test "while a trail is drawn by keys, the arrows steer it, unless they're the browser's" {

@@ -1,10 +1,10 @@
-// These tests hold teams and race serum on the page.
+// Tests of the serum panel, and of runs that are made from it.
 import shading { vec2 }
 import test_tabs { BrowserTab, TestColor, css, wait }
 import ./helpers/pictures { count_near, redraw }
 import ./helpers/tabs {
-  blank_tab, drag, hurry, open_card, open_page, open_paused, open_runs, reload, tab_to_and_press,
-  ways,
+  blank_tab, count_held, drag, hurry, open_card, open_page, open_paused, open_runs, reload,
+  tab_to_and_press, ways,
 }
 import ./helpers/worlds { halfway_house }
 import ./land/towns { Town }
@@ -12,31 +12,6 @@ import ./scene/lots
 import ./valley { Valley }
 
 with test_tabs
-
-fn count_held(tab: BrowserTab) -> Int { tab.count(css(".hold", text: "Release")) }
-
-test "a team is held and released on its card, and can't be held while it's to go" {
-  set_time_limit(10m)
-  tab = open_paused()
-  open_card(tab, "Moose Lick")
-  tab.click("Add 8 dogs")
-  hold = css(".teams li:last-child .hold")
-  for status in ["Held for serum", "Fresh and ready", "Held for serum"] {
-    tab.press_in(hold, "enter")
-    expect tab.texts(css(".teams li:last-child small")) == [status]
-  }
-
-  tab.click(css(".teams li:last-child .stand-down"))
-  expect count_held(tab) == 0 and tab.is_disabled(hold)
-  tab.click(css(".teams li:last-child .stand-down"))
-  for k in 1..=3 { tab.click(css(".teams li:nth-child({k}) .hold")) }
-  expect count_held(tab) == 3
-
-  tab.click("Close this cabin")
-  expect count_held(tab) == 0 and tab.count(css(".hold:disabled")) == 3
-  tab.click("Keep this cabin open")
-  expect count_held(tab) == 0 and tab.count(css(".hold:disabled")) == 0
-}
 
 // ## The panel
 

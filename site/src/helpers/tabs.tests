@@ -146,6 +146,9 @@ pub fn open_card(tab: BrowserTab, cabin: Str) {
 
 pub fn card_title(tab: BrowserTab) -> Text? { tab.texts(css("aside h2")).first() }
 
+// How many of the teams on the card are held.
+pub fn count_held(tab: BrowserTab) -> Int { tab.count(css(".hold", text: "Release")) }
+
 pub fn open_runs(tab: BrowserTab) {
   if not tab.is_visible(css(".runs")) { tab.click("Serum runs") }
 }
