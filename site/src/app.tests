@@ -2,7 +2,9 @@
 import shading { Vec2, direction, vec2 }
 import test_tabs { BrowserTab, becomes_true, css, open_tab, wait }
 import ./helpers/pictures { color_of, count_near, is_colored, is_dark, is_lamplit, redraw }
-import ./helpers/tabs { drag, numbers, open_page, point_at, saved_valley }
+import ./helpers/tabs {
+  Player, card_title, desktop, drag, hurry, numbers, open_page, point_at, saved_valley,
+}
 import ./helpers/worlds { birch_point }
 import ./land/terrain
 import ./land/towns { Town }
@@ -108,6 +110,31 @@ fn expect_life_in_the_yards(tab: BrowserTab) {
 
   // Port Ansel has houses beside its post office.
   expect count_near(tab, vec2(22, 47), 3, is_lamplit) > 0
+}
+
+// README.md walks a new player through this.
+test "a first game takes the mail to Kettle Creek" {
+  set_time_limit(10m)
+  player = Player(desktop)
+  tab = player.tab
+  legs: [((F64, F64), (F64, F64), Int, Str); 2] = [
+    ((672, 320), (885, 320), 42, "Otter Slide"),
+    ((885, 320), (1083, 459), 47, "Kettle Creek"),
+  ]
+  for (from, to, miles, cabin) in legs {
+    player.put_down(from)
+    tab.point_at(css("body"), to.0, to.1)
+    expect numbers(tab, ".caption") == [miles]
+    player.lift()
+    expect card_title(tab) == cabin
+    for _ in 0..2 { player.press("Add 6 dogs") }
+    tab.press("escape")
+  }
+
+  expect tab.is_visible("17 spare") and tab.is_visible("4 of 7")
+  expect tab.is_visible("Drag from a cabin to draw a trail toward Coldfoot.")
+  hurry(tab, 4 * 45)
+  expect saved_valley(tab).world.received[Town.kettle_creek.cabin()] > 0
 }
 
 test "a swap is named and ringed where it happens, while snow falls and the aurora comes out" {

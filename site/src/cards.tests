@@ -3,8 +3,9 @@ import shading { vec2 }
 import test_tabs { BoundingBox, BrowserTab, becomes_true, css, wait }
 import ./helpers/pictures { count_near, is_dark, redraw }
 import ./helpers/tabs {
-  Player, card_title, count_held, desktop, drag, is_inside, narrow_window, numbers, open_card,
-  open_page, open_paused, phone, reload, saved_text, tab_to_and_press, ways,
+  Player, begin_trail_by_keys, card_title, count_held, desktop, drag, is_inside, narrow_window,
+  numbers, open_card, open_page, open_paused, phone, press_times, reload, saved_text,
+  tab_to_and_press, ways,
 }
 import ./land/towns { Town }
 import ./scene/lots
@@ -122,6 +123,72 @@ test "the keys alone can open the card of every trail and every sled" {
   }
 
   expect titles.sorted() == wanted.sorted()
+}
+
+test "a sled's card, the labels and the advice all say that mail is stranded, until it has a trail" {
+  set_time_limit(10m)
+  player = Player(desktop)
+  (tab, warnings) = (player.tab, css(".label", showing: "mail stranded"))
+  open_card(tab, "Ravensby")
+  expect not tab.is_visible("Close this cabin")
+  for button in ["Trail to Birch Point", "Close this trail"] { tab.press_in(button, "enter") }
+  expect tab.texts(warnings) == ["mail stranded Port Ansel", "mail stranded Ravensby"]
+  advice = "Mail is waiting at Port Ansel. It has no way to its town, so draw it a trail."
+  expect tab.is_visible(advice)
+  open_card(tab, "Ravensby")
+  tab.press_in("3 bags for Port Ansel", "enter")
+  expect tab.is_visible("It's stranded at Ravensby, with no way to its town.")
+
+  player.put_down((672, 320))
+  tab.point_at(css("body"), 555, 469)
+  expect numbers(tab, ".caption") == [44]
+  player.lift()
+  expect tab.count(warnings) == 0 and not tab.is_visible(advice)
+  expect tab.attribute("Pause", "aria-pressed") == "true"
+}
+
+// ## Which card shows
+
+test "S brings the serum panel over a card, and then puts it away" {
+  set_time_limit(10m)
+  tab = Player(desktop).tab
+  tab.press("s")
+  open_card(tab, "Moose Lick")
+  expect card_title(tab) == "Moose Lick"
+  tab.press("s")
+  expect card_title(tab) == "Serum runs"
+  tab.press("s")
+  expect card_title(tab) is none and tab.is_focused("Serum runs")
+}
+
+test "a trail that's begun by keys puts the card and the panel away, and Escape or S gives it up" {
+  set_time_limit(10m)
+  tab = Player(desktop).tab
+  tab.press("s")
+  for (key, title) in [("escape", none), ("s", some("Serum runs"))] {
+    begin_trail_by_keys(tab, "Birch Point")
+    press_times(tab, "right", 10)
+    expect tab.count(css(".caption")) == 1 and card_title(tab) is none
+    tab.press(key)
+    expect tab.count(css(".caption")) == 0 and card_title(tab) == title
+  }
+}
+
+test "a drag of the map puts a sled's card away but not a cabin's, which a click on the snow does" {
+  set_time_limit(10m)
+  player = Player(desktop)
+  tab = player.tab
+  open_card(tab, "Port Ansel")
+  tab.press_in("3 bags for Port Ansel", "enter")
+  expect card_title(tab) == "3 bags for Port Ansel"
+  player.drag((500, 250), (460, 250))
+  expect card_title(tab) is none
+
+  open_card(tab, "Port Ansel")
+  player.drag((500, 250), (460, 250))
+  expect card_title(tab) == "Port Ansel"
+  player.press_at((500, 250))
+  expect card_title(tab) is none
 }
 
 // ## A team's size

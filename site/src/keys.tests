@@ -1,18 +1,13 @@
 // Tests of the keys: where they move the map, where they leave it alone, and how they draw a trail.
 import test_tabs { BrowserTab, css, wait }
-import ./helpers/tabs { Player, desktop, numbers, open_card, open_page, press_times }
+import ./helpers/tabs {
+  Player, begin_trail_by_keys, card_title, desktop, numbers, open_card, open_page, placing,
+  press_times, saved_text, spread,
+}
 
 with test_tabs
 
 // ## Moving the map
-
-// Where two names are across the window, which says how the map is placed and zoomed.
-fn placing(tab: BrowserTab) -> List<F64> {
-  ["Port Ansel", "Ravensby"].map(town => {
-    box = tab.bounding_box(css(".label", showing: town))
-    (box.x + box.width / 2).round()
-  })
-}
 
 fn placings_after(tab: BrowserTab, keys: Str) -> List<List<F64>> {
   keys.words().list().map(key => {
@@ -117,6 +112,17 @@ test "an open dialog keeps the keys from the map, and so does a key of the brows
   expect leave_the_map_alone(tab, "ctrl+= ctrl+- meta+left alt+right")
 }
 
+test "the wheel zooms in, 0 zooms all the way out, and neither changes the save" {
+  set_time_limit(10m)
+  tab = Player(desktop).tab
+  before = saved_text(tab)
+  expect spread(tab) == 491
+  tab.scroll_by(css("canvas"), 0, -200)
+  expect spread(tab) == 662
+  tab.press("0")
+  expect spread(tab) == 368 and saved_text(tab) == before
+}
+
 test "tabbing to a cabin that's out of sight brings it into the window" {
   set_time_limit(10m)
   tab = open_page(with_picture: true)
@@ -161,8 +167,7 @@ test "the keys alone can draw a trail to a new cabin, and on to a town" {
 test "while a trail is drawn by keys, the arrows steer it, unless they're the browser's" {
   set_time_limit(10m)
   tab = Player(desktop).tab
-  open_card(tab, "Birch Point")
-  tab.press_in("Draw a trail with the keys", "enter")
+  begin_trail_by_keys(tab, "Birch Point")
   expect leave_the_map_alone(tab, "right ".repeat(10))
   caption = tab.bounding_box(css(".caption"))
   expect (caption.x + caption.width / 2).is_near((104 + 20) * 800 / 150.0, 1)
@@ -175,4 +180,35 @@ test "while a trail is drawn by keys, the arrows steer it, unless they're the br
   tab.press_in("Trail to Tamarack", "tab")
   tab.press("enter")
   expect tab.texts(css("aside h2")) == ["6 bags for Port Ansel"]
+}
+
+test "a line that's refused stays to be put right, and then Enter builds it" {
+  set_time_limit(10m)
+  tab = Player(desktop).tab
+  (before, caption) = (saved_text(tab), css(".caption"))
+  begin_trail_by_keys(tab, "Birch Point")
+  press_times(tab, "right", 20)
+  press_times(tab, "down", 4)
+  expect tab.texts(caption) == ["A cabin can't stand on ice"]
+  tab.press("enter")
+  expect tab.is_visible("A cabin can't stand on ice.") and saved_text(tab) == before
+  expect tab.texts(caption) == ["A cabin can't stand on ice"]
+
+  press_times(tab, "up", 10)
+  expect tab.texts(caption) == ["50 miles, for teams of 6 or more"]
+  tab.press("enter")
+  expect card_title(tab) == "Otter Slide" and tab.count(caption) == 0
+}
+
+// ## Shortcuts
+
+test "F and P each choose their pace, or go back to Play if it's chosen already" {
+  set_time_limit(10m)
+  tab = Player(desktop).tab
+  for (key, pace) in [
+    ("f", "Hurry"), ("p", "Pause"), ("p", "Play"), ("f", "Hurry"), ("f", "Play"),
+  ] {
+    tab.press(key)
+    expect tab.attribute(pace, "aria-pressed") == "true"
+  }
 }

@@ -1,6 +1,9 @@
 // These tests press places in the window, and check that each press does just what it was aimed at.
 import test_tabs { BoundingBox, BrowserTab, becomes_true, css, wait }
-import ./helpers/tabs { Player, card_title, desktop, narrow_window, open_card, phone, saved_text }
+import ./helpers/tabs {
+  Player, begin_trail_by_keys, card_title, desktop, narrow_window, open_card, phone, press_times,
+  saved_text, spread,
+}
 
 with test_tabs
 
@@ -54,12 +57,29 @@ test "a tap or a click on the map gives up a trail that's being drawn by keys, a
   set_time_limit(10m)
   player = Player(each(phone, desktop))
   (tab, before) = (player.tab, saved_text(player.tab))
-  open_card(tab, "Birch Point")
-  tab.press_in("Draw a trail with the keys", "enter")
-  for _ in 0..12 { tab.press("up") }
+  begin_trail_by_keys(tab, "Birch Point")
+  press_times(tab, "up", 12)
   expect tab.has_text(css(".caption"), "miles, for teams")
   player.press_at((130, 330))
   expect tab.count(css(".caption")) == 0 and saved_text(tab) == before
+}
+
+test "a second finger gives up the line that the first was drawing, and the two zoom the map" {
+  set_time_limit(10m)
+  player = Player(phone)
+  (tab, window) = (player.tab, css("body"))
+  (before, spread_before) = (saved_text(tab), spread(tab))
+  player.put_down((218, 450))
+  tab.finger_move(window, 130, 330)
+  expect tab.texts(css(".caption")) == ["35 miles, for teams of 4 or more"]
+  tab.finger_down(window, 200, 330, finger: 2)
+  expect tab.count(css(".caption")) == 0
+
+  tab.finger_move(window, 270, 330, finger: 2)
+  tab.finger_up(finger: 2)
+  player.lift()
+  expect spread(tab) > spread_before and saved_text(tab) == before
+  expect tab.count(css("aside, .toast")) == 0
 }
 
 test "a click on either half of a divided trail opens that half, and not the closed whole" {

@@ -2,9 +2,7 @@
 import json
 import shading { vec2 }
 import test_tabs { BrowserTab, css, wait }
-import ./helpers/tabs {
-  blank_tab, drag, open_card, open_page, open_paused, reload, saved_text, saved_valley,
-}
+import ./helpers/tabs { begin_trail_by_keys, blank_tab, drag, open_card, open_page, open_paused, press_times, reload, saved_text, saved_valley }
 import ./valley { Damage, Valley }
 
 with test_tabs
@@ -45,9 +43,8 @@ fn give(tab: BrowserTab, order: Order) {
   match order {
     :drag_a_trail => drag(tab, [vec2(126, 20), vec2(166, 20)])
     :draw_by_keys => {
-      open_card(tab, "Ravensby")
-      tab.press_in("Draw a trail with the keys", "enter")
-      for _ in 0..15 { tab.press("left") }
+      begin_trail_by_keys(tab, "Ravensby")
+      press_times(tab, "left", 15)
       tab.press("enter")
     }
     :divide_a_trail => {

@@ -144,6 +144,11 @@ pub fn open_card(tab: BrowserTab, cabin: Str) {
   tab.press_in(css(".label button", text: cabin), "enter")
 }
 
+pub fn begin_trail_by_keys(tab: BrowserTab, cabin: Str) {
+  open_card(tab, cabin)
+  tab.press_in("Draw a trail with the keys", "enter")
+}
+
 pub fn card_title(tab: BrowserTab) -> Text? { tab.texts(css("aside h2")).first() }
 
 // How many of the teams on the card are held.
@@ -164,6 +169,20 @@ pub fn ways(tab: BrowserTab) -> List<Text> {
 // The numbers that the elements begin with.
 pub fn numbers(tab: BrowserTab, selector: Str) -> List<Int> {
   tab.texts(css(selector)).map(text => text.cut(' ').0.to_int() else panic("{text} has no number"))
+}
+
+// Where two names are across the window, which says how the map is placed and zoomed.
+pub fn placing(tab: BrowserTab) -> List<F64> {
+  ["Port Ansel", "Ravensby"].map(town => {
+    box = tab.bounding_box(css(".label", showing: town))
+    (box.x + box.width / 2).round()
+  })
+}
+
+// How far apart those two names are, which says just how it's zoomed.
+pub fn spread(tab: BrowserTab) -> F64 {
+  across = placing(tab)
+  across[1] - across[0]
 }
 
 pub fn is_inside(box: BoundingBox, outer: BoundingBox) -> Bool {
