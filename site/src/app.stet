@@ -17,6 +17,7 @@ import ./ui/reports
 import ./ui/saving
 import ./ui/serum_runs { SerumClock }
 import ./ui/session
+import ./ui/side
 
 // A hidden tab gets no frames, so the gap between two is limited.
 const longest_frame_ms = 250
@@ -114,8 +115,8 @@ view Overlay() {
       <button
         id="serum-runs"
         class="small"
-        aria-expanded={session.shows_runs}
-        on.click={session.toggle_runs()}
+        aria-expanded={side.showing is :serum_runs}
+        on.click={side.toggle_runs()}
       >
         "Serum runs"
       </button>

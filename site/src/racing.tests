@@ -2,7 +2,10 @@
 import shading { vec2 }
 import test_tabs { BrowserTab, TestColor, css, wait }
 import ./helpers/pictures { count_near, redraw }
-import ./helpers/tabs { blank_tab, count_held, drag, hurry, open_card, open_page, open_paused, open_runs, reload, tab_to_and_press, ways }
+import ./helpers/tabs {
+  blank_tab, count_held, drag, hurry, open_card, open_page, open_paused, open_runs, reload,
+  tab_to_and_press, ways,
+}
 import ./helpers/worlds { halfway_house }
 import ./land/towns { Town }
 import ./scene/lots

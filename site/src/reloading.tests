@@ -2,7 +2,10 @@
 import json
 import shading { vec2 }
 import test_tabs { BrowserTab, css, wait }
-import ./helpers/tabs { begin_trail_by_keys, blank_tab, drag, open_card, open_page, open_paused, press_times, reload, saved_text, saved_valley }
+import ./helpers/tabs {
+  begin_trail_by_keys, blank_tab, drag, open_card, open_page, open_paused, press_times, reload,
+  saved_text, saved_valley,
+}
 import ./valley { Damage, Valley }
 
 with test_tabs

@@ -4,6 +4,7 @@ import widgets/dialog
 import widgets/shortcuts { Command }
 import ../valley { Pace }
 import ./session
+import ./side
 
 type Order = pause | faster | serum_runs | put_away | help
 
@@ -23,9 +24,9 @@ pub fn press_key(event: KeyEvent) {
   match order {
     :pause => toggle_pace(:paused)
     :faster => toggle_pace(:fast)
-    :serum_runs => session.toggle_runs()
+    :serum_runs => side.toggle_runs()
     :put_away => {
-      session.put_away()
+      side.put_away()
       session.stop_drawing()
     }
     :help => @shows_help = true

@@ -1,36 +1,26 @@
 // The card that describes what's selected, and has the buttons that change it.
-import icons { Icon }
 import shading { Vec2 }
 import ../land/network { TrailId }
 import ../land/towns
 import ../rules/sled { CabinId, TeamId }
 import ../rules/team { full_strength, team_sizes }
 import ../world { Resize, World, most_teams_at_a_cabin }
+import ./card { Card }
 import ./reports
 import ./selection { Selection }
 import ./serum_runs { SerumRuns }
 import ./session
+import ./side
 
 // The keys give each cabin and trail its own buttons, so a press on one can't go to the next.
 pub view Inspector() {
-  match session.selected {
-    some(:cabin(id)) => <CabinCard key={id} id={id}/>
-    some(:trail(id, at)) => <TrailCard key={id} id={id} at={at}/>
-    some(:sled(id)) => <SledCard id={id}/>
-    none => if session.wants_runs { <SerumRuns/> }
+  match side.showing {
+    :card(:cabin(id), _) => <CabinCard key={id} id={id}/>
+    :card(:trail(id, at), _) => <TrailCard key={id} id={id} at={at}/>
+    :card(:sled(id), _) => <SledCard id={id}/>
+    :serum_runs => <SerumRuns/>
+    :nothing => {}
   }
-}
-
-pub view Card(title: Str, children: view()) {
-  <aside id="card" tabindex="-1" class="panel inspector" aria-label={title}>
-    <header>
-      <h2>{title}</h2>
-      <button class="ghost icon small" aria-label="Put the card away" on.click={session.put_away()}>
-        <Icon name={icons.x}/>
-      </button>
-    </header>
-    children()
-  </aside>
 }
 
 data TeamRow {
@@ -120,7 +110,7 @@ view CabinCard(id: CabinId) {
         </button>
       </div>
     }
-    if session.shows_buttons_for_keys {
+    if side.has_buttons_for_keys {
       <div class="choices">
         <button class="ghost" on.click={session.draw_by_keys(id)}>
           "Draw a trail with the keys"
@@ -129,7 +119,7 @@ view CabinCard(id: CabinId) {
       <ul class="links">
         for link in @links {
           <li>
-            <button class="link" on.click={session.open_card(link.target)}>{link.words}</button>
+            <button class="link" on.click={side.open_card(link.target)}>{link.words}</button>
           </li>
         }
       </ul>

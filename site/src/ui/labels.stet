@@ -5,6 +5,7 @@ import ../rules/sled { CabinId }
 import ../world { World }
 import ./reports
 import ./session
+import ./side
 
 // This many pixels take in the gap under the ledger, and its rounded corners.
 const ledger_gap = 24
@@ -40,7 +41,7 @@ pub view Labels() {
         <button
           class="plain"
           style.color={label.town?.css_color else "inherit"}
-          on.click={session.open_card(:cabin(label.cabin))}
+          on.click={side.open_card(:cabin(label.cabin))}
           on.keyup={if event.key == "Tab" { session.bring_into_view(label.at) }}
         >
           {label.name}

@@ -4,9 +4,10 @@ import icons { Icon }
 import extra/data_table
 import ../office/serum { Run, Verdict }
 import ../world { World }
-import ./inspector { Card }
+import ./card { Card }
 import ./reports
 import ./session
+import ./side
 
 // The limits are in words, since each has its unit.
 data RunRow { run: Run, town: Text, on_time: Text, gold: Text, best: Int? }
@@ -100,7 +101,7 @@ view Way(run: Run) {
         if k > 0 {
           if k < cabins.size - 1 { ", " } else { " and " }
         }
-        <button class="link" on.click={session.open_card(:cabin(id))}>
+        <button class="link" on.click={side.open_card(:cabin(id))}>
           {session.valley.world.network.cabin(id).name}
         </button>
       }
@@ -118,7 +119,7 @@ pub view SerumClock() {
       "{reports.sled_title(sled, session.valley.world)}: "
       <b>"{serum.seconds_out(sled, service.now)} s"</b>
     </span>
-    <button aria-label="Follow the serum" on.click={session.open_card(:sled(sled.id))}>
+    <button aria-label="Follow the serum" on.click={side.open_card(:sled(sled.id))}>
       "Follow"
     </button>
   </p>

@@ -15,7 +15,8 @@ import ../world { Event, Resize }
 import ./camera { Camera }
 import ./reports
 import ./saving
-import ./selection { Selection }
+import ./selection
+import ./side
 import ./sketch { Sketch }
 
 const first_seed = 1
@@ -24,17 +25,7 @@ const miles_to_a_key_press: F32 = 2
 pub var valley = saving.found else Valley(first_seed)
 pub var fresh_starts = 0
 pub var lens = Camera(1200, 750)
-pub var selected: Selection? = none
 pub var drawing: Sketch? = none
-
-// The list of serum runs gives way to the card of whatever is selected, and then comes back.
-pub var wants_runs = false
-pub live shows_runs = @wants_runs and @selected is none
-
-// A card that's opened from the map stays small, so that it hides little of it, until Tab is
-// pressed. This doesn't follow the focus, or a press on a card would move the button that it was
-// aimed at.
-pub var shows_buttons_for_keys = false
 
 var pointers = gestures.Pointers()
 var has_been_fitted = false
@@ -72,7 +63,8 @@ pub action start_again() {
   if not is_agreed { return }
 
   order(it => it = Valley(first_seed))
-  (@selected, @drawing, @lens) = (none, none, Camera(@lens.width, @lens.height))
+  side.close_card()
+  (@drawing, @lens) = (none, Camera(@lens.width, @lens.height))
   @fresh_starts += 1
 }
 
@@ -93,8 +85,8 @@ pub fn advance(seconds: F64) -> List<Track> {
   if saving.is_open_elsewhere { return [] }
   events = @valley.advance(seconds * @valley.pace.rate)
   announce_serum(events)
-  if @selected is some(:sled(id)) { follow_sled(id, events, seconds) }
-  if @selected?.still_exists(@valley.world) == false { @selected = none }
+  if side.selected is some(:sled(id)) { follow_sled(id, events, seconds) }
+  if side.selected?.still_exists(@valley.world) == false { side.close_card() }
   if @drawing is some(line) and not @valley.world.network.cabins.has(line.from) { @drawing = none }
   @valley.scenery.take_fresh_tracks()
 }
@@ -123,38 +115,12 @@ fn follow_sled(id: Int, events: [Event], seconds: F64) {
 
 pub fn stage() -> Stage {
   var shown = @valley.stage()
-  if @selected is some(chosen) { chosen.show(@valley, edit shown) }
+  if side.selected is some(chosen) { chosen.show(@valley, edit shown) }
   if @plan is some(plan) { plan.show(edit shown) }
   shown
 }
 
 // ## Orders
-
-pub fn select(chosen: Selection?) { @selected = chosen }
-
-// Takes the focus to the card too, for someone who has chosen it by a button.
-pub fn open_card(chosen: Selection) {
-  select(chosen)
-  @shows_buttons_for_keys = true
-  Window.focus("card")
-}
-
-pub fn toggle_runs() {
-  if @shows_runs { return put_away() }
-  (@wants_runs, @selected, @drawing) = (true, none, none)
-  Window.focus("card")
-}
-
-// Puts away whichever card is showing.
-pub fn put_away() {
-  if @shows_runs {
-    @wants_runs = false
-    Window.focus("serum-runs")
-  } else {
-    @selected = none
-    if @wants_runs { Window.focus("card") }
-  }
-}
 
 pub fn form_team(home: CabinId, dogs: Dogs) { _ = order(it => it.world.form_team(home, dogs)) }
 
@@ -184,7 +150,7 @@ pub fn send_serum(run: Run) {
 }
 
 pub fn build_cabin(at: Vec2) {
-  select(:cabin(order(it => it.world.build_cabin(at)))) catch refusal { explain(refusal) }
+  side.show_card(:cabin(order(it => it.world.build_cabin(at)))) catch refusal { explain(refusal) }
 }
 
 pub fn hire_postmaster(is_hired: Bool) { order(it => it.has_postmaster = is_hired) }
@@ -202,7 +168,8 @@ pub fn press(event: PointerEvent) {
   // A finger doesn't take the focus by itself.
   Window.focus("map")
   @pointers.press(event)
-  (@drawing, @shows_buttons_for_keys) = (none, false)
+  @drawing = none
+  side.set_buttons_for_keys(false)
   at = @lens.place_under(event.x, event.y)
   cabin = sketch.cabin_under(at, @valley.world.network) else return
   if @pointers.count() == 1 and event.button == 0 { @drawing = Sketch(cabin, at) }
@@ -213,7 +180,7 @@ pub fn move(event: PointerEvent) {
   if edit @drawing is some(line) {
     line.extend(@lens.place_under(event.x, event.y))
   } else {
-    if @selected is some(:sled(_)) and motion.pointer_count == 1 { @selected = none }
+    if side.selected is some(:sled(_)) and motion.pointer_count == 1 { side.close_card() }
     look(motion)
   }
 }
@@ -225,9 +192,14 @@ pub fn lift(event: PointerEvent) {
   is_tap = @pointers.lift(event)
   finished = @drawing.take()
   if is_tap {
-    select(selection.under(@lens.place_under(event.x, event.y), @valley))
+    match selection.under(@lens.place_under(event.x, event.y), @valley) {
+      some(chosen) => side.show_card(chosen)
+      none => side.close_card()
+    }
   } else if finished is some(line) {
-    select(:cabin(order(it => line.build(edit it.world)))) catch refusal { explain(refusal) }
+    side.show_card(:cabin(order(it => line.build(edit it.world)))) catch refusal {
+      explain(refusal)
+    }
   }
 }
 
@@ -242,7 +214,8 @@ pub fn cancel(event: PointerEvent) {
 
 pub fn draw_by_keys(from: CabinId) {
   at = @valley.world.network.cabin(from).at
-  (@drawing, @selected, @wants_runs) = (Sketch(from, at), none, false)
+  @drawing = Sketch(from, at)
+  side.show_nothing()
   bring_into_view(at)
   Window.focus("map")
 }
@@ -252,7 +225,7 @@ pub fn stop_drawing() { @drawing = none }
 // The keys draw a trail if one has been begun, and otherwise move the map, wherever the focus is.
 // But a dialog or a card keeps them, to scroll by.
 pub fn press_key(event: KeyEvent) {
-  if event.key == "Tab" { @shows_buttons_for_keys = true }
+  if event.key == "Tab" { side.set_buttons_for_keys(true) }
   is_the_browsers = event.ctrl or event.alt or event.meta
   if is_the_browsers or page.exists("dialog[open], #card:focus-within") { return }
 
@@ -282,7 +255,7 @@ fn steer(key: Str) -> Bool {
     }
 
     stop_drawing()
-    open_card(:cabin(end))
+    side.open_card(:cabin(end))
     return true
   }
 
