@@ -9,9 +9,11 @@ import widgets/toasts
 import widgets/tooltips
 import ./scene/painter { Painter }
 import ./ui/controls { Controls }
+import ./ui/drawing
 import ./ui/inspector { Inspector }
 import ./ui/labels { Labels }
 import ./ui/ledger { Ledger }
+import ./ui/lens
 import ./ui/presses
 import ./ui/reports
 import ./ui/saving
@@ -47,13 +49,13 @@ task play {
   loop {
     now = await Window.next_frame()
     graphics.resize_to_display(canvas)
-    session.fit(max(F64(canvas.client_width), 1), max(F64(canvas.client_height), 1))
+    lens.fit(max(F64(canvas.client_width), 1), max(F64(canvas.client_height), 1))
     fresh_tracks = session.advance(min(now - last_frame, longest_frame_ms) / 1000)
     last_frame = now
     if starts_seen != session.fresh_starts { painter.start_again() }
     starts_seen = session.fresh_starts
     painter.follow(session.valley.world.network, fresh_tracks)
-    painter.draw(canvas, session.stage(), session.lens.shown(), F32(session.valley.scenery.time))
+    painter.draw(canvas, session.stage(), lens.camera.shown(), F32(session.valley.scenery.time))
   }
 }
 
@@ -65,13 +67,13 @@ view Page() {
       aria-label="A snowy valley at dusk, where dog teams relay sleds of mail from cabin to cabin"
       tabindex="0"
       autofocus
-      on.blur={session.stop_drawing()}
+      on.blur={drawing.stop()}
       on.mount={@screen = element}
       on.pointerdown={session.press(event)}
       on.pointermove={session.move(event)}
       on.pointerup={session.lift(event)}
       on.pointercancel={session.cancel(event)}
-      on.wheel.prevent={session.look(gestures.wheel(event, always_zooms: true))}
+      on.wheel.prevent={lens.follow(gestures.wheel(event, always_zooms: true))}
     ></canvas>
     if @has_gpu == true { <Overlay/> }
     if @has_gpu == false { <p class="panel apology">"This page needs WebGPU."</p> }
@@ -132,9 +134,9 @@ view Overlay() {
     <Inspector/>
     <div class="zoom">
       <buttons.Buttons
-        can_zoom_in={session.lens.can_zoom_in()}
-        can_zoom_out={session.lens.can_zoom_out()}
-        on.zoom={session.zoom(value)}
+        can_zoom_in={lens.camera.can_zoom_in()}
+        can_zoom_out={lens.camera.can_zoom_out()}
+        on.zoom={lens.zoom(value)}
       />
     </div>
     <footer class="panel ledger"><Ledger/><Controls/></footer>

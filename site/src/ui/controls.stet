@@ -3,6 +3,7 @@ import icons { Icon }
 import widgets/dialog
 import widgets/shortcuts { Command }
 import ../valley { Pace }
+import ./drawing
 import ./session
 import ./side
 
@@ -27,7 +28,7 @@ pub fn press_key(event: KeyEvent) {
     :serum_runs => side.toggle_runs()
     :put_away => {
       side.put_away()
-      session.stop_drawing()
+      drawing.stop()
     }
     :help => @shows_help = true
   }

@@ -138,6 +138,10 @@ view SledCard(id: Int) {
   </Card>
 }
 
+fn build_cabin(at: Vec2) {
+  if session.build_cabin(at) is some(id) { side.show_card(:cabin(id)) }
+}
+
 view TrailCard(id: TrailId, at: Vec2) {
   network = session.valley.world.network
   trail = network.trail(id)
@@ -148,7 +152,7 @@ view TrailCard(id: TrailId, at: Vec2) {
       <p>"It's closed, and will go once the last team is home."</p>
     } else {
       <div class="choices">
-        <button on.click={session.build_cabin(at)}>"Build a cabin here"</button>
+        <button on.click={build_cabin(at)}>"Build a cabin here"</button>
         <button class="ghost" on.click={session.close_trail(id)}>"Close this trail"</button>
       </div>
     }

@@ -3,6 +3,8 @@ import shading { Vec2, vec2 }
 import ../land/towns { Town }
 import ../rules/sled { CabinId }
 import ../world { World }
+import ./drawing
+import ./lens
 import ./reports
 import ./session
 import ./side
@@ -22,8 +24,8 @@ fn labels_of(world: World) -> List<Label> {
 
 // Words that would reach the gap go out of the window, where the Tab key can still find a name.
 fn foot_of_words_at(at: Vec2) -> (F64, F64) {
-  (x, y) = session.lens.pixel_of(at)
-  (x, if y > session.lens.height - ledger_gap { y + session.lens.height } else { y })
+  (x, y) = lens.camera.pixel_of(at)
+  (x, if y > lens.camera.height - ledger_gap { y + lens.camera.height } else { y })
 }
 
 pub view Labels() {
@@ -42,7 +44,7 @@ pub view Labels() {
           class="plain"
           style.color={label.town?.css_color else "inherit"}
           on.click={side.open_card(:cabin(label.cabin))}
-          on.keyup={if event.key == "Tab" { session.bring_into_view(label.at) }}
+          on.keyup={if event.key == "Tab" { lens.bring_into_view(label.at) }}
         >
           {label.name}
         </button>
@@ -54,7 +56,7 @@ pub view Labels() {
         {signal.words}
       </p>
     }
-    if session.plan is some(plan) and plan.path.length > 8 {
+    if drawing.plan is some(plan) and plan.path.length > 8 {
       (x, y) = foot_of_words_at(plan.path.point_at(plan.path.length) - vec2(0, 11))
       <p
         class="caption"

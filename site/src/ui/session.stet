@@ -11,8 +11,9 @@ import ../rules/team { Dogs }
 import ../scene/stage { Stage }
 import ../scene/tracks { Track }
 import ../valley { Pace, Valley }
-import ../world { Event, Resize }
-import ./camera { Camera }
+import ../world { Event, Resize, World }
+import ./drawing
+import ./lens
 import ./reports
 import ./saving
 import ./selection
@@ -24,14 +25,10 @@ const miles_to_a_key_press: F32 = 2
 
 pub var valley = saving.found else Valley(first_seed)
 pub var fresh_starts = 0
-pub var lens = Camera(1200, 750)
-pub var drawing: Sketch? = none
 
 var pointers = gestures.Pointers()
-var has_been_fitted = false
 
-pub live plan = @drawing.map(line => line.plan(@valley.world.network))
-pub live is_drawing_by_keys = @drawing is not none and @pointers.count() == 0
+pub live is_drawing_by_keys = drawing.line is not none and @pointers.count() == 0
 
 // ## Saving
 
@@ -64,19 +61,12 @@ pub action start_again() {
 
   order(it => it = Valley(first_seed))
   side.close_card()
-  (@drawing, @lens) = (none, Camera(@lens.width, @lens.height))
+  drawing.stop()
+  lens.reset()
   @fresh_starts += 1
 }
 
 // ## Frames
-
-pub fn fit(width: F64, height: F64) {
-  if not @has_been_fitted {
-    (@lens, @has_been_fitted) = (Camera(width, height), true)
-  } else if (width, height) != (@lens.width, @lens.height) {
-    @lens.resize(width, height)
-  }
-}
 
 pub fn set_pace(chosen: Pace) { order(it => it.pace = chosen) }
 
@@ -87,7 +77,10 @@ pub fn advance(seconds: F64) -> List<Track> {
   announce_serum(events)
   if side.selected is some(:sled(id)) { follow_sled(id, events, seconds) }
   if side.selected?.still_exists(@valley.world) == false { side.close_card() }
-  if @drawing is some(line) and not @valley.world.network.cabins.has(line.from) { @drawing = none }
+  if drawing.line is some(line) and not @valley.world.network.cabins.has(line.from) {
+    drawing.stop()
+  }
+
   @valley.scenery.take_fresh_tracks()
 }
 
@@ -103,7 +96,7 @@ fn announce_serum(events: [Event]) {
 
 fn follow_sled(id: Int, events: [Event], seconds: F64) {
   if @valley.scenery.troupe.sleds.get(id) is some(sled) and @pointers.count() == 0 {
-    @lens.drift_toward(sled.at, 1 - (seconds * -2).exp())
+    lens.drift_toward(sled.at, 1 - (seconds * -2).exp())
   }
 
   for event in events {
@@ -116,7 +109,7 @@ fn follow_sled(id: Int, events: [Event], seconds: F64) {
 pub fn stage() -> Stage {
   var shown = @valley.stage()
   if side.selected is some(chosen) { chosen.show(@valley, edit shown) }
-  if @plan is some(plan) { plan.show(edit shown) }
+  if drawing.plan is some(plan) { plan.show(edit shown) }
   shown
 }
 
@@ -149,8 +142,16 @@ pub fn send_serum(run: Run) {
   }
 }
 
-pub fn build_cabin(at: Vec2) {
-  side.show_card(:cabin(order(it => it.world.build_cabin(at)))) catch refusal { explain(refusal) }
+// These two return the cabin that was built or reached, or else tell the player why not.
+pub fn build_cabin(at: Vec2) -> CabinId? { order_building(world => world.build_cabin(at)) }
+
+pub fn build_trail(line: Sketch) -> CabinId? { order_building(world => line.build(edit world)) }
+
+fn order_building(build: fn(edit World) -> CabinId fails Refusal) -> CabinId? {
+  order(it => build(edit it.world)) catch refusal {
+    toasts.show("{refusal.reason()}.", kind: :warning)
+    return none
+  }
 }
 
 pub fn hire_postmaster(is_hired: Bool) { order(it => it.has_postmaster = is_hired) }
@@ -168,20 +169,20 @@ pub fn press(event: PointerEvent) {
   // A finger doesn't take the focus by itself.
   Window.focus("map")
   @pointers.press(event)
-  @drawing = none
+  drawing.stop()
   side.set_buttons_for_keys(false)
-  at = @lens.place_under(event.x, event.y)
+  at = lens.camera.place_under(event.x, event.y)
   cabin = sketch.cabin_under(at, @valley.world.network) else return
-  if @pointers.count() == 1 and event.button == 0 { @drawing = Sketch(cabin, at) }
+  if @pointers.count() == 1 and event.button == 0 { drawing.begin(cabin, at) }
 }
 
 pub fn move(event: PointerEvent) {
   motion = @pointers.move(event) else return
-  if edit @drawing is some(line) {
-    line.extend(@lens.place_under(event.x, event.y))
+  if drawing.line is not none {
+    drawing.extend(lens.camera.place_under(event.x, event.y))
   } else {
     if side.selected is some(:sled(_)) and motion.pointer_count == 1 { side.close_card() }
-    look(motion)
+    lens.follow(motion)
   }
 }
 
@@ -190,37 +191,31 @@ pub fn lift(event: PointerEvent) {
   claim before order(_) { gestures.Pointers.lift returned false }
 
   is_tap = @pointers.lift(event)
-  finished = @drawing.take()
+  finished = drawing.stop()
   if is_tap {
-    match selection.under(@lens.place_under(event.x, event.y), @valley) {
+    match selection.under(lens.camera.place_under(event.x, event.y), @valley) {
       some(chosen) => side.show_card(chosen)
       none => side.close_card()
     }
-  } else if finished is some(line) {
-    side.show_card(:cabin(order(it => line.build(edit it.world)))) catch refusal {
-      explain(refusal)
-    }
+  } else if finished is some(line) and build_trail(line) is some(end) {
+    side.show_card(:cabin(end))
   }
 }
 
-fn explain(refusal: Refusal) { toasts.show("{refusal.reason()}.", kind: :warning) }
-
 pub fn cancel(event: PointerEvent) {
   @pointers.cancel(event)
-  @drawing = none
+  drawing.stop()
 }
 
 // ## The keys
 
 pub fn draw_by_keys(from: CabinId) {
   at = @valley.world.network.cabin(from).at
-  @drawing = Sketch(from, at)
+  drawing.begin(from, at)
   side.show_nothing()
-  bring_into_view(at)
+  lens.bring_into_view(at)
   Window.focus("map")
 }
-
-pub fn stop_drawing() { @drawing = none }
 
 // The keys draw a trail if one has been begun, and otherwise move the map, wherever the focus is.
 // But a dialog or a card keeps them, to scroll by.
@@ -232,8 +227,8 @@ pub fn press_key(event: KeyEvent) {
   as_if_on_the_map = KeyEvent { ..event, target_is_self: true }
   if @is_drawing_by_keys and steer(event.key) {
     event.prevent_default()
-  } else if gestures.key(as_if_on_the_map, @lens.width, @lens.height) is some(motion) {
-    look(motion)
+  } else if gestures.key(as_if_on_the_map, lens.camera.width, lens.camera.height) is some(motion) {
+    lens.follow(motion)
   }
 }
 
@@ -245,35 +240,27 @@ table heading_for(key: Str) -> Vec2? {
   else         => none
 }
 
-// Returns false if the key does nothing to a trail. One that's refused stays, to be put right.
+// Returns false if the key does nothing to a trail.
 fn steer(key: Str) -> Bool {
-  var line = copy (@drawing else return false)
   if key == "Enter" {
-    end = order(it => line.build(edit it.world)) catch refusal {
-      explain(refusal)
-      return true
-    }
-
-    stop_drawing()
-    side.open_card(:cabin(end))
+    finish_trail()
     return true
   }
 
+  tip = drawing.line?.tip else return false
   if key == " " {
-    line.extend(line.tip)
+    drawing.extend(tip)
   } else {
-    line.aim(line.tip + (heading_for(key) else return false) * miles_to_a_key_press)
+    drawing.aim(tip + (heading_for(key) else return false) * miles_to_a_key_press)
   }
 
-  bring_into_view(line.tip)
-  @drawing = line
+  if drawing.line is some(moved) { lens.bring_into_view(moved.tip) }
   true
 }
 
-// ## The camera
-
-pub fn look(motion: Motion) { @lens.follow(motion) }
-
-pub fn bring_into_view(at: Vec2) { @lens.bring_into_view(at) }
-
-pub fn zoom(scale: F64) { @lens.zoom(scale) }
+// A line that's refused stays, to be put right.
+fn finish_trail() {
+  end = build_trail(drawing.line else return) else return
+  drawing.stop()
+  side.open_card(:cabin(end))
+}

@@ -1,6 +1,6 @@
 // What the side of the page shows: a card, the serum panel, or nothing.
+import ./drawing
 import ./selection { Selection }
-import ./session
 
 // The panel gives way to a card, which is then `over_runs`, and comes back when that's closed.
 pub type Showing = nothing | serum_runs | card(Selection, over_runs: Bool)
@@ -39,7 +39,7 @@ pub fn open_card(chosen: Selection) {
 
 pub fn toggle_runs() {
   if @showing is :serum_runs { return put_away() }
-  session.stop_drawing()
+  drawing.stop()
   @showing = :serum_runs
   Window.focus("card")
 }
