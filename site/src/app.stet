@@ -2,7 +2,6 @@
 import browser
 import gpu
 import graphics
-import extra/gestures
 import extra/zoomable/buttons
 import widgets/dialog
 import widgets/toasts
@@ -10,10 +9,13 @@ import widgets/tooltips
 import ./scene/painter { Painter }
 import ./ui/controls { Controls }
 import ./ui/drawing
+import ./ui/frames
 import ./ui/inspector { Inspector }
+import ./ui/keys
 import ./ui/labels { Labels }
 import ./ui/ledger { Ledger }
 import ./ui/lens
+import ./ui/pointer
 import ./ui/presses
 import ./ui/reports
 import ./ui/saving
@@ -50,17 +52,17 @@ task play {
     now = await Window.next_frame()
     graphics.resize_to_display(canvas)
     lens.fit(max(F64(canvas.client_width), 1), max(F64(canvas.client_height), 1))
-    fresh_tracks = session.advance(min(now - last_frame, longest_frame_ms) / 1000)
+    fresh_tracks = frames.advance(min(now - last_frame, longest_frame_ms) / 1000)
     last_frame = now
     if starts_seen != session.fresh_starts { painter.start_again() }
     starts_seen = session.fresh_starts
     painter.follow(session.valley.world.network, fresh_tracks)
-    painter.draw(canvas, session.stage(), lens.camera.shown(), F32(session.valley.scenery.time))
+    painter.draw(canvas, frames.stage(), lens.camera.shown(), F32(session.valley.scenery.time))
   }
 }
 
 view Page() {
-  <main class="dark" on.mount={presses.keep_to_their_aims()} on.keydown={controls.press_key(event)}>
+  <main class="dark" on.mount={presses.keep_to_their_aims()} on.keydown={keys.press(event)}>
     <canvas
       id="map"
       role="img"
@@ -69,11 +71,11 @@ view Page() {
       autofocus
       on.blur={drawing.stop()}
       on.mount={@screen = element}
-      on.pointerdown={session.press(event)}
-      on.pointermove={session.move(event)}
-      on.pointerup={session.lift(event)}
-      on.pointercancel={session.cancel(event)}
-      on.wheel.prevent={lens.follow(gestures.wheel(event, always_zooms: true))}
+      on.pointerdown={pointer.press(event)}
+      on.pointermove={pointer.move(event)}
+      on.pointerup={pointer.lift(event)}
+      on.pointercancel={pointer.cancel(event)}
+      on.wheel.prevent={pointer.turn_wheel(event)}
     ></canvas>
     if @has_gpu == true { <Overlay/> }
     if @has_gpu == false { <p class="panel apology">"This page needs WebGPU."</p> }
@@ -96,7 +98,7 @@ view Overlay() {
   <Labels/>
   <header class="masthead">
     <h1>"Fresh Dogs at Every Cabin"</h1>
-    if session.is_drawing_by_keys {
+    if keys.is_drawing {
       <p>
         "The arrows move the trail's end. Space makes a bend, Enter builds it, and Escape gives up."
       </p>
@@ -112,7 +114,7 @@ view Overlay() {
       />
       "Let the postmaster run things"
     </label>
-    <button class="small" on.click={session.start_again()}>"Start again"</button>
+    <button class="small" on.click={controls.ask_to_start_again()}>"Start again"</button>
     <div class="serum">
       <button
         id="serum-runs"

@@ -1,15 +1,16 @@
-// The buttons and keys that set the pace and open the help.
+// The buttons and shortcuts for the game as a whole: its pace, its help, and starting again.
 import icons { Icon }
 import widgets/dialog
 import widgets/shortcuts { Command }
 import ../valley { Pace }
 import ./drawing
+import ./lens
 import ./session
 import ./side
 
-type Order = pause | faster | serum_runs | put_away | help
+type Shortcut = pause | faster | serum_runs | put_away | help
 
-const commands: List<Command<Order>> = [
+const commands: List<Command<Shortcut>> = [
   Command { id: :pause, label: "Pause, or carry on", keys: "p" },
   Command { id: :faster, label: "Hurry, or slow down", keys: "f" },
   Command { id: :serum_runs, label: "Serum runs", keys: "s" },
@@ -20,9 +21,10 @@ const commands: List<Command<Order>> = [
 var listener = shortcuts.Listener()
 var shows_help = false
 
-pub fn press_key(event: KeyEvent) {
-  order = @listener.press(event, commands) else return session.press_key(event)
-  match order {
+// Returns false if the key isn't a shortcut.
+pub fn obey_shortcut(event: KeyEvent) -> Bool {
+  shortcut = @listener.press(event, commands) else return false
+  match shortcut {
     :pause => toggle_pace(:paused)
     :faster => toggle_pace(:fast)
     :serum_runs => side.toggle_runs()
@@ -32,10 +34,30 @@ pub fn press_key(event: KeyEvent) {
     }
     :help => @shows_help = true
   }
+
+  true
 }
 
 fn toggle_pace(pace: Pace) {
   session.set_pace(if session.valley.pace == pace { :steady } else { pace })
+}
+
+pub action ask_to_start_again() {
+  skip if running
+
+  is_agreed = await dialog.confirm(
+    "Start again?",
+    detail: "This valley will be replaced by the first one, and all that you've built will be lost.",
+    accept: "Yes, start again",
+    decline: "Keep this valley",
+    is_destructive: true,
+  )
+  if not is_agreed { return }
+
+  session.start_again()
+  side.close_card()
+  drawing.stop()
+  lens.reset()
 }
 
 pub view Controls() {

@@ -6,6 +6,7 @@ import ../rules/sled { CabinId, TeamId }
 import ../rules/team { full_strength, team_sizes }
 import ../world { Resize, World, most_teams_at_a_cabin }
 import ./card { Card }
+import ./keys
 import ./reports
 import ./selection { Selection }
 import ./serum_runs { SerumRuns }
@@ -112,9 +113,7 @@ view CabinCard(id: CabinId) {
     }
     if side.has_buttons_for_keys {
       <div class="choices">
-        <button class="ghost" on.click={session.draw_by_keys(id)}>
-          "Draw a trail with the keys"
-        </button>
+        <button class="ghost" on.click={keys.begin_trail(id)}>"Draw a trail with the keys"</button>
       </div>
       <ul class="links">
         for link in @links {
@@ -188,6 +187,13 @@ view TeamItem(row: TeamRow) {
   </li>
 }
 
+// If the button that was pressed is then disabled, the focus goes to the pair that it's one of.
+fn resize_team(id: TeamId, step: Resize) {
+  session.resize_team(id, step)
+  team = session.valley.world.service.teams.first_where(team => team.id == id) else return
+  if session.valley.world.size_after(team, step) is none { Window.focus("size-{id}") }
+}
+
 view SizeButtons(row: TeamRow) {
   <div id="size-{row.id}" class="size" role="group" aria-label="Size of {row.name}" tabindex="-1">
     for step in Resize.all {
@@ -195,7 +201,7 @@ view SizeButtons(row: TeamRow) {
         class="small {step.name}"
         aria-label="2 {step.name} dogs for {row.name}"
         disabled={not row.open_steps.has(step)}
-        on.click={session.resize_team(row.id, step)}
+        on.click={resize_team(row.id, step)}
       >
         "2 {step.name} dogs"
       </button>

@@ -24,6 +24,12 @@ fn run_rows(world: World) -> List<RunRow> {
   })
 }
 
+// The button that was pressed is then disabled, and can't keep the focus.
+fn release_all() {
+  session.release_all()
+  Window.focus("card")
+}
+
 pub view SerumRuns() {
   live holds = session.valley.world.service.teams.count(team => team.is_held)
   live rows = run_rows(session.valley.world)
@@ -40,9 +46,7 @@ pub view SerumRuns() {
     <p>"Serum sets out from Port Ansel. Hold a fresh team for it at each cabin on the way."</p>
     <div class="holds">
       <p>"{@holds.with_noun("team", "teams")} on hold"</p>
-      <button class="small" disabled={@holds == 0} on.click={session.release_all()}>
-        "Release all"
-      </button>
+      <button class="small" disabled={@holds == 0} on.click={release_all()}>"Release all"</button>
     </div>
     <data_table.Table table={@runs} label="Serum runs" cards={false} class="runs">
       view body() {
