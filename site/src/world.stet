@@ -151,28 +151,6 @@ pub fn World.has_unworked_trail(self, cabin: CabinId) -> Bool {
   )
 }
 
-// The trail that a waiting sled has to take next, if no team can take it along there.
-pub fn World.trail_lacking_team(self, sled: Sled) -> TrailId? {
-  trail = try @routes.trail_for(sled)
-  has_team = @service.teams.any(team => dispatcher.is_team_for(team, sled, trail, @network))
-  if has_team { none } else { trail }
-}
-
-// A held team that could take a waiting sled on, if no other could. One that lives there comes
-// first.
-pub fn World.team_to_release(self, sled: Sled) -> read Team? {
-  if sled.is_serum { return none }
-  trail = try @routes.trail_for(sled)
-  var found: read Team? = none
-  for team in @service.teams {
-    if not dispatcher.is_team_for(team, sled, trail, @network) { continue }
-    if not team.is_held { return none }
-    if found is none or team.home == sled.at { found = team }
-  }
-
-  found
-}
-
 pub fn World.can_hold(self, team: Team) -> Bool { is_staying(team, @network, @leaving) }
 
 fn is_staying(team: Team, network: Network, leaving: Set<TeamId>) -> Bool {

@@ -7,6 +7,7 @@ import ../land/towns { Town }
 import ../rules/sled { CabinId, TeamId }
 import ../rules/team { Dogs, Team, dogs_needed }
 import ../world { World, ticks_per_second }
+import ./holdups
 
 pub const ticks_between_orders = 150
 
@@ -29,7 +30,7 @@ pub fn give_order(edit world: World) {
     world.set_leaving(id, true)
   }
 
-  if world.service.waiting.filter_map(sled => world.trail_lacking_team(sled)).first() is some(id) {
+  if trail_with_stuck_mail(world) is some(id) {
     if find_a_team_for(id, edit world) { return }
   }
 
@@ -45,6 +46,14 @@ pub fn give_order(edit world: World) {
       if narrow(gap, edit world) catch _ { panic("the survey found no objection") } { return }
     }
   }
+}
+
+fn trail_with_stuck_mail(world: World) -> TrailId? {
+  for sled in world.service.waiting {
+    if holdups.of_sled(sled, world) is some(:stuck(trail)) { return trail }
+  }
+
+  none
 }
 
 // Forms a team at either end of a trail where mail is stuck, and returns true. If there's no bed or

@@ -125,7 +125,7 @@ test "wherever the player leaves small teams, she lets no mail stay stuck for fi
 }
 
 fn stuck_mail(world: World) -> List<Sled> {
-  world.service.waiting.filter(sled => world.trail_lacking_team(sled) is not none)
+  world.service.waiting.filter(sled => holdups.of_sled(sled, world) is some(:stuck(_)))
 }
 
 // The player has built cabins at these places where that's allowed, and has left them unjoined.

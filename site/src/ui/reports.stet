@@ -1,6 +1,7 @@
 // The sentences that say what's going on.
 import ../land/network { Trail }
 import ../land/towns { Town }
+import ../office/holdups { Holdup }
 import ../office/serum { Run, SendRefusal }
 import ../rules/sled { CabinId, Sled }
 import ../rules/team { Dogs, Miles, Team, dogs_needed }
@@ -54,14 +55,11 @@ pub fn sled_status(sled: Sled, world: World) -> Text {
 
 fn waiting_status(sled: Sled, world: World) -> Text {
   place = world.network.cabin(sled.at).name
-  if world.routes.trail_for(sled) is none {
-    "It's stranded at {place}, with no way to its town."
-  } else if world.trail_lacking_team(sled) is not none {
-    "It's stuck at {place}, where no team can take it on."
-  } else if world.team_to_release(sled) is not none {
-    "It's at {place}, where only a held team could take it on."
-  } else {
-    "It's waiting for fresh dogs at {place}."
+  match holdups.of_sled(sled, world) {
+    some(:stranded) => "It's stranded at {place}, with no way to its town."
+    some(:stuck(_)) => "It's stuck at {place}, where no team can take it on."
+    some(:on_hold(_)) => "It's at {place}, where only a held team could take it on."
+    none => "It's waiting for fresh dogs at {place}."
   }
 }
 
@@ -104,12 +102,7 @@ pub fn run_result(run: Run, seconds: Int) -> Text {
 
 // A few words for a cabin's label, if it needs attention.
 pub fn trouble_at(id: CabinId, world: World) -> Text? {
-  if is_stranded_at(id, world) { return "mail stranded" }
-  if stuck_trail_at(id, world) is some(trail) {
-    return "mail stuck: needs a new team of {dogs_needed(trail.miles)}"
-  }
-
-  if held_team_wanted_at(id, world) is not none { return "mail waiting: teams on hold" }
+  if holdups.worst_at(id, world) is some(holdup) { return warning_of(holdup, world) }
   if world.network.cabin(id).is_closing { return "closing" }
   if towns.town_at(id) is some(town) and not world.is_served(town) {
     return if world.received[id] > 0 { "cut off" } else { "no mail yet" }
@@ -125,6 +118,17 @@ pub fn trouble_at(id: CabinId, world: World) -> Text? {
   if waiting >= queue_size { "{waiting} sleds waiting" } else { none }
 }
 
+fn warning_of(holdup: Holdup, world: World) -> Text {
+  match holdup {
+    :stranded => "mail stranded"
+    :stuck(trail) =>
+      "mail stuck: needs a new team of {dogs_needed(world.network.trail(trail).miles)}"
+    :on_hold(_) => "mail waiting: teams on hold"
+  }
+}
+
+// ## Advice
+
 // The most useful thing for the player to do next.
 pub fn advice(world: World) -> Text {
   for id, cabin in world.network.cabins {
@@ -134,39 +138,51 @@ pub fn advice(world: World) -> Text {
     return "Click {cabin.name} and give it some teams."
   }
 
-  // One sled that will never move matters more than a queue that will.
-  for id, _ in world.network.cabins {
-    if is_stranded_at(id, world) or stuck_trail_at(id, world) is not none {
-      return advice_on_queue(id, world)
-    }
-  }
-
-  for id, cabin in world.network.cabins {
-    team = held_team_wanted_at(id, world) else continue
-    home = world.network.cabin(team.home).name
-    return "Mail is waiting at {cabin.name}. Release {team_name(team)}, which is held at {home}."
-  }
-
-  slowest = world.network.cabins.keys().max_by(id => world.longest_wait_at(id))
-    else panic("the towns are always there")
-  if world.longest_wait_at(slowest) >= ticks_per_minute { return advice_on_queue(slowest, world) }
-
-  // The queue at a cabin that's closing can only shrink.
-  open = world.network.cabins.keys().filter(id => not world.network.cabin(id).is_closing)
-  busiest = open.max_by(id => world.sleds_at(id)) else panic("towns are never closed")
-  if world.sleds_at(busiest) > queue_size { return advice_on_queue(busiest, world) }
+  if yard_most_in_need(world) is some(id) { return advice_on_mail_at(id, world) }
 
   town = Town.all.first_where(town => not world.is_served(town))
     else return "Every town has its mail. Keep it moving."
   "Drag from a cabin to draw a trail toward {town.title}."
 }
 
-fn advice_on_queue(id: CabinId, world: World) -> Text {
-  remedy = if is_stranded_at(id, world) {
-    "It has no way to its town, so draw it a trail."
-  } else if stuck_trail_at(id, world) is some(trail) {
-    remedy_for_stuck_mail(id, trail, world)
-  } else if world.network.cabin(id).is_closing {
+// One sled that will never move matters more than a queue that will. So stranded or stuck mail
+// comes first, then mail that waits on holds, then a long wait, and then a long queue.
+fn yard_most_in_need(world: World) -> CabinId? {
+  cabins = world.network.cabins.keys()
+  var first_on_hold: CabinId? = none
+  for id in cabins {
+    holdup = holdups.worst_at(id, world) else continue
+    match holdup {
+      :stranded | :stuck(_) => return id
+      :on_hold(_) => if first_on_hold is none { first_on_hold = id }
+    }
+  }
+
+  if first_on_hold is not none { return first_on_hold }
+
+  slowest = cabins.max_by(id => world.longest_wait_at(id)) else panic("the towns are always there")
+  if world.longest_wait_at(slowest) >= ticks_per_minute { return slowest }
+
+  // The queue at a cabin that's closing can only shrink.
+  open = cabins.filter(id => not world.network.cabin(id).is_closing)
+  busiest = open.max_by(id => world.sleds_at(id)) else panic("towns are never closed")
+  if world.sleds_at(busiest) > queue_size { busiest } else { none }
+}
+
+fn advice_on_mail_at(id: CabinId, world: World) -> Text {
+  remedy = match holdups.worst_at(id, world) {
+    some(:stranded) => "It has no way to its town, so draw it a trail."
+    some(:stuck(trail)) => remedy_for_stuck_mail(id, world.network.trail(trail), world)
+    some(:on_hold(team)) =>
+      "Release {team_name(team)}, which is held at {world.network.cabin(team.home).name}."
+    none => remedy_for_slow_mail(id, world)
+  }
+
+  "Mail is waiting at {world.network.cabin(id).name}. {remedy}"
+}
+
+fn remedy_for_slow_mail(id: CabinId, world: World) -> Text {
+  if world.network.cabin(id).is_closing {
     "It's closing, and takes no more teams unless you keep it open."
   } else if not world.has_free_bed(id) {
     "Its beds are full, so draw a way round it."
@@ -175,8 +191,6 @@ fn advice_on_queue(id: CabinId, world: World) -> Text {
   } else {
     "Click it and add a team."
   }
-
-  "Mail is waiting at {world.network.cabin(id).name}. {remedy}"
 }
 
 // Mail is never routed into a cabin that's closing, so the next one can always be given a team.
@@ -190,28 +204,4 @@ fn remedy_for_stuck_mail(id: CabinId, trail: Trail, world: World) -> Text {
     (true, false) => "{need} there."
     (false, true) => "{need} at {name}."
   }
-}
-
-fn is_stranded_at(id: CabinId, world: World) -> Bool {
-  world.service.waiting.any(sled => sled.at == id and world.routes.trail_for(sled) is none)
-}
-
-// A trail along which some mail at this cabin has to go, and no team can take it.
-fn stuck_trail_at(id: CabinId, world: World) -> read Trail? {
-  for sled in world.service.waiting {
-    if sled.at == id and world.trail_lacking_team(sled) is some(trail) {
-      return world.network.trail(trail)
-    }
-  }
-
-  none
-}
-
-// A held team without which some mail at this cabin can't go on.
-fn held_team_wanted_at(id: CabinId, world: World) -> read Team? {
-  for sled in world.service.waiting {
-    if sled.at == id and world.team_to_release(sled) is some(team) { return team }
-  }
-
-  none
 }

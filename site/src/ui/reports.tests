@@ -22,20 +22,20 @@ test "the advice leads the player from a trail to a cabin's teams" {
 
 test "the advice on a queue is something that the player can do" {
   var world = opening()
-  expect advice_on_queue(birch_point, world)
+  expect advice_on_mail_at(birch_point, world)
     == "Mail is waiting at Birch Point. Click it and add a team."
 
   for home in [ansel, ravensby, tamarack] {
     while world.form_team(home, 4) {}
   }
 
-  expect advice_on_queue(birch_point, world).ends_with("to free some dogs.")
-  expect advice_on_queue(ansel, world).ends_with("draw a way round it.")
+  expect advice_on_mail_at(birch_point, world).ends_with("to free some dogs.")
+  expect advice_on_mail_at(ansel, world).ends_with("draw a way round it.")
 
   for id in world.network.trails.keys() { world.close_trail(id) }
   pass(edit world, seconds: 20)
   stranded = world.service.waiting[0].at
-  expect advice_on_queue(stranded, world).ends_with("draw it a trail.")
+  expect advice_on_mail_at(stranded, world).ends_with("draw it a trail.")
   expect trouble_at(stranded, world) == "mail stranded"
   expect sled_status(world.service.waiting[0], world).ends_with(", with no way to its town.")
 }
@@ -574,6 +574,33 @@ test "whichever teams are held, every sled that isn't warned of moves on" (
   })
 
   expect_to_move_on(unwarned, edit world)
+}
+
+// How a sled's card and its cabin's label begin, and what the advice says, from the worst down.
+const holdup_words: [(Str, Str, Str); _] = [
+  ("It's stranded", "mail stranded", "draw it a trail"),
+  ("It's stuck", "mail stuck", "It needs a new team"),
+  ("It's at", on_hold, "Release"),
+]
+
+test "a label tells of the worst that its sleds' cards do, and the advice of what that label does" (
+  seed: u8,
+  kennels: Kennels,
+  held: [Bool; 8],
+  upset: Upset,
+) {
+  var world = star(seed, kennels, upset)
+  for k, team in copy world.service.teams { world.set_held(team.id, held[k]) }
+  words = advice(world)
+  for id, cabin in world.network.cabins {
+    cards = world.service.waiting.filter(sled => sled.at == id).map(it => sled_status(it, world))
+    label = trouble_at(id, world) else ""
+    worst = holdup_words.first_where(row => cards.any(card => card.starts_with(row.0)))
+    expect label.starts_with("mail ") == (worst is not none)
+    (_, warning, remedy) = worst else continue
+    expect label.starts_with(warning)
+    if words.starts_with("Mail is waiting at {cabin.name}.") { expect words.contains(remedy) }
+  }
 }
 
 test "a run's result gives its town, its time and its verdict" {
