@@ -16,16 +16,17 @@ pub type Holdup =
 
 // It's none for a sled that only has to wait its turn. Of the held teams that could take it, one
 // that lives where it stands is named if there's one.
-pub fn of_sled(waiting: Sled, world: World) -> Holdup? {
-  trail = world.routes.trail_for(waiting) else return :stranded
+pub fn of_sled(sled: Sled, world: World) -> Holdup? {
+  id = world.routes.trail_for(sled) else return :stranded
+  trail = world.network.trail(id)
   var held: read Team? = none
   for team in world.service.teams {
-    if not dispatcher.is_team_for(team, waiting, trail, world.network) { continue }
-    if waiting.is_serum or not team.is_held { return none }
-    if held is none or team.home == waiting.at { held = team }
+    if not dispatcher.could_ever_take(team, sled, trail) { continue }
+    if sled.is_serum or not team.is_held { return none }
+    if held is none or team.home == sled.at { held = team }
   }
 
-  if held is some(team) { :on_hold(team) } else { :stuck(trail) }
+  if held is some(team) { :on_hold(team) } else { :stuck(id) }
 }
 
 // The worst in a cabin's yard, where stranded is worse than stuck, and stuck than on hold. On a
