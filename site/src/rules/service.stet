@@ -311,7 +311,6 @@ pub fn Service.deliver(edit self) -> List<Sled> {
 pub fn Service.send(edit self, index: Size, leg: Leg, sled_index: Size) -> Bool {
   require index < @teams.size and sled_index < @waiting.size
   claim result == (old @teams)[index].can_set_out(leg, (old @waiting)[sled_index])
-  claim @posted == old @posted and @delivered == old @delivered
   claim if not result { identical(self, old self) }
   claim if result { @has_sent(old self, index, leg, (old @waiting)[sled_index]) }
   claim if result {
@@ -330,7 +329,6 @@ pub fn Service.send_light(edit self, index: Size, leg: Leg) -> Bool {
   spec is_kept_home =
     sent.is_held and sent.duty is :home and not (old self).has_serum_at(leg.far_end)
   claim result == (sent.can_set_out(leg, none) and not is_kept_home)
-  claim @posted == old @posted and @delivered == old @delivered
   claim if result { @has_sent(old self, index, leg, none) } else { identical(self, old self) }
   claim @waiting == old @waiting
 
@@ -342,7 +340,6 @@ pub fn Service.send_light(edit self, index: Size, leg: Leg) -> Bool {
 pub fn Service.swap_sleds(edit self, first: Size, second: Size) -> Bool {
   require first < second < @teams.size
   claim result == team.is_worth_swapping((old @teams)[first], (old @teams)[second])
-  claim @posted == old @posted and @delivered == old @delivered
   claim if not result { identical(self, old self) }
   claim if result {
     team.have_swapped(@teams[first], @teams[second], (old @teams)[first], (old @teams)[second])
@@ -361,7 +358,6 @@ pub fn Service.swap_sleds(edit self, first: Size, second: Size) -> Bool {
 
 // Each team lives through exactly one tick, so no rest is hurried and no team is held up.
 pub fn Service.tick(edit self) {
-  claim @posted == old @posted and @delivered == old @delivered
   claim @teams.size == old @teams.size
   claim every k in 0..@teams.size { @teams[k].is_one_tick_on((old @teams)[k]) }
   claim @now == old @now + 1

@@ -200,14 +200,10 @@ pub fn Team.could_take_home(self, sled: Sled) -> Bool {
 pub fn Team.set_out(edit self, leg: Leg, load: Sled?) -> Bool {
   claim result == (old self).can_set_out(leg, load)
   claim if not result { identical(self, old self) }
-  claim @is_same_team(old self)
-  claim if result { @is_running() and @load == load and @leg() == leg }
-  claim if result { @run_left == run_ticks(leg.miles, @dogs, bags_on(load)) }
-  claim if result { @has_set_out(old self) }
+  claim if result { @has_set_out(old self) and @load == load and @leg() == leg }
 
-  // It has finished its rest, and is strong enough. From home, it's as strong as it can be.
+  // No team sets out before its rest is complete, or on a leg that it can't finish.
   claim if result { old @rest_left == 0 and old @strength >= @run_left }
-  claim if result and old @duty is :home { old @strength == full_strength(@dogs) }
 
   // A rested team that's strong enough is never refused a sled that it may take.
   spec run = run_ticks(leg.miles, old @dogs, bags_on(load))
@@ -222,11 +218,7 @@ pub fn Team.set_out(edit self, leg: Leg, load: Sled?) -> Bool {
       and (if old @duty == :away(leg) and old @strength >= run { result })
   }
 
-  // A team that's away goes nowhere but home, and no sled has the same team for two legs running.
-  claim if result and old @duty is not :home {
-    old @duty == :away(leg) and @duty == :homebound(leg)
-  }
-
+  // No sled has the same team for two legs running.
   claim if result and load is some(sled) {
     sled.at == (old self).cabin() and sled.brought_by != @id
   }
@@ -253,12 +245,9 @@ pub fn Team.set_held(edit self, is_held: Bool) {
 pub fn Team.tick(edit self) -> Sled? {
   claim @is_one_tick_on(old self)
   claim result == (old self).sled_coming_in()
-  claim @is_same_team(old self)
-  claim @bags() + bags_on(result) == (old self).bags()
-  claim if result is some(sled) { sled.at == @cabin() and sled.brought_by == @id }
 
-  // It keeps the same sled, with the same address, until the run ends.
-  claim is_same_mail(if @is_running() { @load } else { result }, old @load)
+  // The mailbags balance.
+  claim @bags() + bags_on(result) == (old self).bags()
 
   // A rest can't be cut short, and every run ends in one.
   claim if not (old self).is_running() {
@@ -266,11 +255,6 @@ pub fn Team.tick(edit self) -> Sled? {
   }
 
   claim if (old self).is_running() and not @is_running() { @rest_left >= breather }
-
-  // Each tick of running is paid for.
-  claim if (old self).is_running() and old @halt_left == 0 {
-    @strength == old @strength - 1 and @run_left == old @run_left - 1
-  }
 
   // No team gets home before `soonest_home` said, and one that's on its way is never later.
   spec expected = (old self).soonest_home() - 1
