@@ -128,7 +128,7 @@ pub fn tab_to_and_press(tab: BrowserTab, label: Str) {
   tab.press("enter")
 }
 
-// Plays at four times the pace, and pauses again.
+// Plays this many of the valley's seconds at four times the pace, and pauses again.
 pub fn hurry(tab: BrowserTab, seconds: Int) {
   tab.set_frame_rate(4)
   tab.press("f")
