@@ -34,6 +34,9 @@ pub fn give_order(edit world: World) {
     if find_a_team_for(id, edit world) { return }
   }
 
+  // This makes the proof quicker and steadier.
+  prove has_the_teams_of(world, old world) and held_teams(world) == held_teams(old world)
+
   gaps = find_gaps(world)
 
   // While there are trails still to build, she puts up with longer queues.
